@@ -1,0 +1,19 @@
+// Helpers for the tests that run the real server on a simulated network, disk and clock.
+import server/scenarios { TestClient, anonymous, as_user }
+
+pub const admin_settings: List<Text> = ["ADMIN_NAME=admin", "ADMIN_PASSWORD=admin password"]
+
+fn enter(path: Str, name: Str) -> TestClient {
+  as_user(name).with_login(anonymous().post(path, "name={name}&password={name}+password", :form))
+}
+
+pub fn sign_up(name: Str) -> TestClient { enter("/join", name) }
+
+pub fn log_in(name: Str) -> TestClient { enter("/login", name) }
+
+// Signs someone up, and has the administrator give them a role.
+pub fn appointed(name: Str, role: Str) -> TestClient {
+  member = sign_up(name)
+  expect log_in("admin").put("/roles/{name}", "\{\"role\":\"{role}\"}").status() == 200
+  member
+}
