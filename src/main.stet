@@ -10,12 +10,14 @@ import server/http
 import server/members
 import server/saved_state
 import ./routes/accounts
+import ./routes/destinations
 import ./routes/roles
 import ./state { admin_role, database }
 
 fn add_routes(edit router: http.Router<Text>) {
   accounts.add_routes(edit router)
   roles.add_routes(edit router)
+  destinations.add_routes(edit router)
   router.health("/healthz", () => true)
 }
 

@@ -17,3 +17,16 @@ pub fn appointed(name: Str, role: Str) -> TestClient {
   expect log_in("admin").put("/roles/{name}", "\{\"role\":\"{role}\"}").status() == 200
   member
 }
+
+// The visa takes 60 days, and needs the passport and the police clearance for all of them.
+pub const uk_steps = """
+  \{"steps": [
+    \{"document": "passport", "processing_days": 14, "validity_days": 3650, "margin_days": 180,
+      "reusable": true},
+    \{"document": "police", "processing_days": 5, "validity_days": 180,
+      "needed_at_departure": false, "reusable": true},
+    \{"document": "visa", "requires": ["passport", "police"], "processing_days": 60,
+      "validity_days": 90, "reusable": false},
+    \{"document": "medical", "processing_days": 3, "validity_days": 30, "reusable": true}
+  ]}
+  """
