@@ -1,0 +1,131 @@
+// Whether documents are valid on the days that they're needed. Clearing a stage and checking a plan
+// both come down to this module.
+import ./days { end_of_time, Span }
+import ./destination { Name, Step }
+
+// The days of one copy of a document, which may be real or only planned. It's valid from `issued`
+// to `expires`, including both.
+pub data Certificate { document: Name, applied: Int, issued: Int, expires: Int }
+
+// The last day on which the step accepts a document that was issued on this day.
+pub fn last_valid_day(step: Step, issued: Int) -> Int {
+  claim if step.validity_days is some(days) { result - issued + 1 == days }
+
+  if step.validity_days is some(days) { issued + days - 1 } else { end_of_time }
+}
+
+pub spec fn is_valid_on(held: [Certificate], document: Str, day: Int) -> Bool {
+  any one in held {
+    one.document == document and one.issued <= day <= one.expires
+  }
+}
+
+// Returns the first of the `needed` days on which no copy of the document is valid.
+pub fn first_gap(held: [Certificate], document: Str, needed: Span) -> Int? {
+  claim if result is some(gap) { needed.has(gap) and not is_valid_on(held, document, gap) }
+  claim if result is none {
+    every day in needed.first..=needed.last { is_valid_on(held, document, day) }
+  }
+
+  var next = needed.first
+  while next <= needed.last {
+    invariant next >= needed.first
+    invariant every day in needed.first..next { is_valid_on(held, document, day) }
+
+    found = held.first_where(one => one.issued <= next <= one.expires and one.document == document)
+      else return next
+    next = found.expires + 1
+  }
+
+  none
+}
+
+pub spec fn had_prerequisites(step: Step, one: Certificate, held: [Certificate]) -> Bool {
+  every document in step.requires {
+    every day in one.applied..=one.issued { is_valid_on(held, document, day) }
+  }
+}
+
+// A day on which a prerequisite was needed, and wasn't valid.
+pub data Lapse { document: Name, day: Int }
+
+pub fn find_lapse(step: Step, one: Certificate, held: [Certificate]) -> Lapse? {
+  claim (result is none) == had_prerequisites(step, one, held)
+
+  processing = Span { first: one.applied, last: one.issued }
+  for at, document in step.requires {
+    invariant every earlier in step.requires[..at] {
+      every day in one.applied..=one.issued { is_valid_on(held, earlier, day) }
+    }
+
+    if first_gap(held, document, processing) is some(day) { return Lapse { document, day } }
+  }
+
+  none
+}
+
+// Each certificate had its prerequisites on every day of its processing, from others in the list.
+pub spec fn is_well_founded(steps: [Step], held: [Certificate]) -> Bool {
+  every one in held {
+    any step in steps {
+      step.document == one.document and had_prerequisites(step, one, held)
+    }
+  }
+}
+
+// Returns the certificates that clear their step. One that doesn't is no prerequisite for another.
+pub fn cleared(steps: [Step], offered: [Certificate]) -> List<Certificate> {
+  claim is_well_founded(steps, result)
+  claim every one in result { offered.has(one) }
+
+  var held = List<Certificate>()
+  for step in steps {
+    invariant is_well_founded(steps, held)
+    invariant every one in held { offered.has(one) }
+
+    passed = offered.filter(one => {
+      one.document == step.document and find_lapse(step, one, held) is none
+    })
+
+    held.append(passed)
+  }
+
+  held
+}
+
+// Whichever day of the window she leaves on, one certificate is valid then and for the margin
+// after.
+pub spec fn can_leave_with(step: Step, held: [Certificate], window: Span) -> Bool {
+  any one in held {
+    one.document == step.document
+      and one.issued <= window.first
+      and window.last + step.margin_days <= one.expires
+  }
+}
+
+// The days for which a departure in this window needs the step's document.
+pub fn departure_need(step: Step, window: Span) -> Span {
+  Span { first: window.first, last: window.last + step.margin_days }
+}
+
+pub fn Certificate.lasts_for(self, needed: Span) -> Bool {
+  @issued <= needed.first and needed.last <= @expires
+}
+
+// Whether the departure needs the step's document, and no copy lasts long enough. Two copies don't
+// add up here, since she leaves with just one.
+pub fn stops_departure(step: Step, held: [Certificate], window: Span) -> Bool {
+  claim result == (step.needed_at_departure and not can_leave_with(step, held, window))
+
+  needed = departure_need(step, window)
+  step.needed_at_departure
+    and not held.any(one => one.document == step.document and one.lasts_for(needed))
+}
+
+pub fn can_depart(steps: [Step], held: [Certificate], window: Span) -> Bool {
+  claim result == every step in steps {
+    if step.needed_at_departure { can_leave_with(step, held, window) }
+  }
+
+  not steps.any(step => stops_departure(step, held, window))
+}
