@@ -1,14 +1,64 @@
-// Who may do what. Handlers don't test the caller themselves.
+// Who may do what. Handlers look inside a file only through this module, and don't test the caller
+// themselves.
 import error
+import server/http
+import server/private_rows { Private }
+import server/saved_state { Tx }
+import ./placement { Capacity, Placement }
 import ./state { Role, State }
 
-// Fails unless the member may enter destinations.
-pub fn permit_agent(state: State, member_id: Str) {
-  claim succeeds == (state.roles.row(member_id) == some(Role.agent))
+// Who is asking. The role is looked up for each request, so a change to it applies at once.
+pub check Viewer { pub readonly id: Text, role: Role? }
 
-  if state.roles.get(member_id) is not some(:agent) { fail not_allowed() }
+pub fn viewer_for(state: State, caller: http.SignedIn<Text>) -> Viewer {
+  Viewer { id: caller.id, role: state.roles.get(caller.id) }
+}
+
+pub fn writer_for(state: State, tx: Tx) -> Viewer {
+  Viewer { id: tx.user_id, role: state.roles.get(tx.user_id) }
+}
+
+// Only an agent enters a destination or opens a file.
+pub fn Viewer.permit_agent(self) {
+  if @role is not some(:agent) { fail not_allowed() }
+}
+
+pub fn Viewer.is_staff(self) -> Bool { @role is some(:agent | :verifier | :compliance) }
+
+pub type Action = read | withdraw
+
+table may(capacity: Capacity, action: Action) -> Bool {
+  _      | :read     => true
+  :nurse | :withdraw => true
+  _      | _         => false
+}
+
+// A file, and the part that the viewer plays in it.
+pub data Opened { file: Placement, capacity: Capacity }
+
+// Returns none if the viewer has no part in this file. On her own file a nurse is only its nurse,
+// whatever role she has, so she can't clear it herself.
+pub fn read_file(viewer: Viewer, stored: Private<Placement>) -> Opened? {
+  file = stored.read(private_rows.read_as(stored.owner)) else panic("an owner can read their row")
+  if file.nurse.id == viewer.id { return Opened { file, capacity: :nurse } }
+
+  capacity: Capacity = match try viewer.role {
+    :agent => :agent
+    :verifier => :verifier
+    :compliance => :compliance
+    :employer => return none
+  }
+
+  Opened { file, capacity }
+}
+
+// Someone with no part in the file gets 404, as if it didn't exist.
+pub fn open(state: State, viewer: Viewer, id: Str, action: Action) -> Opened {
+  opened = error.found(read_file(viewer, error.found(state.files.get(id))))
+  if not may(opened.capacity, action) { fail not_allowed() }
+  opened
 }
 
 fn not_allowed() -> error.Error {
-  error.forbidden("Your role can't do that.", code: "not_allowed")
+  error.forbidden("That isn't yours to do.", code: "not_allowed")
 }

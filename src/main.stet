@@ -8,16 +8,23 @@ import server/auth
 import server/config
 import server/http
 import server/members
+import server/private_rows
 import server/saved_state
+import ./access
 import ./routes/accounts
 import ./routes/destinations
+import ./routes/files
 import ./routes/roles
 import ./state { admin_role, database }
+
+// No route can look inside a stored file without asking `access.read_file`.
+claim never uses private_rows.read_as except [access.read_file, state.State.rules]
 
 fn add_routes(edit router: http.Router<Text>) {
   accounts.add_routes(edit router)
   roles.add_routes(edit router)
   destinations.add_routes(edit router)
+  files.add_routes(edit router)
   router.health("/healthz", () => true)
 }
 

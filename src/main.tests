@@ -1,6 +1,6 @@
 // These tests run the real server on a simulated network, disk and clock.
 import server/scenarios { anonymous }
-import ./scenes { admin_settings, appointed, log_in, sign_up, uk_steps }
+import ./scenes { admin_settings, appointed, log_in, open_case, open_file, sign_up, uk_steps }
 
 fn with_server(scene: fn()) { scenarios.run(main, settings: admin_settings, scene) }
 
@@ -34,5 +34,45 @@ test "an agent enters a destination, which a nurse can read but not change" with
 
     refusal = agent.put("/destinations/uk", uk_steps.replace(`"police"]`, `"medical"]`))
     expect refusal.status() == 400 and refusal.contains("after those that it requires")
+  })
+}
+
+test "an agent opens a file, which its nurse and the staff can read" with scenarios {
+  with_server(() => {
+    case = open_case()
+    for reader in [case.nurse, case.agent, case.verifier, case.officer] {
+      expect reader.get(case.path).text_at("nurse") == "ana"
+      expect reader.get("/files").int_at("items.size") == 1
+    }
+
+    for stranger in [sign_up("bea"), case.employer, log_in("admin")] {
+      expect stranger.get(case.path).status() == 404
+      expect stranger.get("/files").int_at("items.size") == 0
+    }
+
+    expect case.nurse.post("/files", `{"nurse":"ana","destination":"uk"}`).status() == 403
+    expect case.agent.post("/files", `{"nurse":"cel","destination":"uk"}`).status() == 400
+    expect case.agent.post("/files", `{"nurse":"ana","destination":"us"}`).status() == 400
+  })
+}
+
+test "files are listed a page at a time" with scenarios {
+  with_server(() => {
+    case = open_case()
+    second = open_file(case.agent, "ana")
+    next = case.nurse.get("/files?limit=1").text_at("next")
+    expect "/files/{case.nurse.get("/files?from={next}").text_at("items.0.id")}" == second
+  })
+}
+
+test "only the nurse withdraws, and she can still read her file" with scenarios {
+  with_server(() => {
+    case = open_case()
+    expect case.agent.post("{case.path}/withdraw", "").status() == 403
+    for _ in 0..2 {
+      expect case.nurse.post("{case.path}/withdraw", "").status() == 200
+    }
+
+    expect case.file().text_at("status") == "withdrawn"
   })
 }

@@ -1,5 +1,6 @@
 // Helpers for the tests that run the real server on a simulated network, disk and clock.
-import server/scenarios { TestClient, anonymous, as_user }
+import json
+import server/scenarios { Reply, TestClient, anonymous, as_user }
 
 pub const admin_settings: List<Text> = ["ADMIN_NAME=admin", "ADMIN_PASSWORD=admin password"]
 
@@ -30,3 +31,34 @@ pub const uk_steps = """
     \{"document": "medical", "processing_days": 3, "validity_days": 30, "reusable": true}
   ]}
   """
+
+// Everyone who has a part in Ana's file, which is for the UK, and the file's path.
+pub data Case {
+  agent: TestClient,
+  verifier: TestClient,
+  employer: TestClient,
+  officer: TestClient,
+  nurse: TestClient,
+  path: Text,
+}
+
+pub fn open_file(agent: TestClient, nurse: Str) -> Text {
+  body = json.object().put("nurse", nurse).put("destination", "uk").finish()
+  "/files/{agent.post("/files", body).text_at("id")}"
+}
+
+pub fn open_case() -> Case {
+  (agent, nurse) = (appointed("agnes", "agent"), sign_up("ana"))
+  expect agent.put("/destinations/uk", uk_steps).status() == 200
+  Case {
+    path: open_file(agent, "ana"),
+    agent,
+    verifier: appointed("vera", "verifier"),
+    employer: appointed("emma", "employer"),
+    officer: appointed("cora", "compliance"),
+    nurse,
+  }
+}
+
+// The file as its nurse sees it.
+pub fn Case.file(self) -> Reply { @nurse.get(@path) }

@@ -1,8 +1,10 @@
 // The stored data, and the rules that every change to it has to pass.
 import json { Json }
+import server/private_rows { Private }
 import server/saved_state { Tx }
 import server/store
 import ./destination { Destination, Name, Steps }
+import ./placement { Placement }
 
 // The library's role for the administrator, who hands out the roles below.
 pub const admin_role = 1
@@ -11,9 +13,19 @@ pub const admin_role = 1
 pub type Role = agent | verifier | compliance | employer
 pub Role is Json
 
+// `party` finds the files of someone who isn't staff.
+pub data FileIndexes { party: store.Index<Text> }
+
+pub FileIndexes is store.Indexes<Text, Private<Placement>> {
+  fn add_keys(edit self, _id: Text, stored: Private<Placement>) {
+    @party.add(stored.read_for_index(@party).nurse.id)
+  }
+}
+
 pub type State {
   pub roles: store.Table<Text, Role> = store.Table(),          // by member id
   pub destinations: store.Table<Text, Steps> = store.Table(),  // by name
+  pub files: store.Table<Text, Private<Placement>, store.InMemory, FileIndexes> = store.Table(),
 }
 
 pub State is store.Tables
@@ -29,7 +41,8 @@ pub State is saved_state.Stored {
 
   // Routes refuse with their own errors first. These rules are for the day that one forgets.
   fn rules(before: State, after: State, edit tx: Tx) {
-    State { roles, destinations } = after  // A new table won't compile until it's listed here.
+    // A new table won't compile until it's listed here.
+    State { roles, destinations, files } = after
 
     by_admin = roles.all_changes(before.roles, (_, _, _) => tx.role >= admin_role)
     tx.guard_rule("only the administrator changes a role", by_admin)
@@ -38,5 +51,31 @@ pub State is saved_state.Stored {
     by_agent =
       destinations.all_changes(before.destinations, (_, _, new) => { is_agent and new is not none })
     tx.guard_rule("only an agent changes a destination, and none is removed", by_agent)
+
+    stays_hers = files.all_changes(before.files, (_, was, now) => {
+      match (contents(was), contents(now)) {
+        (_, none) => false
+        (none, _) => true
+        (some(old_file), some(file)) => file.nurse == old_file.nurse and not old_file.is_withdrawn
+      }
+    })
+
+    tx.guard_rule("a file stays with its nurse, and as she left it if she withdrew", stays_hers)
+
+    withdrawn_by_nurse = files.all_changes(before.files, (_, _, now) => {
+      if contents(now) is some(file) and file.is_withdrawn {
+        file.nurse.id == tx.user_id
+      } else {
+        true
+      }
+    })
+
+    tx.guard_rule("only its nurse withdraws a file", withdrawn_by_nurse)
   }
+}
+
+// This is for the rules alone, as a claim in main.stet ensures.
+fn contents(row: Private<Placement>?) -> read Placement? {
+  stored = try row
+  stored.read(private_rows.read_as(stored.owner))
 }

@@ -1,6 +1,9 @@
 // These tests break each rule in `State.rules` on purpose. The routes never do, so nothing else
 // would notice if a rule were weakened or removed.
 import ./destination { Step }
+import ./placement { Person }
+
+const steps: Steps = [Step { document: "visa", processing_days: 1, reusable: false }]
 
 fn is_allowed(before: State, user_id: Str, make_edit: fn(edit State)) -> Bool {
   var after = copy before, tx = saved_state.fake_tx(user_id, Moment.epoch())
@@ -14,7 +17,6 @@ test "a member can't give themselves a role" {
 }
 
 test "only an agent changes a destination, and none is removed" {
-  steps: Steps = [Step { document: "visa", processing_days: 1, reusable: false }]
   var before = State {}
   before.roles.put("agnes", :agent)
   before.roles.put("vera", :verifier)
@@ -22,4 +24,31 @@ test "only an agent changes a destination, and none is removed" {
   expect is_allowed(before, "agnes", state => state.destinations.put("us", steps))
   expect not is_allowed(before, "vera", state => state.destinations.put("us", steps))
   expect not is_allowed(before, "agnes", state => state.destinations.remove("uk"))
+}
+
+fn file_of(nurse: Str) -> Placement {
+  Placement(Person { id: nurse, name: nurse }, Destination { name: "uk", steps })
+}
+
+fn save(edit state: State, file: Placement) { state.files.put("f", Private(file.nurse.id, file)) }
+
+fn state_with(file: Placement) -> State {
+  var state = State {}
+  save(edit state, file)
+  state
+}
+
+test "a file stays with its nurse" {
+  before = state_with(file_of("ana"))
+  expect is_allowed(State {}, "agnes", state => save(edit state, file_of("ana")))
+  expect not is_allowed(before, "agnes", state => save(edit state, file_of("bea")))
+  expect not is_allowed(before, "agnes", state => state.files.remove("f"))
+}
+
+test "only its nurse withdraws a file, and nobody undoes that" {
+  var withdrawn = file_of("ana")
+  withdrawn.withdraw()
+  expect is_allowed(state_with(file_of("ana")), "ana", state => save(edit state, withdrawn))
+  expect not is_allowed(state_with(file_of("ana")), "agnes", state => save(edit state, withdrawn))
+  expect not is_allowed(state_with(withdrawn), "ana", state => save(edit state, file_of("ana")))
 }

@@ -30,7 +30,7 @@ data NewSteps is Json { steps: Steps }
 
 fn enter(caller: SignedIn<Text>, request: Request, name: Name, new: NewSteps) -> Response {
   database.write(request, caller, (state, tx) => {
-    access.permit_agent(state, tx.user_id)
+    access.writer_for(state, tx).permit_agent()
     state.destinations.put(name, new.steps)
     http.json_of(200, Destination { name, steps: new.steps })
   })
