@@ -4,6 +4,7 @@ import error
 import server/http
 import server/private_rows { Private }
 import server/saved_state { Tx }
+import ./history { Entry }
 import ./placement { Capacity, Placement }
 import ./state { Role, State }
 
@@ -25,16 +26,17 @@ pub fn Viewer.permit_agent(self) {
 
 pub fn Viewer.is_staff(self) -> Bool { @role is some(:agent | :verifier | :compliance) }
 
-pub type Action = read | withdraw
+pub type Action = read | read_details | withdraw
 
 table may(capacity: Capacity, action: Action) -> Bool {
-  _      | :read     => true
-  :nurse | :withdraw => true
-  _      | _         => false
+  _      | :read         => true
+  _      | :read_details => capacity is not :employer
+  :nurse | :withdraw     => true
+  _      | _             => false
 }
 
 // A file, and the part that the viewer plays in it.
-pub data Opened { file: Placement, capacity: Capacity }
+pub check Opened { pub readonly file: Placement, pub readonly capacity: Capacity }
 
 // Returns none if the viewer has no part in this file. On her own file a nurse is only its nurse,
 // whatever role she has, so she can't clear it herself.
@@ -57,6 +59,12 @@ pub fn open(state: State, viewer: Viewer, id: Str, action: Action) -> Opened {
   opened = error.found(read_file(viewer, error.found(state.files.get(id))))
   if not may(opened.capacity, action) { fail not_allowed() }
   opened
+}
+
+// Returns none if the viewer may not see this entry, or it's from another nurse's file.
+pub fn read_entry(opened: Opened, stored: Private<Entry>) -> Entry? {
+  if not may(opened.capacity, :read_details) { return none }
+  stored.read(private_rows.read_as(opened.file.nurse.id))
 }
 
 fn not_allowed() -> error.Error {

@@ -17,8 +17,12 @@ import ./routes/files
 import ./routes/roles
 import ./state { admin_role, database }
 
-// No route can look inside a stored file without asking `access.read_file`.
-claim never uses private_rows.read_as except [access.read_file, state.State.rules]
+// No route can look inside a stored file or its history without asking access.stet.
+claim never uses private_rows.read_as except [
+  access.read_file,
+  access.read_entry,
+  state.State.rules,
+]
 
 fn add_routes(edit router: http.Router<Text>) {
   accounts.add_routes(edit router)

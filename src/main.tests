@@ -76,3 +76,16 @@ test "only the nurse withdraws, and she can still read her file" with scenarios 
     expect case.file().text_at("status") == "withdrawn"
   })
 }
+
+test "the history says who did what, and leaves out what changed nothing" with scenarios {
+  with_server(() => {
+    case = open_case()
+    for _ in 0..2 { _ = case.nurse.post("{case.path}/withdraw", "") }
+    history = case.nurse.get("{case.path}/history")
+    expect history.int_at("items.size") == 2
+    expect history.text_at("items.0.by") == "agnes"
+    expect history.json_at("items.0.event") == `{"type":"opened","destination":"uk"}`
+    expect history.text_at("items.1.capacity") == "nurse"
+    expect sign_up("bea").get("{case.path}/history").status() == 404
+  })
+}

@@ -1,4 +1,5 @@
 // One nurse's file. Only this module's methods change one, so its claims hold for every route.
+import error
 import server/store
 import ./destination { Destination }
 
@@ -8,7 +9,7 @@ pub data Person { id: Text, name: Text }
 pub type Capacity = nurse | agent | verifier | employer | compliance
 
 // Why a file can't be changed as asked. The case's name is the error's code.
-pub table Refusal | message: Literal {
+pub table Refusal | message: error.Sentence {
   withdrawn       | "The nurse has withdrawn this file."
 }
 

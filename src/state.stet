@@ -4,6 +4,7 @@ import server/private_rows { Private }
 import server/saved_state { Tx }
 import server/store
 import ./destination { Destination, Name, Steps }
+import ./history { Entry }
 import ./placement { Placement }
 
 // The library's role for the administrator, who hands out the roles below.
@@ -26,6 +27,7 @@ pub type State {
   pub roles: store.Table<Text, Role> = store.Table(),          // by member id
   pub destinations: store.Table<Text, Steps> = store.Table(),  // by name
   pub files: store.Table<Text, Private<Placement>, store.InMemory, FileIndexes> = store.Table(),
+  pub history: store.Table<(Text, Int), Private<Entry>> = store.Table(),  // by file and position
 }
 
 pub State is store.Tables
@@ -42,7 +44,7 @@ pub State is saved_state.Stored {
   // Routes refuse with their own errors first. These rules are for the day that one forgets.
   fn rules(before: State, after: State, edit tx: Tx) {
     // A new table won't compile until it's listed here.
-    State { roles, destinations, files } = after
+    State { roles, destinations, files, history } = after
 
     by_admin = roles.all_changes(before.roles, (_, _, _) => tx.role >= admin_role)
     tx.guard_rule("only the administrator changes a role", by_admin)
@@ -71,6 +73,13 @@ pub State is saved_state.Stored {
     })
 
     tx.guard_rule("only its nurse withdraws a file", withdrawn_by_nurse)
+
+    is_recorded = files.all_changes(before.files, (id, _, _) => {
+      history.count_under(id) > before.history.count_under(id)
+    })
+
+    tx.guard_rule("each change to a file is in its history", is_recorded)
+    tx.guard_rule("history isn't rewritten", history.all_old_rows(before.history, _ => false))
   }
 }
 

@@ -30,7 +30,11 @@ fn file_of(nurse: Str) -> Placement {
   Placement(Person { id: nurse, name: nurse }, Destination { name: "uk", steps })
 }
 
-fn save(edit state: State, file: Placement) { state.files.put("f", Private(file.nurse.id, file)) }
+fn save(edit state: State, file: Placement) {
+  entry = Entry { at: Moment.epoch(), by: "someone", capacity: :agent, event: :withdrawn }
+  state.history.insert(("f", state.history.size()), Private(file.nurse.id, entry))
+  state.files.put("f", Private(file.nurse.id, file))
+}
 
 fn state_with(file: Placement) -> State {
   var state = State {}
@@ -42,7 +46,10 @@ test "a file stays with its nurse" {
   before = state_with(file_of("ana"))
   expect is_allowed(State {}, "agnes", state => save(edit state, file_of("ana")))
   expect not is_allowed(before, "agnes", state => save(edit state, file_of("bea")))
-  expect not is_allowed(before, "agnes", state => state.files.remove("f"))
+  expect not is_allowed(before, "agnes", state => {
+    save(edit state, file_of("ana"))
+    state.files.remove("f")
+  })
 }
 
 test "only its nurse withdraws a file, and nobody undoes that" {
@@ -51,4 +58,10 @@ test "only its nurse withdraws a file, and nobody undoes that" {
   expect is_allowed(state_with(file_of("ana")), "ana", state => save(edit state, withdrawn))
   expect not is_allowed(state_with(file_of("ana")), "agnes", state => save(edit state, withdrawn))
   expect not is_allowed(state_with(withdrawn), "ana", state => save(edit state, file_of("ana")))
+}
+
+test "each change to a file is in its history, which isn't rewritten" {
+  unrecorded = Private("ana", file_of("ana"))
+  expect not is_allowed(State {}, "agnes", state => state.files.put("f", unrecorded))
+  expect not is_allowed(state_with(file_of("ana")), "ana", state => state.history.remove(("f", 0)))
 }

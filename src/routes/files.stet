@@ -2,12 +2,13 @@
 import error
 import json { Json }
 import server/http { Request, Response, SignedIn }
-import server/private_rows { Private }
 import server/verbs { Verbs }
 import ../access
 import ../destination { Name }
+import ../history { DestinationNamed, Entry }
 import ../placement { Person, Placement }
 import ../state { database }
+import ./changes
 import ./paging { Page, Wanted }
 import ./views { FileView }
 
@@ -15,6 +16,7 @@ pub fn add_routes(edit router: http.Router<Text>) {
   router.write("POST /files", create)
   router.read("GET /files", list)
   router.read("GET /files/:id", show)
+  router.read("GET /files/:id/history", show_history)
   router.write("POST /files/:id/withdraw", withdraw)
 }
 
@@ -22,14 +24,14 @@ data NewFile is Json { nurse: Text, destination: Name }
 
 fn create(caller: SignedIn<Text>, request: Request, new: NewFile) -> Response {
   database.write(request, caller, (state, tx) => {
-    viewer = access.writer_for(state, tx)
-    viewer.permit_agent()
+    access.writer_for(state, tx).permit_agent()
     nurse = error.check_field("nurse", tx.members.by_name(new.nurse), "has no account")
     destination = error.check_field("destination", state.destination(new.destination), "is unknown")
     id = tx.new_id()
     file = Placement(Person { id: nurse.id, name: nurse.name }, destination)
-    state.files.insert(id, Private(nurse.id, file))
-    http.json_of(201, views.file_view(id, access.open(state, viewer, id, :read)))
+    named = DestinationNamed { destination: new.destination }
+    changes.save(edit state, tx, id, file, changes.actor_in(tx, :agent), :opened(named))
+    changes.reply(201, state, tx, id)
   })
 }
 
@@ -55,12 +57,22 @@ fn show(caller: SignedIn<Text>, request: Request, id: Str) -> FileView {
   })
 }
 
+fn show_history(caller: SignedIn<Text>, request: Request, id: Str, wanted: Wanted) -> Page<Entry> {
+  database.read(request, state => {
+    opened = access.open(state, access.viewer_for(state, caller), id, :read_details)
+    entries = state.history.all().under(id)
+    Page.of(
+      entries.page(wanted.from, wanted.limit, (_, stored) => access.read_entry(opened, stored))
+    )
+  })
+}
+
 fn withdraw(caller: SignedIn<Text>, request: Request, id: Str) -> Response {
   database.write(request, caller, (state, tx) => {
     tx.allow_when_full()
-    var opened = access.open(state, access.writer_for(state, tx), id, :withdraw)
-    opened.file.withdraw()
-    state.files.put(id, Private(opened.file.nurse.id, opened.file))
-    http.json_of(200, views.file_view(id, opened))
+    changes.apply(edit state, tx, id, :withdraw, (file, _) => {
+      file.withdraw()
+      :withdrawn
+    })
   })
 }

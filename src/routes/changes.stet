@@ -1,0 +1,55 @@
+// The one way in which routes change a file.
+import error
+import time { Date }
+import server/http { Response }
+import server/private_rows { Private }
+import server/saved_state { Tx }
+import ../access { Action }
+import ../days
+import ../history { Entry, Event }
+import ../placement { Capacity, Person, Placement, Refusal }
+import ../state { State }
+import ./views
+
+// Who is making a change, and on what day.
+pub data Actor { person: Person, capacity: Capacity, today: Date }
+
+// Checks that the caller may take this action, applies `change`, and replies with the file. A
+// request that leaves the file as it was adds nothing to its history.
+pub fn apply(
+  edit state: State,
+  tx: Tx,
+  id: Str,
+  action: Action,
+  change: fn(edit Placement, Actor) -> Event fails Refusal | error.Error,
+) -> Response {
+  opened = access.open(state, access.writer_for(state, tx), id, action)
+  actor = actor_in(tx, opened.capacity)
+  var file = copy opened.file
+  event = change(edit file, actor) catch Refusal(refusal) {
+    fail error.conflict(refusal.message, code: "{refusal}")
+  }
+
+  if file != opened.file { save(edit state, tx, id, file, actor, event) }
+  reply(200, state, tx, id)
+}
+
+pub fn actor_in(tx: Tx, capacity: Capacity) -> Actor {
+  member = tx.members.get(tx.user_id) else panic("a signed-in caller is a member")
+  Actor {
+    person: Person { id: tx.user_id, name: member.name },
+    capacity,
+    today: days.today(tx.now),
+  }
+}
+
+pub fn save(edit state: State, tx: Tx, id: Str, file: Placement, actor: Actor, event: Event) {
+  entry = Entry { at: tx.now, by: actor.person.name, capacity: actor.capacity, event }
+  state.history.insert((id, state.history.count_under(id)), Private(file.nurse.id, entry))
+  state.files.put(id, Private(file.nurse.id, file))
+}
+
+pub fn reply(status: u16, state: State, tx: Tx, id: Str) -> Response {
+  opened = access.open(state, access.writer_for(state, tx), id, :read)
+  http.json_of(status, views.file_view(id, opened))
+}
