@@ -26,17 +26,21 @@ pub fn Viewer.permit_agent(self) {
 
 pub fn Viewer.is_staff(self) -> Bool { @role is some(:agent | :verifier | :compliance) }
 
-pub type Action = read | read_details | withdraw
+pub type Action = read | read_details | prepare | review | withdraw
 
 table may(capacity: Capacity, action: Action) -> Bool {
-  _      | :read         => true
-  _      | :read_details => capacity is not :employer
-  :nurse | :withdraw     => true
-  _      | _             => false
+  _         | :read         => true
+  _         | :read_details => capacity is not :employer
+  :agent    | :prepare      => true
+  :verifier | :review       => true
+  :nurse    | :withdraw     => true
+  _         | _             => false
 }
 
 // A file, and the part that the viewer plays in it.
 pub check Opened { pub readonly file: Placement, pub readonly capacity: Capacity }
+
+pub fn Opened.may(self, action: Action) -> Bool { may(@capacity, action) }
 
 // Returns none if the viewer has no part in this file. On her own file a nurse is only its nurse,
 // whatever role she has, so she can't clear it herself.
@@ -57,13 +61,13 @@ pub fn read_file(viewer: Viewer, stored: Private<Placement>) -> Opened? {
 // Someone with no part in the file gets 404, as if it didn't exist.
 pub fn open(state: State, viewer: Viewer, id: Str, action: Action) -> Opened {
   opened = error.found(read_file(viewer, error.found(state.files.get(id))))
-  if not may(opened.capacity, action) { fail not_allowed() }
+  if not opened.may(action) { fail not_allowed() }
   opened
 }
 
 // Returns none if the viewer may not see this entry, or it's from another nurse's file.
 pub fn read_entry(opened: Opened, stored: Private<Entry>) -> Entry? {
-  if not may(opened.capacity, :read_details) { return none }
+  if not opened.may(:read_details) { return none }
   stored.read(private_rows.read_as(opened.file.nurse.id))
 }
 

@@ -5,8 +5,15 @@ import ./destination { Name }
 import ./placement { Capacity }
 
 pub data DestinationNamed { destination: Name }
+pub data DocumentNumbered { number: Int }
 
-pub type Event = opened(DestinationNamed) | withdrawn
+pub type Event =
+  | opened(DestinationNamed)
+  | document_recorded(DocumentNumbered)
+  | document_issued(DocumentNumbered)
+  | document_verified(DocumentNumbered)
+  | document_rejected(DocumentNumbered)
+  | withdrawn
 
 pub Event is Json { tag = :member("type") }
 

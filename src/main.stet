@@ -13,6 +13,7 @@ import server/saved_state
 import ./access
 import ./routes/accounts
 import ./routes/destinations
+import ./routes/documents
 import ./routes/files
 import ./routes/roles
 import ./state { admin_role, database }
@@ -29,6 +30,7 @@ fn add_routes(edit router: http.Router<Text>) {
   roles.add_routes(edit router)
   destinations.add_routes(edit router)
   files.add_routes(edit router)
+  documents.add_routes(edit router)
   router.health("/healthz", () => true)
 }
 

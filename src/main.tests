@@ -89,3 +89,39 @@ test "the history says who did what, and leaves out what changed nothing" with s
     expect sign_up("bea").get("{case.path}/history").status() == 404
   })
 }
+
+// A scene begins on 2027-03-01.
+test "a document is applied for, issued and verified, in that order" with scenarios {
+  with_server(() => {
+    case = open_case()
+    issue = "{case.path}/documents/1/issue"
+    expect case.record("police", "2027-02-20").status() == 200
+    expect case.review(1, "verify").text_at("error") == "not_issued"
+    expect case.agent.post(issue, `{"issued_on":"2027-03-01"}`).status() == 200
+    expect case.agent.post(issue, `{"issued_on":"2027-02-25"}`).text_at("error") == "already_issued"
+
+    for other in [case.agent, case.nurse, case.officer] {
+      expect other.post("{case.path}/documents/1/verify", "").status() == 403
+    }
+
+    expect case.review(1, "verify").text_at("documents.0.review") == "verified"
+    expect case.review(1, "reject").text_at("documents.0.review") == "rejected"
+    expect case.review(1, "verify").text_at("error") == "rejected"
+    for number in [0, 2] { expect case.review(number, "verify").status() == 404 }
+  })
+}
+
+test "a document with impossible dates isn't recorded" with scenarios {
+  with_server(() => {
+    case = open_case()
+    expect case.record("police", "2027-03-02").text_at("error") == "in_the_future"
+    expect case.record("police", "2027-03-01", "2027-03-02").text_at("error") == "in_the_future"
+    expect case.record("police", "2027-02-02", "2027-02-01").text_at("error") == "issued_too_early"
+    expect case.record("tattoo", "2027-02-01").text_at("error") == "not_a_step"
+    expect case.file().int_at("documents.size") == 0
+
+    _ = case.record("police", "2027-02-01")
+    backward = `{"issued_on":"2027-02-05","expires_on":"2027-02-04"}`
+    expect case.agent.post("{case.path}/documents/1/issue", backward).status() == 400
+  })
+}

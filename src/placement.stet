@@ -1,7 +1,12 @@
 // One nurse's file. Only this module's methods change one, so its claims hold for every route.
 import error
+import time { Date }
 import server/store
-import ./destination { Destination }
+import ./destination { Destination, Name }
+import ./document { Document, Issue }
+import ./validity { Certificate }
+
+pub const max_documents = 200
 
 pub data Person { id: Text, name: Text }
 
@@ -9,8 +14,16 @@ pub data Person { id: Text, name: Text }
 pub type Capacity = nurse | agent | verifier | employer | compliance
 
 // Why a file can't be changed as asked. The case's name is the error's code.
-pub table Refusal | message: error.Sentence {
-  withdrawn       | "The nurse has withdrawn this file."
+pub table Refusal    | status: u16 | message: error.Sentence {
+  withdrawn          | 409         | "The nurse has withdrawn this file."
+  not_a_step         | 400         | "The destination has no step for that document."
+  in_the_future      | 400         | "That date hasn't come yet."
+  issued_too_early   | 400         | "A document can't be issued before it's applied for."
+  too_many_documents | 409         | "The file has no room for another document."
+  no_such_document   | 404         | "The file has no document with that number."
+  already_issued     | 409         | "That document's issue is already recorded."
+  not_issued         | 409         | "That document hasn't been issued yet."
+  rejected           | 409         | "That document was rejected, so record it again."
 }
 
 pub data Terms { destination: Destination }
@@ -18,6 +31,7 @@ pub data Terms { destination: Destination }
 pub type Placement {
   pub readonly nurse: Person,
   pub readonly terms: Terms,
+  pub readonly documents: List<Document> = [],  // numbered from 1, and never removed
   pub readonly is_withdrawn: Bool = false,
 }
   // A file never passes to another nurse, and nothing changes once she has withdrawn.
@@ -32,9 +46,62 @@ pub fn Placement.new(take nurse: Person, take destination: Destination) -> Place
   Placement { nurse, terms: Terms { destination } }
 }
 
+pub fn Placement.cleared(self) -> List<Certificate> {
+  document.cleared(@terms.destination, @documents)
+}
+
+// Returns the new document's number.
+pub fn Placement.record_application(edit self, name: Name, applied_on: Date, today: Date) -> Int {
+  @check_open()
+  step = @terms.destination.step_for(name) else fail Refusal.not_a_step
+  if applied_on > today { fail Refusal.in_the_future }
+  if @documents.size >= max_documents { fail Refusal.too_many_documents }
+
+  obtained_for = @terms.destination.name
+  @documents.push(Document { name, obtained_for, is_reusable: step.reusable, applied_on })
+  @documents.size
+}
+
+// A document's dates are fixed from here on, so they're the ones that a verifier has seen.
+pub fn Placement.record_issue(edit self, number: Int, issue: Issue, today: Date) {
+  @check_open()
+  at = @position_of(number)
+  if @documents[at].review is :rejected { fail Refusal.rejected }
+  if @documents[at].issue is not none { fail Refusal.already_issued }
+  if issue.issued_on < @documents[at].applied_on { fail Refusal.issued_too_early }
+  if issue.issued_on > today { fail Refusal.in_the_future }
+
+  @documents[at].issue = issue
+}
+
+pub fn Placement.verify(edit self, number: Int) {
+  @check_open()
+  at = @position_of(number)
+  if @documents[at].review is :rejected { fail Refusal.rejected }
+  if @documents[at].issue is none { fail Refusal.not_issued }
+
+  @documents[at].review = :verified
+}
+
+// This works on a verified document too, as when it turns out to be forged.
+pub fn Placement.reject(edit self, number: Int) {
+  @check_open()
+  at = @position_of(number)
+  @documents[at].review = :rejected
+}
+
 // This can't be refused, whatever stage the file has reached.
 pub fn Placement.withdraw(edit self) {
   claim @is_withdrawn
 
   @is_withdrawn = true
+}
+
+fn Placement.check_open(self) {
+  if @is_withdrawn { fail Refusal.withdrawn }
+}
+
+fn Placement.position_of(self, number: Int) -> Size {
+  if not (1 <= number <= @documents.size) { fail Refusal.no_such_document }
+  number - 1
 }

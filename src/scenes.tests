@@ -62,3 +62,21 @@ pub fn open_case() -> Case {
 
 // The file as its nurse sees it.
 pub fn Case.file(self) -> Reply { @nurse.get(@path) }
+
+pub fn Case.record(self, document: Str, applied_on: Str, issued_on: Str? = none) -> Reply {
+  var body = json.object().put("document", document).put("applied_on", applied_on)
+  if issued_on is some(date) {
+    body = body.object("issue", json.object().put("issued_on", date))
+  }
+
+  @agent.post("{@path}/documents", body.finish())
+}
+
+pub fn Case.review(self, number: Int, verdict: Str) -> Reply {
+  @verifier.post("{@path}/documents/{number}/{verdict}", "")
+}
+
+pub fn Case.add_verified(self, document: Str, applied_on: Str, issued_on: Str) {
+  number = @record(document, applied_on, issued_on).int_at("documents.size")
+  expect @review(number, "verify").status() == 200
+}

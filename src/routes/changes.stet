@@ -27,7 +27,7 @@ pub fn apply(
   actor = actor_in(tx, opened.capacity)
   var file = copy opened.file
   event = change(edit file, actor) catch Refusal(refusal) {
-    fail error.conflict(refusal.message, code: "{refusal}")
+    fail error.new(refusal.status, refusal.message, code: "{refusal}")
   }
 
   if file != opened.file { save(edit state, tx, id, file, actor, event) }

@@ -10,7 +10,7 @@ import ../placement { Person, Placement }
 import ../state { database }
 import ./changes
 import ./paging { Page, Wanted }
-import ./views { FileView }
+import ./views { FileView, Summary }
 
 pub fn add_routes(edit router: http.Router<Text>) {
   router.write("POST /files", create)
@@ -35,18 +35,18 @@ fn create(caller: SignedIn<Text>, request: Request, new: NewFile) -> Response {
   })
 }
 
-fn list(caller: SignedIn<Text>, request: Request, wanted: Wanted) -> Page<FileView> {
+fn list(caller: SignedIn<Text>, request: Request, wanted: Wanted) -> Page<Summary> {
   database.read(request, state => {
     viewer = access.viewer_for(state, caller)
     if viewer.is_staff() {
       return Page.of(state.files.all().page(wanted.from, wanted.limit, (id, stored) => {
-        views.file_view(id, try access.read_file(viewer, stored))
+        views.summary(id, (try access.read_file(viewer, stored)).file)
       }))
     }
 
     own = state.files.all_with_key(it => it.party, viewer.id)
     Page.of(own.page(wanted.from, wanted.limit, (id, stored) => {
-      views.file_view(id, try access.read_file(viewer, stored))
+      views.summary(id, (try access.read_file(viewer, stored)).file)
     }))
   })
 }

@@ -1,0 +1,64 @@
+// A document in a nurse's file, and the days for which a destination accepts it.
+import json { Json }
+import time { Date }
+import ./days { end_of_time }
+import ./destination { Destination, Name, Step }
+import ./validity { Certificate }
+
+pub type Review = pending | verified | rejected
+pub Review is Json
+
+// `expires_on` is the last valid day that's printed on it, if any is.
+pub data Issue { issued_on: Date, expires_on: Date? = none }
+  where (expires_on else issued_on) >= issued_on
+
+pub data Document {
+  name: Name,
+  obtained_for: Name,  // the file's destination when this was recorded
+  is_reusable: Bool,   // what that destination said of it
+  applied_on: Date,
+  issue: Issue? = none,  // none while it's being processed
+  review: Review = :pending,
+}
+
+// A document moves to another destination only if both of them say that it can.
+pub fn Document.suits(self, destination: Str, step: Step) -> Bool {
+  @name == step.document and (@obtained_for == destination or (@is_reusable and step.reusable))
+}
+
+// Each destination counts its own period from the day of issue, and a printed date can cut it
+// short.
+pub fn Document.certificate(self, step: Step, issue: Issue) -> Certificate {
+  claim result.document == @name
+  claim result.applied == @applied_on.day_number() and result.issued == issue.issued_on.day_number()
+  claim if issue.expires_on is some(printed) { result.expires <= printed.day_number() }
+  claim if step.validity_days is some(days) { result.expires < result.issued + days }
+
+  issued = issue.issued_on.day_number()
+  printed: Int = if issue.expires_on is some(date) { date.day_number() } else { end_of_time }
+  Certificate {
+    document: @name,
+    applied: @applied_on.day_number(),
+    issued,
+    expires: min(printed, validity.last_valid_day(step, issued)),
+  }
+}
+
+// Returns none unless the document is verified, and the destination accepts it.
+pub fn Document.verified_for(self, destination: Destination) -> Certificate? {
+  claim if result is not none { @review is :verified }
+
+  step = try destination.step_for(@name)
+  if @review is not :verified or not @suits(destination.name, step) { return none }
+  @certificate(step, try @issue)
+}
+
+// The certificates that clear a step at this destination.
+pub fn cleared(destination: Destination, documents: [Document]) -> List<Certificate> {
+  claim validity.is_well_founded(destination.steps, result)
+  claim every one in result {
+    any document in documents { document.verified_for(destination) == some(one) }
+  }
+
+  validity.cleared(destination.steps, documents.filter_map(it => it.verified_for(destination)))
+}
