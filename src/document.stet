@@ -19,7 +19,7 @@ pub data Document {
   applied_on: Date,
   issue: Issue? = none,  // none while it's being processed
   review: Review = :pending,
-}
+} where (issue?.issued_on else applied_on) >= applied_on
 
 // A document moves to another destination only if both of them say that it can.
 pub fn Document.suits(self, destination: Str, step: Step) -> Bool {

@@ -3,6 +3,7 @@
 import json { Json }
 import ./destination { Name }
 import ./placement { Capacity }
+import ./terms { Window }
 
 pub data DestinationNamed { destination: Name }
 pub data DocumentNumbered { number: Int }
@@ -13,6 +14,8 @@ pub type Event =
   | document_issued(DocumentNumbered)
   | document_verified(DocumentNumbered)
   | document_rejected(DocumentNumbered)
+  | destination_set(DestinationNamed)
+  | departure_booked(Window)
   | withdrawn
 
 pub Event is Json { tag = :member("type") }

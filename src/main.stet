@@ -15,6 +15,7 @@ import ./routes/accounts
 import ./routes/destinations
 import ./routes/documents
 import ./routes/files
+import ./routes/offers
 import ./routes/roles
 import ./state { admin_role, database }
 
@@ -31,6 +32,7 @@ fn add_routes(edit router: http.Router<Text>) {
   destinations.add_routes(edit router)
   files.add_routes(edit router)
   documents.add_routes(edit router)
+  offers.add_routes(edit router)
   router.health("/healthz", () => true)
 }
 

@@ -125,3 +125,51 @@ test "a document with impossible dates isn't recorded" with scenarios {
     expect case.agent.post("{case.path}/documents/1/issue", backward).status() == 400
   })
 }
+
+test "a stage is blocked if a certificate expired while its document was processed" with scenarios {
+  with_server(() => {
+    case = open_case()
+    case.add_verified("passport", "2025-01-01", "2025-01-15")
+    case.add_verified("police", "2026-07-01", "2026-07-06")
+    case.add_verified("visa", "2026-12-10", "2027-02-08")
+    expect case.stages() == "cleared cleared blocked waiting"
+    expect case.file().json_at("stages.2.lapse")
+      == `{"document":"police","not_valid_on":"2027-01-02"}`
+
+    // The renewal was in time, but it counts only while it's verified.
+    _ = case.record("police", "2026-12-28", "2027-01-02")
+    expect case.stages() == "cleared cleared blocked waiting"
+    _ = case.review(4, "verify")
+    expect case.stages() == "cleared cleared cleared waiting"
+    _ = case.review(4, "reject")
+    expect case.stages() == "cleared cleared blocked waiting"
+  })
+}
+
+test "a stage needs its document until the end of the booked window" with scenarios {
+  with_server(() => {
+    case = open_case()
+    case.add_every_document()
+    expect case.book("2027-03-10", "2027-03-26").text_at("stages.3.valid_through") == "2027-03-26"
+    expect case.stages() == "cleared cleared cleared cleared"
+    _ = case.book("2027-03-10", "2027-03-27")
+    expect case.stages() == "cleared cleared cleared needs_renewal"
+    expect case.book("2027-02-28", "2027-03-27").text_at("error") == "in_the_past"
+    expect case.book("2027-03-10", "2027-03-09").status() == 400
+  })
+}
+
+test "a new destination reuses the verified documents that it accepts" with scenarios {
+  with_server(() => {
+    case = open_case()
+    case.add_every_document()
+    _ = case.book("2027-03-10", "2027-03-20")
+    _ = case.agent.put("/destinations/ireland", uk_steps.replace(`: 30,`, `: 4,`))
+    moved = case.agent.put("{case.path}/destination", `{"destination":"ireland"}`)
+    expect not moved.contains("first_day")
+    expect case.stages() == "cleared cleared waiting needs_renewal"
+
+    _ = case.agent.put("{case.path}/destination", `{"destination":"uk"}`)
+    expect case.stages() == "cleared cleared cleared cleared"
+  })
+}

@@ -4,7 +4,7 @@ import time { Date }
 import server/store
 import ./destination { Destination, Name }
 import ./document { Document, Issue }
-import ./validity { Certificate }
+import ./terms { Terms, Window }
 
 pub const max_documents = 200
 
@@ -18,6 +18,7 @@ pub table Refusal    | status: u16 | message: error.Sentence {
   withdrawn          | 409         | "The nurse has withdrawn this file."
   not_a_step         | 400         | "The destination has no step for that document."
   in_the_future      | 400         | "That date hasn't come yet."
+  in_the_past        | 400         | "That date has passed."
   issued_too_early   | 400         | "A document can't be issued before it's applied for."
   too_many_documents | 409         | "The file has no room for another document."
   no_such_document   | 404         | "The file has no document with that number."
@@ -25,8 +26,6 @@ pub table Refusal    | status: u16 | message: error.Sentence {
   not_issued         | 409         | "That document hasn't been issued yet."
   rejected           | 409         | "That document was rejected, so record it again."
 }
-
-pub data Terms { destination: Destination }
 
 pub type Placement {
   pub readonly nurse: Person,
@@ -46,8 +45,20 @@ pub fn Placement.new(take nurse: Person, take destination: Destination) -> Place
   Placement { nurse, terms: Terms { destination } }
 }
 
-pub fn Placement.cleared(self) -> List<Certificate> {
-  document.cleared(@terms.destination, @documents)
+// This also takes up new rules for the same destination. The window was chosen for one place, so it
+// doesn't move to another.
+pub fn Placement.set_destination(edit self, destination: Destination) {
+  claim @documents == old @documents
+  claim if succeeds { @terms.destination == destination }
+
+  is_same_place = destination.name == @terms.destination.name
+  @set_terms(if is_same_place { Terms { ..@terms, destination } } else { Terms { destination } })
+}
+
+pub fn Placement.book_departure(edit self, window: Window, today: Date) {
+  if window.first_day < today { fail Refusal.in_the_past }
+
+  @set_terms(Terms { ..@terms, departure: window })
 }
 
 // Returns the new document's number.
@@ -95,6 +106,11 @@ pub fn Placement.withdraw(edit self) {
   claim @is_withdrawn
 
   @is_withdrawn = true
+}
+
+fn Placement.set_terms(edit self, take new: Terms) {
+  @check_open()
+  @terms = new
 }
 
 fn Placement.check_open(self) {

@@ -80,3 +80,22 @@ pub fn Case.add_verified(self, document: Str, applied_on: Str, issued_on: Str) {
   number = @record(document, applied_on, issued_on).int_at("documents.size")
   expect @review(number, "verify").status() == 200
 }
+
+pub fn Case.book(self, first_day: Str, last_day: Str) -> Reply {
+  body = json.object().put("first_day", first_day).put("last_day", last_day).finish()
+  @agent.put("{@path}/departure", body)
+}
+
+// These allow a departure from 2027-03-01, when a scene begins, until the medical ends on 03-26.
+pub fn Case.add_every_document(self) {
+  @add_verified("passport", "2025-01-01", "2025-01-15")
+  @add_verified("police", "2026-12-01", "2026-12-06")
+  @add_verified("visa", "2026-12-10", "2027-02-08")
+  @add_verified("medical", "2027-02-22", "2027-02-25")
+}
+
+// The status of each stage, in order.
+pub fn Case.stages(self) -> Text {
+  file = @file()
+  List.filled_by(file.int_at("stages.size"), at => file.text_at("stages.{at}.status")).join(" ")
+}

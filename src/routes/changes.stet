@@ -51,5 +51,5 @@ pub fn save(edit state: State, tx: Tx, id: Str, file: Placement, actor: Actor, e
 
 pub fn reply(status: u16, state: State, tx: Tx, id: Str) -> Response {
   opened = access.open(state, access.writer_for(state, tx), id, :read)
-  http.json_of(status, views.file_view(id, opened))
+  http.json_of(status, views.file_view(id, opened, days.today(tx.now)))
 }

@@ -4,6 +4,7 @@ import json { Json }
 import server/http { Request, Response, SignedIn }
 import server/verbs { Verbs }
 import ../access
+import ../days
 import ../destination { Name }
 import ../history { DestinationNamed, Entry }
 import ../placement { Person, Placement }
@@ -52,8 +53,9 @@ fn list(caller: SignedIn<Text>, request: Request, wanted: Wanted) -> Page<Summar
 }
 
 fn show(caller: SignedIn<Text>, request: Request, id: Str) -> FileView {
+  today = days.today(Clock.now())
   database.read(request, state => {
-    views.file_view(id, access.open(state, access.viewer_for(state, caller), id, :read))
+    views.file_view(id, access.open(state, access.viewer_for(state, caller), id, :read), today)
   })
 }
 

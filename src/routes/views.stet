@@ -4,8 +4,11 @@ import format
 import json { Json }
 import time { Date }
 import ../access { Opened }
+import ../days
 import ../document { Document, Review }
 import ../placement { Placement }
+import ../stages { Stage }
+import ../terms { Window }
 
 type Status = open | withdrawn
 
@@ -22,15 +25,43 @@ pub fn summary(id: Str, file: Placement) -> Summary {
 
 pub data FileView is Json {
   summary: format.Flat<Summary>,
+  departure: Window?,
+  stages: List<StageView>,
   documents: List<DocumentView>?,  // left out for an employer
 }
 
-pub fn file_view(id: Str, opened: Opened) -> FileView {
+pub fn file_view(id: Str, opened: Opened, today: Date) -> FileView {
   file = opened.file
+
+  // Until a departure is booked, the stages say whether she could leave today.
+  window = file.terms.departure else Window { first_day: today, last_day: today }
   documents = List.filled_by(file.documents.size, at => document_view(at + 1, file.documents[at]))
   FileView {
     summary: format.Flat(summary(id, file)),
+    departure: file.terms.departure,
+    stages: stages.list(file.terms.destination, file.documents, window.span()).map(stage_view),
     documents: if opened.may(:read_details) { documents } else { none },
+  }
+}
+
+data LapseView { document: Text, not_valid_on: Date }
+data StageView { document: Text, status: Text, valid_through: Date?, lapse: LapseView? }
+
+fn stage_view(stage: Stage) -> StageView {
+  StageView {
+    document: stage.step.document,
+    status: match stage.standing {
+      :waiting => "waiting"
+      :blocked(_) => "blocked"
+      :needs_renewal => "needs_renewal"
+      :cleared => "cleared"
+    },
+    valid_through: if stage.last_valid_day is some(day) { days.end_date(day) } else { none },
+    lapse: if stage.standing is :blocked(lapse) {
+      LapseView { document: lapse.document, not_valid_on: days.date_of(lapse.day) }
+    } else {
+      none
+    },
   }
 }
 

@@ -1,0 +1,43 @@
+// An agent sets the terms of a file: where the nurse goes, and when.
+import error
+import json { Json }
+import server/http { Request, Response, SignedIn }
+import server/verbs { Verbs }
+import ../destination { Name }
+import ../history { DestinationNamed }
+import ../state { database }
+import ../terms { Window }
+import ./changes
+
+pub fn add_routes(edit router: http.Router<Text>) {
+  router.write("PUT /files/:id/destination", set_destination)
+
+  // allow(mass-assignment): the agent sets both days of the window.
+  router.write("PUT /files/:id/departure", book_departure)
+}
+
+data NewDestination is Json { destination: Name }
+
+fn set_destination(
+  caller: SignedIn<Text>,
+  request: Request,
+  id: Str,
+  new: NewDestination,
+) -> Response {
+  database.write(request, caller, (state, tx) => {
+    found = state.destination(new.destination)
+    changes.apply(edit state, tx, id, :prepare, (file, _) => {
+      file.set_destination(error.check_field("destination", found, "is unknown"))
+      :destination_set(DestinationNamed { destination: new.destination })
+    })
+  })
+}
+
+fn book_departure(caller: SignedIn<Text>, request: Request, id: Str, window: Window) -> Response {
+  database.write(request, caller, (state, tx) => {
+    changes.apply(edit state, tx, id, :prepare, (file, actor) => {
+      file.book_departure(window, actor.today)
+      :departure_booked(window)
+    })
+  })
+}

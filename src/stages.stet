@@ -1,0 +1,36 @@
+// How far each of a destination's steps has come.
+import ./days { Span }
+import ./destination { Destination, Step }
+import ./document { Document }
+import ./validity { Certificate, Lapse }
+
+pub type Standing =
+  | waiting         // It has no verified document.
+  | blocked(Lapse)  // It has one, but a prerequisite wasn't valid while that was processed.
+  | needs_renewal   // Its document doesn't last for the departure.
+  | cleared
+
+pub data Stage { step: Step, standing: Standing, last_valid_day: Int? }
+
+pub fn list(destination: Destination, documents: [Document], window: Span) -> List<Stage> {
+  held = document.cleared(destination, documents)
+  verified = documents.filter_map(it => it.verified_for(destination))
+  destination.steps.map(step => Stage {
+    step,
+    standing: standing(step, verified, held, window),
+    last_valid_day: held.filter(one => one.document == step.document).map(one => one.expires).max(),
+  })
+}
+
+fn standing(step: Step, verified: [Certificate], held: [Certificate], window: Span) -> Standing {
+  claim (result is :cleared)
+    == (held.any(one => one.document == step.document)
+      and (not step.needed_at_departure or validity.can_leave_with(step, held, window)))
+
+  if held.any(one => one.document == step.document) {
+    return if validity.stops_departure(step, held, window) { :needs_renewal } else { :cleared }
+  }
+
+  latest = verified.last_where(one => one.document == step.document) else return :waiting
+  :blocked(validity.find_lapse(step, latest, held) else panic("one with no lapse has cleared"))
+}
