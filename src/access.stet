@@ -7,6 +7,7 @@ import server/saved_state { Tx }
 import ./history { Entry }
 import ./placement { Capacity, Placement }
 import ./state { Role, State }
+import ./terms { Person }
 
 // Who is asking. The role is looked up for each request, so a change to it applies at once.
 pub check Viewer { pub readonly id: Text, role: Role? }
@@ -26,6 +27,14 @@ pub fn Viewer.permit_agent(self) {
 
 pub fn Viewer.is_staff(self) -> Bool { @role is some(:agent | :verifier | :compliance) }
 
+// Returns none unless the member with this name is an employer.
+pub fn employer_named(state: State, tx: Tx, name: Str) -> Person? {
+  member = try tx.members.by_name(name)
+  if state.roles.get(member.id) is not some(:employer) { return none }
+  Person { id: member.id, name: member.name }
+}
+
+// The details are the documents, the plan and the history, which has other employers' offers.
 pub type Action = read | read_details | prepare | review | withdraw
 
 table may(capacity: Capacity, action: Action) -> Bool {
@@ -52,7 +61,7 @@ pub fn read_file(viewer: Viewer, stored: Private<Placement>) -> Opened? {
     :agent => :agent
     :verifier => :verifier
     :compliance => :compliance
-    :employer => return none
+    :employer => if file.is_employer(viewer.id) { :employer } else { return none }
   }
 
   Opened { file, capacity }

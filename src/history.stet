@@ -3,7 +3,7 @@
 import json { Json }
 import ./destination { Name }
 import ./placement { Capacity }
-import ./terms { Window }
+import ./terms { Offer, Window }
 
 pub data DestinationNamed { destination: Name }
 pub data DocumentNumbered { number: Int }
@@ -15,6 +15,7 @@ pub type Event =
   | document_verified(DocumentNumbered)
   | document_rejected(DocumentNumbered)
   | destination_set(DestinationNamed)
+  | contract_set(Offer)
   | departure_booked(Window)
   | withdrawn
 

@@ -1,6 +1,8 @@
 // These tests run the real server on a simulated network, disk and clock.
 import server/scenarios { anonymous }
-import ./scenes { admin_settings, appointed, log_in, open_case, open_file, sign_up, uk_steps }
+import ./scenes {
+  admin_settings, appointed, log_in, offer, open_case, open_file, sign_up, uk_steps,
+}
 
 fn with_server(scene: fn()) { scenarios.run(main, settings: admin_settings, scene) }
 
@@ -171,5 +173,45 @@ test "a new destination reuses the verified documents that it accepts" with scen
 
     _ = case.agent.put("{case.path}/destination", `{"destination":"uk"}`)
     expect case.stages() == "cleared cleared cleared cleared"
+  })
+}
+
+test "an employer sees the terms and stages while the contract is theirs" with scenarios {
+  with_server(() => {
+    case = open_case()
+    case.add_every_document()
+    expect case.set_contract(offer).json_at("contract.pay.amount") == "2400.500"
+    seen = case.employer.get(case.path)
+    expect seen.int_at("contract.months") == 36 and seen.int_at("stages.size") == 4
+    expect not seen.contains("documents")
+    expect case.employer.get("/files").int_at("items.size") == 1
+    expect case.employer.get("{case.path}/history").status() == 403
+    expect case.employer.put("{case.path}/contract", offer).status() == 403
+
+    rival = appointed("rita", "employer")
+    expect rival.get(case.path).status() == 404
+    _ = case.set_contract(offer.replace("emma", "rita"))
+    expect rival.get(case.path).status() == 200
+    expect case.employer.get(case.path).status() == 404
+    expect case.employer.get("/files").int_at("items.size") == 0
+  })
+}
+
+test "a contract needs an employer, pay, a workplace and a length" with scenarios {
+  with_server(() => {
+    case = open_case()
+    slips = [
+      ("emma", "vera"),
+      ("2400.50", "0"),
+      ("GBP", "gbp"),
+      ("Leeds General Infirmary", " "),
+      ("36", "0"),
+    ]
+    for (right, wrong) in slips {
+      expect case.set_contract(offer.replace(right, wrong)).status() == 400
+    }
+
+    _ = log_in("admin").put("/roles/ana", `{"role":"employer"}`)
+    expect case.set_contract(offer.replace("emma", "ana")).text_at("error") == "own_employer"
   })
 }

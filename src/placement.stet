@@ -4,11 +4,9 @@ import time { Date }
 import server/store
 import ./destination { Destination, Name }
 import ./document { Document, Issue }
-import ./terms { Terms, Window }
+import ./terms { Contract, Person, Terms, Window }
 
 pub const max_documents = 200
-
-pub data Person { id: Text, name: Text }
 
 // The part that someone plays in a file.
 pub type Capacity = nurse | agent | verifier | employer | compliance
@@ -16,6 +14,7 @@ pub type Capacity = nurse | agent | verifier | employer | compliance
 // Why a file can't be changed as asked. The case's name is the error's code.
 pub table Refusal    | status: u16 | message: error.Sentence {
   withdrawn          | 409         | "The nurse has withdrawn this file."
+  own_employer       | 400         | "A nurse can't be her own employer."
   not_a_step         | 400         | "The destination has no step for that document."
   in_the_future      | 400         | "That date hasn't come yet."
   in_the_past        | 400         | "That date has passed."
@@ -45,14 +44,26 @@ pub fn Placement.new(take nurse: Person, take destination: Destination) -> Place
   Placement { nurse, terms: Terms { destination } }
 }
 
-// This also takes up new rules for the same destination. The window was chosen for one place, so it
-// doesn't move to another.
+// This also takes up new rules for the same destination. The contract and the window were for one
+// place, so they don't move to another.
 pub fn Placement.set_destination(edit self, destination: Destination) {
   claim @documents == old @documents
   claim if succeeds { @terms.destination == destination }
 
   is_same_place = destination.name == @terms.destination.name
   @set_terms(if is_same_place { Terms { ..@terms, destination } } else { Terms { destination } })
+}
+
+pub fn Placement.set_contract(edit self, contract: Contract) {
+  claim if succeeds { @terms.contract == some(contract) }
+
+  if contract.employer.id == @nurse.id { fail Refusal.own_employer }
+
+  @set_terms(Terms { ..@terms, contract })
+}
+
+pub fn Placement.is_employer(self, member_id: Str) -> Bool {
+  @terms.contract is some(contract) and contract.employer.id == member_id
 }
 
 pub fn Placement.book_departure(edit self, window: Window, today: Date) {

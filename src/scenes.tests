@@ -99,3 +99,10 @@ pub fn Case.stages(self) -> Text {
   file = @file()
   List.filled_by(file.int_at("stages.size"), at => file.text_at("stages.{at}.status")).join(" ")
 }
+
+pub const offer = """
+  \{"employer": "emma", "pay": \{"amount": 2400.50, "currency": "GBP", "per": "month"},
+    "workplace": "Leeds General Infirmary", "months": 36}
+  """
+
+pub fn Case.set_contract(self, body: Str) -> Reply { @agent.put("{@path}/contract", body) }

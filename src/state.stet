@@ -19,7 +19,9 @@ pub data FileIndexes { party: store.Index<Text> }
 
 pub FileIndexes is store.Indexes<Text, Private<Placement>> {
   fn add_keys(edit self, _id: Text, stored: Private<Placement>) {
-    @party.add(stored.read_for_index(@party).nurse.id)
+    file = stored.read_for_index(@party)
+    @party.add(file.nurse.id)
+    if file.terms.contract is some(contract) { @party.add(contract.employer.id) }
   }
 }
 

@@ -1,7 +1,7 @@
 // These tests break each rule in `State.rules` on purpose. The routes never do, so nothing else
 // would notice if a rule were weakened or removed.
 import ./destination { Step }
-import ./placement { Person }
+import ./terms { Person }
 
 const steps: Steps = [Step { document: "visa", processing_days: 1, reusable: false }]
 

@@ -7,8 +7,9 @@ import server/saved_state { Tx }
 import ../access { Action }
 import ../days
 import ../history { Entry, Event }
-import ../placement { Capacity, Person, Placement, Refusal }
+import ../placement { Capacity, Placement, Refusal }
 import ../state { State }
+import ../terms { Person }
 import ./views
 
 // Who is making a change, and on what day.

@@ -7,8 +7,9 @@ import ../access
 import ../days
 import ../destination { Name }
 import ../history { DestinationNamed, Entry }
-import ../placement { Person, Placement }
+import ../placement { Placement }
 import ../state { database }
+import ../terms { Person }
 import ./changes
 import ./paging { Page, Wanted }
 import ./views { FileView, Summary }

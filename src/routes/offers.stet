@@ -1,16 +1,20 @@
-// An agent sets the terms of a file: where the nurse goes, and when.
+// An agent sets the terms of a file: where the nurse goes, on what contract, and when.
 import error
 import json { Json }
 import server/http { Request, Response, SignedIn }
 import server/verbs { Verbs }
+import ../access
 import ../destination { Name }
 import ../history { DestinationNamed }
 import ../state { database }
-import ../terms { Window }
+import ../terms { Contract, Offer, Window }
 import ./changes
 
 pub fn add_routes(edit router: http.Router<Text>) {
   router.write("PUT /files/:id/destination", set_destination)
+
+  // allow(mass-assignment): the agent sets every field of an offer.
+  router.write("PUT /files/:id/contract", set_contract)
 
   // allow(mass-assignment): the agent sets both days of the window.
   router.write("PUT /files/:id/departure", book_departure)
@@ -29,6 +33,24 @@ fn set_destination(
     changes.apply(edit state, tx, id, :prepare, (file, _) => {
       file.set_destination(error.check_field("destination", found, "is unknown"))
       :destination_set(DestinationNamed { destination: new.destination })
+    })
+  })
+}
+
+fn set_contract(caller: SignedIn<Text>, request: Request, id: Str, offer: Offer) -> Response {
+  database.write(request, caller, (state, tx) => {
+    found = access.employer_named(state, tx, offer.employer)
+    changes.apply(edit state, tx, id, :prepare, (file, _) => {
+      employer = error.check_field("employer", found, "isn't an employer's name")
+      contract = Contract {
+        employer,
+        pay: offer.pay,
+        workplace: offer.workplace,
+        months: offer.months,
+      }
+
+      file.set_contract(contract)
+      :contract_set(contract.to_offer())
     })
   })
 }

@@ -8,7 +8,7 @@ import ../days
 import ../document { Document, Review }
 import ../placement { Placement }
 import ../stages { Stage }
-import ../terms { Window }
+import ../terms { Offer, Window }
 
 type Status = open | withdrawn
 
@@ -25,6 +25,7 @@ pub fn summary(id: Str, file: Placement) -> Summary {
 
 pub data FileView is Json {
   summary: format.Flat<Summary>,
+  contract: Offer?,
   departure: Window?,
   stages: List<StageView>,
   documents: List<DocumentView>?,  // left out for an employer
@@ -38,6 +39,7 @@ pub fn file_view(id: Str, opened: Opened, today: Date) -> FileView {
   documents = List.filled_by(file.documents.size, at => document_view(at + 1, file.documents[at]))
   FileView {
     summary: format.Flat(summary(id, file)),
+    contract: file.terms.contract?.to_offer(),
     departure: file.terms.departure,
     stages: stages.list(file.terms.destination, file.documents, window.span()).map(stage_view),
     documents: if opened.may(:read_details) { documents } else { none },
