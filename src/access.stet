@@ -35,13 +35,14 @@ pub fn employer_named(state: State, tx: Tx, name: Str) -> Person? {
 }
 
 // The details are the documents, the plan and the history, which has other employers' offers.
-pub type Action = read | read_details | prepare | review | withdraw
+pub type Action = read | read_details | prepare | review | sign | withdraw
 
 table may(capacity: Capacity, action: Action) -> Bool {
   _         | :read         => true
   _         | :read_details => capacity is not :employer
   :agent    | :prepare      => true
   :verifier | :review       => true
+  _         | :sign         => capacity is not :agent
   :nurse    | :withdraw     => true
   _         | _             => false
 }

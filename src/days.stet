@@ -4,8 +4,11 @@ import time { Date }
 // Later than any date. It's the last day of a document that never expires.
 pub const end_of_time = 10_000_000
 
+// This has room for any date, and for adding a period to `end_of_time`.
+pub type Day = Int where -1_000_000_000 <= it <= 1_000_000_000
+
 // The days from `first` to `last`, including both.
-pub data Span { first: Int, last: Int }
+pub data Span { first: Day, last: Day }
 
 pub fn Span.has(self, day: Int) -> Bool { @first <= day <= @last }
 

@@ -17,8 +17,10 @@ pub type Event =
   | destination_set(DestinationNamed)
   | contract_set(Offer)
   | departure_booked(Window)
+  | signed
   | withdrawn
 
 pub Event is Json { tag = :member("type") }
 
-pub data Entry is Json { at: Moment, by: Text, capacity: Capacity, event: Event }
+// `revision` is the file's, after the event.
+pub data Entry is Json { at: Moment, by: Text, capacity: Capacity, revision: Int, event: Event }

@@ -17,6 +17,7 @@ import ./routes/documents
 import ./routes/files
 import ./routes/offers
 import ./routes/roles
+import ./routes/signatures
 import ./state { admin_role, database }
 
 // No route can look inside a stored file or its history without asking access.stet.
@@ -33,6 +34,7 @@ fn add_routes(edit router: http.Router<Text>) {
   files.add_routes(edit router)
   documents.add_routes(edit router)
   offers.add_routes(edit router)
+  signatures.add_routes(edit router)
   router.health("/healthz", () => true)
 }
 

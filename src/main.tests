@@ -1,7 +1,8 @@
 // These tests run the real server on a simulated network, disk and clock.
-import server/scenarios { anonymous }
+import tasks
+import server/scenarios { anonymous, day, wait }
 import ./scenes {
-  admin_settings, appointed, log_in, offer, open_case, open_file, sign_up, uk_steps,
+  admin_settings, appointed, log_in, offer, open_case, open_file, ready_case, sign_up, uk_steps,
 }
 
 fn with_server(scene: fn()) { scenarios.run(main, settings: admin_settings, scene) }
@@ -213,5 +214,145 @@ test "a contract needs an employer, pay, a workplace and a length" with scenario
 
     _ = log_in("admin").put("/roles/ana", `{"role":"employer"}`)
     expect case.set_contract(offer.replace("emma", "ana")).text_at("error") == "own_employer"
+  })
+}
+
+test "the verifier, the employer, compliance and the nurse sign in turn" with scenarios {
+  with_server(() => {
+    case = ready_case()
+    expect case.sign(case.agent).status() == 403
+    for turn, signer in case.signers() {
+      expect case.file().text_at("status") == "open"
+      for other, outsider in case.signers() {
+        if other != turn { expect case.sign(outsider).text_at("error") == "out_of_turn" }
+      }
+
+      expect case.sign(signer).int_at("signatures.size") == turn + 1
+    }
+
+    expect case.file().text_at("status") == "cleared"
+    expect case.sign(case.nurse).text_at("error") == "out_of_turn"
+  })
+}
+
+test "nobody signs twice by changing roles, or clears her own file" with scenarios {
+  with_server(() => {
+    (case, admin) = (ready_case(), log_in("admin"))
+    _ = admin.put("/roles/ana", `{"role":"verifier"}`)
+    expect case.sign(case.nurse).text_at("error") == "out_of_turn"
+    expect case.nurse.post("{case.path}/documents/1/verify", "").status() == 403
+
+    for signer in [case.verifier, case.employer] { _ = case.sign(signer) }
+    _ = admin.put("/roles/vera", `{"role":"compliance"}`)
+    expect case.sign(case.verifier).text_at("error") == "same_signer"
+  })
+}
+
+test "a signature needs a contract, a window that hasn't passed and valid documents"
+    with scenarios {
+  with_server(() => {
+    case = open_case()
+    expect case.sign(case.verifier).text_at("error") == "no_contract"
+    _ = case.set_contract(offer)
+    expect case.sign(case.verifier).text_at("error") == "no_departure"
+    _ = case.book("2027-03-01", "2027-03-27")
+    case.add_every_document()
+    expect case.sign(case.verifier).text_at("error") == "not_valid"
+
+    _ = case.book("2027-03-01", "2027-03-02")
+    wait(day)
+    expect case.sign(case.verifier).status() == 200
+    wait(day)
+    expect case.sign(case.employer).text_at("error") == "window_passed"
+    expect case.file().text_at("status") == "window_passed"
+  })
+}
+
+test "any change to the contract needs fresh consent, even if it's changed back" with scenarios {
+  (was, now) = each(
+    ("2400.50", "2400.499"),
+    ("GBP", "PHP"),
+    (`"month"`, `"year"`),
+    ("Leeds", "York"),
+    ("36", "37"),
+  )
+  with_server(() => {
+    case = ready_case()
+    case.sign_all()
+    approved = case.revision()
+    expect case.set_contract(offer).text_at("status") == "cleared"
+
+    for body in [offer.replace(was, now), offer] {
+      changed = case.set_contract(body)
+      expect changed.text_at("status") == "open" and changed.int_at("signatures.size") == 0
+    }
+
+    for signer in case.signers()[..3] { _ = case.sign(signer) }
+    expect case.sign_at(case.nurse, approved).text_at("error") == "outdated"
+    expect case.sign(case.nurse).text_at("status") == "cleared"
+  })
+}
+
+test "a pay cut that races the nurse's approval never has her consent" with scenarios {
+  with_server(() => {
+    case = ready_case()
+    for signer in case.signers()[..3] { _ = case.sign(signer) }
+    seen = case.revision()
+    _ = simulate(only: [], () => tasks.map_index(2, turn => {
+      if turn == 0 {
+        case.sign_at(case.nurse, seen)
+      } else {
+        case.set_contract(offer.replace("2400", "900"))
+      }
+    }))
+
+    expect case.file().json_at("contract.pay.amount") == "900.500"
+    expect case.file().int_at("signatures.size") == 0
+  })
+}
+
+test "rejecting a document undoes the signatures only if they relied on it" with scenarios {
+  with_server(() => {
+    case = ready_case()
+    case.sign_all()
+    case.add_verified("medical", "2027-02-26", "2027-03-01")
+    expect case.review(4, "reject").text_at("status") == "cleared"
+
+    // The visa relied on the police clearance.
+    expect case.review(2, "reject").int_at("signatures.size") == 0
+    expect case.sign(case.verifier).text_at("error") == "not_valid"
+  })
+}
+
+test "a file isn't cleared under rules that have since changed" with scenarios {
+  with_server(() => {
+    case = ready_case()
+    case.sign_all()
+    _ = case.agent.put("/destinations/uk", uk_steps.replace(": 90,", ": 80,"))
+    expect case.file().text_at("status") == "rules_changed"
+    expect case.sign(case.verifier).text_at("error") == "rules_changed"
+
+    updated = case.agent.put("{case.path}/destination", `{"destination":"uk"}`)
+    expect updated.text_at("next_signer") == "verifier"
+    case.sign_all()
+  })
+}
+
+test "a nurse can withdraw after any signature, and then nothing changes" with scenarios {
+  signed = each(0..=4)
+  with_server(() => {
+    case = ready_case()
+    for signer in case.signers()[..signed] { _ = case.sign(signer) }
+    withdrawn = case.nurse.post("{case.path}/withdraw", "")
+    expect withdrawn.text_at("status") == "withdrawn"
+
+    attempts = case.signers().map(signer => case.sign(signer)) + [
+      case.set_contract(offer),
+      case.book("2027-03-11", "2027-03-12"),
+      case.record("police", "2027-03-01"),
+      case.review(1, "reject"),
+    ]
+    expect attempts.all(reply => reply.text_at("error") == "withdrawn")
+    expect case.file().body == withdrawn.body
   })
 }

@@ -5,11 +5,16 @@ import server/store
 import ./destination { Destination, Name }
 import ./document { Document, Issue }
 import ./terms { Contract, Person, Terms, Window }
+import ./validity
 
 pub const max_documents = 200
 
 // The part that someone plays in a file.
 pub type Capacity = nurse | agent | verifier | employer | compliance
+
+const signing_order: [Capacity; 4] = [:verifier, :employer, :compliance, :nurse]
+
+pub data Signature { by: Person, capacity: Capacity, revision: Int }
 
 // Why a file can't be changed as asked. The case's name is the error's code.
 pub table Refusal    | status: u16 | message: error.Sentence {
@@ -24,14 +29,46 @@ pub table Refusal    | status: u16 | message: error.Sentence {
   already_issued     | 409         | "That document's issue is already recorded."
   not_issued         | 409         | "That document hasn't been issued yet."
   rejected           | 409         | "That document was rejected, so record it again."
+  outdated           | 409         | "That isn't the file's current revision, so read it again."
+  out_of_turn        | 409         | "The verifier, the employer, compliance and the nurse sign in that order."
+  same_signer        | 409         | "Each signature has to be another person's."
+  no_contract        | 409         | "The file has no contract yet."
+  no_departure       | 409         | "The file has no departure window yet."
+  window_passed      | 409         | "The departure window has passed."
+  rules_changed      | 409         | "The destination's rules have changed, so set the destination again."
+  not_valid          | 409         | "A document isn't verified, or isn't valid on a day that it's needed."
 }
 
 pub type Placement {
   pub readonly nurse: Person,
   pub readonly terms: Terms,
   pub readonly documents: List<Document> = [],  // numbered from 1, and never removed
+  pub readonly revision: Int = 1,               // goes up whenever everyone has to sign afresh
+  pub readonly signatures: List<Signature> = [],
   pub readonly is_withdrawn: Bool = false,
 }
+  // Four different people sign in turn: a verifier, the contract's employer, compliance, the nurse.
+  claim @signatures.size <= 4
+  claim every turn, signature in @signatures {
+    signature.capacity == signing_order[turn]
+      and signature.revision == @revision
+      and (signature.by.id == @nurse.id) == (turn == 3)
+      and (turn != 1 or @terms.contract?.employer.id == signature.by.id)
+  }
+  // allow(slow-guard): there are at most four.
+  claim every turn in 0..@signatures.size {
+    every earlier in 0..turn { @signatures[earlier].by.id != @signatures[turn].by.id }
+  }
+
+  // No signature stands without documents that are valid for the departure.
+  claim @signatures.is_empty() or has_valid_documents(@terms, @documents)
+
+  // No signature outlives the terms that it was for, and no revision's number is used twice.
+  claim every method { @revision >= old @revision }
+  claim every method {
+    if @terms != old @terms { @signatures.is_empty() and @revision > old @revision }
+  }
+
   // A file never passes to another nurse, and nothing changes once she has withdrawn.
   claim every method { @nurse == old @nurse }
   claim every method {
@@ -39,6 +76,12 @@ pub type Placement {
   }
 
 pub Placement is store.Row
+
+fn has_valid_documents(terms: Terms, documents: [Document]) -> Bool {
+  window = terms.departure else return false
+  held = document.cleared(terms.destination, documents)
+  validity.can_depart(terms.destination.steps, held, window.span())
+}
 
 pub fn Placement.new(take nurse: Person, take destination: Destination) -> Placement {
   Placement { nurse, terms: Terms { destination } }
@@ -80,7 +123,8 @@ pub fn Placement.record_application(edit self, name: Name, applied_on: Date, tod
   if @documents.size >= max_documents { fail Refusal.too_many_documents }
 
   obtained_for = @terms.destination.name
-  @documents.push(Document { name, obtained_for, is_reusable: step.reusable, applied_on })
+  added = Document { name, obtained_for, is_reusable: step.reusable, applied_on }
+  @set_documents(@documents + [added])
   @documents.size
 }
 
@@ -93,7 +137,7 @@ pub fn Placement.record_issue(edit self, number: Int, issue: Issue, today: Date)
   if issue.issued_on < @documents[at].applied_on { fail Refusal.issued_too_early }
   if issue.issued_on > today { fail Refusal.in_the_future }
 
-  @documents[at].issue = issue
+  @replace_document(at, Document { ..@documents[at], issue })
 }
 
 pub fn Placement.verify(edit self, number: Int) {
@@ -102,14 +146,66 @@ pub fn Placement.verify(edit self, number: Int) {
   if @documents[at].review is :rejected { fail Refusal.rejected }
   if @documents[at].issue is none { fail Refusal.not_issued }
 
-  @documents[at].review = :verified
+  @replace_document(at, Document { ..@documents[at], review: :verified })
 }
 
 // This works on a verified document too, as when it turns out to be forged.
 pub fn Placement.reject(edit self, number: Int) {
   @check_open()
   at = @position_of(number)
-  @documents[at].review = :rejected
+  @replace_document(at, Document { ..@documents[at], review: :rejected })
+}
+
+// Returns none once the nurse has approved.
+pub fn Placement.next_signer(self) -> Capacity? { signing_order.get(@signatures.size) }
+
+// `rules` is the destination as the agency has it today.
+pub fn Placement.sign(edit self, signature: Signature, rules: Destination, today: Date) {
+  claim @signatures == if succeeds { old @signatures + [signature] } else { old @signatures }
+  claim if succeeds { @terms.contract is not none and @terms.destination == rules }
+  claim if succeeds {
+    @terms.departure is some(window) and today <= window.last_day
+  }
+
+  @check_open()
+  if signature.revision != @revision { fail Refusal.outdated }
+  if @terms.contract is none { fail Refusal.no_contract }
+  window = @terms.departure else fail Refusal.no_departure
+  if window.last_day < today { fail Refusal.window_passed }
+  if @terms.destination != rules { fail Refusal.rules_changed }
+  if not @is_turn_of(signature) { fail Refusal.out_of_turn }
+  if @signatures.any(earlier => earlier.by.id == signature.by.id) { fail Refusal.same_signer }
+  if not has_valid_documents(@terms, @documents) { fail Refusal.not_valid }
+
+  @signatures.push(signature)
+}
+
+fn Placement.is_turn_of(self, signature: Signature) -> Bool {
+  @next_signer() == some(signature.capacity)
+    and (signature.capacity is :nurse) == (signature.by.id == @nurse.id)
+    and (signature.capacity is not :employer or @is_employer(signature.by.id))
+}
+
+pub type Status = open | cleared | rules_changed | window_passed | withdrawn
+
+pub fn Placement.status(self, rules: Destination, today: Date) -> Status {
+  // Nobody is told that a file is cleared without the nurse's consent to it as it stands, or with
+  // documents that wouldn't get her there.
+  claim if result is :cleared {
+    not @is_withdrawn
+      and @signatures.size == 4
+      and @signatures[3].by.id == @nurse.id
+      and @signatures[3].revision == @revision
+      and @terms.destination == rules
+      and has_valid_documents(@terms, @documents)
+      and @terms.departure is some(window)
+      and today <= window.last_day
+  }
+
+  if @is_withdrawn { return :withdrawn }
+  if @terms.departure is some(window) and window.last_day < today { return :window_passed }
+  if @terms.destination != rules { return :rules_changed }
+  if @next_signer() is none { :cleared } else { :open }
 }
 
 // This can't be refused, whatever stage the file has reached.
@@ -121,7 +217,32 @@ pub fn Placement.withdraw(edit self) {
 
 fn Placement.set_terms(edit self, take new: Terms) {
   @check_open()
+  if new == @terms { return }
+
+  @start_signing_again()
   @terms = new
+}
+
+fn Placement.replace_document(edit self, at: Size, take new: Document) {
+  require not @is_withdrawn
+
+  var documents = copy @documents
+  documents[at] = new
+  @set_documents(documents)
+}
+
+fn Placement.set_documents(edit self, take new: List<Document>) {
+  require not @is_withdrawn
+
+  if not @signatures.is_empty() and not has_valid_documents(@terms, new) { @start_signing_again() }
+  @documents = new
+}
+
+fn Placement.start_signing_again(edit self) {
+  require not @is_withdrawn
+
+  @signatures.clear()
+  @revision += 1
 }
 
 fn Placement.check_open(self) {

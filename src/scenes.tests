@@ -106,3 +106,31 @@ pub const offer = """
   """
 
 pub fn Case.set_contract(self, body: Str) -> Reply { @agent.put("{@path}/contract", body) }
+
+pub fn Case.signers(self) -> List<TestClient> { [@verifier, @employer, @officer, @nurse] }
+
+pub fn Case.revision(self) -> Int { @file().int_at("revision") }
+
+pub fn Case.sign_at(self, signer: TestClient, revision: Int) -> Reply {
+  signer.post("{@path}/sign", json.object().put("revision", revision).finish())
+}
+
+pub fn Case.sign(self, signer: TestClient) -> Reply { @sign_at(signer, @revision()) }
+
+// Leaves the file with nothing missing but its signatures.
+pub fn Case.prepare(self) {
+  @add_every_document()
+  expect @set_contract(offer).status() == 200
+  expect @book("2027-03-10", "2027-03-20").status() == 200
+}
+
+pub fn Case.sign_all(self) {
+  for signer in @signers() { expect @sign(signer).status() == 200 }
+  expect @file().text_at("status") == "cleared"
+}
+
+pub fn ready_case() -> Case {
+  case = open_case()
+  case.prepare()
+  case
+}

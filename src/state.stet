@@ -40,6 +40,11 @@ pub fn State.destination(self, name: Name) -> Destination? {
   Destination { name, steps: try @destinations.get(name) }
 }
 
+// The file's destination as the agency has it today, which may be newer than the file's own copy.
+pub fn State.current_rules(self, file: Placement) -> Destination {
+  @destination(file.terms.destination.name) else panic("a destination is never removed")
+}
+
 pub State is saved_state.Stored {
   keeps_members = true
 
@@ -75,6 +80,16 @@ pub State is saved_state.Stored {
     })
 
     tx.guard_rule("only its nurse withdraws a file", withdrawn_by_nurse)
+
+    signed_in_person = files.all_changes(before.files, (_, was, now) => {
+      file = contents(now) else return true
+      file.signatures.all(signature => {
+        signature.by.id == tx.user_id
+          or (contents(was) is some(old_file) and old_file.signatures.has(signature))
+      })
+    })
+
+    tx.guard_rule("nobody signs for someone else", signed_in_person)
 
     is_recorded = files.all_changes(before.files, (id, _, _) => {
       history.count_under(id) > before.history.count_under(id)

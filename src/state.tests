@@ -1,7 +1,10 @@
 // These tests break each rule in `State.rules` on purpose. The routes never do, so nothing else
 // would notice if a rule were weakened or removed.
+import ./days
 import ./destination { Step }
-import ./terms { Person }
+import ./document { Issue }
+import ./placement { Signature }
+import ./terms { Contract, Pay, Person, Window }
 
 const steps: Steps = [Step { document: "visa", processing_days: 1, reusable: false }]
 
@@ -31,7 +34,14 @@ fn file_of(nurse: Str) -> Placement {
 }
 
 fn save(edit state: State, file: Placement) {
-  entry = Entry { at: Moment.epoch(), by: "someone", capacity: :agent, event: :withdrawn }
+  entry = Entry {
+    at: Moment.epoch(),
+    by: "someone",
+    capacity: :agent,
+    revision: 1,
+    event: :withdrawn,
+  }
+
   state.history.insert(("f", state.history.size()), Private(file.nurse.id, entry))
   state.files.put("f", Private(file.nurse.id, file))
 }
@@ -64,4 +74,27 @@ test "each change to a file is in its history, which isn't rewritten" {
   unrecorded = Private("ana", file_of("ana"))
   expect not is_allowed(State {}, "agnes", state => state.files.put("f", unrecorded))
   expect not is_allowed(state_with(file_of("ana")), "ana", state => state.history.remove(("f", 0)))
+}
+
+test "nobody signs for someone else" {
+  (today, rules) = (days.today(Moment.epoch()), Destination { name: "uk", steps })
+  pay = Pay { amount: 1, currency: "GBP", per: :hour }
+  var file = file_of("ana")
+  number = file.record_application("visa", today, today)
+  file.record_issue(number, Issue { issued_on: today }, today)
+  file.verify(number)
+  file.set_contract(Contract {
+    employer: Person { id: "emma", name: "emma" },
+    pay,
+    workplace: "Leeds",
+    months: 1,
+  })
+
+  file.book_departure(Window { first_day: today, last_day: today }, today)
+  before = state_with(file)
+
+  vera = Person { id: "vera", name: "vera" }
+  file.sign(Signature { by: vera, capacity: :verifier, revision: file.revision }, rules, today)
+  expect is_allowed(before, "vera", state => save(edit state, file))
+  expect not is_allowed(before, "agnes", state => save(edit state, file))
 }

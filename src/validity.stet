@@ -1,14 +1,14 @@
 // Whether documents are valid on the days that they're needed. Clearing a stage and checking a plan
 // both come down to this module.
-import ./days { end_of_time, Span }
+import ./days { Day, end_of_time, Span }
 import ./destination { Name, Step }
 
 // The days of one copy of a document, which may be real or only planned. It's valid from `issued`
 // to `expires`, including both.
-pub data Certificate { document: Name, applied: Int, issued: Int, expires: Int }
+pub data Certificate { document: Name, applied: Day, issued: Day, expires: Day }
 
 // The last day on which the step accepts a document that was issued on this day.
-pub fn last_valid_day(step: Step, issued: Int) -> Int {
+pub fn last_valid_day(step: Step, issued: Day) -> Int {
   claim if step.validity_days is some(days) { result - issued + 1 == days }
 
   if step.validity_days is some(days) { issued + days - 1 } else { end_of_time }
@@ -103,23 +103,18 @@ pub spec fn can_leave_with(step: Step, held: [Certificate], window: Span) -> Boo
   }
 }
 
-// The days for which a departure in this window needs the step's document.
-pub fn departure_need(step: Step, window: Span) -> Span {
-  Span { first: window.first, last: window.last + step.margin_days }
-}
-
-pub fn Certificate.lasts_for(self, needed: Span) -> Bool {
-  @issued <= needed.first and needed.last <= @expires
-}
-
 // Whether the departure needs the step's document, and no copy lasts long enough. Two copies don't
 // add up here, since she leaves with just one.
 pub fn stops_departure(step: Step, held: [Certificate], window: Span) -> Bool {
   claim result == (step.needed_at_departure and not can_leave_with(step, held, window))
 
-  needed = departure_need(step, window)
+  last_needed = window.last + step.margin_days
   step.needed_at_departure
-    and not held.any(one => one.document == step.document and one.lasts_for(needed))
+    and not held.any(
+      one => one.document == step.document
+        and one.issued <= window.first
+        and last_needed <= one.expires
+    )
 }
 
 pub fn can_depart(steps: [Step], held: [Certificate], window: Span) -> Bool {

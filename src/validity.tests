@@ -2,7 +2,7 @@ fn step(document: Name, requires: List<Name> = []) -> Step {
   Step { document, requires, processing_days: 0, reusable: true }
 }
 
-fn valid(document: Name, issued: Int, expires: Int) -> Certificate {
+fn valid(document: Name, issued: Day, expires: Day) -> Certificate {
   Certificate { document, applied: issued, issued, expires }
 }
 

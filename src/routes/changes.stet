@@ -45,12 +45,19 @@ pub fn actor_in(tx: Tx, capacity: Capacity) -> Actor {
 }
 
 pub fn save(edit state: State, tx: Tx, id: Str, file: Placement, actor: Actor, event: Event) {
-  entry = Entry { at: tx.now, by: actor.person.name, capacity: actor.capacity, event }
+  entry = Entry {
+    at: tx.now,
+    by: actor.person.name,
+    capacity: actor.capacity,
+    revision: file.revision,
+    event,
+  }
+
   state.history.insert((id, state.history.count_under(id)), Private(file.nurse.id, entry))
   state.files.put(id, Private(file.nurse.id, file))
 }
 
 pub fn reply(status: u16, state: State, tx: Tx, id: Str) -> Response {
   opened = access.open(state, access.writer_for(state, tx), id, :read)
-  http.json_of(status, views.file_view(id, opened, days.today(tx.now)))
+  http.json_of(status, views.file_view(state, id, opened, days.today(tx.now)))
 }

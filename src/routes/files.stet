@@ -38,17 +38,18 @@ fn create(caller: SignedIn<Text>, request: Request, new: NewFile) -> Response {
 }
 
 fn list(caller: SignedIn<Text>, request: Request, wanted: Wanted) -> Page<Summary> {
+  today = days.today(Clock.now())
   database.read(request, state => {
     viewer = access.viewer_for(state, caller)
     if viewer.is_staff() {
       return Page.of(state.files.all().page(wanted.from, wanted.limit, (id, stored) => {
-        views.summary(id, (try access.read_file(viewer, stored)).file)
+        views.summary(state, id, (try access.read_file(viewer, stored)).file, today)
       }))
     }
 
     own = state.files.all_with_key(it => it.party, viewer.id)
     Page.of(own.page(wanted.from, wanted.limit, (id, stored) => {
-      views.summary(id, (try access.read_file(viewer, stored)).file)
+      views.summary(state, id, (try access.read_file(viewer, stored)).file, today)
     }))
   })
 }
@@ -56,7 +57,12 @@ fn list(caller: SignedIn<Text>, request: Request, wanted: Wanted) -> Page<Summar
 fn show(caller: SignedIn<Text>, request: Request, id: Str) -> FileView {
   today = days.today(Clock.now())
   database.read(request, state => {
-    views.file_view(id, access.open(state, access.viewer_for(state, caller), id, :read), today)
+    views.file_view(
+      state,
+      id,
+      access.open(state, access.viewer_for(state, caller), id, :read),
+      today,
+    )
   })
 }
 

@@ -6,42 +6,55 @@ import time { Date }
 import ../access { Opened }
 import ../days
 import ../document { Document, Review }
-import ../placement { Placement }
+import ../placement { Capacity, Placement, Status }
 import ../stages { Stage }
+import ../state { State }
 import ../terms { Offer, Window }
 
-type Status = open | withdrawn
+pub data Summary is Json {
+  id: Text,
+  nurse: Text,
+  destination: Text,
+  status: Status,
+  next_signer: Capacity?,
+}
 
-pub data Summary is Json { id: Text, nurse: Text, destination: Text, status: Status }
-
-pub fn summary(id: Str, file: Placement) -> Summary {
+pub fn summary(state: State, id: Str, file: Placement, today: Date) -> Summary {
+  status = file.status(state.current_rules(file), today)
   Summary {
     id,
     nurse: file.nurse.name,
     destination: file.terms.destination.name,
-    status: if file.is_withdrawn { :withdrawn } else { :open },
+    status,
+    next_signer: if status is :open { file.next_signer() } else { none },
   }
 }
 
+data SignatureView { by: Text, capacity: Capacity }
+
 pub data FileView is Json {
   summary: format.Flat<Summary>,
+  revision: Int,
   contract: Offer?,
   departure: Window?,
   stages: List<StageView>,
+  signatures: List<SignatureView>,
   documents: List<DocumentView>?,  // left out for an employer
 }
 
-pub fn file_view(id: Str, opened: Opened, today: Date) -> FileView {
+pub fn file_view(state: State, id: Str, opened: Opened, today: Date) -> FileView {
   file = opened.file
 
   // Until a departure is booked, the stages say whether she could leave today.
   window = file.terms.departure else Window { first_day: today, last_day: today }
   documents = List.filled_by(file.documents.size, at => document_view(at + 1, file.documents[at]))
   FileView {
-    summary: format.Flat(summary(id, file)),
+    summary: format.Flat(summary(state, id, file, today)),
+    revision: file.revision,
     contract: file.terms.contract?.to_offer(),
     departure: file.terms.departure,
     stages: stages.list(file.terms.destination, file.documents, window.span()).map(stage_view),
+    signatures: file.signatures.map(it => SignatureView { by: it.by.name, capacity: it.capacity }),
     documents: if opened.may(:read_details) { documents } else { none },
   }
 }
