@@ -1,5 +1,6 @@
 import ./days
 import ./destination { ValidityDays }
+import ./model
 
 fn country(name: Name, validity_days: ValidityDays?, reusable: Bool = true) -> Destination {
   Destination {
@@ -33,4 +34,16 @@ test "a document is reused only if both destinations allow it" {
   expect local.verified_for(country("uk", 30, reusable: false)) is not none
   expect local.verified_for(country("us", 30)) is none
   expect english_test.verified_for(country("us", 30, reusable: false)) is none
+}
+
+test "the documents that clear are just those that the model accepts" (seed: u64) {
+  puzzle = model.puzzle(seed)
+  verified = puzzle.documents.filter(it => it.review is :verified)
+  good = puzzle.good_papers(verified.filter_map(it => puzzle.paper_for(it)))
+  held = cleared(puzzle.destination, puzzle.documents)
+  expect held.size == good.size
+  for at, paper in good {
+    expect held[at].document == paper.document and held[at].issued == paper.issued
+    expect min(held[at].expires, 500) == min(paper.expires, 500)  // The model's "never" is sooner.
+  }
 }

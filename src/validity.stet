@@ -7,6 +7,10 @@ import ./destination { Name, Step }
 // to `expires`, including both.
 pub data Certificate { document: Name, applied: Day, issued: Day, expires: Day }
 
+pub fn Certificate.processing(self) -> Span { Span { first: @applied, last: @issued } }
+
+pub fn Certificate.valid(self) -> Span { Span { first: @issued, last: @expires } }
+
 // The last day on which the step accepts a document that was issued on this day.
 pub fn last_valid_day(step: Step, issued: Day) -> Int {
   claim if step.validity_days is some(days) { result - issued + 1 == days }
@@ -52,13 +56,12 @@ pub data Lapse { document: Name, day: Int }
 pub fn find_lapse(step: Step, one: Certificate, held: [Certificate]) -> Lapse? {
   claim (result is none) == had_prerequisites(step, one, held)
 
-  processing = Span { first: one.applied, last: one.issued }
   for at, document in step.requires {
     invariant every earlier in step.requires[..at] {
       every day in one.applied..=one.issued { is_valid_on(held, earlier, day) }
     }
 
-    if first_gap(held, document, processing) is some(day) { return Lapse { document, day } }
+    if first_gap(held, document, one.processing()) is some(day) { return Lapse { document, day } }
   }
 
   none

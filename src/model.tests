@@ -1,0 +1,151 @@
+// Small generated cases, and a slow model of planning that goes through them a day at a time. It
+// calls none of the code that it checks.
+import random
+import time { Date }
+import ./destination { Destination, Step }
+import ./document { Document, Issue, Review }
+
+pub const today = 40
+const horizon = 160
+
+pub fn date(day: Int) -> Date { Date.from_day_number(day) }
+
+pub data Puzzle {
+  destination: Destination,
+  documents: List<Document>,
+  not_before: Int,
+  length: Int,
+}
+
+pub fn puzzle(seed: u64) -> Puzzle {
+  var rng = random.new(seed), steps = List<Step>(), documents = List<Document>()
+  for at in 0..1 + rng.below(5) {
+    requires = steps.map(step => copy step.document).filter(_ => rng.below(2) == 0)
+    margin_days = rng.below(2) * rng.below(4)
+    steps.push(Step {
+      document: "step-{at}",
+      requires,
+      processing_days: rng.below(15),
+      validity_days: if rng.below(5) == 0 { none } else { margin_days + 1 + rng.below(30) },
+      margin_days,
+      reusable: rng.below(4) > 0,
+    })
+  }
+
+  for at in 0..steps.size {
+    if steps.any(step => step.requires.has(steps[at].document)) and rng.below(2) == 0 {
+      steps[at] = Step { ..steps[at], needed_at_departure: false, margin_days: 0 }
+    }
+  }
+
+  for _ in 0..rng.below(12) {
+    at = rng.below(steps.size)
+    applied = today - rng.below(30 - 5 * at)  // Later steps tend to be more recent.
+    issued = applied + rng.below(8)
+    expires_on: Date? = if rng.below(3) == 0 { date(issued + rng.below(20)) } else { none }
+    issue: Issue? = if issued <= today {
+      Issue { issued_on: date(issued), expires_on }
+    } else {
+      none
+    }
+
+    review: Review = if rng.below(8) == 0 {
+      :rejected
+    } else if issue is none or rng.below(4) == 0 {
+      :pending
+    } else {
+      :verified
+    }
+
+    documents.push(Document {
+      name: steps[at].document,
+      obtained_for: if rng.below(4) == 0 { "there" } else { "here" },
+      is_reusable: rng.below(4) > 0,
+      applied_on: date(applied),
+      issue,
+      review,
+    })
+  }
+
+  Puzzle {
+    destination: Destination { name: "here", steps },
+    documents,
+    not_before: today + rng.below(2) * rng.below(30),
+    length: 1 + rng.below(5),
+  }
+}
+
+pub data Paper { document: Text, applied: Int, issued: Int, expires: Int }
+
+pub fn new_paper(step: Step, applied: Int) -> Paper {
+  issued = applied + step.processing_days
+  Paper {
+    document: step.document,
+    applied,
+    issued,
+    expires: issued + (step.validity_days else 999) - 1,
+  }
+}
+
+// Returns none if the document is of no use here.
+pub fn Puzzle.paper_for(self, document: Document) -> Paper? {
+  step = try @destination.steps.first_where(it => it.document == document.name)
+  if document.review is :rejected { return none }
+  if document.obtained_for != "here" and not (document.is_reusable and step.reusable) {
+    return none
+  }
+
+  applied: Int = document.applied_on.day_number()
+  var issued = max(applied + step.processing_days, today), printed = 9_999
+  if document.issue is some(issue) {
+    issued = issue.issued_on.day_number()
+    if issue.expires_on is some(last) { printed = last.day_number() }
+  }
+
+  expires = min(printed, issued + (step.validity_days else 999) - 1)
+  Paper { document: step.document, applied, issued, expires }
+}
+
+// The papers whose prerequisites were valid on each day of their processing.
+pub fn Puzzle.good_papers(self, papers: [Paper]) -> List<Paper> {
+  var good = List<Paper>(), valid = Set<(Text, Int)>()
+  for step in @destination.steps {
+    for paper in papers {
+      var is_good = paper.document == step.document
+      for day in paper.applied..=paper.issued {
+        is_good = is_good and step.requires.all(name => valid.has((name, day)))
+      }
+
+      if not is_good { continue }
+      good.push(paper)
+      for day in paper.issued..=min(paper.expires, horizon) { valid.add((step.document, day)) }
+    }
+  }
+
+  good
+}
+
+pub fn Puzzle.can_leave(self, good: [Paper], first: Int, last: Int) -> Bool {
+  @destination.steps.all(step => {
+    not step.needed_at_departure or good.any(paper => {
+      paper.document == step.document
+        and paper.issued <= first
+        and last + step.margin_days <= paper.expires
+    })
+  })
+}
+
+// Applies for every document on every day, and returns the first day on which a window opens.
+pub fn Puzzle.earliest_departure(self) -> Int? {
+  var papers = @documents.filter_map(document => @paper_for(document))
+  for step in @destination.steps {
+    for day in today..horizon { papers.push(new_paper(step, day)) }
+  }
+
+  good = @good_papers(papers)
+  for first in @not_before..horizon {
+    if @can_leave(good, first, first + @length - 1) { return first }
+  }
+
+  none
+}

@@ -1,0 +1,13 @@
+import ./model
+
+test "the window is the earliest that any applications allow" (seed: u64) {
+  puzzle = model.puzzle(seed)
+  supplies = forecast(puzzle.destination, puzzle.documents, model.date(model.today))
+  window = earliest_window(supplies, puzzle.not_before, puzzle.length) catch TooShortLived(_) {
+    expect puzzle.earliest_departure() is none
+    return
+  }
+
+  expect puzzle.earliest_departure() == window.first
+  expect window.last - window.first + 1 == puzzle.length
+}
