@@ -1,0 +1,176 @@
+// The second half of planning, which works back from the departure. Each document is covered on the
+// days that it's needed, and the copies that do so add to the needs of their prerequisites.
+import time { Date }
+import ./day_set { DaySet }
+import ./days { Day, end_of_time, Span }
+import ./destination { Destination, Name, Step }
+import ./document { Document }
+import ./placement { max_documents }
+import ./supply { OnFile, Supply }
+import ./validity { Certificate }
+
+pub type Advice =
+  | keep    // It's verified, and will do.
+  | reuse   // The same, though it was obtained for another destination.
+  | verify  // It's issued, and will do once it's verified.
+  | wait    // It's being processed.
+  | apply   // Apply as soon as its prerequisites allow.
+  | delay   // Apply later than that, or it would expire too soon.
+  | renew   // Apply for another, since an earlier copy doesn't last.
+
+// `number` is the document's in the file, and none for a new application.
+pub data Item { advice: Advice, number: Int?, certificate: Certificate }
+
+// `last_day` is how long the plan's documents keep the window open, or none if that's for good.
+pub data Plan { window: Span, last_day: Int?, items: List<Item> }
+
+// No file has room for the applications that the plan would take.
+pub data TooManyApplications {}
+
+// Plans for the earliest window of at least `length` days, from `not_before` on.
+pub fn plan(
+  destination: Destination,
+  documents: [Document],
+  today: Date,
+  not_before: Date,
+  length: Int,
+) -> Plan {
+  require today <= not_before, length >= 1
+  claim if succeeds { is_workable(destination.steps, result) }
+
+  supplies = supply.forecast(destination, documents, today)
+  window = supply.earliest_window(supplies, not_before.day_number(), length)
+  items = choose_items(destination.name, supplies, window)
+  planned = Plan { window, last_day: last_day(destination.steps, items, window), items }
+  if not is_workable(destination.steps, planned) { panic("the plan wouldn't clear the file") }
+  planned
+}
+
+// Puts the plan's documents through the same tests that the real ones will have to pass.
+fn is_workable(steps: [Step], planned: Plan) -> Bool {
+  held = validity.cleared(steps, planned.items.map(item => copy item.certificate))
+  window = Span { ..planned.window, last: planned.last_day else planned.window.last }
+  held.size == planned.items.size
+    and window.last >= planned.window.last
+    and validity.can_depart(steps, held, window)
+}
+
+// Returns the items in the order of their applications, with a prerequisite first in a tie.
+fn choose_items(destination: Str, supplies: [Supply], window: Span) -> List<Item> {
+  var items = List<Item>(), needs = Map<Name, List<Span>>()
+  for source in reverse supplies {
+    needed = DaySet.of(needs.get_or_insert(source.step.document, []))
+    room = max_documents - items.count(item => item.number is none)
+    chosen = cover(destination, source, needed, window, room)
+    for document in source.step.requires {
+      needs.get_or_insert(document, []).append(chosen.map(item => item.certificate.processing()))
+    }
+
+    items = chosen + items
+  }
+
+  items.sorted_by(item => item.certificate.applied)
+}
+
+// Chooses copies of one document for the days that other steps need it, and then for the departure.
+fn cover(destination: Str, source: Supply, needed: DaySet, window: Span, room: Int) -> List<Item> {
+  step = source.step
+  departure = Span { ..window, last: window.last + step.margin_days }
+  var chosen = List<Item>(), left = copy needed
+  loop {
+    // One copy has to be valid on all of these days.
+    wanted = if left.first() is some(day) {
+      Span { first: day, last: day }
+    } else if validity.stops_departure(step, chosen.map(item => copy item.certificate), window) {
+      departure
+    } else {
+      return chosen
+    }
+
+    item = if best_on_file(source, wanted) is some(found) {
+      item_on_file(destination, found)
+    } else {
+      if chosen.count(it => it.number is none) >= room { fail TooManyApplications {} }
+      is_renewal = not chosen.is_empty() or not source.on_file.is_empty()
+      new_item(source, widened(source, wanted, left, departure), is_renewal)
+    }
+
+    left = left.within(item.certificate.expires + 1, end_of_time)
+    chosen.push(item)
+  }
+}
+
+// A verified document is a surer thing than one that lasts longer.
+fn best_on_file(source: Supply, wanted: Span) -> OnFile? {
+  source.on_file
+    .filter(it => it.certificate.issued <= wanted.first and wanted.last <= it.certificate.expires)
+    .max_by(it => (it.document.review is :verified, it.certificate.expires))
+}
+
+fn item_on_file(destination: Str, found: OnFile) -> Item {
+  advice: Advice = if found.document.issue is none {
+    :wait
+  } else if found.document.review is not :verified {
+    :verify
+  } else if found.document.obtained_for == destination {
+    :keep
+  } else {
+    :reuse
+  }
+
+  Item { advice, number: found.number, certificate: found.certificate }
+}
+
+// Stretches `wanted` over each later need that the freshest possible copy would also meet, so that
+// applying early never costs another copy of this document.
+fn widened(source: Supply, wanted: Span, left: DaySet, departure: Span) -> Span {
+  freshest = source.issue_days.within(-end_of_time, wanted.first).last()
+    else panic("the forecast has a copy for each day that's needed")
+  reach = validity.last_valid_day(source.step, freshest)
+  if source.step.needed_at_departure and departure.last <= reach {
+    return Span { ..wanted, last: departure.last }
+  }
+
+  Span { ..wanted, last: left.within(wanted.first, reach).last() else wanted.last }
+}
+
+// Plans an application whose document is valid on all of the `wanted` days. It goes in on the first
+// day that it can if the document would last, and otherwise on the last day that's in time. Days
+// that need no new prerequisite come first, so that one in hand is used before it expires.
+fn new_item(source: Supply, wanted: Span, is_renewal: Bool) -> Item {
+  step = source.step
+  too_early: Day = if step.validity_days is some(days) { wanted.last - days } else { -end_of_time }
+  for possible in [source.easy_issue_days, source.issue_days] {
+    workable = possible.within(too_early + 1, wanted.first)
+    (some(first), some(last)) = (workable.first(), workable.last()) else continue
+    is_delayed = possible.first() != first
+    issued = if is_delayed { last } else { first }
+    return Item {
+      advice: if is_renewal { :renew } else if is_delayed { :delay } else { :apply },
+      number: none,
+      certificate: Certificate {
+        document: step.document,
+        applied: issued - step.processing_days,
+        issued,
+        expires: validity.last_valid_day(step, issued),
+      },
+    }
+  }
+
+  panic("the forecast has a copy for each day that's needed")
+}
+
+fn last_day(steps: [Step], items: [Item], window: Span) -> Int? {
+  var limits = List<Int>()
+  for step in steps {
+    if not step.needed_at_departure { continue }
+    in_hand = items.filter(item => {
+      item.certificate.document == step.document and item.certificate.issued <= window.first
+    })
+
+    expires = in_hand.map(item => item.certificate.expires).max() else panic("each need is met")
+    if expires < end_of_time { limits.push(expires - step.margin_days) }
+  }
+
+  limits.min()
+}

@@ -1,0 +1,111 @@
+import ./destination { DayCount, Steps, ValidityDays }
+import ./document { Issue }
+import ./model { date, Paper }
+
+fn step(document: Name, processing_days: DayCount, validity_days: ValidityDays?) -> Step {
+  Step { document, processing_days, validity_days, reusable: true }
+}
+
+fn prerequisite(document: Name, processing_days: DayCount, validity_days: ValidityDays?) -> Step {
+  Step { ..step(document, processing_days, validity_days), needed_at_departure: false }
+}
+
+fn Step.after(self, document: Name) -> Step { Step { ..self, requires: [document] } }
+
+fn applied(name: Name, day: Int) -> Document {
+  Document { name, obtained_for: "uk", is_reusable: true, applied_on: date(day) }
+}
+
+fn verified(name: Name, day: Int) -> Document {
+  Document { ..applied(name, day), issue: Issue { issued_on: date(day) }, review: :verified }
+}
+
+// Plans on day 0 for a window of a week.
+fn plan_for(steps: Steps, documents: [Document] = []) -> Plan {
+  plan(Destination { name: "uk", steps }, documents, date(0), date(0), 7)
+}
+
+fn Plan.outline(self) -> Text {
+  @items.map(it => "{it.advice} {it.certificate.document} {it.certificate.applied}").join(", ")
+}
+
+test "a document that would expire before the departure is delayed" {
+  planned = plan_for([step("visa", 60, 90), step("medical", 3, 30), step("diploma", 10, none)])
+  expect planned.outline() == "apply visa 0, apply diploma 0, delay medical 57"
+  expect planned.window.first == 60 and planned.last_day == 89
+}
+
+test "a prerequisite that would expire during processing is renewed in time" {
+  steps: Steps = [prerequisite("police", 5, 50), step("visa", 60, 90).after("police")]
+  planned = plan_for(steps, [verified("police", -20), applied("visa", -10)])
+  expect planned.outline() == "keep police -20, wait visa -10, renew police 0"
+}
+
+test "an application begins again if its prerequisite can't be renewed in time" {
+  steps: Steps = [prerequisite("police", 40, 50), step("visa", 45, 90).after("police")]
+  planned = plan_for(steps, [verified("police", -20), applied("visa", -10)])
+  expect planned.outline() == "renew police 0, apply visa 40"
+}
+
+test "a prerequisite in hand is used before it expires" {
+  steps: Steps = [
+    prerequisite("english", 20, 100),
+    step("licence", 10, 170).after("english"),
+    step("visa", 200, 90),
+  ]
+  planned = plan_for(steps, [verified("english", -40)])
+  expect planned.outline() == "keep english -40, apply visa 0, delay licence 49"
+}
+
+test "a verified document from another destination is reused" {
+  abroad = Document { ..verified("diploma", -9), obtained_for: "us" }
+  planned = plan_for([step("diploma", 10, none)], [abroad])
+  expect planned.outline() == "reuse diploma -9"
+  expect planned.window.first == 0 and planned.last_day is none
+}
+
+test "an overdue document is expected today" {
+  expect plan_for([step("visa", 10, 90)], [applied("visa", -300)]).last_day == 89
+}
+
+test "there's no plan for a window that a document can't span, or for endless renewals" {
+  expect plan_for([step("swab", 1, 6)]) fails supply.TooShortLived { document: "swab" }
+  expect plan_for([prerequisite("swab", 0, 1), step("visa", 198, 90).after("swab")]).items.size
+    == 200
+  expect plan_for([
+    prerequisite("swab", 0, 1),
+    step("visa", 199, 90).after("swab"),
+  ]) fails TooManyApplications {}
+}
+
+test "following the plan gets the nurse to each day of its window, and to none after" (seed: u64) {
+  puzzle = model.puzzle(seed)
+  planned = plan(
+    puzzle.destination,
+    puzzle.documents,
+    date(model.today),
+    date(puzzle.not_before),
+    puzzle.length,
+  ) catch supply.TooShortLived(_) {
+    return
+  }
+
+  var papers = List<Paper>()
+  for item in planned.items {
+    if item.number is some(number) {
+      papers.push(puzzle.paper_for(puzzle.documents[number - 1]) else panic("it's of no use"))
+    } else {
+      expect item.certificate.applied >= model.today
+      needed = puzzle.destination.step_for(item.certificate.document) else panic("it's no step")
+      papers.push(model.new_paper(needed, item.certificate.applied))
+    }
+  }
+
+  good = puzzle.good_papers(papers)
+  first = planned.window.first
+  expect good.size == papers.size and puzzle.earliest_departure() == first
+  expect puzzle.can_leave(good, first, first + puzzle.length - 1)
+  if planned.last_day is some(last) {
+    expect puzzle.can_leave(good, first, last) and not puzzle.can_leave(good, first, last + 1)
+  }
+}
