@@ -16,6 +16,7 @@ import ./routes/destinations
 import ./routes/documents
 import ./routes/files
 import ./routes/offers
+import ./routes/plans
 import ./routes/roles
 import ./routes/signatures
 import ./state { admin_role, database }
@@ -35,6 +36,7 @@ fn add_routes(edit router: http.Router<Text>) {
   documents.add_routes(edit router)
   offers.add_routes(edit router)
   signatures.add_routes(edit router)
+  plans.add_routes(edit router)
   router.health("/healthz", () => true)
 }
 

@@ -1,8 +1,11 @@
 // These tests run the real server on a simulated network, disk and clock.
+import json
 import tasks
 import server/scenarios { anonymous, day, wait }
+import ./days
 import ./scenes {
-  admin_settings, appointed, log_in, offer, open_case, open_file, ready_case, sign_up, uk_steps,
+  Case, admin_settings, appointed, log_in, offer, open_case, open_file, ready_case, sign_up,
+  uk_steps,
 }
 
 fn with_server(scene: fn()) { scenarios.run(main, settings: admin_settings, scene) }
@@ -354,5 +357,63 @@ test "a nurse can withdraw after any signature, and then nothing changes" with s
     ]
     expect attempts.all(reply => reply.text_at("error") == "withdrawn")
     expect case.file().body == withdrawn.body
+  })
+}
+
+// Does one thing that the plan has for today, and returns false if it has nothing.
+fn follow_plan(case: Case, today: Str) -> Bool {
+  plan = case.nurse.get("{case.path}/plan")
+  expect plan.text_at("first_day") == "2027-05-14"
+  for at in 0..plan.int_at("documents.size") {
+    item = "documents.{at}"
+    advice = plan.text_at("{item}.advice")
+    if advice is "apply" | "delay" | "renew" and plan.text_at("{item}.apply_on") == today {
+      return case.record(plan.text_at("{item}.document"), today).status() == 200
+    }
+
+    if advice == "verify" {
+      return case.review(plan.int_at("{item}.number"), "verify").status() == 200
+    }
+
+    if advice == "wait" and plan.text_at("{item}.issued_on") == today {
+      path = "{case.path}/documents/{plan.int_at("{item}.number")}/issue"
+      return case.agent.post(path, json.object().put("issued_on", today).finish()).status() == 200
+    }
+  }
+
+  false
+}
+
+test "a nurse who follows her plan is cleared for the window that it gave" with scenarios {
+  with_server(() => {
+    var case = open_case()
+    plan = case.nurse.get("{case.path}/plan")
+    expect plan.text_at("last_day") == "2027-06-12"
+    expect plan.text_at("documents.3.advice") == "delay"
+
+    for days_waited in [0, 5, 9, 57, 3] {
+      wait(day * days_waited)
+      case = case.logged_in_again()
+      while follow_plan(case, "{days.today(Clock.now())}") {}
+    }
+
+    _ = case.set_contract(offer)
+    _ = case.book(plan.text_at("first_day"), plan.text_at("last_day"))
+    case.sign_all()
+  })
+}
+
+test "the plan is for the booked window, unless another is asked for" with scenarios {
+  with_server(() => {
+    case = ready_case()
+    path = "{case.path}/plan"
+    expect case.nurse.get(path).text_at("first_day") == "2027-03-10"
+    expect not case.nurse.get(path).contains("renew")
+    expect case.nurse.get("{path}?days=18").text_at("documents.3.advice") == "renew"
+    expect case.nurse.get("{path}?not_before=2020-01-01").text_at("first_day") == "2027-03-01"
+    expect case.nurse.get("{path}?not_before=9000-12-31").text_at("first_day") == "9000-12-31"
+    expect case.nurse.get("{path}?not_before=9999-12-31").status() == 400
+    expect case.nurse.get("{path}?days=31").text_at("field") == "medical"
+    expect case.employer.get(path).status() == 403
   })
 }

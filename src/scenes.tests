@@ -134,3 +134,15 @@ pub fn ready_case() -> Case {
   case.prepare()
   case
 }
+
+// A session lasts for 30 days.
+pub fn Case.logged_in_again(self) -> Case {
+  Case {
+    agent: log_in("agnes"),
+    verifier: log_in("vera"),
+    employer: log_in("emma"),
+    officer: log_in("cora"),
+    nurse: log_in("ana"),
+    path: @path,
+  }
+}

@@ -29,8 +29,11 @@ pub fn Contract.to_offer(self) -> Offer {
   Offer { employer: @employer.name, pay: @pay, workplace: @workplace, months: @months }
 }
 
+// A plan that starts from one of these ends within the calendar, which stops at the year 9999.
+pub type FutureDate = Date where it.year <= 9_000, "is too far ahead"
+
 // The days on which the nurse may leave.
-pub data Window is Json { first_day: Date, last_day: Date }
+pub data Window is Json { first_day: FutureDate, last_day: FutureDate }
   where first_day <= last_day, "can't end before it begins"
 
 pub fn Window.span(self) -> Span {
