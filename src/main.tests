@@ -417,3 +417,18 @@ test "the plan is for the booked window, unless another is asked for" with scena
     expect case.employer.get(path).status() == 403
   })
 }
+
+test "someone who loses their role loses the files, but a nurse keeps hers" with scenarios {
+  with_server(() => {
+    (case, admin) = (ready_case(), log_in("admin"))
+    expect admin.get("/roles").int_at("items.size") == 4
+    for name in ["vera", "emma", "ana"] { expect admin.delete("/roles/{name}").status() == 204 }
+    expect admin.get("/roles").int_at("items.size") == 2
+    for leaver in [case.verifier, case.employer] {
+      expect leaver.get(case.path).status() == 404 and case.sign(leaver).status() == 404
+      expect leaver.get("/files").int_at("items.size") == 0
+    }
+
+    expect case.file().status() == 200
+  })
+}
