@@ -52,9 +52,20 @@ pub check Opened { pub readonly file: Placement, pub readonly capacity: Capacity
 
 pub fn Opened.may(self, action: Action) -> Bool { may(@capacity, action) }
 
+spec fn nurse_of(stored: Private<Placement>) -> Text? {
+  stored.read(private_rows.read_as(stored.owner))?.nurse.id
+}
+
 // Returns none if the viewer has no part in this file. On her own file a nurse is only its nurse,
 // whatever role she has, so she can't clear it herself.
 pub fn read_file(viewer: Viewer, stored: Private<Placement>) -> Opened? {
+  claim if nurse_of(stored) == viewer.id { result?.capacity == some(Capacity.nurse) }
+  claim if result is some(opened) {
+    opened.file.nurse.id == viewer.id
+      or viewer.is_staff()
+      or (viewer.role is some(:employer) and opened.file.is_employer(viewer.id))
+  }
+
   file = stored.read(private_rows.read_as(stored.owner)) else panic("an owner can read their row")
   if file.nurse.id == viewer.id { return Opened { file, capacity: :nurse } }
 
@@ -70,7 +81,18 @@ pub fn read_file(viewer: Viewer, stored: Private<Placement>) -> Opened? {
 
 // Someone with no part in the file gets 404, as if it didn't exist.
 pub fn open(state: State, viewer: Viewer, id: Str, action: Action) -> Opened {
-  opened = error.found(read_file(viewer, error.found(state.files.get(id))))
+  // Neither a role nor the state of the file can keep a nurse from reading it or withdrawing.
+  claim if state.files.get(id) is some(stored) and nurse_of(stored) == viewer.id {
+    if action is :read | :read_details | :withdraw { succeeds }
+  }
+
+  claim if succeeds and action is :withdraw { result.file.nurse.id == viewer.id }
+  claim if succeeds and action is :review {
+    viewer.role is some(:verifier) and result.file.nurse.id != viewer.id
+  }
+
+  row = state.files.get(id) else fail error.not_found()
+  opened = read_file(viewer, row) else fail error.not_found()
   if not opened.may(action) { fail not_allowed() }
   opened
 }

@@ -1,7 +1,9 @@
 // These tests run the real server on a simulated network, disk and clock.
 import json
 import tasks
-import server/scenarios { anonymous, day, wait }
+import server/access_test { Customer }
+import server/request_search
+import server/scenarios { Reply, kill, start, anonymous, day, wait }
 import ./days
 import ./scenes {
   Case, admin_settings, appointed, log_in, offer, open_case, open_file, ready_case, sign_up,
@@ -224,8 +226,10 @@ test "the verifier, the employer, compliance and the nurse sign in turn" with sc
   with_server(() => {
     case = ready_case()
     expect case.sign(case.agent).status() == 403
+    strangers = [sign_up("bea"), appointed("rita", "employer")]
     for turn, signer in case.signers() {
       expect case.file().text_at("status") == "open"
+      for stranger in strangers { expect case.sign(stranger).status() == 404 }
       for other, outsider in case.signers() {
         if other != turn { expect case.sign(outsider).text_at("error") == "out_of_turn" }
       }
@@ -431,4 +435,108 @@ test "someone who loses their role loses the files, but a nurse keeps hers" with
 
     expect case.file().status() == 200
   })
+}
+
+fn record_once(case: Case, key: Int) -> Reply {
+  body = `{"document":"police","applied_on":"2027-03-01"}`
+  case.agent.with_header("idempotency-key", "key-{key}").post("{case.path}/documents", body)
+}
+
+// Each run has another fault: a crash, a power loss, a full disk or a failed sync.
+test "whatever fails, an acknowledged document is kept, and a retry doesn't add it twice"
+    with scenarios {
+  set_time_limit(120s)
+  with_server(() => {
+    case = open_case()
+    replies = simulate(() => tasks.map_index(2, key => record_once(case, key)))
+    expect case.file().int_at("documents.size") >= replies.count(it => it.end is :status(200))
+
+    for key in 0..2 { expect record_once(case, key).status() == 200 }
+    expect case.file().int_at("documents.size") == 2
+    expect case.nurse.get("{case.path}/history").int_at("items.size") == 3
+  })
+}
+
+test "a cleared file is the same after a crash" with scenarios {
+  with_server(() => {
+    case = ready_case()
+    case.sign_all()
+    before = case.file().body
+    kill()
+    start([])
+    expect case.file().body == before
+  })
+}
+
+test "a signature that races a withdrawal never comes after it" with scenarios {
+  with_server(() => {
+    case = ready_case()
+    seen = case.revision()
+    replies = simulate(only: [], () => tasks.map_index(2, turn => {
+      if turn == 0 {
+        case.nurse.post("{case.path}/withdraw", "")
+      } else {
+        case.sign_at(case.verifier, seen)
+      }
+    }))
+
+    expect replies[0].text_at("status") == "withdrawn" and case.file().body == replies[0].body
+    expect (replies[1].status() == 200) == (case.file().int_at("signatures.size") == 1)
+  })
+}
+
+fn with_agency(scene: fn()) {
+  with_server(() => {
+    expect appointed("agnes", "agent").put("/destinations/uk", uk_steps).status() == 200
+    _ = (appointed("vera", "verifier"), appointed("cora", "compliance"))
+    scene()
+  })
+}
+
+// A customer is a nurse and her employer.
+fn set_up_customer(name: Str) -> Customer {
+  same = json.object().put("password", "{name} password").put("new_password", "{name} password")
+  _ = sign_up(name).post("/password", same.finish())
+  (nurse, agent, admin) = (log_in(name), log_in("agnes"), log_in("admin"))
+  _ = agent.put("/destinations/uk", uk_steps)
+  case = Case {
+    path: open_file(agent, name),
+    agent,
+    verifier: log_in("vera"),
+    employer: appointed("{name}-employer", "employer"),
+    officer: log_in("cora"),
+    nurse,
+  }
+
+  case.add_every_document()
+  for _ in 0..2 { _ = case.record("police", "2027-03-01") }
+  _ = agent.post("{case.path}/documents/5/issue", `{"issued_on":"2027-03-01"}`)
+  _ = case.set_contract(offer.replace("emma", "{name}-employer").replace("Leeds", name))
+  _ = case.book("2027-03-10", "2027-03-20")
+  case.sign_all()
+
+  spare = log_in(name)
+  Customer {
+    people: [case.nurse, case.employer],
+    staff: [case.agent, case.verifier, case.officer, admin],
+    staff_only: [
+      "/roles/*",
+      "PUT /destinations/:name",
+      "POST /files",
+      "PUT /files/:id/*",
+      "/files/:id/documents/*",
+    ],
+    leavers: [(spare, spare.new_request("POST", "/logout", ""))],
+  }
+}
+
+test "each route keeps one nurse's file from another nurse and her employer" with scenarios {
+  set_time_limit(5m)
+  access_test.run(with_agency, set_up_customer, [:shared("/destinations/*")])
+}
+
+test "no sequence of requests breaks a rule or gets a 500" (seed: request_search.Seed)
+    with scenarios {
+  set_time_limit(5m)
+  request_search.run(with_agency, seed, set_up_customer)
 }
