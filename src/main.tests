@@ -540,3 +540,17 @@ test "no sequence of requests breaks a rule or gets a 500" (seed: request_search
   set_time_limit(5m)
   request_search.run(with_agency, seed, set_up_customer)
 }
+
+test "while the disk takes no write, a nurse can read, and is told to withdraw again"
+    with scenarios {
+  with_server(() => {
+    case = ready_case()
+    scenarios.set_disk_fault(:full)
+    expect case.nurse.post("{case.path}/withdraw", "").status() == 507
+    expect case.file().text_at("status") == "open"
+
+    scenarios.set_disk_fault(:ok)
+    wait(5s)
+    expect case.nurse.post("{case.path}/withdraw", "").text_at("status") == "withdrawn"
+  })
+}

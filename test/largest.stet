@@ -1,0 +1,127 @@
+// Runs the largest file that the limits allow through the built server: 40 steps with the longest
+// names, each of which requires all those before it, and 200 documents. Then it kills the server.
+import exec
+import json { Json }
+import settings
+import web
+
+const step_count = 40
+const copies_of_each = 5
+const password = "a long password"
+
+data Session is Json { token: Text }
+data File is Json { id: Text, status: Text, revision: Int }
+data Item { advice: Text }
+data Plan is Json { documents: List<Item> }
+
+fn start() -> exec.Child {
+  program = settings.program("PROGRAM") else panic("PROGRAM isn't set")
+  options = exec.Start {
+    output: :pipe,
+    error: :inherit,
+    env: [
+      exec.Variable { name: "ADMIN_NAME", value: "admin" },
+      exec.Variable { name: "ADMIN_PASSWORD", value: password },
+    ],
+    overrides: exec.any_environment(),
+  }
+
+  :started(server) = exec.start(program, options) else panic("the server didn't start")
+  if Exec.stream(server, :output)?.next() is none { panic("the server didn't start") }
+  server
+}
+
+fn enter(path: Url, name: Str) -> web.Client {
+  url = settings.url("URL") else panic("URL isn't set")
+  var api = web.Client { site: web.site(url) }
+  login = json.object().put("name", name).put("password", password).finish()
+  token = api.post_json<Session>(path, login).token
+  api.auth = web.bearer_from_secret(copy token, url)
+  api
+}
+
+fn put(api: web.Client, path: Url, body: Str) {
+  _ = api.request(path, web.Request {
+    method: "PUT",
+    body: :bytes("application/json", copy body.bytes),
+  })
+}
+
+fn appoint(admin: web.Client, name: Str, role: Str) -> web.Client {
+  api = enter("/join", name)
+  put(admin, "/roles/{name}", json.object().put("role", role).finish())
+  api
+}
+
+fn document_name(step: Int) -> Text { step.zero_pad(40) }
+
+data Step {
+  document: Text,
+  requires: List<Text>,
+  processing_days: Int,
+  validity_days: Int,
+  reusable: Bool,
+}
+
+data Destination is Json { steps: List<Step> }
+
+fn largest_destination() -> Destination {
+  Destination {
+    steps: List.filled_by(step_count, at => Step {
+      document: document_name(at),
+      requires: List.filled_by(at, earlier => document_name(earlier)),
+      processing_days: 3_650,
+      validity_days: 36_500,
+      reusable: true,
+    }),
+  }
+}
+
+fn main() {
+  var server = start()
+  (admin, nurse) = (enter("/login", "admin"), enter("/join", "ana"))
+  agent = appoint(admin, "agnes", "agent")
+  verifier = appoint(admin, "vera", "verifier")
+  (employer, officer) = (appoint(admin, "emma", "employer"), appoint(admin, "cora", "compliance"))
+
+  put(agent, "/destinations/far", json.encode(largest_destination()))
+  id = agent.post_json<File>("/files", `{"nurse":"ana","destination":"far"}`).id
+
+  // The first documents expire while the last are being processed, four centuries from now.
+  if not nurse.get_json<Plan>("/files/{id}/plan").documents.any(it => it.advice == "renew") {
+    panic("the plan has no renewal")
+  }
+
+  for at in 0..step_count * copies_of_each {
+    body = json.object()
+      .put("document", document_name(at / copies_of_each))
+      .put("applied_on", "2020-01-01")
+      .object("issue", json.object().put("issued_on", "2020-01-01"))
+    _ = agent.post_json<File>("/files/{id}/documents", body.finish())
+    _ = verifier.post_json<File>("/files/{id}/documents/{at + 1}/verify", `{}`)
+  }
+
+  pay = json.object().put("amount", 1_000_000_000_000).put("currency", "GBP").put("per", "year")
+  contract = json.object().put("employer", "emma").object("pay", pay).put("months", 1_200)
+  put(agent, "/files/{id}/contract", contract.put("workplace", "w".repeat(500)).finish())
+  put(agent, "/files/{id}/departure", `{"first_day":"2100-01-01","last_day":"2100-12-31"}`)
+  seen = json.object().put("revision", nurse.get_json<File>("/files/{id}").revision).finish()
+  for signer in [verifier, employer, officer] {
+    _ = signer.post_json<File>("/files/{id}/sign", seen)
+  }
+
+  _ = nurse.post_json<File>("/files/{id}/sign", seen)
+
+  _ = exec.stop(server, :kill, 0s)
+  server = start()
+  if nurse.get_json<File>("/files/{id}").status != "cleared" { panic("the clearance is lost") }
+  if not nurse.get_json<Plan>("/files/{id}/plan").documents.all(it => it.advice == "keep") {
+    panic("a cleared file's plan has work in it")
+  }
+
+  if nurse.post_json<File>("/files/{id}/withdraw", `{}`).status != "withdrawn" {
+    panic("she couldn't withdraw")
+  }
+
+  if exec.stop(server, :term, 10s) is not :exited(0) { panic("the server didn't stop cleanly") }
+}
