@@ -9,6 +9,10 @@
 - **Does a change that isn't to pay, workplace or length need fresh consent too?** Here it does. A new
   employer, destination or departure window also has all four sign again.
 - **Is there one agency?** One server holds one agency's files.
+- **How does a nurse prove who she is, or recover a password?** The agent has to confirm her account's
+  name with her before opening a file. There's no reset, since the service sends no mail, and staff who
+  could reset her password could consent for her. A nurse who forgets hers is locked out.
+- **How long is a withdrawn file kept?** For good, so that she can read it. Nothing erases an account.
 
 ## Rules that must always hold
 1. No stage of my file clears unless its documents are verified, and valid on every date that it
@@ -20,3 +24,24 @@
 5. I can always read my file and withdraw, and nobody can undo that or do it for me.
 6. If my destination changes, I keep the verified documents that it accepts.
 7. Only I, the agency's staff and my current employer can see my file.
+
+## Other rules
+- Days are calendar days in the Philippines. The day of issue is a document's first valid day.
+- A file holds a document's dates, and no scan of it. To correct them, reject it and record it again.
+- An old document needs its prerequisites too, so record the copies that were valid at the time.
+- A document is reused if both destinations have a reusable step of its name. The new destination's
+  validity period and prerequisites then apply to it.
+- Moving a file to another destination drops its contract and its window.
+- Once a destination's steps are edited, its files can't be signed or cleared until an agent sets their
+  destination again. Their plans follow the new steps at once.
+- Rejecting a document removes the signatures only if the departure relied on it.
+- A signature stands if its signer later loses their role.
+- A file shows `window_passed` after its window, whether or not it was cleared.
+- With no window booked, the stages are judged for leaving today.
+- A plan is for the booked window, or else for the first of at least 7 days. If a document can't last
+  that long, the reply is `no_window`, and names it.
+- A plan counts on documents that aren't verified yet, and expects an overdue one today.
+- A delay or a renewal may be planned for the last day that's in time, so enter cautious processing times.
+- An employer sees the terms, the stages and the signatures, but not the documents, plan or history.
+- On her own file a nurse is only its nurse, whatever role she has.
+- A destination has at most 40 steps, a file 200 documents, and a plan 200 applications.
