@@ -84,7 +84,8 @@ These are proved:
   only accepted for the current revision, and a file is `cleared` only with the nurse's.
 - The access check always lets a nurse read her file and withdraw, and lets nobody else withdraw it. It
   admits only her, the staff and the contract's employer. A withdrawn file never changes.
-- Changing the destination removes no document.
+- Changing the destination removes no document, and one counts elsewhere only if both destinations
+  call it reusable.
 
 These are checked at run time:
 - Each plan goes through the same tests as real documents, before it's sent.

@@ -62,8 +62,8 @@ pub fn read_file(viewer: Viewer, stored: Private<Placement>) -> Opened? {
   claim if nurse_of(stored) == viewer.id { result?.capacity == some(Capacity.nurse) }
   claim if result is some(opened) {
     opened.file.nurse.id == viewer.id
-      or viewer.is_staff()
-      or (viewer.role is some(:employer) and opened.file.is_employer(viewer.id))
+      or viewer.role is some(:agent | :verifier | :compliance)
+      or (viewer.role is some(:employer) and opened.file.terms.contract?.employer.id == viewer.id)
   }
 
   file = stored.read(private_rows.read_as(stored.owner)) else panic("an owner can read their row")

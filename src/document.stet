@@ -46,7 +46,13 @@ pub fn Document.certificate(self, step: Step, issue: Issue) -> Certificate {
 
 // Returns none unless the document is verified, and the destination accepts it.
 pub fn Document.verified_for(self, destination: Destination) -> Certificate? {
-  claim if result is not none { @review is :verified }
+  claim if result is some(one) {
+    @review is :verified and @issue is some(issue) and any step in destination.steps {
+      step.document == @name
+        and (@obtained_for == destination.name or (@is_reusable and step.reusable))
+        and one == @certificate(step, issue)
+    }
+  }
 
   step = try destination.step_for(@name)
   if @review is not :verified or not @suits(destination.name, step) { return none }

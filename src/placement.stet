@@ -78,6 +78,16 @@ pub type Placement {
 pub Placement is store.Row
 
 fn has_valid_documents(terms: Terms, documents: [Document]) -> Bool {
+  claim if result {
+    terms.departure is some(booked) and every step in terms.destination.steps {
+      not step.needed_at_departure or any one in document.cleared(terms.destination, documents) {
+        one.document == step.document
+          and one.issued <= booked.first_day.day_number()
+          and one.expires >= booked.last_day.day_number() + step.margin_days
+      }
+    }
+  }
+
   window = terms.departure else return false
   held = document.cleared(terms.destination, documents)
   validity.can_depart(terms.destination.steps, held, window.span())
