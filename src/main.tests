@@ -554,3 +554,12 @@ test "while the disk takes no write, a nurse can read, and is told to withdraw a
     expect case.nurse.post("{case.path}/withdraw", "").text_at("status") == "withdrawn"
   })
 }
+
+test "a plan that would take too many renewals is refused" with scenarios {
+  with_server(() => {
+    case = open_case()
+    daily_police = uk_steps.replace(`"validity_days": 180`, `"validity_days": 1`)
+    _ = case.agent.put("/destinations/uk", daily_police.replace(": 60,", ": 300,"))
+    expect case.nurse.get("{case.path}/plan").text_at("error") == "too_many_renewals"
+  })
+}
