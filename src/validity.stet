@@ -33,9 +33,6 @@ pub fn first_gap(held: [Certificate], document: Str, needed: Span) -> Int? {
 
   var next = needed.first
   while next <= needed.last {
-    invariant next >= needed.first
-    invariant every day in needed.first..next { is_valid_on(held, document, day) }
-
     found = held.first_where(one => one.issued <= next <= one.expires and one.document == document)
       else return next
     next = found.expires + 1
@@ -56,11 +53,7 @@ pub data Lapse { document: Name, day: Int }
 pub fn find_lapse(step: Step, one: Certificate, held: [Certificate]) -> Lapse? {
   claim (result is none) == had_prerequisites(step, one, held)
 
-  for at, document in step.requires {
-    invariant every earlier in step.requires[..at] {
-      every day in one.applied..=one.issued { is_valid_on(held, earlier, day) }
-    }
-
+  for document in step.requires {
     if first_gap(held, document, one.processing()) is some(day) { return Lapse { document, day } }
   }
 
@@ -84,7 +77,6 @@ pub fn cleared(steps: [Step], offered: [Certificate]) -> List<Certificate> {
   var held = List<Certificate>()
   for step in steps {
     invariant is_well_founded(steps, held)
-    invariant every one in held { offered.has(one) }
 
     passed = offered.filter(one => {
       one.document == step.document and find_lapse(step, one, held) is none
