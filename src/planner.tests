@@ -21,8 +21,8 @@ fn verified(name: Name, day: Int) -> Document {
 }
 
 // Plans on day 0 for a window of a week.
-fn plan_for(steps: Steps, documents: [Document] = []) -> Plan {
-  plan(Destination { name: "uk", steps }, documents, date(0), date(0), 7)
+fn plan_for(steps: Steps, documents: [Document] = [], not_before: Int = 0) -> Plan {
+  plan(Destination { name: "uk", steps }, documents, date(0), date(not_before), 7)
 }
 
 fn Plan.outline(self) -> Text {
@@ -76,6 +76,72 @@ test "there's no plan for a window that a document can't span, or for endless re
     prerequisite("swab", 0, 1),
     step("visa", 199, 90).after("swab"),
   ]) fails TooManyApplications {}
+}
+
+fn visa() -> Step { step("visa", 21, 90) }
+
+fn seminar() -> Step { step("seminar", 1, none).after("visa") }
+
+fn slow_visa() -> List<Step> {
+  [prerequisite("police", 5, 45), step("visa", 60, 90).after("police")]
+}
+
+fn Plan.copies_of(self, document: Str) -> List<Item> {
+  @items.filter(item => item.certificate.document == document)
+}
+
+// Expects a departure on day 200, with one visa that's delayed, and one seminar after it.
+fn Plan.expect_one_late_visa(self) {
+  (visas, seminars) = (@copies_of("visa"), @copies_of("seminar"))
+  expect @window.first == 200 and visas.size == 1 and seminars.size == 1
+  expect visas[0].advice == :delay and 96 <= visas[0].certificate.applied <= 178
+  expect seminars[0].advice == :apply
+  expect visas[0].certificate.issued == seminars[0].certificate.applied <= 199
+}
+
+test "a step waits for the visa that she'll leave with" {
+  planned = plan_for([visa(), seminar()], not_before: 200)
+  planned.expect_one_late_visa()
+  expect planned.items.size == 2
+}
+
+test "nothing waits if the first visa lasts" {
+  planned = plan_for([visa(), seminar()])
+  expect planned.outline() == "apply visa 0, apply seminar 21"
+  expect planned.window.first == 22 and planned.last_day == 110
+}
+
+test "one visa is enough when a slow step holds up the departure" {
+  planned = plan_for([visa(), seminar(), step("licence", 200, none)])
+  planned.expect_one_late_visa()
+  expect planned.items.size == 3 and planned.outline().starts_with("apply licence 0,")
+}
+
+test "a delayed visa's own prerequisite is delayed with it" {
+  steps: Steps = [prerequisite("sponsorship", 21, 90), visa().after("sponsorship"), seminar()]
+  planned = plan_for(steps, not_before: 200)
+  planned.expect_one_late_visa()
+  expect planned.items.size == 3 and planned.items.all(item => item.advice != :renew)
+}
+
+test "a passport on file is kept for a delayed visa" {
+  passport = Step { ..step("passport", 15, 3_650), margin_days: 180 }
+  held = Document { ..verified("passport", -85), applied_on: date(-100) }
+  planned = plan_for([passport, visa().after("passport"), seminar()], [held], not_before: 200)
+  planned.expect_one_late_visa()
+  expect planned.items.size == 3 and planned.outline().starts_with("keep passport -100,")
+}
+
+test "a prerequisite that can't last for the processing is renewed" {
+  planned = plan_for(slow_visa())
+  expect planned.outline() == "apply police 0, apply visa 5, renew police 45"
+  expect planned.window.first == 65
+}
+
+test "a renewal that can't be avoided doesn't cost a second visa" {
+  planned = plan_for(slow_visa() + [seminar()], not_before: 200)
+  expect planned.window.first == 200 and planned.items.size == 4
+  expect planned.copies_of("police").size == 2 and planned.copies_of("visa").size == 1
 }
 
 test "following the plan gets the nurse to each day of its window, and to none after" (seed: u64) {
