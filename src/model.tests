@@ -75,6 +75,50 @@ pub fn puzzle(seed: u64) -> Puzzle {
   }
 }
 
+// Its periods are so short that every plan can be tried. The departure is often later than one copy
+// lasts, and the file has the first few steps, taken in turn with some slips.
+pub fn short_puzzle(seed: u64) -> Puzzle {
+  var rng = random.new(seed), steps = List<Step>(), documents = List<Document>()
+  for at in 0..2 + rng.below(4) {
+    margin_days = rng.below(2) * rng.below(2)
+    steps.push(Step {
+      document: "step-{at}",
+      requires: steps.map(step => copy step.document).filter(_ => rng.below(2) == 0),
+      processing_days: rng.below(4),
+      validity_days: if rng.below(4) == 0 { none } else { 3 + rng.below(8) },
+      margin_days,
+      reusable: true,
+    })
+  }
+
+  var applied = today - rng.below(6)
+  for at in 0..steps.size {
+    if steps.any(step => step.requires.has(steps[at].document)) and rng.below(2) == 0 {
+      steps[at] = Step { ..steps[at], needed_at_departure: false, margin_days: 0 }
+    }
+
+    if applied > today or rng.below(4) == 0 { continue }
+    issued = applied + rng.below(3)
+    expires_on: Date? = if rng.below(4) == 0 { date(issued + rng.below(10)) } else { none }
+    documents.push(Document {
+      name: steps[at].document,
+      obtained_for: "here",
+      is_reusable: true,
+      applied_on: date(applied),
+      issue: if issued <= today { Issue { issued_on: date(issued), expires_on } } else { none },
+    })
+
+    applied = issued
+  }
+
+  Puzzle {
+    destination: Destination { name: "here", steps },
+    documents,
+    not_before: today + rng.below(14),
+    length: 1 + rng.below(2),
+  }
+}
+
 pub data Paper { document: Text, applied: Int, issued: Int, expires: Int }
 
 pub fn new_paper(step: Step, applied: Int) -> Paper {
@@ -148,4 +192,32 @@ pub fn Puzzle.earliest_departure(self) -> Int? {
   }
 
   none
+}
+
+// Tries every way to leave on day `first` with one copy of each document, on file or new. Returns
+// the fewest new applications that any of them takes.
+pub fn Puzzle.fewest_with_one_copy(self, first: Int, chosen: [Paper] = []) -> Int? {
+  step = @destination.steps.get(chosen.size) else return 0
+  var options = @documents.filter_map(document => @paper_for(document)).map(paper => (paper, 0))
+  for day in today..=first { options.push((new_paper(step, day), 1)) }
+
+  var fewest: Int? = none
+  for (paper, cost) in options {
+    if paper.document != step.document or paper.issued > first { continue }
+    if fewest is some(best) and best <= cost { break }
+    if step.needed_at_departure and paper.expires < first + @length - 1 + step.margin_days {
+      continue
+    }
+
+    has_prerequisites = chosen.all(earlier => {
+      not step.requires.has(earlier.document)
+        or (earlier.issued <= paper.applied and paper.issued <= earlier.expires)
+    })
+
+    if has_prerequisites and @fewest_with_one_copy(first, chosen + [paper]) is some(rest) {
+      fewest = min(cost + rest, fewest else cost + rest)
+    }
+  }
+
+  fewest
 }

@@ -1,6 +1,6 @@
 import ./destination { DayCount, Steps, ValidityDays }
 import ./document { Issue }
-import ./model { date, Paper }
+import ./model { date, Paper, Puzzle }
 
 fn step(document: Name, processing_days: DayCount, validity_days: ValidityDays?) -> Step {
   Step { document, processing_days, validity_days, reusable: true }
@@ -144,17 +144,23 @@ test "a renewal that can't be avoided doesn't cost a second visa" {
   expect planned.copies_of("police").size == 2 and planned.copies_of("visa").size == 1
 }
 
-test "following the plan gets the nurse to each day of its window, and to none after" (seed: u64) {
-  puzzle = model.puzzle(seed)
-  planned = plan(
-    puzzle.destination,
-    puzzle.documents,
-    date(model.today),
-    date(puzzle.not_before),
-    puzzle.length,
-  ) catch supply.TooShortLived(_) {
-    return
+fn Puzzle.planned(self) -> Plan {
+  plan(@destination, @documents, date(model.today), date(@not_before), @length)
+}
+
+test "a plan has no more applications than one copy of each document would take" (seed: u64) {
+  for offset in 0..20 {
+    puzzle = model.short_puzzle(seed +% u64(offset))
+    planned = puzzle.planned()
+    if puzzle.fewest_with_one_copy(planned.window.first) is some(fewest) {
+      expect planned.items.count(item => item.number is none) <= fewest
+    }
   }
+}
+
+test "following the plan gets the nurse to each day of its window, and to none after" (seed: u64) {
+  puzzle = each(model.puzzle(seed), model.short_puzzle(seed))
+  planned = puzzle.planned() catch supply.TooShortLived(_) { return }
 
   var papers = List<Paper>()
   for item in planned.items {
