@@ -29,6 +29,11 @@ pub fn DaySet.has_all(self, wanted: Span) -> Bool {
   @spans.any(span => span.first <= wanted.first and wanted.last <= span.last)
 }
 
+// Returns the first day, from `day` on, that isn't in the set.
+pub fn DaySet.first_gap_from(self, day: Day) -> Day {
+  if @spans.first_where(span => span.has(day)) is some(span) { span.last + 1 } else { day }
+}
+
 pub fn DaySet.intersection(self, other: DaySet) -> DaySet {
   var spans = List<Span>(), mine = 0, theirs = 0
   while mine < @spans.size and theirs < other.spans.size {

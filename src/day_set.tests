@@ -16,6 +16,8 @@ test "an intersection has the days that both sets have" (
   expected = List.filled_by(21, day => day).filter(day => includes(a, day) and includes(b, day))
   expect both.first() == expected.first() and both.last() == expected.last()
   for first in 0..=20 {
+    expect both.first_gap_from(first)
+      == List.filled_by(22, day => day).first_where(day => day >= first and not expected.has(day))
     for last in first..=20 {
       count = expected.count(day => first <= day <= last)
       expect both.has_all(Span { first, last }) == (count == last - first + 1)

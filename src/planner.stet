@@ -7,6 +7,7 @@ import ./destination { Destination, Name, Step }
 import ./document { Document }
 import ./placement { max_documents }
 import ./supply { OnFile, Supply }
+import ./timing
 import ./validity { Certificate }
 
 pub type Advice =
@@ -40,7 +41,7 @@ pub fn plan(
 
   supplies = supply.forecast(destination, documents, today)
   window = supply.earliest_window(supplies, not_before.day_number(), length)
-  items = choose_items(destination.name, supplies, window)
+  items = fewest_items(destination.name, supplies, window)
   planned = Plan { window, last_day: last_day(destination.steps, items, window), items }
   if not is_workable(destination.steps, planned) { panic("the plan wouldn't clear the file") }
   planned
@@ -55,13 +56,36 @@ fn is_workable(steps: [Step], planned: Plan) -> Bool {
     and validity.can_depart(steps, held, window)
 }
 
-// Returns the items in the order of their applications, with a prerequisite first in a tie.
-fn choose_items(destination: Str, supplies: [Supply], window: Span) -> List<Item> {
+// Steps wait for each other's copies only if that saves an application. Around a renewal that can't
+// be avoided, it might even cost one.
+fn fewest_items(destination: Str, supplies: [Supply], window: Span) -> List<Item> {
+  var options = List<List<Item>>()
+  for timed in [Map<Name, Day>(), timing.issue_days(supplies, window)] {
+    items = choose_items(destination, supplies, window, timed) catch TooManyApplications(_) {
+      continue
+    }
+
+    options.push(items)
+  }
+
+  options.min_by(items => applications(items)) else fail TooManyApplications {}
+}
+
+fn applications(items: [Item]) -> Int { items.count(item => item.number is none) }
+
+// Returns the items in the order of their applications, with a prerequisite first in a tie. `timed`
+// suggests days of issue for new copies.
+fn choose_items(
+  destination: Str,
+  supplies: [Supply],
+  window: Span,
+  timed: Map<Name, Day>,
+) -> List<Item> {
   var items = List<Item>(), needs = Map<Name, List<Span>>()
   for source in reverse supplies {
     needed = DaySet.of(needs.get_or_insert(source.step.document, []))
-    room = max_documents - items.count(item => item.number is none)
-    chosen = cover(destination, source, needed, window, room)
+    room = max_documents - applications(items)
+    chosen = cover(destination, source, needed, window, timed.get(source.step.document), room)
     for document in source.step.requires {
       needs.get_or_insert(document, []).append(chosen.map(item => item.certificate.processing()))
     }
@@ -73,9 +97,22 @@ fn choose_items(destination: Str, supplies: [Supply], window: Span) -> List<Item
 }
 
 // Chooses copies of one document for the days that other steps need it, and then for the departure.
-fn cover(destination: Str, source: Supply, needed: DaySet, window: Span, room: Int) -> List<Item> {
+fn cover(
+  destination: Str,
+  source: Supply,
+  needed: DaySet,
+  window: Span,
+  timed: Day?,
+  room: Int,
+) -> List<Item> {
   step = source.step
   departure = Span { ..window, last: window.last + step.margin_days }
+  last_needed: Day = if step.needed_at_departure {
+    departure.last
+  } else {
+    needed.last() else panic("no step is idle")
+  }
+
   var chosen = List<Item>(), left = copy needed
   loop {
     // One copy has to be valid on all of these days.
@@ -87,17 +124,31 @@ fn cover(destination: Str, source: Supply, needed: DaySet, window: Span, room: I
       return chosen
     }
 
-    item = if best_on_file(source, wanted) is some(found) {
+    // The timed copy goes before one on file, whose prerequisites might have to be renewed for it.
+    finishing: Day? = if timed is some(day) and can_serve(source, day, wanted.first, last_needed) {
+      day
+    } else {
+      none
+    }
+
+    item = if finishing is none and best_on_file(source, wanted) is some(found) {
       item_on_file(destination, found)
     } else {
-      if chosen.count(it => it.number is none) >= room { fail TooManyApplications {} }
+      if applications(chosen) >= room { fail TooManyApplications {} }
       is_renewal = not chosen.is_empty() or not source.on_file.is_empty()
-      new_item(source, widened(source, wanted, left, departure), is_renewal)
+      new_item(source, widened(source, wanted, left, departure), is_renewal, finishing)
     }
 
     left = left.within(item.certificate.expires + 1, end_of_time)
     chosen.push(item)
   }
+}
+
+// Whether a new copy can be issued on this day, and would be valid from `first` to `last`.
+fn can_serve(source: Supply, issued: Day, first: Day, last: Day) -> Bool {
+  source.issue_days.has_all(Span { first: issued, last: issued })
+    and issued <= first
+    and last <= validity.last_valid_day(source.step, issued)
 }
 
 // A verified document is a surer thing than one that lasts longer.
@@ -134,17 +185,18 @@ fn widened(source: Supply, wanted: Span, left: DaySet, departure: Span) -> Span 
   Span { ..wanted, last: left.within(wanted.first, reach).last() else wanted.last }
 }
 
-// Plans an application whose document is valid on all of the `wanted` days. It goes in on the first
-// day that it can if the document would last, and otherwise on the last day that's in time. Days
-// that need no new prerequisite come first, so that one in hand is used before it expires.
-fn new_item(source: Supply, wanted: Span, is_renewal: Bool) -> Item {
+// Plans an application whose document is valid on all of the `wanted` days. Unless its issue is
+// `timed`, it goes in on the first day that it can if the document would last, and otherwise on the
+// last day that's in time. Days that need no new prerequisite come first, so that one in hand is
+// used before it expires.
+fn new_item(source: Supply, wanted: Span, is_renewal: Bool, timed: Day?) -> Item {
   step = source.step
   too_early: Day = if step.validity_days is some(days) { wanted.last - days } else { -end_of_time }
   for possible in [source.easy_issue_days, source.issue_days] {
     workable = possible.within(too_early + 1, wanted.first)
     (some(first), some(last)) = (workable.first(), workable.last()) else continue
     is_delayed = possible.first() != first
-    issued = if is_delayed { last } else { first }
+    issued = timed else if is_delayed { last } else { first }
     return Item {
       advice: if is_renewal { :renew } else if is_delayed { :delay } else { :apply },
       number: none,

@@ -144,6 +144,40 @@ test "a renewal that can't be avoided doesn't cost a second visa" {
   expect planned.copies_of("police").size == 2 and planned.copies_of("visa").size == 1
 }
 
+test "saving a visa doesn't cost a licence that came with a passport which is running out" {
+  steps: Steps = [
+    step("passport", 15, 100),
+    step("licence", 10, none).after("passport"),
+    step("course", 10, none).after("passport"),
+    visa(),
+    seminar(),
+  ]
+  planned = plan_for(steps, [verified("passport", -50), verified("licence", -9)], not_before: 200)
+  planned.expect_one_late_visa()
+  expect planned.outline().starts_with("keep passport -50, keep licence -9, apply course 0,")
+  expect applications(planned.items) == 4
+}
+
+test "an application is given up if keeping it would take more than beginning again" {
+  steps: Steps = [
+    prerequisite("photo", 0, 30),
+    step("police", 5, 60).after("photo"),
+    step("licence", 20, none).after("police"),
+  ]
+  documents = [verified("photo", -55), verified("police", -50), applied("licence", -5)]
+  expect applications(plan_for(steps, documents, not_before: 200).items) == 3
+}
+
+test "a plan isn't refused for renewals that it can do without" {
+  steps: Steps = [prerequisite("swab", 0, 1), step("visa", 150, 90).after("swab"), seminar()]
+  expect plan_for(steps, not_before: 400).items.size == 151 + 2
+}
+
+test "a document that's a day too short is found out at once, however far off the departure is" {
+  steps: Steps = [prerequisite("police", 5, 60), step("visa", 60, 90).after("police"), seminar()]
+  expect plan_for(steps, not_before: 2_500_000).items.size == 4
+}
+
 fn Puzzle.planned(self) -> Plan {
   plan(@destination, @documents, date(model.today), date(@not_before), @length)
 }
@@ -155,6 +189,16 @@ test "a plan has no more applications than one copy of each document would take"
     if puzzle.fewest_with_one_copy(planned.window.first) is some(fewest) {
       expect planned.items.count(item => item.number is none) <= fewest
     }
+  }
+}
+
+test "timing the copies never adds an application" (seed: u64) {
+  for offset in 0..20 {
+    puzzle = model.short_puzzle(seed +% u64(offset))
+    planned = puzzle.planned()
+    supplies = supply.forecast(puzzle.destination, puzzle.documents, date(model.today))
+    untimed = choose_items("here", supplies, planned.window, Map())
+    expect applications(planned.items) <= applications(untimed)
   }
 }
 
