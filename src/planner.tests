@@ -144,6 +144,22 @@ test "a renewal that can't be avoided doesn't cost a second visa" {
   expect planned.copies_of("police").size == 2 and planned.copies_of("visa").size == 1
 }
 
+test "a delayed visa still lasts if it comes early" {
+  planned = plan_for([visa(), seminar()], not_before: 200)
+  expect planned.outline() == "delay visa 178, apply seminar 199"
+  expect planned.last_day == 288
+
+  early = Document { ..verified("visa", 190), applied_on: date(178) }
+  uk = Destination { name: "uk", steps: [visa(), seminar()] }
+  expect plan(uk, [early], date(190), date(200), 7).outline() == "keep visa 178, apply seminar 190"
+}
+
+test "a visa is delayed no longer than its prerequisite in hand allows" {
+  steps: Steps = [prerequisite("english", 20, 150), visa().after("english"), seminar()]
+  expect plan_for(steps, [verified("english", -9)], not_before: 200).outline()
+    == "keep english -9, delay visa 119, apply seminar 140"
+}
+
 test "saving a visa doesn't cost a licence that came with a passport which is running out" {
   steps: Steps = [
     step("passport", 15, 100),

@@ -19,6 +19,10 @@ pub fn issue_days(supplies: [Supply], window: Span) -> Map<Name, Day> {
     if route.settle(edit tried) { choices = tried }
   }
 
+  for at in reverse 0..choices.size {
+    if choices[at].is_new() and choices[at].is_delayed { route.delay_to_last_day(edit choices, at) }
+  }
+
   var found = Map<Name, Day>()
   for at, choice in choices {
     if choice.is_new() { found[route.steps[at].document] = choice.new_issue }
@@ -31,8 +35,9 @@ pub fn issue_days(supplies: [Supply], window: Span) -> Map<Name, Day> {
 type Choice {
   on_file: List<Certificate>,  // those that aren't ruled out, in the order of their issue
   new_issue: Day,
-  is_single: Bool = false,  // If not, we assume that a new copy is renewed as often as it takes.
-  chain: Int = 0,           // how many new copies put each other off, in turn, to reach this day
+  is_single: Bool = false,   // If not, we assume that a new copy is renewed as often as it takes.
+  is_delayed: Bool = false,  // The new copy was put off so that it would last.
+  chain: Int = 0,            // how many new copies put each other off, in turn, to reach this day
 }
 
 fn Choice.earliest(source: Supply) -> Choice {
@@ -67,8 +72,9 @@ fn Choice.wait_until(edit self, step: Step, day: Day, chain: Int) {
 fn Choice.last_until(edit self, step: Step, day: Day, chain: Int) {
   @chain = if @is_new() { chain } else { 0 }
   @on_file.retain(it => it.expires >= day)
-  if @is_single and step.validity_days is some(days) {
-    @new_issue = max(@new_issue, day - days + 1)
+  if @is_single and step.validity_days is some(days) and @new_issue + days <= day {
+    @new_issue = day - days + 1
+    @is_delayed = true
   }
 }
 
@@ -134,4 +140,20 @@ fn Route.put_off_either(self, edit choices: List<Choice>, before: Int, after: In
   }
 
   true
+}
+
+// A copy that only just lasts would have to be renewed if it came a day early, as it often will
+// with cautious processing times. So it goes in as late as it can without another new document.
+fn Route.delay_to_last_day(self, edit choices: List<Choice>, at: Int) {
+  var stride = @window.first - choices[at].new_issue
+  while stride > 0 {
+    var tried = copy choices
+    tried[at].new_issue += stride
+    tried[at].chain = 0
+    if @settle(edit tried) and tried.count(Choice.is_new) == choices.count(Choice.is_new) {
+      choices = tried
+    } else {
+      stride /= 2
+    }
+  }
 }
