@@ -93,7 +93,29 @@ fn choose_items(
     items = chosen + items
   }
 
+  bring_forward(supplies, edit items)
   items.sorted_by(item => item.certificate.applied)
+}
+
+// A step may have been timed for one copy of a prerequisite, when the plan has an earlier one too.
+// If its advice is `apply`, even its earliest copy would last, so it has no reason to wait.
+fn bring_forward(supplies: [Supply], edit items: List<Item>) {
+  var valid_days = Map<Name, DaySet>()
+  for source in supplies {
+    step = source.step
+    var valid = List<Span>()
+    for edit item in items {
+      if item.certificate.document != step.document { continue }
+      if item.advice is :apply {
+        issued = source.issue_days_with(valid_days).first() else panic("its own day is one")
+        item.certificate = new_certificate(step, issued)
+      }
+
+      valid.push(item.certificate.valid())
+    }
+
+    valid_days[step.document] = DaySet.of(valid)
+  }
 }
 
 // Chooses copies of one document for the days that other steps need it, and then for the departure.
@@ -200,16 +222,20 @@ fn new_item(source: Supply, wanted: Span, is_renewal: Bool, timed: Day?) -> Item
     return Item {
       advice: if is_renewal { :renew } else if is_delayed { :delay } else { :apply },
       number: none,
-      certificate: Certificate {
-        document: step.document,
-        applied: issued - step.processing_days,
-        issued,
-        expires: validity.last_valid_day(step, issued),
-      },
+      certificate: new_certificate(step, issued),
     }
   }
 
   panic("the forecast has a copy for each day that's needed")
+}
+
+fn new_certificate(step: Step, issued: Day) -> Certificate {
+  Certificate {
+    document: step.document,
+    applied: issued - step.processing_days,
+    issued,
+    expires: validity.last_valid_day(step, issued),
+  }
 }
 
 fn last_day(steps: [Step], items: [Item], window: Span) -> Int? {

@@ -194,6 +194,20 @@ test "a document that's a day too short is found out at once, however far off th
   expect plan_for(steps, not_before: 2_500_000).items.size == 4
 }
 
+test "a step doesn't wait if a copy that's needed anyway lets it go in sooner" {
+  steps: Steps = [
+    step("medical", 6, 12),
+    prerequisite("swab", 0, 5).after("medical"),
+    Step { ..step("licence", 6, 31), requires: ["medical", "swab"] },
+    step("visa", 14, 9).after("swab"),
+  ]
+  documents = [verified("medical", -11), applied("swab", -1)]
+  planned = plan(Destination { name: "uk", steps }, documents, date(0), date(29), 4)
+  licence = planned.copies_of("licence")[0]
+  expect licence.advice == :apply
+  expect licence.certificate.applied == planned.copies_of("swab")[0].certificate.issued
+}
+
 fn Puzzle.planned(self) -> Plan {
   plan(@destination, @documents, date(model.today), date(@not_before), @length)
 }
@@ -215,6 +229,35 @@ test "timing the copies never adds an application" (seed: u64) {
     supplies = supply.forecast(puzzle.destination, puzzle.documents, date(model.today))
     untimed = choose_items("here", supplies, planned.window, Map())
     expect applications(planned.items) <= applications(untimed)
+  }
+}
+
+test "each application's advice means what it says" (seed: u64) {
+  puzzle = each(model.puzzle(seed), model.short_puzzle(seed))
+  planned = puzzle.planned() catch supply.TooShortLived(_) { return }
+  papers = planned.items.map(item => {
+    Certificate { document, applied, issued, expires } = copy item.certificate
+    Paper { document, applied, issued, expires }
+  })
+
+  for item in planned.items.filter(it => it.number is none) {
+    needed = puzzle.destination.step_for(item.certificate.document) else panic("it's no step")
+    copies = planned.copies_of(needed.document)
+    if item.advice is :renew {
+      expect copies.size > 1 or puzzle.documents.any(it => it.name == needed.document)
+    } else {
+      expect copies.all(other => other.certificate.issued >= item.certificate.issued)
+    }
+
+    if item.advice is :delay {
+      expect item.certificate.applied > model.today and needed.validity_days is not none
+    } else if item.advice is :apply {
+      sooner = List.filled_by(item.certificate.applied - model.today, waited => {
+        model.new_paper(needed, model.today + waited)
+      })
+
+      expect puzzle.good_papers(papers + sooner).size == papers.size
+    }
   }
 }
 

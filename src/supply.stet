@@ -66,8 +66,16 @@ fn days_with_all(documents: [Name], valid_days: Map<Name, DaySet>) -> DaySet {
 
 // An application goes in today or later, and its whole processing has to fall on `allowed` days.
 fn issue_days(step: Step, allowed: DaySet, today: Date) -> DaySet {
-  ahead = allowed.within(today.day_number(), end_of_time)
-  DaySet.of(ahead.spans.map(span => Span { ..span, first: span.first + step.processing_days }))
+  after_processing(step, allowed.within(today.day_number(), end_of_time))
+}
+
+fn after_processing(step: Step, allowed: DaySet) -> DaySet {
+  DaySet.of(allowed.spans.map(span => Span { ..span, first: span.first + step.processing_days }))
+}
+
+// When a new copy could be issued, if each prerequisite were valid on just these days.
+pub fn Supply.issue_days_with(self, valid_days: Map<Name, DaySet>) -> DaySet {
+  @issue_days.intersection(after_processing(@step, days_with_all(@step.requires, valid_days)))
 }
 
 // Each span is one copy's, or that of the new copies that could be issued on a run of days.
