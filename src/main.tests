@@ -365,9 +365,9 @@ test "a nurse can withdraw after any signature, and then nothing changes" with s
 }
 
 // Does one thing that the plan has for today, and returns false if it has nothing.
-fn follow_plan(case: Case, today: Str) -> Bool {
+fn follow_plan(case: Case, today: Str, first_day: Str) -> Bool {
   plan = case.nurse.get("{case.path}/plan")
-  expect plan.text_at("first_day") == "2027-05-14"
+  expect plan.text_at("first_day") == first_day
   for at in 0..plan.int_at("documents.size") {
     item = "documents.{at}"
     advice = plan.text_at("{item}.advice")
@@ -398,11 +398,36 @@ test "a nurse who follows her plan is cleared for the window that it gave" with 
     for days_waited in [0, 5, 9, 57, 3] {
       wait(day * days_waited)
       case = case.logged_in_again()
-      while follow_plan(case, "{days.today(Clock.now())}") {}
+      while follow_plan(case, "{days.today(Clock.now())}", "2027-05-14") {}
     }
 
     _ = case.set_contract(offer)
     _ = case.book(plan.text_at("first_day"), plan.text_at("last_day"))
+    case.sign_all()
+  })
+}
+
+test "a nurse who follows her plan for a late departure gets just one visa" with scenarios {
+  with_server(() => {
+    var case = open_case()
+    steps = """
+      \{"steps": [
+        \{"document": "visa", "processing_days": 21, "validity_days": 90, "reusable": false},
+        \{"document": "seminar", "requires": ["visa"], "processing_days": 1, "reusable": false}
+      ]}
+      """
+    expect case.agent.put("/destinations/uk", steps).status() == 200
+    expect case.agent.put("{case.path}/destination", `{"destination":"uk"}`).status() == 200
+    expect case.book("2027-09-17", "2027-09-23").status() == 200  // in 200 days
+
+    for days_waited in [0, 178, 21, 1] {
+      wait(day * days_waited)
+      case = case.logged_in_again()
+      while follow_plan(case, "{days.today(Clock.now())}", "2027-09-17") {}
+    }
+
+    expect case.file().int_at("documents.size") == 2
+    _ = case.set_contract(offer)
     case.sign_all()
   })
 }

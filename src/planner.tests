@@ -174,6 +174,14 @@ test "saving a visa doesn't cost a licence that came with a passport which is ru
   expect applications(planned.items) == 4
 }
 
+test "of several passports on file, the verified one that lasts is kept for a delayed visa" {
+  steps: Steps = [step("passport", 15, 3_650), visa().after("passport"), seminar()]
+  unchecked = Document { ..verified("passport", -90), review: :pending }
+  documents = [verified("passport", -4_000), unchecked, verified("passport", -85)]
+  expect plan_for(steps, documents, not_before: 200).outline()
+    == "keep passport -85, delay visa 178, apply seminar 199"
+}
+
 test "an application is given up if keeping it would take more than beginning again" {
   steps: Steps = [
     prerequisite("photo", 0, 30),

@@ -12,7 +12,7 @@ const password = "a long password"
 data Session is Json { token: Text }
 data File is Json { id: Text, status: Text, revision: Int }
 data Item { advice: Text }
-data Plan is Json { documents: List<Item> }
+data Plan is Json { first_day: Text, documents: List<Item> }
 
 fn start() -> exec.Child {
   program = settings.program("PROGRAM") else panic("PROGRAM isn't set")
@@ -117,6 +117,11 @@ fn main() {
   if nurse.get_json<File>("/files/{id}").status != "cleared" { panic("the clearance is lost") }
   if not nurse.get_json<Plan>("/files/{id}/plan").documents.all(it => it.advice == "keep") {
     panic("a cleared file's plan has work in it")
+  }
+
+  // By then every document on file has expired, so the planner has them all to time.
+  if nurse.get_json<Plan>("/files/{id}/plan?not_before=9000-12-31").first_day != "9000-12-31" {
+    panic("there's no plan for the latest departure")
   }
 
   if nurse.post_json<File>("/files/{id}/withdraw", `{}`).status != "withdrawn" {
