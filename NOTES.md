@@ -1,18 +1,7 @@
 # Notes
 
 ## Open questions
-- **What is a stage?** Taken here as each of a destination's steps, and then each of the four
-  signatures. A step needs its prerequisites on every day from its application to its issue. A
-  signature needs the departure's documents on every day of the booked window.
-- **May a renewal take over while another document is being processed?** Yes, if no day is left
-  between the two. At departure one certificate has to last by itself, since she can't renew abroad.
-- **Does a change that isn't to pay, workplace or length need fresh consent too?** Here it does. A new
-  employer, destination or departure window also has all four sign again.
-- **Is there one agency?** One server holds one agency's files.
-- **How does a nurse prove who she is, or recover a password?** The agent has to confirm her account's
-  name with her before opening a file. There's no reset, since the service sends no mail, and staff who
-  could reset her password could consent for her. A nurse who forgets hers is locked out.
-- **How long is a withdrawn file kept?** For good, so that she can read it. Nothing erases an account.
+None.
 
 ## Rules that must always hold
 1. No stage of my file clears unless its documents are verified, and valid on every date that it
@@ -24,8 +13,20 @@
 5. I can always read my file and withdraw, and nobody can undo that or do it for me.
 6. If my destination changes, I keep the verified documents that it accepts.
 7. Only I, the agency's staff and my current employer can see my file.
+8. When one copy of each document would get me there, I make no more applications than that takes.
+   README.md gives the limit of this.
 
 ## Other rules
+- A stage is each of a destination's steps, and then each of the four signatures. A step needs its
+  prerequisites on every day from its application to its issue. A signature needs the departure's
+  documents on every day of the booked window.
+- A renewal may take over while another document is being processed, if no day is left between the two.
+  At departure one certificate has to last by itself, since she can't renew abroad.
+- After any change of terms all four sign again, even for a new employer, destination or window.
+- One server holds one agency's files.
+- There's no password reset, so a nurse who forgets hers is locked out. The agent has to confirm her
+  account's name with her before opening a file.
+- A withdrawn file is kept for good, so that she can read it. Nothing erases an account.
 - Days are calendar days in the Philippines. The day of issue is a document's first valid day.
 - A file holds a document's dates, and no scan of it. To correct them, reject it and record it again.
 - An old document needs its prerequisites too, so record the copies that were valid at the time.
@@ -42,6 +43,9 @@
   that long, the reply is `no_window`, and names it.
 - A plan counts on documents that aren't verified yet, and expects an overdue one today.
 - A delay or a renewal may be planned for the last day that's in time, so enter cautious processing times.
+- A step waits for a delayed or renewed prerequisite to save a copy only if the plan then has fewer
+  applications. Its advice is `apply`, for the day that the prerequisite is issued, unless it has to
+  be delayed or renewed itself.
 - An employer sees the terms, the stages and the signatures, but not the documents, plan or history.
 - On her own file a nurse is only its nurse, whatever role she has.
 - A destination has at most 40 steps, a file 200 documents, and a plan 200 applications.

@@ -72,6 +72,12 @@ says which, and when), `needs_renewal` for the departure, or `cleared`. **A file
 **A plan** has a window from `first_day` to `last_day`, and advice for each document: `keep`, `reuse`,
 `verify`, `wait`, `apply`, `delay` or `renew`, with the day to apply on.
 
+If one copy of each document, on file or new, can reach the window, the plan has no more new
+applications than the best such plan. **The limit:** where a renewal can't be avoided, or the file holds
+several usable copies of one document, it may not have the fewest possible. The rule is that, from the
+last step back, each document is held to one copy unless that would miss the window, and the rest are
+renewed as they run out.
+
 ## What's proved, and what isn't
 These are proved:
 - A document clears its stage only if it's verified, and cleared prerequisites were valid on every day
@@ -93,6 +99,8 @@ These are checked at run time:
 
 These are only tested:
 - That the plan's window is the earliest, and that every document which should clear or be reused does.
-  Both are compared with a day-by-day model. A plan doesn't always have the fewest applications.
+  Both are compared with a day-by-day model.
+- That a plan has no more applications than one copy of each document would take, within the limit
+  above. Plans for small routes are compared with a search of every such plan.
 - That each route asks for the right permission and replies with the right fields, that the verifier and
   the officer have those roles, and that data survives crashes and races.
