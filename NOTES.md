@@ -46,6 +46,8 @@ None.
 - A step waits for a delayed or renewed prerequisite to save a copy only if the plan then has fewer
   applications. Its advice is `apply`, for the day that the prerequisite is issued, unless it has to
   be delayed or renewed itself.
+- A plan may give up an application that's being processed, and say `renew`, if keeping its
+  prerequisites valid would take more applications than beginning again.
 - An employer sees the terms, the stages and the signatures, but not the documents, plan or history.
 - On her own file a nurse is only its nurse, whatever role she has.
 - A destination has at most 40 steps, a file 200 documents, and a plan 200 applications.

@@ -60,7 +60,8 @@ fn is_workable(steps: [Step], planned: Plan) -> Bool {
 // be avoided, it might even cost one.
 fn fewest_items(destination: Str, supplies: [Supply], window: Span) -> List<Item> {
   var options = List<List<Item>>()
-  for timed in [Map<Name, Day>(), timing.issue_days(supplies, window)] {
+  untimed = Map<Name, Day>()  // This comes first, so that it wins a tie.
+  for timed in [untimed, timing.issue_days(supplies, window)] {
     items = choose_items(destination, supplies, window, timed) catch TooManyApplications(_) {
       continue
     }

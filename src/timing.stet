@@ -1,8 +1,8 @@
 // Finds days to apply on that let one copy of a document meet all of its needs. Every copy begins
 // as early as it can, and is put off only when it has to be: to wait for a prerequisite, or to last
-// until it's needed. So none is later than in another plan with one copy of each. Copies on
-// file come before new ones, so this also keeps each of those that any such plan can keep. Once
-// that's decided, the delayed copies move to the last day that's in time.
+// until it's needed. So none is later than in another plan with one copy of each. Copies on file
+// come before new ones, so this also keeps each of those that any such plan can keep. Once that's
+// decided, the delayed copies move to the last day that's in time.
 import ./day_set { DaySet }
 import ./days { Day, end_of_time, Span }
 import ./destination { Name, Step }
