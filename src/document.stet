@@ -21,6 +21,20 @@ pub data Document {
   review: Review = :pending,
 } where (issue?.issued_on else applied_on) >= applied_on
 
+// Whether `now` still has each document of `was`, under its number. All that may happen to one is
+// that its issue is recorded, once, and that it's reviewed. A rejection is final.
+pub fn keeps_records(was: [Document], now: [Document]) -> Bool {
+  was.size <= now.size and every at, earlier in was {
+    now[at].name == earlier.name
+      and now[at].obtained_for == earlier.obtained_for
+      and now[at].is_reusable == earlier.is_reusable
+      and now[at].applied_on == earlier.applied_on
+      and (earlier.issue is none or now[at].issue == earlier.issue)
+      and (earlier.review is :pending or now[at].review is not :pending)
+      and (earlier.review is not :rejected or now[at] == earlier)
+  }
+}
+
 // A document moves to another destination only if both of them say that it can.
 pub fn Document.suits(self, destination: Str, step: Step) -> Bool {
   @name == step.document and (@obtained_for == destination or (@is_reusable and step.reusable))

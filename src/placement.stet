@@ -69,6 +69,9 @@ pub type Placement {
     if @terms != old @terms { @signatures.is_empty() and @revision > old @revision }
   }
 
+  // No document is removed, an issued one's dates never change, and a rejected one stays rejected.
+  claim every method { document.keeps_records(old @documents, @documents) }
+
   // A file never passes to another nurse, and nothing changes once she has withdrawn.
   claim every method { @nurse == old @nurse }
   claim every method {
@@ -234,7 +237,8 @@ fn Placement.set_terms(edit self, take new: Terms) {
 }
 
 fn Placement.replace_document(edit self, at: Size, take new: Document) {
-  require not @is_withdrawn
+  require not @is_withdrawn, at < @documents.size
+  proved require document.keeps_records([@documents[at]], [new])
 
   var documents = copy @documents
   documents[at] = new
@@ -243,6 +247,7 @@ fn Placement.replace_document(edit self, at: Size, take new: Document) {
 
 fn Placement.set_documents(edit self, take new: List<Document>) {
   require not @is_withdrawn
+  proved require document.keeps_records(@documents, new)
 
   if not @signatures.is_empty() and not has_valid_documents(@terms, new) { @start_signing_again() }
   @documents = new

@@ -11,3 +11,18 @@ test "a file has room for 200 documents" {
 
   expect file.record_application("visa", today, today) fails :too_many_documents
 }
+
+test "a document's dates are recorded once, and its rejection is final" {
+  visa = Step { document: "visa", processing_days: 1, reusable: false }
+  (applied, today) = (days.date_of(0), days.date_of(9))
+  var file = Placement(Person { id: "ana", name: "ana" }, Destination { name: "uk", steps: [visa] })
+  for _ in 0..2 { _ = file.record_application("visa", applied, today) }
+  file.record_issue(1, Issue { issued_on: applied }, today)
+  file.reject(2)
+  before = copy file
+
+  expect file.record_issue(1, Issue { issued_on: today }, today) fails :already_issued
+  expect file.record_issue(2, Issue { issued_on: today }, today) fails :rejected
+  expect file.verify(2) fails :rejected
+  expect file == before
+}
