@@ -35,6 +35,18 @@ pub type Steps = List<Step>
     is_in_order(it), "must list each step after those that it requires, and require each once",
     has_no_idle_step(it), "must need each document at departure or for another step"
 
+// Each document has one step, which comes after those of its prerequisites.
+pub spec fn is_ordered(steps: [Step]) -> Bool {
+  every at, step in steps {
+    (every earlier in 0..at { steps[earlier].document != step.document })
+      and every name in step.requires {
+        any earlier in 0..at { steps[earlier].document == name }
+      }
+  }
+}
+
+pub proof fn steps_are_ordered(steps: Steps) { claim is_ordered(steps) }
+
 fn has_no_repeat(names: [Name]) -> Bool { Set.of(names).size == names.size }
 
 // This also rules out a cycle, and a prerequisite that isn't a step.

@@ -2,7 +2,7 @@
 import json { Json }
 import time { Date }
 import ./days { end_of_time }
-import ./destination { Destination, Name, Step }
+import ./destination { Destination, Name, Step, steps_are_ordered }
 import ./validity { Certificate }
 
 pub type Review = pending | verified | rejected
@@ -48,6 +48,11 @@ pub fn Document.certificate(self, step: Step, issue: Issue) -> Certificate {
   claim if issue.expires_on is some(printed) { result.expires <= printed.day_number() }
   claim if step.validity_days is some(days) { result.expires < result.issued + days }
 
+  // Nothing else cuts it short.
+  claim result.expires == end_of_time
+    or (issue.expires_on is some(printed) and result.expires == printed.day_number())
+    or (step.validity_days is some(days) and result.expires == result.issued + days - 1)
+
   issued = issue.issued_on.day_number()
   printed: Int = if issue.expires_on is some(date) { date.day_number() } else { end_of_time }
   Certificate {
@@ -68,9 +73,30 @@ pub fn Document.verified_for(self, destination: Destination) -> Certificate? {
     }
   }
 
+  // A verified document counts wherever it's accepted, so a change of destination loses none.
+  claim every step in destination.steps {
+    if step.document == @name and @review is :verified and @issue is some(issue) {
+      if @obtained_for == destination.name or (@is_reusable and step.reusable) {
+        result == some(@certificate(step, issue))
+      }
+    }
+  }
+
+  proof steps_are_ordered(destination.steps)
   step = try destination.step_for(@name)
   if @review is not :verified or not @suits(destination.name, step) { return none }
   @certificate(step, try @issue)
+}
+
+// Each of these is a verified document's, and had its prerequisites from others in the list.
+pub spec fn is_backed(
+  destination: Destination,
+  documents: [Document],
+  chosen: [Certificate],
+) -> Bool {
+  validity.is_well_founded(destination.steps, chosen) and every one in chosen {
+    any document in documents { document.verified_for(destination) == some(one) }
+  }
 }
 
 // The certificates that clear a step at this destination.
@@ -80,5 +106,13 @@ pub fn cleared(destination: Destination, documents: [Document]) -> List<Certific
     any document in documents { document.verified_for(destination) == some(one) }
   }
 
+  // None that could clear is left out.
+  claim every chosen: List<Certificate> {
+    if is_backed(destination, documents, chosen) {
+      every one in chosen { result.has(one) }
+    }
+  }
+
+  proof steps_are_ordered(destination.steps)
   validity.cleared(destination.steps, documents.filter_map(it => it.verified_for(destination)))
 }

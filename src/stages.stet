@@ -13,6 +13,16 @@ pub type Standing =
 pub data Stage { step: Step, standing: Standing, last_valid_day: Int? }
 
 pub fn list(destination: Destination, documents: [Document], window: Span) -> List<Stage> {
+  // Each step has a stage, which is cleared just when a document has cleared and lasts long enough.
+  spec good = document.cleared(destination, documents)
+  claim result.size == destination.steps.size
+  claim every at, step in destination.steps {
+    result[at].step == step
+      and (result[at].standing is :cleared)
+        == (good.any(one => one.document == step.document)
+          and (not step.needed_at_departure or validity.can_leave_with(step, good, window)))
+  }
+
   held = document.cleared(destination, documents)
   verified = documents.filter_map(it => it.verified_for(destination))
   destination.steps.map(step => Stage {

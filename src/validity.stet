@@ -1,7 +1,7 @@
 // Whether documents are valid on the days that they're needed. Clearing a stage and checking a plan
 // both come down to this module.
 import ./days { Day, end_of_time, Span }
-import ./destination { Name, Step }
+import ./destination { is_ordered, Name, Step }
 
 // The days of one copy of a document, which may be real or only planned. It's valid from `issued`
 // to `expires`, including both.
@@ -69,20 +69,52 @@ pub spec fn is_well_founded(steps: [Step], held: [Certificate]) -> Bool {
   }
 }
 
+// Some of the offered certificates, which need no others for their prerequisites.
+pub spec fn is_sound_choice(steps: [Step], offered: [Certificate], chosen: [Certificate]) -> Bool {
+  is_well_founded(steps, chosen) and every one in chosen { offered.has(one) }
+}
+
 // Returns the certificates that clear their step. One that doesn't is no prerequisite for another.
 pub fn cleared(steps: [Step], offered: [Certificate]) -> List<Certificate> {
   claim is_well_founded(steps, result)
   claim every one in result { offered.has(one) }
 
+  // None that could clear is left out.
+  claim every chosen: List<Certificate> {
+    if is_ordered(steps) and is_sound_choice(steps, offered, chosen) {
+      every one in chosen { result.has(one) }
+    }
+  }
+
   var held = List<Certificate>()
+  spec var done = 0
   for step in steps {
     invariant is_well_founded(steps, held)
+    invariant every chosen: List<Certificate> {
+      if is_ordered(steps) and is_sound_choice(steps, offered, chosen) {
+        every one in chosen {
+          every at in 0..done {
+            if steps[at].document == one.document { held.has(one) }
+          }
+        }
+      }
+    }
+
+    // A step's prerequisites come before it, so all of their copies are already held.
+    prove every chosen: List<Certificate> {
+      if is_ordered(steps) and is_sound_choice(steps, offered, chosen) {
+        every one in chosen {
+          if one.document == step.document { had_prerequisites(step, one, held) }
+        }
+      }
+    }
 
     passed = offered.filter(one => {
       one.document == step.document and find_lapse(step, one, held) is none
     })
 
     held.append(passed)
+    spec done += 1
   }
 
   held
