@@ -3,7 +3,7 @@ import error
 import time { Date }
 import server/store
 import ./destination { Destination, Name }
-import ./document { Document, Issue }
+import ./document { Document, Issue, Review }
 import ./terms { Contract, Person, Terms, Window }
 import ./validity
 
@@ -81,15 +81,14 @@ pub type Placement {
 pub Placement is store.Row
 
 fn has_valid_documents(terms: Terms, documents: [Document]) -> Bool {
-  claim if result {
-    terms.departure is some(booked) and every step in terms.destination.steps {
+  claim result
+    == (terms.departure is some(booked) and every step in terms.destination.steps {
       not step.needed_at_departure or any one in document.cleared(terms.destination, documents) {
         one.document == step.document
           and one.issued <= booked.first_day.day_number()
           and one.expires >= booked.last_day.day_number() + step.margin_days
       }
-    }
-  }
+    })
 
   window = terms.departure else return false
   held = document.cleared(terms.destination, documents)
@@ -104,6 +103,7 @@ pub fn Placement.new(take nurse: Person, take destination: Destination) -> Place
 // place, so they don't move to another.
 pub fn Placement.set_destination(edit self, destination: Destination) {
   claim @documents == old @documents
+  claim succeeds == not @is_withdrawn
   claim if succeeds { @terms.destination == destination }
 
   is_same_place = destination.name == @terms.destination.name
@@ -111,6 +111,7 @@ pub fn Placement.set_destination(edit self, destination: Destination) {
 }
 
 pub fn Placement.set_contract(edit self, contract: Contract) {
+  claim succeeds == (not @is_withdrawn and contract.employer.id != @nurse.id)
   claim if succeeds { @terms.contract == some(contract) }
 
   if contract.employer.id == @nurse.id { fail Refusal.own_employer }
@@ -123,6 +124,9 @@ pub fn Placement.is_employer(self, member_id: Str) -> Bool {
 }
 
 pub fn Placement.book_departure(edit self, window: Window, today: Date) {
+  claim succeeds == (not @is_withdrawn and today <= window.first_day)
+  claim if succeeds { @terms.departure == some(window) }
+
   if window.first_day < today { fail Refusal.in_the_past }
 
   @set_terms(Terms { ..@terms, departure: window })
@@ -130,6 +134,22 @@ pub fn Placement.book_departure(edit self, window: Window, today: Date) {
 
 // Returns the new document's number.
 pub fn Placement.record_application(edit self, name: Name, applied_on: Date, today: Date) -> Int {
+  // It starts out unverified, and can only be reused if this destination says so.
+  claim if succeeds {
+    applied_on <= today and result == @documents.size and any step in @terms.destination.steps {
+      step.document == name
+        and @documents
+          == old @documents + [
+            Document {
+              name,
+              obtained_for: @terms.destination.name,
+              is_reusable: step.reusable,
+              applied_on,
+            },
+          ]
+    }
+  }
+
   @check_open()
   step = @terms.destination.step_for(name) else fail Refusal.not_a_step
   if applied_on > today { fail Refusal.in_the_future }
@@ -143,6 +163,10 @@ pub fn Placement.record_application(edit self, name: Name, applied_on: Date, tod
 
 // A document's dates are fixed from here on, so they're the ones that a verifier has seen.
 pub fn Placement.record_issue(edit self, number: Int, issue: Issue, today: Date) {
+  claim if succeeds {
+    issue.issued_on <= today and @documents.get(number - 1)?.issue == some(issue)
+  }
+
   @check_open()
   at = @position_of(number)
   if @documents[at].review is :rejected { fail Refusal.rejected }
@@ -153,7 +177,18 @@ pub fn Placement.record_issue(edit self, number: Int, issue: Issue, today: Date)
   @replace_document(at, Document { ..@documents[at], issue })
 }
 
+// The document with this number has the verdict, and the others are as they were.
+spec fn Placement.is_review_of(self, was: Placement, number: Int, verdict: Review) -> Bool {
+  1 <= number <= was.documents.size
+    and @documents.size == was.documents.size
+    and every at, earlier in was.documents {
+      if at == number - 1 { @documents[at].review == verdict } else { @documents[at] == earlier }
+    }
+}
+
 pub fn Placement.verify(edit self, number: Int) {
+  claim if succeeds { @is_review_of(old self, number, :verified) }
+
   @check_open()
   at = @position_of(number)
   if @documents[at].review is :rejected { fail Refusal.rejected }
@@ -164,6 +199,9 @@ pub fn Placement.verify(edit self, number: Int) {
 
 // This works on a verified document too, as when it turns out to be forged.
 pub fn Placement.reject(edit self, number: Int) {
+  claim succeeds == (not @is_withdrawn and 1 <= number <= @documents.size)
+  claim if succeeds { @is_review_of(old self, number, :rejected) }
+
   @check_open()
   at = @position_of(number)
   @replace_document(at, Document { ..@documents[at], review: :rejected })
@@ -172,8 +210,33 @@ pub fn Placement.reject(edit self, number: Int) {
 // Returns none once the nurse has approved.
 pub fn Placement.next_signer(self) -> Capacity? { signing_order.get(@signatures.size) }
 
+// All that a signature needs, whoever gives it.
+pub spec fn Placement.can_be_signed(self, revision: Int, rules: Destination, today: Date) -> Bool {
+  not @is_withdrawn
+    and revision == @revision
+    and @terms.contract is not none
+    and @terms.destination == rules
+    and has_valid_documents(@terms, @documents)
+    and @terms.departure is some(window)
+    and today <= window.last_day
+}
+
+// It's this person's turn, and they haven't signed in another capacity.
+pub spec fn Placement.awaits(self, id: Str, capacity: Capacity) -> Bool {
+  (every earlier in @signatures { earlier.by.id != id }) and match @signatures.size {
+    0 => capacity is :verifier and id != @nurse.id
+    1 => capacity is :employer and id != @nurse.id and @terms.contract?.employer.id == id
+    2 => capacity is :compliance and id != @nurse.id
+    3 => capacity is :nurse and id == @nurse.id
+    else => false
+  }
+}
+
 // `rules` is the destination as the agency has it today.
 pub fn Placement.sign(edit self, signature: Signature, rules: Destination, today: Date) {
+  claim succeeds
+    == ((old self).can_be_signed(signature.revision, rules, today)
+      and (old self).awaits(signature.by.id, signature.capacity))
   claim @signatures == if succeeds { old @signatures + [signature] } else { old @signatures }
   claim if succeeds { @terms.contract is not none and @terms.destination == rules }
   claim if succeeds {
@@ -214,6 +277,10 @@ pub fn Placement.status(self, rules: Destination, today: Date) -> Status {
       and @terms.departure is some(window)
       and today <= window.last_day
   }
+
+  // Nor is a file held back once she has approved it, or shown as anything else once she withdraws.
+  claim if @signatures.size == 4 and @can_be_signed(@revision, rules, today) { result is :cleared }
+  claim (result is :withdrawn) == @is_withdrawn
 
   if @is_withdrawn { return :withdrawn }
   if @terms.departure is some(window) and window.last_day < today { return :window_passed }
