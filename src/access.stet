@@ -13,15 +13,21 @@ import ./terms { Person }
 pub check Viewer { pub readonly id: Text, role: Role? }
 
 pub fn viewer_for(state: State, caller: http.SignedIn<Text>) -> Viewer {
+  claim result.id == caller.id and result.role == state.roles.row(caller.id)
+
   Viewer { id: caller.id, role: state.roles.get(caller.id) }
 }
 
 pub fn writer_for(state: State, tx: Tx) -> Viewer {
+  claim result.id == tx.user_id and result.role == state.roles.row(tx.user_id)
+
   Viewer { id: tx.user_id, role: state.roles.get(tx.user_id) }
 }
 
 // Only an agent enters a destination or opens a file.
 pub fn Viewer.permit_agent(self) {
+  claim succeeds == (@role is some(:agent))
+
   if @role is not some(:agent) { fail not_allowed() }
 }
 
@@ -52,14 +58,43 @@ pub check Opened { pub readonly file: Placement, pub readonly capacity: Capacity
 
 pub fn Opened.may(self, action: Action) -> Bool { may(@capacity, action) }
 
-spec fn nurse_of(stored: Private<Placement>) -> Text? {
-  stored.read(private_rows.read_as(stored.owner))?.nurse.id
+spec fn contents_of(stored: Private<Placement>) -> Placement? {
+  stored.read(private_rows.read_as(stored.owner))
+}
+
+pub spec fn file_in(state: State, id: Str) -> Placement? { contents_of(try state.files.get(id)) }
+
+// Whether the viewer plays this part in the file.
+pub spec fn Viewer.acts_as(self, capacity: Capacity, file: Placement) -> Bool {
+  if file.nurse.id == @id { return capacity is :nurse }
+  match capacity {
+    :nurse => false
+    :agent => @role is some(:agent)
+    :verifier => @role is some(:verifier)
+    :compliance => @role is some(:compliance)
+    :employer => @role is some(:employer) and file.terms.contract?.employer.id == @id
+  }
+}
+
+// Who may take each action. It's stated apart from `may`, so that a slip there can't change it.
+pub spec fn Viewer.is_entitled_to(self, action: Action, file: Placement) -> Bool {
+  is_nurse = @acts_as(:nurse, file)
+  is_agent = @acts_as(:agent, file)
+  is_officer = @acts_as(:verifier, file) or @acts_as(:compliance, file)
+  match action {
+    :read => is_nurse or is_agent or is_officer or @acts_as(:employer, file)
+    :read_details => is_nurse or is_agent or is_officer
+    :prepare => is_agent
+    :review => @acts_as(:verifier, file)
+    :sign => is_nurse or is_officer or @acts_as(:employer, file)
+    :withdraw => is_nurse
+  }
 }
 
 // Returns none if the viewer has no part in this file. On her own file a nurse is only its nurse,
 // whatever role she has, so she can't clear it herself.
 pub fn read_file(viewer: Viewer, stored: Private<Placement>) -> Opened? {
-  claim if nurse_of(stored) == viewer.id { result?.capacity == some(Capacity.nurse) }
+  claim if contents_of(stored)?.nurse.id == viewer.id { result?.capacity == some(Capacity.nurse) }
   claim if result is some(opened) {
     opened.file.nurse.id == viewer.id
       or viewer.role is some(:agent | :verifier | :compliance)
@@ -82,13 +117,27 @@ pub fn read_file(viewer: Viewer, stored: Private<Placement>) -> Opened? {
 // Someone with no part in the file gets 404, as if it didn't exist.
 pub fn open(state: State, viewer: Viewer, id: Str, action: Action) -> Opened {
   // Neither a role nor the state of the file can keep a nurse from reading it or withdrawing.
-  claim if state.files.get(id) is some(stored) and nurse_of(stored) == viewer.id {
+  claim if file_in(state, id)?.nurse.id == viewer.id {
     if action is :read | :read_details | :withdraw { succeeds }
   }
 
   claim if succeeds and action is :withdraw { result.file.nurse.id == viewer.id }
   claim if succeeds and action is :review {
     viewer.role is some(:verifier) and result.file.nurse.id != viewer.id
+  }
+
+  claim if succeeds and action is :prepare {
+    viewer.role is some(:agent) and result.file.nurse.id != viewer.id
+  }
+
+  // An employer gets no details of any file but one in which they're the nurse.
+  claim if succeeds and action is :read_details and viewer.role is some(:employer) {
+    result.file.nurse.id == viewer.id
+  }
+
+  claim succeeds == (file_in(state, id) is some(file) and viewer.is_entitled_to(action, file))
+  claim if succeeds {
+    file_in(state, id) == some(result.file) and viewer.acts_as(result.capacity, result.file)
   }
 
   row = state.files.get(id) else fail error.not_found()
@@ -99,6 +148,9 @@ pub fn open(state: State, viewer: Viewer, id: Str, action: Action) -> Opened {
 
 // Returns none if the viewer may not see this entry, or it's from another nurse's file.
 pub fn read_entry(opened: Opened, stored: Private<Entry>) -> Entry? {
+  claim (result is not none)
+    == (opened.capacity is not :employer and stored.owner == opened.file.nurse.id)
+
   if not opened.may(:read_details) { return none }
   stored.read(private_rows.read_as(opened.file.nurse.id))
 }

@@ -43,6 +43,8 @@ pub data FileView is Json {
 }
 
 pub fn file_view(state: State, id: Str, opened: Opened, today: Date) -> FileView {
+  claim (result.documents is none) == (opened.capacity is :employer)
+
   file = opened.file
 
   // Until a departure is booked, the stages say whether she could leave today.
