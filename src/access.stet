@@ -62,8 +62,6 @@ spec fn contents_of(stored: Private<Placement>) -> Placement? {
   stored.read(private_rows.read_as(stored.owner))
 }
 
-pub spec fn file_in(state: State, id: Str) -> Placement? { contents_of(try state.files.get(id)) }
-
 // Whether the viewer plays this part in the file.
 pub spec fn Viewer.acts_as(self, capacity: Capacity, file: Placement) -> Bool {
   if file.nurse.id == @id { return capacity is :nurse }
@@ -117,7 +115,7 @@ pub fn read_file(viewer: Viewer, stored: Private<Placement>) -> Opened? {
 // Someone with no part in the file gets 404, as if it didn't exist.
 pub fn open(state: State, viewer: Viewer, id: Str, action: Action) -> Opened {
   // Neither a role nor the state of the file can keep a nurse from reading it or withdrawing.
-  claim if file_in(state, id)?.nurse.id == viewer.id {
+  claim if state.file(id)?.nurse.id == viewer.id {
     if action is :read | :read_details | :withdraw { succeeds }
   }
 
@@ -135,9 +133,9 @@ pub fn open(state: State, viewer: Viewer, id: Str, action: Action) -> Opened {
     result.file.nurse.id == viewer.id
   }
 
-  claim succeeds == (file_in(state, id) is some(file) and viewer.is_entitled_to(action, file))
+  claim succeeds == (state.file(id) is some(file) and viewer.is_entitled_to(action, file))
   claim if succeeds {
-    file_in(state, id) == some(result.file) and viewer.acts_as(result.capacity, result.file)
+    identical(state.file(id), some(result.file)) and viewer.acts_as(result.capacity, result.file)
   }
 
   row = state.files.get(id) else fail error.not_found()

@@ -69,6 +69,9 @@ pub type Placement {
     if @terms != old @terms { @signatures.is_empty() and @revision > old @revision }
   }
 
+  // Only `sign` adds a signature.
+  claim every method except [sign] { @signatures == old @signatures or @signatures.is_empty() }
+
   // No document is removed, an issued one's dates never change, and a rejected one stays rejected.
   claim every method { document.keeps_records(old @documents, @documents) }
 
@@ -96,6 +99,8 @@ fn has_valid_documents(terms: Terms, documents: [Document]) -> Bool {
 }
 
 pub fn Placement.new(take nurse: Person, take destination: Destination) -> Placement {
+  claim result.signatures.is_empty() and result.documents.is_empty() and not result.is_withdrawn
+
   Placement { nurse, terms: Terms { destination } }
 }
 

@@ -3,7 +3,7 @@
 import time { Date }
 import ./day_set { DaySet }
 import ./days { Day, end_of_time, Span }
-import ./destination { Destination, Name, Step }
+import ./destination { Destination, Name, Step, Steps, steps_are_ordered }
 import ./document { Document }
 import ./placement { max_documents }
 import ./supply { OnFile, Supply }
@@ -48,7 +48,8 @@ pub fn plan(
 }
 
 // Puts the plan's documents through the same tests that the real ones will have to pass.
-fn is_workable(steps: [Step], planned: Plan) -> Bool {
+fn is_workable(steps: Steps, planned: Plan) -> Bool {
+  proof steps_are_ordered(steps)
   held = validity.cleared(steps, planned.items.map(item => copy item.certificate))
   window = Span { ..planned.window, last: planned.last_day else planned.window.last }
   held.size == planned.items.size
@@ -59,6 +60,8 @@ fn is_workable(steps: [Step], planned: Plan) -> Bool {
 // Steps wait for each other's copies only if that saves an application. Around a renewal that can't
 // be avoided, it might even cost one.
 fn fewest_items(destination: Str, supplies: [Supply], window: Span) -> List<Item> {
+  proved require supply.are_ordered(supplies)
+
   var options = List<List<Item>>()
   untimed = Map<Name, Day>()  // This comes first, so that it wins a tie.
   for timed in [untimed, timing.issue_days(supplies, window)] {

@@ -4,6 +4,7 @@ import server/private_rows { Private }
 import server/saved_state { Tx }
 import server/store
 import ./destination { Destination, Name, Steps }
+import ./file_rules { Author }
 import ./history { Entry }
 import ./placement { Placement }
 
@@ -45,6 +46,15 @@ pub fn State.current_rules(self, file: Placement) -> Destination {
   @destination(file.terms.destination.name) else panic("a destination is never removed")
 }
 
+// Who is making this change, and the role that they have before it.
+pub fn State.author(self, tx: Tx) -> Author {
+  claim result.id == tx.user_id and result.role == @roles.row(tx.user_id)
+
+  Author { id: tx.user_id, role: @roles.get(tx.user_id) }
+}
+
+pub spec fn State.file(self, id: Str) -> Placement? { contents(@files.row(id)) }
+
 pub State is saved_state.Stored {
   keeps_members = true
 
@@ -54,50 +64,66 @@ pub State is saved_state.Stored {
     State { roles, destinations, files, history } = after
 
     by_admin = roles.all_changes(before.roles, (_, _, _) => tx.role >= admin_role)
-    tx.guard_rule("only the administrator changes a role", by_admin)
+    kept_by_admin = tx.keeps_rule("only the administrator changes a role", by_admin)
+    proved require kept_by_admin
 
-    is_agent = before.roles.get(tx.user_id) is some(:agent)
+    author = before.author(tx)
+    is_agent = author.role is some(:agent)
     by_agent =
       destinations.all_changes(before.destinations, (_, _, new) => { is_agent and new is not none })
-    tx.guard_rule("only an agent changes a destination, and none is removed", by_agent)
+    kept_by_agent =
+      tx.keeps_rule("only an agent changes a destination, and none is removed", by_agent)
+    proved require kept_by_agent
 
-    stays_hers = files.all_changes(before.files, (_, was, now) => {
-      match (contents(was), contents(now)) {
-        (_, none) => false
-        (none, _) => true
-        (some(old_file), some(file)) => file.nurse == old_file.nurse and not old_file.is_withdrawn
-      }
-    })
+    stays_hers = files.all_changes(before.files, (_, _, now) => now is not none)
+      and all_edits(before, after, (was, now) => file_rules.stays_hers(was, now))
+    kept_stays_hers =
+      tx.keeps_rule("a file stays with its nurse, and as she left it if she withdrew", stays_hers)
+    proved require kept_stays_hers
 
-    tx.guard_rule("a file stays with its nurse, and as she left it if she withdrew", stays_hers)
-
-    withdrawn_by_nurse = files.all_changes(before.files, (_, _, now) => {
-      if contents(now) is some(file) and file.is_withdrawn {
-        file.nurse.id == tx.user_id
+    is_opened_fairly = files.all_changes(before.files, (_, was, now) => {
+      if was is none and contents(now) is some(file) {
+        file_rules.is_opened_fairly(file, author)
       } else {
         true
       }
     })
 
-    tx.guard_rule("only its nurse withdraws a file", withdrawn_by_nurse)
+    kept_is_opened_fairly =
+      tx.keeps_rule("only an agent opens a file, and it starts out blank", is_opened_fairly)
+    proved require kept_is_opened_fairly
 
-    signed_in_person = files.all_changes(before.files, (_, was, now) => {
-      file = contents(now) else return true
-      file.signatures.all(signature => {
-        signature.by.id == tx.user_id
-          or (contents(was) is some(old_file) and old_file.signatures.has(signature))
-      })
-    })
+    by_nurse = all_edits(before, after, (_, now) => file_rules.is_withdrawn_by_nurse(now, author))
+    kept_by_nurse = tx.keeps_rule("only its nurse withdraws a file", by_nurse)
+    proved require kept_by_nurse
 
-    tx.guard_rule("nobody signs for someone else", signed_in_person)
+    in_person =
+      all_edits(before, after, (was, now) => file_rules.is_signed_in_person(was, now, author))
+    kept_in_person =
+      tx.keeps_rule("nobody signs for someone else, or in a role that isn't theirs", in_person)
+    proved require kept_in_person
 
     is_recorded = files.all_changes(before.files, (id, _, _) => {
       history.count_under(id) > before.history.count_under(id)
     })
 
-    tx.guard_rule("each change to a file is in its history", is_recorded)
-    tx.guard_rule("history isn't rewritten", history.all_old_rows(before.history, _ => false))
+    kept_is_recorded = tx.keeps_rule("each change to a file is in its history", is_recorded)
+    proved require kept_is_recorded
+    kept_history =
+      tx.keeps_rule("history isn't rewritten", history.all_old_rows(before.history, _ => false))
+    proved require kept_history
   }
+}
+
+// Whether `rule` holds of each file that was edited, as it was and as it is now.
+inline fn all_edits(before: State, after: State, rule: fn(Placement, Placement) -> Bool) -> Bool {
+  after.files.all_changes(before.files, (_, old_row, row) => {
+    if contents(old_row) is some(was) and contents(row) is some(now) {
+      rule(was, now)
+    } else {
+      true
+    }
+  })
 }
 
 // This is for the rules alone, as a claim in main.stet ensures.

@@ -3,10 +3,12 @@
 import ./days
 import ./destination { Step }
 import ./document { Issue }
-import ./placement { Signature }
+import ./placement { Capacity, Signature }
 import ./terms { Contract, Pay, Person, Window }
 
 const steps: Steps = [Step { document: "visa", processing_days: 1, reusable: false }]
+
+const today = days.today(Moment.epoch())
 
 fn is_allowed(before: State, user_id: Str, make_edit: fn(edit State)) -> Bool {
   var after = copy before, tx = saved_state.fake_tx(user_id, Moment.epoch())
@@ -46,15 +48,37 @@ fn save(edit state: State, file: Placement) {
   state.files.put("f", Private(file.nurse.id, file))
 }
 
-fn state_with(file: Placement) -> State {
+const roles: List<(Text, Role)> = [
+  ("agnes", :agent),
+  ("vera", :verifier),
+  ("emma", :employer),
+  ("cora", :compliance),
+]
+
+fn agency() -> State {
   var state = State {}
+  for (name, role) in roles { state.roles.put(name, role) }
+  state.destinations.put("uk", steps)
+  state
+}
+
+fn state_with(file: Placement) -> State {
+  var state = agency()
   save(edit state, file)
   state
 }
 
+// Which of the staff, the employer and the nurse may save `now` in place of `was`.
+fn who_may_save(was: Placement?, now: Placement) -> Text {
+  before = if was is some(file) { state_with(file) } else { agency() }
+  ["agnes", "vera", "emma", "cora", "ana"]
+    .filter(name => is_allowed(before, name, state => save(edit state, now)))
+    .join(" ")
+}
+
 test "a file stays with its nurse" {
   before = state_with(file_of("ana"))
-  expect is_allowed(State {}, "agnes", state => save(edit state, file_of("ana")))
+  expect is_allowed(agency(), "agnes", state => save(edit state, file_of("ana")))
   expect not is_allowed(before, "agnes", state => save(edit state, file_of("bea")))
   expect not is_allowed(before, "agnes", state => {
     save(edit state, file_of("ana"))
@@ -72,29 +96,68 @@ test "only its nurse withdraws a file, and nobody undoes that" {
 
 test "each change to a file is in its history, which isn't rewritten" {
   unrecorded = Private("ana", file_of("ana"))
-  expect not is_allowed(State {}, "agnes", state => state.files.put("f", unrecorded))
+  expect not is_allowed(agency(), "agnes", state => state.files.put("f", unrecorded))
   expect not is_allowed(state_with(file_of("ana")), "ana", state => state.history.remove(("f", 0)))
 }
 
-test "nobody signs for someone else" {
-  (today, rules) = (days.today(Moment.epoch()), Destination { name: "uk", steps })
-  pay = Pay { amount: 1, currency: "GBP", per: :hour }
+const contract = Contract {
+  employer: Person { id: "emma", name: "emma" },
+  pay: Pay { amount: 1, currency: "GBP", per: :hour },
+  workplace: "Leeds",
+  months: 1,
+}
+
+const signers: List<(Text, Capacity)> = [
+  ("vera", :verifier),
+  ("emma", :employer),
+  ("cora", :compliance),
+  ("ana", :nurse),
+]
+
+// Ana's file, with all that it needs and this many signatures.
+fn signed_file(count: Int) -> Placement {
   var file = file_of("ana")
   number = file.record_application("visa", today, today)
   file.record_issue(number, Issue { issued_on: today }, today)
   file.verify(number)
-  file.set_contract(Contract {
-    employer: Person { id: "emma", name: "emma" },
-    pay,
-    workplace: "Leeds",
-    months: 1,
-  })
-
+  file.set_contract(contract)
   file.book_departure(Window { first_day: today, last_day: today }, today)
-  before = state_with(file)
+  for (name, capacity) in signers[..count] {
+    signature = Signature { by: Person { id: name, name }, capacity, revision: file.revision }
+    file.sign(signature, Destination { name: "uk", steps }, today)
+  }
 
-  vera = Person { id: "vera", name: "vera" }
-  file.sign(Signature { by: vera, capacity: :verifier, revision: file.revision }, rules, today)
-  expect is_allowed(before, "vera", state => save(edit state, file))
-  expect not is_allowed(before, "agnes", state => save(edit state, file))
+  file
+}
+
+test "only an agent opens a file, and it starts out blank" {
+  expect who_may_save(none, file_of("ana")) == "agnes"
+
+  var file = file_of("ana")
+  match each(0..4) {
+    0 => file.set_contract(contract)
+    1 => file.book_departure(Window { first_day: today, last_day: today }, today)
+    2 => _ = file.record_application("visa", today, today)
+    else => file.withdraw()
+  }
+
+  expect who_may_save(none, file) == ""
+}
+
+test "nobody signs for someone else" {
+  turn = each(0..4)
+  expect who_may_save(signed_file(turn), signed_file(turn + 1)) == signers[turn].0
+  expect who_may_save(signed_file(0), signed_file(2)) == ""
+}
+
+test "a signer has to hold the role that they sign in" {
+  (turn, role) = (each(0..3), each(Role.all))
+  (name, capacity) = signers[turn]
+  var before = state_with(signed_file(turn))
+  before.roles.put(name, role)
+  expect is_allowed(before, name, state => save(edit state, signed_file(turn + 1)))
+    == (role.name == capacity.name)
+
+  before.roles.remove(name)
+  expect not is_allowed(before, name, state => save(edit state, signed_file(turn + 1)))
 }

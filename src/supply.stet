@@ -4,7 +4,7 @@
 import time { Date }
 import ./day_set { DaySet }
 import ./days { Day, end_of_time, Span }
-import ./destination { Destination, Name, Step }
+import ./destination { Destination, is_ordered, Name, Step, steps_are_ordered }
 import ./document { Document, Issue }
 import ./validity { Certificate }
 
@@ -18,8 +18,15 @@ pub data Supply {
   easy_issue_days: DaySet,  // the same, with no new copy of a prerequisite
 }
 
+pub spec fn are_ordered(supplies: [Supply]) -> Bool { is_ordered(supplies.map(it => it.step)) }
+
 // Returns a supply for each step, in order.
 pub fn forecast(destination: Destination, documents: [Document], today: Date) -> List<Supply> {
+  claim result.size == destination.steps.size
+    and every at, step in destination.steps { result[at].step == step }
+  claim are_ordered(result)
+
+  proof steps_are_ordered(destination.steps)
   var supplies = List<Supply>()
   var possible_days = Map<Name, DaySet>(), held_days = Map<Name, DaySet>()
   for step in destination.steps {

@@ -12,6 +12,8 @@ import ./validity { Certificate }
 // Returns the day of issue for each document that needs a new copy. From the last step back, each
 // document is held to one copy, unless that would miss the window.
 pub fn issue_days(supplies: [Supply], window: Span) -> Map<Name, Day> {
+  proved require supply.are_ordered(supplies)
+
   route = Route.of(supplies, window)
   var choices = supplies.map(Choice.earliest)
   for at in reverse 0..choices.size {
@@ -88,6 +90,8 @@ type Route {
 }
 
 fn Route.of(supplies: [Supply], window: Span) -> Route {
+  proved require supply.are_ordered(supplies)
+
   steps = supplies.map(source => copy source.step)
   on_file = supplies.flat_map(source => source.on_file.map(it => copy it.certificate))
   free = validity.cleared(steps, on_file)

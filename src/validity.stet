@@ -76,12 +76,13 @@ pub spec fn is_sound_choice(steps: [Step], offered: [Certificate], chosen: [Cert
 
 // Returns the certificates that clear their step. One that doesn't is no prerequisite for another.
 pub fn cleared(steps: [Step], offered: [Certificate]) -> List<Certificate> {
+  proved require is_ordered(steps)
   claim is_well_founded(steps, result)
   claim every one in result { offered.has(one) }
 
   // None that could clear is left out.
   claim every chosen: List<Certificate> {
-    if is_ordered(steps) and is_sound_choice(steps, offered, chosen) {
+    if is_sound_choice(steps, offered, chosen) {
       every one in chosen { result.has(one) }
     }
   }
@@ -90,8 +91,12 @@ pub fn cleared(steps: [Step], offered: [Certificate]) -> List<Certificate> {
   spec var done = 0
   for step in steps {
     invariant is_well_founded(steps, held)
+
+    // Without this bound, proofs can't rely on reading a stored file, whose claims call this.
+    invariant held.size
+      <= offered.count(one => steps[..done].any(it => it.document == one.document))
     invariant every chosen: List<Certificate> {
-      if is_ordered(steps) and is_sound_choice(steps, offered, chosen) {
+      if is_sound_choice(steps, offered, chosen) {
         every one in chosen {
           every at in 0..done {
             if steps[at].document == one.document { held.has(one) }
@@ -102,7 +107,7 @@ pub fn cleared(steps: [Step], offered: [Certificate]) -> List<Certificate> {
 
     // A step's prerequisites come before it, so all of their copies are already held.
     prove every chosen: List<Certificate> {
-      if is_ordered(steps) and is_sound_choice(steps, offered, chosen) {
+      if is_sound_choice(steps, offered, chosen) {
         every one in chosen {
           if one.document == step.document { had_prerequisites(step, one, held) }
         }

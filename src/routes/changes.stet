@@ -6,6 +6,7 @@ import server/private_rows { Private }
 import server/saved_state { Tx }
 import ../access { Action }
 import ../days
+import ../file_rules
 import ../history { Entry, Event }
 import ../placement { Capacity, Placement, Refusal }
 import ../state { State }
@@ -44,7 +45,17 @@ pub fn actor_in(tx: Tx, capacity: Capacity) -> Actor {
   }
 }
 
-pub fn save(edit state: State, tx: Tx, id: Str, file: Placement, actor: Actor, event: Event) {
+pub inline fn save(
+  edit state: State,
+  tx: Tx,
+  id: Str,
+  file: Placement,
+  actor: Actor,
+  event: Event,
+) {
+  proved require file_rules.is_fair(state.file(id), file, state.author(tx))
+  claim identical(state.file(id), some(file))
+
   entry = Entry {
     at: tx.now,
     by: actor.person.name,

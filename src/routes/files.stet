@@ -30,6 +30,8 @@ fn create(caller: SignedIn<Text>, request: Request, new: NewFile) -> Response {
     nurse = error.check_field("nurse", tx.members.by_name(new.nurse), "has no account")
     destination = error.check_field("destination", state.destination(new.destination), "is unknown")
     id = tx.new_id()
+    if state.files.has(id) { panic("the id is in use") }
+
     file = Placement(Person { id: nurse.id, name: nurse.name }, destination)
     named = DestinationNamed { destination: new.destination }
     changes.save(edit state, tx, id, file, changes.actor_in(tx, :agent), :opened(named))

@@ -1,0 +1,57 @@
+// How a stored file may change. `State.rules` holds every change to these. They call none of the
+// code that routes use, so that a slip there can't loosen them.
+import ./placement { Placement, Signature }
+import ./state { Role }
+
+pub data Author { id: Text, role: Role? }
+
+// On her own file a nurse is only its nurse.
+fn Author.works_on(self, file: Placement, role: Role) -> Bool {
+  @role == some(role) and @id != file.nurse.id
+}
+
+// All of the rules below. `changes.save` requires this, without which their proofs take too long.
+pub spec fn is_fair(was: Placement?, now: Placement, author: Author) -> Bool {
+  if was is some(old_file) {
+    stays_hers(old_file, now)
+      and is_withdrawn_by_nurse(now, author)
+      and is_signed_in_person(old_file, now, author)
+  } else {
+    is_opened_fairly(now, author)
+  }
+}
+
+pub fn is_opened_fairly(file: Placement, author: Author) -> Bool {
+  author.role is some(:agent)
+    and file.terms.contract is none
+    and file.terms.departure is none
+    and file.documents.is_empty()
+    and file.signatures.is_empty()
+    and not file.is_withdrawn
+}
+
+pub fn stays_hers(was: Placement, now: Placement) -> Bool {
+  now.nurse == was.nurse and not was.is_withdrawn
+}
+
+pub fn is_withdrawn_by_nurse(now: Placement, author: Author) -> Bool {
+  not now.is_withdrawn or now.nurse.id == author.id
+}
+
+// Each signature was already there, or is the author's own, in a role that they hold.
+pub fn is_signed_in_person(was: Placement, now: Placement, author: Author) -> Bool {
+  every turn, signature in now.signatures {
+    (turn < was.signatures.size and was.signatures[turn] == signature)
+      or author.may_give(signature, was)
+  }
+}
+
+fn Author.may_give(self, signature: Signature, file: Placement) -> Bool {
+  signature.by.id == @id and match signature.capacity {
+    :verifier => @works_on(file, :verifier)
+    :employer => @works_on(file, :employer)
+    :compliance => @works_on(file, :compliance)
+    :nurse => @id == file.nurse.id
+    :agent => false
+  }
+}
