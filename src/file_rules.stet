@@ -1,5 +1,6 @@
 // How a stored file may change. `State.rules` holds every change to these. They call none of the
 // code that routes use, so that a slip there can't loosen them.
+import ./document
 import ./placement { Placement, Signature }
 import ./state { Role }
 
@@ -15,7 +16,11 @@ pub spec fn is_fair(was: Placement?, now: Placement, author: Author) -> Bool {
   if was is some(old_file) {
     stays_hers(old_file, now)
       and is_withdrawn_by_nurse(now, author)
+      and is_prepared_by_agent(old_file, now, author)
+      and is_reviewed_by_verifier(old_file, now, author)
       and is_signed_in_person(old_file, now, author)
+      and needs_fresh_consent(old_file, now)
+      and document.keeps_records(old_file.documents, now.documents)
   } else {
     is_opened_fairly(now, author)
   }
@@ -36,6 +41,29 @@ pub fn stays_hers(was: Placement, now: Placement) -> Bool {
 
 pub fn is_withdrawn_by_nurse(now: Placement, author: Author) -> Bool {
   not now.is_withdrawn or now.nurse.id == author.id
+}
+
+// Preparing a file is setting its terms, and recording a document or its issue.
+pub fn is_prepared_by_agent(was: Placement, now: Placement, author: Author) -> Bool {
+  author.works_on(was, :agent)
+    or (now.terms == was.terms
+      and now.documents.size == was.documents.size
+      and every at, earlier in was.documents { now.documents[at].issue == earlier.issue })
+}
+
+pub fn is_reviewed_by_verifier(was: Placement, now: Placement, author: Author) -> Bool {
+  author.works_on(was, :verifier) or every at, later in now.documents {
+    later.review == if at < was.documents.size { was.documents[at].review } else { :pending }
+  }
+}
+
+// No signature outlives the terms that it was for, and no revision's number is used twice.
+pub fn needs_fresh_consent(was: Placement, now: Placement) -> Bool {
+  if now.terms == was.terms {
+    now.revision >= was.revision
+  } else {
+    now.revision > was.revision and now.signatures.is_empty()
+  }
 }
 
 // Each signature was already there, or is the author's own, in a role that they hold.

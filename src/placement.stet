@@ -172,6 +172,10 @@ pub fn Placement.record_issue(edit self, number: Int, issue: Issue, today: Date)
     issue.issued_on <= today and @documents.get(number - 1)?.issue == some(issue)
   }
 
+  claim @documents.size == old @documents.size and every at, earlier in old @documents {
+    @documents[at].review == earlier.review and (at == number - 1 or @documents[at] == earlier)
+  }
+
   @check_open()
   at = @position_of(number)
   if @documents[at].review is :rejected { fail Refusal.rejected }

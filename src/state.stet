@@ -4,6 +4,7 @@ import server/private_rows { Private }
 import server/saved_state { Tx }
 import server/store
 import ./destination { Destination, Name, Steps }
+import ./document
 import ./file_rules { Author }
 import ./history { Entry }
 import ./placement { Placement }
@@ -96,6 +97,26 @@ pub State is saved_state.Stored {
     by_nurse = all_edits(before, after, (_, now) => file_rules.is_withdrawn_by_nurse(now, author))
     kept_by_nurse = tx.keeps_rule("only its nurse withdraws a file", by_nurse)
     proved require kept_by_nurse
+
+    prepared =
+      all_edits(before, after, (was, now) => file_rules.is_prepared_by_agent(was, now, author))
+    kept_prepared = tx.keeps_rule("only an agent prepares a file, and never her own", prepared)
+    proved require kept_prepared
+
+    reviewed =
+      all_edits(before, after, (was, now) => file_rules.is_reviewed_by_verifier(was, now, author))
+    kept_reviewed = tx.keeps_rule("only a verifier reviews a document, and never her own", reviewed)
+    proved require kept_reviewed
+
+    records =
+      all_edits(before, after, (was, now) => document.keeps_records(was.documents, now.documents))
+    kept_records =
+      tx.keeps_rule("no document is removed or redated, and no rejection is undone", records)
+    proved require kept_records
+
+    consent = all_edits(before, after, (was, now) => file_rules.needs_fresh_consent(was, now))
+    kept_consent = tx.keeps_rule("new terms need every signature again", consent)
+    proved require kept_consent
 
     in_person =
       all_edits(before, after, (was, now) => file_rules.is_signed_in_person(was, now, author))

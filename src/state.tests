@@ -2,7 +2,7 @@
 // would notice if a rule were weakened or removed.
 import ./days
 import ./destination { Step }
-import ./document { Issue }
+import ./document { Issue, Review }
 import ./placement { Capacity, Signature }
 import ./terms { Contract, Pay, Person, Window }
 
@@ -115,12 +115,12 @@ const signers: List<(Text, Capacity)> = [
 ]
 
 // Ana's file, with all that it needs and this many signatures.
-fn signed_file(count: Int) -> Placement {
+fn signed_file(count: Int, terms: Contract = contract) -> Placement {
   var file = file_of("ana")
   number = file.record_application("visa", today, today)
   file.record_issue(number, Issue { issued_on: today }, today)
   file.verify(number)
-  file.set_contract(contract)
+  file.set_contract(terms)
   file.book_departure(Window { first_day: today, last_day: today }, today)
   for (name, capacity) in signers[..count] {
     signature = Signature { by: Person { id: name, name }, capacity, revision: file.revision }
@@ -160,4 +160,75 @@ test "a signer has to hold the role that they sign in" {
 
   before.roles.remove(name)
   expect not is_allowed(before, name, state => save(edit state, signed_file(turn + 1)))
+}
+
+test "only an agent prepares a file, and never her own" {
+  var was = file_of("ana")
+  _ = was.record_application("visa", today, today)
+  var now = copy was
+  match each(0..5) {
+    0 => now.set_destination(Destination { name: "us", steps })
+    1 => now.set_contract(contract)
+    2 => now.book_departure(Window { first_day: today, last_day: today }, today)
+    3 => _ = now.record_application("visa", today, today)
+    else => now.record_issue(1, Issue { issued_on: today }, today)
+  }
+
+  expect who_may_save(was, now) == "agnes"
+
+  var before = state_with(was)
+  before.roles.put("ana", :agent)
+  expect not is_allowed(before, "ana", state => save(edit state, now))
+}
+
+// Ana's file, with a visa that has these dates and this review.
+fn file_with(applied: Int, issued: Int?, review: Review = :pending) -> Placement {
+  var file = file_of("ana")
+  _ = file.record_application("visa", days.date_of(applied), today)
+  if issued is some(day) {
+    file.record_issue(1, Issue { issued_on: days.date_of(day) }, today)
+  }
+
+  match review {
+    :pending => {}
+    :verified => file.verify(1)
+    :rejected => file.reject(1)
+  }
+
+  file
+}
+
+test "only a verifier reviews a document, and never her own" {
+  (was, now) = (file_with(-9, -5), file_with(-9, -5, each(:verified, :rejected)))
+  expect who_may_save(was, now) == "vera"
+  expect who_may_save(file_of("ana"), now) == ""
+
+  var before = state_with(was)
+  before.roles.put("ana", :verifier)
+  expect not is_allowed(before, "ana", state => save(edit state, now))
+}
+
+test "no document is removed or redated, and no review is undone" {
+  (was, now) = each(
+    (file_with(-9, none), file_of("ana")),
+    (file_with(-9, none), file_with(-8, none)),
+    (file_with(-9, -5), file_with(-9, -4)),
+    (file_with(-9, -5), file_with(-9, none)),
+    (file_with(-9, -5, :verified), file_with(-9, -5)),
+    (file_with(-9, -5, :rejected), file_with(-9, -5, :verified)),
+    (file_with(-9, none, :rejected), file_with(-9, -5, :rejected)),
+  )
+  expect who_may_save(was, now) == ""
+}
+
+test "new terms need every signature again, under a new revision" {
+  longer = Contract { ..contract, months: 2 }
+  var changed = signed_file(4)
+  changed.set_contract(longer)
+  expect who_may_save(signed_file(4), changed) == "agnes"
+  expect who_may_save(changed, signed_file(0)) == ""
+
+  // This file has the same revision and signatures as the real one, and another contract.
+  expect who_may_save(signed_file(4), signed_file(4, longer)) == ""
+  expect who_may_save(signed_file(0), signed_file(0, longer)) == ""
 }
