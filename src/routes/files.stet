@@ -2,13 +2,14 @@
 import error
 import json { Json }
 import server/http { Request, Response, SignedIn }
+import server/saved_state { Tx }
 import server/verbs { Verbs }
 import ../access
 import ../days
 import ../destination { Name }
 import ../history { DestinationNamed, Entry }
 import ../placement { Placement }
-import ../state { database }
+import ../state { database, State }
 import ../terms { Person }
 import ./changes
 import ./paging { Page, Wanted }
@@ -81,9 +82,17 @@ fn show_history(caller: SignedIn<Text>, request: Request, id: Str, wanted: Wante
 fn withdraw(caller: SignedIn<Text>, request: Request, id: Str) -> Response {
   database.write(request, caller, (state, tx) => {
     tx.allow_when_full()
-    changes.apply(edit state, tx, id, :withdraw, (file, _) => {
-      file.withdraw()
-      :withdrawn
-    })
+    save_withdrawal(edit state, tx, id)
+  })
+}
+
+fn save_withdrawal(edit state: State, tx: Tx, id: Str) -> Response {
+  // Its nurse can withdraw a file at any stage, and nobody else can.
+  claim succeeds == ((old state).file(id)?.nurse.id == tx.user_id)
+  claim if succeeds { state.file(id) is some(file) and file.is_withdrawn }
+
+  changes.apply(edit state, tx, id, :withdraw, (file, _) => {
+    file.withdraw()
+    :withdrawn
   })
 }

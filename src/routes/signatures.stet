@@ -1,10 +1,12 @@
 // The verifier, the employer and the compliance officer sign, and then the nurse approves.
 import json { Json }
 import server/http { Request, Response, SignedIn }
+import server/saved_state { Tx }
 import server/verbs { Verbs }
 import ../access
-import ../placement { Signature }
-import ../state { database }
+import ../days
+import ../placement { Capacity, Signature }
+import ../state { database, State }
 import ./changes
 
 pub fn add_routes(edit router: http.Router<Text>) { router.write("POST /files/:id/sign", sign) }
@@ -13,12 +15,36 @@ pub fn add_routes(edit router: http.Router<Text>) { router.write("POST /files/:i
 data Seen is Json { revision: Int }
 
 fn sign(caller: SignedIn<Text>, request: Request, id: Str, seen: Seen) -> Response {
-  database.write(request, caller, (state, tx) => {
-    rules = state.current_rules(access.open(state, access.writer_for(state, tx), id, :sign).file)
-    changes.apply(edit state, tx, id, :sign, (file, actor) => {
-      signature = Signature { by: actor.person, capacity: actor.capacity, revision: seen.revision }
-      file.sign(signature, rules, actor.today)
-      :signed
-    })
+  database.write(request, caller, (state, tx) => save_signature(edit state, tx, id, seen.revision))
+}
+
+// The file lacks nothing, and it's this caller's turn.
+spec fn is_due(state: State, tx: Tx, id: Str, revision: Int) -> Bool {
+  state.file(id) is some(file)
+    and state.destination(file.terms.destination.name) is some(rules)
+    and file.can_be_signed(revision, rules, days.today(tx.now))
+    and any capacity: Capacity {
+      access.writer_for(state, tx).acts_as(capacity, file) and file.awaits(tx.user_id, capacity)
+    }
+}
+
+fn save_signature(edit state: State, tx: Tx, id: Str, revision: Int) -> Response {
+  // A signature is accepted just when it's due, and is then added to the stored file.
+  claim succeeds == is_due(old state, tx, id, revision)
+  claim if succeeds {
+    (old state).file(id) is some(was)
+      and state.file(id) is some(now)
+      and now.signatures.size == was.signatures.size + 1
+      and now.signatures[was.signatures.size].by.id == tx.user_id
+  }
+
+  rules = state.current_rules(access.open(state, access.writer_for(state, tx), id, :sign).file)
+  changes.apply(edit state, tx, id, :sign, (file, actor) => {
+    file.sign(
+      Signature { by: actor.person, capacity: actor.capacity, revision },
+      rules,
+      actor.today,
+    )
+    :signed
   })
 }
