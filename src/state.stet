@@ -124,6 +124,24 @@ pub State is saved_state.Stored {
       tx.keeps_rule("nobody signs for someone else, or in a role that isn't theirs", in_person)
     proved require kept_in_person
 
+    // Without these two, a nurse couldn't read her file or its history.
+    has_destination = files.all_changes(before.files, (_, was, now) => {
+      name = contents(now)?.terms.destination.name
+      name == contents(was)?.terms.destination.name
+        or (name is some(named) and destinations.has(named))
+    })
+
+    kept_has_destination =
+      tx.keeps_rule("a file is for one of the agency's destinations", has_destination)
+    proved require kept_has_destination
+
+    is_hers = history.all_changes(before.history, ((id, _), _, entry) => {
+      entry is some(added) and contents(files.get(id))?.nurse.id == added.owner
+    })
+
+    kept_is_hers = tx.keeps_rule("a file's history belongs to its nurse", is_hers)
+    proved require kept_is_hers
+
     is_recorded = files.all_changes(before.files, (id, _, _) => {
       history.count_under(id) > before.history.count_under(id)
     })

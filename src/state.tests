@@ -35,15 +35,15 @@ fn file_of(nurse: Str) -> Placement {
   Placement(Person { id: nurse, name: nurse }, Destination { name: "uk", steps })
 }
 
-fn save(edit state: State, file: Placement) {
-  entry = Entry {
-    at: Moment.epoch(),
-    by: "someone",
-    capacity: :agent,
-    revision: 1,
-    event: :withdrawn,
-  }
+const entry = Entry {
+  at: Moment.epoch(),
+  by: "someone",
+  capacity: :agent,
+  revision: 1,
+  event: :withdrawn,
+}
 
+fn save(edit state: State, file: Placement) {
   state.history.insert(("f", state.history.size()), Private(file.nurse.id, entry))
   state.files.put("f", Private(file.nurse.id, file))
 }
@@ -58,7 +58,7 @@ const roles: List<(Text, Role)> = [
 fn agency() -> State {
   var state = State {}
   for (name, role) in roles { state.roles.put(name, role) }
-  state.destinations.put("uk", steps)
+  for name in ["uk", "us"] { state.destinations.put(name, steps) }
   state
 }
 
@@ -231,4 +231,25 @@ test "new terms need every signature again, under a new revision" {
   // This file has the same revision and signatures as the real one, and another contract.
   expect who_may_save(signed_file(4), signed_file(4, longer)) == ""
   expect who_may_save(signed_file(0), signed_file(0, longer)) == ""
+}
+
+test "a file is for one of the agency's destinations" {
+  var moved = file_of("ana")
+  moved.set_destination(Destination { name: "atlantis", steps })
+  expect who_may_save(none, moved) == "" and who_may_save(file_of("ana"), moved) == ""
+}
+
+test "a file's history belongs to its nurse" {
+  before = state_with(file_of("ana"))
+  expect is_allowed(before, "agnes", state => state.history.insert(("f", 1), Private("ana", entry)))
+  expect not is_allowed(
+    before,
+    "agnes",
+    state => state.history.insert(("f", 1), Private("bea", entry)),
+  )
+  expect not is_allowed(
+    before,
+    "agnes",
+    state => state.history.insert(("g", 0), Private("ana", entry)),
+  )
 }
