@@ -89,6 +89,10 @@ pub spec fn Viewer.is_entitled_to(self, action: Action, file: Placement) -> Bool
   }
 }
 
+pub spec fn Viewer.has_right(self, state: State, id: Str, action: Action) -> Bool {
+  state.file(id) is some(file) and @is_entitled_to(action, file)
+}
+
 // Returns none if the viewer has no part in this file. On her own file a nurse is only its nurse,
 // whatever role she has, so she can't clear it herself.
 pub fn read_file(viewer: Viewer, stored: Private<Placement>) -> Opened? {
@@ -133,13 +137,17 @@ pub fn open(state: State, viewer: Viewer, id: Str, action: Action) -> Opened {
     result.file.nurse.id == viewer.id
   }
 
-  claim succeeds == (state.file(id) is some(file) and viewer.is_entitled_to(action, file))
+  claim succeeds == viewer.has_right(state, id, action)
   claim if succeeds {
     identical(state.file(id), some(result.file)) and viewer.acts_as(result.capacity, result.file)
   }
 
-  row = state.files.get(id) else fail error.not_found()
-  opened = read_file(viewer, row) else fail error.not_found()
+  open_row(state.files.get(id), viewer, action)
+}
+
+fn open_row(row: Private<Placement>?, viewer: Viewer, action: Action) -> Opened {
+  stored = row else fail error.not_found()
+  opened = read_file(viewer, stored) else fail error.not_found()
   if not opened.may(action) { fail not_allowed() }
   opened
 }

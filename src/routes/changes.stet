@@ -70,5 +70,8 @@ pub inline fn save(
 
 pub fn reply(status: u16, state: State, tx: Tx, id: Str) -> Response {
   opened = access.open(state, access.writer_for(state, tx), id, :read)
-  http.json_of(status, views.file_view(state, id, opened, days.today(tx.now)))
+  http.json_of(
+    status,
+    views.file_view(state.current_rules(opened.file), id, opened, days.today(tx.now)),
+  )
 }

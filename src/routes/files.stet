@@ -1,10 +1,13 @@
 // Opening, reading and withdrawing a file.
 import error
 import json { Json }
+import time { Date }
 import server/http { Request, Response, SignedIn }
+import server/private_rows { Private }
 import server/saved_state { Tx }
+import server/store
 import server/verbs { Verbs }
-import ../access
+import ../access { Opened, Viewer }
 import ../days
 import ../destination { Name }
 import ../history { DestinationNamed, Entry }
@@ -59,24 +62,37 @@ fn list(caller: SignedIn<Text>, request: Request, wanted: Wanted) -> Page<Summar
 
 fn show(caller: SignedIn<Text>, request: Request, id: Str) -> FileView {
   today = days.today(Clock.now())
-  database.read(request, state => {
-    views.file_view(
-      state,
-      id,
-      access.open(state, access.viewer_for(state, caller), id, :read),
-      today,
-    )
-  })
+  database.read(request, state => file_for(state, access.viewer_for(state, caller), id, today))
+}
+
+pub fn file_for(state: State, viewer: Viewer, id: Str, today: Date) -> FileView {
+  claim succeeds == viewer.has_right(state, id, :read)
+  claim if succeeds {
+    (result.documents is not none) == viewer.has_right(state, id, :read_details)
+  }
+
+  opened = access.open(state, viewer, id, :read)
+  views.file_view(state.current_rules(opened.file), id, opened, today)
 }
 
 fn show_history(caller: SignedIn<Text>, request: Request, id: Str, wanted: Wanted) -> Page<Entry> {
-  database.read(request, state => {
-    opened = access.open(state, access.viewer_for(state, caller), id, :read_details)
-    entries = state.history.all().under(id)
-    Page.of(
-      entries.page(wanted.from, wanted.limit, (_, stored) => access.read_entry(opened, stored))
-    )
-  })
+  database.read(request, state => history_for(state, access.viewer_for(state, caller), id, wanted))
+}
+
+pub fn history_for(state: State, viewer: Viewer, id: Str, wanted: Wanted) -> Page<Entry> {
+  claim if succeeds { viewer.has_right(state, id, :read_details) }
+
+  history_page(state.history, id, access.open(state, viewer, id, :read_details), wanted)
+}
+
+fn history_page(
+  history: store.Table<(Text, Int), Private<Entry>>,
+  id: Str,
+  opened: Opened,
+  wanted: Wanted,
+) -> Page<Entry> {
+  entries = history.all().under(id)
+  Page.of(entries.page(wanted.from, wanted.limit, (_, stored) => access.read_entry(opened, stored)))
 }
 
 fn withdraw(caller: SignedIn<Text>, request: Request, id: Str) -> Response {

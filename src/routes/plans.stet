@@ -4,10 +4,12 @@ import json { Json }
 import time { Date }
 import server/http { Request, SignedIn }
 import server/verbs { Verbs }
-import ../access
+import ../access { Viewer }
 import ../days
+import ../destination { Destination }
+import ../placement { Placement }
 import ../planner { Advice, Item, TooManyApplications }
-import ../state { database }
+import ../state { database, State }
 import ../supply { TooShortLived }
 import ../terms { FutureDate, Window }
 
@@ -15,9 +17,9 @@ pub fn add_routes(edit router: http.Router<Text>) { router.read("GET /files/:id/
 
 const usual_window_days = 7
 
-type WindowDays = Int where 1 <= it <= 36_500
+pub type WindowDays = Int where 1 <= it <= 36_500
 
-data Wish is http.Query { not_before: FutureDate?, days: WindowDays? }
+pub data Wish is http.Query { not_before: FutureDate?, days: WindowDays? }
 
 // What the caller leaves out comes from the booked window, unless that has passed.
 fn Wish.start_and_length(self, booked: Window?, today: Date) -> (Date, Int) {
@@ -34,7 +36,7 @@ fn Wish.start_and_length(self, booked: Window?, today: Date) -> (Date, Int) {
   (start, @days else length)
 }
 
-data ItemView {
+pub data ItemView {
   document: Text,
   advice: Advice,
   number: Int?,
@@ -43,27 +45,38 @@ data ItemView {
   valid_through: Date?,
 }
 
-data PlanView is Json { first_day: Date, last_day: Date?, documents: List<ItemView> }
+pub data PlanView is Json { first_day: Date, last_day: Date?, documents: List<ItemView> }
 
 fn show(caller: SignedIn<Text>, request: Request, id: Str, wish: Wish) -> PlanView {
   today = days.today(Clock.now())
-  database.read(request, state => {
-    file = access.open(state, access.viewer_for(state, caller), id, :read_details).file
-    (start, length) = wish.start_and_length(file.terms.departure, today)
-    plan = planner.plan(state.current_rules(file), file.documents, today, start, length) catch e {
-      fail match e {
-        TooShortLived(short) => no_window(short.document)
-        TooManyApplications(_) =>
-          error.conflict("That would take too many renewals.", code: "too_many_renewals")
-      }
-    }
+  database.read(
+    request,
+    state => plan_for(state, access.viewer_for(state, caller), id, wish, today),
+  )
+}
 
-    PlanView {
-      first_day: days.date_of(plan.window.first),
-      last_day: plan.last_day.map(day => days.date_of(day)),
-      documents: plan.items.map(item_view),
+pub fn plan_for(state: State, viewer: Viewer, id: Str, wish: Wish, today: Date) -> PlanView {
+  claim if succeeds { viewer.has_right(state, id, :read_details) }
+
+  file = access.open(state, viewer, id, :read_details).file
+  plan_view(state.current_rules(file), file, wish, today)
+}
+
+fn plan_view(rules: Destination, file: Placement, wish: Wish, today: Date) -> PlanView {
+  (start, length) = wish.start_and_length(file.terms.departure, today)
+  plan = planner.plan(rules, file.documents, today, start, length) catch e {
+    fail match e {
+      TooShortLived(short) => no_window(short.document)
+      TooManyApplications(_) =>
+        error.conflict("That would take too many renewals.", code: "too_many_renewals")
     }
-  })
+  }
+
+  PlanView {
+    first_day: days.date_of(plan.window.first),
+    last_day: plan.last_day.map(day => days.date_of(day)),
+    documents: plan.items.map(item_view),
+  }
 }
 
 fn no_window(document: Str) -> error.Error {

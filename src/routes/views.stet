@@ -5,6 +5,7 @@ import json { Json }
 import time { Date }
 import ../access { Opened }
 import ../days
+import ../destination { Destination }
 import ../document { Document, Review }
 import ../placement { Capacity, Placement, Status }
 import ../stages { Stage }
@@ -20,7 +21,11 @@ pub data Summary is Json {
 }
 
 pub fn summary(state: State, id: Str, file: Placement, today: Date) -> Summary {
-  status = file.status(state.current_rules(file), today)
+  summary_under(state.current_rules(file), id, file, today)
+}
+
+fn summary_under(rules: Destination, id: Str, file: Placement, today: Date) -> Summary {
+  status = file.status(rules, today)
   Summary {
     id,
     nurse: file.nurse.name,
@@ -42,23 +47,35 @@ pub data FileView is Json {
   documents: List<DocumentView>?,  // left out for an employer
 }
 
-pub fn file_view(state: State, id: Str, opened: Opened, today: Date) -> FileView {
+pub fn file_view(rules: Destination, id: Str, opened: Opened, today: Date) -> FileView {
   claim (result.documents is none) == (opened.capacity is :employer)
 
-  file = opened.file
+  // The revision that a signer sends back stands for the contract that's shown with it.
+  claim result.revision == opened.file.revision
+  claim if opened.file.terms.contract is some(stored) {
+    result.contract is some(shown)
+      and shown.employer == stored.employer.name
+      and shown.pay == stored.pay
+      and shown.workplace == stored.workplace
+      and shown.months == stored.months
+  }
 
-  // Until a departure is booked, the stages say whether she could leave today.
-  window = file.terms.departure else Window { first_day: today, last_day: today }
-  documents = List.filled_by(file.documents.size, at => document_view(at + 1, file.documents[at]))
+  file = opened.file
   FileView {
-    summary: format.Flat(summary(state, id, file, today)),
+    summary: format.Flat(summary_under(rules, id, file, today)),
     revision: file.revision,
     contract: file.terms.contract?.to_offer(),
     departure: file.terms.departure,
-    stages: stages.list(file.terms.destination, file.documents, window.span()).map(stage_view),
+    stages: stages_of(file, today).map(stage_view),
     signatures: file.signatures.map(it => SignatureView { by: it.by.name, capacity: it.capacity }),
-    documents: if opened.may(:read_details) { documents } else { none },
+    documents: if opened.may(:read_details) { document_views(file.documents) } else { none },
   }
+}
+
+// Until a departure is booked, the stages say whether she could leave today.
+pub fn stages_of(file: Placement, today: Date) -> List<Stage> {
+  window = file.terms.departure else Window { first_day: today, last_day: today }
+  stages.list(file.terms.destination, file.documents, window.span())
 }
 
 data LapseView { document: Text, not_valid_on: Date }
@@ -90,6 +107,10 @@ data DocumentView {
   issued_on: Date?,
   expires_on: Date?,
   review: Review,
+}
+
+fn document_views(documents: [Document]) -> List<DocumentView> {
+  List.filled_by(documents.size, at => document_view(at + 1, documents[at]))
 }
 
 fn document_view(number: Int, document: Document) -> DocumentView {

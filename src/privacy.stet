@@ -1,0 +1,86 @@
+// Proves what the routes that read one file can't give away, even in a refusal. Nothing calls this
+// code, and it trusts each handler to pass the real caller as the viewer. A new route of that kind
+// needs a line in `answers`.
+import error
+import time { Date }
+import server/private_rows { Private }
+import ./access { Opened, Viewer }
+import ./destination { Destination }
+import ./history { Entry }
+import ./placement { Placement }
+import ./routes/files
+import ./routes/paging { Page, Wanted }
+import ./routes/plans { PlanView, Wish }
+import ./routes/views { FileView, stages_of }
+import ./state { State }
+
+// All that a request can say. Its `id` may be that of any file.
+pub data Question { id: Text, wanted: Wanted, wish: Wish, today: Date }
+
+type Outcome<T> = replied(T) | refused(error.Error)
+
+fn outcome<T>(reply: fn() -> T fails error.Error) -> Outcome<T> {
+  :replied(reply() catch refusal { return :refused(refusal) })
+}
+
+type Answers { file: Outcome<FileView>, history: Outcome<Page<Entry>>, plan: Outcome<PlanView> }
+
+fn answers(state: State, viewer: Viewer, asked: Question) -> Answers {
+  Answers {
+    file: outcome(() => files.file_for(state, viewer, asked.id, asked.today)),
+    history: outcome(() => files.history_for(state, viewer, asked.id, asked.wanted)),
+    plan: outcome(() => plans.plan_for(state, viewer, asked.id, asked.wish, asked.today)),
+  }
+}
+
+// Someone who has no part in a file, or asks about another, is answered as if it didn't exist.
+pub fn stranger_learns_nothing(
+  edit state: State,
+  viewer: Viewer,
+  asked: Question,
+  id: Str,
+  file: Placement,
+) -> ProofOnly<Bool> fails nothing {
+  proved require not viewer.is_entitled_to(:read, file) or asked.id != id
+  claim result
+
+  state.files.remove(id)
+  first = answers(state, viewer, asked)
+  state.files.put(id, Private(file.nurse.id, file))
+  second = answers(state, viewer, asked)
+  prove identical(first.file, second.file)
+  prove identical(first.history, second.history)
+  prove identical(first.plan, second.plan)
+  proof_only(identical(first, second))
+}
+
+// If two files differ only in their documents, and have the same stages, an employer is shown the
+// same of either. That's all they get, since `history_for` and `plan_for` claim to refuse them.
+pub fn employer_learns_only_stages(
+  rules: Destination,
+  id: Str,
+  today: Date,
+  one: Opened,
+  other: Opened,
+) -> ProofOnly<Bool> fails nothing {
+  proved require one.capacity is :employer, other.capacity is :employer
+  proved require differ_only_in_documents(one.file, other.file)
+  proved require identical(stages_of(one.file, today), stages_of(other.file, today))
+  claim result
+
+  first = views.file_view(rules, id, one, today)
+  second = views.file_view(rules, id, other, today)
+  prove identical(first.summary, second.summary)
+  prove identical(first.contract, second.contract)
+  prove identical(first.signatures, second.signatures)
+  prove identical(first.stages, second.stages)
+  proof_only(identical(first, second))
+}
+
+spec fn differ_only_in_documents(one: Placement, other: Placement) -> Bool {
+  identical(one.nurse, other.nurse)
+    and identical(one.terms, other.terms)
+    and identical(one.signatures, other.signatures)
+    and one.revision == other.revision
+    and one.is_withdrawn == other.is_withdrawn
+}
