@@ -49,5 +49,7 @@ None.
 - A plan may give up an application that's being processed, and say `renew`, if keeping its
   prerequisites valid would take more applications than beginning again.
 - An employer sees the terms, the stages and the signatures, but not the documents, plan or history.
+- Someone whose role changes, or an employer who loses a contract, gets `already_done` in place of the
+  first reply if they repeat an earlier request.
 - On her own file a nurse is only its nurse, whatever role she has.
 - A destination has at most 40 steps, a file 200 documents, and a plan 200 applications.

@@ -462,6 +462,27 @@ test "someone who loses their role loses the files, but a nurse keeps hers" with
   })
 }
 
+test "an employer who is replaced can't get the file back by repeating a request" with scenarios {
+  has_rival = each(true, false)
+  with_server(() => {
+    case = ready_case()
+    _ = (appointed("rita", "employer"), case.sign(case.verifier))
+    (employer, seen) = (case.employer.with_header("idempotency-key", "signing"), case.revision())
+    for _ in 0..2 {
+      expect case.sign_at(employer, seen).text_at("nurse") == "ana"
+    }
+
+    if has_rival {
+      expect case.set_contract(offer.replace("emma", "rita")).status() == 200
+    } else {
+      _ = case.agent.put("/destinations/ireland", uk_steps)
+      expect case.agent.put("{case.path}/destination", `{"destination":"ireland"}`).status() == 200
+    }
+
+    expect case.sign_at(employer, seen).text_at("error") == "already_done"
+  })
+}
+
 fn record_once(case: Case, key: Int) -> Reply {
   body = `{"document":"police","applied_on":"2027-03-01"}`
   case.agent.with_header("idempotency-key", "key-{key}").post("{case.path}/documents", body)

@@ -69,7 +69,10 @@ pub type Placement {
     if @terms != old @terms { @signatures.is_empty() and @revision > old @revision }
   }
 
-  // Only `sign` adds a signature.
+  // Only these set the terms, and only `sign` adds a signature.
+  claim every method except [set_destination, set_contract, book_departure, set_terms] {
+    @terms == old @terms
+  }
   claim every method except [sign] { @signatures == old @signatures or @signatures.is_empty() }
 
   // No document is removed, an issued one's dates never change, and a rejected one stays rejected.
@@ -191,7 +194,11 @@ spec fn Placement.is_review_of(self, was: Placement, number: Int, verdict: Revie
   1 <= number <= was.documents.size
     and @documents.size == was.documents.size
     and every at, earlier in was.documents {
-      if at == number - 1 { @documents[at].review == verdict } else { @documents[at] == earlier }
+      if at == number - 1 {
+        @documents[at].review == verdict and @documents[at].issue == earlier.issue
+      } else {
+        @documents[at] == earlier
+      }
     }
 }
 

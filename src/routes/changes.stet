@@ -20,7 +20,7 @@ pub data Actor { person: Person, capacity: Capacity, today: Date }
 // request that leaves the file as it was adds nothing to its history.
 pub fn apply(
   edit state: State,
-  tx: Tx,
+  edit tx: Tx,
   id: Str,
   action: Action,
   change: fn(edit Placement, Actor) -> Event fails Refusal | error.Error,
@@ -33,6 +33,12 @@ pub fn apply(
   }
 
   if file != opened.file { save(edit state, tx, id, file, actor, event) }
+
+  // A repeated request gets its first reply, which would show the file to a former employer.
+  if opened.file.terms.contract is some(contract) and not file.is_employer(contract.employer.id) {
+    tx.withhold_stored_responses(contract.employer.id)
+  }
+
   reply(200, state, tx, id)
 }
 

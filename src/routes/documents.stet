@@ -25,7 +25,7 @@ data NewDocument is Json { document: Name, applied_on: Date, issue: NewIssue? }
 
 fn record(caller: SignedIn<Text>, request: Request, id: Str, new: NewDocument) -> Response {
   database.write(request, caller, (state, tx) => {
-    changes.apply(edit state, tx, id, :prepare, (file, actor) => {
+    changes.apply(edit state, edit tx, id, :prepare, (file, actor) => {
       number = file.record_application(new.document, new.applied_on, actor.today)
       if new.issue is some(issue) { file.record_issue(number, issue.to_issue(), actor.today) }
       :document_recorded(DocumentNumbered { number })
@@ -41,7 +41,7 @@ fn record_issue(
   new: NewIssue,
 ) -> Response {
   database.write(request, caller, (state, tx) => {
-    changes.apply(edit state, tx, id, :prepare, (file, actor) => {
+    changes.apply(edit state, edit tx, id, :prepare, (file, actor) => {
       file.record_issue(number, new.to_issue(), actor.today)
       :document_issued(DocumentNumbered { number })
     })
@@ -50,7 +50,7 @@ fn record_issue(
 
 fn verify(caller: SignedIn<Text>, request: Request, id: Str, number: Int) -> Response {
   database.write(request, caller, (state, tx) => {
-    changes.apply(edit state, tx, id, :review, (file, _) => {
+    changes.apply(edit state, edit tx, id, :review, (file, _) => {
       file.verify(number)
       :document_verified(DocumentNumbered { number })
     })
@@ -59,7 +59,7 @@ fn verify(caller: SignedIn<Text>, request: Request, id: Str, number: Int) -> Res
 
 fn reject(caller: SignedIn<Text>, request: Request, id: Str, number: Int) -> Response {
   database.write(request, caller, (state, tx) => {
-    changes.apply(edit state, tx, id, :review, (file, _) => {
+    changes.apply(edit state, edit tx, id, :review, (file, _) => {
       file.reject(number)
       :document_rejected(DocumentNumbered { number })
     })

@@ -98,16 +98,16 @@ fn history_page(
 fn withdraw(caller: SignedIn<Text>, request: Request, id: Str) -> Response {
   database.write(request, caller, (state, tx) => {
     tx.allow_when_full()
-    save_withdrawal(edit state, tx, id)
+    save_withdrawal(edit state, edit tx, id)
   })
 }
 
-fn save_withdrawal(edit state: State, tx: Tx, id: Str) -> Response {
+fn save_withdrawal(edit state: State, edit tx: Tx, id: Str) -> Response {
   // Its nurse can withdraw a file at any stage, and nobody else can.
   claim succeeds == ((old state).file(id)?.nurse.id == tx.user_id)
   claim if succeeds { state.file(id) is some(file) and file.is_withdrawn }
 
-  changes.apply(edit state, tx, id, :withdraw, (file, _) => {
+  changes.apply(edit state, edit tx, id, :withdraw, (file, _) => {
     file.withdraw()
     :withdrawn
   })

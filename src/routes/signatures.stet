@@ -15,7 +15,11 @@ pub fn add_routes(edit router: http.Router<Text>) { router.write("POST /files/:i
 data Seen is Json { revision: Int }
 
 fn sign(caller: SignedIn<Text>, request: Request, id: Str, seen: Seen) -> Response {
-  database.write(request, caller, (state, tx) => save_signature(edit state, tx, id, seen.revision))
+  database.write(
+    request,
+    caller,
+    (state, tx) => save_signature(edit state, edit tx, id, seen.revision),
+  )
 }
 
 // The file lacks nothing, and it's this caller's turn.
@@ -28,9 +32,9 @@ spec fn is_due(state: State, tx: Tx, id: Str, revision: Int) -> Bool {
     }
 }
 
-fn save_signature(edit state: State, tx: Tx, id: Str, revision: Int) -> Response {
+fn save_signature(edit state: State, edit tx: Tx, id: Str, revision: Int) -> Response {
   // A signature is accepted just when it's due, and is then added to the stored file.
-  claim succeeds == is_due(old state, tx, id, revision)
+  claim succeeds == is_due(old state, old tx, id, revision)
   claim if succeeds {
     (old state).file(id) is some(was)
       and state.file(id) is some(now)
@@ -39,7 +43,7 @@ fn save_signature(edit state: State, tx: Tx, id: Str, revision: Int) -> Response
   }
 
   rules = state.current_rules(access.open(state, access.writer_for(state, tx), id, :sign).file)
-  changes.apply(edit state, tx, id, :sign, (file, actor) => {
+  changes.apply(edit state, edit tx, id, :sign, (file, actor) => {
     file.sign(
       Signature { by: actor.person, capacity: actor.capacity, revision },
       rules,
