@@ -3,7 +3,8 @@ import json
 import tasks
 import server/access_test { Customer }
 import server/request_search
-import server/scenarios { Reply, kill, start, anonymous, day, wait }
+import server/scenarios { Reply, TestClient, kill, start, anonymous, day, wait }
+import server/two_worlds
 import ./days
 import ./scenes {
   Case, admin_settings, appointed, log_in, offer, open_case, open_file, ready_case, sign_up,
@@ -531,6 +532,138 @@ test "a signature that races a withdrawal never comes after it" with scenarios {
   })
 }
 
+// Sends one request as each kind of caller in turn, and lists those who weren't turned away. The
+// rest have to get the refusal that suits them, and leave the file as it was.
+fn admitted(case: Case, strangers: [TestClient], send: fn(TestClient) -> Reply) -> Text {
+  history = "{case.path}/history?limit=200"
+  before = case.nurse.get(history).body
+  expect send(anonymous()).status() == 401
+  for stranger in strangers { expect send(stranger).status() == 404 }
+  expect case.nurse.get(history).body == before
+
+  parties = [
+    ("agent", case.agent),
+    ("verifier", case.verifier),
+    ("employer", case.employer),
+    ("officer", case.officer),
+    ("nurse", case.nurse),
+  ]
+  var names = List<Text>()
+  for (name, party) in reverse parties {
+    earlier = case.nurse.get(history).body
+    reply = send(party)
+    if reply.status() == 200 {
+      names.insert(0, name)
+    } else {
+      expect reply.text_at("error") is "not_allowed" | "out_of_turn"
+      expect case.nurse.get(history).body == earlier
+    }
+  }
+
+  names.join(" ")
+}
+
+// Another nurse, another file's employer, the administrator and a verifier who was dismissed.
+fn strangers_to(case: Case) -> List<TestClient> {
+  (admin, bea, rita) = (log_in("admin"), sign_up("bea"), appointed("rita", "employer"))
+  expect case.agent.put("{open_file(case.agent, "bea")}/contract", offer.replace("emma", "rita"))
+      .status()
+    == 200
+  leaver = appointed("lena", "verifier")
+  expect admin.delete("/roles/lena").status() == 204
+  [bea, rita, admin, leaver]
+}
+
+test "each of a file's routes admits just those whom README.md lists" with scenarios {
+  with_server(() => {
+    case = ready_case()
+    (path, strangers) = (case.path, strangers_to(case))
+    expect admitted(case, strangers, it => it.get(path)) == "agent verifier employer officer nurse"
+    for detail in ["plan", "history"] {
+      expect admitted(case, strangers, it => it.get("{path}/{detail}"))
+        == "agent verifier officer nurse"
+    }
+
+    terms = [
+      ("destination", `{"destination":"uk"}`),
+      ("contract", offer.replace("36", "24")),
+      ("departure", `{"first_day":"2027-03-11","last_day":"2027-03-12"}`),
+    ]
+    for (term, body) in terms {
+      expect admitted(case, strangers, it => it.put("{path}/{term}", body)) == "agent"
+    }
+
+    posts = [
+      ("documents", `{"document":"police","applied_on":"2027-03-01"}`, "agent"),
+      ("documents/5/issue", `{"issued_on":"2027-03-01"}`, "agent"),
+      ("documents/5/verify", "", "verifier"),
+      ("documents/5/reject", "", "verifier"),
+      ("withdraw", "", "nurse"),
+    ]
+    for (route, body, who) in posts {
+      expect admitted(case, strangers, it => it.post("{path}/{route}", body)) == who
+    }
+  })
+}
+
+test "each signature is open to just one of a file's people, and to no stranger" with scenarios {
+  with_server(() => {
+    case = ready_case()
+    (seen, strangers) = (case.revision(), strangers_to(case))
+    for next in ["verifier", "employer", "officer", "nurse", ""] {
+      expect admitted(case, strangers, it => case.sign_at(it, seen)) == next
+    }
+  })
+}
+
+test "a stranger can't tell that a nurse has a file" with scenarios {
+  set_time_limit(5m)
+  two_worlds.run(
+    with_server,
+    worlds => {
+      case = ready_case()
+      cel = sign_up("cel")
+      outsiders = [case.nurse, case.employer, log_in("admin"), anonymous()]
+      opened = worlds.secretly(owner: cel, outsiders, () => {
+        case.agent.post("/files", `{"nurse":"cel","destination":"uk"}`)
+      })
+
+      path = "/files/{opened.text_at("id")}"
+      for outsider in outsiders {
+        _ = outsider.post("{path}/sign", `{"revision":1}`)
+        _ = outsider.post("{path}/documents/1/issue", `{"issued_on":"2027-03-01"}`)
+      }
+
+      worlds.also_get(["/files?limit=1"])
+    },
+    except: ["PUT /roles/:name"],  // The administrator may make herself one of the staff.
+  )
+}
+
+test "an employer can't tell which documents or offers a file has had" with scenarios {
+  set_time_limit(5m)
+  two_worlds.run(with_server, worlds => {
+    case = open_case()
+    _ = appointed("rita", "employer")
+    _ = worlds.secretly_either(
+      owner: case.nurse,
+      outsiders: [case.employer],
+      () => {
+        _ = (case.record("medical", "2027-02-01", "2027-02-03"), case.review(1, "reject"))
+        case.set_contract(offer.replace("emma", "rita"))
+      },
+      () => case.set_contract(offer.replace("emma", "rita").replace("2400", "3100")),
+    )
+
+    case.prepare()
+    expect case.sign(case.verifier).status() == 200
+    expect case.sign(case.employer).status() == 200
+
+    // Only one world has a fifth document.
+    _ = case.employer.post("{case.path}/documents/5/issue", `{"issued_on":"2027-03-01"}`)
+  })
+}
+
 fn with_agency(scene: fn()) {
   with_server(() => {
     expect appointed("agnes", "agent").put("/destinations/uk", uk_steps).status() == 200
@@ -561,6 +694,10 @@ fn set_up_customer(name: Str) -> Customer {
   _ = case.book("2027-03-10", "2027-03-20")
   case.sign_all()
 
+  // This leaves the nurse's approval for the test to try.
+  _ = case.book("2027-03-10", "2027-03-21")
+  for signer in case.signers()[..3] { expect case.sign(signer).status() == 200 }
+
   spare = log_in(name)
   Customer {
     people: [case.nurse, case.employer],
@@ -572,6 +709,7 @@ fn set_up_customer(name: Str) -> Customer {
       "PUT /files/:id/*",
       "/files/:id/documents/*",
     ],
+    refused: [(case.employer, "/files/:id/* except /files/:id /files/:id/sign")],
     leavers: [(spare, spare.new_request("POST", "/logout", ""))],
   }
 }
