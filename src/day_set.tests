@@ -4,7 +4,7 @@ fn set_of(pairs: [(Near, Near)]) -> DaySet {
   DaySet.of(pairs.map(((first, last)) => Span { first, last }))
 }
 
-fn includes(pairs: [(Near, Near)], day: Int) -> Bool {
+fn is_among(pairs: [(Near, Near)], day: Int) -> Bool {
   pairs.any(((first, last)) => first <= day <= last)
 }
 
@@ -13,7 +13,7 @@ test "an intersection has the days that both sets have" (
   b: List<(Near, Near)>,
 ) {
   both = set_of(a).intersection(set_of(b))
-  expected = List.filled_by(21, day => day).filter(day => includes(a, day) and includes(b, day))
+  expected = List.filled_by(21, day => day).filter(day => is_among(a, day) and is_among(b, day))
   expect both.first() == expected.first() and both.last() == expected.last()
   for first in 0..=20 {
     expect both.first_gap_from(first)
