@@ -1,6 +1,7 @@
 // The second half of planning, which works back from the departure. Each document is covered on the
 // days that it's needed, and the copies that do so add to the needs of their prerequisites.
 import time { Date }
+import ./attainable
 import ./day_set { DaySet }
 import ./days { Day, end_of_time, Span }
 import ./destination { Destination, Name, Step, Steps, steps_are_ordered }
@@ -39,18 +40,55 @@ pub fn plan(
   require today <= not_before, length >= 1
   claim if succeeds { is_workable(destination.steps, result) }
 
+  // She can get the plan's documents, and they're valid whenever they're needed. This holds because
+  // each plan is checked before it's returned.
+  claim if succeeds {
+    attainable.can_have(result.certificates(), destination, documents, today)
+      and attainable.can_leave(result.certificates(), destination, result.window)
+  }
+
   supplies = supply.forecast(destination, documents, today)
   window = supply.earliest_window(supplies, not_before.day_number(), length)
   items = fewest_items(destination.name, supplies, window)
   planned = Plan { window, last_day: last_day(destination.steps, items, window), items }
   if not is_workable(destination.steps, planned) { panic("the plan wouldn't clear the file") }
+  if not items.all(item => item.is_attainable(destination, documents, today)) {
+    panic("the plan counts on a document that she can't have")
+  }
+
   planned
+}
+
+pub fn Plan.certificates(self) -> List<Certificate> { @items.map(item => copy item.certificate) }
+
+fn Item.is_attainable(self, destination: Destination, documents: [Document], today: Date) -> Bool {
+  claim if result {
+    any step in destination.steps {
+      attainable.is_new_copy(@certificate, step, today) or any held in documents {
+        attainable.is_copy_on_file(@certificate, held, destination.name, step, today)
+      }
+    }
+  }
+
+  step = destination.step_for(@certificate.document) else return false
+  number = @number else return attainable.is_new_copy(@certificate, step, today)
+  held = documents.get(number - 1) else return false
+  attainable.is_copy_on_file(@certificate, held, destination.name, step, today)
 }
 
 // Puts the plan's documents through the same tests that the real ones will have to pass.
 fn is_workable(steps: Steps, planned: Plan) -> Bool {
+  claim if result { validity.is_well_founded(steps, planned.certificates()) }
+  claim if result {
+    every step in steps {
+      if step.needed_at_departure {
+        validity.can_leave_with(step, planned.certificates(), planned.window)
+      }
+    }
+  }
+
   proof steps_are_ordered(steps)
-  held = validity.cleared(steps, planned.items.map(item => copy item.certificate))
+  held = validity.cleared(steps, planned.certificates())
   window = Span { ..planned.window, last: planned.last_day else planned.window.last }
   held.size == planned.items.size
     and window.last >= planned.window.last

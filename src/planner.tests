@@ -292,3 +292,29 @@ test "following the plan gets the nurse to each day of its window, and to none a
     expect puzzle.can_leave(good, first, last) and not puzzle.can_leave(good, first, last + 1)
   }
 }
+
+test "the check on a plan refuses a document that she can't have" {
+  uk = Destination { name: "uk", steps: [visa()] }
+  documents = [
+    verified("visa", -9),
+    Document { ..verified("visa", -9), review: :rejected },
+    applied("visa", -5),
+  ]
+  cases: List<(Int?, Day, Day, Day, Bool)> = [
+    (none, 0, 21, 110, true),
+    (none, -1, 20, 109, false),
+    (none, 0, 20, 109, false),
+    (none, 0, 21, 111, false),
+    (some(1), -9, -9, 80, true),
+    (some(1), -9, -9, 81, false),
+    (some(2), -9, -9, 80, false),
+    (some(3), -5, 16, 105, true),
+    (some(3), -5, 15, 104, false),
+    (some(4), 0, 21, 110, false),
+  ]
+  for (number, applied_on, issued, expires, is_real) in cases {
+    certificate = Certificate { document: "visa", applied: applied_on, issued, expires }
+    expect Item { advice: :apply, number, certificate }.is_attainable(uk, documents, date(0))
+      == is_real
+  }
+}

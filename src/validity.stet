@@ -74,11 +74,19 @@ pub spec fn is_sound_choice(steps: [Step], offered: [Certificate], chosen: [Cert
   is_well_founded(steps, chosen) and every one in chosen { offered.has(one) }
 }
 
+spec fn is_for(steps: [Step], one: Certificate) -> Bool {
+  any step in steps { step.document == one.document }
+}
+
 // Returns the certificates that clear their step. One that doesn't is no prerequisite for another.
 pub fn cleared(steps: [Step], offered: [Certificate]) -> List<Certificate> {
   proved require is_ordered(steps)
   claim is_well_founded(steps, result)
   claim every one in result { offered.has(one) }
+
+  claim if result.size == offered.size {
+    every one in offered { result.has(one) }
+  }
 
   // None that could clear is left out.
   claim every chosen: List<Certificate> {
@@ -91,10 +99,12 @@ pub fn cleared(steps: [Step], offered: [Certificate]) -> List<Certificate> {
   spec var done = 0
   for step in steps {
     invariant is_well_founded(steps, held)
+    invariant held.size < offered.count(one => is_for(steps[..done], one)) or every one in offered {
+      if is_for(steps[..done], one) { held.has(one) }
+    }
 
     // Without this bound, proofs can't rely on reading a stored file, whose claims call this.
-    invariant held.size
-      <= offered.count(one => steps[..done].any(it => it.document == one.document))
+    invariant held.size <= offered.count(one => is_for(steps[..done], one))
     invariant every chosen: List<Certificate> {
       if is_sound_choice(steps, offered, chosen) {
         every one in chosen {
@@ -117,6 +127,15 @@ pub fn cleared(steps: [Step], offered: [Certificate]) -> List<Certificate> {
     passed = offered.filter(one => {
       one.document == step.document and find_lapse(step, one, held) is none
     })
+
+    prove offered.count(one => is_for(steps[..done + 1], one))
+      == offered.count(one => is_for(steps[..done], one))
+        + offered.count(one => one.document == step.document)
+    prove passed.size <= offered.count(one => one.document == step.document)
+    prove passed.size < offered.count(one => one.document == step.document)
+      or every one in offered {
+        if one.document == step.document { passed.has(one) }
+      }
 
     held.append(passed)
     spec done += 1
