@@ -59,17 +59,22 @@ pub fn DaySet.first(self) -> Day? {
 
 pub fn DaySet.last(self) -> Day? { @spans.last()?.last }
 
+// Days in a row can't be in two spans, since there's a gap after each.
+pub proof fn run_is_in_one_span(set: DaySet, first: Int, last: Int) {
+  claim if first <= last and every day in first..=last { set.has(day) } {
+    any span in set.spans { span.first <= first and last <= span.last }
+  }
+
+  prove every span in set.spans { not set.has(span.last + 1) }
+  prove if first <= last and every day in first..=last { set.has(day) } { set.has(first) }
+}
+
 pub fn DaySet.has_all(self, wanted: Span) -> Bool {
   claim if wanted.first <= wanted.last {
     result == every day in wanted.first..=wanted.last { @has(day) }
   }
 
-  // Days in a row can't be in two spans, since there's a gap after each.
-  prove every span in @spans { not @has(span.last + 1) }
-  prove if wanted.first <= wanted.last and every day in wanted.first..=wanted.last { @has(day) } {
-    @has(wanted.first)
-  }
-
+  proof run_is_in_one_span(self, wanted.first, wanted.last)
   @spans.any(span => span.first <= wanted.first and wanted.last <= span.last)
 }
 

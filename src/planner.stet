@@ -47,6 +47,24 @@ pub fn plan(
       and attainable.can_leave(result.certificates(), destination, result.window)
   }
 
+  claim if succeeds {
+    not_before.day_number() <= result.window.first
+      and result.window.last == result.window.first + length - 1
+  }
+
+  // No documents that she could get would open a window that long any sooner, or open one at all if
+  // she's told that there's none.
+  claim every copies: List<Certificate> {
+    every window: Span {
+      if not_before.day_number() <= window.first
+          and window.last - window.first + 1 >= length
+          and attainable.can_have(copies, destination, documents, today)
+          and attainable.can_leave(copies, destination, window) {
+        fails TooManyApplications or (succeeds and result.window.first <= window.first)
+      }
+    }
+  }
+
   supplies = supply.forecast(destination, documents, today)
   window = supply.earliest_window(supplies, not_before.day_number(), length)
   items = fewest_items(destination.name, supplies, window)

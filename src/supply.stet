@@ -2,6 +2,7 @@
 // if the nurse applied for as many copies as it took. Another copy never does harm, so these sets
 // are exact, and the first day that they allow is the earliest departure there is.
 import time { Date }
+import ./attainable
 import ./day_set { DaySet }
 import ./days { Day, end_of_time, Span }
 import ./destination { Destination, is_ordered, Name, Step, steps_are_ordered }
@@ -18,6 +19,26 @@ pub data Supply {
   easy_issue_days: DaySet,  // the same, with no new copy of a prerequisite
 }
 
+// This copy is on file, or is a new one that could be issued.
+pub spec fn Supply.offers(self, one: Certificate) -> Bool {
+  (any it in @on_file { it.certificate == one })
+    or (@issue_days.has(one.issued) and one.expires == validity.last_valid_day(@step, one.issued))
+}
+
+// It offers each of these copies that's of its document.
+pub spec fn Supply.offers_all(self, copies: [Certificate]) -> Bool {
+  every one in copies {
+    if one.document == @step.document and one.issued <= end_of_time { @offers(one) }
+  }
+}
+
+// The map has the document, with each day on which one of these copies of it is valid.
+spec fn foresees(valid_days: Map<Name, DaySet>, document: Name, copies: [Certificate]) -> Bool {
+  valid_days.get(document) is some(set) and every day in -end_of_time..=end_of_time {
+    if validity.is_valid_on(copies, document, day) { set.has(day) }
+  }
+}
+
 pub spec fn are_ordered(supplies: [Supply]) -> Bool { is_ordered(supplies.map(it => it.step)) }
 
 // Returns a supply for each step, in order.
@@ -26,20 +47,45 @@ pub fn forecast(destination: Destination, documents: [Document], today: Date) ->
     and every at, step in destination.steps { result[at].step == step }
   claim are_ordered(result)
 
+  // No plan has a copy that the forecast missed.
+  claim every copies: List<Certificate> {
+    if attainable.can_have(copies, destination, documents, today) {
+      every supply in result { supply.offers_all(copies) }
+    }
+  }
+
   proof steps_are_ordered(destination.steps)
   var supplies = List<Supply>()
   var possible_days = Map<Name, DaySet>(), held_days = Map<Name, DaySet>()
-  for step in destination.steps {
-    possible = days_with_all(step.requires, possible_days)
-    held = days_with_all(step.requires, held_days)
-    supply = Supply {
-      step,
-      on_file: on_file(destination.name, step, documents, today)
-        .filter(it => possible.has_all(it.certificate.processing())),
-      issue_days: issue_days(step, possible, today),
-      easy_issue_days: issue_days(step, held, today),
+  for done, step in destination.steps {
+    invariant supplies.size == done
+      and every at in 0..done { supplies[at].step == destination.steps[at] }
+    invariant every copies: List<Certificate> {
+      if attainable.can_have(copies, destination, documents, today) {
+        every at in 0..done {
+          supplies[at].offers_all(copies)
+            and foresees(possible_days, destination.steps[at].document, copies)
+        }
+      }
     }
 
+    prove every copies: List<Certificate> {
+      if attainable.can_have(copies, destination, documents, today) {
+        every name in step.requires { foresees(possible_days, name, copies) }
+      }
+    }
+
+    prove every copies: List<Certificate> {
+      if attainable.can_have(copies, destination, documents, today) {
+        every one in copies {
+          if one.document == step.document {
+            can_get(one, copies, destination.name, step, documents, today)
+          }
+        }
+      }
+    }
+
+    supply = Supply.of(destination.name, step, documents, today, possible_days, held_days)
     possible_days[step.document] = DaySet.of(supply.valid_spans())
     held_days[step.document] = DaySet.of(supply.on_file.map(it => it.certificate.valid()))
     supplies.push(supply)
@@ -48,13 +94,75 @@ pub fn forecast(destination: Destination, documents: [Document], today: Date) ->
   supplies
 }
 
+spec fn can_get(
+  one: Certificate,
+  copies: [Certificate],
+  destination: Str,
+  step: Step,
+  documents: [Document],
+  today: Date,
+) -> Bool {
+  validity.had_prerequisites(step, one, copies)
+    and (attainable.is_new_copy(one, step, today) or any held in documents {
+      attainable.is_copy_on_file(one, held, destination, step, today)
+    })
+}
+
+fn Supply.of(
+  destination: Str,
+  step: Step,
+  documents: [Document],
+  today: Date,
+  possible_days: Map<Name, DaySet>,
+  held_days: Map<Name, DaySet>,
+) -> Supply {
+  claim result.step == step
+  claim every copies: List<Certificate> {
+    if every name in step.requires { foresees(possible_days, name, copies) } {
+      every one in copies {
+        if one.issued <= end_of_time and can_get(one, copies, destination, step, documents, today) {
+          result.offers(one)
+        }
+      }
+    }
+  }
+
+  possible = days_with_all(step.requires, possible_days)
+  held = days_with_all(step.requires, held_days)
+  Supply {
+    step,
+    on_file: on_file(destination, step, documents, today)
+      .filter(it => possible.has_all(it.certificate.processing())),
+    issue_days: issue_days(step, possible, today),
+    easy_issue_days: issue_days(step, held, today),
+  }
+}
+
 // The plan counts on a document that isn't verified yet, and expects one that's overdue today.
 fn on_file(destination: Str, step: Step, documents: [Document], today: Date) -> List<OnFile> {
+  claim every one: Certificate {
+    if any held in documents {
+      attainable.is_copy_on_file(one, held, destination, step, today)
+    } {
+      any it in result { it.certificate == one }
+    }
+  }
+
   var found = List<OnFile>()
   for at, document in documents {
+    invariant every one: Certificate {
+      if any held in documents[..at] {
+        attainable.is_copy_on_file(one, held, destination, step, today)
+      } {
+        any it in found { it.certificate == one }
+      }
+    }
+
     if document.review is :rejected or not document.suits(destination, step) { continue }
     due = days.date_of(document.applied_on.day_number() + step.processing_days)
     issue = document.issue else Issue { issued_on: if due > today { due } else { today } }
+    proof time.epoch_day_is_monotonic(due, today)
+    proof time.date_round_trip_from_day(document.applied_on.day_number() + step.processing_days)
     found.push(OnFile { number: at + 1, document, certificate: document.certificate(step, issue) })
   }
 
@@ -62,6 +170,12 @@ fn on_file(destination: Str, step: Step, documents: [Document], today: Date) -> 
 }
 
 fn days_with_all(documents: [Name], valid_days: Map<Name, DaySet>) -> DaySet {
+  claim every day in -end_of_time..=end_of_time {
+    if every name in documents { valid_days.get(name) is some(set) and set.has(day) } {
+      result.has(day)
+    }
+  }
+
   var shared = DaySet.between(-end_of_time, end_of_time)
   for document in documents {
     valid = valid_days.get(document) else panic("a step comes after its prerequisites")
@@ -73,10 +187,32 @@ fn days_with_all(documents: [Name], valid_days: Map<Name, DaySet>) -> DaySet {
 
 // An application goes in today or later, and its whole processing has to fall on `allowed` days.
 fn issue_days(step: Step, allowed: DaySet, today: Date) -> DaySet {
+  claim every issued in today.day_number() + step.processing_days..=end_of_time {
+    if every day in issued - step.processing_days..=issued { allowed.has(day) } {
+      result.has(issued)
+    }
+  }
+
   after_processing(step, allowed.within(today.day_number(), end_of_time))
 }
 
 fn after_processing(step: Step, allowed: DaySet) -> DaySet {
+  claim every issued: Day {
+    if every day in issued - step.processing_days..=issued { allowed.has(day) } {
+      result.has(issued)
+    }
+  }
+
+  prove every issued: Day {
+    if every day in issued - step.processing_days..=issued { allowed.has(day) } {
+      any span in allowed.spans {
+        span.first <= issued - step.processing_days and issued <= span.last
+      }
+    }
+  } by {
+    day_set.run_is_in_one_span(allowed, issued - step.processing_days, issued)
+  }
+
   DaySet.of(allowed.spans.map(span => Span { ..span, first: span.first + step.processing_days }))
 }
 
@@ -87,6 +223,12 @@ pub fn Supply.issue_days_with(self, valid_days: Map<Name, DaySet>) -> DaySet {
 
 // Each span is one copy's, or that of the new copies that could be issued on a run of days.
 fn Supply.valid_spans(self) -> List<Span> {
+  claim every one: Certificate {
+    if @offers(one) {
+      any span in result { span.first <= one.issued and one.expires <= span.last }
+    }
+  }
+
   @on_file.map(it => it.certificate.valid()) + @issue_days.spans.map(span => Span {
     ..span,
     last: validity.last_valid_day(@step, span.last),
@@ -96,12 +238,57 @@ fn Supply.valid_spans(self) -> List<Span> {
 // This document never stays valid for as long as the window and its margin.
 pub data TooShortLived { document: Name }
 
+// The supplies offer these copies, and she can leave with them on any day of the window.
+pub spec fn allow(supplies: [Supply], copies: [Certificate], window: Span) -> Bool {
+  every supply in supplies {
+    supply.offers_all(copies)
+      and (not supply.step.needed_at_departure
+        or validity.can_leave_with(supply.step, copies, window))
+  }
+}
+
 // Returns the first window of this many days that begins on `not_before` or later.
 pub fn earliest_window(supplies: [Supply], not_before: Day, length: Int) -> Span {
   require length >= 1
+  claim if fails {
+    any supply in supplies {
+      supply.step.needed_at_departure
+        and supply.step.validity_days is some(days)
+        and days < length + supply.step.margin_days
+    }
+  }
+
+  claim if succeeds {
+    not_before <= result.first and result.last == result.first + length - 1
+  }
+
+  claim every copies: List<Certificate> {
+    every window: Span {
+      if succeeds
+          and not_before <= window.first
+          and window.last - window.first + 1 >= length
+          and allow(supplies, copies, window) {
+        result.first <= window.first
+      }
+    }
+  }
 
   var starts = DaySet.between(not_before, end_of_time)
   for supply in supplies {
+    invariant every day: Int {
+      if starts.has(day) { not_before <= day <= end_of_time }
+    }
+
+    invariant every copies: List<Certificate> {
+      every window: Span {
+        if not_before <= window.first <= end_of_time
+            and window.last - window.first + 1 >= length
+            and allow(supplies, copies, window) {
+          starts.has(window.first)
+        }
+      }
+    }
+
     step = supply.step
     if not step.needed_at_departure { continue }
     days_needed = length + step.margin_days
