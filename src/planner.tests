@@ -1,6 +1,7 @@
 import ./destination { DayCount, Steps, ValidityDays }
 import ./document { Issue }
 import ./model { date, Paper, Puzzle }
+import ./planted { Planted }
 
 fn step(document: Name, processing_days: DayCount, validity_days: ValidityDays?) -> Step {
   Step { document, processing_days, validity_days, reusable: true }
@@ -228,6 +229,15 @@ test "a plan has no more applications than one copy of each document would take"
       expect planned.items.count(item => item.number is none) <= fewest
     }
   }
+}
+
+test "on a route of up to 40 steps, a plan has no more applications than a planted one" (
+  seed: u64,
+) {
+  Planted { puzzle, applications: planted_count } = planted.puzzle(seed, has_spares: false)
+  planned = puzzle.planned()
+  expect planned.window.first == puzzle.not_before
+  expect planned.items.count(item => item.number is none) <= planted_count
 }
 
 test "timing the copies never adds an application" (seed: u64) {
