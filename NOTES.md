@@ -48,6 +48,8 @@ None.
   be delayed or renewed itself.
 - A plan may give up an application that's being processed, and say `renew`, if keeping its
   prerequisites valid would take more applications than beginning again.
+- Of several usable copies on file, a plan uses a verified one, and then the one that lasts longest,
+  unless another saves an application.
 - An employer sees the terms, the stages and the signatures, but not the documents, plan or history.
 - Someone whose role changes, or an employer who loses a contract, gets `already_done` in place of the
   first reply if they repeat an earlier request.

@@ -73,10 +73,9 @@ says which, and when), `needs_renewal` for the departure, or `cleared`. **A file
 `verify`, `wait`, `apply`, `delay` or `renew`, with the day to apply on.
 
 If one copy of each document, on file or new, can reach the window, the plan has no more new
-applications than the best such plan. **The limit:** where a renewal can't be avoided, or the file holds
-several usable copies of one document, it may not have the fewest possible. The rule is that, from the
-last step back, each document is held to one copy unless that would miss the window, and the rest are
-renewed as they run out.
+applications than the best such plan. **The limit:** where a renewal can't be avoided, it may not have the
+fewest possible. The rule is that, from the last step back, each document is held to one copy unless that
+would miss the window, and the rest are renewed as they run out.
 
 ## What's proved, and what isn't
 These are proved:

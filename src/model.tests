@@ -119,6 +119,28 @@ pub fn short_puzzle(seed: u64) -> Puzzle {
   }
 }
 
+// A short puzzle whose file has more copies, with dates that have nothing to do with the others'.
+pub fn crowded_puzzle(seed: u64) -> Puzzle {
+  var rng = random.new(~seed), crowded = short_puzzle(seed)
+  steps = copy crowded.destination.steps
+  for _ in 0..1 + rng.below(6) {
+    applied = today - rng.below(8)
+    issued = applied + rng.below(4)
+    expires_on: Date? = if rng.below(4) == 0 { date(issued + rng.below(10)) } else { none }
+    has_come = issued <= today
+    crowded.documents.push(Document {
+      name: steps[rng.below(steps.size)].document,
+      obtained_for: "here",
+      is_reusable: true,
+      applied_on: date(applied),
+      issue: if has_come { Issue { issued_on: date(issued), expires_on } } else { none },
+      review: if has_come and rng.below(2) == 0 { :verified } else { :pending },
+    })
+  }
+
+  crowded
+}
+
 pub data Paper { document: Text, applied: Int, issued: Int, expires: Int }
 
 pub fn new_paper(step: Step, applied: Int) -> Paper {

@@ -8,7 +8,7 @@ import ./destination { Destination, Name, Step, Steps, steps_are_ordered }
 import ./document { Document }
 import ./placement { max_documents }
 import ./supply { OnFile, Supply }
-import ./timing
+import ./timing { Timing }
 import ./validity { Certificate }
 
 pub type Advice =
@@ -118,9 +118,14 @@ fn is_workable(steps: Steps, planned: Plan) -> Bool {
 fn fewest_items(destination: Str, supplies: [Supply], window: Span) -> List<Item> {
   proved require supply.are_ordered(supplies)
 
+  // The first of these wins a tie. So the copy on file that's verified, or lasts longest, is only
+  // passed over for another if that saves an application.
+  found = timing.find(supplies, window)
+  var timings: List<Timing> = [Timing {}, Timing { issue_days: found.issue_days }]
+  if supplies.any(source => source.on_file.size > 1) { timings.push(found) }
+
   var options = List<List<Item>>()
-  untimed = Map<Name, Day>()  // This comes first, so that it wins a tie.
-  for timed in [untimed, timing.issue_days(supplies, window)] {
+  for timed in timings {
     items = choose_items(destination, supplies, window, timed) catch TooManyApplications(_) {
       continue
     }
@@ -134,18 +139,13 @@ fn fewest_items(destination: Str, supplies: [Supply], window: Span) -> List<Item
 fn applications(items: [Item]) -> Int { items.count(item => item.number is none) }
 
 // Returns the items in the order of their applications, with a prerequisite first in a tie. `timed`
-// suggests days of issue for new copies.
-fn choose_items(
-  destination: Str,
-  supplies: [Supply],
-  window: Span,
-  timed: Map<Name, Day>,
-) -> List<Item> {
+// suggests days of issue for new copies, and which copies on file to use.
+fn choose_items(destination: Str, supplies: [Supply], window: Span, timed: Timing) -> List<Item> {
   var items = List<Item>(), needs = Map<Name, List<Span>>()
   for source in reverse supplies {
     needed = DaySet.of(needs.get_or_insert(source.step.document, []))
     room = max_documents - applications(items)
-    chosen = cover(destination, source, needed, window, timed.get(source.step.document), room)
+    chosen = cover(destination, source, needed, window, timed, room)
     for document in source.step.requires {
       needs.get_or_insert(document, []).append(chosen.map(item => item.certificate.processing()))
     }
@@ -184,7 +184,7 @@ fn cover(
   source: Supply,
   needed: DaySet,
   window: Span,
-  timed: Day?,
+  timed: Timing,
   room: Int,
 ) -> List<Item> {
   step = source.step
@@ -207,13 +207,14 @@ fn cover(
     }
 
     // The timed copy goes before one on file, whose prerequisites might have to be renewed for it.
-    finishing: Day? = if timed is some(day) and can_serve(source, day, wanted.first, last_needed) {
+    finishing: Day? = if timed.issue_days.get(step.document) is some(day)
+        and can_serve(source, day, wanted.first, last_needed) {
       day
     } else {
       none
     }
 
-    item = if finishing is none and best_on_file(source, wanted) is some(found) {
+    item = if finishing is none and best_on_file(source, wanted, timed.relied_on) is some(found) {
       item_on_file(destination, found)
     } else {
       if applications(chosen) >= room { fail TooManyApplications {} }
@@ -234,10 +235,12 @@ fn can_serve(source: Supply, issued: Day, first: Day, last: Day) -> Bool {
 }
 
 // A verified document is a surer thing than one that lasts longer.
-fn best_on_file(source: Supply, wanted: Span) -> OnFile? {
+fn best_on_file(source: Supply, wanted: Span, preferred: [Certificate]) -> OnFile? {
   source.on_file
     .filter(it => it.certificate.issued <= wanted.first and wanted.last <= it.certificate.expires)
-    .max_by(it => (it.document.review is :verified, it.certificate.expires))
+    .max_by(
+      it => (preferred.has(it.certificate), it.document.review is :verified, it.certificate.expires)
+    )
 }
 
 fn item_on_file(destination: Str, found: OnFile) -> Item {

@@ -183,6 +183,17 @@ test "of several passports on file, the verified one that lasts is kept for a de
     == "keep passport -85, delay visa 178, apply seminar 199"
 }
 
+test "a licence in hand is kept if waiting for a later one would take a renewal" {
+  steps: Steps = [prerequisite("police", 2, 100), step("licence", 50, 400).after("police")]
+  documents = [verified("police", -80), verified("licence", -70), applied("licence", -5)]
+  expect plan_for(steps, documents, not_before: 200).outline()
+    == "keep police -80, keep licence -70"
+
+  unchecked = [documents[0], Document { ..documents[1], review: :pending }, documents[2]]
+  expect plan_for(steps, unchecked, not_before: 200).outline()
+    == "keep police -80, verify licence -70"
+}
+
 test "an application is given up if keeping it would take more than beginning again" {
   steps: Steps = [
     prerequisite("photo", 0, 30),
@@ -231,10 +242,21 @@ test "a plan has no more applications than one copy of each document would take"
   }
 }
 
+test "a plan has no more applications than that when the file has several copies" (seed: u64) {
+  for offset in 0..20 {
+    puzzle = model.crowded_puzzle(seed +% u64(offset))
+    planned = puzzle.planned()
+    if puzzle.fewest_with_one_copy(planned.window.first) is some(fewest) {
+      expect planned.items.count(item => item.number is none) <= fewest
+    }
+  }
+}
+
 test "on a route of up to 40 steps, a plan has no more applications than a planted one" (
   seed: u64,
 ) {
-  Planted { puzzle, applications: planted_count } = planted.puzzle(seed, has_spares: false)
+  Planted { puzzle, applications: planted_count } =
+    planted.puzzle(seed, has_spares: each(false, true))
   planned = puzzle.planned()
   expect planned.window.first == puzzle.not_before
   expect planned.items.count(item => item.number is none) <= planted_count
@@ -245,13 +267,13 @@ test "timing the copies never adds an application" (seed: u64) {
     puzzle = model.short_puzzle(seed +% u64(offset))
     planned = puzzle.planned()
     supplies = supply.forecast(puzzle.destination, puzzle.documents, date(model.today))
-    untimed = choose_items("here", supplies, planned.window, Map())
+    untimed = choose_items("here", supplies, planned.window, Timing {})
     expect applications(planned.items) <= applications(untimed)
   }
 }
 
 test "each application's advice means what it says" (seed: u64) {
-  puzzle = each(model.puzzle(seed), model.short_puzzle(seed))
+  puzzle = each(model.puzzle(seed), model.short_puzzle(seed), model.crowded_puzzle(seed))
   planned = puzzle.planned() catch supply.TooShortLived(_) { return }
   papers = planned.items.map(item => {
     Certificate { document, applied, issued, expires } = copy item.certificate
@@ -280,7 +302,7 @@ test "each application's advice means what it says" (seed: u64) {
 }
 
 test "following the plan gets the nurse to each day of its window, and to none after" (seed: u64) {
-  puzzle = each(model.puzzle(seed), model.short_puzzle(seed))
+  puzzle = each(model.puzzle(seed), model.short_puzzle(seed), model.crowded_puzzle(seed))
   planned = puzzle.planned() catch supply.TooShortLived(_) { return }
 
   var papers = List<Paper>()

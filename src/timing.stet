@@ -9,9 +9,13 @@ import ./destination { Name, Step }
 import ./supply { Supply }
 import ./validity { Certificate }
 
-// Returns the day of issue for each document that needs a new copy. From the last step back, each
-// document is held to one copy, unless that would miss the window.
-pub fn issue_days(supplies: [Supply], window: Span) -> Map<Name, Day> {
+pub data Timing {
+  issue_days: Map<Name, Day> = Map(),  // for each document that needs a new copy
+  relied_on: List<Certificate> = [],   // the copies on file that those days keep usable
+}
+
+// From the last step back, each document is held to one copy, unless that would miss the window.
+pub fn find(supplies: [Supply], window: Span) -> Timing {
   proved require supply.are_ordered(supplies)
 
   route = Route.of(supplies, window)
@@ -26,9 +30,13 @@ pub fn issue_days(supplies: [Supply], window: Span) -> Map<Name, Day> {
     if choices[at].is_new() and choices[at].is_delayed { route.delay_to_last_day(edit choices, at) }
   }
 
-  var found = Map<Name, Day>()
+  var found = Timing { relied_on: route.free }
   for at, choice in choices {
-    if choice.is_new() { found[route.steps[at].document] = choice.new_issue }
+    if choice.on_file.first() is some(kept) {
+      found.relied_on.push(kept)
+    } else {
+      found.issue_days[route.steps[at].document] = choice.new_issue
+    }
   }
 
   found
@@ -81,12 +89,13 @@ fn Choice.last_until(edit self, step: Step, day: Day, chain: Int) {
   }
 }
 
-// Each list has an item for each step.
+// Each list but the last has an item for each step.
 type Route {
   window: Span,
   steps: List<Step>,
   requires: List<List<Int>>,
   free_days: List<DaySet>,  // when it's valid with no new application, even for a prerequisite
+  free: List<Certificate>,  // the copies that are valid on those days, whatever their step
 }
 
 fn Route.of(supplies: [Supply], window: Span) -> Route {
@@ -103,7 +112,7 @@ fn Route.of(supplies: [Supply], window: Span) -> Route {
     DaySet.of(free.filter(it => it.document == step.document).map(it => it.valid()))
   })
 
-  Route { window, steps, requires, free_days }
+  Route { window, steps, requires, free_days, free }
 }
 
 // Puts copies off until every need is met. Returns false if that misses the window.
