@@ -24,7 +24,6 @@ pub fn DaySet.of(spans: [Span]) -> DaySet {
   var merged = List<Span>()
   sorted = spans.sorted_by(it => it.first)
   for done, span in sorted {
-    invariant are_apart(merged)
     invariant every one in merged {
       every at in done..sorted.size { one.first <= sorted[at].first }
     }
@@ -66,7 +65,6 @@ pub proof fn run_is_in_one_span(set: DaySet, first: Int, last: Int) {
   }
 
   prove every span in set.spans { not set.has(span.last + 1) }
-  prove if first <= last and every day in first..=last { set.has(day) } { set.has(first) }
 }
 
 pub fn DaySet.has_all(self, wanted: Span) -> Bool {
@@ -88,14 +86,9 @@ pub fn DaySet.intersection(self, other: DaySet) -> DaySet {
 
   var spans = List<Span>(), mine = 0, theirs = 0
   while mine < @spans.size and theirs < other.spans.size {
-    invariant are_apart(spans)
     invariant every span in spans {
       (every at in mine..@spans.size { span.last + 1 < @spans[at].first })
         or (every at in theirs..other.spans.size { span.last + 1 < other.spans[at].first })
-    }
-
-    invariant every day: Int {
-      if includes(spans, day) { @has(day) and other.has(day) }
     }
 
     invariant every i, a in @spans {

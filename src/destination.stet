@@ -45,8 +45,6 @@ pub spec fn is_ordered(steps: [Step]) -> Bool {
   }
 }
 
-pub proof fn steps_are_ordered(steps: Steps) { claim is_ordered(steps) }
-
 fn has_no_repeat(names: [Name]) -> Bool { Set.of(names).size == names.size }
 
 // This also rules out a cycle, and a prerequisite that isn't a step.

@@ -2,7 +2,7 @@
 import json { Json }
 import time { Date }
 import ./days { end_of_time }
-import ./destination { Destination, Name, Step, steps_are_ordered }
+import ./destination { Destination, Name, Step }
 import ./validity { Certificate }
 
 pub type Review = pending | verified | rejected
@@ -82,7 +82,6 @@ pub fn Document.verified_for(self, destination: Destination) -> Certificate? {
     }
   }
 
-  proof steps_are_ordered(destination.steps)
   step = try destination.step_for(@name)
   if @review is not :verified or not @suits(destination.name, step) { return none }
   @certificate(step, try @issue)
@@ -113,6 +112,5 @@ pub fn cleared(destination: Destination, documents: [Document]) -> List<Certific
     }
   }
 
-  proof steps_are_ordered(destination.steps)
   validity.cleared(destination.steps, documents.filter_map(it => it.verified_for(destination)))
 }

@@ -4,7 +4,7 @@ import time { Date }
 import ./attainable
 import ./day_set { DaySet }
 import ./days { Day, end_of_time, Span }
-import ./destination { Destination, Name, Step, Steps, steps_are_ordered }
+import ./destination { Destination, Name, Step, Steps }
 import ./document { Document }
 import ./placement { max_documents }
 import ./supply { OnFile, Supply }
@@ -105,7 +105,6 @@ fn is_workable(steps: Steps, planned: Plan) -> Bool {
     }
   }
 
-  proof steps_are_ordered(steps)
   held = validity.cleared(steps, planned.certificates())
   window = Span { ..planned.window, last: planned.last_day else planned.window.last }
   held.size == planned.items.size

@@ -70,10 +70,6 @@ pub fn employer_learns_only_stages(
 
   first = views.file_view(rules, id, one, today)
   second = views.file_view(rules, id, other, today)
-  prove identical(first.summary, second.summary)
-  prove identical(first.contract, second.contract)
-  prove identical(first.signatures, second.signatures)
-  prove identical(first.stages, second.stages)
   proof_only(identical(first, second))
 }
 

@@ -5,7 +5,7 @@ import time { Date }
 import ./attainable
 import ./day_set { DaySet }
 import ./days { Day, end_of_time, Span }
-import ./destination { Destination, is_ordered, Name, Step, steps_are_ordered }
+import ./destination { Destination, is_ordered, Name, Step }
 import ./document { Document, Issue }
 import ./validity { Certificate }
 
@@ -54,7 +54,6 @@ pub fn forecast(destination: Destination, documents: [Document], today: Date) ->
     }
   }
 
-  proof steps_are_ordered(destination.steps)
   var supplies = List<Supply>()
   var possible_days = Map<Name, DaySet>(), held_days = Map<Name, DaySet>()
   for done, step in destination.steps {
@@ -161,8 +160,6 @@ fn on_file(destination: Str, step: Step, documents: [Document], today: Date) -> 
     if document.review is :rejected or not document.suits(destination, step) { continue }
     due = days.date_of(document.applied_on.day_number() + step.processing_days)
     issue = document.issue else Issue { issued_on: if due > today { due } else { today } }
-    proof time.epoch_day_is_monotonic(due, today)
-    proof time.date_round_trip_from_day(document.applied_on.day_number() + step.processing_days)
     found.push(OnFile { number: at + 1, document, certificate: document.certificate(step, issue) })
   }
 

@@ -132,10 +132,6 @@ pub fn cleared(steps: [Step], offered: [Certificate]) -> List<Certificate> {
       == offered.count(one => is_for(steps[..done], one))
         + offered.count(one => one.document == step.document)
     prove passed.size <= offered.count(one => one.document == step.document)
-    prove passed.size < offered.count(one => one.document == step.document)
-      or every one in offered {
-        if one.document == step.document { passed.has(one) }
-      }
 
     held.append(passed)
     spec done += 1
