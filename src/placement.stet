@@ -142,6 +142,12 @@ pub fn Placement.book_departure(edit self, window: Window, today: Date) {
 
 // Returns the new document's number.
 pub fn Placement.record_application(edit self, name: Name, applied_on: Date, today: Date) -> Int {
+  claim succeeds
+    == (not @is_withdrawn
+      and applied_on <= today
+      and old @documents.size < max_documents
+      and any step in @terms.destination.steps { step.document == name })
+
   // It starts out unverified, and can only be reused if this destination says so.
   claim if succeeds {
     applied_on <= today and result == @documents.size and any step in @terms.destination.steps {
@@ -171,6 +177,13 @@ pub fn Placement.record_application(edit self, name: Name, applied_on: Date, tod
 
 // A document's dates are fixed from here on, so they're the ones that a verifier has seen.
 pub fn Placement.record_issue(edit self, number: Int, issue: Issue, today: Date) {
+  claim succeeds
+    == (not @is_withdrawn
+      and 1 <= number <= @documents.size
+      and (old @documents).get(number - 1) is some(was)
+      and was.issue is none
+      and was.review is not :rejected
+      and was.applied_on <= issue.issued_on <= today)
   claim if succeeds {
     issue.issued_on <= today and @documents.get(number - 1)?.issue == some(issue)
   }
@@ -203,6 +216,12 @@ spec fn Placement.is_review_of(self, was: Placement, number: Int, verdict: Revie
 }
 
 pub fn Placement.verify(edit self, number: Int) {
+  claim succeeds
+    == (not @is_withdrawn
+      and 1 <= number <= @documents.size
+      and (old @documents).get(number - 1) is some(was)
+      and was.issue is not none
+      and was.review is not :rejected)
   claim if succeeds { @is_review_of(old self, number, :verified) }
 
   @check_open()
