@@ -15,6 +15,10 @@ None.
 7. Only I, the agency's staff and my current employer can see my file.
 8. When one copy of each document would get me there, I make no more applications than that takes.
    README.md gives the limit of this.
+9. Only an agent prepares my file, and only a verifier reviews its documents. My employer never gets
+   its documents, plan or history.
+10. No document is removed from my file, an issued one's dates never change, and a rejected one stays
+    rejected.
 
 ## Other rules
 - A stage is each of a destination's steps, and then each of the four signatures. A step needs its
@@ -50,8 +54,10 @@ None.
   prerequisites valid would take more applications than beginning again.
 - Of several usable copies on file, a plan uses a verified one, and then the one that lasts longest,
   unless another saves an application.
-- An employer sees the terms, the stages and the signatures, but not the documents, plan or history.
+- An employer sees the terms, the signatures and the stages, with each stage's last valid day and any lapse.
 - Someone whose role changes, or an employer who loses a contract, gets `already_done` in place of the
   first reply if they repeat an earlier request.
-- On her own file a nurse is only its nurse, whatever role she has.
+- On her own file a nurse is only its nurse, whatever role she has. An agent may open a file for herself,
+  but another agent has to prepare it.
+- The administrator sees no file, but may give herself a role that does.
 - A destination has at most 40 steps, a file 200 documents, and a plan 200 applications.

@@ -78,28 +78,61 @@ fewest possible. The rule is that, from the last step back, each document is hel
 would miss the window, and the rest are renewed as they run out.
 
 ## What's proved, and what isn't
-These are proved:
-- A document clears its stage only if it's verified, and cleared prerequisites were valid on every day
-  from its application to its issue. It never counts past its printed date or the destination's period.
+The proofs are about calls that return, so they don't rule out a panic. They take the store's word for
+how rows are kept, and the sign-in library's for who is calling.
+
+**Proved of every change that any route saves.** The server checks these at each write too. Rows that
+were saved before a rule was added aren't checked again.
+- Only the administrator changes a role. Only an agent enters a destination or opens a file, a new file
+  is blank, and no destination or file is removed.
+- Only an agent sets a file's terms, or records a document or its issue. Only a verifier reviews one.
+  Neither does so on her own file.
+- No document is removed, an issued one's dates never change, and a rejected one stays rejected.
+- Each signature is given by the signer in person. The verifier, the employer and the compliance officer
+  hold those roles when they sign.
+- Any change to the contract, the destination or the window removes every signature, and starts a new
+  revision.
+- A file stays with its nurse, only she withdraws it, and it never changes after that.
+- Each change to a file adds to its history, which is never rewritten.
+
+**Proved of a file:**
+- A document clears if, and only if, it's verified, the destination accepts it, and cleared
+  prerequisites were valid on every day from its application to its issue. It counts until its printed
+  date or the end of the destination's period, whichever is first.
+- Changing the destination removes no document. A verified one counts elsewhere if, and only if, both
+  destinations call it reusable.
 - No signature stands unless each of the departure's documents has cleared, and lasts for the whole
   window and its margin.
 - The signatures are those of four different people, in order. The second is the contract's employer,
-  and the last is the nurse.
-- Any change to the contract, the destination or the window removes every signature. A signature is
-  only accepted for the current revision, and a file is `cleared` only with the nurse's.
-- The access check always lets a nurse read her file and withdraw, and lets nobody else withdraw it. It
-  admits only her, the staff and the contract's employer. A withdrawn file never changes.
-- Changing the destination removes no document, and one counts elsewhere only if both destinations
-  call it reusable.
+  and the last is the nurse. A file is `cleared` only with all four.
+- A signature is accepted and stored if, and only if, it's that person's turn, it names the current
+  revision, and the file is ready: not withdrawn, with a contract, valid documents, the destination's
+  current steps, and a window that hasn't passed. A reply shows the stored contract with its revision.
+- Its nurse is never refused her file or her withdrawal, and the withdrawal is stored. These two proofs
+  stop at the change that's handed to the store, which can still fail if the disk does.
 
-These are checked at run time:
-- Each plan goes through the same tests as real documents, before it's sent.
-- No change is saved if it signs for someone else, removes a file, or skips or rewrites its history.
+**Proved of who sees a file,** for the routes that read one file, its plan or its history:
+- Only the nurse, the staff and the contract's employer get the file. Anyone else gets the same answer as
+  if it didn't exist.
+- An employer never gets its documents, plan or history. They learn no more of its documents than the
+  stages show, which includes each stage's last valid day and any lapse, and whether a rejection removed
+  the signatures.
 
-These are only tested:
-- That the plan's window is the earliest, and that every document which should clear or be reused does.
-  Both are compared with a day-by-day model.
+**Proved of a plan:** no documents that she has or could apply for would open a window of that length any
+sooner, or open one at all if the reply is `no_window`. That takes processing times as they're entered, and
+says nothing if the reply is `too_many_renewals`.
+
+**Checked at run time:** each plan, before it's sent, uses only documents on file and applications from
+today on, and goes through the same tests as real documents.
+
+**Only tested:**
+- That a plan is found which passes that check, and that its advice and its dates in the reply are right.
+  Plans are compared with a day-by-day model.
 - That a plan has no more applications than one copy of each document would take, within the limit
-  above. Plans for small routes are compared with a search of every such plan.
-- That each route asks for the right permission and replies with the right fields, that the verifier and
-  the officer have those roles, and that data survives crashes and races.
+  above. Plans for small routes are compared with a search of every such plan. Routes of up to 40 steps
+  are built around such a plan, which the planner has to match or beat.
+- That each handler passes on the real caller, today's date and what was sent. Each of a file's routes,
+  signing included, is tried as every kind of caller.
+- That the list of files, a write's refusal and a repeated request give nothing away.
+- That the nurse and the staff do get the plan and the history, and that its entries say what happened.
+- That data survives crashes and races.
