@@ -108,8 +108,8 @@ were saved before a rule was added aren't checked again.
 - A signature is accepted and stored if, and only if, it's that person's turn, it names the current
   revision, and the file is ready: not withdrawn, with a contract, valid documents, the destination's
   current steps, and a window that hasn't passed. A reply shows the stored contract with its revision.
-- Its nurse is never refused her file or her withdrawal, and the withdrawal is stored. These two proofs
-  stop at the change that's handed to the store, which can still fail if the disk does.
+- Its nurse is never refused her file or her withdrawal, and the withdrawal is stored. Here and for a
+  signature, the proof stops at the change that's handed to the store, which fails if the disk does.
 
 **Proved of who sees a file,** for the routes that read one file, its plan or its history:
 - Only the nurse, the staff and the contract's employer get the file. Anyone else gets the same answer as

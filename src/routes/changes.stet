@@ -75,6 +75,9 @@ pub inline fn save(
 }
 
 pub fn reply(status: u16, state: State, tx: Tx, id: Str) -> Response {
+  // A refusal here would undo the change.
+  claim if state.file(id)?.nurse.id == tx.user_id { succeeds }
+
   opened = access.open(state, access.writer_for(state, tx), id, :read)
   http.json_of(
     status,
