@@ -77,6 +77,7 @@ pub inline fn save(
 pub fn reply(status: u16, state: State, tx: Tx, id: Str) -> Response {
   // A refusal here would undo the change.
   claim if state.file(id)?.nurse.id == tx.user_id { succeeds }
+  claim if access.writer_for(state, tx).has_right(state, id, :read) { succeeds }
 
   opened = access.open(state, access.writer_for(state, tx), id, :read)
   http.json_of(
