@@ -155,6 +155,38 @@ test "a stage is blocked if a certificate expired while its document was process
   })
 }
 
+test "a renewal that's held up by its prerequisite is blocked, and needn't be renewed again"
+    with scenarios {
+  with_server(() => {
+    case = open_case()
+    case.add_verified("passport", "2025-01-01", "2025-01-15")
+    case.add_verified("police", "2026-01-01", "2026-01-06")
+    case.add_verified("visa", "2026-01-10", "2026-03-11")
+    expect case.stages() == "cleared cleared needs_renewal waiting"
+
+    _ = case.record("police", "2026-12-01", "2026-12-06")
+    case.add_verified("visa", "2026-12-10", "2027-02-08")
+    expect case.stages() == "cleared cleared blocked waiting"
+    expect case.file().json_at("stages.2.lapse")
+      == `{"document":"police","not_valid_on":"2026-12-10"}`
+
+    _ = case.review(4, "verify")
+    expect case.stages() == "cleared cleared cleared waiting"
+  })
+}
+
+test "a blocked stage gives the lapse of the current copy, though an old one was recorded after it"
+    with scenarios {
+  with_server(() => {
+    case = open_case()
+    case.add_verified("passport", "2025-01-01", "2025-01-15")
+    case.add_verified("visa", "2026-12-10", "2027-02-08")
+    case.add_verified("visa", "2020-01-10", "2020-03-10")
+    expect case.file().json_at("stages.2.lapse")
+      == `{"document":"police","not_valid_on":"2026-12-10"}`
+  })
+}
+
 test "a stage needs its document until the end of the booked window" with scenarios {
   with_server(() => {
     case = open_case()
