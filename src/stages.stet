@@ -23,6 +23,11 @@ pub fn list(destination: Destination, documents: [Document], window: Span) -> Li
           and (not step.needed_at_departure or validity.can_leave_with(step, good, window)))
   }
 
+  spec offered = documents.filter_map(it => it.verified_for(destination))
+  claim every stage in result {
+    is_true_reason(stage.standing, stage.step, offered, good, window)
+  }
+
   held = document.cleared(destination, documents)
   verified = documents.filter_map(it => it.verified_for(destination))
   destination.steps.map(step => Stage {
@@ -32,10 +37,33 @@ pub fn list(destination: Destination, documents: [Document], window: Span) -> Li
   })
 }
 
+// A stage that isn't cleared says what she really lacks. She's never sent for a document that she
+// has, or told of a lapse in an old copy while another would do for the departure.
+spec fn is_true_reason(
+  reason: Standing,
+  step: Step,
+  verified: [Certificate],
+  held: [Certificate],
+  window: Span,
+) -> Bool {
+  match reason {
+    :waiting => every one in verified { one.document != step.document }
+    :needs_renewal => validity.stops_departure(step, verified, window)
+    :blocked(lapse) => any one in verified {
+      one.document == step.document
+        and validity.is_lapse_of(lapse, step, one, held)
+        and (validity.stops_departure(step, verified, window)
+          or not validity.stops_departure(step, [one], window))
+    }
+    :cleared => true
+  }
+}
+
 fn standing(step: Step, verified: [Certificate], held: [Certificate], window: Span) -> Standing {
   claim (result is :cleared)
     == (held.any(one => one.document == step.document)
       and (not step.needed_at_departure or validity.can_leave_with(step, held, window)))
+  claim is_true_reason(result, step, verified, held, window)
 
   if held.any(one => one.document == step.document) {
     return if validity.stops_departure(step, held, window) { :needs_renewal } else { :cleared }

@@ -50,8 +50,15 @@ pub spec fn had_prerequisites(step: Step, one: Certificate, held: [Certificate])
 // A day on which a prerequisite was needed, and wasn't valid.
 pub data Lapse { document: Name, day: Int }
 
+pub spec fn is_lapse_of(lapse: Lapse, step: Step, one: Certificate, held: [Certificate]) -> Bool {
+  step.requires.has(lapse.document)
+    and one.applied <= lapse.day <= one.issued
+    and not is_valid_on(held, lapse.document, lapse.day)
+}
+
 pub fn find_lapse(step: Step, one: Certificate, held: [Certificate]) -> Lapse? {
   claim (result is none) == had_prerequisites(step, one, held)
+  claim if result is some(lapse) { is_lapse_of(lapse, step, one, held) }
 
   for document in step.requires {
     if first_gap(held, document, one.processing()) is some(day) { return Lapse { document, day } }
