@@ -42,6 +42,8 @@ None.
 - Rejecting a document removes the signatures only if the departure relied on it.
 - A signature stands if its signer later loses their role.
 - A file shows `window_passed` after its window, whether or not it was cleared.
+- A stage is `blocked`, and not `needs_renewal`, if a verified copy would do but for a lapse. The lapse is
+  that of the latest such copy, or else of the latest copy.
 - With no window booked, the stages are judged for leaving today.
 - A plan is for the booked window, or else for the first of at least 7 days. If a document can't last
   that long, the reply is `no_window`, and names it.

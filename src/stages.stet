@@ -65,10 +65,14 @@ fn standing(step: Step, verified: [Certificate], held: [Certificate], window: Sp
       and (not step.needed_at_departure or validity.can_leave_with(step, held, window)))
   claim is_true_reason(result, step, verified, held, window)
 
-  if held.any(one => one.document == step.document) {
-    return if validity.stops_departure(step, held, window) { :needs_renewal } else { :cleared }
-  }
+  has_cleared_copy = held.any(one => one.document == step.document)
+  if has_cleared_copy and not validity.stops_departure(step, held, window) { return :cleared }
 
-  latest = verified.last_where(one => one.document == step.document) else return :waiting
-  :blocked(validity.find_lapse(step, latest, held) else panic("one with no lapse has cleared"))
+  // The stage speaks of the latest copy that would do for the departure, or else of the latest.
+  best = verified
+      .filter(one => one.document == step.document)
+      .max_by(one => (not validity.stops_departure(step, [one], window), one.issued))
+    else return :waiting
+  if has_cleared_copy and validity.stops_departure(step, [best], window) { return :needs_renewal }
+  :blocked(validity.find_lapse(step, best, held) else panic("one with no lapse has cleared"))
 }
