@@ -79,6 +79,15 @@ test "there's no plan for a window that a document can't span, or for endless re
   ]) fails TooManyApplications {}
 }
 
+test "a plan is refused unless the file has room for its applications" {
+  steps: Steps = [step("medical", 3, 30), step("visa", 60, 90)]
+  expect applications(plan_for(steps, List.filled(198, verified("medical", -400))).items) == 2
+  expect plan_for(steps, List.filled(199, verified("medical", -400))) fails TooManyApplications {}
+
+  full = List.filled(199, verified("medical", -1)) + [verified("visa", -1)]
+  expect plan_for(steps, full).outline() == "keep medical -1, keep visa -1"
+}
+
 fn visa() -> Step { step("visa", 21, 90) }
 
 fn seminar() -> Step { step("seminar", 1, none).after("visa") }
