@@ -47,6 +47,9 @@ pub fn plan(
       and attainable.can_leave(result.certificates(), destination, result.window)
   }
 
+  // Her file has room for each application.
+  claim if succeeds { documents.size + applications(result.items) <= max_documents }
+
   claim if succeeds {
     not_before.day_number() <= result.window.first
       and result.window.last == result.window.first + length - 1
