@@ -62,4 +62,5 @@ None.
 - On her own file a nurse is only its nurse, whatever role she has. An agent may open a file for herself,
   but another agent has to prepare it.
 - The administrator sees no file, but may give herself a role that does.
-- A destination has at most 40 steps, a file 200 documents, and a plan 200 applications.
+- A destination has at most 40 steps, and a file 200 documents, counting rejected ones. A plan whose
+  applications wouldn't fit in the file is refused with `too_many_renewals`.

@@ -26,7 +26,7 @@ pub data Item { advice: Advice, number: Int?, certificate: Certificate }
 // `last_day` is how long the plan's documents keep the window open, or none if that's for good.
 pub data Plan { window: Span, last_day: Int?, items: List<Item> }
 
-// No file has room for the applications that the plan would take.
+// The file has no room for the applications that the plan would take.
 pub data TooManyApplications {}
 
 // Plans for the earliest window of at least `length` days, from `not_before` on.
@@ -71,6 +71,8 @@ pub fn plan(
   supplies = supply.forecast(destination, documents, today)
   window = supply.earliest_window(supplies, not_before.day_number(), length)
   items = fewest_items(destination.name, supplies, window)
+  if documents.size + applications(items) > max_documents { fail TooManyApplications {} }
+
   planned = Plan { window, last_day: last_day(destination.steps, items, window), items }
   if not is_workable(destination.steps, planned) { panic("the plan wouldn't clear the file") }
   if not items.all(item => item.is_attainable(destination, documents, today)) {

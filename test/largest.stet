@@ -47,6 +47,13 @@ fn put(api: web.Client, path: Url, body: Str) {
   })
 }
 
+data Refusal is Json { error: Text }
+
+fn refusal(api: web.Client, path: Url) -> Text {
+  :response(response) = api.send(path, web.Request {}) else panic("the server didn't answer")
+  json.decode<Refusal>(response.body).error
+}
+
 fn appoint(admin: web.Client, name: Str, role: Str) -> web.Client {
   api = enter("/join", name)
   put(admin, "/roles/{name}", json.object().put("role", role).finish())
@@ -92,9 +99,15 @@ fn main() {
     panic("the plan has no renewal")
   }
 
+  latest_plan: Url = "/files/{id}/plan?not_before=9000-12-31"
   for at in 0..step_count * copies_of_each {
+    // By then every document on file has expired, so the planner has them all to time.
+    if at == 2 * step_count and nurse.get_json<Plan>(latest_plan).first_day != "9000-12-31" {
+      panic("there's no plan for the latest departure")
+    }
+
     body = json.object()
-      .put("document", document_name(at / copies_of_each))
+      .put("document", document_name(at % step_count))
       .put("applied_on", "2020-01-01")
       .object("issue", json.object().put("issued_on", "2020-01-01"))
     _ = agent.post_json<File>("/files/{id}/documents", body.finish())
@@ -119,10 +132,7 @@ fn main() {
     panic("a cleared file's plan has work in it")
   }
 
-  // By then every document on file has expired, so the planner has them all to time.
-  if nurse.get_json<Plan>("/files/{id}/plan?not_before=9000-12-31").first_day != "9000-12-31" {
-    panic("there's no plan for the latest departure")
-  }
+  if refusal(nurse, latest_plan) != "too_many_renewals" { panic("a full file's plan has no room") }
 
   if nurse.post_json<File>("/files/{id}/withdraw", `{}`).status != "withdrawn" {
     panic("she couldn't withdraw")

@@ -67,8 +67,10 @@ fn plan_view(rules: Destination, file: Placement, wish: Wish, today: Date) -> Pl
   plan = planner.plan(rules, file.documents, today, start, length) catch e {
     fail match e {
       TooShortLived(short) => no_window(short.document)
-      TooManyApplications(_) =>
-        error.conflict("That would take too many renewals.", code: "too_many_renewals")
+      TooManyApplications(_) => error.conflict(
+        "The file has no room for that many applications.",
+        code: "too_many_renewals",
+      )
     }
   }
 
