@@ -237,6 +237,19 @@ test "a step doesn't wait if a copy that's needed anyway lets it go in sooner" {
   expect licence.certificate.applied == planned.copies_of("swab")[0].certificate.issued
 }
 
+test "a prerequisite isn't renewed for a step that can go in sooner without it" {
+  steps: Steps = [
+    prerequisite("photo", 0, 8),
+    prerequisite("police", 0, 11).after("photo"),
+    prerequisite("licence", 12, 19).after("police"),
+    Step { ..step("course", 2, none), requires: ["photo", "licence"] },
+    step("visa", 12, 20).after("licence"),
+  ]
+  planned = plan_for(steps, [verified("photo", -4)], not_before: 55)
+  expect planned.copies_of("course").map(it => it.certificate.applied) == [43]
+  expect planned.copies_of("photo").map(it => it.certificate.applied) == [31, 42]
+}
+
 fn Puzzle.planned(self) -> Plan {
   plan(@destination, @documents, date(model.today), date(@not_before), @length)
 }
