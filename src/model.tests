@@ -2,7 +2,7 @@
 // calls none of the code that it checks.
 import random
 import time { Date }
-import ./destination { Destination, Step }
+import ./destination { Destination, Name, Step }
 import ./document { Document, Issue, Review }
 
 pub const today = 40
@@ -139,6 +139,46 @@ pub fn crowded_puzzle(seed: u64) -> Puzzle {
   }
 
   crowded
+}
+
+// A long route of short-lived documents and a late departure, so that most plans have renewals.
+pub fn renewing_puzzle(seed: u64) -> Puzzle {
+  var rng = random.new(seed), steps = List<Step>()
+  for at in 0..14 {
+    var requires = List<Name>()
+    for _ in 0..min(at, 3) { requires.push_unique(steps[rng.below(at)].document) }
+    steps.push(Step {
+      document: "step-{at}",
+      requires,
+      processing_days: rng.below(2) * rng.below(12),
+      validity_days: if rng.below(4) == 0 { none } else { 4 + rng.below(12) },
+      reusable: true,
+    })
+  }
+
+  for at in 0..steps.size {
+    if steps.any(step => step.requires.has(steps[at].document)) {
+      steps[at] = Step { ..steps[at], needed_at_departure: false }
+    }
+  }
+
+  documents = steps[..3].map(step => {
+    issued_on = date(today - rng.below(5))
+    Document {
+      name: step.document,
+      obtained_for: "here",
+      is_reusable: true,
+      applied_on: issued_on,
+      issue: Issue { issued_on },
+    }
+  })
+
+  Puzzle {
+    destination: Destination { name: "here", steps },
+    documents,
+    not_before: today + 60 + rng.below(60),
+    length: 1,
+  }
 }
 
 pub data Paper { document: Text, applied: Int, issued: Int, expires: Int }

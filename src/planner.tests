@@ -284,6 +284,21 @@ test "on a route of up to 40 steps, a plan has no more applications than a plant
   expect planned.items.count(item => item.number is none) <= planted_count
 }
 
+test "she can't skip any of a plan's applications and still leave in time" (seed: u64) {
+  set_time_limit(120s)
+  for offset in 0..100 {
+    puzzle = model.renewing_puzzle(seed +% u64(offset))
+    steps = puzzle.destination.steps
+    planned = puzzle.planned() catch TooManyApplications(_) { continue }
+    for at, item in planned.items {
+      if item.number is not none { continue }
+      var rest = planned.certificates()
+      _ = rest.remove(at)
+      expect not validity.can_depart(steps, validity.cleared(steps, rest), planned.window)
+    }
+  }
+}
+
 test "timing the copies never adds an application" (seed: u64) {
   for offset in 0..20 {
     puzzle = model.short_puzzle(seed +% u64(offset))
