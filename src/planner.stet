@@ -158,7 +158,7 @@ fn choose_items(destination: Str, supplies: [Supply], window: Span, timed: Timin
   }
 
   bring_forward(supplies, edit items)
-  items.sorted_by(item => item.certificate.applied)
+  still_needed(supplies, window, items).sorted_by(item => item.certificate.applied)
 }
 
 // A step may have been timed for one copy of a prerequisite, when the plan has an earlier one too.
@@ -180,6 +180,36 @@ fn bring_forward(supplies: [Supply], edit items: List<Item>) {
 
     valid_days[step.document] = DaySet.of(valid)
   }
+}
+
+// Once a step is brought forward, a renewal that was planned for it may have no use, and then nor
+// may that renewal's own prerequisites.
+fn still_needed(supplies: [Supply], window: Span, items: [Item]) -> List<Item> {
+  var kept = List<Item>(), needs = Map<Name, List<Span>>()
+  for source in reverse supplies {
+    step = source.step
+    needed = DaySet.of(needs.get_or_insert(step.document, []))
+    var copies = items.filter(item => item.certificate.document == step.document)
+    for at in reverse 0..copies.size {
+      if copies[at].number is not none { continue }
+      others = copies[..at] + copies[at + 1..]
+      if meets_needs(step, others, needed, window) { copies = others }
+    }
+
+    for document in step.requires {
+      needs.get_or_insert(document, []).append(copies.map(item => item.certificate.processing()))
+    }
+
+    kept = copies + kept
+  }
+
+  kept
+}
+
+fn meets_needs(step: Step, copies: [Item], needed: DaySet, window: Span) -> Bool {
+  held = copies.map(item => copy item.certificate)
+  needed.spans.all(span => validity.first_gap(held, step.document, span) is none)
+    and not validity.stops_departure(step, held, window)
 }
 
 // Chooses copies of one document for the days that other steps need it, and then for the departure.
