@@ -79,7 +79,8 @@ would miss the window, and the rest are renewed as they run out.
 
 ## What's proved, and what isn't
 The proofs are about calls that return, so they don't rule out a panic. They take the store's word for
-how rows are kept, and the sign-in library's for who is calling.
+how rows are kept, and the sign-in library's for who is calling. A "person" below is an account, and
+nothing stops someone from having several.
 
 **Proved of every change that any route saves.** The server checks these at each write too. Rows that
 were saved before a rule was added aren't checked again.
@@ -95,12 +96,14 @@ were saved before a rule was added aren't checked again.
 - A file stays with its nurse, only she withdraws it, and it never changes after that.
 - Each change to a file adds to its history, which is never rewritten.
 
-**Proved of a file:**
+**Proved of a file,** under the steps that its destination had when an agent last set it:
 - A document clears if, and only if, it's verified, the destination accepts it, and cleared
   prerequisites were valid on every day from its application to its issue. It counts until its printed
   date or the end of the destination's period, whichever is first.
-- Changing the destination removes no document. A verified one counts elsewhere if, and only if, both
-  destinations call it reusable.
+- A stage is `waiting` only with no verified copy, and `needs_renewal` only if no verified copy would do
+  for the departure. A `blocked` one gives a real lapse, of a copy that would do if any would.
+- Changing the destination removes no document. A verified one counts elsewhere if, and only if, it was
+  reusable when it was recorded, and the new destination calls it reusable.
 - No signature stands unless each of the departure's documents has cleared, and lasts for the whole
   window and its margin.
 - The signatures are those of four different people, in order. The second is the contract's employer,
@@ -118,9 +121,10 @@ were saved before a rule was added aren't checked again.
   stages show, which includes each stage's last valid day and any lapse, and whether a rejection removed
   the signatures.
 
-**Proved of a plan:** no documents that she has or could apply for would open a window of that length any
-sooner, or open one at all if the reply is `no_window`. That takes processing times as they're entered, and
-says nothing if the reply is `too_many_renewals`.
+**Proved of a plan:** from the day that it's asked for, no documents that she has or could apply for would
+open a window of that length any sooner, or open one at all if the reply is `no_window`. That takes
+processing times as they're entered, and says nothing if the reply is `too_many_renewals`. Her file has
+room for the plan's applications.
 
 **Checked at run time:** each plan, before it's sent, uses only documents on file and applications from
 today on, and goes through the same tests as real documents.
@@ -131,6 +135,9 @@ today on, and goes through the same tests as real documents.
 - That a plan has no more applications than one copy of each document would take, within the limit
   above. Plans for small routes are compared with a search of every such plan. Routes of up to 40 steps
   are built around such a plan, which the planner has to match or beat.
+- That none of a plan's applications can be skipped, and that `too_many_renewals` isn't said too soon.
+- That a reply shows the file's status, stages and window as they were worked out, and that its stages and
+  its plan are for the booked window.
 - That each handler passes on the real caller, today's date and what was sent. Each of a file's routes,
   signing included, is tried as every kind of caller.
 - That the list of files, a write's refusal and a repeated request give nothing away.
