@@ -1,7 +1,27 @@
 # Notes
 
 ## Open questions
-None.
+Each says what the program does today, and then the alternative.
+1. **Should an employer still see a file that the nurse has withdrawn?** They do, for good: her name, the
+   contract and the stages. No agent can end that, since the file can't change. They could get 404.
+2. **Should an employer see a stage's last valid day and its lapse?** They do from the day that an agent
+   names them in a contract, before she has agreed to anything. They could see just each stage's status.
+3. **May one person prepare a file and also clear it?** An agent who is made a verifier can verify the
+   documents that she recorded, and sign. The administrator can give any role to herself, or to more
+   accounts of her own, and an agent can open her own file. The service could refuse each of these but
+   the extra accounts, which only the agency can check.
+4. **Should the days of a window that have gone still count?** With March 4 to 20 booked and a medical
+   issued on March 5, its stage is `needs_renewal` and nobody can sign, though the plan says `keep`. An
+   agent has to book again from March 5. The stages could be judged on the days that are left.
+5. **Should a correction to `reusable` apply to documents already on file?** It doesn't. One recorded while
+   its step was wrongly reusable still moves to a destination that accepts it, and one recorded while it
+   wrongly wasn't has to be recorded and verified again. Its first destination's current steps could decide.
+6. **Should a step that isn't needed at departure stay `cleared` after its document expires?** It does, even
+   if the step that requires it hasn't begun. That step would be `blocked`, and the plan says `renew`. It
+   could show `needs_renewal` until that step clears.
+7. **Is the limit on needless applications still acceptable?** Take a medical (3 days, valid for 30) and a
+   visa that requires it (45 days, valid for 90), to leave in 100 days. The plan has three medicals, and
+   two would do if the visa were delayed. The planner could also try each step as late as possible.
 
 ## Rules that must always hold
 1. No stage of my file clears unless its documents are verified, and valid on every date that it
@@ -34,11 +54,12 @@ None.
 - Days are calendar days in the Philippines. The day of issue is a document's first valid day.
 - A file holds a document's dates, and no scan of it. To correct them, reject it and record it again.
 - An old document needs its prerequisites too, so record the copies that were valid at the time.
-- A document is reused if both destinations have a reusable step of its name. The new destination's
-  validity period and prerequisites then apply to it.
+- A document is reused if its step was reusable when it was recorded, and the new destination has a
+  reusable step of its name. The new destination's validity period and prerequisites then apply to it.
+- A nurse may have several files, and no document is reused from one in another.
 - Moving a file to another destination drops its contract and its window.
 - Once a destination's steps are edited, its files can't be signed or cleared until an agent sets their
-  destination again. Their plans follow the new steps at once.
+  destination again. Their plans follow the new steps at once, and their stages keep to the old ones.
 - Rejecting a document removes the signatures only if the departure relied on it.
 - A signature stands if its signer later loses their role.
 - A file shows `window_passed` after its window, whether or not it was cleared.
@@ -47,6 +68,7 @@ None.
 - With no window booked, the stages are judged for leaving today.
 - A plan is for the booked window, or else for the first of at least 7 days. If a document can't last
   that long, the reply is `no_window`, and names it.
+- A withdrawn file still gives a plan, though nothing more can be recorded in it.
 - A plan counts on documents that aren't verified yet, and expects an overdue one today.
 - A delay or a renewal may be planned for the last day that's in time, so enter cautious processing times.
 - A step waits for a delayed or renewed prerequisite to save a copy only if the plan then has fewer
