@@ -7,8 +7,8 @@ import server/scenarios { Reply, TestClient, kill, start, anonymous, day, wait }
 import server/two_worlds
 import ./days
 import ./scenes {
-  Case, admin_settings, appointed, log_in, offer, open_case, open_file, ready_case, sign_up,
-  uk_steps,
+  Case, admin_settings, appointed, case_with_contract, log_in, medical_steps, offer, open_case,
+  open_file, ready_case, sign_up, uk_steps,
 }
 
 fn with_server(scene: fn()) { scenarios.run(main, settings: admin_settings, scene) }
@@ -197,6 +197,75 @@ test "a stage needs its document until the end of the booked window" with scenar
     expect case.stages() == "cleared cleared cleared needs_renewal"
     expect case.book("2027-02-28", "2027-03-27").text_at("error") == "in_the_past"
     expect case.book("2027-03-10", "2027-03-09").status() == 400
+  })
+}
+
+// March 4 to 20 is booked on March 1, and then it's this day of March.
+fn booked_case_on(day_of_march: Int) -> Case {
+  case = case_with_contract(medical_steps)
+  expect case.book("2027-03-04", "2027-03-20").status() == 200
+  wait(day * (day_of_march - 1))
+  case
+}
+
+test "a document that's issued once the window has begun clears for the days that are left"
+    with scenarios {
+  with_server(() => {
+    case = booked_case_on(1)
+    booked = case.file()
+    wait(day * 4)
+    case.add_verified("medical", "2027-03-02", "2027-03-05")
+    expect case.stages() == "cleared"
+    expect case.file().text_at("stages.0.valid_through") == "2027-04-03"
+    case.sign_all()
+
+    kill()
+    start([])
+    for (days_waited, status) in [(0, "cleared"), (15, "cleared"), (1, "window_passed")] {
+      wait(day * days_waited)
+      file = case.file()
+      expect file.text_at("status") == status and file.int_at("signatures.size") == 4
+      expect file.json_at("departure") == booked.json_at("departure")
+      expect file.int_at("revision") == booked.int_at("revision")
+      expect case.stages() == "cleared"
+    }
+  })
+}
+
+test "a document that comes late still has to last until the window's last day" with scenarios {
+  (expires_on, stage) = each(("2027-03-19", "needs_renewal"), ("2027-03-20", "cleared"))
+  with_server(() => {
+    case = booked_case_on(5)
+    _ = case.record("medical", "2027-03-02")
+    issue = json.object().put("issued_on", "2027-03-05").put("expires_on", expires_on).finish()
+    _ = (case.agent.post("{case.path}/documents/1/issue", issue), case.review(1, "verify"))
+    expect case.stages() == stage
+    if stage == "cleared" {
+      case.sign_all()
+    } else {
+      expect case.sign(case.verifier).text_at("error") == "not_valid"
+    }
+  })
+}
+
+test "after the window, a stage is judged on its last day" with scenarios {
+  (issued_on, stage) = each(("2027-03-20", "cleared"), ("2027-03-21", "needs_renewal"))
+  with_server(() => {
+    case = booked_case_on(21)
+    case.add_verified("medical", "2027-03-18", issued_on)
+    expect case.stages() == stage
+  })
+}
+
+test "signatures outlast a rejection if a later copy covers the days that are left" with scenarios {
+  (day_of_march, signatures) = each((5, 4), (20, 4), (21, 0))
+  with_server(() => {
+    case = booked_case_on(1)
+    case.add_verified("medical", "2027-02-22", "2027-02-25")
+    case.sign_all()
+    wait(day * (day_of_march - 1))
+    case.add_verified("medical", "2027-03-02", "2027-03-{day_of_march.zero_pad(2)}")
+    expect case.review(1, "reject").int_at("signatures.size") == signatures
   })
 }
 

@@ -32,6 +32,10 @@ pub const uk_steps = """
   ]}
   """
 
+pub const medical_steps = """
+  \{"steps": [\{"document": "medical", "processing_days": 3, "validity_days": 30, "reusable": true}]}
+  """
+
 // Everyone who has a part in Ana's file, which is for the UK, and the file's path.
 pub data Case {
   agent: TestClient,
@@ -47,9 +51,9 @@ pub fn open_file(agent: TestClient, nurse: Str) -> Text {
   "/files/{agent.post("/files", body).text_at("id")}"
 }
 
-pub fn open_case() -> Case {
+pub fn open_case(steps: Str = uk_steps) -> Case {
   (agent, nurse) = (appointed("agnes", "agent"), sign_up("ana"))
-  expect agent.put("/destinations/uk", uk_steps).status() == 200
+  expect agent.put("/destinations/uk", steps).status() == 200
   Case {
     path: open_file(agent, "ana"),
     agent,
@@ -58,6 +62,12 @@ pub fn open_case() -> Case {
     officer: appointed("cora", "compliance"),
     nurse,
   }
+}
+
+pub fn case_with_contract(steps: Str) -> Case {
+  case = open_case(steps)
+  expect case.set_contract(offer).status() == 200
+  case
 }
 
 // The file as its nurse sees it.
