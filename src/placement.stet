@@ -2,10 +2,11 @@
 import error
 import time { Date }
 import server/store
-import ./destination { Destination, Name }
+import ./days { Span }
+import ./destination { Destination, Name, Step }
 import ./document { Document, Issue, Review }
 import ./terms { Contract, Person, Terms, Window }
-import ./validity
+import ./validity { Certificate }
 
 pub const max_documents = 200
 
@@ -99,6 +100,27 @@ fn has_valid_documents(terms: Terms, documents: [Document]) -> Bool {
   window = terms.departure else return false
   held = document.cleared(terms.destination, documents)
   validity.can_depart(terms.destination.steps, held, window.span())
+}
+
+// One copy is valid on each day on which she can still leave, and for the margin after that day.
+// Once the window has passed, its last day is the only one that counts.
+pub spec fn covers_days_left(step: Step, held: [Certificate], window: Span, today: Int) -> Bool {
+  any one in held {
+    one.document == step.document and every day in window.first..=window.last {
+      if day >= today or day == window.last {
+        one.issued <= day and day + step.margin_days <= one.expires
+      }
+    }
+  }
+}
+
+spec fn Placement.can_still_leave(self, today: Date) -> Bool {
+  held = document.cleared(@terms.destination, @documents)
+  @terms.departure is some(window) and every step in @terms.destination.steps {
+    if step.needed_at_departure {
+      covers_days_left(step, held, window.span(), today.day_number())
+    }
+  }
 }
 
 pub fn Placement.new(take nurse: Person, take destination: Destination) -> Placement {
@@ -251,7 +273,7 @@ pub spec fn Placement.can_be_signed(self, revision: Int, rules: Destination, tod
     and revision == @revision
     and @terms.contract is not none
     and @terms.destination == rules
-    and has_valid_documents(@terms, @documents)
+    and @can_still_leave(today)
     and @terms.departure is some(window)
     and today <= window.last_day
 }

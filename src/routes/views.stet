@@ -74,6 +74,14 @@ pub fn file_view(rules: Destination, id: Str, opened: Opened, today: Date) -> Fi
 
 // Until a departure is booked, the stages say whether she could leave today.
 pub fn stages_of(file: Placement, today: Date) -> List<Stage> {
+  spec held = document.cleared(file.terms.destination, file.documents)
+  claim every stage in result {
+    if stage.step.needed_at_departure and file.terms.departure is some(booked) {
+      (stage.standing is :cleared)
+        == placement.covers_days_left(stage.step, held, booked.span(), today.day_number())
+    }
+  }
+
   window = file.terms.departure else Window { first_day: today, last_day: today }
   stages.list(file.terms.destination, file.documents, window.span())
 }
