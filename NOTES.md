@@ -10,16 +10,13 @@ Each says what the program does today, and then the alternative.
    documents that she recorded, and sign. The administrator can give any role to herself, or to more
    accounts of her own, and an agent can open her own file. The service could refuse each of these but
    the extra accounts, which only the agency can check.
-4. **Should the days of a window that have gone still count?** With March 4 to 20 booked and a medical
-   issued on March 5, its stage is `needs_renewal` and nobody can sign, though the plan says `keep`. An
-   agent has to book again from March 5. The stages could be judged on the days that are left.
-5. **Should a correction to `reusable` apply to documents already on file?** It doesn't. One recorded while
+4. **Should a correction to `reusable` apply to documents already on file?** It doesn't. One recorded while
    its step was wrongly reusable still moves to a destination that accepts it, and one recorded while it
    wrongly wasn't has to be recorded and verified again. Its first destination's current steps could decide.
-6. **Should a step that isn't needed at departure stay `cleared` after its document expires?** It does, even
+5. **Should a step that isn't needed at departure stay `cleared` after its document expires?** It does, even
    if the step that requires it hasn't begun. That step would be `blocked`, and the plan says `renew`. It
    could show `needs_renewal` until that step clears.
-7. **Is the limit on needless applications still acceptable?** Take a medical (3 days, valid for 30) and a
+6. **Is the limit on needless applications still acceptable?** Take a medical (3 days, valid for 30) and a
    visa that requires it (45 days, valid for 90), to leave in 100 days. The plan has three medicals, and
    two would do if the visa were delayed. The planner could also try each step as late as possible.
 
@@ -39,11 +36,15 @@ Each says what the program does today, and then the alternative.
    its documents, plan or history.
 10. No document is removed from my file, an issued one's dates never change, and a rejected one stays
     rejected.
+11. No signature stands unless each of the departure's documents is verified, and valid on every day on
+    which I can still leave, and for its margin.
 
 ## Other rules
 - A stage is each of a destination's steps, and then each of the four signatures. A step needs its
   prerequisites on every day from its application to its issue. A signature needs the departure's
-  documents on every day of the booked window.
+  documents on every day that's left of the booked window.
+- Once a booked window has begun, stages and signatures are judged from today to its last day. After it,
+  stages are judged on its last day. The passing of days changes no booked date, revision or signature.
 - A renewal may take over while another document is being processed, if no day is left between the two.
   At departure one certificate has to last by itself, since she can't renew abroad.
 - After any change of terms all four sign again, even for a new employer, destination or window.
@@ -60,7 +61,7 @@ Each says what the program does today, and then the alternative.
 - Moving a file to another destination drops its contract and its window.
 - Once a destination's steps are edited, its files can't be signed or cleared until an agent sets their
   destination again. Their plans follow the new steps at once, and their stages keep to the old ones.
-- Rejecting a document removes the signatures only if the departure relied on it.
+- Rejecting a document removes the signatures only if the days that are left relied on it.
 - A signature stands if its signer later loses their role.
 - A file shows `window_passed` after its window, whether or not it was cleared.
 - A stage is `blocked`, and not `needs_renewal`, if a verified copy would do but for a lapse. The lapse is

@@ -104,8 +104,11 @@ were saved before a rule was added aren't checked again.
   for the departure. A `blocked` one gives a real lapse, of a copy that would do if any would.
 - Changing the destination removes no document. A verified one counts elsewhere if, and only if, it was
   reusable when it was recorded, and the new destination calls it reusable.
-- No signature stands unless each of the departure's documents has cleared, and lasts for the whole
-  window and its margin.
+- No signature stands unless each of the departure's documents has cleared, and is valid on every day
+  that's left of the window, and for its margin. That takes it that the clock is never set back to before
+  a recorded issue. A rejection removes the signatures only if that would no longer be so.
+- The stage of a document that's needed at a booked departure is `cleared` if, and only if, one cleared
+  copy covers those days and the margin. After the window, it has to cover the last day and the margin.
 - The signatures are those of four different people, in order. The second is the contract's employer,
   and the last is the nurse. A file is `cleared` only with all four.
 - A signature is accepted and stored if, and only if, it's that person's turn, it names the current
@@ -136,8 +139,8 @@ today on, and goes through the same tests as real documents.
   above. Plans for small routes are compared with a search of every such plan. Routes of up to 40 steps
   are built around such a plan, which the planner has to match or beat.
 - That none of a plan's applications can be skipped, and that `too_many_renewals` isn't said too soon.
-- That a reply shows the file's status, stages and window as they were worked out, and that its stages and
-  its plan are for the booked window.
+- That a reply shows the file's status, stages and window as they were worked out, that its plan is for
+  the booked window, and that with none booked its stages are for leaving today.
 - That each handler passes on the real caller, today's date and what was sent. Each of a file's routes,
   signing included, is tried as every kind of caller.
 - That the list of files, a write's refusal and a repeated request give nothing away.

@@ -61,8 +61,11 @@ pub type Placement {
     every earlier in 0..turn { @signatures[earlier].by.id != @signatures[turn].by.id }
   }
 
-  // No signature stands without documents that are valid for the departure.
-  claim @signatures.is_empty() or has_valid_documents(@terms, @documents)
+  // No signature stands without documents that are valid for the departure. A stored file has no
+  // date, so this asks about the last day, and `signatures_cover_days_left` about the others.
+  claim @signatures.is_empty()
+    or (@terms.departure is some(window)
+      and has_valid_documents(@terms, @documents, window.last_day))
 
   // No signature outlives the terms that it was for, and no revision's number is used twice.
   claim every method { @revision >= old @revision }
@@ -87,19 +90,12 @@ pub type Placement {
 
 pub Placement is store.Row
 
-fn has_valid_documents(terms: Terms, documents: [Document]) -> Bool {
-  claim result
-    == (terms.departure is some(booked) and every step in terms.destination.steps {
-      not step.needed_at_departure or any one in document.cleared(terms.destination, documents) {
-        one.document == step.document
-          and one.issued <= booked.first_day.day_number()
-          and one.expires >= booked.last_day.day_number() + step.margin_days
-      }
-    })
+fn has_valid_documents(terms: Terms, documents: [Document], today: Date) -> Bool {
+  claim result == can_still_leave(terms, documents, today)
 
   window = terms.departure else return false
   held = document.cleared(terms.destination, documents)
-  validity.can_depart(terms.destination.steps, held, window.span())
+  validity.can_depart(terms.destination.steps, held, window.days_left(today))
 }
 
 // One copy is valid on each day on which she can still leave, and for the margin after that day.
@@ -114,13 +110,20 @@ pub spec fn covers_days_left(step: Step, held: [Certificate], window: Span, toda
   }
 }
 
-spec fn Placement.can_still_leave(self, today: Date) -> Bool {
-  held = document.cleared(@terms.destination, @documents)
-  @terms.departure is some(window) and every step in @terms.destination.steps {
+spec fn can_still_leave(terms: Terms, documents: [Document], today: Date) -> Bool {
+  held = document.cleared(terms.destination, documents)
+  terms.departure is some(window) and every step in terms.destination.steps {
     if step.needed_at_departure {
       covers_days_left(step, held, window.span(), today.day_number())
     }
   }
+}
+
+// `record_issue` refuses a date that hasn't come, so no issue is later than today unless the clock
+// was set back.
+pub proof fn signatures_cover_days_left(file: Placement, today: Date) {
+  require every one in file.documents { (one.issue?.issued_on else today) <= today }
+  claim file.signatures.is_empty() or can_still_leave(file.terms, file.documents, today)
 }
 
 pub fn Placement.new(take nurse: Person, take destination: Destination) -> Placement {
@@ -193,7 +196,7 @@ pub fn Placement.record_application(edit self, name: Name, applied_on: Date, tod
 
   obtained_for = @terms.destination.name
   added = Document { name, obtained_for, is_reusable: step.reusable, applied_on }
-  @set_documents(@documents + [added])
+  @set_documents(@documents + [added], today)
   @documents.size
 }
 
@@ -221,7 +224,7 @@ pub fn Placement.record_issue(edit self, number: Int, issue: Issue, today: Date)
   if issue.issued_on < @documents[at].applied_on { fail Refusal.issued_too_early }
   if issue.issued_on > today { fail Refusal.in_the_future }
 
-  @replace_document(at, Document { ..@documents[at], issue })
+  @replace_document(at, Document { ..@documents[at], issue }, today)
 }
 
 // The document with this number has the verdict, and the others are as they were.
@@ -237,7 +240,7 @@ spec fn Placement.is_review_of(self, was: Placement, number: Int, verdict: Revie
     }
 }
 
-pub fn Placement.verify(edit self, number: Int) {
+pub fn Placement.verify(edit self, number: Int, today: Date) {
   claim succeeds
     == (not @is_withdrawn
       and 1 <= number <= @documents.size
@@ -251,17 +254,22 @@ pub fn Placement.verify(edit self, number: Int) {
   if @documents[at].review is :rejected { fail Refusal.rejected }
   if @documents[at].issue is none { fail Refusal.not_issued }
 
-  @replace_document(at, Document { ..@documents[at], review: :verified })
+  @replace_document(at, Document { ..@documents[at], review: :verified }, today)
 }
 
 // This works on a verified document too, as when it turns out to be forged.
-pub fn Placement.reject(edit self, number: Int) {
+pub fn Placement.reject(edit self, number: Int, today: Date) {
   claim succeeds == (not @is_withdrawn and 1 <= number <= @documents.size)
   claim if succeeds { @is_review_of(old self, number, :rejected) }
 
+  // The signatures stay if, and only if, she can still leave without it.
+  claim if succeeds {
+    @signatures == if can_still_leave(@terms, @documents, today) { old @signatures } else { [] }
+  }
+
   @check_open()
   at = @position_of(number)
-  @replace_document(at, Document { ..@documents[at], review: :rejected })
+  @replace_document(at, Document { ..@documents[at], review: :rejected }, today)
 }
 
 // Returns none once the nurse has approved.
@@ -273,7 +281,7 @@ pub spec fn Placement.can_be_signed(self, revision: Int, rules: Destination, tod
     and revision == @revision
     and @terms.contract is not none
     and @terms.destination == rules
-    and @can_still_leave(today)
+    and can_still_leave(@terms, @documents, today)
     and @terms.departure is some(window)
     and today <= window.last_day
 }
@@ -308,7 +316,7 @@ pub fn Placement.sign(edit self, signature: Signature, rules: Destination, today
   if @terms.destination != rules { fail Refusal.rules_changed }
   if not @is_turn_of(signature) { fail Refusal.out_of_turn }
   if @signatures.any(earlier => earlier.by.id == signature.by.id) { fail Refusal.same_signer }
-  if not has_valid_documents(@terms, @documents) { fail Refusal.not_valid }
+  if not has_valid_documents(@terms, @documents, today) { fail Refusal.not_valid }
 
   @signatures.push(signature)
 }
@@ -330,9 +338,9 @@ pub fn Placement.status(self, rules: Destination, today: Date) -> Status {
       and @signatures[3].by.id == @nurse.id
       and @signatures[3].revision == @revision
       and @terms.destination == rules
-      and has_valid_documents(@terms, @documents)
       and @terms.departure is some(window)
       and today <= window.last_day
+      and can_still_leave(@terms, @documents, window.last_day)
   }
 
   // Nor is a file held back once she has approved it, or shown as anything else once she withdraws.
@@ -360,20 +368,23 @@ fn Placement.set_terms(edit self, take new: Terms) {
   @terms = new
 }
 
-fn Placement.replace_document(edit self, at: Size, take new: Document) {
+fn Placement.replace_document(edit self, at: Size, take new: Document, today: Date) {
   require not @is_withdrawn, at < @documents.size
   proved require document.keeps_records([@documents[at]], [new])
 
   var documents = copy @documents
   documents[at] = new
-  @set_documents(documents)
+  @set_documents(documents, today)
 }
 
-fn Placement.set_documents(edit self, take new: List<Document>) {
+fn Placement.set_documents(edit self, take new: List<Document>, today: Date) {
   require not @is_withdrawn
   proved require document.keeps_records(@documents, new)
 
-  if not @signatures.is_empty() and not has_valid_documents(@terms, new) { @start_signing_again() }
+  if not @signatures.is_empty() and not has_valid_documents(@terms, new, today) {
+    @start_signing_again()
+  }
+
   @documents = new
 }
 

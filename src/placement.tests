@@ -18,11 +18,11 @@ test "a document's dates are recorded once, and its rejection is final" {
   var file = Placement(Person { id: "ana", name: "ana" }, Destination { name: "uk", steps: [visa] })
   for _ in 0..2 { _ = file.record_application("visa", applied, today) }
   file.record_issue(1, Issue { issued_on: applied }, today)
-  file.reject(2)
+  file.reject(2, today)
   before = copy file
 
   expect file.record_issue(1, Issue { issued_on: today }, today) fails :already_issued
   expect file.record_issue(2, Issue { issued_on: today }, today) fails :rejected
-  expect file.verify(2) fails :rejected
+  expect file.verify(2, today) fails :rejected
   expect file == before
 }

@@ -119,7 +119,7 @@ fn signed_file(count: Int, terms: Contract = contract) -> Placement {
   var file = file_of("ana")
   number = file.record_application("visa", today, today)
   file.record_issue(number, Issue { issued_on: today }, today)
-  file.verify(number)
+  file.verify(number, today)
   file.set_contract(terms)
   file.book_departure(Window { first_day: today, last_day: today }, today)
   for (name, capacity) in signers[..count] {
@@ -191,8 +191,8 @@ fn file_with(applied: Int, issued: Int?, review: Review = :pending) -> Placement
 
   match review {
     :pending => {}
-    :verified => file.verify(1)
-    :rejected => file.reject(1)
+    :verified => file.verify(1, today)
+    :rejected => file.reject(1, today)
   }
 
   file

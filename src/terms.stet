@@ -40,5 +40,11 @@ pub fn Window.span(self) -> Span {
   Span { first: @first_day.day_number(), last: @last_day.day_number() }
 }
 
+// The days on which she can still leave, or just the last one once the window has passed.
+pub fn Window.days_left(self, today: Date) -> Span {
+  booked = @span()
+  Span { first: today.day_number().clamp(booked.first, booked.last), last: booked.last }
+}
+
 // The file has its own copy of the destination's rules, so what was signed can't change under it.
 pub data Terms { destination: Destination, contract: Contract? = none, departure: Window? = none }

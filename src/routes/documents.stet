@@ -50,8 +50,8 @@ fn record_issue(
 
 fn verify(caller: SignedIn<Text>, request: Request, id: Str, number: Int) -> Response {
   database.write(request, caller, (state, tx) => {
-    changes.apply(edit state, edit tx, id, :review, (file, _) => {
-      file.verify(number)
+    changes.apply(edit state, edit tx, id, :review, (file, actor) => {
+      file.verify(number, actor.today)
       :document_verified(DocumentNumbered { number })
     })
   })
@@ -59,8 +59,8 @@ fn verify(caller: SignedIn<Text>, request: Request, id: Str, number: Int) -> Res
 
 fn reject(caller: SignedIn<Text>, request: Request, id: Str, number: Int) -> Response {
   database.write(request, caller, (state, tx) => {
-    changes.apply(edit state, edit tx, id, :review, (file, _) => {
-      file.reject(number)
+    changes.apply(edit state, edit tx, id, :review, (file, actor) => {
+      file.reject(number, actor.today)
       :document_rejected(DocumentNumbered { number })
     })
   })
