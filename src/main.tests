@@ -269,6 +269,87 @@ test "signatures outlast a rejection if a later copy covers the days that are le
   })
 }
 
+const visa_steps = """
+  \{"steps": [
+    \{"document": "police", "processing_days": 5, "validity_days": 45,
+      "needed_at_departure": false, "reusable": true},
+    \{"document": "visa", "requires": ["police"], "processing_days": 21, "validity_days": 90,
+      "reusable": false}
+  ]}
+  """
+
+// The date that's this many days from today.
+fn on(offset: Int) -> Text { "{days.today(Clock.now() + day * offset)}" }
+
+test "a prerequisite that has run out needs renewal while the step that requires it waits"
+    with scenarios {
+  (issued, stage) = each((-100, "needs_renewal"), (-45, "needs_renewal"), (-44, "cleared"))
+  with_server(() => {
+    case = case_with_contract(visa_steps)
+    case.add_verified("police", on(issued - 5), on(issued))
+    expect case.stages() == "{stage} waiting"
+    expect case.file().text_at("stages.0.valid_through") == on(issued + 44)
+  })
+}
+
+test "a prerequisite that has run out stays cleared unless it's needed for another copy"
+    with scenarios {
+  with_server(() => {
+    case = case_with_contract(visa_steps)
+    case.add_verified("police", on(-105), on(-100))
+    _ = case.record("visa", on(-90), on(-69))
+    expect case.stages() == "cleared waiting"
+    _ = case.review(2, "verify")
+    expect case.stages() == "cleared cleared"
+
+    _ = case.book(on(15), on(21))
+    expect case.stages() == "needs_renewal needs_renewal"
+    _ = case.book(on(14), on(20))
+    expect case.stages() == "cleared cleared"
+    case.sign_all()
+  })
+}
+
+test "a renewal calls for its own prerequisites, and is blocked if it went without one"
+    with scenarios {
+  steps = """
+    \{"steps": [
+      \{"document": "photo", "processing_days": 1, "validity_days": 30,
+        "needed_at_departure": false, "reusable": true},
+      \{"document": "police", "requires": ["photo"], "processing_days": 5, "validity_days": 45,
+        "needed_at_departure": false, "reusable": true},
+      \{"document": "visa", "requires": ["police"], "processing_days": 21, "validity_days": 90,
+        "reusable": false}
+    ]}
+    """
+  with_server(() => {
+    case = case_with_contract(steps)
+    case.add_verified("photo", on(-111), on(-110))
+    case.add_verified("police", on(-105), on(-100))
+    expect case.stages() == "needs_renewal needs_renewal waiting"
+
+    case.add_verified("police", on(-25), on(-20))
+    expect case.stages() == "cleared blocked waiting"
+    expect case.file().json_at("stages.1.lapse")
+      == json.object().put("document", "photo").put("not_valid_on", on(-25)).finish()
+
+    case.add_verified("photo", on(-41), on(-40))
+    expect case.stages() == "cleared cleared waiting"
+  })
+}
+
+test "a prerequisite is judged on today's date, even after the window" with scenarios {
+  with_server(() => {
+    case = case_with_contract(visa_steps)
+    case.add_verified("police", on(-45), on(-40))
+    _ = case.book(on(1), on(2))
+    wait(day * 4)
+    expect case.stages() == "cleared waiting"
+    wait(day)
+    expect case.stages() == "needs_renewal waiting"
+  })
+}
+
 test "a new destination reuses the verified documents that it accepts" with scenarios {
   with_server(() => {
     case = open_case()
