@@ -12,15 +12,26 @@ pub type Standing =
 
 pub data Stage { step: Step, standing: Standing, last_valid_day: Int? }
 
-pub fn list(destination: Destination, documents: [Document], window: Span) -> List<Stage> {
-  // Each step has a stage, which is cleared just when a document has cleared and lasts long enough.
+pub fn list(
+  destination: Destination,
+  documents: [Document],
+  window: Span,
+  today: Int,
+) -> List<Stage> {
+  // Each step has a stage, which is cleared just when a document has cleared and lasts long enough:
+  // for the departure, or else until today if another step is still to be applied for with it.
   spec good = document.cleared(destination, documents)
   claim result.size == destination.steps.size
   claim every at, step in destination.steps {
     result[at].step == step
       and (result[at].standing is :cleared)
         == (good.any(one => one.document == step.document)
-          and (not step.needed_at_departure or validity.can_leave_with(step, good, window)))
+          and if step.needed_at_departure {
+            validity.can_leave_with(step, good, window)
+          } else {
+            validity.is_valid_on(good, step.document, today)
+              or not is_called_for(step, result, destination.name, documents)
+          })
   }
 
   spec offered = documents.filter_map(it => it.verified_for(destination))
@@ -35,6 +46,22 @@ pub fn list(destination: Destination, documents: [Document], window: Span) -> Li
     standing: standing(step, verified, held, window),
     last_valid_day: held.filter(one => one.document == step.document).map(one => one.expires).max(),
   })
+}
+
+// A step that requires this one needs a copy, and has none that's just waiting for a verifier.
+spec fn is_called_for(
+  step: Step,
+  stages: [Stage],
+  destination: Str,
+  documents: [Document],
+) -> Bool {
+  any other in stages {
+    other.step.requires.has(step.document)
+      and other.standing is :waiting | :needs_renewal
+      and every one in documents {
+        one.issue is none or one.review is not :pending or not one.suits(destination, other.step)
+      }
+  }
 }
 
 // A stage that isn't cleared says what she really lacks. She's never sent for a document that she

@@ -83,7 +83,7 @@ pub fn stages_of(file: Placement, today: Date) -> List<Stage> {
   }
 
   window = file.terms.departure else Window { first_day: today, last_day: today }
-  stages.list(file.terms.destination, file.documents, window.days_left(today))
+  stages.list(file.terms.destination, file.documents, window.days_left(today), today.day_number())
 }
 
 data LapseView { document: Text, not_valid_on: Date }
