@@ -13,10 +13,7 @@ Each says what the program does today, and then the alternative.
 4. **Should a correction to `reusable` apply to documents already on file?** It doesn't. One recorded while
    its step was wrongly reusable still moves to a destination that accepts it, and one recorded while it
    wrongly wasn't has to be recorded and verified again. Its first destination's current steps could decide.
-5. **Should a step that isn't needed at departure stay `cleared` after its document expires?** It does, even
-   if the step that requires it hasn't begun. That step would be `blocked`, and the plan says `renew`. It
-   could show `needs_renewal` until that step clears.
-6. **Is the limit on needless applications still acceptable?** Take a medical (3 days, valid for 30) and a
+5. **Is the limit on needless applications still acceptable?** Take a medical (3 days, valid for 30) and a
    visa that requires it (45 days, valid for 90), to leave in 100 days. The plan has three medicals, and
    two would do if the visa were delayed. The planner could also try each step as late as possible.
 
@@ -66,6 +63,8 @@ Each says what the program does today, and then the alternative.
 - A file shows `window_passed` after its window, whether or not it was cleared.
 - A stage is `blocked`, and not `needs_renewal`, if a verified copy would do but for a lapse. The lapse is
   that of the latest such copy, or else of the latest copy.
+- Whether a step that isn't needed at departure has run out is judged on today's date, even after the
+  window, since that's when an agent would lodge the next step.
 - With no window booked, the stages are judged for leaving today.
 - A plan is for the booked window, or else for the first of at least 7 days. If a document can't last
   that long, the reply is `no_window`, and names it.

@@ -66,8 +66,15 @@ expires. It's needed at departure unless you say otherwise, and for `margin_days
 `reusable` to false for a document such as a visa, which is only good for one destination.
 
 **A stage** is `waiting` for a verified document, `blocked` by a prerequisite that lapsed (the reply
-says which, and when), `needs_renewal` for the departure, or `cleared`. **A file** is `open`, `cleared`,
-`rules_changed`, `window_passed` or `withdrawn`.
+says which, and when), `needs_renewal` for the departure or for another step, or `cleared`. **A file** is
+`open`, `cleared`, `rules_changed`, `window_passed` or `withdrawn`.
+
+A step that isn't needed at departure **has run out** if none of its cleared copies is valid today. It
+stays `cleared` unless a step that requires it is `waiting` or `needs_renewal`, and has no issued copy that
+the destination accepts and that awaits review. Then it's `needs_renewal`, or `blocked` if a verified copy
+would be valid today but for a lapse. This changes only what the stage shows. **The limit:** a stage doesn't
+look ahead as the plan does. A police clearance that's valid today is `cleared` even if it will expire
+before the visa is issued, so read the plan before lodging a step.
 
 **A plan** has a window from `first_day` to `last_day`, and advice for each document: `keep`, `reuse`,
 `verify`, `wait`, `apply`, `delay` or `renew`, with the day to apply on.
@@ -100,8 +107,11 @@ were saved before a rule was added aren't checked again.
 - A document clears if, and only if, it's verified, the destination accepts it, and cleared
   prerequisites were valid on every day from its application to its issue. It counts until its printed
   date or the end of the destination's period, whichever is first.
+- The stage of a step that isn't needed at departure is `cleared` if, and only if, a copy has cleared, and
+  the step hasn't run out while another calls for it, as above.
 - A stage is `waiting` only with no verified copy, and `needs_renewal` only if no verified copy would do
-  for the departure. A `blocked` one gives a real lapse, of a copy that would do if any would.
+  for the departure, or for today if the step has run out. A `blocked` one gives a real lapse, of a copy
+  that would do if any would.
 - Changing the destination removes no document. A verified one counts elsewhere if, and only if, it was
   reusable when it was recorded, and the new destination calls it reusable.
 - No signature stands unless each of the departure's documents has cleared, and is valid on every day

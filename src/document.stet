@@ -35,6 +35,8 @@ pub fn keeps_records(was: [Document], now: [Document]) -> Bool {
   }
 }
 
+pub fn Document.awaits_review(self) -> Bool { @issue is not none and @review is :pending }
+
 // A document moves to another destination only if both of them say that it can.
 pub fn Document.suits(self, destination: Str, step: Step) -> Bool {
   @name == step.document and (@obtained_for == destination or (@is_reusable and step.reusable))

@@ -162,7 +162,7 @@ test "a renewal that's held up by its prerequisite is blocked, and needn't be re
     case.add_verified("passport", "2025-01-01", "2025-01-15")
     case.add_verified("police", "2026-01-01", "2026-01-06")
     case.add_verified("visa", "2026-01-10", "2026-03-11")
-    expect case.stages() == "cleared cleared needs_renewal waiting"
+    expect case.stages() == "cleared needs_renewal needs_renewal waiting"
 
     _ = case.record("police", "2026-12-01", "2026-12-06")
     case.add_verified("visa", "2026-12-10", "2027-02-08")

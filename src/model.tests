@@ -141,6 +141,33 @@ pub fn crowded_puzzle(seed: u64) -> Puzzle {
   crowded
 }
 
+// A short route whose file has copies from the last three weeks, so that many have run out or
+// lapsed.
+pub fn lapsed_puzzle(seed: u64) -> Puzzle {
+  var rng = random.new(~seed), lapsed = Puzzle { ..short_puzzle(seed), documents: [] }
+  for step in copy lapsed.destination.steps {
+    for _ in 0..rng.below(5) {
+      issued = today - rng.below(20)
+      lapsed.documents.push(Document {
+        name: step.document,
+        obtained_for: if rng.below(8) == 0 { "there" } else { "here" },
+        is_reusable: false,
+        applied_on: date(issued - rng.below(2)),
+        issue: Issue { issued_on: date(issued) },
+        review: if rng.below(8) == 0 { :pending } else { :verified },
+      })
+    }
+  }
+
+  // Only the steps that no other requires are needed at departure.
+  steps = lapsed.destination.steps.map(step => {
+    is_required = lapsed.destination.steps.any(other => other.requires.has(step.document))
+    Step { ..step, needed_at_departure: not is_required, margin_days: 0 }
+  })
+
+  Puzzle { ..lapsed, destination: Destination { name: "here", steps } }
+}
+
 // A long route of short-lived documents and a late departure, so that most plans have renewals.
 pub fn renewing_puzzle(seed: u64) -> Puzzle {
   var rng = random.new(seed), steps = List<Step>()

@@ -19,7 +19,7 @@ fn Puzzle.calls_for(self, step: Step, later: [Stage]) -> Bool {
 fn is_current(paper: Paper) -> Bool { paper.issued <= today <= paper.expires }
 
 test "the stage of a step that isn't needed at departure is as the model has it" (seed: u64) {
-  puzzle = each(model.puzzle(seed), model.crowded_puzzle(seed))
+  puzzle = each(model.puzzle(seed), model.crowded_puzzle(seed), model.lapsed_puzzle(seed))
   window = Span { first: puzzle.not_before, last: puzzle.not_before + puzzle.length - 1 }
   stages = list(puzzle.destination, puzzle.documents, window, today)
   papers =
