@@ -666,6 +666,31 @@ test "an employer who is replaced can't get the file back by repeating a request
   })
 }
 
+test "an employer learns that she withdrew, and no longer gets her stages" with scenarios {
+  with_server(() => {
+    case = case_with_contract(medical_steps)
+    case.add_verified("medical", on(-5), on(-2))
+    _ = (case.book(on(1), on(7)), case.sign(case.verifier))
+    (employer, seen) = (case.employer.with_header("idempotency-key", "signing"), case.revision())
+    signed = case.sign_at(employer, seen)
+    expect signed.int_at("stages.size") == 1
+    expect case.nurse.post("{case.path}/withdraw", "").int_at("stages.size") == 1
+
+    file = case.employer.get(case.path)
+    expect file.text_at("status") == "withdrawn" and file.int_at("signatures.size") == 2
+    for kept in ["id", "nurse", "destination", "revision", "contract", "departure", "signatures"] {
+      expect file.json_at(kept) == signed.json_at(kept)
+    }
+
+    expect file.json_at("stages") == "[]"
+    expect case.employer.get("/files").text_at("items.0.status") == "withdrawn"
+    expect case.sign_at(employer, seen).text_at("error") == "already_done"
+    for reader in [case.nurse, case.agent, case.verifier, case.officer] {
+      expect reader.get(case.path).json_at("stages") == signed.json_at("stages")
+    }
+  })
+}
+
 fn record_once(case: Case, key: Int) -> Reply {
   body = `{"document":"police","applied_on":"2027-03-01"}`
   case.agent.with_header("idempotency-key", "key-{key}").post("{case.path}/documents", body)
