@@ -739,6 +739,25 @@ test "a signature that races a withdrawal never comes after it" with scenarios {
   })
 }
 
+test "an employer whose signature races a withdrawal can't get the stages by repeating it"
+    with scenarios {
+  with_server(() => {
+    case = ready_case()
+    expect case.sign(case.verifier).status() == 200
+    (employer, seen) = (case.employer.with_header("idempotency-key", "signing"), case.revision())
+    replies = simulate(only: [], () => tasks.map_index(2, turn => {
+      if turn == 0 {
+        case.sign_at(employer, seen)
+      } else {
+        case.nurse.post("{case.path}/withdraw", "")
+      }
+    }))
+
+    expect case.sign_at(employer, seen).text_at("error")
+      == if replies[0].status() == 200 { "already_done" } else { "withdrawn" }
+  })
+}
+
 // Sends one request as each kind of caller in turn, and lists those who weren't turned away. The
 // rest have to get the refusal that suits them, and leave the file as it was.
 fn admitted(case: Case, strangers: [TestClient], send: fn(TestClient) -> Reply) -> Text {

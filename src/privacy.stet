@@ -73,6 +73,23 @@ pub fn employer_learns_only_stages(
   proof_only(identical(first, second))
 }
 
+// Once she has withdrawn, an employer is shown the same whatever her documents are.
+pub fn withdrawal_hides_documents(
+  rules: Destination,
+  id: Str,
+  today: Date,
+  one: Opened,
+  other: Opened,
+) -> ProofOnly<Bool> fails nothing {
+  proved require one.capacity is :employer, other.capacity is :employer
+  proved require differ_only_in_documents(one.file, other.file), one.file.is_withdrawn
+  claim result
+
+  first = views.file_view(rules, id, one, today)
+  second = views.file_view(rules, id, other, today)
+  proof_only(identical(first, second))
+}
+
 spec fn differ_only_in_documents(one: Placement, other: Placement) -> Bool {
   identical(one.nurse, other.nurse)
     and identical(one.terms, other.terms)

@@ -49,6 +49,12 @@ pub data FileView is Json {
 
 pub fn file_view(rules: Destination, id: Str, opened: Opened, today: Date) -> FileView {
   claim (result.documents is none) == (opened.capacity is :employer)
+  claim result.stages.size
+    == if opened.capacity is :employer and opened.file.is_withdrawn {
+      0
+    } else {
+      opened.file.terms.destination.steps.size
+    }
 
   // The revision that a signer sends back stands for the contract that's shown with it.
   claim result.revision == opened.file.revision
