@@ -2,18 +2,16 @@
 
 ## Open questions
 Each says what the program does today, and then the alternative.
-1. **Should an employer still see a file that the nurse has withdrawn?** They do, for good: her name, the
-   contract and the stages. No agent can end that, since the file can't change. They could get 404.
-2. **Should an employer see a stage's last valid day and its lapse?** They do from the day that an agent
+1. **Should an employer see a stage's last valid day and its lapse?** They do from the day that an agent
    names them in a contract, before she has agreed to anything. They could see just each stage's status.
-3. **May one person prepare a file and also clear it?** An agent who is made a verifier can verify the
+2. **May one person prepare a file and also clear it?** An agent who is made a verifier can verify the
    documents that she recorded, and sign. The administrator can give any role to herself, or to more
    accounts of her own, and an agent can open her own file. The service could refuse each of these but
    the extra accounts, which only the agency can check.
-4. **Should a correction to `reusable` apply to documents already on file?** It doesn't. One recorded while
+3. **Should a correction to `reusable` apply to documents already on file?** It doesn't. One recorded while
    its step was wrongly reusable still moves to a destination that accepts it, and one recorded while it
    wrongly wasn't has to be recorded and verified again. Its first destination's current steps could decide.
-5. **Is the limit on needless applications still acceptable?** Take a medical (3 days, valid for 30) and a
+4. **Is the limit on needless applications still acceptable?** Take a medical (3 days, valid for 30) and a
    visa that requires it (45 days, valid for 90), to leave in 100 days. The plan has three medicals, and
    two would do if the visa were delayed. The planner could also try each step as late as possible.
 
@@ -35,6 +33,7 @@ Each says what the program does today, and then the alternative.
     rejected.
 11. No signature stands unless each of the departure's documents is verified, and valid on every day on
     which I can still leave, and for its margin.
+12. Once I withdraw, my employer learns nothing more of my documents.
 
 ## Other rules
 - A stage is each of a destination's steps, and then each of the four signatures. A step needs its
@@ -79,8 +78,9 @@ Each says what the program does today, and then the alternative.
 - Of several usable copies on file, a plan uses a verified one, and then the one that lasts longest,
   unless another saves an application.
 - An employer sees the terms, the signatures and the stages, with each stage's last valid day and any lapse.
-- Someone whose role changes, or an employer who loses a contract, gets `already_done` in place of the
-  first reply if they repeat an earlier request.
+  Once she withdraws, they keep the file in their list and see the rest of it, but its `stages` are empty.
+- Someone whose role changes, or an employer who loses a contract or whose nurse withdraws, gets
+  `already_done` in place of the first reply if they repeat an earlier request, even one about another file.
 - On her own file a nurse is only its nurse, whatever role she has. An agent may open a file for herself,
   but another agent has to prepare it.
 - The administrator sees no file, but may give herself a role that does.

@@ -133,6 +133,8 @@ were saved before a rule was added aren't checked again.
 - An employer never gets its documents, plan or history. They learn no more of its documents than the
   stages show, which includes each stage's last valid day and any lapse, and whether a rejection removed
   the signatures.
+- An employer is shown no stages of a withdrawn file, and the same reply whatever its documents are. Every
+  other reader gets a stage for each step.
 
 **Proved of a plan:** from the day that it's asked for, no documents that she has or could apply for would
 open a window of that length any sooner, or open one at all if the reply is `no_window`. That takes
@@ -153,6 +155,7 @@ today on, and goes through the same tests as real documents.
   the booked window, and that with none booked its stages are for leaving today.
 - That each handler passes on the real caller, today's date and what was sent. Each of a file's routes,
   signing included, is tried as every kind of caller.
-- That the list of files, a write's refusal and a repeated request give nothing away.
+- That the list of files, a write's refusal and a repeated request give nothing away, even after a
+  withdrawal.
 - That the nurse and the staff do get the plan and the history, and that its entries say what happened.
 - That data survives crashes and races.

@@ -58,6 +58,9 @@ pub check Opened { pub readonly file: Placement, pub readonly capacity: Capacity
 
 pub fn Opened.may(self, action: Action) -> Bool { may(@capacity, action) }
 
+// Once she withdraws, her employer learns nothing more of her documents.
+pub fn Opened.sees_stages(self) -> Bool { @capacity is not :employer or not @file.is_withdrawn }
+
 spec fn contents_of(stored: Private<Placement>) -> Placement? {
   stored.read(private_rows.read_as(stored.owner))
 }

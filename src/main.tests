@@ -5,7 +5,9 @@ import server/access_test { Customer }
 import server/request_search
 import server/scenarios { Reply, TestClient, kill, start, anonymous, day, wait }
 import server/two_worlds
+import server/verbs { Verbs }
 import ./days
+import ./routes/changes
 import ./scenes {
   Case, admin_settings, appointed, case_with_contract, log_in, medical_steps, offer, open_case,
   open_file, ready_case, sign_up, uk_steps,
@@ -687,6 +689,78 @@ test "an employer learns that she withdrew, and no longer gets her stages" with 
     expect case.sign_at(employer, seen).text_at("error") == "already_done"
     for reader in [case.nurse, case.agent, case.verifier, case.officer] {
       expect reader.get(case.path).json_at("stages") == signed.json_at("stages")
+    }
+  })
+}
+
+test "a withdrawal withholds an employer's earlier replies, and none of their later ones"
+    with scenarios {
+  signs_first = each(true, false)
+  with_server(() => {
+    case = ready_case()
+    other = open_file(case.agent, "ana")
+    _ = (case.agent.put("{other}/contract", offer), case.sign(case.verifier))
+    (employer, seen) = (case.employer.with_header("idempotency-key", "signing"), case.revision())
+    if signs_first { _ = case.sign_at(employer, seen) }
+    for _ in 0..2 {
+      expect case.nurse.post("{other}/withdraw", "").status() == 200
+      expect case.sign_at(employer, seen).status() == if signs_first { 409 } else { 200 }
+    }
+
+    expect case.employer.get(case.path).int_at("stages.size") == 4
+  })
+}
+
+// With BUILD=old, the server only takes a withdrawal, and saves it without withholding a reply.
+fn either_build() -> u8 {
+  if Env.get("BUILD") != "old" { return main() }
+
+  serve_as_old_build() catch e { panic("{e}") }
+  0
+}
+
+fn serve_as_old_build() {
+  with saved_state.Store = database.open() {
+    http.serve("127.0.0.1", 8090, http.Config {}, sign_in, http.coded_errors, router => {
+      router.write("POST /files/:id/withdraw", withdraw_as_old_build)
+    }, store: database.upkeep())
+  }
+}
+
+fn withdraw_as_old_build(
+  caller: http.SignedIn<Text>,
+  request: http.Request,
+  id: Str,
+) -> http.Response {
+  database.write(request, caller, (state, tx) => {
+    var file = copy access.open(state, access.writer_for(state, tx), id, :withdraw).file
+    file.withdraw()
+    changes.save(edit state, tx, id, file, changes.actor_in(tx, :nurse), :withdrawn)
+    http.empty(204)
+  })
+}
+
+test "a withdrawal that an older build saved hides the stages too" with scenarios {
+  scenarios.run(either_build, settings: admin_settings, () => {
+    case = ready_case()
+    signers = case.signers().map(it => it.with_header("idempotency-key", "signing"))
+    seen = case.revision()
+    for signer in signers { expect case.sign_at(signer, seen).status() == 200 }
+
+    kill()
+    start(["BUILD=old"])
+    expect case.nurse.post("{case.path}/withdraw", "").status() == 204
+    kill()
+    start(["BUILD=new"])
+
+    expect case.employer.get(case.path).json_at("stages") == "[]"
+    for turn, signer in signers {
+      repeat = case.sign_at(signer, seen)
+      if turn == 1 {
+        expect repeat.status() == 409 and repeat.text_at("error") == "already_done"
+      } else {
+        expect repeat.int_at("stages.size") == 4
+      }
     }
   })
 }

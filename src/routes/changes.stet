@@ -34,9 +34,13 @@ pub fn apply(
 
   if file != opened.file { save(edit state, tx, id, file, actor, event) }
 
-  // A repeated request gets its first reply, which would show the file to a former employer.
-  if opened.file.terms.contract is some(contract) and not file.is_employer(contract.employer.id) {
-    tx.withhold_stored_responses(contract.employer.id)
+  // A repeated request gets its first reply, which would show the file to a former employer, or the
+  // stages to one whose nurse has just withdrawn.
+  if opened.file.terms.contract is some(contract) {
+    has_withdrawn = file.is_withdrawn and not opened.file.is_withdrawn
+    if has_withdrawn or not file.is_employer(contract.employer.id) {
+      tx.withhold_stored_responses(contract.employer.id)
+    }
   }
 
   reply(200, state, tx, id)

@@ -1,4 +1,5 @@
 // The verifier, the employer and the compliance officer sign, and then the nurse approves.
+import error
 import json { Json }
 import server/http { Request, Response, SignedIn }
 import server/saved_state { Tx }
@@ -15,11 +16,24 @@ pub fn add_routes(edit router: http.Router<Text>) { router.write("POST /files/:i
 data Seen is Json { revision: Int }
 
 fn sign(caller: SignedIn<Text>, request: Request, id: Str, seen: Seen) -> Response {
-  database.write(
+  response = database.write(
     request,
     caller,
     (state, tx) => save_signature(edit state, edit tx, id, seen.revision),
   )
+
+  // A withdrawal that an older build saved didn't withhold the employer's first reply.
+  if response.is_repeat {
+    sees_stages = database.read(request, state => {
+      access.open(state, access.viewer_for(state, caller), id, :read).sees_stages()
+    })
+
+    if not sees_stages {
+      fail error.conflict("That was already done.", code: "already_done")
+    }
+  }
+
+  response
 }
 
 // The file lacks nothing, and it's this caller's turn.

@@ -72,7 +72,7 @@ pub fn file_view(rules: Destination, id: Str, opened: Opened, today: Date) -> Fi
     revision: file.revision,
     contract: file.terms.contract?.to_offer(),
     departure: file.terms.departure,
-    stages: stages_of(file, today).map(stage_view),
+    stages: if opened.sees_stages() { stages_of(file, today).map(stage_view) } else { [] },
     signatures: file.signatures.map(it => SignatureView { by: it.by.name, capacity: it.capacity }),
     documents: if opened.may(:read_details) { document_views(file.documents) } else { none },
   }
