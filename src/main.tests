@@ -440,6 +440,58 @@ test "nobody signs twice by changing roles, or clears her own file" with scenari
   })
 }
 
+test "nobody verifies a document that she recorded, or whose issue she recorded" with scenarios {
+  with_server(() => {
+    case = case_with_contract(medical_steps)
+    by_agnes = Case { ..case, verifier: case.agent }
+    alma = appointed("alma", "agent")
+    by_alma = Case { ..case, agent: alma, verifier: alma }
+    _ = (by_agnes.record("medical", on(-5), on(-2)), by_agnes.record("medical", on(-4)))
+    issue = json.object().put("issued_on", on(-1)).finish()
+    expect alma.post("{case.path}/documents/2/issue", issue).status() == 200
+    expect by_alma.record("medical", on(-3), on(0)).int_at("documents.size") == 3
+    for name in ["agnes", "alma"] {
+      expect log_in("admin").put("/roles/{name}", `{"role":"verifier"}`).status() == 200
+    }
+
+    kill()
+    start([])
+    (file, history) = (case.file().body, case.nurse.get("{case.path}/history").body)
+    for (recorder, number) in [(by_agnes, 1), (by_agnes, 2), (by_alma, 2), (by_alma, 3)] {
+      refusal = recorder.review(number, "verify")
+      expect refusal.status() == 409 and refusal.text_at("error") == "own_work"
+    }
+
+    expect case.file().body == file and case.nurse.get("{case.path}/history").body == history
+    expect by_agnes.review(3, "verify").status() == 200
+    expect by_alma.review(1, "verify").status() == 200
+    expect by_agnes.review(2, "reject").status() == 200
+  })
+}
+
+test "the other refusals come before own_work, and a recorder may still sign" with scenarios {
+  with_server(() => {
+    case = ready_case()
+    by_agnes = Case { ..case, verifier: case.agent }
+    _ = (
+      case.record("police", on(0)),
+      case.record("police", on(0), on(0)),
+      case.review(6, "reject"),
+    )
+    expect by_agnes.review(1, "verify").text_at("error") == "not_allowed"
+
+    _ = log_in("admin").put("/roles/agnes", `{"role":"verifier"}`)
+    refusals = [(1, "own_work"), (5, "not_issued"), (6, "rejected"), (7, "no_such_document")]
+    for (number, code) in refusals {
+      expect by_agnes.review(number, "verify").text_at("error") == code
+    }
+
+    by_agnes.sign_all()
+    _ = case.nurse.post("{case.path}/withdraw", "")
+    expect by_agnes.review(1, "verify").text_at("error") == "withdrawn"
+  })
+}
+
 test "a signature needs a contract, a window that hasn't passed and valid documents"
     with scenarios {
   with_server(() => {
