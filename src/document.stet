@@ -8,9 +8,11 @@ import ./validity { Certificate }
 pub type Review = pending | verified | rejected
 pub Review is Json
 
-// `expires_on` is the last valid day that's printed on it, if any is.
-pub data Issue { issued_on: Date, expires_on: Date? = none }
-  where (expires_on else issued_on) >= issued_on
+pub data Issue {
+  issued_on: Date,
+  expires_on: Date? = none,   // the last valid day that's printed on it, if any is
+  recorded_by: Text? = none,  // as in Document
+} where (expires_on else issued_on) >= issued_on
 
 pub data Document {
   name: Name,
@@ -19,6 +21,7 @@ pub data Document {
   applied_on: Date,
   issue: Issue? = none,  // none while it's being processed
   review: Review = :pending,
+  recorded_by: Text? = none,  // a member's id, or none if an older build recorded it
 } where (issue?.issued_on else applied_on) >= applied_on
 
 // Whether `now` still has each document of `was`, under its number. All that may happen to one is
@@ -29,6 +32,7 @@ pub fn keeps_records(was: [Document], now: [Document]) -> Bool {
       and now[at].obtained_for == earlier.obtained_for
       and now[at].is_reusable == earlier.is_reusable
       and now[at].applied_on == earlier.applied_on
+      and now[at].recorded_by == earlier.recorded_by
       and (earlier.issue is none or now[at].issue == earlier.issue)
       and (earlier.review is :pending or now[at].review is not :pending)
       and (earlier.review is not :rejected or now[at] == earlier)

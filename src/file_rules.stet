@@ -17,6 +17,7 @@ pub spec fn is_fair(was: Placement?, now: Placement, author: Author) -> Bool {
     stays_hers(old_file, now)
       and is_withdrawn_by_nurse(now, author)
       and is_prepared_by_agent(old_file, now, author)
+      and names_its_recorders(old_file, now, author)
       and is_reviewed_by_verifier(old_file, now, author)
       and is_signed_in_person(old_file, now, author)
       and needs_fresh_consent(old_file, now)
@@ -49,6 +50,16 @@ pub fn is_prepared_by_agent(was: Placement, now: Placement, author: Author) -> B
     or (now.terms == was.terms
       and now.documents.size == was.documents.size
       and every at, earlier in was.documents { now.documents[at].issue == earlier.issue })
+}
+
+// A new document, and a new issue, are in the name of whoever saves them.
+pub fn names_its_recorders(was: Placement, now: Placement, author: Author) -> Bool {
+  every at, later in now.documents {
+    is_new = at >= was.documents.size
+    had_issue = not is_new and was.documents[at].issue is not none
+    (not is_new or later.recorded_by == author.id)
+      and (had_issue or later.issue is none or later.issue?.recorded_by == author.id)
+  }
 }
 
 pub fn is_reviewed_by_verifier(was: Placement, now: Placement, author: Author) -> Bool {

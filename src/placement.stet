@@ -166,7 +166,13 @@ pub fn Placement.book_departure(edit self, window: Window, today: Date) {
 }
 
 // Returns the new document's number.
-pub fn Placement.record_application(edit self, name: Name, applied_on: Date, today: Date) -> Int {
+pub fn Placement.record_application(
+  edit self,
+  name: Name,
+  applied_on: Date,
+  recorded_by: Text,
+  today: Date,
+) -> Int {
   claim succeeds
     == (not @is_withdrawn
       and applied_on <= today
@@ -184,6 +190,7 @@ pub fn Placement.record_application(edit self, name: Name, applied_on: Date, tod
               obtained_for: @terms.destination.name,
               is_reusable: step.reusable,
               applied_on,
+              recorded_by,
             },
           ]
     }
@@ -195,7 +202,7 @@ pub fn Placement.record_application(edit self, name: Name, applied_on: Date, tod
   if @documents.size >= max_documents { fail Refusal.too_many_documents }
 
   obtained_for = @terms.destination.name
-  added = Document { name, obtained_for, is_reusable: step.reusable, applied_on }
+  added = Document { name, obtained_for, is_reusable: step.reusable, applied_on, recorded_by }
   @set_documents(@documents + [added], today)
   @documents.size
 }

@@ -6,17 +6,17 @@ test "a file has room for 200 documents" {
   today = days.date_of(0)
   var file = Placement(Person { id: "ana", name: "ana" }, Destination { name: "uk", steps: [visa] })
   for number in 1..=200 {
-    expect file.record_application("visa", today, today) == number
+    expect file.record_application("visa", today, "agnes", today) == number
   }
 
-  expect file.record_application("visa", today, today) fails :too_many_documents
+  expect file.record_application("visa", today, "agnes", today) fails :too_many_documents
 }
 
 test "a document's dates are recorded once, and its rejection is final" {
   visa = Step { document: "visa", processing_days: 1, reusable: false }
   (applied, today) = (days.date_of(0), days.date_of(9))
   var file = Placement(Person { id: "ana", name: "ana" }, Destination { name: "uk", steps: [visa] })
-  for _ in 0..2 { _ = file.record_application("visa", applied, today) }
+  for _ in 0..2 { _ = file.record_application("visa", applied, "agnes", today) }
   file.record_issue(1, Issue { issued_on: applied }, today)
   file.reject(2, today)
   before = copy file

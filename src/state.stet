@@ -103,6 +103,12 @@ pub State is saved_state.Stored {
     kept_prepared = tx.keeps_rule("only an agent prepares a file, and never her own", prepared)
     proved require kept_prepared
 
+    attributed =
+      all_edits(before, after, (was, now) => file_rules.names_its_recorders(was, now, author))
+    kept_attributed =
+      tx.keeps_rule("a document and its issue name whoever recorded them", attributed)
+    proved require kept_attributed
+
     reviewed =
       all_edits(before, after, (was, now) => file_rules.is_reviewed_by_verifier(was, now, author))
     kept_reviewed = tx.keeps_rule("only a verifier reviews a document, and never her own", reviewed)

@@ -117,8 +117,8 @@ const signers: List<(Text, Capacity)> = [
 // Ana's file, with all that it needs and this many signatures.
 fn signed_file(count: Int, terms: Contract = contract) -> Placement {
   var file = file_of("ana")
-  number = file.record_application("visa", today, today)
-  file.record_issue(number, Issue { issued_on: today }, today)
+  number = file.record_application("visa", today, "agnes", today)
+  file.record_issue(number, Issue { issued_on: today, recorded_by: "agnes" }, today)
   file.verify(number, today)
   file.set_contract(terms)
   file.book_departure(Window { first_day: today, last_day: today }, today)
@@ -137,7 +137,7 @@ test "only an agent opens a file, and it starts out blank" {
   match each(0..4) {
     0 => file.set_contract(contract)
     1 => file.book_departure(Window { first_day: today, last_day: today }, today)
-    2 => _ = file.record_application("visa", today, today)
+    2 => _ = file.record_application("visa", today, "agnes", today)
     else => file.withdraw()
   }
 
@@ -164,14 +164,14 @@ test "a signer has to hold the role that they sign in" {
 
 test "only an agent prepares a file, and never her own" {
   var was = file_of("ana")
-  _ = was.record_application("visa", today, today)
+  _ = was.record_application("visa", today, "agnes", today)
   var now = copy was
   match each(0..5) {
     0 => now.set_destination(Destination { name: "us", steps })
     1 => now.set_contract(contract)
     2 => now.book_departure(Window { first_day: today, last_day: today }, today)
-    3 => _ = now.record_application("visa", today, today)
-    else => now.record_issue(1, Issue { issued_on: today }, today)
+    3 => _ = now.record_application("visa", today, "agnes", today)
+    else => now.record_issue(1, Issue { issued_on: today, recorded_by: "agnes" }, today)
   }
 
   expect who_may_save(was, now) == "agnes"
@@ -184,9 +184,9 @@ test "only an agent prepares a file, and never her own" {
 // Ana's file, with a visa that has these dates and this review.
 fn file_with(applied: Int, issued: Int?, review: Review = :pending) -> Placement {
   var file = file_of("ana")
-  _ = file.record_application("visa", days.date_of(applied), today)
+  _ = file.record_application("visa", days.date_of(applied), "agnes", today)
   if issued is some(day) {
-    file.record_issue(1, Issue { issued_on: days.date_of(day) }, today)
+    file.record_issue(1, Issue { issued_on: days.date_of(day), recorded_by: "agnes" }, today)
   }
 
   match review {
@@ -196,6 +196,30 @@ fn file_with(applied: Int, issued: Int?, review: Review = :pending) -> Placement
   }
 
   file
+}
+
+// Ana's file, with a visa and its issue that are in these names.
+fn recorded_by(application: Str, issue: Text?) -> Placement {
+  var file = file_of("ana")
+  _ = file.record_application("visa", today, application, today)
+  file.record_issue(1, Issue { issued_on: today, recorded_by: issue }, today)
+  file
+}
+
+test "a document and its issue name whoever recorded them, for good" {
+  var applied = file_of("ana")
+  _ = applied.record_application("visa", today, "agnes", today)
+  was = each(file_of("ana"), applied)
+  expect who_may_save(was, recorded_by("agnes", "agnes")) == "agnes"
+
+  false_names = [
+    recorded_by("alma", "agnes"),
+    recorded_by("agnes", "alma"),
+    recorded_by("agnes", none),
+  ]
+  for now in false_names {
+    expect who_may_save(was, now) == "" and who_may_save(recorded_by("agnes", "agnes"), now) == ""
+  }
 }
 
 test "only a verifier reviews a document, and never her own" {

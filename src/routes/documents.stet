@@ -7,7 +7,7 @@ import ../destination { Name }
 import ../document { Issue }
 import ../history { DocumentNumbered }
 import ../state { database }
-import ./changes
+import ./changes { Actor }
 
 pub fn add_routes(edit router: http.Router<Text>) {
   router.write("POST /files/:id/documents", record)
@@ -19,15 +19,20 @@ pub fn add_routes(edit router: http.Router<Text>) {
 data NewIssue is Json { issued_on: Date, expires_on: Date? }
   where (expires_on else issued_on) >= issued_on, "can't expire before it's issued"
 
-fn NewIssue.to_issue(self) -> Issue { Issue { issued_on: @issued_on, expires_on: @expires_on } }
+fn NewIssue.to_issue(self, actor: Actor) -> Issue {
+  Issue { issued_on: @issued_on, expires_on: @expires_on, recorded_by: actor.person.id }
+}
 
 data NewDocument is Json { document: Name, applied_on: Date, issue: NewIssue? }
 
 fn record(caller: SignedIn<Text>, request: Request, id: Str, new: NewDocument) -> Response {
   database.write(request, caller, (state, tx) => {
     changes.apply(edit state, edit tx, id, :prepare, (file, actor) => {
-      number = file.record_application(new.document, new.applied_on, actor.today)
-      if new.issue is some(issue) { file.record_issue(number, issue.to_issue(), actor.today) }
+      number = file.record_application(new.document, new.applied_on, actor.person.id, actor.today)
+      if new.issue is some(issue) {
+        file.record_issue(number, issue.to_issue(actor), actor.today)
+      }
+
       :document_recorded(DocumentNumbered { number })
     })
   })
@@ -42,7 +47,7 @@ fn record_issue(
 ) -> Response {
   database.write(request, caller, (state, tx) => {
     changes.apply(edit state, edit tx, id, :prepare, (file, actor) => {
-      file.record_issue(number, new.to_issue(), actor.today)
+      file.record_issue(number, new.to_issue(actor), actor.today)
       :document_issued(DocumentNumbered { number })
     })
   })
