@@ -19,6 +19,7 @@ pub spec fn is_fair(was: Placement?, now: Placement, author: Author) -> Bool {
       and is_prepared_by_agent(old_file, now, author)
       and names_its_recorders(old_file, now, author)
       and is_reviewed_by_verifier(old_file, now, author)
+      and is_verified_by_another(old_file, now, author)
       and is_signed_in_person(old_file, now, author)
       and needs_fresh_consent(old_file, now)
       and document.keeps_records(old_file.documents, now.documents)
@@ -65,6 +66,15 @@ pub fn names_its_recorders(was: Placement, now: Placement, author: Author) -> Bo
 pub fn is_reviewed_by_verifier(was: Placement, now: Placement, author: Author) -> Bool {
   author.works_on(was, :verifier) or every at, later in now.documents {
     later.review == if at < was.documents.size { was.documents[at].review } else { :pending }
+  }
+}
+
+// Whoever verifies a document recorded neither it nor its issue.
+pub fn is_verified_by_another(was: Placement, now: Placement, author: Author) -> Bool {
+  every at, later in now.documents {
+    later.review is not :verified
+      or (at < was.documents.size and was.documents[at].review is :verified)
+      or (later.recorded_by != author.id and later.issue?.recorded_by != author.id)
   }
 }
 

@@ -114,6 +114,11 @@ pub State is saved_state.Stored {
     kept_reviewed = tx.keeps_rule("only a verifier reviews a document, and never her own", reviewed)
     proved require kept_reviewed
 
+    by_another =
+      all_edits(before, after, (was, now) => file_rules.is_verified_by_another(was, now, author))
+    kept_by_another = tx.keeps_rule("nobody verifies what she recorded", by_another)
+    proved require kept_by_another
+
     records =
       all_edits(before, after, (was, now) => document.keeps_records(was.documents, now.documents))
     kept_records =

@@ -232,6 +232,17 @@ test "only a verifier reviews a document, and never her own" {
   expect not is_allowed(before, "ana", state => save(edit state, now))
 }
 
+test "nobody verifies what she recorded, though she may reject it" {
+  (application, issue) = (each("agnes", "vera"), each("agnes", "vera"))
+  was = recorded_by(application, issue)
+  var verified = copy was, rejected = copy was
+  verified.verify(1, today)
+  rejected.reject(1, today)
+  expect who_may_save(was, verified)
+    == if application == "vera" or issue == "vera" { "" } else { "vera" }
+  expect who_may_save(was, rejected) == "vera"
+}
+
 test "no document is removed or redated, and no review is undone" {
   (was, now) = each(
     (file_with(-9, none), file_of("ana")),
