@@ -4,10 +4,8 @@
 Each says what the program does today, and then the alternative.
 1. **Should an employer see a stage's last valid day and its lapse?** They do from the day that an agent
    names them in a contract, before she has agreed to anything. They could see just each stage's status.
-2. **May one person prepare a file and also clear it?** An agent who is made a verifier can verify the
-   documents that she recorded, and sign. The administrator can give any role to herself, or to more
-   accounts of her own, and an agent can open her own file. The service could refuse each of these but
-   the extra accounts, which only the agency can check.
+2. **May the administrator give herself a role, and an agent open her own file?** Both may. The service
+   could refuse each.
 3. **Should a correction to `reusable` apply to documents already on file?** It doesn't. One recorded while
    its step was wrongly reusable still moves to a destination that accepts it, and one recorded while it
    wrongly wasn't has to be recorded and verified again. Its first destination's current steps could decide.
@@ -34,6 +32,7 @@ Each says what the program does today, and then the alternative.
 11. No signature stands unless each of the departure's documents is verified, and valid on every day on
     which I can still leave, and for its margin.
 12. Once I withdraw, my employer learns nothing more of my documents.
+13. Nobody verifies a document that she recorded, or whose issue she recorded.
 
 ## Other rules
 - A stage is each of a destination's steps, and then each of the four signatures. A step needs its
@@ -81,6 +80,8 @@ Each says what the program does today, and then the alternative.
   Once she withdraws, they keep the file in their list and see the rest of it, but its `stages` are empty.
 - Someone whose role changes, or an employer who loses a contract or whose nurse withdraws, gets
   `already_done` in place of the first reply if they repeat an earlier request, even one about another file.
+- Whoever recorded a document or its issue gets `own_work` for verifying it, even if it's already verified,
+  unless another refusal applies. She may still reject it, verify other documents and sign.
 - On her own file a nurse is only its nurse, whatever role she has. An agent may open a file for herself,
   but another agent has to prepare it.
 - The administrator sees no file, but may give herself a role that does.

@@ -65,6 +65,9 @@ Dates are written 2027-03-01, and `per` is `hour`, `week`, `month` or `year`.
 expires. It's needed at departure unless you say otherwise, and for `margin_days` after that. Set
 `reusable` to false for a document such as a visa, which is only good for one destination.
 
+**A document** can't be verified by whoever recorded it or its issue, who gets 409 and `own_work`. An
+application or an issue that was recorded before this rule names nobody, so it's exempt.
+
 **A stage** is `waiting` for a verified document, `blocked` by a prerequisite that lapsed (the reply
 says which, and when), `needs_renewal` for the departure or for another step, or `cleared`. **A file** is
 `open`, `cleared`, `rules_changed`, `window_passed` or `withdrawn`.
@@ -95,6 +98,8 @@ were saved before a rule was added aren't checked again.
   is blank, and no destination or file is removed.
 - Only an agent sets a file's terms, or records a document or its issue. Only a verifier reviews one.
   Neither does so on her own file.
+- A new document, and a new issue, name whoever recorded them, for good. Nobody verifies a document if it
+  or its issue names her.
 - No document is removed, an issued one's dates never change, and a rejected one stays rejected.
 - Each signature is given by the signer in person. The verifier, the employer and the compliance officer
   hold those roles when they sign.

@@ -30,6 +30,7 @@ pub table Refusal    | status: u16 | message: error.Sentence {
   already_issued     | 409         | "That document's issue is already recorded."
   not_issued         | 409         | "That document hasn't been issued yet."
   rejected           | 409         | "That document was rejected, so record it again."
+  own_work           | 409         | "You recorded that document or its issue, so someone else has to verify it."
   outdated           | 409         | "That isn't the file's current revision, so read it again."
   out_of_turn        | 409         | "The verifier, the employer, compliance and the nurse sign in that order."
   same_signer        | 409         | "Each signature has to be another person's."
@@ -247,19 +248,24 @@ spec fn Placement.is_review_of(self, was: Placement, number: Int, verdict: Revie
     }
 }
 
-pub fn Placement.verify(edit self, number: Int, today: Date) {
+pub fn Placement.verify(edit self, number: Int, verifier_id: Str, today: Date) {
   claim succeeds
     == (not @is_withdrawn
       and 1 <= number <= @documents.size
       and (old @documents).get(number - 1) is some(was)
-      and was.issue is not none
-      and was.review is not :rejected)
+      and was.issue is some(issue)
+      and was.review is not :rejected
+      and was.recorded_by != verifier_id
+      and issue.recorded_by != verifier_id)
   claim if succeeds { @is_review_of(old self, number, :verified) }
 
   @check_open()
   at = @position_of(number)
   if @documents[at].review is :rejected { fail Refusal.rejected }
-  if @documents[at].issue is none { fail Refusal.not_issued }
+  issue = @documents[at].issue else fail Refusal.not_issued
+  if @documents[at].recorded_by == verifier_id or issue.recorded_by == verifier_id {
+    fail Refusal.own_work
+  }
 
   @replace_document(at, Document { ..@documents[at], review: :verified }, today)
 }

@@ -12,6 +12,23 @@ test "a file has room for 200 documents" {
   expect file.record_application("visa", today, "agnes", today) fails :too_many_documents
 }
 
+test "an older build's document names nobody, but an issue that's recorded for it now does" {
+  visa = Step { document: "visa", processing_days: 1, reusable: false }
+  today = days.date_of(0)
+  var file = Placement {
+    nurse: Person { id: "ana", name: "ana" },
+    terms: Terms { destination: Destination { name: "uk", steps: [visa] } },
+    documents: [
+      Document { name: "visa", obtained_for: "uk", is_reusable: false, applied_on: today },
+    ],
+  }
+
+  file.record_issue(1, Issue { issued_on: today, recorded_by: "alma" }, today)
+  expect file.verify(1, "alma", today) fails :own_work
+  file.verify(1, "agnes", today)
+  expect file.documents[0].review is :verified
+}
+
 test "a document's dates are recorded once, and its rejection is final" {
   visa = Step { document: "visa", processing_days: 1, reusable: false }
   (applied, today) = (days.date_of(0), days.date_of(9))
@@ -23,6 +40,6 @@ test "a document's dates are recorded once, and its rejection is final" {
 
   expect file.record_issue(1, Issue { issued_on: today }, today) fails :already_issued
   expect file.record_issue(2, Issue { issued_on: today }, today) fails :rejected
-  expect file.verify(2, today) fails :rejected
+  expect file.verify(2, "vera", today) fails :rejected
   expect file == before
 }

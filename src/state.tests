@@ -119,7 +119,7 @@ fn signed_file(count: Int, terms: Contract = contract) -> Placement {
   var file = file_of("ana")
   number = file.record_application("visa", today, "agnes", today)
   file.record_issue(number, Issue { issued_on: today, recorded_by: "agnes" }, today)
-  file.verify(number, today)
+  file.verify(number, "vera", today)
   file.set_contract(terms)
   file.book_departure(Window { first_day: today, last_day: today }, today)
   for (name, capacity) in signers[..count] {
@@ -191,7 +191,7 @@ fn file_with(applied: Int, issued: Int?, review: Review = :pending) -> Placement
 
   match review {
     :pending => {}
-    :verified => file.verify(1, today)
+    :verified => file.verify(1, "vera", today)
     :rejected => file.reject(1, today)
   }
 
@@ -236,7 +236,7 @@ test "nobody verifies what she recorded, though she may reject it" {
   (application, issue) = (each("agnes", "vera"), each("agnes", "vera"))
   was = recorded_by(application, issue)
   var verified = copy was, rejected = copy was
-  verified.verify(1, today)
+  verified.verify(1, "someone else", today)
   rejected.reject(1, today)
   expect who_may_save(was, verified)
     == if application == "vera" or issue == "vera" { "" } else { "vera" }

@@ -56,7 +56,7 @@ fn record_issue(
 fn verify(caller: SignedIn<Text>, request: Request, id: Str, number: Int) -> Response {
   database.write(request, caller, (state, tx) => {
     changes.apply(edit state, edit tx, id, :review, (file, actor) => {
-      file.verify(number, actor.today)
+      file.verify(number, actor.person.id, actor.today)
       :document_verified(DocumentNumbered { number })
     })
   })
