@@ -1,17 +1,7 @@
 # Notes
 
 ## Open questions
-Each says what the program does today, and then the alternative.
-1. **Should an employer see a stage's last valid day and its lapse?** They do from the day that an agent
-   names them in a contract, before she has agreed to anything. They could see just each stage's status.
-2. **May the administrator give herself a role, and an agent open her own file?** Both may. The service
-   could refuse each.
-3. **Should a correction to `reusable` apply to documents already on file?** It doesn't. One recorded while
-   its step was wrongly reusable still moves to a destination that accepts it, and one recorded while it
-   wrongly wasn't has to be recorded and verified again. Its first destination's current steps could decide.
-4. **Is the limit on needless applications still acceptable?** Take a medical (3 days, valid for 30) and a
-   visa that requires it (45 days, valid for 90), to leave in 100 days. The plan has three medicals, and
-   two would do if the visa were delayed. The planner could also try each step as late as possible.
+None.
 
 ## Rules that must always hold
 1. No stage of my file clears unless its documents are verified, and valid on every date that it
@@ -24,7 +14,7 @@ Each says what the program does today, and then the alternative.
 6. If my destination changes, I keep the verified documents that it accepts.
 7. Only I, the agency's staff and my current employer can see my file.
 8. When one copy of each document would get me there, I make no more applications than that takes.
-   README.md gives the limit of this.
+   README.md gives the limit of this, which the owner has accepted.
 9. Only an agent prepares my file, and only a verifier reviews its documents. My employer never gets
    its documents, plan or history.
 10. No document is removed from my file, an issued one's dates never change, and a rejected one stays
@@ -52,6 +42,7 @@ Each says what the program does today, and then the alternative.
 - An old document needs its prerequisites too, so record the copies that were valid at the time.
 - A document is reused if its step was reusable when it was recorded, and the new destination has a
   reusable step of its name. The new destination's validity period and prerequisites then apply to it.
+- A correction to a step's `reusable` doesn't reach documents that are already on file.
 - A nurse may have several files, and no document is reused from one in another.
 - Moving a file to another destination drops its contract and its window.
 - Once a destination's steps are edited, its files can't be signed or cleared until an agent sets their
@@ -76,8 +67,9 @@ Each says what the program does today, and then the alternative.
   prerequisites valid would take more applications than beginning again.
 - Of several usable copies on file, a plan uses a verified one, and then the one that lasts longest,
   unless another saves an application.
-- An employer sees the terms, the signatures and the stages, with each stage's last valid day and any lapse.
-  Once she withdraws, they keep the file in their list and see the rest of it, but its `stages` are empty.
+- From the day that a contract names them, an employer sees the terms, the signatures and the stages, with
+  each stage's last valid day and any lapse. Once she withdraws, they keep the file in their list and see
+  the rest of it, but its `stages` are empty.
 - Someone whose role changes, or an employer who loses a contract or whose nurse withdraws, gets
   `already_done` in place of the first reply if they repeat an earlier request, even one about another file.
 - Whoever recorded a document or its issue gets `own_work` for verifying it, even if it's already verified,
