@@ -10,7 +10,8 @@ const copies_of_each = 5
 const password = "a long password"
 
 data Session is Json { token: Text }
-data File is Json { id: Text, status: Text, revision: Int }
+data Stage { status: Text }
+data File is Json { id: Text, status: Text, revision: Int, stages: List<Stage> }
 data Item { advice: Text }
 data Plan is Json { first_day: Text, documents: List<Item> }
 
@@ -67,6 +68,7 @@ data Step {
   requires: List<Text>,
   processing_days: Int,
   validity_days: Int,
+  needed_at_departure: Bool = true,
   reusable: Bool,
 }
 
@@ -119,10 +121,9 @@ fn main() {
   put(agent, "/files/{id}/contract", contract.put("workplace", "w".repeat(500)).finish())
   put(agent, "/files/{id}/departure", `{"first_day":"2100-01-01","last_day":"2100-12-31"}`)
   seen = json.object().put("revision", nurse.get_json<File>("/files/{id}").revision).finish()
-  for signer in [verifier, employer, officer] {
-    _ = signer.post_json<File>("/files/{id}/sign", seen)
-  }
-
+  _ = verifier.post_json<File>("/files/{id}/sign", seen)
+  _ = employer.post_json<File>("/files/{id}/sign", seen)
+  _ = officer.post_json<File>("/files/{id}/sign", seen)
   _ = nurse.post_json<File>("/files/{id}/sign", seen)
 
   _ = exec.stop(server, :kill, 0s)
@@ -134,8 +135,26 @@ fn main() {
 
   if refusal(nurse, latest_plan) != "too_many_renewals" { panic("a full file's plan has no room") }
 
+  // Under these steps every copy has run out, and the last step calls for all of the others.
+  short_lived = largest_destination().steps.map(step => Step {
+    ..step,
+    validity_days: 1,
+    needed_at_departure: step.document == document_name(step_count - 1),
+  })
+
+  put(agent, "/destinations/far", json.encode(Destination { steps: short_lived }))
+  put(agent, "/files/{id}/destination", `{"destination":"far"}`)
+  stages = employer.get_json<File>("/files/{id}").stages
+  if stages.count(it => it.status == "needs_renewal") != step_count {
+    panic("a stage that has run out doesn't need renewal")
+  }
+
   if nurse.post_json<File>("/files/{id}/withdraw", `{}`).status != "withdrawn" {
     panic("she couldn't withdraw")
+  }
+
+  if not employer.get_json<File>("/files/{id}").stages.is_empty() {
+    panic("her employer still has the stages")
   }
 
   if exec.stop(server, :term, 10s) is not :exited(0) { panic("the server didn't stop cleanly") }
