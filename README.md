@@ -123,7 +123,8 @@ were saved before a rule was added aren't checked again.
   that's left of the window, and for its margin. That takes it that the clock is never set back to before
   a recorded issue. A rejection removes the signatures only if that would no longer be so.
 - The stage of a document that's needed at a booked departure is `cleared` if, and only if, one cleared
-  copy covers those days and the margin. After the window, it has to cover the last day and the margin.
+  copy covers those days and the margin. After the window, its last day counts as the one that's left,
+  here and for a rejection.
 - The signatures are those of four different people, in order. The second is the contract's employer,
   and the last is the nurse. A file is `cleared` only with all four.
 - A signature is accepted and stored if, and only if, it's that person's turn, it names the current
@@ -157,7 +158,8 @@ today on, and goes through the same tests as real documents.
   are built around such a plan, which the planner has to match or beat.
 - That none of a plan's applications can be skipped, and that `too_many_renewals` isn't said too soon.
 - That a reply shows the file's status, stages and window as they were worked out, that its plan is for
-  the booked window, and that with none booked its stages are for leaving today.
+  the booked window, that with none booked its stages are for leaving today, and that whether a step has
+  run out goes by today's date.
 - That each handler passes on the real caller, today's date and what was sent. Each of a file's routes,
   signing included, is tried as every kind of caller.
 - That the list of files, a write's refusal and a repeated request give nothing away, even after a
