@@ -23,6 +23,9 @@ None.
     which I can still leave, and for its margin.
 12. Once I withdraw, my employer learns nothing more of my documents.
 13. Nobody verifies a document that she recorded, or whose issue she recorded.
+14. If I apply on `apply_by`, my plan's window can still be met. If I wait longer, it can't.
+15. My worklist has every verification and signature that's waiting for me, and none that I'd be refused.
+16. A worklist tells nobody more than they could read in the files, plans and histories.
 
 ## Other rules
 - A stage is each of a destination's steps, and then each of the four signatures. A step needs its
@@ -79,3 +82,13 @@ None.
 - The administrator sees no file, but may give herself a role that does.
 - A destination has at most 40 steps, and a file 200 documents, counting rejected ones. A plan whose
   applications wouldn't fit in the file is refused with `too_many_renewals`.
+- `apply_by` is worked out from today's plan, so it counts on what the plan does, such as an overdue
+  document coming today. Each document's is worked out by itself, with the others free to move.
+- A window that has passed is still the file's window. So the file is `late` and doesn't lack one, its
+  `apply` tasks are due on the `apply_by` of its new plan, and its `verify` tasks on the old first day.
+- A file whose window has passed isn't `rules_changed`, so it gets no `set_terms` for edited steps until
+  another window is booked. If its plan is refused, it has `no_plan` and not `late`.
+- A document that awaits review is a `verify` task even if the plan has no use for it.
+- A worklist sorts nurses' names without regard to case.
+- A worklist's next page begins after the last task that was sent, even if that task has since been done.
+  As in other lists, a `from` that can't be read gives the first page.
