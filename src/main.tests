@@ -1,6 +1,7 @@
 // These tests run the real server on a simulated network, disk and clock.
 import json
 import tasks
+import time { Date }
 import server/access_test { Customer }
 import server/request_search
 import server/scenarios { Reply, TestClient, kill, start, anonymous, day, wait }
@@ -10,7 +11,7 @@ import ./days
 import ./routes/changes
 import ./scenes {
   Case, admin_settings, appointed, case_with_contract, log_in, medical_steps, offer, open_case,
-  open_file, ready_case, sign_up, uk_steps,
+  open_file, ready_case, sign_up, three_steps, uk_steps,
 }
 
 fn with_server(scene: fn()) { scenarios.run(main, settings: admin_settings, scene) }
@@ -681,6 +682,65 @@ test "the plan is for the booked window, unless another is asked for" with scena
     expect case.nurse.get("{path}?not_before=9999-12-31").status() == 400
     expect case.nurse.get("{path}?days=31").text_at("field") == "medical"
     expect case.employer.get(path).status() == 403
+  })
+}
+
+// How many days from today this date is.
+fn day_of(date: Date) -> Int { time.days_between(days.today(Clock.now()), date) }
+
+// Each of the plan's documents, with the days to apply on and by.
+fn deadlines_of(case: Case, query: Str = "") -> Text {
+  plan = json.decode<plans.PlanView>(case.nurse.get("{case.path}/plan{query}").body)
+  lines = plan.documents.map(item => {
+    by = if item.apply_by is some(date) { " by {day_of(date)}" } else { "" }
+    "{item.advice} {item.document} {day_of(item.apply_on)}{by}"
+  })
+
+  lines.join(", ")
+}
+
+// Ana's file, with days 60 to 66 booked.
+fn booked_case(steps: Str = three_steps) -> Case {
+  case = open_case(steps)
+  expect case.book(on(60), on(66)).status() == 200
+  case
+}
+
+test "a plan gives the last day to apply, for the window that was asked for" with scenarios {
+  with_server(() => {
+    case = booked_case()
+    expect deadlines_of(case) == "apply police 0 by 34, apply visa 5 by 39, delay medical 57 by 57"
+    expect deadlines_of(case, "?not_before={on(0)}")
+      == "apply police 0 by 0, apply medical 0 by 23, apply visa 5 by 5"
+  })
+}
+
+test "a deadline may cost a renewal, and a document that's kept has none" with scenarios {
+  with_server(() => {
+    case = booked_case()
+    case.add_verified("police", on(-20), on(-15))
+    expect deadlines_of(case) == "keep police -20, apply visa 0 by 39, delay medical 57 by 57"
+  })
+}
+
+fn slow_visa_steps() -> Text { three_steps.replace(": 21,", ": 60,") }
+
+test "only a document's first new application has a deadline" with scenarios {
+  with_server(() => {
+    case = open_case(slow_visa_steps())
+    _ = case.book(on(80), on(86))
+    expect deadlines_of(case)
+      == "apply police 0 by 15, apply visa 5 by 20, renew police 45, delay medical 77 by 77"
+  })
+}
+
+test "a renewal is due in time for a document that's being processed" with scenarios {
+  with_server(() => {
+    case = booked_case(slow_visa_steps())
+    case.add_verified("police", on(-20), on(-15))
+    _ = case.record("visa", on(-10))
+    expect deadlines_of(case)
+      == "keep police -20, wait visa -10, renew police 25 by 25, delay medical 57 by 57"
   })
 }
 

@@ -283,6 +283,17 @@ pub fn Puzzle.earliest_departure(self) -> Int? {
   none
 }
 
+// Applies for the document on every day from `until` on, and for each of the others on every day.
+pub fn Puzzle.can_leave_after_waiting(self, first: Int, document: Str, until: Int) -> Bool {
+  var papers = @documents.filter_map(it => @paper_for(it))
+  for step in @destination.steps {
+    from = if step.document == document { until } else { today }
+    for day in from..=first { papers.push(new_paper(step, day)) }
+  }
+
+  @can_leave(@good_papers(papers), first, first + @length - 1)
+}
+
 // Tries every way to leave on day `first` with one copy of each document, on file or new. Returns
 // the fewest new applications that any of them takes.
 pub fn Puzzle.fewest_with_one_copy(self, first: Int, chosen: [Paper] = []) -> Int? {

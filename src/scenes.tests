@@ -36,6 +36,16 @@ pub const medical_steps = """
   \{"steps": [\{"document": "medical", "processing_days": 3, "validity_days": 30, "reusable": true}]}
   """
 
+pub const three_steps = """
+  \{"steps": [
+    \{"document": "police", "processing_days": 5, "validity_days": 45,
+      "needed_at_departure": false, "reusable": true},
+    \{"document": "visa", "requires": ["police"], "processing_days": 21, "validity_days": 90,
+      "reusable": false},
+    \{"document": "medical", "processing_days": 3, "validity_days": 30, "reusable": true}
+  ]}
+  """
+
 // Everyone who has a part in Ana's file, which is for the UK, and the file's path.
 pub data Case {
   agent: TestClient,

@@ -226,10 +226,26 @@ fn Supply.valid_spans(self) -> List<Span> {
     }
   }
 
-  @on_file.map(it => it.certificate.valid()) + @issue_days.spans.map(span => Span {
-    ..span,
-    last: validity.last_valid_day(@step, span.last),
+  @on_file.map(it => it.certificate.valid()) + new_spans(@step, @issue_days)
+}
+
+// The same, if no new copy is applied for before this day.
+pub fn Supply.valid_spans_from(self, day: Day) -> List<Span> {
+  issued = @issue_days.within(day + @step.processing_days, end_of_time)
+  @on_file.map(it => it.certificate.valid()) + new_spans(@step, issued)
+}
+
+// The same, if a copy can only be processed on the `allowed` days.
+pub fn Supply.valid_spans_with(self, allowed: DaySet) -> List<Span> {
+  kept = @on_file.filter_map(it => {
+    if allowed.has_all(it.certificate.processing()) { it.certificate.valid() } else { none }
   })
+
+  kept + new_spans(@step, @issue_days.intersection(after_processing(@step, allowed)))
+}
+
+fn new_spans(step: Step, issued: DaySet) -> List<Span> {
+  issued.spans.map(span => Span { ..span, last: validity.last_valid_day(step, span.last) })
 }
 
 // This document never stays valid for as long as the window and its margin.

@@ -5,7 +5,8 @@ import time { Date }
 import server/http { Request, SignedIn }
 import server/verbs { Verbs }
 import ../access { Viewer }
-import ../days
+import ../days { Day }
+import ../deadlines
 import ../destination { Destination }
 import ../placement { Placement }
 import ../planner { Advice, Item, TooManyApplications }
@@ -41,6 +42,7 @@ pub data ItemView {
   advice: Advice,
   number: Int?,
   apply_on: Date,
+  apply_by: Date?,
   issued_on: Date,
   valid_through: Date?,
 }
@@ -74,10 +76,11 @@ fn plan_view(rules: Destination, file: Placement, wish: Wish, today: Date) -> Pl
     }
   }
 
+  last_days = deadlines.of_plan(plan, rules, file.documents, today)
   PlanView {
     first_day: days.date_of(plan.window.first),
     last_day: plan.last_day.map(day => days.date_of(day)),
-    documents: plan.items.map(item_view),
+    documents: List.filled_by(plan.items.size, at => item_view(plan.items[at], last_days[at])),
   }
 }
 
@@ -86,12 +89,13 @@ fn no_window(document: Str) -> error.Error {
   error.with_field(refusal, document)
 }
 
-fn item_view(item: Item) -> ItemView {
+fn item_view(item: Item, apply_by: Day?) -> ItemView {
   ItemView {
     document: item.certificate.document,
     advice: item.advice,
     number: item.number,
     apply_on: days.date_of(item.certificate.applied),
+    apply_by: apply_by.map(day => days.date_of(day)),
     issued_on: days.date_of(item.certificate.issued),
     valid_through: days.end_date(item.certificate.expires),
   }
