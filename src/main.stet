@@ -20,6 +20,7 @@ import ./routes/offers
 import ./routes/plans
 import ./routes/roles
 import ./routes/signatures
+import ./routes/worklist
 import ./state { admin_role, database }
 
 // No route can look inside a stored file or its history without asking access.stet.
@@ -38,6 +39,7 @@ fn add_routes(edit router: http.Router<Text>) {
   offers.add_routes(edit router)
   signatures.add_routes(edit router)
   plans.add_routes(edit router)
+  worklist.add_routes(edit router)
   router.health("/healthz", () => true)
 }
 

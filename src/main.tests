@@ -9,6 +9,7 @@ import server/two_worlds
 import server/verbs { Verbs }
 import ./days
 import ./routes/changes
+import ./routes/paging { Page }
 import ./scenes {
   Case, admin_settings, appointed, case_with_contract, log_in, medical_steps, offer, open_case,
   open_file, ready_case, sign_up, three_steps, uk_steps,
@@ -741,6 +742,232 @@ test "a renewal is due in time for a document that's being processed" with scena
     _ = case.record("visa", on(-10))
     expect deadlines_of(case)
       == "keep police -20, wait visa -10, renew police 25 by 25, delay medical 57 by 57"
+  })
+}
+
+// This is how a client reads a task, so it shares no type with the route.
+data SeenTask is json.Json {
+  file: Text,
+  nurse: Text,
+  destination: Text,
+  task: Text,
+  document: Text?,
+  number: Int?,
+  error: Text?,
+  first_day: Date?,
+  apply_on: Date?,
+  waits_for: List<Text>?,
+  due: Date?,
+}
+
+fn SeenTask.outline(self) -> Text {
+  parts: List<Text?> = [
+    @nurse,
+    @task,
+    @document,
+    @number.map(number => "#{number}"),
+    @error,
+    @first_day.map(date => "to {day_of(date)}"),
+    @apply_on.map(date => "on {day_of(date)}"),
+    @waits_for.map(names => "[{names.join(" ")}]"),
+    @due.map(date => "due {day_of(date)}"),
+  ]
+  parts.filter_map(part => copy part).join(" ")
+}
+
+fn worklist_page(reader: TestClient, query: Str) -> Page<SeenTask> {
+  json.decode_strict<Page<SeenTask>>(reader.get("/worklist?{query}").body)
+}
+
+fn tasks_of(reader: TestClient, query: Str = "") -> List<Text> {
+  worklist_page(reader, query).items.map(SeenTask.outline)
+}
+
+// Follows `next` to the end of a worklist.
+fn pages_of(reader: TestClient, query: Str) -> List<List<SeenTask>> {
+  var pages = List<List<SeenTask>>(), from = ""
+  loop {
+    page = worklist_page(reader, "{query}&from={from}")
+    pages.push(page.items)
+    from = page.next else return pages
+  }
+}
+
+test "a worklist has the applications that the plan has through a given day" with scenarios {
+  with_server(() => {
+    case = booked_case()
+    (police, visa) = ("ana apply police on 0 [] due 34", "ana apply visa on 5 [police] due 39")
+    for reader in [case.nurse, case.agent] {
+      expect tasks_of(reader) == [police, visa]
+      expect tasks_of(reader, "through={on(56)}") == [police, visa]
+      expect tasks_of(reader, "through={on(-3)}") == [police]
+      for through in [on(57), "9999-12-31"] {
+        expect tasks_of(reader, "through={through}")
+          == [police, visa, "ana apply medical on 57 [] due 57"]
+      }
+    }
+
+    first = worklist_page(case.nurse, "").items[0]
+    expect "/files/{first.file}" == case.path and first.destination == "uk"
+    for other in [case.verifier, case.officer, case.employer, sign_up("bea"), log_in("admin")] {
+      expect other.get("/worklist").body == `{"items":[]}`
+    }
+
+    expect anonymous().get("/worklist").status() == 401
+    for query in ["through=soon", "through=2027-02-30", "limit=0", "limit=201"] {
+      expect case.nurse.get("/worklist?{query}").status() == 400
+    }
+  })
+}
+
+test "a worklist looks seven days ahead unless it's told otherwise" with scenarios {
+  (police_days, count) = each((7, 2), (8, 1))
+  with_server(() => {
+    case = booked_case(three_steps.replace(": 5,", ": {police_days},"))
+    expect tasks_of(case.agent).size == count
+  })
+}
+
+test "a worklist's application waits for what has no cleared copy today, under the current steps"
+    with scenarios {
+  with_server(() => {
+    case = booked_case()
+    case.add_verified("police", on(-20), on(-15))
+    expect tasks_of(case.nurse) == ["ana apply visa on 0 [] due 39"]
+
+    for (validity_days, waits_for) in [(16, "medical"), (15, "medical police")] {
+      steps = """
+        \{"steps": [
+          \{"document": "police", "processing_days": 5, "validity_days": {validity_days},
+            "reusable": true},
+          \{"document": "medical", "processing_days": 3, "reusable": true},
+          \{"document": "visa", "requires": ["medical", "police"], "processing_days": 1,
+            "reusable": false}
+        ]}
+        """
+      expect case.agent.put("/destinations/uk", steps).status() == 200
+      expect tasks_of(case.nurse, "through={on(60)}")
+        .any(it => it.starts_with("ana apply visa") and it.contains("[{waits_for}]"))
+    }
+  })
+}
+
+test "a worklist ends with the renewals that have no deadline" with scenarios {
+  with_server(() => {
+    case = open_case(slow_visa_steps())
+    _ = case.book(on(80), on(86))
+    expect tasks_of(case.agent, "through={on(100)}") == [
+      "ana apply police on 0 [] due 15",
+      "ana apply visa on 5 [police] due 20",
+      "ana apply medical on 77 [] due 77",
+      "ana apply police on 45 []",
+    ]
+  })
+}
+
+test "a worklist chases a document once its processing time has ended" with scenarios {
+  applied = each(-8, -6, -5)
+  with_server(() => {
+    case = booked_case()
+    _ = case.record("police", on(applied))
+    chase: List<Text> = if applied < -5 { ["ana chase police #1 due {applied + 5}"] } else { [] }
+    for reader in [case.agent, case.nurse] {
+      expect tasks_of(reader) == chase + ["ana apply visa on 0 [police] due 39"]
+    }
+  })
+}
+
+// Another file for the same agency, and a nurse who has just signed up.
+fn Case.for_nurse(self, name: Str) -> Case {
+  nurse = sign_up(name)
+  Case { ..self, nurse, path: open_file(@agent, name) }
+}
+
+test "a worklist is sorted across files, and comes in pages" with scenarios {
+  with_server(() => {
+    ana = booked_case()
+    (dee, _, bea) = (ana.for_nurse("dee"), ana.for_nurse("cai"), ana.for_nurse("bea"))
+    _ = (bea.book(on(10), on(16)), dee.book(on(60), on(100)))
+    all = tasks_of(ana.agent)
+    expect all == [
+      "bea late to 26 due 0",
+      "bea apply police on 0 [] due 0",
+      "dee no_plan no_window due 0",
+      "bea apply visa on 5 [police] due 5",
+      "bea apply medical on 0 [] due 23",
+      "ana apply police on 0 [] due 34",
+      "ana apply visa on 5 [police] due 39",
+      "cai apply police on 0 []",
+      "cai apply medical on 0 []",
+      "cai apply visa on 5 [police]",
+    ]
+    expect tasks_of(bea.nurse) == all.filter(it => it.starts_with("bea"))
+    expect tasks_of(dee.nurse) == [all[2]]
+
+    expect pages_of(ana.agent, "limit=4").map(page => page.size) == [4, 4, 2]
+    for limit in 1..=11 {
+      pages = pages_of(ana.agent, "limit={limit}")
+      expect pages.size == all.size.ceil_div(limit)
+      expect pages.flat_map(page => page.map(SeenTask.outline)) == all
+    }
+
+    for unreadable in ["nonsense", "e30", "%FF"] {
+      expect ana.agent.get("/worklist?from={unreadable}").status()
+        == ana.agent.get("/files?from={unreadable}").status()
+    }
+
+    expect tasks_of(ana.agent, "from=nonsense") == all
+
+    // The second page begins where it would have, though two of the first's tasks are gone.
+    next = ana.agent.get("/worklist?limit=4").text_at("next")
+    expect bea.nurse.post("{bea.path}/withdraw", "").status() == 200
+    expect tasks_of(ana.agent, "from={next}") == all[5..]
+    expect tasks_of(ana.agent) == all.filter(it => not it.starts_with("bea"))
+    expect tasks_of(bea.nurse).is_empty()
+  })
+}
+
+test "a worklist's ties go by the nurse's name in any case, and then by the file" with scenarios {
+  with_server(() => {
+    case = open_case(medical_steps)
+    paths = [case.for_nurse("Bea").path, case.path, open_file(case.agent, "ana")]
+    listed = pages_of(case.agent, "limit=1").map(page => "/files/{page[0].file}")
+    expect listed == paths[1..].sorted() + [paths[0]]
+  })
+}
+
+test "a worklist says that a file is late only once its first day can't be met" with scenarios {
+  with_server(() => {
+    case = open_case(medical_steps)
+    _ = case.book(on(3), on(9))
+    expect tasks_of(case.agent) == ["ana apply medical on 0 [] due 0"]
+    wait(day)
+    expect tasks_of(case.agent) == ["ana late to 3 due 0", "ana apply medical on 0 [] due 0"]
+
+    // The window has begun, and she could leave today.
+    wait(day * 4)
+    case.add_verified("medical", on(-3), on(0))
+    expect tasks_of(case.agent) == ["ana set_terms due 0"]
+
+    // It has passed, and the plan is for another.
+    _ = case.review(1, "reject")
+    wait(day * 5)
+    expect tasks_of(case.agent) == ["ana late to 3 due 0", "ana apply medical on 0 [] due 0"]
+  })
+}
+
+test "a worklist asks for new terms even if the plan is refused" with scenarios {
+  with_server(() => {
+    case = booked_case()
+    _ = case.record("police", on(-9))
+    endless = three_steps.replace(": 45,", ": 1,").replace(": 21,", ": 300,")
+    expect case.agent.put("/destinations/uk", endless).status() == 200
+    refused = "ana no_plan too_many_renewals due 0"
+    expect tasks_of(case.agent) == [refused, "ana set_terms due 0"]
+
+    // On her own file a nurse is only its nurse.
+    expect log_in("admin").put("/roles/ana", `{"role":"agent"}`).status() == 200
+    expect tasks_of(case.nurse) == [refused]
   })
 }
 

@@ -64,7 +64,7 @@ pub fn plan_for(state: State, viewer: Viewer, id: Str, wish: Wish, today: Date) 
   plan_view(state.current_rules(file), file, wish, today)
 }
 
-fn plan_view(rules: Destination, file: Placement, wish: Wish, today: Date) -> PlanView {
+pub fn plan_view(rules: Destination, file: Placement, wish: Wish, today: Date) -> PlanView {
   (start, length) = wish.start_and_length(file.terms.departure, today)
   plan = planner.plan(rules, file.documents, today, start, length) catch e {
     fail match e {

@@ -1,0 +1,101 @@
+// What one person has to do about one file.
+import json { Json }
+import time { Date }
+import ../access { Opened }
+import ../days
+import ../destination { Destination, Name }
+import ../document
+import ../placement { Placement }
+import ./plans { ItemView, PlanView, Wish }
+
+pub data Late { first_day: Date }
+pub data NoPlan { error: Text }
+pub data Numbered { document: Text, number: Int }
+pub data Application { document: Text, apply_on: Date, waits_for: List<Name> }
+
+pub type Work = late(Late) | no_plan(NoPlan) | set_terms | chase(Numbered) | apply(Application)
+
+pub Work is Json { tag = :member("task") }
+
+// `position` orders a file's tasks of one kind.
+pub data Task { work: Work, due: Date?, position: Int = 0 }
+
+// `rules` is the destination as the agency has it today.
+pub fn list(opened: Opened, rules: Destination, today: Date, through: Date) -> List<Task> {
+  file = opened.file
+  if file.is_withdrawn or has_left(file, today) { return [] }
+
+  match opened.capacity {
+    :agent => preparations(file, rules, today, through)
+    :nurse => preparations(file, rules, today, through).filter(it => it.work is not :set_terms)
+    :verifier | :employer | :compliance => []
+  }
+}
+
+fn has_left(file: Placement, today: Date) -> Bool {
+  file.next_signer() is none and file.terms.departure is some(window) and window.last_day < today
+}
+
+fn preparations(file: Placement, rules: Destination, today: Date, through: Date) -> List<Task> {
+  var found = List<Task>()
+  plan: PlanView? = plans.plan_view(
+    rules,
+    file,
+    Wish { not_before: none, days: none },
+    today,
+  ) catch refusal {
+    found.push(Task { work: :no_plan(NoPlan { error: refusal.client_code() }), due: today })
+    none
+  }
+
+  lacks_terms = file.terms.contract is none or file.terms.departure is none
+  has_applied_for_all = plan is some(view) and view.documents.all(it => it.number is not none)
+  if file.status(rules, today) is :rules_changed or (lacks_terms and has_applied_for_all) {
+    found.push(Task { work: :set_terms, due: today })
+  }
+
+  if plan is some(view) { found.append(from_plan(view, file, rules, today, through)) }
+  found
+}
+
+fn from_plan(
+  plan: PlanView,
+  file: Placement,
+  rules: Destination,
+  today: Date,
+  through: Date,
+) -> List<Task> {
+  var found = List<Task>()
+  if file.terms.departure is some(booked)
+      and (booked.last_day < today
+        or (plan.first_day > today and plan.first_day > booked.first_day)) {
+    found.push(Task { work: :late(Late { first_day: plan.first_day }), due: today })
+  }
+
+  held = document.cleared(rules, file.documents)
+  for position, item in plan.documents {
+    step = rules.step_for(item.document) else panic("a plan only has the destination's documents")
+    if item.number is some(number) {
+      ended = days.date_of(item.apply_on.day_number() + step.processing_days)
+      if item.advice is :wait and ended < today {
+        found.push(Task {
+          work: :chase(Numbered { document: item.document, number }),
+          due: ended,
+          position,
+        })
+      }
+    } else if item.apply_on <= through {
+      waits_for = step.requires.filter(name => {
+        not held.any(one => one.document == name and one.valid().has(today.day_number()))
+      })
+
+      found.push(Task {
+        work: :apply(Application { document: item.document, apply_on: item.apply_on, waits_for }),
+        due: if file.terms.departure is none { none } else { item.apply_by },
+        position,
+      })
+    }
+  }
+
+  found
+}
