@@ -966,8 +966,133 @@ test "a worklist asks for new terms even if the plan is refused" with scenarios 
     expect tasks_of(case.agent) == [refused, "ana set_terms due 0"]
 
     // On her own file a nurse is only its nurse.
-    expect log_in("admin").put("/roles/ana", `{"role":"agent"}`).status() == 200
+    give_role("ana", "agent")
     expect tasks_of(case.nurse) == [refused]
+  })
+}
+
+fn give_role(name: Str, role: Str) {
+  expect log_in("admin").put("/roles/{name}", json.object().put("role", role).finish()).status()
+    == 200
+}
+
+test "an issued document is on the worklist of each verifier who didn't record it" with scenarios {
+  with_server(() => {
+    case = booked_case()
+    _ = case.record("police", on(-8))
+    expect tasks_of(case.verifier).is_empty()
+
+    issue = json.object().put("issued_on", on(0)).finish()
+    expect case.agent.post("{case.path}/documents/1/issue", issue).status() == 200
+    expect tasks_of(case.agent) == ["ana apply visa on 0 [police] due 39"]
+    expect tasks_of(case.verifier) == ["ana verify police #1 due 60"]
+    expect tasks_of(case.officer).is_empty()
+
+    give_role("agnes", "verifier")
+    expect tasks_of(case.agent).is_empty()
+
+    _ = case.review(1, "verify")
+    expect tasks_of(case.verifier).is_empty()
+    expect tasks_of(case.nurse) == ["ana apply visa on 0 [] due 39"]
+  })
+}
+
+test "a verifier who works through her worklist a page at a time misses no document"
+    with scenarios {
+  with_server(() => {
+    case = open_case(medical_steps)
+    for _ in 0..11 { _ = case.record("medical", on(-5), on(-2)) }
+    var from = ""
+    for number in 1..=11 {
+      page = worklist_page(case.verifier, "limit=1&from={from}")
+      expect page.items.map(SeenTask.outline) == ["ana verify medical #{number}"]
+      expect case.review(number, "verify").status() == 200
+      expect (page.next is none) == (number == 11)
+      from = page.next else ""
+    }
+  })
+}
+
+// Gives the file a verified medical, a contract, and days 1 to 7.
+fn Case.prepare_medical(self) {
+  @add_verified("medical", on(-5), on(-2))
+  expect @set_contract(offer).status() == 200 and @book(on(1), on(7)).status() == 200
+}
+
+test "a worklist asks for terms once a file has nothing to apply for" with scenarios {
+  books_first = each(true, false)
+  with_server(() => {
+    case = open_case(medical_steps)
+    case.add_verified("medical", on(-5), on(-2))
+    for books in [books_first, not books_first] {
+      expect tasks_of(case.agent) == ["ana set_terms due 0"]
+      expect tasks_of(case.nurse).is_empty() and tasks_of(case.verifier).is_empty()
+      _ = if books { case.book(on(1), on(7)) } else { case.set_contract(offer) }
+    }
+
+    expect tasks_of(case.agent).is_empty()
+  })
+}
+
+test "a signature passes from one worklist to the next" with scenarios {
+  with_server(() => {
+    case = open_case(medical_steps)
+    case.prepare_medical()
+    people = [
+      ("agnes", case.agent),
+      ("vera", case.verifier),
+      ("vic", appointed("vic", "verifier")),
+      ("emma", case.employer),
+      ("rita", appointed("rita", "employer")),
+      ("cora", case.officer),
+      ("cleo", appointed("cleo", "compliance")),
+      ("ana", case.nurse),
+    ]
+    turns: List<List<Text>> = [["vera", "vic"], ["emma"], ["cora", "cleo"], ["ana"], []]
+    for turn, awaited in turns {
+      if turn == 2 { give_role("vera", "compliance") }
+      for (name, person) in people {
+        expected: List<Text> = if awaited.has(name) { ["ana sign due 1"] } else { [] }
+        expect tasks_of(person) == expected
+      }
+
+      if turn < 4 { expect case.sign(case.signers()[turn]).status() == 200 }
+    }
+  })
+}
+
+test "edited steps take a signature off the worklist until the destination is set again"
+    with scenarios {
+  with_server(() => {
+    case = open_case(medical_steps)
+    case.prepare_medical()
+    _ = case.sign(case.verifier)
+    _ = case.agent.put("/destinations/uk", medical_steps.replace(": 30,", ": 60,"))
+    expect tasks_of(case.agent) == ["ana set_terms due 0"] and tasks_of(case.employer).is_empty()
+
+    _ = case.agent.put("{case.path}/destination", `{"destination":"uk"}`)
+    expect tasks_of(case.agent).is_empty() and tasks_of(case.verifier) == ["ana sign due 1"]
+  })
+}
+
+test "after its window, a file is on no worklist if she has left, and is late if she hasn't"
+    with scenarios {
+  signed = each(0..4)
+  with_server(() => {
+    ana = open_case(medical_steps)
+    bea = ana.for_nurse("bea")
+    for case in [ana, bea] { case.prepare_medical() }
+    ana.sign_all()
+    for signer in bea.signers()[..signed] { _ = bea.sign(signer) }
+    _ = ana.record("medical", on(-1), on(0))
+
+    wait(day * 7)
+    expect tasks_of(ana.verifier).has("ana verify medical #2 due -6")
+    expect tasks_of(bea.signers()[signed]).has("bea sign due -6")
+
+    wait(day)
+    for reader in [bea.agent, bea.nurse] { expect tasks_of(reader) == ["bea late to 0 due 0"] }
+    for other in ana.signers() { expect tasks_of(other).is_empty() }
   })
 }
 

@@ -259,6 +259,13 @@ pub fn Placement.verify(edit self, number: Int, verifier_id: Str, today: Date) {
       and issue.recorded_by != verifier_id)
   claim if succeeds { @is_review_of(old self, number, :verified) }
 
+  @check_verification(number, verifier_id)
+  at = @position_of(number)
+  @replace_document(at, Document { ..@documents[at], review: :verified }, today)
+}
+
+// Fails as `verify` would.
+pub fn Placement.check_verification(self, number: Int, verifier_id: Str) {
   @check_open()
   at = @position_of(number)
   if @documents[at].review is :rejected { fail Refusal.rejected }
@@ -266,8 +273,6 @@ pub fn Placement.verify(edit self, number: Int, verifier_id: Str, today: Date) {
   if @documents[at].recorded_by == verifier_id or issue.recorded_by == verifier_id {
     fail Refusal.own_work
   }
-
-  @replace_document(at, Document { ..@documents[at], review: :verified }, today)
 }
 
 // This works on a verified document too, as when it turns out to be forged.
@@ -323,21 +328,29 @@ pub fn Placement.sign(edit self, signature: Signature, rules: Destination, today
 
   @check_open()
   if signature.revision != @revision { fail Refusal.outdated }
-  if @terms.contract is none { fail Refusal.no_contract }
-  window = @terms.departure else fail Refusal.no_departure
-  if window.last_day < today { fail Refusal.window_passed }
-  if @terms.destination != rules { fail Refusal.rules_changed }
-  if not @is_turn_of(signature) { fail Refusal.out_of_turn }
-  if @signatures.any(earlier => earlier.by.id == signature.by.id) { fail Refusal.same_signer }
-  if not has_valid_documents(@terms, @documents, today) { fail Refusal.not_valid }
+  @check_signer(signature.by.id, signature.capacity, rules, today)
 
   @signatures.push(signature)
 }
 
-fn Placement.is_turn_of(self, signature: Signature) -> Bool {
-  @next_signer() == some(signature.capacity)
-    and (signature.capacity is :nurse) == (signature.by.id == @nurse.id)
-    and (signature.capacity is not :employer or @is_employer(signature.by.id))
+// Fails as `sign` would for someone who has read the current revision.
+pub fn Placement.check_signer(self, id: Str, capacity: Capacity, rules: Destination, today: Date) {
+  claim succeeds == (@can_be_signed(@revision, rules, today) and @awaits(id, capacity))
+
+  @check_open()
+  if @terms.contract is none { fail Refusal.no_contract }
+  window = @terms.departure else fail Refusal.no_departure
+  if window.last_day < today { fail Refusal.window_passed }
+  if @terms.destination != rules { fail Refusal.rules_changed }
+  if not @is_turn_of(id, capacity) { fail Refusal.out_of_turn }
+  if @signatures.any(earlier => earlier.by.id == id) { fail Refusal.same_signer }
+  if not has_valid_documents(@terms, @documents, today) { fail Refusal.not_valid }
+}
+
+fn Placement.is_turn_of(self, id: Str, capacity: Capacity) -> Bool {
+  @next_signer() == some(capacity)
+    and (capacity is :nurse) == (id == @nurse.id)
+    and (capacity is not :employer or @is_employer(id))
 }
 
 pub type Status = open | cleared | rules_changed | window_passed | withdrawn

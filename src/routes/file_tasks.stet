@@ -13,7 +13,14 @@ pub data NoPlan { error: Text }
 pub data Numbered { document: Text, number: Int }
 pub data Application { document: Text, apply_on: Date, waits_for: List<Name> }
 
-pub type Work = late(Late) | no_plan(NoPlan) | set_terms | chase(Numbered) | apply(Application)
+pub type Work =
+  | late(Late)
+  | no_plan(NoPlan)
+  | set_terms
+  | chase(Numbered)
+  | apply(Application)
+  | verify(Numbered)
+  | sign
 
 pub Work is Json { tag = :member("task") }
 
@@ -21,15 +28,26 @@ pub Work is Json { tag = :member("task") }
 pub data Task { work: Work, due: Date?, position: Int = 0 }
 
 // `rules` is the destination as the agency has it today.
-pub fn list(opened: Opened, rules: Destination, today: Date, through: Date) -> List<Task> {
+pub fn list(
+  opened: Opened,
+  member_id: Str,
+  rules: Destination,
+  today: Date,
+  through: Date,
+) -> List<Task> {
   file = opened.file
   if file.is_withdrawn or has_left(file, today) { return [] }
 
-  match opened.capacity {
+  var found: List<Task> = match opened.capacity {
     :agent => preparations(file, rules, today, through)
     :nurse => preparations(file, rules, today, through).filter(it => it.work is not :set_terms)
-    :verifier | :employer | :compliance => []
+    :verifier => verifications(file, member_id)
+    :employer | :compliance => []
   }
+
+  file.check_signer(member_id, opened.capacity, rules, today) catch _ { return found }
+  found.push(Task { work: :sign, due: file.terms.departure?.first_day })
+  found
 }
 
 fn has_left(file: Placement, today: Date) -> Bool {
@@ -95,6 +113,22 @@ fn from_plan(
         position,
       })
     }
+  }
+
+  found
+}
+
+fn verifications(file: Placement, verifier_id: Str) -> List<Task> {
+  var found = List<Task>()
+  for at, one in file.documents {
+    if not one.awaits_review() { continue }
+    number = at + 1
+    file.check_verification(number, verifier_id) catch _ { continue }
+    found.push(Task {
+      work: :verify(Numbered { document: one.name, number }),
+      due: file.terms.departure?.first_day,
+      position: number,
+    })
   }
 
   found

@@ -54,6 +54,8 @@ table rank(work: Work) -> Int {
   :set_terms  => 2
   :chase(_)   => 3
   :apply(_)   => 4
+  :verify(_)  => 5
+  :sign       => 6
 }
 
 data Listed { place: Place, task: TaskView }
@@ -101,7 +103,7 @@ fn tasks_in(
 ) -> List<Listed> {
   opened = access.read_file(viewer, stored) else return []
   file = opened.file
-  found = file_tasks.list(opened, state.current_rules(file), today, through)
+  found = file_tasks.list(opened, viewer.id, state.current_rules(file), today, through)
   name_key = unicode.name_key(file.nurse.name)
   found.map(task => {
     Listed {
