@@ -2,51 +2,16 @@
 // names, each of which requires all those before it, and 200 documents. Then it kills the server.
 import exec
 import json { Json }
-import settings
 import web
+import ./driver { appoint, Destination, enter, put, start, Step, Worklist }
 
 const step_count = 40
 const copies_of_each = 5
-const password = "a long password"
 
-data Session is Json { token: Text }
 data Stage { status: Text }
 data File is Json { id: Text, status: Text, revision: Int, stages: List<Stage> }
-data Item { advice: Text }
+data Item { advice: Text, apply_by: Text? }
 data Plan is Json { first_day: Text, documents: List<Item> }
-
-fn start() -> exec.Child {
-  program = settings.program("PROGRAM") else panic("PROGRAM isn't set")
-  options = exec.Start {
-    output: :pipe,
-    error: :inherit,
-    env: [
-      exec.Variable { name: "ADMIN_NAME", value: "admin" },
-      exec.Variable { name: "ADMIN_PASSWORD", value: password },
-    ],
-    overrides: exec.any_environment(),
-  }
-
-  :started(server) = exec.start(program, options) else panic("the server didn't start")
-  if Exec.stream(server, :output)?.next() is none { panic("the server didn't start") }
-  server
-}
-
-fn enter(path: Url, name: Str) -> web.Client {
-  url = settings.url("URL") else panic("URL isn't set")
-  var api = web.Client { site: web.site(url) }
-  login = json.object().put("name", name).put("password", password).finish()
-  token = api.post_json<Session>(path, login).token
-  api.auth = web.bearer_from_secret(copy token, url)
-  api
-}
-
-fn put(api: web.Client, path: Url, body: Str) {
-  _ = api.request(path, web.Request {
-    method: "PUT",
-    body: :bytes("application/json", copy body.bytes),
-  })
-}
 
 data Refusal is Json { error: Text }
 
@@ -55,24 +20,7 @@ fn refusal(api: web.Client, path: Url) -> Text {
   json.decode<Refusal>(response.body).error
 }
 
-fn appoint(admin: web.Client, name: Str, role: Str) -> web.Client {
-  api = enter("/join", name)
-  put(admin, "/roles/{name}", json.object().put("role", role).finish())
-  api
-}
-
 fn document_name(step: Int) -> Text { step.zero_pad(40) }
-
-data Step {
-  document: Text,
-  requires: List<Text>,
-  processing_days: Int,
-  validity_days: Int,
-  needed_at_departure: Bool = true,
-  reusable: Bool,
-}
-
-data Destination is Json { steps: List<Step> }
 
 fn largest_destination() -> Destination {
   Destination {
@@ -101,11 +49,19 @@ fn main() {
     panic("the plan has no renewal")
   }
 
+  if agent.get_json<Worklist>("/worklist?through=9999-12-31&limit=200").items.size < step_count {
+    panic("the worklist lacks an application")
+  }
+
   latest_plan: Url = "/files/{id}/plan?not_before=9000-12-31"
   for at in 0..step_count * copies_of_each {
     // By then every document on file has expired, so the planner has them all to time.
-    if at == 2 * step_count and nurse.get_json<Plan>(latest_plan).first_day != "9000-12-31" {
-      panic("there's no plan for the latest departure")
+    if at == 2 * step_count {
+      plan = nurse.get_json<Plan>(latest_plan)
+      if plan.first_day != "9000-12-31" { panic("there's no plan for the latest departure") }
+      if plan.documents.count(it => it.apply_by is not none) != step_count {
+        panic("a document has no deadline")
+      }
     }
 
     body = json.object()
@@ -113,7 +69,12 @@ fn main() {
       .put("applied_on", "2020-01-01")
       .object("issue", json.object().put("issued_on", "2020-01-01"))
     _ = agent.post_json<File>("/files/{id}/documents", body.finish())
-    _ = verifier.post_json<File>("/files/{id}/documents/{at + 1}/verify", `{}`)
+  }
+
+  to_verify = verifier.get_json<Worklist>("/worklist?limit=200").items
+  if to_verify.size != step_count * copies_of_each { panic("the worklist lacks a verification") }
+  for number in 1..=to_verify.size {
+    _ = verifier.post_json<File>("/files/{id}/documents/{number}/verify", `{}`)
   }
 
   pay = json.object().put("amount", 1_000_000_000_000).put("currency", "GBP").put("per", "year")
