@@ -51,7 +51,7 @@ pub fn plan(
   claim if succeeds { documents.size + applications(result.items) <= max_documents }
 
   claim if succeeds {
-    not_before.day_number() <= result.window.first
+    not_before.day_number() <= result.window.first <= end_of_time
       and result.window.last == result.window.first + length - 1
   }
 

@@ -19,10 +19,16 @@ pub data Supply {
   easy_issue_days: DaySet,  // the same, with no new copy of a prerequisite
 }
 
+pub spec fn Supply.has_on_file(self, one: Certificate) -> Bool {
+  any it in @on_file { it.certificate == one }
+}
+
 // This copy is on file, or is a new one that could be issued.
 pub spec fn Supply.offers(self, one: Certificate) -> Bool {
-  (any it in @on_file { it.certificate == one })
-    or (@issue_days.has(one.issued) and one.expires == validity.last_valid_day(@step, one.issued))
+  @has_on_file(one)
+    or (@issue_days.has(one.issued)
+      and one.issued == one.applied + @step.processing_days
+      and one.expires == validity.last_valid_day(@step, one.issued))
 }
 
 // It offers each of these copies that's of its document.
@@ -32,8 +38,25 @@ pub spec fn Supply.offers_all(self, copies: [Certificate]) -> Bool {
   }
 }
 
+// Of these copies, it has on file each that's one of her documents.
+pub spec fn Supply.keeps_all(
+  self,
+  copies: [Certificate],
+  destination: Str,
+  documents: [Document],
+  today: Date,
+) -> Bool {
+  every one in copies {
+    if one.issued <= end_of_time and any held in documents {
+      attainable.is_copy_on_file(one, held, destination, @step, today)
+    } {
+      @has_on_file(one)
+    }
+  }
+}
+
 // The map has the document, with each day on which one of these copies of it is valid.
-spec fn foresees(valid_days: Map<Name, DaySet>, document: Name, copies: [Certificate]) -> Bool {
+pub spec fn foresees(valid_days: Map<Name, DaySet>, document: Name, copies: [Certificate]) -> Bool {
   valid_days.get(document) is some(set) and every day in -end_of_time..=end_of_time {
     if validity.is_valid_on(copies, document, day) { set.has(day) }
   }
@@ -50,7 +73,9 @@ pub fn forecast(destination: Destination, documents: [Document], today: Date) ->
   // No plan has a copy that the forecast missed.
   claim every copies: List<Certificate> {
     if attainable.can_have(copies, destination, documents, today) {
-      every supply in result { supply.offers_all(copies) }
+      every supply in result {
+        supply.offers_all(copies) and supply.keeps_all(copies, destination.name, documents, today)
+      }
     }
   }
 
@@ -63,6 +88,7 @@ pub fn forecast(destination: Destination, documents: [Document], today: Date) ->
       if attainable.can_have(copies, destination, documents, today) {
         every at in 0..done {
           supplies[at].offers_all(copies)
+            and supplies[at].keeps_all(copies, destination.name, documents, today)
             and foresees(possible_days, destination.steps[at].document, copies)
         }
       }
@@ -122,6 +148,16 @@ fn Supply.of(
         if one.issued <= end_of_time and can_get(one, copies, destination, step, documents, today) {
           result.offers(one)
         }
+      }
+    }
+  }
+
+  claim every copies: List<Certificate> {
+    if every name in step.requires { foresees(possible_days, name, copies) } {
+      if every one in copies {
+        if one.document == step.document { validity.had_prerequisites(step, one, copies) }
+      } {
+        result.keeps_all(copies, destination, documents, today)
       }
     }
   }
@@ -218,12 +254,14 @@ pub fn Supply.issue_days_with(self, valid_days: Map<Name, DaySet>) -> DaySet {
   @issue_days.intersection(after_processing(@step, days_with_all(@step.requires, valid_days)))
 }
 
+pub spec fn is_within(spans: [Span], one: Certificate) -> Bool {
+  any span in spans { span.first <= one.issued and one.expires <= span.last }
+}
+
 // Each span is one copy's, or that of the new copies that could be issued on a run of days.
 fn Supply.valid_spans(self) -> List<Span> {
   claim every one: Certificate {
-    if @offers(one) {
-      any span in result { span.first <= one.issued and one.expires <= span.last }
-    }
+    if @offers(one) { is_within(result, one) }
   }
 
   @on_file.map(it => it.certificate.valid()) + new_spans(@step, @issue_days)
@@ -231,12 +269,26 @@ fn Supply.valid_spans(self) -> List<Span> {
 
 // The same, if no new copy is applied for before this day.
 pub fn Supply.valid_spans_from(self, day: Day) -> List<Span> {
+  claim every one: Certificate {
+    if @offers(one) and one.issued <= end_of_time and (@has_on_file(one) or one.applied >= day) {
+      is_within(result, one)
+    }
+  }
+
   issued = @issue_days.within(day + @step.processing_days, end_of_time)
   @on_file.map(it => it.certificate.valid()) + new_spans(@step, issued)
 }
 
 // The same, if a copy can only be processed on the `allowed` days.
 pub fn Supply.valid_spans_with(self, allowed: DaySet) -> List<Span> {
+  claim every one: Certificate {
+    if @offers(one)
+        and one.applied <= one.issued
+        and every day in one.applied..=one.issued { allowed.has(day) } {
+      is_within(result, one)
+    }
+  }
+
   kept = @on_file.filter_map(it => {
     if allowed.has_all(it.certificate.processing()) { it.certificate.valid() } else { none }
   })
@@ -272,7 +324,7 @@ pub fn earliest_window(supplies: [Supply], not_before: Day, length: Int) -> Span
   }
 
   claim if succeeds {
-    not_before <= result.first and result.last == result.first + length - 1
+    not_before <= result.first <= end_of_time and result.last == result.first + length - 1
   }
 
   claim every copies: List<Certificate> {
