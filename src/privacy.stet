@@ -8,14 +8,16 @@ import ./access { Opened, Viewer }
 import ./destination { Destination }
 import ./history { Entry }
 import ./placement { Placement }
+import ./routes/file_tasks
 import ./routes/files
 import ./routes/paging { Page, Wanted }
 import ./routes/plans { PlanView, Wish }
 import ./routes/views { FileView, stages_of }
+import ./routes/worklist { Listed }
 import ./state { State }
 
 // All that a request can say. Its `id` may be that of any file.
-pub data Question { id: Text, wanted: Wanted, wish: Wish, today: Date }
+pub data Question { id: Text, wanted: Wanted, wish: Wish, today: Date, through: Date }
 
 type Outcome<T> = replied(T) | refused(error.Error)
 
@@ -23,13 +25,19 @@ fn outcome<T>(reply: fn() -> T fails error.Error) -> Outcome<T> {
   :replied(reply() catch refusal { return :refused(refusal) })
 }
 
-type Answers { file: Outcome<FileView>, history: Outcome<Page<Entry>>, plan: Outcome<PlanView> }
+type Answers {
+  file: Outcome<FileView>,
+  history: Outcome<Page<Entry>>,
+  plan: Outcome<PlanView>,
+  tasks: Outcome<List<Listed>>,
+}
 
 fn answers(state: State, viewer: Viewer, asked: Question) -> Answers {
   Answers {
     file: outcome(() => files.file_for(state, viewer, asked.id, asked.today)),
     history: outcome(() => files.history_for(state, viewer, asked.id, asked.wanted)),
     plan: outcome(() => plans.plan_for(state, viewer, asked.id, asked.wish, asked.today)),
+    tasks: outcome(() => worklist.tasks_for(state, viewer, asked.id, asked.today, asked.through)),
   }
 }
 
@@ -51,6 +59,7 @@ pub fn stranger_learns_nothing(
   prove identical(first.file, second.file)
   prove identical(first.history, second.history)
   prove identical(first.plan, second.plan)
+  prove identical(first.tasks, second.tasks)
   proof_only(identical(first, second))
 }
 
@@ -88,6 +97,32 @@ pub fn withdrawal_hides_documents(
   first = views.file_view(rules, id, one, today)
   second = views.file_view(rules, id, other, today)
   proof_only(identical(first, second))
+}
+
+// An employer has the same tasks whatever her documents are, unless the clock was set back to
+// before one's issue.
+pub fn employer_tasks_hide_documents(
+  viewer: Viewer,
+  rules: Destination,
+  asked: Question,
+  one: Opened,
+  other: Opened,
+) -> ProofOnly<Bool> fails nothing {
+  proved require one.capacity is :employer, other.capacity is :employer
+  proved require viewer.acts_as(:employer, one.file), differ_only_in_documents(one.file, other.file)
+  proved require has_no_later_issue(one.file, asked.today),
+    has_no_later_issue(other.file, asked.today)
+  claim result
+
+  proof placement.signatures_cover_days_left(one.file, asked.today)
+  proof placement.signatures_cover_days_left(other.file, asked.today)
+  first = file_tasks.list(one, viewer, rules, asked.today, asked.through)
+  second = file_tasks.list(other, viewer, rules, asked.today, asked.through)
+  proof_only(identical(first, second))
+}
+
+spec fn has_no_later_issue(file: Placement, today: Date) -> Bool {
+  every one in file.documents { (one.issue?.issued_on else today) <= today }
 }
 
 spec fn differ_only_in_documents(one: Placement, other: Placement) -> Bool {

@@ -1,11 +1,11 @@
 // What one person has to do about one file.
 import json { Json }
 import time { Date }
-import ../access { Opened }
+import ../access { Opened, Viewer }
 import ../days
 import ../destination { Destination, Name }
 import ../document
-import ../placement { Placement }
+import ../placement { Capacity, Placement }
 import ./plans { ItemView, PlanView, Wish }
 
 pub data Late { first_day: Date }
@@ -30,24 +30,68 @@ pub data Task { work: Work, due: Date?, position: Int = 0 }
 // `rules` is the destination as the agency has it today.
 pub fn list(
   opened: Opened,
-  member_id: Str,
+  viewer: Viewer,
   rules: Destination,
   today: Date,
   through: Date,
 ) -> List<Task> {
+  proved require viewer.acts_as(opened.capacity, opened.file)
+
+  // It has each signature and each verification that's waiting for the viewer, and no other.
+  claim (any task in result { task.work is :sign })
+    == (opened.file.can_be_signed(opened.file.revision, rules, today) and any capacity: Capacity {
+      viewer.acts_as(capacity, opened.file) and opened.file.awaits(viewer.id, capacity)
+    })
+
+  claim every number: Int {
+    has_verification(result, number)
+      == (viewer.is_entitled_to(:review, opened.file)
+        and not is_closed(opened.file, today)
+        and awaits_verifier(opened.file, number, viewer.id))
+  }
+
+  // Only an agent or the nurse gets the rest, and only an agent is asked for terms.
+  claim every task in result {
+    task.work is :verify(_) | :sign
+      or viewer.acts_as(:agent, opened.file)
+      or (viewer.acts_as(:nurse, opened.file) and task.work is not :set_terms)
+  }
+
+  claim if is_closed(opened.file, today) { result.is_empty() }
+
   file = opened.file
   if file.is_withdrawn or has_left(file, today) { return [] }
 
   var found: List<Task> = match opened.capacity {
     :agent => preparations(file, rules, today, through)
     :nurse => preparations(file, rules, today, through).filter(it => it.work is not :set_terms)
-    :verifier => verifications(file, member_id)
+    :verifier => verifications(file, viewer.id)
     :employer | :compliance => []
   }
 
-  file.check_signer(member_id, opened.capacity, rules, today) catch _ { return found }
+  file.check_signer(viewer.id, opened.capacity, rules, today) catch _ { return found }
   found.push(Task { work: :sign, due: file.terms.departure?.first_day })
   found
+}
+
+spec fn is_closed(file: Placement, today: Date) -> Bool {
+  file.is_withdrawn
+    or (file.signatures.size == 4
+      and file.terms.departure is some(window)
+      and window.last_day < today)
+}
+
+spec fn has_verification(tasks: [Task], number: Int) -> Bool {
+  any task in tasks { task.work is :verify(named) and named.number == number }
+}
+
+// The document is issued and has had no review, and this person recorded neither it nor its issue.
+spec fn awaits_verifier(file: Placement, number: Int, id: Str) -> Bool {
+  1 <= number <= file.documents.size
+    and file.documents[number - 1].review is :pending
+    and file.documents[number - 1].recorded_by != id
+    and file.documents[number - 1].issue is some(issue)
+    and issue.recorded_by != id
 }
 
 fn has_left(file: Placement, today: Date) -> Bool {
@@ -55,6 +99,8 @@ fn has_left(file: Placement, today: Date) -> Bool {
 }
 
 fn preparations(file: Placement, rules: Destination, today: Date, through: Date) -> List<Task> {
+  claim every task in result { task.work is not :verify(_) | :sign }
+
   var found = List<Task>()
   plan: PlanView? = plans.plan_view(
     rules,
@@ -83,6 +129,8 @@ fn from_plan(
   today: Date,
   through: Date,
 ) -> List<Task> {
+  claim every task in result { task.work is not :verify(_) | :sign }
+
   var found = List<Task>()
   if file.terms.departure is some(booked)
       and (booked.last_day < today
@@ -119,6 +167,12 @@ fn from_plan(
 }
 
 fn verifications(file: Placement, verifier_id: Str) -> List<Task> {
+  claim every task in result { task.work is :verify(_) }
+  claim every number: Int {
+    has_verification(result, number)
+      == (not file.is_withdrawn and awaits_verifier(file, number, verifier_id))
+  }
+
   var found = List<Task>()
   for at, one in file.documents {
     if not one.awaits_review() { continue }

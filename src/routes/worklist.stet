@@ -1,11 +1,11 @@
 // Each caller's tasks, across all of their files. They're worked out for each request.
 import codec
+import error
 import format
 import json { Json }
 import time { Date }
 import unicode
 import server/http { Request, SignedIn }
-import server/private_rows { Private }
 import server/verbs { Verbs }
 import ../access { Viewer }
 import ../days { Day, end_of_time }
@@ -37,7 +37,7 @@ pub data TaskView is Json {
 }
 
 // Where a task comes in a worklist. No two have the same place.
-data Place is Json { due: Int, nurse: Text, file: Text, kind: Int, position: Int }
+pub data Place is Json { due: Int, nurse: Text, file: Text, kind: Int, position: Int }
 Place is Ordered
 
 // A cursor is the last task's place and not a count, since people do their tasks between pages.
@@ -58,7 +58,7 @@ table rank(work: Work) -> Int {
   :sign       => 6
 }
 
-data Listed { place: Place, task: TaskView }
+pub data Listed { place: Place, task: TaskView }
 
 fn show(
   caller: SignedIn<Text>,
@@ -79,31 +79,28 @@ fn page_for(
   today: Date,
   through: Date,
 ) -> Page<TaskView> {
-  var shortlist = Shortlist { after: Place.from_cursor(wanted.from), limit: wanted.limit }
-  if viewer.is_staff() {
-    for row in state.files.all() {
-      shortlist.add(tasks_in(state, viewer, row.key(), row.value(), today, through))
-    }
+  ids = if viewer.is_staff() {
+    state.files.all().keys()
   } else {
-    for row in state.files.all_with_key(it => it.party, viewer.id) {
-      shortlist.add(tasks_in(state, viewer, row.key(), row.value(), today, through))
-    }
+    state.files.all_with_key(it => it.party, viewer.id).keys()
   }
 
+  var shortlist = Shortlist { after: Place.from_cursor(wanted.from), limit: wanted.limit }
+  for id in ids { shortlist.add(tasks_for(state, viewer, id, today, through)) }
   shortlist.to_page()
 }
 
-fn tasks_in(
+pub fn tasks_for(
   state: State,
   viewer: Viewer,
   id: Str,
-  stored: Private<Placement>,
   today: Date,
   through: Date,
 ) -> List<Listed> {
-  opened = access.read_file(viewer, stored) else return []
+  // An employer who has lost that role is still in the index of a file's parties.
+  opened = access.open(state, viewer, id, :read) catch error.Error { status: 404, .. } { return [] }
   file = opened.file
-  found = file_tasks.list(opened, viewer.id, state.current_rules(file), today, through)
+  found = file_tasks.list(opened, viewer, state.current_rules(file), today, through)
   name_key = unicode.name_key(file.nurse.name)
   found.map(task => {
     Listed {
