@@ -971,6 +971,34 @@ test "a worklist asks for new terms even if the plan is refused" with scenarios 
   })
 }
 
+test "a nurse who waits until a deadline still leaves on time, and is late a day after"
+    with scenarios {
+  with_server(() => {
+    ana = booked_case()
+    bea = ana.for_nurse("bea")
+    _ = bea.book(on(60), on(66))
+    first_day = on(60)
+
+    wait(day * 34)
+    var case = ana.logged_in_again()
+    expect tasks_of(case.nurse).first() == "ana apply police on 0 [] due 0"
+    expect follow_plan(case, on(0), first_day)
+
+    wait(day)
+    expect tasks_of(case.agent).filter(it => it.contains("late")) == ["bea late to 26 due 0"]
+
+    for days_waited in [4, 18, 3] {
+      wait(day * days_waited)
+      case = case.logged_in_again()
+      while follow_plan(case, on(0), first_day) {}
+    }
+
+    _ = case.set_contract(offer)
+    case.sign_all()
+    expect on(0) == first_day
+  })
+}
+
 fn give_role(name: Str, role: Str) {
   expect log_in("admin").put("/roles/{name}", json.object().put("role", role).finish()).status()
     == 200
@@ -1398,7 +1426,7 @@ test "a stranger can't tell that a nurse has a file" with scenarios {
         _ = outsider.post("{path}/documents/1/issue", `{"issued_on":"2027-03-01"}`)
       }
 
-      worlds.also_get(["/files?limit=1"])
+      worlds.also_get(["/files?limit=1", "/worklist?limit=1"])
     },
     except: ["PUT /roles/:name"],  // The administrator may make herself one of the staff.
   )
