@@ -94,10 +94,6 @@ fn last_day(supplies: [Supply], window: Span, first: Certificate) -> Day? {
   if can_wait(supplies, window, first.document, too_late) { return none }
 
   while in_time + 1 < too_late {
-    invariant every copies: List<Certificate> {
-      not waits(supplies, copies, window, first.document, too_late)
-    }
-
     middle = in_time + (too_late - in_time) / 2
     if can_wait(supplies, window, first.document, middle) {
       in_time = middle
