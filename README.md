@@ -3,14 +3,15 @@
 An HTTP service that clears nurses' overseas placement files in stages. An agency enters each
 destination's steps. The service finds the earliest departure window, says which documents to delay
 or renew, and reuses verified ones if the destination changes. A verifier, the employer and a
-compliance officer sign in turn, and then the nurse approves the contract.
+compliance officer sign in turn, and then the nurse approves the contract. A worklist tells each
+of them what's due, across all of their files.
 
 ## Running it
     stet build
     ADMIN_NAME=admin ADMIN_PASSWORD='a long password' tmp/main
 
 It listens on `HOST:PORT` (127.0.0.1:8080), and keeps its data in the folder `DATA` (data). In another
-shell, this takes a nurse from signing up to her first plan:
+shell, this takes a nurse from signing up to her first plan, and shows her agent's worklist:
 
 ```sh
 call() { curl -s -X "$2" "127.0.0.1:8080$3" -H "Authorization: Bearer $1" ${4:+--json "$4"}; echo; }
@@ -29,9 +30,11 @@ call $agent PUT /destinations/uk '{"steps": [
   {"document": "medical", "processing_days": 3, "validity_days": 30, "reusable": true}]}'
 file=$(call $agent POST /files '{"nurse": "ana", "destination": "uk"}' | field id)
 call $nurse GET /files/$file/plan
+call $agent GET /worklist
 ```
 
-That plan renews the police clearance while the visa is being processed, and delays the medical.
+That plan renews the police clearance while the visa is being processed, and delays the medical. The
+worklist has the one application that's for this week, which is the passport's.
 
 ## Routes
 Anyone may make an account, and the administrator gives out the roles `agent`, `verifier`,
@@ -56,6 +59,7 @@ Anyone may make an account, and the administrator gives out the roles `agent`, `
 | `POST /files/:id/documents/:number/verify` or `/reject` | verifier | |
 | `POST /files/:id/sign` | verifier, employer, compliance, nurse | `revision`, from the file as they read it |
 | `POST /files/:id/withdraw` | nurse | |
+| `GET /worklist?through=DATE` | signed in | |
 
 A change to a file replies with the file, and is safe to repeat under an `idempotency-key` header. An
 error has a code in `error`, and a `message`. Lists take `limit`, and the last page's `next` as `from`.
@@ -86,6 +90,38 @@ If one copy of each document, on file or new, can reach the window, the plan has
 applications than the best such plan. **The limit:** where a renewal can't be avoided, it may not have the
 fewest possible. The rule is that, from the last step back, each document is held to one copy unless that
 would miss the window, and the rest are renewed as they run out.
+
+**A deadline,** `apply_by`, is on the plan's first new application for each document. It's the last day to
+which every new application for that document can be put off, with the plan's `first_day` still met for
+the length that was asked for. It's left out if the window can be met with no new copy. **Waiting until
+`apply_by` leaves no day to spare, and may cost a renewal.** Other applications may have to move, one that's
+being processed may have to begin again, and the renewals may not fit in the file. So apply on `apply_on`
+if you can.
+
+**A worklist** has the caller's own tasks, such as:
+
+```json
+{"file": "…", "nurse": "ana", "destination": "uk", "task": "apply", "document": "visa",
+ "apply_on": "2027-03-06", "waits_for": ["police"], "due": "2027-04-09"}
+```
+
+| `task` | For | When | Has | `due` |
+|-|-|-|-|-|
+| `late` | agent, nurse | The booked window has passed, or the plan's first day is after both today and the booked one | `first_day` | today |
+| `no_plan` | agent, nurse | The plan is refused | `error` | today |
+| `set_terms` | agent | The file is `rules_changed`, or lacks a contract or a window and its plan has no new application | | today |
+| `chase` | agent, nurse | The plan says `wait`, but the processing time ended before today | `document`, `number` | the day that it ended |
+| `apply` | agent, nurse | The plan has a new application by `through` | `document`, `apply_on`, `waits_for` | any `apply_by`, if a window is booked |
+| `verify` | whoever may verify it | An issued document awaits review | `document`, `number` | the booked first day, if any |
+| `sign` | whoever may sign now | The file is ready for its next signature. Read it for its `revision` | | the booked first day, if any |
+
+"The plan" is the file's plan with no query, and `waits_for` lists the prerequisites with no cleared copy
+that's valid today. `through` is seven days from today if it's left out, and a past day counts as today. A
+file has no tasks once it's withdrawn, or its window has passed with all four signatures.
+
+Tasks are sorted by `due`, and those without one come last. Ties go by the nurse's name, the file's id, the
+table's order, and then the plan's order or the document's number. Each page of an agent's list plans every
+open file, which takes about 0.4 s for 1,000 files on a 13-step route.
 
 ## What's proved, and what isn't
 The proofs are about calls that return, so they don't rule out a panic. They take the store's word for
@@ -147,6 +183,18 @@ open a window of that length any sooner, or open one at all if the reply is `no_
 processing times as they're entered, and says nothing if the reply is `too_many_renewals`. Her file has
 room for the plan's applications.
 
+**Proved of a deadline:** if every new application for a document waits past its `apply_by`, no documents
+that she has or could apply for would meet the plan's window. That takes processing times as they're
+entered, and an overdue document as coming today.
+
+**Proved of the tasks that one file gives someone:**
+- They have `sign` if, and only if, their signature on its current revision would be accepted.
+- They have `verify` for a document if, and only if, it awaits review, they may verify it, and the nurse
+  hasn't left. A file that she has withdrawn, or left on, gives no task at all.
+- Only an agent or the nurse gets any other task, and the nurse never gets `set_terms`.
+- Someone with no part in the file gets the same as if it didn't exist. An employer's tasks don't depend on
+  its documents, unless the clock is set back to before a recorded issue.
+
 **Checked at run time:** each plan, before it's sent, uses only documents on file and applications from
 today on, and goes through the same tests as real documents.
 
@@ -157,12 +205,17 @@ today on, and goes through the same tests as real documents.
   above. Plans for small routes are compared with a search of every such plan. Routes of up to 40 steps
   are built around such a plan, which the planner has to match or beat.
 - That none of a plan's applications can be skipped, and that `too_many_renewals` isn't said too soon.
+- That the window can still be met by applying on `apply_by`, that it's left out only where it should be, and
+  that the reply shows the day that was worked out. Deadlines are compared with the day-by-day model.
+- When `late`, `no_plan`, `set_terms`, `chase` and `apply` are listed, and each task's fields.
+- That a worklist has the tasks of all of the caller's files, in order, that paging gives each once, and that
+  a page for 1,000 files takes under two seconds.
 - That a reply shows the file's status, stages and window as they were worked out, that its plan is for
   the booked window, that with none booked its stages are for leaving today, and that whether a step has
   run out goes by today's date.
 - That each handler passes on the real caller, today's date and what was sent. Each of a file's routes,
   signing included, is tried as every kind of caller.
-- That the list of files, a write's refusal and a repeated request give nothing away, even after a
-  withdrawal.
+- That the list of files, a worklist as a whole, a write's refusal and a repeated request give nothing
+  away, even after a withdrawal.
 - That the nurse and the staff do get the plan and the history, and that its entries say what happened.
 - That data survives crashes and races.
