@@ -1,7 +1,11 @@
 # Notes
 
 ## Open questions
-None.
+- **Should spare days ever cost a document its validity?** The ticket for `spare_days` stops an application
+  only at today and at its prerequisites' first issue. That can break rule 2: with days 60 to 66 booked and
+  30 spare days, a 30-day medical would run out on day 59. Rule 2 is kept, so such an application moves only
+  as far as leaves every document valid when it's needed, which is 23 days here. The rest still move in
+  full. The reply doesn't say that one got fewer days than were asked for. Should it?
 
 ## Rules that must always hold
 1. No stage of my file clears unless its documents are verified, and valid on every date that it
@@ -26,6 +30,8 @@ None.
 14. If I apply on `apply_by`, my plan's window can still be met. If I wait longer, it can't.
 15. My worklist has every verification and signature that's waiting for me, and none that I'd be refused.
 16. A worklist tells nobody more than they could read in the files, plans and histories.
+17. Asking for spare days never has me apply for anything later, or more often.
+18. With no spare days, every plan and worklist is as if there were no such option.
 
 ## Other rules
 - A stage is each of a destination's steps, and then each of the four signatures. A step needs its
@@ -62,7 +68,12 @@ None.
   that long, the reply is `no_window`, and names it.
 - A withdrawn file still gives a plan, though nothing more can be recorded in it.
 - A plan counts on documents that aren't verified yet, and expects an overdue one today.
-- A delay or a renewal may be planned for the last day that's in time, so enter cautious processing times.
+- A delay or a renewal may be planned for the last day that's in time, so enter cautious processing times,
+  or ask for spare days.
+- Spare days keep each of a plan's applications, even a renewal that the earlier dates could do without.
+- With spare days, if a step would fall between two copies of a prerequisite, the earlier copy is held back
+  to cover it if it can be. Otherwise the step waits for the later one.
+- An empty `spare_days` gets 400, and isn't taken as left out.
 - A step waits for a delayed or renewed prerequisite to save a copy only if the plan then has fewer
   applications. Its advice is `apply`, for the day that the prerequisite is issued, unless it has to
   be delayed or renewed itself.
