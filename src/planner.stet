@@ -72,6 +72,21 @@ pub fn plan(
   window = supply.earliest_window(supplies, not_before.day_number(), length)
   items = fewest_items(destination.name, supplies, window)
   if documents.size + applications(items) > max_documents { fail TooManyApplications {} }
+  checked_plan(destination, documents, today, window, items)
+}
+
+// Panics unless she can get these documents, and they're valid whenever they're needed.
+pub fn checked_plan(
+  destination: Destination,
+  documents: [Document],
+  today: Date,
+  window: Span,
+  take items: List<Item>,
+) -> Plan {
+  claim result.window == window and result.items == old items
+  claim is_workable(destination.steps, result)
+  claim attainable.can_have(result.certificates(), destination, documents, today)
+    and attainable.can_leave(result.certificates(), destination, window)
 
   planned = Plan { window, last_day: last_day(destination.steps, items, window), items }
   if not is_workable(destination.steps, planned) { panic("the plan wouldn't clear the file") }
