@@ -1,11 +1,11 @@
 # Notes
 
 ## Open questions
-- **Should spare days ever cost a document its validity?** The ticket for `spare_days` stops an application
-  only at today and at its prerequisites' first issue. That can break rule 2: with days 60 to 66 booked and
-  30 spare days, a 30-day medical would run out on day 59. Rule 2 is kept, so such an application moves only
-  as far as leaves every document valid when it's needed, which is 23 days here. The rest still move in
-  full. The reply doesn't say that one got fewer days than were asked for. Should it?
+- **Is this what should happen when spare days would make a document run out?** The ticket for `spare_days`
+  stops an application only at today and at its prerequisites' first issue. That can break rule 2: with days 60
+  to 66 booked and 30 spare days, a 30-day medical would run out on day 59. Rule 2 is kept, so such an
+  application is held back, here to 23 spare days, along with any that has to last for it or wait for it. The
+  rest move in full. The reply doesn't say that one got fewer days than were asked for.
 
 ## Rules that must always hold
 1. No stage of my file clears unless its documents are verified, and valid on every date that it

@@ -202,7 +202,7 @@ fn on_file(destination: Str, step: Step, documents: [Document], today: Date) -> 
   found
 }
 
-fn days_with_all(documents: [Name], valid_days: Map<Name, DaySet>) -> DaySet {
+pub fn days_with_all(documents: [Name], valid_days: Map<Name, DaySet>) -> DaySet {
   claim every day in -end_of_time..=end_of_time {
     if every name in documents { valid_days.get(name) is some(set) and set.has(day) } {
       result.has(day)
@@ -219,7 +219,7 @@ fn days_with_all(documents: [Name], valid_days: Map<Name, DaySet>) -> DaySet {
 }
 
 // An application goes in today or later, and its whole processing has to fall on `allowed` days.
-fn issue_days(step: Step, allowed: DaySet, today: Date) -> DaySet {
+pub fn issue_days(step: Step, allowed: DaySet, today: Date) -> DaySet {
   claim every issued in today.day_number() + step.processing_days..=end_of_time {
     if every day in issued - step.processing_days..=issued { allowed.has(day) } {
       result.has(issued)

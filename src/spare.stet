@@ -1,0 +1,141 @@
+// Brings a plan's new applications forward, so that she has days in hand. A document that comes
+// sooner also runs out sooner, so each begins with all of the spare days, and gives back those that
+// would leave a need unmet. The plan's own dates meet every need, so it never has to give back
+// more.
+import time { Date }
+import ./day_set { DaySet }
+import ./days { Day, end_of_time, Span }
+import ./destination { Destination, Name, Step }
+import ./document { Document }
+import ./planner { Item, Plan }
+import ./supply
+import ./validity { Certificate }
+
+pub type SpareDays = Int where 0 <= it <= 60
+
+pub fn bring_forward(
+  take planned: Plan,
+  destination: Destination,
+  documents: [Document],
+  today: Date,
+  spare_days: SpareDays,
+) -> Plan {
+  if spare_days == 0 { return planned }
+
+  steps = destination.steps
+  var moves = planned.items.map(item => {
+    Move { item, days: if item.number is none { spare_days } else { 0 } }
+  })
+
+  settle(edit moves, steps, planned.window, today)
+  items = moves.map(Move.to_item).sorted_by(item => {
+    (item.certificate.applied, position_of(item.certificate.document, steps))
+  })
+
+  planner.checked_plan(destination, documents, today, planned.window, items)
+}
+
+fn position_of(document: Str, steps: [Step]) -> Int {
+  steps.find_where(step => step.document == document) else panic("each document has a step")
+}
+
+// One of the plan's items, and how many days sooner it comes.
+type Move { item: Item, days: SpareDays }
+
+fn Move.is_for(self, step: Step) -> Bool { @item.certificate.document == step.document }
+
+fn Move.processing(self) -> Span {
+  Span { first: @item.certificate.applied - @days, last: @item.certificate.issued - @days }
+}
+
+fn Move.valid(self) -> Span {
+  planned = @item.certificate.valid()
+  Span {
+    first: planned.first - @days,
+    last: if planned.last < end_of_time { planned.last - @days } else { planned.last },
+  }
+}
+
+// The days on which it's valid, or would be if it gave back some of its spare days.
+fn Move.reach(self) -> Span { Span { ..@valid(), last: @item.certificate.expires } }
+
+fn Move.last_until(edit self, day: Day) { @days = min(@days, @item.certificate.expires - day) }
+
+fn Move.certificate(self) -> Certificate {
+  Certificate {
+    document: @item.certificate.document,
+    applied: @processing().first,
+    issued: @processing().last,
+    expires: @valid().last,
+  }
+}
+
+fn Move.to_item(self) -> Item { Item { ..@item, certificate: @certificate() } }
+
+// Takes spare days back until every need is met. A copy that's held back may keep another step
+// waiting, which then needs its other prerequisites for longer, so this goes in rounds.
+fn settle(edit moves: List<Move>, steps: [Step], window: Span, today: Date) {
+  for step in steps { last_for_departure(edit moves, step, window) }
+  loop {
+    wait_for_prerequisites(edit moves, steps, today)
+    days_before = moves.sum(it => Int(it.days))
+    last_for_later_steps(edit moves, steps)
+    if moves.sum(it => Int(it.days)) == days_before { return }
+  }
+}
+
+fn last_for_departure(edit moves: List<Move>, step: Step, window: Span) {
+  if not step.needed_at_departure { return }
+  departure = Span { ..window, last: window.last + step.margin_days }
+  at = copy_for(moves, step, departure) else panic("the plan has a copy to leave with")
+  moves[at].last_until(departure.last)
+}
+
+// Finds a copy that's valid on all of these days, or else the latest that could be held back for
+// them.
+fn copy_for(moves: [Move], step: Step, wanted: Span) -> Int? {
+  moves.find_where(it => it.is_for(step) and covers(it.valid(), wanted))
+    else moves.find_last_where(it => it.is_for(step) and covers(it.reach(), wanted))
+}
+
+fn covers(span: Span, wanted: Span) -> Bool { span.has(wanted.first) and span.has(wanted.last) }
+
+// From the first step on, each application waits for today, and for days on which its
+// prerequisites can be valid.
+fn wait_for_prerequisites(edit moves: List<Move>, steps: [Step], today: Date) {
+  var reaches = Map<Name, DaySet>()
+  for step in steps {
+    possible = supply.issue_days(step, supply.days_with_all(step.requires, reaches), today)
+    var spans = List<Span>()
+    for edit move in moves {
+      if not move.is_for(step) { continue }
+      if move.days > 0 {
+        planned = move.item.certificate.issued
+        issued = possible.within(planned - move.days, planned).first()
+          else panic("the plan's own day is possible")
+        move.days = planned - issued
+      }
+
+      spans.push(move.reach())
+    }
+
+    reaches[step.document] = DaySet.of(spans)
+  }
+}
+
+// From the last step back, copies are held back until they cover the days that others need them.
+fn last_for_later_steps(edit moves: List<Move>, steps: [Step]) {
+  var needs = Map<Name, List<Span>>()
+  for step in reverse steps {
+    var left = DaySet.of(needs.get_or_insert(step.document, []))
+    while left.last() is some(day) {
+      // If no copy can reach this day, whatever needs it will wait in the next round.
+      at = copy_for(moves, step, Span { first: day, last: day }) else break
+      moves[at].last_until(day)
+      left = left.within(-end_of_time, moves[at].valid().first - 1)
+    }
+
+    spans = moves.filter_map(it => if it.is_for(step) { it.processing() } else { none })
+    for document in step.requires { needs.get_or_insert(document, []).extend(spans) }
+  }
+}

@@ -1,0 +1,213 @@
+import ./deadlines
+import ./destination { Steps }
+import ./document { Issue }
+import ./model { date, Paper, Puzzle, today }
+import ./planted
+
+fn Puzzle.planned(self) -> Plan? {
+  planner.plan(@destination, @documents, date(today), date(@not_before), @length) catch _ { none }
+}
+
+fn Puzzle.with_spare_days(self, planned: Plan, spare_days: SpareDays) -> Plan {
+  bring_forward(planned, @destination, @documents, date(today), spare_days)
+}
+
+fn Puzzle.new_paper(self, document: Str, applied: Int) -> Paper {
+  model.new_paper(@destination.step_for(document) else panic("it's no step"), applied)
+}
+
+fn Puzzle.papers_of(self, planned: Plan) -> List<Paper> {
+  planned.items.map(item => {
+    number = item.number else return @new_paper(item.certificate.document, item.certificate.applied)
+    @paper_for(@documents[number - 1]) else panic("it's of no use")
+  })
+}
+
+fn Puzzle.is_in_time(self, papers: [Paper], window: Span) -> Bool {
+  @good_papers(papers).size == papers.size and @can_leave(papers, window.first, window.last)
+}
+
+// The rule as it was asked for, which doesn't look at when a document runs out.
+fn Puzzle.simply_moved(self, planned: Plan, spare_days: Int) -> List<Paper> {
+  var moved = List<Paper>()
+  for step in @destination.steps {
+    for at, paper in @papers_of(planned) {
+      if paper.document != step.document { continue }
+      var day = paper.applied
+      while planned.items[at].number is none
+          and day > today
+          and day > paper.applied - spare_days
+          and step.requires.all(name => moved.any(it => it.document == name and it.issued < day)) {
+        day -= 1
+      }
+
+      moved.push(if day == paper.applied { copy paper } else { model.new_paper(step, day) })
+    }
+  }
+
+  moved.sorted_by(paper => paper.applied)
+}
+
+fn small_puzzles(seed: u64) -> List<Puzzle> {
+  [
+    model.puzzle(seed),
+    model.short_puzzle(seed),
+    model.crowded_puzzle(seed),
+    model.lapsed_puzzle(seed),
+  ]
+}
+
+test "each application moves by all of the spare days, wherever that leaves every need met" (
+  seed: u64,
+  asked: SpareDays,
+) {
+  for puzzle in small_puzzles(seed) + [model.renewing_puzzle(seed)] {
+    planned = puzzle.planned() else continue
+    for spare_days in [1, 2, 5, asked] {
+      expected = puzzle.simply_moved(planned, spare_days)
+      if puzzle.is_in_time(expected, planned.window) {
+        expect puzzle.papers_of(puzzle.with_spare_days(planned, spare_days)) == expected
+      }
+    }
+  }
+}
+
+test "with any spare days, the plan gets her to each day of its window, and to none after" (
+  seed: u64,
+  spare_days: SpareDays,
+) {
+  for puzzle in small_puzzles(seed) + [model.renewing_puzzle(seed)] {
+    planned = puzzle.planned() else continue
+    moved = puzzle.with_spare_days(planned, spare_days)
+    papers = puzzle.papers_of(moved)
+    expect moved.window == planned.window and puzzle.is_in_time(papers, planned.window)
+    if moved.last_day is some(last) {
+      first = planned.window.first
+      expect puzzle.can_leave(papers, first, last) and not puzzle.can_leave(papers, first, last + 1)
+    }
+  }
+}
+
+test "with one copy of each document, no applications that were held back could go in sooner" (
+  seed: u64,
+  spare_days: SpareDays,
+) {
+  for puzzle in small_puzzles(seed) {
+    planned = puzzle.planned() else continue
+    if planned.items.size > puzzle.destination.steps.size { continue }
+    papers = puzzle.papers_of(puzzle.with_spare_days(planned, spare_days))
+    wished = puzzle.simply_moved(planned, spare_days)
+    held_back = papers.filter(paper => not wished.has(paper))
+
+    // Each bit of `chosen` says whether one of them is tried a day sooner.
+    for chosen in 1..1 << held_back.size {
+      sooner = papers.map(paper => {
+        at = held_back.find(paper) else return copy paper
+        puzzle.new_paper(paper.document, paper.applied - (chosen >> at) % 2)
+      })
+
+      expect not puzzle.is_in_time(sooner, planned.window)
+    }
+  }
+}
+
+// A document's items, with their deadlines. Those on file come first.
+fn Puzzle.copies_of(self, planned: Plan, step: Step) -> List<(Item, Day?)> {
+  last_days = deadlines.of_plan(planned, @destination, @documents, date(today))
+  List
+    .filled_by(planned.items.size, at => (copy planned.items[at], last_days[at]))
+    .filter(((item, _)) => item.certificate.document == step.document)
+    .sorted_by(((item, _)) => item.number else Int.max_value())
+}
+
+test "each application keeps its advice and its deadline, and is never later" (
+  seed: u64,
+  spare_days: SpareDays,
+) {
+  set_time_limit(120s)
+  large = [model.renewing_puzzle(seed), planted.puzzle(seed, has_spares: true).puzzle]
+  for puzzle in small_puzzles(seed) + large {
+    planned = puzzle.planned() else continue
+    moved = puzzle.with_spare_days(planned, spare_days)
+    for step in puzzle.destination.steps {
+      (before, after) = (puzzle.copies_of(planned, step), puzzle.copies_of(moved, step))
+      expect after.size == before.size
+      for at, (was, deadline) in before {
+        now = after[at].0
+        expect now.advice == was.advice and now.number == was.number and after[at].1 == deadline
+        expect 0 <= was.certificate.applied - now.certificate.applied <= spare_days
+        expect was.number is none or now == was
+      }
+    }
+  }
+}
+
+fn step(
+  document: Name,
+  processing_days: Int,
+  validity_days: Int,
+  requires: List<Name> = [],
+) -> Step {
+  Step { document, requires, processing_days, validity_days, reusable: true }
+}
+
+fn Step.as_prerequisite(self) -> Step { Step { ..self, needed_at_departure: false } }
+
+fn applied(name: Name, day: Int) -> Document {
+  Document { name, obtained_for: "uk", is_reusable: true, applied_on: date(day) }
+}
+
+fn verified(name: Name, day: Int) -> Document {
+  Document { ..applied(name, day), issue: Issue { issued_on: date(day) }, review: :verified }
+}
+
+// Plans on day 0 for a window of a week, and lists each new application.
+fn outline(steps: Steps, documents: [Document], not_before: Int, spare_days: SpareDays) -> Text {
+  uk = Destination { name: "uk", steps }
+  planned = planner.plan(uk, documents, date(0), date(not_before), 7)
+  bring_forward(planned, uk, documents, date(0), spare_days).items
+    .filter(item => item.number is none)
+    .map(item => "{item.certificate.document} {item.certificate.applied}")
+    .join(", ")
+}
+
+test "a document is held back to last for the window and its margin, and the others aren't" {
+  steps: Steps = [Step { ..step("medical", 3, 30), margin_days: 10 }, step("visa", 21, 90)]
+  expect outline(steps, [], 200, 0) == "visa 179, medical 197"
+  expect outline(steps, [], 200, 13) == "visa 166, medical 184"
+  expect outline(steps, [], 200, 14) == "visa 165, medical 184"
+  expect outline(steps, [], 200, 60) == "visa 119, medical 184"
+}
+
+test "a step that's held back holds back its prerequisite, and keeps a later step waiting" {
+  steps: Steps = [
+    step("police", 5, 30).as_prerequisite(),
+    step("visa", 21, 20, ["police"]),
+    step("seminar", 1, 900, ["visa"]),
+  ]
+  expect outline(steps, [], 200, 0) == "police 173, visa 178, seminar 199"
+  expect outline(steps, [], 200, 60) == "police 153, visa 166, seminar 187"
+}
+
+test "a renewal still lasts for a document that's being processed" {
+  steps: Steps = [step("police", 5, 45).as_prerequisite(), step("visa", 60, 90, ["police"])]
+  documents = [verified("police", -15), applied("visa", -10)]
+  expect outline(steps, documents, 60, 0) == "police 25"
+  expect outline(steps, documents, 60, 60) == "police 1"
+}
+
+test "a step doesn't move to the days between an old prerequisite and its renewal" {
+  steps: Steps = [
+    step("passport", 15, 100),
+    step("licence", 0, 900, ["passport"]),
+    step("visa", 21, 90, ["passport"]),
+  ]
+  documents = [verified("passport", -150), verified("licence", -100)]
+  expect outline(steps, documents, 0, 0) == "passport 0, visa 15"
+  expect outline(steps, documents, 0, 7) == "passport 0, visa 15"
+}
+
+test "a run of renewals is held back without a gap" {
+  steps: Steps = [step("swab", 0, 1).as_prerequisite(), step("visa", 198, 7, ["swab"])]
+  expect outline(steps, [], 500, 60) == outline(steps, [], 500, 0)
+}
