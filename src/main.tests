@@ -745,6 +745,151 @@ test "a renewal is due in time for a document that's being processed" with scena
   })
 }
 
+// The plan's window, and each of its documents with all of its dates.
+fn dates_of(case: Case, query: Str) -> List<Text> {
+  plan = json.decode<plans.PlanView>(case.nurse.get("{case.path}/plan?{query}").body)
+  last_day = plan.last_day else panic("the window has no end")
+  var lines: List<Text> = ["{day_of(plan.first_day)} to {day_of(last_day)}"]
+  for item in plan.documents {
+    by = if item.apply_by is some(date) { " by {day_of(date)}" } else { "" }
+    valid_through = item.valid_through else panic("the document never expires")
+    valid = "{day_of(item.issued_on)} to {day_of(valid_through)}"
+    lines.push("{item.advice} {item.document} {day_of(item.apply_on)}{by}, valid {valid}")
+  }
+
+  lines
+}
+
+test "spare days bring an application forward, but not to before today or its prerequisites"
+    with scenarios {
+  with_server(() => {
+    case = booked_case()
+    expect dates_of(case, "spare_days=7") == [
+      "60 to 82",
+      "apply police 0 by 34, valid 5 to 49",
+      "apply visa 5 by 39, valid 26 to 115",
+      "delay medical 50 by 57, valid 53 to 82",
+    ]
+    expect dates_of(case, "")[0] == "60 to 89"
+    path = "{case.path}/plan"
+    expect case.nurse.get("{path}?spare_days=0").body == case.nurse.get(path).body
+  })
+}
+
+test "spare days move a prerequisite first, whether the window is booked or asked for"
+    with scenarios {
+  with_server(() => {
+    case = open_case(three_steps)
+    expected: List<Text> = [
+      "150 to 169",
+      "delay police 114 by 124, valid 119 to 163",
+      "delay visa 119 by 129, valid 140 to 229",
+      "delay medical 137 by 147, valid 140 to 169",
+    ]
+    expect dates_of(case, "not_before={on(150)}&spare_days=10") == expected
+    _ = case.book(on(150), on(156))
+    expect dates_of(case, "spare_days=10") == expected
+    expect deadlines_of(case)
+      == "delay police 124 by 124, delay visa 129 by 129, delay medical 147 by 147"
+  })
+}
+
+test "a plan with spare days is in the order of its new dates, and then of the steps"
+    with scenarios {
+  with_server(() => {
+    case = open_case(three_steps)
+    _ = case.book(on(27), on(33))
+    expect deadlines_of(case) == "apply police 0 by 1, apply visa 5 by 6, delay medical 24 by 24"
+    expect dates_of(case, "spare_days=21") == [
+      "27 to 35",
+      "apply police 0 by 1, valid 5 to 49",
+      "delay medical 3 by 24, valid 6 to 35",
+      "apply visa 5 by 6, valid 26 to 115",
+    ]
+    expect deadlines_of(case, "?spare_days=19")
+      == "apply police 0 by 1, apply visa 5 by 6, delay medical 5 by 24"
+  })
+}
+
+test "with spare days, a step still waits for a prerequisite that's being processed"
+    with scenarios {
+  with_server(() => {
+    case = booked_case()
+    _ = case.record("police", on(-2))
+    expect dates_of(case, "spare_days=7") == [
+      "60 to 82",
+      "wait police -2, valid 3 to 47",
+      "apply visa 3 by 39, valid 24 to 113",
+      "delay medical 50 by 57, valid 53 to 82",
+    ]
+  })
+}
+
+test "spare days move a renewal, and no document on file" with scenarios {
+  with_server(() => {
+    steps = """
+      \{"steps": [
+        \{"document": "police", "processing_days": 5, "validity_days": 45,
+          "needed_at_departure": false, "reusable": true},
+        \{"document": "visa", "requires": ["police"], "processing_days": 60, "validity_days": 90,
+          "reusable": false}
+      ]}
+      """
+    case = booked_case(steps)
+    case.add_verified("police", on(-20), on(-15))
+    _ = case.record("visa", on(-10))
+    same: List<Text> = [
+      "60 to 139",
+      "keep police -20, valid -15 to 29",
+      "wait visa -10, valid 50 to 139",
+    ]
+    expect dates_of(case, "") == same + ["renew police 25 by 25, valid 30 to 74"]
+    expect dates_of(case, "spare_days=7") == same + ["renew police 18 by 25, valid 23 to 67"]
+  })
+}
+
+test "spare days never let a document run out before the booked window ends" with scenarios {
+  with_server(() => {
+    case = booked_case()
+    for spare_days in [23, 24, 60] {
+      dates = dates_of(case, "spare_days={spare_days}")
+      expect dates[0] == "60 to 66" and dates[3] == "delay medical 34 by 57, valid 37 to 66"
+    }
+  })
+}
+
+test "spare days don't change a plan that has none to give, or one that's refused" with scenarios {
+  with_server(() => {
+    ana = open_case(three_steps)
+    bea = ana.for_nurse("bea")
+    _ = (ana.book(on(10), on(16)), bea.book(on(60), on(100)))
+    for case in [ana, bea] {
+      path = "{case.path}/plan"
+      expect case.nurse.get("{path}?spare_days=7").body == case.nurse.get(path).body
+    }
+
+    expect ana.nurse.get("{ana.path}/plan?spare_days=7").text_at("first_day") == on(26)
+    refused = bea.nurse.get("{bea.path}/plan?spare_days=7")
+    expect refused.status() == 409 and refused.text_at("error") == "no_window"
+  })
+}
+
+test "spare days are a whole number up to 60, and asking for them changes nothing" with scenarios {
+  with_server(() => {
+    case = booked_case()
+    expect case.set_contract(offer).status() == 200
+    (file, history) = (case.file().body, case.nurse.get("{case.path}/history").body)
+    path = "{case.path}/plan"
+    for value in ["-1", "61", "1.5", "week", ""] {
+      expect case.nurse.get("{path}?spare_days={value}").status() == 400
+    }
+
+    expect case.nurse.get("{path}?spare_days=60").status() == 200
+    expect case.employer.get("{case.path}/plan?spare_days=7").status() == 403
+    expect case.file().body == file and case.nurse.get("{case.path}/history").body == history
+  })
+}
+
 // This is how a client reads a task, so it shares no type with the route.
 data SeenTask is json.Json {
   file: Text,

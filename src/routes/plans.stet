@@ -10,6 +10,7 @@ import ../deadlines
 import ../destination { Destination }
 import ../placement { Placement }
 import ../planner { Advice, Item, TooManyApplications }
+import ../spare { SpareDays }
 import ../state { database, State }
 import ../supply { TooShortLived }
 import ../terms { FutureDate, Window }
@@ -20,7 +21,11 @@ const usual_window_days = 7
 
 pub type WindowDays = Int where 1 <= it <= 36_500
 
-pub data Wish is http.Query { not_before: FutureDate?, days: WindowDays? }
+pub data Wish is http.Query {
+  not_before: FutureDate?,
+  days: WindowDays?,
+  spare_days: SpareDays = 0,
+}
 
 // What the caller leaves out comes from the booked window, unless that has passed.
 fn Wish.start_and_length(self, booked: Window?, today: Date) -> (Date, Int) {
@@ -66,7 +71,7 @@ pub fn plan_for(state: State, viewer: Viewer, id: Str, wish: Wish, today: Date) 
 
 pub fn plan_view(rules: Destination, file: Placement, wish: Wish, today: Date) -> PlanView {
   (start, length) = wish.start_and_length(file.terms.departure, today)
-  plan = planner.plan(rules, file.documents, today, start, length) catch e {
+  usual = planner.plan(rules, file.documents, today, start, length) catch e {
     fail match e {
       TooShortLived(short) => no_window(short.document)
       TooManyApplications(_) => error.conflict(
@@ -76,6 +81,7 @@ pub fn plan_view(rules: Destination, file: Placement, wish: Wish, today: Date) -
     }
   }
 
+  plan = spare.bring_forward(usual, rules, file.documents, today, wish.spare_days)
   last_days = deadlines.of_plan(plan, rules, file.documents, today)
   PlanView {
     first_day: days.date_of(plan.window.first),
