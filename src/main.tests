@@ -879,12 +879,14 @@ test "spare days are a whole number up to 60, and asking for them changes nothin
     case = booked_case()
     expect case.set_contract(offer).status() == 200
     (file, history) = (case.file().body, case.nurse.get("{case.path}/history").body)
-    path = "{case.path}/plan"
-    for value in ["-1", "61", "1.5", "week", ""] {
-      expect case.nurse.get("{path}?spare_days={value}").status() == 400
+    for path in ["{case.path}/plan", "/worklist"] {
+      for value in ["-1", "61", "1.5", "week", ""] {
+        expect case.nurse.get("{path}?spare_days={value}").status() == 400
+      }
+
+      expect case.nurse.get("{path}?spare_days=60").status() == 200
     }
 
-    expect case.nurse.get("{path}?spare_days=60").status() == 200
     expect case.employer.get("{case.path}/plan?spare_days=7").status() == 403
     expect case.file().body == file and case.nurse.get("{case.path}/history").body == history
   })
@@ -961,6 +963,45 @@ test "a worklist has the applications that the plan has through a given day" wit
     expect anonymous().get("/worklist").status() == 401
     for query in ["through=soon", "through=2027-02-30", "limit=0", "limit=201"] {
       expect case.nurse.get("/worklist?{query}").status() == 400
+    }
+  })
+}
+
+test "with spare days, an application is on the worklist sooner, and is due as before"
+    with scenarios {
+  with_server(() => {
+    case = booked_case()
+    first_two: List<Text> = [
+      "ana apply police on 0 [] due 34",
+      "ana apply visa on 5 [police] due 39",
+    ]
+    for reader in [case.nurse, case.agent] {
+      expect tasks_of(reader, "spare_days=7&through={on(50)}")
+        == first_two + ["ana apply medical on 50 [] due 57"]
+      expect tasks_of(reader, "spare_days=7&through={on(49)}") == first_two
+      expect tasks_of(reader, "through={on(50)}") == first_two
+      expect tasks_of(reader, "spare_days=60&through={on(50)}")
+        == first_two + ["ana apply medical on 34 [] due 57"]
+      expect reader.get("/worklist?spare_days=0&through={on(57)}").body
+        == reader.get("/worklist?through={on(57)}").body
+    }
+  })
+}
+
+test "spare days change no other kind of task" with scenarios {
+  with_server(() => {
+    ana = open_case(three_steps)
+    bea = ana.for_nurse("bea")
+    _ = (ana.book(on(10), on(16)), bea.book(on(60), on(100)))
+    expect ana.agent.get("/worklist?spare_days=7").body == ana.agent.get("/worklist").body
+
+    cai = ana.for_nurse("cai")
+    _ = (cai.record("police", on(-9), on(-4)), cai.record("visa", on(-4)))
+    _ = (cai.record("medical", on(-5)), bea.record("police", on(-9), on(-4)))
+    expect tasks_of(ana.agent).has("cai chase medical #3 due -2")
+    expect tasks_of(ana.agent).has("cai set_terms due 0") and tasks_of(ana.verifier).size == 2
+    for reader in [ana.agent, ana.verifier] {
+      expect tasks_of(reader, "spare_days=60") == tasks_of(reader)
     }
   })
 }

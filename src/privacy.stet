@@ -37,7 +37,11 @@ fn answers(state: State, viewer: Viewer, asked: Question) -> Answers {
     file: outcome(() => files.file_for(state, viewer, asked.id, asked.today)),
     history: outcome(() => files.history_for(state, viewer, asked.id, asked.wanted)),
     plan: outcome(() => plans.plan_for(state, viewer, asked.id, asked.wish, asked.today)),
-    tasks: outcome(() => worklist.tasks_for(state, viewer, asked.id, asked.today, asked.through)),
+    tasks: outcome(
+      () => worklist.tasks_for(
+        state, viewer, asked.id, asked.today, asked.through, asked.wish.spare_days,
+      )
+    ),
   }
 }
 
@@ -116,8 +120,8 @@ pub fn employer_tasks_hide_documents(
 
   proof placement.signatures_cover_days_left(one.file, asked.today)
   proof placement.signatures_cover_days_left(other.file, asked.today)
-  first = file_tasks.list(one, viewer, rules, asked.today, asked.through)
-  second = file_tasks.list(other, viewer, rules, asked.today, asked.through)
+  first = file_tasks.list(one, viewer, rules, asked.today, asked.through, asked.wish.spare_days)
+  second = file_tasks.list(other, viewer, rules, asked.today, asked.through, asked.wish.spare_days)
   proof_only(identical(first, second))
 }
 

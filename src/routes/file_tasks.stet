@@ -6,6 +6,7 @@ import ../days
 import ../destination { Destination, Name }
 import ../document
 import ../placement { Capacity, Placement }
+import ../spare { SpareDays }
 import ./plans { ItemView, PlanView, Wish }
 
 pub data Late { first_day: Date }
@@ -34,6 +35,7 @@ pub fn list(
   rules: Destination,
   today: Date,
   through: Date,
+  spare_days: SpareDays,
 ) -> List<Task> {
   proved require viewer.acts_as(opened.capacity, opened.file)
 
@@ -63,8 +65,9 @@ pub fn list(
   if file.is_withdrawn or has_left(file, today) { return [] }
 
   var found: List<Task> = match opened.capacity {
-    :agent => preparations(file, rules, today, through)
-    :nurse => preparations(file, rules, today, through).filter(it => it.work is not :set_terms)
+    :agent => preparations(file, rules, today, through, spare_days)
+    :nurse =>
+      preparations(file, rules, today, through, spare_days).filter(it => it.work is not :set_terms)
     :verifier => verifications(file, viewer.id)
     :employer | :compliance => []
   }
@@ -98,14 +101,20 @@ fn has_left(file: Placement, today: Date) -> Bool {
   file.next_signer() is none and file.terms.departure is some(window) and window.last_day < today
 }
 
-fn preparations(file: Placement, rules: Destination, today: Date, through: Date) -> List<Task> {
+fn preparations(
+  file: Placement,
+  rules: Destination,
+  today: Date,
+  through: Date,
+  spare_days: SpareDays,
+) -> List<Task> {
   claim every task in result { task.work is not :verify(_) | :sign }
 
   var found = List<Task>()
   plan: PlanView? = plans.plan_view(
     rules,
     file,
-    Wish { not_before: none, days: none },
+    Wish { not_before: none, days: none, spare_days },
     today,
   ) catch refusal {
     found.push(Task { work: :no_plan(NoPlan { error: refusal.client_code() }), due: today })

@@ -10,6 +10,7 @@ import server/verbs { Verbs }
 import ../access { Viewer }
 import ../days { Day, end_of_time }
 import ../placement { Placement }
+import ../spare { SpareDays }
 import ../state { database, State }
 import ./file_tasks { Work }
 import ./paging { Page, PageSize, Wanted }
@@ -21,7 +22,7 @@ pub fn add_routes(edit router: http.Router<Text>) {
 
 const usual_days_ahead = 7
 
-data Horizon is http.Query { through: Date? }
+data Horizon is http.Query { through: Date?, spare_days: SpareDays = 0 }
 
 fn Horizon.last_day(self, today: Date) -> Date {
   day = @through else days.date_of(today.day_number() + usual_days_ahead)
@@ -68,7 +69,7 @@ fn show(
 ) -> Page<TaskView> {
   today = days.today(Clock.now())
   database.read(request, state => {
-    page_for(state, access.viewer_for(state, caller), wanted, today, horizon.last_day(today))
+    page_for(state, access.viewer_for(state, caller), wanted, today, horizon)
   })
 }
 
@@ -77,7 +78,7 @@ fn page_for(
   viewer: Viewer,
   wanted: Wanted,
   today: Date,
-  through: Date,
+  horizon: Horizon,
 ) -> Page<TaskView> {
   ids = if viewer.is_staff() {
     state.files.all().keys()
@@ -85,8 +86,12 @@ fn page_for(
     state.files.all_with_key(it => it.party, viewer.id).keys()
   }
 
+  through = horizon.last_day(today)
   var shortlist = Shortlist { after: Place.from_cursor(wanted.from), limit: wanted.limit }
-  for id in ids { shortlist.add(tasks_for(state, viewer, id, today, through)) }
+  for id in ids {
+    shortlist.add(tasks_for(state, viewer, id, today, through, horizon.spare_days))
+  }
+
   shortlist.to_page()
 }
 
@@ -96,11 +101,12 @@ pub fn tasks_for(
   id: Str,
   today: Date,
   through: Date,
+  spare_days: SpareDays,
 ) -> List<Listed> {
   // An employer who has lost that role is still in the index of a file's parties.
   opened = access.open(state, viewer, id, :read) catch error.Error { status: 404, .. } { return [] }
   file = opened.file
-  found = file_tasks.list(opened, viewer, state.current_rules(file), today, through)
+  found = file_tasks.list(opened, viewer, state.current_rules(file), today, through, spare_days)
   name_key = unicode.name_key(file.nurse.name)
   found.map(task => {
     Listed {
