@@ -10,7 +10,7 @@ const copies_of_each = 5
 
 data Stage { status: Text }
 data File is Json { id: Text, status: Text, revision: Int, stages: List<Stage> }
-data Item { advice: Text, apply_by: Text? }
+data Item { advice: Text, apply_on: Text, apply_by: Text? }
 data Plan is Json { first_day: Text, documents: List<Item> }
 
 data Refusal is Json { error: Text }
@@ -18,6 +18,16 @@ data Refusal is Json { error: Text }
 fn refusal(api: web.Client, path: Url) -> Text {
   :response(response) = api.send(path, web.Request {}) else panic("the server didn't answer")
   json.decode<Refusal>(response.body).error
+}
+
+// Expects some of the plan's applications to go in sooner, and no more of them.
+fn check_spare_days(api: web.Client, id: Str, not_before: Str) {
+  usual = api.get_json<Plan>("/files/{id}/plan?not_before={not_before}").documents
+  moved = api.get_json<Plan>("/files/{id}/plan?not_before={not_before}&spare_days=60").documents
+  if moved.size != usual.size { panic("spare days changed the number of applications") }
+  if moved.map(it => copy it.apply_on) >= usual.map(it => copy it.apply_on) {
+    panic("spare days brought nothing forward")
+  }
 }
 
 fn document_name(step: Int) -> Text { step.zero_pad(40) }
@@ -49,8 +59,11 @@ fn main() {
     panic("the plan has no renewal")
   }
 
-  if agent.get_json<Worklist>("/worklist?through=9999-12-31&limit=200").items.size < step_count {
-    panic("the worklist lacks an application")
+  check_spare_days(nurse, id, "2020-01-01")
+  for spare_days in [0, 60] {
+    tasks =
+      agent.get_json<Worklist>("/worklist?through=9999-12-31&spare_days={spare_days}&limit=200")
+    if tasks.items.size < step_count { panic("the worklist lacks an application") }
   }
 
   latest_plan: Url = "/files/{id}/plan?not_before=9000-12-31"
@@ -62,6 +75,8 @@ fn main() {
       if plan.documents.count(it => it.apply_by is not none) != step_count {
         panic("a document has no deadline")
       }
+
+      check_spare_days(nurse, id, "9000-12-31")
     }
 
     body = json.object()

@@ -3,6 +3,7 @@
 import exec
 import json { Json }
 import time
+import web
 import ./driver { appoint, Destination, enter, put, start, Step, Worklist }
 
 const file_count = 1_000
@@ -26,6 +27,23 @@ fn route() -> Destination {
 // The date that's this many days from today.
 fn on(offset: Int) -> Text { "{time.date(Clock.now() + 24h * offset)}" }
 
+fn time_pages(agent: web.Client, spare_days: Int) {
+  var seen = Set<Text>(), from = ""
+  for page_number in 1..=3 {
+    began = Clock.monotonic()
+    page = agent.get_json<Worklist>(
+      "/worklist?through=9999-12-31&spare_days={spare_days}&limit={page_size}&from={from}"
+    )
+    took = Clock.monotonic() - began
+    Console.print("page {page_number} took {took}, with {spare_days} spare days")
+    if took >= 2s { panic("a page took two seconds or more") }
+
+    for task in page.items { seen.add(json.encode(task)) }
+    if seen.size != page_number * page_size { panic("a page is short, or repeats a task") }
+    from = page.next else panic("the worklist ended early")
+  }
+}
+
 fn main() {
   server = start()
   agent = appoint(enter("/login", "admin"), "agnes", "agent")
@@ -44,18 +62,6 @@ fn main() {
     }
   }
 
-  var seen = Set<Text>(), from = ""
-  for page_number in 1..=3 {
-    began = Clock.monotonic()
-    page = agent.get_json<Worklist>("/worklist?through=9999-12-31&limit={page_size}&from={from}")
-    took = Clock.monotonic() - began
-    Console.print("page {page_number} took {took}")
-    if took >= 2s { panic("a page took two seconds or more") }
-
-    for task in page.items { seen.add(json.encode(task)) }
-    if seen.size != page_number * page_size { panic("a page is short, or repeats a task") }
-    from = page.next else panic("the worklist ended early")
-  }
-
+  for spare_days in [0, 60] { time_pages(agent, spare_days) }
   if exec.stop(server, :term, 10s) is not :exited(0) { panic("the server didn't stop cleanly") }
 }
