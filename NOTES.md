@@ -6,6 +6,10 @@
   to 66 booked and 30 spare days, a 30-day medical would run out on day 59. Rule 2 is kept, so such an
   application is held back, here to 23 spare days, along with any that has to last for it or wait for it. The
   rest move in full. The reply doesn't say that one got fewer days than were asked for.
+- **Does rule 17 reach from one day's plan to the next?** It's held for each request, against the same request
+  without spare days. Across requests, the ticket's dates could have her apply without end for a copy that she'd
+  just lodged, so that's stopped (see below). But where a renewal can't be avoided, plans needn't have the fewest
+  applications, so following one with spare days can still, rarely, take more in all, or fewer.
 
 ## Rules that must always hold
 1. No stage of my file clears unless its documents are verified, and valid on every date that it
@@ -70,7 +74,8 @@
 - A plan counts on documents that aren't verified yet, and expects an overdue one today.
 - A delay or a renewal may be planned for the last day that's in time, so enter cautious processing times,
   or ask for spare days.
-- Spare days keep each of a plan's applications, even a renewal that the earlier dates could do without.
+- With spare days, an application that the earlier dates can do without is left out. If it saves an application,
+  the plan also counts on copies on file that it otherwise wouldn't, and a worklist chases those like any other.
 - With spare days, if a step would fall between two copies of a prerequisite, the earlier copy is held back
   to cover it if it can be. Otherwise the step waits for the later one.
 - An empty `spare_days` gets 400, and isn't taken as left out.

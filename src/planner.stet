@@ -155,7 +155,7 @@ fn fewest_items(destination: Str, supplies: [Supply], window: Span) -> List<Item
   options.min_by(items => applications(items)) else fail TooManyApplications {}
 }
 
-fn applications(items: [Item]) -> Int { items.count(item => item.number is none) }
+pub fn applications(items: [Item]) -> Int { items.count(item => item.number is none) }
 
 // Returns the items in the order of their applications, with a prerequisite first in a tie. `timed`
 // suggests days of issue for new copies, and which copies on file to use.
@@ -173,7 +173,7 @@ fn choose_items(destination: Str, supplies: [Supply], window: Span, timed: Timin
   }
 
   bring_forward(supplies, edit items)
-  still_needed(supplies, window, items).sorted_by(item => item.certificate.applied)
+  still_needed(supplies.map(source => copy source.step), window, items, item => item.number is none)
 }
 
 // A step may have been timed for one copy of a prerequisite, when the plan has an earlier one too.
@@ -198,15 +198,20 @@ fn bring_forward(supplies: [Supply], edit items: List<Item>) {
 }
 
 // Once a step is brought forward, a renewal that was planned for it may have no use, and then nor
-// may that renewal's own prerequisites.
-fn still_needed(supplies: [Supply], window: Span, items: [Item]) -> List<Item> {
+// may that renewal's own prerequisites. Of a document's copies that `may_go`, the last are tried
+// first. Returns the rest in the order of their applications, with a prerequisite first in a tie.
+pub fn still_needed(
+  steps: [Step],
+  window: Span,
+  items: [Item],
+  may_go: fn(Item) -> Bool,
+) -> List<Item> {
   var kept = List<Item>(), needs = Map<Name, List<Span>>()
-  for source in reverse supplies {
-    step = source.step
+  for step in reverse steps {
     needed = DaySet.of(needs.get_or_insert(step.document, []))
     var copies = items.filter(item => item.certificate.document == step.document)
     for at in reverse 0..copies.size {
-      if copies[at].number is not none { continue }
+      if not may_go(copies[at]) { continue }
       others = copies[..at] + copies[at + 1..]
       if meets_needs(step, others, needed, window) { copies = others }
     }
@@ -218,7 +223,7 @@ fn still_needed(supplies: [Supply], window: Span, items: [Item]) -> List<Item> {
     kept = copies + kept
   }
 
-  kept
+  kept.sorted_by(item => item.certificate.applied)
 }
 
 fn meets_needs(step: Step, copies: [Item], needed: DaySet, window: Span) -> Bool {
@@ -292,7 +297,7 @@ fn best_on_file(source: Supply, wanted: Span, preferred: [Certificate]) -> OnFil
     )
 }
 
-fn item_on_file(destination: Str, found: OnFile) -> Item {
+pub fn item_on_file(destination: Str, found: OnFile) -> Item {
   advice: Advice = if found.document.issue is none {
     :wait
   } else if found.document.review is not :verified {

@@ -22,17 +22,42 @@ pub fn bring_forward(
 ) -> Plan {
   if spare_days == 0 { return planned }
 
-  steps = destination.steps
-  var moves = planned.items.map(item => {
-    Move { item, days: if item.number is none { spare_days } else { 0 } }
-  })
-
-  settle(edit moves, steps, planned.window, today)
-  items = moves.map(Move.to_item).sorted_by(item => {
+  (steps, window) = (destination.steps, planned.window)
+  var moves = planned.items.map(item => Move.of(item, spare_days))
+  settle(edit moves, steps, window, today)
+  moved = moves.map(Move.to_item).sorted_by(item => {
     (item.certificate.applied, position_of(item.certificate.document, steps))
   })
 
-  planner.checked_plan(destination, documents, today, planned.window, items)
+  // A copy that she got early may be of no use on the plan's own dates. If it didn't count here,
+  // she'd be told to apply for it again each time that she asked.
+  unused = unused_on_file(moved, destination, documents, today)
+  var further = unused.map(item => Move.of(item, 0))
+    + moves.map(move => Move.of(move.to_item(), spare_days - move.days))
+  settle(edit further, steps, window, today)
+  trimmed = planner.still_needed(
+    steps,
+    window,
+    further.map(Move.to_item),
+    item => item.number is none or unused.has(item),
+  )
+
+  items = if planner.applications(trimmed) < planner.applications(moved) { trimmed } else { moved }
+  planner.checked_plan(destination, documents, today, window, items)
+}
+
+// The copies on file that aren't among these items, though they'd clear with them.
+fn unused_on_file(
+  items: [Item],
+  destination: Destination,
+  documents: [Document],
+  today: Date,
+) -> List<Item> {
+  unused = supply.forecast(destination, documents, today)
+    .flat_map(source => source.on_file.map(found => planner.item_on_file(destination.name, found)))
+    .filter(item => not items.has(item))
+  held = validity.cleared(destination.steps, (items + unused).map(item => copy item.certificate))
+  unused.filter(item => held.has(item.certificate))
 }
 
 fn position_of(document: Str, steps: [Step]) -> Int {
@@ -41,6 +66,10 @@ fn position_of(document: Str, steps: [Step]) -> Int {
 
 // One of the plan's items, and how many days sooner it comes.
 type Move { item: Item, days: SpareDays }
+
+fn Move.of(item: Item, spare_days: SpareDays) -> Move {
+  Move { item, days: if item.number is none { spare_days } else { 0 } }
+}
 
 fn Move.is_for(self, step: Step) -> Bool { @item.certificate.document == step.document }
 

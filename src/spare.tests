@@ -27,6 +27,10 @@ fn Puzzle.is_in_time(self, papers: [Paper], window: Span) -> Bool {
   @good_papers(papers).size == papers.size and @can_leave(papers, window.first, window.last)
 }
 
+fn Plan.has_fewer_than(self, other: Plan) -> Bool {
+  @items.count(it => it.number is none) < other.items.count(it => it.number is none)
+}
+
 // The rule as it was asked for, which doesn't look at when a document runs out.
 fn Puzzle.simply_moved(self, planned: Plan, spare_days: Int) -> List<Paper> {
   var moved = List<Paper>()
@@ -65,8 +69,9 @@ test "each application moves by all of the spare days, wherever that leaves ever
     planned = puzzle.planned() else continue
     for spare_days in [1, 2, 5, asked] {
       expected = puzzle.simply_moved(planned, spare_days)
-      if puzzle.is_in_time(expected, planned.window) {
-        expect puzzle.papers_of(puzzle.with_spare_days(planned, spare_days)) == expected
+      moved = puzzle.with_spare_days(planned, spare_days)
+      if puzzle.is_in_time(expected, planned.window) and not moved.has_fewer_than(planned) {
+        expect puzzle.papers_of(moved) == expected
       }
     }
   }
@@ -94,8 +99,12 @@ test "with one copy of each document, no applications that were held back could 
 ) {
   for puzzle in small_puzzles(seed) {
     planned = puzzle.planned() else continue
-    if planned.items.size > puzzle.destination.steps.size { continue }
-    papers = puzzle.papers_of(puzzle.with_spare_days(planned, spare_days))
+    moved = puzzle.with_spare_days(planned, spare_days)
+    if planned.items.size > puzzle.destination.steps.size or moved.has_fewer_than(planned) {
+      continue
+    }
+
+    papers = puzzle.papers_of(moved)
     wished = puzzle.simply_moved(planned, spare_days)
     held_back = papers.filter(paper => not wished.has(paper))
 
@@ -111,13 +120,12 @@ test "with one copy of each document, no applications that were held back could 
   }
 }
 
-// A document's items, with their deadlines. Those on file come first.
-fn Puzzle.copies_of(self, planned: Plan, step: Step) -> List<(Item, Day?)> {
+// The plan's new applications for one document, with their deadlines.
+fn Puzzle.applications_for(self, planned: Plan, step: Step) -> List<(Item, Day?)> {
   last_days = deadlines.of_plan(planned, @destination, @documents, date(today))
   List
     .filled_by(planned.items.size, at => (copy planned.items[at], last_days[at]))
-    .filter(((item, _)) => item.certificate.document == step.document)
-    .sorted_by(((item, _)) => item.number else Int.max_value())
+    .filter(((item, _)) => item.number is none and item.certificate.document == step.document)
 }
 
 test "each application keeps its advice and its deadline, and is never later" (
@@ -129,15 +137,59 @@ test "each application keeps its advice and its deadline, and is never later" (
   for puzzle in small_puzzles(seed) + large {
     planned = puzzle.planned() else continue
     moved = puzzle.with_spare_days(planned, spare_days)
+    expect planned.items.all(item => item.number is none or moved.items.has(item))
+    expect moved.items.size == planned.items.size or moved.has_fewer_than(planned)
+    expect moved.items.map(item => item.certificate.applied).is_sorted()
     for step in puzzle.destination.steps {
-      (before, after) = (puzzle.copies_of(planned, step), puzzle.copies_of(moved, step))
-      expect after.size == before.size
-      for at, (was, deadline) in before {
-        now = after[at].0
-        expect now.advice == was.advice and now.number == was.number and after[at].1 == deadline
-        expect 0 <= was.certificate.applied - now.certificate.applied <= spare_days
-        expect was.number is none or now == was
+      before = puzzle.applications_for(planned, step)
+      var matched = 0
+      for at, (now, deadline) in puzzle.applications_for(moved, step) {
+        expect deadline == before[at].1
+        skipped = before[matched..].find_where(((was, _)) => {
+          now.advice == was.advice
+            and 0 <= was.certificate.applied - now.certificate.applied <= spare_days
+        }) else panic("the plan had no such application")
+
+        matched += skipped + 1
       }
+    }
+  }
+}
+
+// Each day she asks for a plan for this window, and makes its applications for that day. Returns
+// how many she made.
+fn Puzzle.follow_daily(self, window: Span, spare_days: SpareDays) -> Int {
+  var documents = copy @documents
+  for day in today..=window.first {
+    loop {
+      usual = planner.plan(@destination, documents, date(day), date(window.first), @length)
+      expect usual.window == window
+      moved = bring_forward(usual, @destination, documents, date(day), spare_days)
+      next = moved.items.first_where(it => it.number is none and it.certificate.applied == day)
+        else break
+      documents.push(Document { ..applied(next.certificate.document, day), obtained_for: "here" })
+    }
+
+    for edit one in documents {
+      step = @destination.step_for(one.name) else panic("it's no step")
+      if one.issue is none and one.applied_on.day_number() + step.processing_days <= day {
+        one.issue = Issue { issued_on: date(day) }
+      }
+    }
+  }
+
+  documents.size - @documents.size
+}
+
+test "asking each day keeps her window, and takes no more applications if one copy of each will do" (
+  seed: u64,
+  spare_days: SpareDays,
+) {
+  for puzzle in small_puzzles(seed) {
+    planned = puzzle.planned() else continue
+    made = puzzle.follow_daily(planned.window, spare_days)
+    if planned.items.size == puzzle.destination.steps.size {
+      expect made <= planned.items.count(item => item.number is none)
     }
   }
 }
@@ -210,4 +262,33 @@ test "a step doesn't move to the days between an old prerequisite and its renewa
 test "a run of renewals is held back without a gap" {
   steps: Steps = [step("swab", 0, 1).as_prerequisite(), step("visa", 198, 7, ["swab"])]
   expect outline(steps, [], 500, 60) == outline(steps, [], 500, 0)
+}
+
+test "a copy that she got early isn't applied for again, though the plan's own dates can't use it" {
+  steps: Steps = [
+    step("photo", 2, 5).as_prerequisite(),
+    step("swab", 0, 3, ["photo"]).as_prerequisite(),
+    step("visa", 3, 14, ["swab"]),
+  ]
+  expect outline(steps, [], 13, 16) == "photo 0, swab 2, visa 3, swab 4"
+
+  lodged = [applied("photo", 0)]
+  expect outline(steps, lodged, 13, 0) == "photo 8, swab 10, visa 10, swab 13"
+  expect outline(steps, lodged, 13, 16) == "swab 2, visa 3, swab 4"
+
+  // It's only counted if that saves an application.
+  expect outline(steps, lodged, 13, 1) == "photo 7, swab 9, visa 9, swab 12"
+}
+
+test "a renewal that the earlier dates have no use for is left out" {
+  steps: Steps = [
+    Step { ..step("swab", 0, 3), margin_days: 1 },
+    step("police", 3, 8),
+    step("licence", 2, 6, ["swab", "police"]).as_prerequisite(),
+    step("visa", 1, 4, ["swab", "police", "licence"]),
+  ]
+  destination = Destination { name: "here", steps }
+  puzzle = Puzzle { destination, documents: [], not_before: 50, length: 2 }
+  window = Span { first: 50, last: 51 }
+  expect puzzle.follow_daily(window, 0) == 6 and puzzle.follow_daily(window, 3) == 6
 }
