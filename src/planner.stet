@@ -4,7 +4,7 @@ import time { Date }
 import ./attainable
 import ./day_set { DaySet }
 import ./days { Day, end_of_time, Span }
-import ./destination { Destination, Name, Step, Steps }
+import ./destination { Destination, is_ordered, Name, Step, Steps }
 import ./document { Document }
 import ./placement { max_documents }
 import ./supply { OnFile, Supply }
@@ -157,9 +157,29 @@ fn fewest_items(destination: Str, supplies: [Supply], window: Span) -> List<Item
 
 pub fn applications(items: [Item]) -> Int { items.count(item => item.number is none) }
 
+// How many times she applies for the document on this day or later.
+spec fn applications_from(items: [Item], document: Str, day: Int) -> Int {
+  items.count(item => {
+    item.number is none
+      and item.certificate.document == document
+      and item.certificate.applied >= day
+  })
+}
+
+// With the items of `now` in place of those of `was`, she applies for nothing later or more often.
+pub spec fn asks_no_more(now: [Item], was: [Item]) -> Bool {
+  every document: Name {
+    every day: Int {
+      applications_from(now, document, day) <= applications_from(was, document, day)
+    }
+  }
+}
+
 // Returns the items in the order of their applications, with a prerequisite first in a tie. `timed`
 // suggests days of issue for new copies, and which copies on file to use.
 fn choose_items(destination: Str, supplies: [Supply], window: Span, timed: Timing) -> List<Item> {
+  proved require supply.are_ordered(supplies)
+
   var items = List<Item>(), needs = Map<Name, List<Span>>()
   for source in reverse supplies {
     needed = DaySet.of(needs.get_or_insert(source.step.document, []))
@@ -206,11 +226,22 @@ pub fn still_needed(
   items: [Item],
   may_go: fn(Item) -> Bool,
 ) -> List<Item> {
+  proved require is_ordered(steps)
+  claim asks_no_more(result, items)
+
   var kept = List<Item>(), needs = Map<Name, List<Span>>()
-  for step in reverse steps {
+  for done, step in reverse steps {
+    invariant asks_no_more(kept, items)
+    invariant every item in kept {
+      any later in done..steps.size { steps[later].document == item.certificate.document }
+    }
+
     needed = DaySet.of(needs.get_or_insert(step.document, []))
     var copies = items.filter(item => item.certificate.document == step.document)
     for at in reverse 0..copies.size {
+      invariant asks_no_more(copies, items)
+      invariant every item in copies { item.certificate.document == step.document }
+
       if not may_go(copies[at]) { continue }
       others = copies[..at] + copies[at + 1..]
       if meets_needs(step, others, needed, window) { copies = others }

@@ -3,6 +3,7 @@
 // would leave a need unmet. The plan's own dates meet every need, so it never has to give back
 // more.
 import time { Date }
+import ./attainable
 import ./day_set { DaySet }
 import ./days { Day, end_of_time, Span }
 import ./destination { Destination, Name, Step }
@@ -20,25 +21,32 @@ pub fn bring_forward(
   today: Date,
   spare_days: SpareDays,
 ) -> Plan {
+  claim if spare_days == 0 { identical(result, old planned) }
+
+  // She applies for nothing later, or more often.
+  claim planner.asks_no_more(result.items, (old planned).items)
+
+  // She can still leave in the same window. That holds because the new dates are checked.
+  claim result.window == (old planned).window
+  claim if spare_days > 0 {
+    attainable.can_have(result.certificates(), destination, documents, today)
+      and attainable.can_leave(result.certificates(), destination, result.window)
+  }
+
   if spare_days == 0 { return planned }
 
   (steps, window) = (destination.steps, planned.window)
-  var moves = planned.items.map(item => Move.of(item, spare_days))
-  settle(edit moves, steps, window, today)
-  moved = moves.map(Move.to_item).sorted_by(item => {
-    (item.certificate.applied, position_of(item.certificate.document, steps))
-  })
+  moves = settled(planned.items.map(item => Move.of(item, spare_days)), steps, window, today)
+  moved = in_order(to_items(moves), steps)
 
   // A copy that she got early may be of no use on the plan's own dates. If it didn't count here,
   // she'd be told to apply for it again each time that she asked.
   unused = unused_on_file(moved, destination, documents, today)
-  var further = unused.map(item => Move.of(item, 0))
-    + moves.map(move => Move.of(move.to_item(), spare_days - move.days))
-  settle(edit further, steps, window, today)
+  further = settled(with_unused(moves, unused, spare_days), steps, window, today)
   trimmed = planner.still_needed(
     steps,
     window,
-    further.map(Move.to_item),
+    to_items(further),
     item => item.number is none or unused.has(item),
   )
 
@@ -53,15 +61,34 @@ fn unused_on_file(
   documents: [Document],
   today: Date,
 ) -> List<Item> {
+  claim every item in result { item.number is not none }
+
   unused = supply.forecast(destination, documents, today)
-    .flat_map(source => source.on_file.map(found => planner.item_on_file(destination.name, found)))
+    .flat_map(source => copy source.on_file)
+    .map(found => planner.item_on_file(destination.name, found))
     .filter(item => not items.has(item))
   held = validity.cleared(destination.steps, (items + unused).map(item => copy item.certificate))
   unused.filter(item => held.has(item.certificate))
 }
 
-fn position_of(document: Str, steps: [Step]) -> Int {
-  steps.find_where(step => step.document == document) else panic("each document has a step")
+// Starts again from the new dates, with the spare days that each application has left.
+fn with_unused(moves: [Move], unused: [Item], spare_days: SpareDays) -> List<Move> {
+  proved require every item in unused { item.number is not none }
+  claim planner.asks_no_more(unmoved(result), unmoved(moves))
+
+  unused.map(item => Move.of(item, 0))
+    + moves.map(move => Move.of(move.to_item(), spare_days - move.days))
+}
+
+// Sorts by the day of application, with ties in the order of the steps.
+fn in_order(items: [Item], steps: [Step]) -> List<Item> {
+  claim planner.asks_no_more(result, items)
+
+  items.sorted_by(item => {
+    position = steps.find_where(step => step.document == item.certificate.document)
+      else panic("each document has a step")
+    (item.certificate.applied, position)
+  })
 }
 
 // One of the plan's items, and how many days sooner it comes.
@@ -101,15 +128,25 @@ fn Move.certificate(self) -> Certificate {
 
 fn Move.to_item(self) -> Item { Item { ..@item, certificate: @certificate() } }
 
+spec fn unmoved(moves: [Move]) -> [Item] { moves.map(move => move.item) }
+
+fn to_items(moves: [Move]) -> List<Item> {
+  claim planner.asks_no_more(result, unmoved(moves))
+
+  moves.map(Move.to_item)
+}
+
 // Takes spare days back until every need is met. A copy that's held back may keep another step
 // waiting, which then needs its other prerequisites for longer, so this goes in rounds.
-fn settle(edit moves: List<Move>, steps: [Step], window: Span, today: Date) {
+fn settled(take moves: List<Move>, steps: [Step], window: Span, today: Date) -> List<Move> {
+  claim unmoved(result) == unmoved(old moves)
+
   for step in steps { last_for_departure(edit moves, step, window) }
   loop {
     wait_for_prerequisites(edit moves, steps, today)
     days_before = moves.sum(it => Int(it.days))
     last_for_later_steps(edit moves, steps)
-    if moves.sum(it => Int(it.days)) == days_before { return }
+    if moves.sum(it => Int(it.days)) == days_before { return moves }
   }
 }
 
