@@ -60,6 +60,8 @@ pub fn stranger_learns_nothing(
   first = answers(state, viewer, asked)
   state.files.put(id, Private(file.nurse.id, file))
   second = answers(state, viewer, asked)
+
+  // Each route is taken by itself, so that a failure names the one that leaks.
   prove identical(first.file, second.file)
   prove identical(first.history, second.history)
   prove identical(first.plan, second.plan)
