@@ -49,7 +49,7 @@ Anyone may make an account, and the administrator gives out the roles `agent`, `
 | `PUT /destinations/:name` | agent | `steps` |
 | `POST /files` | agent | `nurse` (her account's name), `destination` |
 | `GET /files`, `GET /files/:id` | nurse, staff, employer | |
-| `GET /files/:id/plan?not_before=DATE&days=N` | nurse, staff | |
+| `GET /files/:id/plan?not_before=DATE&days=N&spare_days=N` | nurse, staff | |
 | `GET /files/:id/history` | nurse, staff | |
 | `PUT /files/:id/destination` | agent | `destination` |
 | `PUT /files/:id/contract` | agent | `employer`, `pay` (`amount`, `currency`, `per`), `workplace`, `months` |
@@ -59,7 +59,7 @@ Anyone may make an account, and the administrator gives out the roles `agent`, `
 | `POST /files/:id/documents/:number/verify` or `/reject` | verifier | |
 | `POST /files/:id/sign` | verifier, employer, compliance, nurse | `revision`, from the file as they read it |
 | `POST /files/:id/withdraw` | nurse | |
-| `GET /worklist?through=DATE` | signed in | |
+| `GET /worklist?through=DATE&spare_days=N` | signed in | |
 
 A change to a file replies with the file, and is safe to repeat under an `idempotency-key` header. An
 error has a code in `error`, and a `message`. Lists take `limit`, and the last page's `next` as `from`.
@@ -98,6 +98,27 @@ the length that was asked for. It's left out if the window can be met with no ne
 being processed may have to begin again, and the renewals may not fit in the file. So apply on `apply_on`
 if you can.
 
+**Spare days** give her some time in hand. A plan or a worklist takes `spare_days`, from 0 to 60, which is 0
+if it's left out and isn't stored. Each new application comes forward by that many days, but not to before
+today, or before its prerequisites are issued. Its `issued_on` and `valid_through` move with it, and `last_day`
+follows. Documents on file, `first_day`, the advice and `apply_by` stay as they were. For the file above:
+
+```sh
+call $nurse GET "/files/$file/plan?spare_days=7"
+call $agent GET "/worklist?spare_days=7"
+```
+
+| `apply_on`, in days from today | passport | police | visa | police renewal | medical | `last_day` |
+|-|-|-|-|-|-|-|
+| no spare days | 0 | 9 | 14 | 54 | 71 | 103 |
+| `spare_days=7` | 0 | 2 | 14 | 47 | 64 | 96 |
+| `spare_days=60` | 0 | 0 | 14 | 25 | 48 | 80 |
+
+A document that comes sooner runs out sooner, so **an application gets fewer spare days if it would otherwise
+be out of date when it's needed.** In the last row, the renewal has to last until the visa is issued on day 74,
+and the medical until the window ends on day 80. An application that the earlier dates can do without is left
+out. **The limit:** in a plan with several copies of a document, one may be held back further than it had to be.
+
 **A worklist** has the caller's own tasks, such as:
 
 ```json
@@ -115,13 +136,14 @@ if you can.
 | `verify` | whoever may verify it | An issued document awaits review | `document`, `number` | the booked first day, if any |
 | `sign` | whoever may sign now | The file is ready for its next signature. Read it for its `revision` | | the booked first day, if any |
 
-"The plan" is the file's plan with no query, and `waits_for` lists the prerequisites with no cleared copy
-that's valid today. `through` is seven days from today if it's left out, and a past day counts as today. A
-file has no tasks once it's withdrawn, or its window has passed with all four signatures.
+"The plan" is the file's plan with no query but the worklist's `spare_days`, and `waits_for` lists the
+prerequisites with no cleared copy that's valid today. `through` is seven days from today if it's left out, and
+a past day counts as today. A file has no tasks once it's withdrawn, or its window has passed with all four
+signatures.
 
 Tasks are sorted by `due`, and those without one come last. Ties go by the nurse's name, the file's id, the
 table's order, and then the plan's order or the document's number. Each page of an agent's list plans every
-open file, which takes about 0.4 s for 1,000 files on a 13-step route.
+open file, which takes about 0.4 s for 1,000 files on a 13-step route, or 0.5 s with spare days.
 
 ## What's proved, and what isn't
 The proofs are about calls that return, so they don't rule out a panic. They take the store's word for
@@ -183,6 +205,10 @@ open a window of that length any sooner, or open one at all if the reply is `no_
 processing times as they're entered, and says nothing if the reply is `too_many_renewals`. Her file has
 room for the plan's applications.
 
+**Proved of spare days,** against the plan that the same request gets without them: the window is the same, and
+for each document and each day, she has no more applications on or after that day. So none is later, and there
+are no more of them. With 0 spare days it's the same plan. This says nothing of the plans that she gets later on.
+
 **Proved of a deadline:** if every new application for a document waits past its `apply_by`, no documents
 that she has or could apply for would meet the plan's window. That takes processing times as they're
 entered, and an overdue document as coming today.
@@ -195,8 +221,8 @@ entered, and an overdue document as coming today.
 - Someone with no part in the file gets the same as if it didn't exist. An employer's tasks don't depend on
   its documents, unless the clock is set back to before a recorded issue.
 
-**Checked at run time:** each plan, before it's sent, uses only documents on file and applications from
-today on, and goes through the same tests as real documents.
+**Checked at run time:** each plan, with or without spare days, uses only documents on file and
+applications from today on, and goes through the same tests as real documents.
 
 **Only tested:**
 - That a plan is found which passes that check, and that its advice and its dates in the reply are right.
@@ -204,7 +230,12 @@ today on, and goes through the same tests as real documents.
 - That a plan has no more applications than one copy of each document would take, within the limit
   above. Plans for small routes are compared with a search of every such plan. Routes of up to 40 steps
   are built around such a plan, which the planner has to match or beat.
-- That none of a plan's applications can be skipped, and that `too_many_renewals` isn't said too soon.
+- That none of a plan's applications can be skipped, with no spare days, and that `too_many_renewals` isn't
+  said too soon.
+- That spare days move each application as far as is said above, and leave its advice and `apply_by`, the
+  documents on file and the other kinds of task as they were. The dates are compared with the day-by-day model.
+- That a nurse who asks for spare days each day, and follows the plan, keeps her window. If her first plan has
+  one copy of each document, she makes no more applications than it had.
 - That the window can still be met by applying on `apply_by`, that it's left out only where it should be, and
   that the reply shows the day that was worked out. Deadlines are compared with the day-by-day model.
 - When `late`, `no_plan`, `set_terms`, `chase` and `apply` are listed, and each task's fields.
