@@ -172,11 +172,13 @@ were saved before a rule was added aren't checked again.
   date or the end of the destination's period, whichever is first.
 - The stage of a step that isn't needed at departure is `cleared` if, and only if, a copy has cleared, and
   the step hasn't run out while another calls for it, as above.
-- A stage is `waiting` only with no verified copy, and `needs_renewal` only if no verified copy would do
-  for the departure, or for today if the step has run out. A `blocked` one gives a real lapse, of a copy
-  that would do if any would.
-- Changing the destination removes no document. A verified one counts elsewhere if, and only if, it was
-  reusable when it was recorded, and the new destination calls it reusable.
+- A stage is `waiting` only if she has no verified copy that the destination accepts. It's `needs_renewal`
+  only if no such copy would do for the departure, or for today if the step has run out.
+- A `blocked` stage names a prerequisite that really lapsed. If a copy would do but for a lapse, the lapse
+  that's shown is of such a copy.
+- Changing the destination removes no document. Another destination accepts a verified one if, and only if,
+  it was reusable when it was recorded, and that destination calls it reusable. It still has to clear there,
+  under that destination's prerequisites and validity period.
 - No signature stands unless each of the departure's documents has cleared, and is valid on every day
   that's left of the window, and for its margin. That takes it that the clock is never set back to before
   a recorded issue. A rejection removes the signatures only if that would no longer be so.
@@ -188,8 +190,9 @@ were saved before a rule was added aren't checked again.
 - A signature is accepted and stored if, and only if, it's that person's turn, it names the current
   revision, and the file is ready: not withdrawn, with a contract, valid documents, the destination's
   current steps, and a window that hasn't passed. A reply shows the stored contract with its revision.
-- Its nurse is never refused her file or her withdrawal, and the withdrawal is stored. Here and for a
-  signature, the proof stops at the change that's handed to the store, which fails if the disk does.
+- Once she's signed in, its nurse is never refused her file or her withdrawal, and the withdrawal is stored.
+  Here and for a signature, the proof stops at the change that's handed to the store, which fails if the
+  disk does.
 
 **Proved of who sees a file,** for the routes that read one file, its plan or its history:
 - Only the nurse, the staff and the contract's employer get the file. Anyone else gets the same answer as
@@ -197,32 +200,34 @@ were saved before a rule was added aren't checked again.
 - An employer never gets its documents, plan or history. They learn no more of its documents than the
   stages show, which includes each stage's last valid day and any lapse, and whether a rejection removed
   the signatures.
-- An employer is shown no stages of a withdrawn file, and the same reply whatever its documents are. Every
-  other reader gets a stage for each step.
+- Once she withdraws, her employer is shown no stages, and gets the same reply whatever her documents are.
+  Every other reader gets a stage for each step.
 
-**Proved of a plan:** from the day that it's asked for, no documents that she has or could apply for would
-open a window of that length any sooner, or open one at all if the reply is `no_window`. That takes
-processing times as they're entered, and says nothing if the reply is `too_many_renewals`. Her file has
-room for the plan's applications.
-
-**Proved of spare days,** against the plan that the same request gets without them: the window is the same, and
-for each document and each day, she has no more applications on or after that day. So none is later, and there
-are no more of them. With 0 spare days it's the same plan. This says nothing of the plans that she gets later on.
-
-**Proved of a deadline:** if every new application for a document waits past its `apply_by`, no documents
-that she has or could apply for would meet the plan's window. That takes processing times as they're
-entered, and an overdue document as coming today.
+**Proved of a plan.** These take it that each step needs just its processing time, that an overdue document
+comes today, and that every document that isn't rejected will be verified. The window here begins on
+`first_day`, and lasts for the days that were booked or asked for. It may end before `last_day`.
+- No documents that she has or could apply for would open the window sooner. The search begins on `not_before`,
+  or else on the booked first day, or else today.
+- If the reply is `no_window`, no documents would open one at all. Nothing is proved of `too_many_renewals`.
+- Her file has room for the plan's applications.
+- If every new application for a document waits past its `apply_by`, no documents that she has or could apply
+  for would meet the window.
+- Spare days keep the window, though `last_day` may come sooner. With 0 spare days, the plan is untouched.
+- With spare days, a plan has no application that's later, and no more for any document, than the same request
+  gets without them. That compares two plans on one day. A nurse who asks again as she goes may still make
+  more applications in all.
 
 **Proved of the tasks that one file gives someone:**
 - They have `sign` if, and only if, their signature on its current revision would be accepted.
-- They have `verify` for a document if, and only if, it awaits review, they may verify it, and the nurse
-  hasn't left. A file that she has withdrawn, or left on, gives no task at all.
+- A file gives no task once it's withdrawn, or its window has passed with all four signatures.
+- Until then, they have `verify` for a document if, and only if, it awaits review and they may verify it.
 - Only an agent or the nurse gets any other task, and the nurse never gets `set_terms`.
 - Someone with no part in the file gets the same as if it didn't exist. An employer's tasks don't depend on
   its documents, unless the clock is set back to before a recorded issue.
 
 **Checked at run time:** each plan, with or without spare days, uses only documents on file and
-applications from today on, and goes through the same tests as real documents.
+applications from today on, and has each document valid on every day that it's needed. A plan that failed
+this check would give an error, and wouldn't be shown.
 
 **Only tested:**
 - That a plan is found which passes that check, and that its advice and its dates in the reply are right.
