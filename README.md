@@ -207,7 +207,7 @@ were saved before a rule was added aren't checked again.
 comes today, and that every document that isn't rejected will be verified. The window here begins on
 `first_day`, and lasts for the days that were booked or asked for. It may end before `last_day`.
 - No documents that she has or could apply for would open the window sooner. The search begins on `not_before`,
-  or else on the booked first day, or else today.
+  or else on the booked first day, and never before today.
 - If the reply is `no_window`, no documents would open one at all. Nothing is proved of `too_many_renewals`.
 - Her file has room for the plan's applications.
 - If every new application for a document waits past its `apply_by`, no documents that she has or could apply
