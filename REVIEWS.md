@@ -74,3 +74,68 @@ README.md or NOTES.md names each of these gaps. I saw each one, and it could hur
    `ana`, and be given a file. The only guard is that the agent confirms the name with her.
 8. **A nurse who forgets her password can't read or withdraw her file,** though SPEC.md says that she always can.
    No route resets it.
+
+## 2027-01-09, a second review, at e1f7880
+The code is as the first review found it, and I didn't retry its findings. Steps are written as above. "The three
+steps" are police (5, 45), a prerequisite only; visa (21, 90), which requires it; and medical (3, 30). A document's
+two days are those of its application and its issue.
+
+**What I tried,** all against the built server, with its clock moved:
+- 2,600 generated files, each for about 80 days, with windows that began and passed, documents that came early or
+  late, rejections, edited steps, new destinations, restarts and a clock set back a day. Every status, stage,
+  signature and paged worklist matched a model of my own, which took the server's plan as given.
+- 111,000 plans of 2 to 6 steps, with up to 14 documents on file, against a search of every plan with one copy of
+  each document. None had too many applications for its own window.
+- A search for a slow plan among 35,000 of 40 steps. None took 0.1 s or got a 500.
+- Data saved by two older builds (2dc3f30 and 14d1f8a), which was all kept. Going back to 14d1f8a is refused once
+  it would lose who recorded a document.
+- Midnight in Manila, a new password, logging out, an expired session, another file's cursor, and an `ADMIN_NAME`
+  that someone already has. With the store full (`STET_MEMORY` of 256M or 1G), a nurse could still log in, read and
+  withdraw, even after a restart. With 64M and a full store, logging in got 503.
+
+### Bugs, worst first
+**1. If one document will come a day into the booked window, she can be told to renew everything and miss it.**
+- Input: the three steps, a contract, a verified police clearance (-100, -95) and a verified visa (-90, -69), which
+  lasts through day 20. The plan says to apply for the medical today and leave on days 3 to 20, and the agent books
+  those days. The medical is lodged one day late, on day 1. Ask for the plan and the worklist on that day.
+- Right answer: `keep` the police clearance and the visa, `wait` for the medical, and leave on days 4 to 20. NOTES.md
+  says that a plan is for the booked window, that no plan gets her there sooner (rule 2), and that she makes no
+  needless application (rule 8). A window that has begun is judged on the days that are left. Indeed, when she did
+  nothing more, all four signed on day 4 and the file was `cleared`, with the same booking.
+- What it did: `first_day` is day 27, a week after the booking ends, and all three documents are `renew`. Her worklist
+  has `late` for day 27, and `apply` for a police clearance today and a visa on day 6. It's still so on day 3, with
+  day 29. On day 4 the plan is all `keep`. Only `?days=17` gave the right plan on day 1, and a worklist can't ask
+  for that. README.md's proofs are of a window of the full booked length, but nothing warns that a shorter part of
+  the booking is still open.
+
+**2. A document that's recorded after its step's `reusable` was corrected still gets the old value, for good.**
+- Input: destination `a` has exam (60, 730), with `reusable` false by mistake, and `b` has it with true. Open a file
+  for `a`, and correct `a` to true. Then record and verify an exam (-70, -10), set the file's destination to `a`
+  again, as `set_terms` asks, and move it to `b`.
+- Right answer: `cleared` and `reuse`, by rule 6. NOTES.md says that a document is reused if its step was reusable when
+  it was recorded, and this one's was. It exempts only documents that were already on file at the correction.
+  README.md's proofs go by the file's own copy of the steps, but NOTES.md says that of stages, and not of reuse.
+- What it did: the stage is `waiting`, and the plan has her take the exam again and leave 60 days later. A file that
+  was opened just after the correction reuses the same exam, and the two files show their documents alike.
+- It goes the other way too. A visa that was recorded after its step was corrected to false cleared a file, with all
+  four signatures, for another destination that still called its visa reusable.
+
+### For the owner to decide
+README.md or NOTES.md gives the rule behind each of these. I saw each one, and it could hurt someone.
+1. **Nothing warns that a prerequisite is about to run out under an overdue document.** Take the three steps, with days
+   20 to 26 booked, a verified police clearance (-47, -42), which lasts through day 2, and a visa lodged on day -25.
+   The plan expects the visa "today" on each of days 0 to 2, so it says `keep` for the clearance, as it does on day 0
+   with `spare_days=60`. The visa comes on day 4 and is `blocked`, and she can't leave until day 30. This is the very
+   case that SPEC.md begins with. Should a plan renew a prerequisite while the step that needs it is overdue?
+2. **An expired prerequisite shows `cleared` beside a `blocked` step.** On day 4 of that case, the police stage goes
+   from `needs_renewal` back to `cleared`, though it ran out on day 2 and the visa has to be lodged again. An agent who
+   trusts the stage lodges a second visa that can't clear. The plan does say `renew`.
+3. **An application that's never issued counts as a fresh document for ever.** An agent records a medical's application
+   on day -300, and later records the medical (-300, -297) as a second document, in place of the first one's issue. It
+   has long expired, but the plan says `wait` and has her leave on time. She gets `chase` and never `apply`, and
+   isn't `late` even on her window's last day. Only a verifier can reject the stray entry, and it's on no verifier's list.
+4. **The agency can't close a file.** One that was opened by mistake, or whose nurse has gone, was still `late` and due
+   today on day 400. Such files gather near the top of every agent's worklist, and only the nurse can withdraw them.
+5. **The contract's employer can verify that file's documents,** if the administrator makes them a verifier for a
+   while. They can then read its history too, despite rule 9. With their old role back, they signed as the employer,
+   and the file was `cleared` on a medical that only they had verified.
