@@ -1185,6 +1185,85 @@ test "a nurse who waits until a deadline still leaves on time, and is late a day
   })
 }
 
+// Ana has a police clearance that has expired, and a visa that lasts through day 19.
+fn case_with_visa() -> Case {
+  case = case_with_contract(three_steps)
+  case.add_verified("police", on(-101), on(-96))
+  case.add_verified("visa", on(-91), on(-70))
+  case
+}
+
+test "a medical that comes a day into the booking doesn't cost her the rest of it" with scenarios {
+  with_server(() => {
+    case = case_with_visa()
+    _ = (case.book(on(2), on(19)), case.record("medical", on(0)))
+    for query in ["", "spare_days=7"] {
+      expect dates_of(case, query) == [
+        "3 to 19",
+        "keep police -101, valid -96 to -52",
+        "keep visa -91, valid -70 to 19",
+        "wait medical 0, valid 3 to 32",
+      ]
+    }
+
+    expect tasks_of(case.nurse) == ["ana late to 3 due 0"]
+    for query in ["days=18", "not_before={on(2)}"] {
+      expect case.nurse.get("{case.path}/plan?{query}").text_at("first_day") == on(26)
+    }
+
+    first_day = on(3)
+    for _ in 0..3 {
+      wait(day)
+      while follow_plan(case, on(0), first_day) {}
+    }
+
+    case.sign_all()
+  })
+}
+
+test "a plan applies for what the rest of the booking lacks, if her other papers last"
+    with scenarios {
+  with_server(() => {
+    case = case_with_visa()
+    _ = case.book(on(0), on(19))
+    expect dates_of(case, "")[0] == "3 to 19"
+    expect deadlines_of(case) == "keep police -101, keep visa -91, apply medical 0 by 0"
+    expect tasks_of(case.nurse) == ["ana late to 3 due 0", "ana apply medical on 0 [] due 0"]
+
+    _ = case.book(on(0), on(20))
+    expect case.nurse.get("{case.path}/plan").text_at("first_day") == on(26)
+  })
+}
+
+test "nothing is renewed to last beyond the booking" with scenarios {
+  steps = """
+    \{"steps": [
+      \{"document": "visa", "processing_days": 2, "validity_days": 90, "reusable": false},
+      \{"document": "medical", "processing_days": 3, "validity_days": 30, "reusable": true}
+    ]}
+    """
+  with_server(() => {
+    case = open_case(steps)
+    case.add_verified("visa", on(-72), on(-70))
+    _ = case.book(on(2), on(19))
+    expect dates_of(case, "")[0] == "3 to 19"
+    expect deadlines_of(case) == "keep visa -72, apply medical 0 by 0"
+  })
+}
+
+test "a plan is as long as a booking that she'd miss, and is refused if that's too long"
+    with scenarios {
+  with_server(() => {
+    case = open_case(three_steps)
+    _ = case.book(on(10), on(16))
+    expect dates_of(case, "")[0].starts_with("26 to ")
+    expect dates_of(case, "") == dates_of(case, "not_before={on(10)}&days=7")
+
+    _ = case.book(on(60), on(100))
+    expect case.nurse.get("{case.path}/plan").text_at("error") == "no_window"
+  })
+}
+
 fn give_role(name: Str, role: Str) {
   expect log_in("admin").put("/roles/{name}", json.object().put("role", role).finish()).status()
     == 200
