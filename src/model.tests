@@ -268,16 +268,31 @@ pub fn Puzzle.can_leave(self, good: [Paper], first: Int, last: Int) -> Bool {
   })
 }
 
-// Applies for every document on every day, and returns the first day on which a window opens.
-pub fn Puzzle.earliest_departure(self) -> Int? {
+// The good papers that she has if she applies for every document on every day.
+fn Puzzle.every_paper(self) -> List<Paper> {
   var papers = @documents.filter_map(document => @paper_for(document))
   for step in @destination.steps {
     for day in today..horizon { papers.push(new_paper(step, day)) }
   }
 
-  good = @good_papers(papers)
+  @good_papers(papers)
+}
+
+// Returns the first day on which a window opens.
+pub fn Puzzle.earliest_departure(self) -> Int? {
+  good = @every_paper()
   for first in @not_before..horizon {
     if @can_leave(good, first, first + @length - 1) { return first }
+  }
+
+  none
+}
+
+// Takes the puzzle's days as booked, and returns the first from which she can leave until they end.
+pub fn Puzzle.first_booked_day(self) -> Int? {
+  (good, last) = (@every_paper(), @not_before + @length - 1)
+  for first in @not_before..=last {
+    if @can_leave(good, first, last) { return first }
   }
 
   none

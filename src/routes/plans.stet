@@ -5,7 +5,8 @@ import time { Date }
 import server/http { Request, SignedIn }
 import server/verbs { Verbs }
 import ../access { Viewer }
-import ../days { Day }
+import ../attainable
+import ../days { Day, Span }
 import ../deadlines
 import ../destination { Destination }
 import ../placement { Placement }
@@ -14,6 +15,7 @@ import ../spare { SpareDays }
 import ../state { database, State }
 import ../supply { TooShortLived }
 import ../terms { FutureDate, Window }
+import ../validity { Certificate }
 
 pub fn add_routes(edit router: http.Router<Text>) { router.read("GET /files/:id/plan", show) }
 
@@ -69,7 +71,40 @@ pub fn plan_for(state: State, viewer: Viewer, id: Str, wish: Wish, today: Date) 
   plan_view(state.current_rules(file), file, wish, today)
 }
 
+// The day is booked and hasn't passed, and she can get these copies, which are valid from then
+// until the booking ends.
+spec fn can_use_booking(
+  day: Day,
+  copies: [Certificate],
+  rules: Destination,
+  file: Placement,
+  today: Date,
+) -> Bool {
+  file.terms.departure is some(booked)
+    and booked.span().has(day)
+    and day >= today.day_number()
+    and attainable.can_have(copies, rules, file.documents, today)
+    and attainable.can_leave(copies, rules, Span { ..booked.span(), first: day })
+}
+
 pub fn plan_view(rules: Destination, file: Placement, wish: Wish, today: Date) -> PlanView {
+  // Unless she asks for other days, the plan is for the first booked day that she can still use.
+  claim if succeeds and wish.not_before is none and wish.days is none {
+    every copies: List<Certificate> {
+      every day: Day {
+        if can_use_booking(day, copies, rules, file, today) { result.first_day.day_number() <= day }
+      }
+    }
+  }
+
+  claim if succeeds and wish.not_before is none and wish.days is none {
+    if file.terms.departure is some(booked) and result.first_day <= booked.last_day {
+      any copies: List<Certificate> {
+        can_use_booking(result.first_day.day_number(), copies, rules, file, today)
+      }
+    }
+  }
+
   (start, length) = wish.start_and_length(file.terms.departure, today)
   usual = planner.plan(rules, file.documents, today, start, length) catch e {
     fail match e {
