@@ -36,6 +36,7 @@
 16. A worklist tells nobody more than they could read in the files, plans and histories.
 17. Asking for spare days never has me apply for anything later, or more often.
 18. With no spare days, every plan and worklist is as if there were no such option.
+19. If I can still be cleared to leave on a booked day, my plan is for the first such day, unless it's refused.
 
 ## Other rules
 - A stage is each of a destination's steps, and then each of the four signatures. A step needs its
@@ -68,8 +69,11 @@
 - Whether a step that isn't needed at departure has run out is judged on today's date, even after the
   window, since that's when an agent would lodge the next step.
 - With no window booked, the stages are judged for leaving today.
-- A plan is for the booked window, or else for the first of at least 7 days. If a document can't last
-  that long, the reply is `no_window`, and names it.
+- With no booking, or one that has passed, a plan is for the first window of at least 7 days.
+- If a document can't last for the days that were asked for, or all that are left of the booking, the reply is
+  `no_window`, and names it. That's so even if she could use the booking's last few days.
+- If the first booked day that she can use takes more applications than the file has room for, the plan is
+  refused, even if a later day would take fewer.
 - A withdrawn file still gives a plan, though nothing more can be recorded in it.
 - A plan counts on documents that aren't verified yet, and expects an overdue one today.
 - A delay or a renewal may be planned for the last day that's in time, so enter cautious processing times,

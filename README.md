@@ -86,6 +86,11 @@ before the visa is issued, so read the plan before lodging a step.
 **A plan** has a window from `first_day` to `last_day`, and advice for each document: `keep`, `reuse`,
 `verify`, `wait`, `apply`, `delay` or `renew`, with the day to apply on.
 
+Without `not_before` or `days`, it's for **what she can use of the booking.** That begins on the earliest booked
+day, not before today, from which her documents can be valid through the booking's last day, with their margins.
+Nothing is renewed to last any longer. If there's no such day, it's for the first later window that has as many
+days as are left of the booking.
+
 If one copy of each document, on file or new, can reach the window, the plan has no more new
 applications than the best such plan. **The limit:** where a renewal can't be avoided, it may not have the
 fewest possible. The rule is that, from the last step back, each document is held to one copy unless that
@@ -93,10 +98,10 @@ would miss the window, and the rest are renewed as they run out.
 
 **A deadline,** `apply_by`, is on the plan's first new application for each document. It's the last day to
 which every new application for that document can be put off, with the plan's `first_day` still met for
-the length that was asked for. It's left out if the window can be met with no new copy. **Waiting until
-`apply_by` leaves no day to spare, and may cost a renewal.** Other applications may have to move, one that's
-being processed may have to begin again, and the renewals may not fit in the file. So apply on `apply_on`
-if you can.
+the rest of the booking, or the length that was asked for. It's left out if the window can be met with no new
+copy. **Waiting until `apply_by` leaves no day to spare, and may cost a renewal.** Other applications may have
+to move, one that's being processed may have to begin again, and the renewals may not fit in the file. So apply
+on `apply_on` if you can.
 
 **Spare days** give her some time in hand. A plan or a worklist takes `spare_days`, from 0 to 60, which is 0
 if it's left out and isn't stored. Each new application comes forward by that many days, but not to before
@@ -205,10 +210,15 @@ were saved before a rule was added aren't checked again.
 
 **Proved of a plan.** These take it that each step needs just its processing time, that an overdue document
 comes today, and that every document that isn't rejected will be verified. The window here begins on
-`first_day`, and lasts for the days that were booked or asked for. It may end before `last_day`.
+`first_day`. It ends with the booking if the plan is for what's left of that, and otherwise has as many days
+as are left of it, or were asked for. It may end before `last_day`.
+- Without `not_before` or `days`, if any documents that she has or could apply for would let her leave from a
+  booked day through the booking's end, the reply's `first_day` is the first such day from today on, unless the
+  plan is refused. It's never another of the booking's days.
 - No documents that she has or could apply for would open the window sooner. The search begins on `not_before`,
   or else on the booked first day, and never before today.
-- If the reply is `no_window`, no documents would open one at all. Nothing is proved of `too_many_renewals`.
+- If the reply is `no_window`, no documents would open one of the full length at all, though they might open the
+  end of a long booking. Nothing is proved of `too_many_renewals`.
 - Her file has room for the plan's applications.
 - If every new application for a document waits past its `apply_by`, no documents that she has or could apply
   for would meet the window.
@@ -246,9 +256,9 @@ this check would give an error, and wouldn't be shown.
 - When `late`, `no_plan`, `set_terms`, `chase` and `apply` are listed, and each task's fields.
 - That a worklist has the tasks of all of the caller's files, in order, that paging gives each once, and that
   a page for 1,000 files takes under two seconds.
-- That a reply shows the file's status, stages and window as they were worked out, that its plan is for
-  the booked window, that with none booked its stages are for leaving today, and that whether a step has
-  run out goes by today's date.
+- That a reply shows the file's status, stages and window as they were worked out, that a plan for a booking
+  that she'd miss is as long as what's left of it, that with none booked its stages are for leaving today, and
+  that whether a step has run out goes by today's date.
 - That each handler passes on the real caller, today's date and what was sent. Each of a file's routes,
   signing included, is tried as every kind of caller.
 - That the list of files, a worklist as a whole, a write's refusal and a repeated request give nothing

@@ -29,13 +29,15 @@ pub data Plan { window: Span, last_day: Int?, items: List<Item> }
 // The file has no room for the applications that the plan would take.
 pub data TooManyApplications {}
 
-// Plans for the earliest window of at least `length` days, from `not_before` on.
+// Plans for the earliest window of at least `length` days, from `not_before` on. If the first
+// `length` days are booked, and she can still leave on one, it plans for what's left of them.
 pub fn plan(
   destination: Destination,
   documents: [Document],
   today: Date,
   not_before: Date,
   length: Int,
+  is_booked: Bool = false,
 ) -> Plan {
   require today <= not_before, length >= 1
   claim if succeeds { is_workable(destination.steps, result) }
@@ -50,9 +52,11 @@ pub fn plan(
   // Her file has room for each application.
   claim if succeeds { documents.size + applications(result.items) <= max_documents }
 
+  // A window that begins on a booked day ends with the booking, and any other has the full length.
   claim if succeeds {
-    not_before.day_number() <= result.window.first <= end_of_time
-      and result.window.last == result.window.first + length - 1
+    (start, first) = (not_before.day_number(), result.window.first)
+    from = if is_booked and first < start + length { start } else { first }
+    start <= first <= end_of_time and result.window.last == from + length - 1
   }
 
   // No documents that she could get would open a window that long any sooner, or open one at all if
@@ -68,8 +72,20 @@ pub fn plan(
     }
   }
 
+  // Nor would any let her use the rest of a booking from an earlier day.
+  claim every copies: List<Certificate> {
+    every window: Span {
+      if succeeds
+          and supply.will_do(window, not_before.day_number(), length, is_booked)
+          and attainable.can_have(copies, destination, documents, today)
+          and attainable.can_leave(copies, destination, window) {
+        result.window.first <= window.first
+      }
+    }
+  }
+
   supplies = supply.forecast(destination, documents, today)
-  window = supply.earliest_window(supplies, not_before.day_number(), length)
+  window = supply.earliest_window(supplies, not_before.day_number(), length, is_booked)
   items = fewest_items(destination.name, supplies, window)
   if documents.size + applications(items) > max_documents { fail TooManyApplications {} }
   checked_plan(destination, documents, today, window, items)

@@ -312,8 +312,21 @@ pub spec fn allow(supplies: [Supply], copies: [Certificate], window: Span) -> Bo
   }
 }
 
-// Returns the first window of this many days that begins on `not_before` or later.
-pub fn earliest_window(supplies: [Supply], not_before: Day, length: Int) -> Span {
+// The window begins on `not_before` or later, and has `length` days. If the first `length` days are
+// booked, what's left of them will do too.
+pub spec fn will_do(window: Span, not_before: Int, length: Int, is_booked: Bool) -> Bool {
+  not_before <= window.first
+    and (window.last - window.first + 1 >= length
+      or (is_booked and window.first <= not_before + length - 1 <= window.last))
+}
+
+// Returns the first window that will do. One that begins on a booked day ends with the booking.
+pub fn earliest_window(
+  supplies: [Supply],
+  not_before: Day,
+  length: Int,
+  is_booked: Bool = false,
+) -> Span {
   require length >= 1
   claim if fails {
     any supply in supplies {
@@ -324,20 +337,21 @@ pub fn earliest_window(supplies: [Supply], not_before: Day, length: Int) -> Span
   }
 
   claim if succeeds {
-    not_before <= result.first <= end_of_time and result.last == result.first + length - 1
+    from = if is_booked and result.first < not_before + length { not_before } else { result.first }
+    not_before <= result.first <= end_of_time and result.last == from + length - 1
   }
 
   claim every copies: List<Certificate> {
     every window: Span {
       if succeeds
-          and not_before <= window.first
-          and window.last - window.first + 1 >= length
+          and will_do(window, not_before, length, is_booked)
           and allow(supplies, copies, window) {
         result.first <= window.first
       }
     }
   }
 
+  last_asked = not_before + length - 1
   var starts = DaySet.between(not_before, end_of_time)
   for supply in supplies {
     invariant every day: Int {
@@ -346,8 +360,8 @@ pub fn earliest_window(supplies: [Supply], not_before: Day, length: Int) -> Span
 
     invariant every copies: List<Certificate> {
       every window: Span {
-        if not_before <= window.first <= end_of_time
-            and window.last - window.first + 1 >= length
+        if window.first <= end_of_time
+            and will_do(window, not_before, length, is_booked)
             and allow(supplies, copies, window) {
           starts.has(window.first)
         }
@@ -361,10 +375,18 @@ pub fn earliest_window(supplies: [Supply], not_before: Day, length: Int) -> Span
       fail TooShortLived { document: step.document }
     }
 
-    spans = supply.valid_spans().map(span => Span { ..span, last: span.last - days_needed + 1 })
+    spans = supply.valid_spans().map(span => {
+      last_start = span.last - days_needed + 1
+      outlasts_booking = is_booked and span.last >= last_asked + step.margin_days
+      Span { ..span, last: if outlasts_booking { max(last_start, last_asked) } else { last_start } }
+    })
+
     starts = starts.intersection(DaySet.of(spans))
   }
 
   first = starts.first() else panic("new copies of everything allow a departure in the end")
-  Span { first, last: first + length - 1 }
+  Span {
+    first,
+    last: if is_booked and first <= last_asked { last_asked } else { first + length - 1 },
+  }
 }

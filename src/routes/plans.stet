@@ -44,6 +44,10 @@ fn Wish.start_and_length(self, booked: Window?, today: Date) -> (Date, Int) {
   (start, @days else length)
 }
 
+fn Wish.is_for_booking(self, booked: Window?, today: Date) -> Bool {
+  @not_before is none and @days is none and booked is some(window) and window.last_day >= today
+}
+
 pub data ItemView {
   document: Text,
   advice: Advice,
@@ -106,7 +110,8 @@ pub fn plan_view(rules: Destination, file: Placement, wish: Wish, today: Date) -
   }
 
   (start, length) = wish.start_and_length(file.terms.departure, today)
-  usual = planner.plan(rules, file.documents, today, start, length) catch e {
+  is_booked = wish.is_for_booking(file.terms.departure, today)
+  usual = planner.plan(rules, file.documents, today, start, length, is_booked) catch e {
     fail match e {
       TooShortLived(short) => no_window(short.document)
       TooManyApplications(_) => error.conflict(
