@@ -892,6 +892,8 @@ test "spare days are a whole number up to 60, and asking for them changes nothin
   })
 }
 
+data SeenExpiry { document: Text, valid_through: Date, renew_by: Date }
+
 // This is how a client reads a task, so it shares no type with the route.
 data SeenTask is json.Json {
   file: Text,
@@ -904,6 +906,7 @@ data SeenTask is json.Json {
   first_day: Date?,
   apply_on: Date?,
   waits_for: List<Text>?,
+  runs_out: List<SeenExpiry>?,
   due: Date?,
 }
 
@@ -1060,6 +1063,53 @@ test "a worklist chases a document once its processing time has ended" with scen
     for reader in [case.agent, case.nurse] {
       expect tasks_of(reader) == chase + ["ana apply visa on 0 [police] due 39"]
     }
+  })
+}
+
+// What each of the reader's `chase` tasks says will run out.
+fn warnings_of(reader: TestClient) -> List<Text> {
+  worklist_page(reader, "").items.filter(it => it.task == "chase").map(chase => {
+    runs_out = chase.runs_out else panic("a chase has no runs_out")
+    runs_out
+      .map(it => "{it.document} through {day_of(it.valid_through)}, renew by {day_of(it.renew_by)}")
+      .join("; ")
+  })
+}
+
+// Days 20 to 26 are booked, and the visa was applied for 17 days after the police clearance came.
+fn case_with_overdue_visa(steps: Str, applied: Int) -> Case {
+  case = open_case(steps)
+  case.add_verified("police", on(applied - 22), on(applied - 17))
+  _ = (case.record("visa", on(applied)), case.book(on(20), on(26)))
+  case
+}
+
+test "a chase warns that a prerequisite will run out, and the plan is left alone" with scenarios {
+  with_server(() => {
+    case = case_with_overdue_visa(three_steps, -22)
+    expect deadlines_of(case) == "keep police -44, wait visa -22, apply medical 0 by 17"
+    for reader in [case.nurse, case.agent] {
+      expect warnings_of(reader) == ["police through 5, renew by 1"]
+    }
+
+    _ = case.record("police", on(0))
+    expect warnings_of(case.nurse) == ["police through 49, renew by 45"]
+  })
+}
+
+test "a renewal that comes a day too late doesn't put off what will run out" with scenarios {
+  with_server(() => {
+    case = case_with_overdue_visa(three_steps, -25)
+    expect warnings_of(case.nurse) == ["police through 2, renew by -2"]
+    _ = case.record("police", on(-1))
+    expect warnings_of(case.nurse) == ["police through 2, renew by -2"]
+  })
+}
+
+test "a prerequisite that never expires won't run out" with scenarios {
+  with_server(() => {
+    case = case_with_overdue_visa(three_steps.replace(` "validity_days": 45,`, ""), -22)
+    expect case.nurse.get("/worklist").json_at("items.0.runs_out") == "[]"
   })
 }
 
