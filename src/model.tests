@@ -168,6 +168,37 @@ pub fn lapsed_puzzle(seed: u64) -> Puzzle {
   Puzzle { ..lapsed, destination: Destination { name: "here", steps } }
 }
 
+// A short route whose file has many recent copies, of which some are overdue and some can't count.
+// Each step lists its prerequisites in any order.
+pub fn overdue_puzzle(seed: u64) -> Puzzle {
+  var rng = random.new(~seed), steps = short_puzzle(seed).destination.steps.map(step => copy step)
+  var documents = List<Document>()
+  for at, edit step in steps {
+    rng.shuffle(edit step.requires)
+    for _ in 0..1 + rng.below(4) {
+      applied = today - rng.below(11 - 2 * at)
+      issued = applied + rng.below(2)
+      expires_on: Date? = if rng.below(4) == 0 { date(issued + rng.below(20)) } else { none }
+      has_come = issued <= today and rng.below(1 + at) == 0
+      documents.push(Document {
+        name: step.document,
+        obtained_for: if rng.below(4) == 0 { "there" } else { "here" },
+        is_reusable: rng.below(2) == 0,
+        applied_on: date(applied),
+        issue: if has_come { Issue { issued_on: date(issued), expires_on } } else { none },
+        review: if rng.below(8) == 0 { :rejected } else { :pending },
+      })
+    }
+  }
+
+  Puzzle {
+    destination: Destination { name: "here", steps },
+    documents,
+    not_before: today,
+    length: 1,
+  }
+}
+
 // A long route of short-lived documents and a late departure, so that most plans have renewals.
 pub fn renewing_puzzle(seed: u64) -> Puzzle {
   var rng = random.new(seed), steps = List<Step>()
@@ -293,6 +324,17 @@ pub fn Puzzle.first_booked_day(self) -> Int? {
   (good, last) = (@every_paper(), @not_before + @length - 1)
   for first in @not_before..=last {
     if @can_leave(good, first, last) { return first }
+  }
+
+  none
+}
+
+// The first day, from `from` on, without a copy of the document that's on file and can be good.
+pub fn Puzzle.first_lapse(self, document: Str, from: Int) -> Int? {
+  good = @every_paper()
+  held = @documents.filter_map(it => @paper_for(it)).filter(paper => good.has(paper))
+  for day in from..horizon {
+    if not held.any(it => it.document == document and it.issued <= day <= it.expires) { return day }
   }
 
   none
