@@ -108,6 +108,8 @@
   `apply` tasks are due on the `apply_by` of its new plan, and its `verify` tasks on the old first day.
 - A file whose window has passed isn't `rules_changed`, so it gets no `set_terms` for edited steps until
   another window is booked. If its plan is refused, it has `no_plan` and not `late`.
+- `runs_out` counts a prerequisite that's overdue itself as coming today, and doesn't count a copy whose own
+  prerequisite has lapsed for good. It leaves out one whose `renew_by` would be after 9999-12-31.
 - A document that awaits review is a `verify` task even if the plan has no use for it.
 - A worklist sorts nurses' names without regard to case.
 - A worklist's next page begins after the last task that was sent, even if that task has since been done.

@@ -136,7 +136,7 @@ out. **The limit:** in a plan with several copies of a document, one may be held
 | `late` | agent, nurse | The booked window has passed, or the plan's first day is after both today and the booked one | `first_day` | today |
 | `no_plan` | agent, nurse | The plan is refused | `error` | today |
 | `set_terms` | agent | The file is `rules_changed`, or lacks a contract or a window and its plan has no new application | | today |
-| `chase` | agent, nurse | The plan says `wait`, but the processing time ended before today | `document`, `number` | the day that it ended |
+| `chase` | agent, nurse | The plan says `wait`, but the processing time ended before today | `document`, `number`, `runs_out` | the day that it ended |
 | `apply` | agent, nurse | The plan has a new application by `through` | `document`, `apply_on`, `waits_for` | any `apply_by`, if a window is booked |
 | `verify` | whoever may verify it | An issued document awaits review | `document`, `number` | the booked first day, if any |
 | `sign` | whoever may sign now | The file is ready for its next signature. Read it for its `revision` | | the booked first day, if any |
@@ -145,6 +145,18 @@ out. **The limit:** in a plan with several copies of a document, one may be held
 prerequisites with no cleared copy that's valid today. `through` is seven days from today if it's left out, and
 a past day counts as today. A file has no tasks once it's withdrawn, or its window has passed with all four
 signatures.
+
+A plan expects an overdue document today, so **`runs_out` warns of what will expire if it comes later.** It lists
+the document's direct prerequisites, in the order of the steps, and leaves out any that's covered for ever:
+
+```json
+"runs_out": [{"document": "police", "valid_through": "2027-03-06", "renew_by": "2027-03-02"}]
+```
+
+`valid_through` is the last day to which copies on file cover the prerequisite without a gap, from the chased
+document's application. That counts every copy that a plan could count on, even one that's being processed.
+`renew_by` is the day after that, less the prerequisite's processing time, and may be in the past. **The limit:**
+this warns only once a document is overdue, which may be too late.
 
 Tasks are sorted by `due`, and those without one come last. Ties go by the nurse's name, the file's id, the
 table's order, and then the plan's order or the document's number. Each page of an agent's list plans every
@@ -253,7 +265,8 @@ this check would give an error, and wouldn't be shown.
   one copy of each document, she makes no more applications than it had.
 - That the window can still be met by applying on `apply_by`, that it's left out only where it should be, and
   that the reply shows the day that was worked out. Deadlines are compared with the day-by-day model.
-- When `late`, `no_plan`, `set_terms`, `chase` and `apply` are listed, and each task's fields.
+- When `late`, `no_plan`, `set_terms`, `chase` and `apply` are listed, and each task's fields. `runs_out` is
+  compared with the day-by-day model.
 - That a worklist has the tasks of all of the caller's files, in order, that paging gives each once, and that
   a page for 1,000 files takes under two seconds.
 - That a reply shows the file's status, stages and window as they were worked out, that a plan for a booking

@@ -1113,6 +1113,21 @@ test "a prerequisite that never expires won't run out" with scenarios {
   })
 }
 
+test "a prerequisite that lasts to the calendar's end may run out, if a day is left to renew it"
+    with scenarios {
+  (police_days, runs_out) = each(
+    (0, "[]"),
+    (1, `[{"document":"police","valid_through":"9999-12-31","renew_by":"9999-12-31"}]`),
+  )
+  with_server(() => {
+    case = open_case(three_steps.replace(`5, "validity_days": 45`, "{police_days}"))
+    _ = (case.record("police", on(-44)), case.record("visa", on(-22)))
+    issue = json.object().put("issued_on", on(-39)).put("expires_on", "9999-12-31").finish()
+    expect case.agent.post("{case.path}/documents/1/issue", issue).status() == 200
+    expect case.agent.get("/worklist").json_at("items.0.runs_out") == runs_out
+  })
+}
+
 // Another file for the same agency, and a nurse who has just signed up.
 fn Case.for_nurse(self, name: Str) -> Case {
   nurse = sign_up(name)

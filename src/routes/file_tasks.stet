@@ -2,23 +2,27 @@
 import json { Json }
 import time { Date }
 import ../access { Opened, Viewer }
+import ../day_set { DaySet }
 import ../days
 import ../destination { Destination, Name }
 import ../document
 import ../placement { Capacity, Placement }
 import ../spare { SpareDays }
+import ../supply { Supply }
 import ./plans { ItemView, PlanView, Wish }
 
 pub data Late { first_day: Date }
 pub data NoPlan { error: Text }
 pub data Numbered { document: Text, number: Int }
+pub data Expiry { document: Text, valid_through: Date, renew_by: Date }
+pub data Chase { document: Text, number: Int, runs_out: List<Expiry> }
 pub data Application { document: Text, apply_on: Date, waits_for: List<Name> }
 
 pub type Work =
   | late(Late)
   | no_plan(NoPlan)
   | set_terms
-  | chase(Numbered)
+  | chase(Chase)
   | apply(Application)
   | verify(Numbered)
   | sign
@@ -148,13 +152,19 @@ fn from_plan(
   }
 
   held = document.cleared(rules, file.documents)
+  var supplies = List<Supply>()  // Most files have nothing to chase, and so don't need these.
   for position, item in plan.documents {
     step = rules.step_for(item.document) else panic("a plan only has the destination's documents")
     if item.number is some(number) {
       ended = days.date_of(item.apply_on.day_number() + step.processing_days)
       if item.advice is :wait and ended < today {
+        if supplies.is_empty() { supplies = supply.forecast(rules, file.documents, today) }
+        runs_out = supplies.filter_map(source => {
+          if step.requires.has(source.step.document) { expiry(source, item.apply_on) } else { none }
+        })
+
         found.push(Task {
-          work: :chase(Numbered { document: item.document, number }),
+          work: :chase(Chase { document: item.document, number, runs_out }),
           due: ended,
           position,
         })
@@ -173,6 +183,15 @@ fn from_plan(
   }
 
   found
+}
+
+// How long the copies on file cover a prerequisite without a gap, from this day on. Returns none if
+// that's for ever, or the day to renew it would be past the calendar's end.
+fn expiry(source: Supply, from: Date) -> Expiry? {
+  covered = DaySet.of(source.on_file.map(it => it.certificate.valid()))
+  valid_through = try days.end_date(covered.first_gap_from(from.day_number()) - 1)
+  renew_by = try valid_through.plus_days(1 - source.step.processing_days)
+  Expiry { document: source.step.document, valid_through, renew_by }
 }
 
 fn verifications(file: Placement, verifier_id: Str) -> List<Task> {
