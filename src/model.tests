@@ -168,35 +168,51 @@ pub fn lapsed_puzzle(seed: u64) -> Puzzle {
   Puzzle { ..lapsed, destination: Destination { name: "here", steps } }
 }
 
-// A short route whose file has many recent copies, of which some are overdue and some can't count.
-// Each step lists its prerequisites in any order.
+// The file has a copy for each step, taken in turn, and the last is overdue. It also has some stray
+// copies, which may be renewals, or may not count. A step lists its prerequisites in any order.
 pub fn overdue_puzzle(seed: u64) -> Puzzle {
-  var rng = random.new(~seed), steps = short_puzzle(seed).destination.steps.map(step => copy step)
-  var documents = List<Document>()
-  for at, edit step in steps {
-    rng.shuffle(edit step.requires)
-    for _ in 0..1 + rng.below(4) {
-      applied = today - rng.below(11 - 2 * at)
-      issued = applied + rng.below(2)
-      expires_on: Date? = if rng.below(4) == 0 { date(issued + rng.below(20)) } else { none }
-      has_come = issued <= today and rng.below(1 + at) == 0
+  var rng = random.new(seed), steps = List<Step>(), documents = List<Document>()
+  count = 2 + rng.below(4)
+  for at in 0..count {
+    var requires = steps.map(step => copy step.document).filter(_ => rng.below(3) > 0)
+    rng.shuffle(edit requires)
+    steps.push(Step {
+      document: "step-{at}",
+      requires,
+      processing_days: rng.below(3),
+      validity_days: if rng.below(6) == 0 { none } else { 8 + rng.below(12) },
+      reusable: true,
+    })
+
+    in_turn = today - 3 - 2 * (count - 1 - at)
+    documents.push(Document {
+      name: "step-{at}",
+      obtained_for: "here",
+      is_reusable: true,
+      applied_on: date(in_turn),
+      issue: if at < count - 1 { Issue { issued_on: date(in_turn + 1) } } else { none },
+    })
+
+    for _ in 0..rng.below(4) {
+      applied = today - rng.below(2) * rng.below(14)
+      expires_on = date(applied + rng.below(30))
       documents.push(Document {
-        name: step.document,
+        name: "step-{at}",
         obtained_for: if rng.below(4) == 0 { "there" } else { "here" },
         is_reusable: rng.below(2) == 0,
         applied_on: date(applied),
-        issue: if has_come { Issue { issued_on: date(issued), expires_on } } else { none },
-        review: if rng.below(8) == 0 { :rejected } else { :pending },
+        issue: if rng.below(2) == 0 {
+          Issue { issued_on: date(applied), expires_on }
+        } else {
+          none
+        },
+        review: if rng.below(6) == 0 { :rejected } else { :pending },
       })
     }
   }
 
-  Puzzle {
-    destination: Destination { name: "here", steps },
-    documents,
-    not_before: today,
-    length: 1,
-  }
+  destination = Destination { name: "here", steps }
+  Puzzle { destination, documents, not_before: today, length: 1 }
 }
 
 // A long route of short-lived documents and a late departure, so that most plans have renewals.
