@@ -4,7 +4,7 @@ import tasks
 import time { Date }
 import server/access_test { Customer }
 import server/request_search
-import server/scenarios { Reply, TestClient, kill, start, anonymous, day, wait }
+import server/scenarios { Reply, TestClient, as_user, kill, start, anonymous, day, wait }
 import server/two_worlds
 import server/verbs { Verbs }
 import ./days
@@ -23,6 +23,38 @@ test "only the administrator gives out roles" with scenarios {
     expect agent.put("/roles/agnes", `{"role":"verifier"}`).status() == 403
     expect admin.put("/roles/nobody", `{"role":"verifier"}`).status() == 404
     expect admin.put("/roles/agnes", `{"role":"king"}`).status() == 400
+  })
+}
+
+fn try_to_enter(path: Str, name: Str) -> Reply {
+  anonymous()
+    .post(path, json.object().put("name", name).put("password", "a long password").finish())
+}
+
+test "nobody joins under a name with an @ in it" with scenarios {
+  with_server(() => {
+    for name in ["ana.cruz@example.com", "hr@stmarys.org.uk", "@ana"] {
+      for _ in 0..2 {
+        refusal = try_to_enter("/join", name)
+        expect refusal.status() == 400 and refusal.text_at("error") == "bad_name"
+        expect refusal.text_at("message").contains("can't confirm")
+      }
+
+      expect try_to_enter("/login", name).status() == 401
+    }
+
+    form = "name=ana%40example.com&password=a+long+password"
+    expect anonymous().post("/join", form, :form).text_at("error") == "bad_name"
+  })
+}
+
+test "a name with dots or spaces in it can join and be given a file" with scenarios {
+  with_server(() => {
+    case = open_case()
+    for name in ["ana.cruz", "Ma. Cristina Dela Cruz"] {
+      nurse = as_user(name).with_login(try_to_enter("/join", name))
+      expect nurse.get(open_file(case.agent, name)).text_at("nurse") == name
+    }
   })
 }
 
