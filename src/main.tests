@@ -1,5 +1,6 @@
 // These tests run the real server on a simulated network, disk and clock.
 import json
+import random
 import tasks
 import time { Date }
 import server/access_test { Customer }
@@ -54,6 +55,35 @@ test "a name with dots or spaces in it can join and be given a file" with scenar
     for name in ["ana.cruz", "Ma. Cristina Dela Cruz"] {
       nurse = as_user(name).with_login(try_to_enter("/join", name))
       expect nurse.get(open_file(case.agent, name)).text_at("nurse") == name
+    }
+  })
+}
+
+// Each of these means something in an address, a path or a form, or changes with its case.
+const name_parts = `ana|example.com|@|＠|.|..|/|\| |%|%2F|?|#|;|:|+|&|"|Ñ|İ|ß`
+
+test "whoever joins can be given a file and a role" (seed: u64, typed: Text) with scenarios {
+  set_time_limit(120s)
+  var rng = random.new(seed)
+  parts = name_parts.split('|').list()
+  names = List.filled_by(10, _ => {
+    List.filled_by(1 + rng.below(4), _ => parts[rng.below(parts.size)]).join("")
+  })
+
+  with_server(() => {
+    (agent, admin) = (appointed("agnes", "agent"), log_in("admin"))
+    expect agent.put("/destinations/uk", medical_steps).status() == 200
+    for name in names + [typed] {
+      joined = try_to_enter("/join", name)
+      if joined.status() != 200 {
+        expect joined.text_at("error") is "bad_name" | "taken"
+        continue
+      }
+
+      member = as_user(joined.text_at("id")).with_login(joined)
+      expect member.get(open_file(agent, name)).text_at("nurse") == name
+      expect admin.put("/roles/{name.percent_encode()}", `{"role":"agent"}`).status() == 200
+      expect member.put("/destinations/uk", medical_steps).status() == 200
     }
   })
 }
