@@ -37,6 +37,7 @@
 17. Asking for spare days never has me apply for anything later, or more often.
 18. With no spare days, every plan and worklist is as if there were no such option.
 19. If I can still be cleared to leave on a booked day, my plan is for the first such day, unless it's refused.
+20. Anyone who joins from now on can be given a file or a role.
 
 ## Other rules
 - A stage is each of a destination's steps, and then each of the four signatures. A step needs its

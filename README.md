@@ -40,6 +40,10 @@ worklist has the one application that's for this week, which is the passport's.
 Anyone may make an account, and the administrator gives out the roles `agent`, `verifier`,
 `compliance` and `employer`. The first three are staff. A nurse needs no role.
 
+A name with `@` in it can't join, and gets 400 and `bad_name`, since the service sends no mail and can't confirm
+an address. **Someone who joined under an email address has to join again,** under another name, to be given a
+file or a role. Accounts that were made earlier still log in, and keep what they have.
+
 | Route | Who | Body |
 |-|-|-|
 | `POST /join`, `POST /login` | anyone | `name`, `password`. The reply has a bearer `token` |
@@ -277,4 +281,5 @@ this check would give an error, and wouldn't be shown.
 - That the list of files, a worklist as a whole, a write's refusal and a repeated request give nothing
   away, even after a withdrawal.
 - That the nurse and the staff do get the plan and the history, and that its entries say what happened.
+- That anyone who joins can be given a file and a role, which is tried with generated names.
 - That data survives crashes and races.

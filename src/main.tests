@@ -1595,7 +1595,8 @@ test "a withdrawal withholds an employer's earlier replies, and none of their la
   })
 }
 
-// With BUILD=old, the server only takes a withdrawal, and saves it without withholding a reply.
+// With BUILD=old, the server only lets anyone join, under any name, and takes a withdrawal, which
+// it saves without withholding a reply.
 fn either_build() -> u8 {
   if Env.get("BUILD") != "old" { return main() }
 
@@ -1606,9 +1607,14 @@ fn either_build() -> u8 {
 fn serve_as_old_build() {
   with saved_state.Store = database.open() {
     http.serve("127.0.0.1", 8090, http.Config {}, sign_in, http.coded_errors, router => {
+      router.with(members.slow, group => group.write("POST /join", join_as_old_build))
       router.write("POST /files/:id/withdraw", withdraw_as_old_build)
     }, store: database.upkeep())
   }
+}
+
+fn join_as_old_build(_: http.Anyone<http.NoLimit>, request: http.Request) -> http.Response {
+  members.sign_up_by_name(request, database)
 }
 
 fn withdraw_as_old_build(
@@ -1646,6 +1652,20 @@ test "a withdrawal that an older build saved hides the stages too" with scenario
         expect repeat.int_at("stages.size") == 4
       }
     }
+  })
+}
+
+test "an account that an older build made under a name with an @ works as before" with scenarios {
+  scenarios.run(either_build, settings: admin_settings + ["BUILD=old"], () => {
+    _ = (sign_up("@ana"), sign_up("bea@example.com"))
+    kill()
+    start(["BUILD=new"])
+
+    path = open_file(open_case().agent, "@ana")
+    ana = log_in("@ana")
+    expect ana.get(path).text_at("nurse") == "@ana"
+    expect ana.post("{path}/withdraw", "").text_at("status") == "withdrawn"
+    expect log_in("bea@example.com").get("/files").status() == 200
   })
 }
 

@@ -1,5 +1,6 @@
 // Signing up, logging in and out, and changing a password. No route removes or disables an account,
 // since a nurse has to be able to reach her files.
+import error
 import json { Json }
 import server/account
 import server/http { Anyone, NoLimit, Request, Response, SignedIn }
@@ -20,6 +21,14 @@ pub fn add_routes(edit router: http.Router<Text>) {
 
 // server/members limits the rate of these two itself.
 fn join(_: Anyone<NoLimit>, request: Request) -> Response {
+  // The library takes such a name for an address, and wouldn't find it until it was confirmed.
+  if account.text_in(request, "name").has('@') {
+    fail error.bad_request(
+      "A name can't have an @ in it, since we send no mail and can't confirm an address.",
+      code: "bad_name",
+    )
+  }
+
   members.sign_up_by_name(request, database)
 }
 
