@@ -376,6 +376,37 @@ test "a prerequisite that has run out stays cleared unless it's needed for anoth
   })
 }
 
+// Days 16 to 22 are booked, and the police clearance ran out two days before the visa came.
+fn case_with_blocked_visa() -> Case {
+  case = open_case(three_steps)
+  _ = case.book(on(16), on(22))
+  case.add_verified("police", on(-51), on(-46))
+  case.add_verified("visa", on(-29), on(0))
+  case
+}
+
+test "a prerequisite that has run out needs renewal beside the step that it blocked"
+    with scenarios {
+  with_server(() => {
+    case = case_with_blocked_visa()
+    expect case.stages() == "needs_renewal blocked waiting"
+    expect case.file().text_at("stages.0.valid_through") == on(-2)
+    expect case.file().json_at("stages.1.lapse")
+      == json.object().put("document", "police").put("not_valid_on", on(-1)).finish()
+
+    case.add_verified("police", on(-6), on(-1))
+    expect case.stages() == "cleared cleared waiting"
+  })
+}
+
+test "a step that's blocked calls for no renewal while another copy awaits review" with scenarios {
+  with_server(() => {
+    case = case_with_blocked_visa()
+    _ = case.record("visa", on(-40), on(-19))
+    expect case.stages() == "cleared blocked waiting"
+  })
+}
+
 test "a renewal calls for its own prerequisites, and is blocked if it went without one"
     with scenarios {
   steps = """
