@@ -34,6 +34,22 @@ pub fn list(
           })
   }
 
+  // An agent can trust a cleared prerequisite. It's valid today, unless each step that requires it
+  // has cleared, or may yet clear with a copy that she already has.
+  claim every stage in result {
+    if stage.standing is :cleared and not stage.step.needed_at_departure {
+      validity.is_valid_on(good, stage.step.document, today) or every later in result {
+        if later.step.requires.has(stage.step.document) {
+          later.standing is :cleared or any one in documents {
+            one.issue is not none
+              and one.review is :pending
+              and one.suits(destination.name, later.step)
+          }
+        }
+      }
+    }
+  }
+
   spec offered = documents.filter_map(it => it.verified_for(destination))
   claim every stage in result {
     if not stage.step.needed_at_departure and good.any(one => one.document == stage.step.document) {
