@@ -81,9 +81,9 @@ says which, and when), `needs_renewal` for the departure or for another step, or
 `open`, `cleared`, `rules_changed`, `window_passed` or `withdrawn`.
 
 A step that isn't needed at departure **has run out** if none of its cleared copies is valid today. It
-stays `cleared` unless a step that requires it is `waiting` or `needs_renewal`, and has no issued copy that
-the destination accepts and that awaits review. Then it's `needs_renewal`, or `blocked` if a verified copy
-would be valid today but for a lapse. This changes only what the stage shows. **The limit:** a stage doesn't
+stays `cleared` unless a step that requires it is `waiting`, `blocked` or `needs_renewal`, and has no issued
+copy that the destination accepts and that awaits review. Then it's `needs_renewal`, or `blocked` if a verified
+copy would be valid today but for a lapse. This changes only what the stage shows. **The limit:** a stage doesn't
 look ahead as the plan does. A police clearance that's valid today is `cleared` even if it will expire
 before the visa is issued, so read the plan before lodging a step.
 

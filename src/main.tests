@@ -207,17 +207,17 @@ test "a stage is blocked if a certificate expired while its document was process
     case.add_verified("passport", "2025-01-01", "2025-01-15")
     case.add_verified("police", "2026-07-01", "2026-07-06")
     case.add_verified("visa", "2026-12-10", "2027-02-08")
-    expect case.stages() == "cleared cleared blocked waiting"
+    expect case.stages() == "cleared needs_renewal blocked waiting"
     expect case.file().json_at("stages.2.lapse")
       == `{"document":"police","not_valid_on":"2027-01-02"}`
 
     // The renewal was in time, but it counts only while it's verified.
     _ = case.record("police", "2026-12-28", "2027-01-02")
-    expect case.stages() == "cleared cleared blocked waiting"
+    expect case.stages() == "cleared needs_renewal blocked waiting"
     _ = case.review(4, "verify")
     expect case.stages() == "cleared cleared cleared waiting"
     _ = case.review(4, "reject")
-    expect case.stages() == "cleared cleared blocked waiting"
+    expect case.stages() == "cleared needs_renewal blocked waiting"
   })
 }
 
@@ -232,7 +232,7 @@ test "a renewal that's held up by its prerequisite is blocked, and needn't be re
 
     _ = case.record("police", "2026-12-01", "2026-12-06")
     case.add_verified("visa", "2026-12-10", "2027-02-08")
-    expect case.stages() == "cleared cleared blocked waiting"
+    expect case.stages() == "cleared needs_renewal blocked waiting"
     expect case.file().json_at("stages.2.lapse")
       == `{"document":"police","not_valid_on":"2026-12-10"}`
 
@@ -426,7 +426,7 @@ test "a renewal calls for its own prerequisites, and is blocked if it went witho
     expect case.stages() == "needs_renewal needs_renewal waiting"
 
     case.add_verified("police", on(-25), on(-20))
-    expect case.stages() == "cleared blocked waiting"
+    expect case.stages() == "needs_renewal blocked waiting"
     expect case.file().json_at("stages.1.lapse")
       == json.object().put("document", "photo").put("not_valid_on", on(-25)).finish()
 

@@ -107,7 +107,7 @@ fn has_run_out(step: Step, held: [Certificate], today: Int) -> Bool {
 }
 
 fn Stage.calls_for(self, prerequisite: Step, destination: Str, documents: [Document]) -> Bool {
-  @standing is :waiting | :needs_renewal
+  @standing is not :cleared
     and @step.requires.has(prerequisite.document)
     and not documents.any(one => one.awaits_review() and one.suits(destination, @step))
 }
@@ -136,7 +136,7 @@ spec fn is_called_for(
 ) -> Bool {
   any other in stages {
     other.step.requires.has(step.document)
-      and other.standing is :waiting | :needs_renewal
+      and other.standing is not :cleared
       and every one in documents {
         one.issue is none or one.review is not :pending or not one.suits(destination, other.step)
       }

@@ -10,9 +10,7 @@ fn Puzzle.calls_for(self, step: Step, later: [Stage]) -> Bool {
         and @paper_for(it) is not none
     })
 
-    other.step.requires.has(step.document)
-      and other.standing is :waiting | :needs_renewal
-      and not awaits_review
+    other.step.requires.has(step.document) and other.standing is not :cleared and not awaits_review
   })
 }
 
