@@ -462,6 +462,58 @@ test "a new destination reuses the verified documents that it accepts" with scen
   })
 }
 
+fn exam_steps(reusable: Bool) -> Text {
+  """
+    \{"steps": [
+      \{"document": "exam", "processing_days": 60, "validity_days": 730, "reusable": {reusable}}
+    ]}
+    """
+}
+
+// Ana's file is for the UK, and Ireland would reuse her exam.
+fn exam_case(reusable: Bool) -> Case {
+  case = open_case(exam_steps(reusable))
+  expect case.agent.put("/destinations/ireland", exam_steps(true)).status() == 200
+  case
+}
+
+// Sets the file's destination, and returns its one stage and its plan's advice.
+fn Case.move_to(self, destination: Str) -> Text {
+  body = json.object().put("destination", destination).finish()
+  expect @agent.put("{@path}/destination", body).status() == 200
+  "{@stages()}, {@nurse.get("{@path}/plan").text_at("documents.0.advice")}"
+}
+
+test "a document that's recorded after a correction takes the new reusable" with scenarios {
+  (corrected, in_ireland) = each((true, "cleared, reuse"), (false, "waiting, apply"))
+  with_server(() => {
+    case = exam_case(not corrected)
+    expect case.agent.put("/destinations/uk", exam_steps(corrected)).status() == 200
+    case.add_verified("exam", on(-70), on(-10))
+    expect case.move_to("uk") == "cleared, keep" and case.move_to("ireland") == in_ireland
+  })
+}
+
+test "a document that's on file before a correction keeps the old reusable" with scenarios {
+  with_server(() => {
+    case = exam_case(false)
+    case.add_verified("exam", on(-70), on(-10))
+    expect case.agent.put("/destinations/uk", exam_steps(true)).status() == 200
+    expect case.move_to("uk") == "cleared, keep" and case.move_to("ireland") == "waiting, apply"
+  })
+}
+
+test "a document whose step was removed takes reusable from the file's own steps" with scenarios {
+  (reusable, in_ireland) = each((true, "cleared, reuse"), (false, "waiting, apply"))
+  with_server(() => {
+    case = exam_case(reusable)
+    expect case.agent.put("/destinations/uk", medical_steps).status() == 200
+    expect case.record("medical", on(0)).text_at("error") == "not_a_step"
+    case.add_verified("exam", on(-70), on(-10))
+    expect case.move_to("ireland") == in_ireland
+  })
+}
+
 test "an employer sees the terms and stages while the contract is theirs" with scenarios {
   with_server(() => {
     case = open_case()
