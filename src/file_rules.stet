@@ -1,5 +1,6 @@
 // How a stored file may change. `State.rules` holds every change to these. They call none of the
 // code that routes use, so that a slip there can't loosen them.
+import ./destination { Steps }
 import ./document
 import ./placement { Placement, Signature }
 import ./state { Role }
@@ -12,12 +13,13 @@ fn Author.works_on(self, file: Placement, role: Role) -> Bool {
 }
 
 // All of the rules below. `changes.save` requires this, without which their proofs take too long.
-pub spec fn is_fair(was: Placement?, now: Placement, author: Author) -> Bool {
+pub spec fn is_fair(was: Placement?, now: Placement, author: Author, current: Steps?) -> Bool {
   if was is some(old_file) {
     stays_hers(old_file, now)
       and is_withdrawn_by_nurse(now, author)
       and is_prepared_by_agent(old_file, now, author)
       and names_its_recorders(old_file, now, author)
+      and takes_current_reusable(old_file, now, current)
       and is_reviewed_by_verifier(old_file, now, author)
       and is_verified_by_another(old_file, now, author)
       and is_signed_in_person(old_file, now, author)
@@ -60,6 +62,21 @@ pub fn names_its_recorders(was: Placement, now: Placement, author: Author) -> Bo
     had_issue = not is_new and was.documents[at].issue is not none
     (not is_new or later.recorded_by == author.id)
       and (had_issue or later.issue is none or later.issue?.recorded_by == author.id)
+  }
+}
+
+// A new document is reusable just if its step is, among the `current` steps that the agency has for
+// the file's destination. If they no longer have that step, the file's own decide.
+pub fn takes_current_reusable(was: Placement, now: Placement, current: Steps?) -> Bool {
+  every at, later in now.documents {
+    at < was.documents.size
+      or if current is some(steps) and steps.any(step => step.document == later.name) {
+        steps.any(step => step.document == later.name and step.reusable == later.is_reusable)
+      } else {
+        now.terms.destination.steps.any(
+          step => step.document == later.name and step.reusable == later.is_reusable
+        )
+      }
   }
 }
 

@@ -109,6 +109,14 @@ pub State is saved_state.Stored {
       tx.keeps_rule("a document and its issue name whoever recorded them", attributed)
     proved require kept_attributed
 
+    reuse = all_edits(before, after, (was, now) => {
+      current = before.destinations.get(now.terms.destination.name)
+      file_rules.takes_current_reusable(was, now, current)
+    })
+
+    kept_reuse = tx.keeps_rule("a new document is reusable just if its step is today", reuse)
+    proved require kept_reuse
+
     reviewed =
       all_edits(before, after, (was, now) => file_rules.is_reviewed_by_verifier(was, now, author))
     kept_reviewed = tx.keeps_rule("only a verifier reviews a document, and never her own", reviewed)

@@ -222,6 +222,22 @@ test "a document and its issue name whoever recorded them, for good" {
   }
 }
 
+test "a new document is reusable just if its step is today, or else in the file" {
+  (document, reusable) = (each("visa", "permit"), each(true, false))
+  var before = state_with(file_of("ana"))
+  before.destinations.put("uk", [Step { document, processing_days: 1, reusable }])
+
+  // The file ends up with its own steps again, and a visa that took `reusable` from these.
+  for taken in [true, false] {
+    var now = file_of("ana")
+    now.set_destination(Destination { name: "uk", steps: [Step { ..steps[0], reusable: taken }] })
+    _ = now.record_application("visa", today, "agnes", today)
+    now.set_destination(Destination { name: "uk", steps })
+    expect is_allowed(before, "agnes", state => save(edit state, now))
+      == (taken == (document == "visa" and reusable))
+  }
+}
+
 test "only a verifier reviews a document, and never her own" {
   (was, now) = (file_with(-9, -5), file_with(-9, -5, each(:verified, :rejected)))
   expect who_may_save(was, now) == "vera"

@@ -63,7 +63,12 @@ pub inline fn save(
   actor: Actor,
   event: Event,
 ) {
-  proved require file_rules.is_fair(state.file(id), file, state.author(tx))
+  proved require file_rules.is_fair(
+    state.file(id),
+    file,
+    state.author(tx),
+    state.destinations.row(file.terms.destination.name),
+  )
   claim identical(state.file(id), some(file))
 
   entry = Entry {
