@@ -57,7 +57,8 @@
 - An old document needs its prerequisites too, so record the copies that were valid at the time.
 - A document is reused if its step was reusable when it was recorded, and the new destination has a
   reusable step of its name. The new destination's validity period and prerequisites then apply to it.
-- A correction to a step's `reusable` doesn't reach documents that are already on file.
+- A correction to a step's `reusable` reaches every document that's recorded after it, and none that's already
+  on file. A step that's added can't be recorded until the file's destination is set again.
 - A nurse may have several files, and no document is reused from one in another.
 - Moving a file to another destination drops its contract and its window.
 - Once a destination's steps are edited, its files can't be signed or cleared until an agent sets their

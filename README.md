@@ -71,7 +71,9 @@ Dates are written 2027-03-01, and `per` is `hour`, `week`, `month` or `year`.
 
 **A step** is listed after the steps that it `requires`. Without `validity_days`, its document never
 expires. It's needed at departure unless you say otherwise, and for `margin_days` after that. Set
-`reusable` to false for a document such as a visa, which is only good for one destination.
+`reusable` to false for a document such as a visa, which is only good for one destination. A document takes
+`reusable` from its destination's steps as they are when it's recorded, even if the file is `rules_changed`. If
+its step has been removed, the file's own steps decide.
 
 **A document** can't be verified by whoever recorded it or its issue, who gets 409 and `own_work`. An
 application or an issue that was recorded before this rule names nobody, so it's exempt.
@@ -179,6 +181,8 @@ were saved before a rule was added aren't checked again.
   Neither does so on her own file.
 - A new document, and a new issue, name whoever recorded them, for good. Nobody verifies a document if it
   or its issue names her.
+- A new document takes `reusable` from its destination's current steps, or from the file's own if its step has
+  been removed, and keeps it for good.
 - No document is removed, an issued one's dates never change, and a rejected one stays rejected.
 - Each signature is given by the signer in person. The verifier, the employer and the compliance officer
   hold those roles when they sign.

@@ -8,8 +8,9 @@ pub fn file_for(puzzle: Puzzle) -> Placement {
   var file = Placement(Person { id: "ana", name: "ana" }, puzzle.destination)
   for one in puzzle.documents {
     steps = puzzle.destination.steps.map(step => Step { ..step, reusable: one.is_reusable })
-    file.set_destination(Destination { name: one.obtained_for, steps })
-    number = file.record_application(one.name, one.applied_on, "agnes", date(today))
+    rules = Destination { name: one.obtained_for, steps }
+    file.set_destination(rules)
+    number = file.record_application(one.name, one.applied_on, "agnes", rules, date(today))
     if one.issue is some(issue) { file.record_issue(number, issue, date(today)) }
     match one.review {
       :pending => {}

@@ -166,12 +166,13 @@ pub fn Placement.book_departure(edit self, window: Window, today: Date) {
   @set_terms(Terms { ..@terms, departure: window })
 }
 
-// Returns the new document's number.
+// `rules` is the destination as the agency has it today. Returns the new document's number.
 pub fn Placement.record_application(
   edit self,
   name: Name,
   applied_on: Date,
   recorded_by: Text,
+  rules: Destination,
   today: Date,
 ) -> Int {
   claim succeeds
@@ -180,7 +181,8 @@ pub fn Placement.record_application(
       and old @documents.size < max_documents
       and any step in @terms.destination.steps { step.document == name })
 
-  // It starts out unverified, and can only be reused if this destination says so.
+  // It starts out unverified, and can only be reused if this destination says so today, or did
+  // before it dropped the step.
   claim if succeeds {
     applied_on <= today and result == @documents.size and any step in @terms.destination.steps {
       step.document == name
@@ -189,7 +191,7 @@ pub fn Placement.record_application(
             Document {
               name,
               obtained_for: @terms.destination.name,
-              is_reusable: step.reusable,
+              is_reusable: rules.step_for(name)?.reusable else step.reusable,
               applied_on,
               recorded_by,
             },
@@ -203,7 +205,8 @@ pub fn Placement.record_application(
   if @documents.size >= max_documents { fail Refusal.too_many_documents }
 
   obtained_for = @terms.destination.name
-  added = Document { name, obtained_for, is_reusable: step.reusable, applied_on, recorded_by }
+  is_reusable = rules.step_for(name)?.reusable else step.reusable
+  added = Document { name, obtained_for, is_reusable, applied_on, recorded_by }
   @set_documents(@documents + [added], today)
   @documents.size
 }

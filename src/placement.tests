@@ -1,23 +1,24 @@
 import ./days
 import ./destination { Step }
 
+const visa = Step { document: "visa", processing_days: 1, reusable: false }
+const uk = Destination { name: "uk", steps: [visa] }
+
 test "a file has room for 200 documents" {
-  visa = Step { document: "visa", processing_days: 1, reusable: false }
   today = days.date_of(0)
-  var file = Placement(Person { id: "ana", name: "ana" }, Destination { name: "uk", steps: [visa] })
+  var file = Placement(Person { id: "ana", name: "ana" }, uk)
   for number in 1..=200 {
-    expect file.record_application("visa", today, "agnes", today) == number
+    expect file.record_application("visa", today, "agnes", uk, today) == number
   }
 
-  expect file.record_application("visa", today, "agnes", today) fails :too_many_documents
+  expect file.record_application("visa", today, "agnes", uk, today) fails :too_many_documents
 }
 
 test "an older build's document names nobody, but an issue that's recorded for it now does" {
-  visa = Step { document: "visa", processing_days: 1, reusable: false }
   today = days.date_of(0)
   var file = Placement {
     nurse: Person { id: "ana", name: "ana" },
-    terms: Terms { destination: Destination { name: "uk", steps: [visa] } },
+    terms: Terms { destination: uk },
     documents: [
       Document { name: "visa", obtained_for: "uk", is_reusable: false, applied_on: today },
     ],
@@ -30,10 +31,12 @@ test "an older build's document names nobody, but an issue that's recorded for i
 }
 
 test "a document's dates are recorded once, and its rejection is final" {
-  visa = Step { document: "visa", processing_days: 1, reusable: false }
   (applied, today) = (days.date_of(0), days.date_of(9))
-  var file = Placement(Person { id: "ana", name: "ana" }, Destination { name: "uk", steps: [visa] })
-  for _ in 0..2 { _ = file.record_application("visa", applied, "agnes", today) }
+  var file = Placement(Person { id: "ana", name: "ana" }, uk)
+  for _ in 0..2 {
+    _ = file.record_application("visa", applied, "agnes", uk, today)
+  }
+
   file.record_issue(1, Issue { issued_on: applied }, today)
   file.reject(2, today)
   before = copy file

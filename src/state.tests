@@ -8,6 +8,8 @@ import ./terms { Contract, Pay, Person, Window }
 
 const steps: Steps = [Step { document: "visa", processing_days: 1, reusable: false }]
 
+const uk = Destination { name: "uk", steps }
+
 const today = days.today(Moment.epoch())
 
 fn is_allowed(before: State, user_id: Str, make_edit: fn(edit State)) -> Bool {
@@ -31,9 +33,7 @@ test "only an agent changes a destination, and none is removed" {
   expect not is_allowed(before, "agnes", state => state.destinations.remove("uk"))
 }
 
-fn file_of(nurse: Str) -> Placement {
-  Placement(Person { id: nurse, name: nurse }, Destination { name: "uk", steps })
-}
+fn file_of(nurse: Str) -> Placement { Placement(Person { id: nurse, name: nurse }, uk) }
 
 const entry = Entry {
   at: Moment.epoch(),
@@ -117,14 +117,14 @@ const signers: List<(Text, Capacity)> = [
 // Ana's file, with all that it needs and this many signatures.
 fn signed_file(count: Int, terms: Contract = contract) -> Placement {
   var file = file_of("ana")
-  number = file.record_application("visa", today, "agnes", today)
+  number = file.record_application("visa", today, "agnes", uk, today)
   file.record_issue(number, Issue { issued_on: today, recorded_by: "agnes" }, today)
   file.verify(number, "vera", today)
   file.set_contract(terms)
   file.book_departure(Window { first_day: today, last_day: today }, today)
   for (name, capacity) in signers[..count] {
     signature = Signature { by: Person { id: name, name }, capacity, revision: file.revision }
-    file.sign(signature, Destination { name: "uk", steps }, today)
+    file.sign(signature, uk, today)
   }
 
   file
@@ -137,7 +137,7 @@ test "only an agent opens a file, and it starts out blank" {
   match each(0..4) {
     0 => file.set_contract(contract)
     1 => file.book_departure(Window { first_day: today, last_day: today }, today)
-    2 => _ = file.record_application("visa", today, "agnes", today)
+    2 => _ = file.record_application("visa", today, "agnes", uk, today)
     else => file.withdraw()
   }
 
@@ -164,13 +164,13 @@ test "a signer has to hold the role that they sign in" {
 
 test "only an agent prepares a file, and never her own" {
   var was = file_of("ana")
-  _ = was.record_application("visa", today, "agnes", today)
+  _ = was.record_application("visa", today, "agnes", uk, today)
   var now = copy was
   match each(0..5) {
     0 => now.set_destination(Destination { name: "us", steps })
     1 => now.set_contract(contract)
     2 => now.book_departure(Window { first_day: today, last_day: today }, today)
-    3 => _ = now.record_application("visa", today, "agnes", today)
+    3 => _ = now.record_application("visa", today, "agnes", uk, today)
     else => now.record_issue(1, Issue { issued_on: today, recorded_by: "agnes" }, today)
   }
 
@@ -184,7 +184,7 @@ test "only an agent prepares a file, and never her own" {
 // Ana's file, with a visa that has these dates and this review.
 fn file_with(applied: Int, issued: Int?, review: Review = :pending) -> Placement {
   var file = file_of("ana")
-  _ = file.record_application("visa", days.date_of(applied), "agnes", today)
+  _ = file.record_application("visa", days.date_of(applied), "agnes", uk, today)
   if issued is some(day) {
     file.record_issue(1, Issue { issued_on: days.date_of(day), recorded_by: "agnes" }, today)
   }
@@ -201,14 +201,14 @@ fn file_with(applied: Int, issued: Int?, review: Review = :pending) -> Placement
 // Ana's file, with a visa and its issue that are in these names.
 fn recorded_by(application: Str, issue: Text?) -> Placement {
   var file = file_of("ana")
-  _ = file.record_application("visa", today, application, today)
+  _ = file.record_application("visa", today, application, uk, today)
   file.record_issue(1, Issue { issued_on: today, recorded_by: issue }, today)
   file
 }
 
 test "a document and its issue name whoever recorded them, for good" {
   var applied = file_of("ana")
-  _ = applied.record_application("visa", today, "agnes", today)
+  _ = applied.record_application("visa", today, "agnes", uk, today)
   was = each(file_of("ana"), applied)
   expect who_may_save(was, recorded_by("agnes", "agnes")) == "agnes"
 
@@ -227,12 +227,10 @@ test "a new document is reusable just if its step is today, or else in the file"
   var before = state_with(file_of("ana"))
   before.destinations.put("uk", [Step { document, processing_days: 1, reusable }])
 
-  // The file ends up with its own steps again, and a visa that took `reusable` from these.
   for taken in [true, false] {
     var now = file_of("ana")
-    now.set_destination(Destination { name: "uk", steps: [Step { ..steps[0], reusable: taken }] })
-    _ = now.record_application("visa", today, "agnes", today)
-    now.set_destination(Destination { name: "uk", steps })
+    rules = Destination { name: "uk", steps: [Step { ..steps[0], reusable: taken }] }
+    _ = now.record_application("visa", today, "agnes", rules, today)
     expect is_allowed(before, "agnes", state => save(edit state, now))
       == (taken == (document == "visa" and reusable))
   }

@@ -3,6 +3,7 @@ import json { Json }
 import time { Date }
 import server/http { Request, Response, SignedIn }
 import server/verbs { Verbs }
+import ../access
 import ../destination { Name }
 import ../document { Issue }
 import ../history { DocumentNumbered }
@@ -27,8 +28,10 @@ data NewDocument is Json { document: Name, applied_on: Date, issue: NewIssue? }
 
 fn record(caller: SignedIn<Text>, request: Request, id: Str, new: NewDocument) -> Response {
   database.write(request, caller, (state, tx) => {
+    rules = state.current_rules(access.open(state, access.writer_for(state, tx), id, :prepare).file)
     changes.apply(edit state, edit tx, id, :prepare, (file, actor) => {
-      number = file.record_application(new.document, new.applied_on, actor.person.id, actor.today)
+      number =
+        file.record_application(new.document, new.applied_on, actor.person.id, rules, actor.today)
       if new.issue is some(issue) {
         file.record_issue(number, issue.to_issue(actor), actor.today)
       }
