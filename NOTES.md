@@ -1,16 +1,5 @@
 # Notes
 
-## Open questions
-- **Is this what should happen when spare days would make a document run out?** The ticket for `spare_days`
-  stops an application only at today and at its prerequisites' first issue. That can break rule 2: with days 60
-  to 66 booked and 30 spare days, a 30-day medical would run out on day 59. Rule 2 is kept, so such an
-  application is held back, here to 23 spare days, along with any that has to last for it or wait for it. The
-  rest move in full. The reply doesn't say that one got fewer days than were asked for.
-- **Does rule 17 reach from one day's plan to the next?** It's held for each request, against the same request
-  without spare days. Across requests, the ticket's dates could have her apply without end for a copy that she'd
-  just lodged, so that's stopped (see below). But where a renewal can't be avoided, plans needn't have the fewest
-  applications, so following one with spare days can still, rarely, take more in all, or fewer.
-
 ## Rules that must always hold
 1. No stage of my file clears unless its documents are verified, and valid on every date that it
    needs them.
@@ -34,7 +23,8 @@
 14. If I apply on `apply_by`, my plan's window can still be met. If I wait longer, it can't.
 15. My worklist has every verification and signature that's waiting for me, and none that I'd be refused.
 16. A worklist tells nobody more than they could read in the files, plans and histories.
-17. Asking for spare days never has me apply for anything later, or more often.
+17. Asking for spare days never has me apply for anything later, or more often, than the same request without
+    them. This is for each request, and doesn't reach from one day's plan to the next.
 18. With no spare days, every plan and worklist is as if there were no such option.
 19. If I can still be cleared to leave on a booked day, my plan is for the first such day, unless it's refused.
 20. Anyone who joins from now on can be given a file or a role.
@@ -80,6 +70,8 @@
 - A plan counts on documents that aren't verified yet, and expects an overdue one today.
 - A delay or a renewal may be planned for the last day that's in time, so enter cautious processing times,
   or ask for spare days.
+- An application that would run out before it's needed gets fewer spare days, and so does any that has to last
+  for it or wait for it. The reply doesn't say so.
 - With spare days, an application that the earlier dates can do without is left out. If it saves an application,
   the plan also counts on copies on file that it otherwise wouldn't, and a worklist chases those like any other.
 - With spare days, if a step would fall between two copies of a prerequisite, the earlier copy is held back
