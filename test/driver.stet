@@ -2,6 +2,7 @@
 import exec
 import json { Json }
 import settings
+import time
 import web
 
 const password = "a long password"
@@ -47,6 +48,9 @@ pub fn appoint(admin: web.Client, name: Str, role: Str) -> web.Client {
   api
 }
 
+// The date that's this many days from today.
+pub fn on(offset: Int) -> Text { "{time.date(Clock.now() + 24h * offset)}" }
+
 pub data Step {
   document: Text,
   requires: List<Text>,
@@ -58,5 +62,14 @@ pub data Step {
 
 pub data Destination is Json { steps: List<Step> }
 
-pub data Task is Json { file: Text, task: Text, document: Text?, apply_on: Text? }
+pub data Expiry { document: Text, valid_through: Text }
+
+pub data Task is Json {
+  file: Text,
+  task: Text,
+  document: Text?,
+  apply_on: Text?,
+  runs_out: List<Expiry> = [],
+}
+
 pub data Worklist is Json { items: List<Task>, next: Text? }

@@ -3,7 +3,7 @@
 import exec
 import json { Json }
 import web
-import ./driver { appoint, Destination, enter, put, start, Step, Worklist }
+import ./driver { appoint, Destination, enter, on, put, start, Step, Worklist }
 
 const step_count = 40
 const copies_of_each = 5
@@ -42,6 +42,38 @@ fn largest_destination() -> Destination {
       reusable: true,
     }),
   }
+}
+
+// Fills another file with copies that expire as its booking ends. The last step's first copy comes
+// a few days into the booking, and its others are overdue.
+fn check_late_documents(agent: web.Client) {
+  nurse = enter("/join", "bea")
+  id = agent.post_json<File>("/files", `{"nurse":"bea","destination":"far"}`).id
+  (first_day, applied_on, due, last_day) = (on(2), on(5 - 3_650), on(5), on(20))
+  window = json.object().put("first_day", first_day).put("last_day", last_day)
+  put(agent, "/files/{id}/departure", window.finish())
+  for at in 0..(step_count - 1) * copies_of_each {
+    body = json.object()
+      .put("document", document_name(at / copies_of_each))
+      .put("applied_on", "2000-01-01")
+      .object("issue", json.object().put("issued_on", "2000-01-01").put("expires_on", last_day))
+    _ = agent.post_json<File>("/files/{id}/documents", body.finish())
+  }
+
+  record_last_step(agent, id, applied_on)
+  plan = nurse.get_json<Plan>("/files/{id}/plan?spare_days=60")
+  if plan.first_day != due { panic("the plan isn't for the rest of the booking") }
+
+  for _ in 1..copies_of_each { record_last_step(agent, id, "2000-01-01") }
+  [chase] = nurse.get_json<Worklist>("/worklist").items else panic("she hasn't just one task")
+  if chase.runs_out.count(it => it.valid_through == last_day) != step_count - 1 {
+    panic("the chase lacks a prerequisite")
+  }
+}
+
+fn record_last_step(agent: web.Client, id: Str, applied_on: Str) {
+  body = json.object().put("document", document_name(step_count - 1)).put("applied_on", applied_on)
+  _ = agent.post_json<File>("/files/{id}/documents", body.finish())
 }
 
 fn main() {
@@ -110,6 +142,8 @@ fn main() {
   }
 
   if refusal(nurse, latest_plan) != "too_many_renewals" { panic("a full file's plan has no room") }
+
+  check_late_documents(agent)
 
   // Under these steps every copy has run out, and the last step calls for all of the others.
   short_lived = largest_destination().steps.map(step => Step {

@@ -2,9 +2,8 @@
 // step requires all those before it, which makes deadlines the slowest to find.
 import exec
 import json { Json }
-import time
 import web
-import ./driver { appoint, Destination, enter, put, start, Step, Worklist }
+import ./driver { appoint, Destination, enter, on, put, start, Step, Worklist }
 
 const file_count = 1_000
 const step_count = 13
@@ -23,9 +22,6 @@ fn route() -> Destination {
     }),
   }
 }
-
-// The date that's this many days from today.
-fn on(offset: Int) -> Text { "{time.date(Clock.now() + 24h * offset)}" }
 
 fn time_pages(agent: web.Client, spare_days: Int) {
   var seen = Set<Text>(), from = ""
