@@ -49,6 +49,15 @@ test "nobody joins under a name with an @ in it" with scenarios {
   })
 }
 
+test "a name that's missing, unreadable or sent twice is a bad name" with scenarios {
+  with_server(() => {
+    for names in ["", "&name=%FF", "&name=ana&name=ana@example.com"] {
+      refusal = anonymous().post("/join", "password=a+long+password{names}", :form)
+      expect refusal.status() == 400 and refusal.text_at("error") == "bad_name"
+    }
+  })
+}
+
 test "a name with dots or spaces in it can join and be given a file" with scenarios {
   with_server(() => {
     case = open_case()

@@ -22,7 +22,7 @@ pub fn add_routes(edit router: http.Router<Text>) {
 // server/members limits the rate of these two itself.
 fn join(_: Anyone<NoLimit>, request: Request) -> Response {
   // The library takes such a name for an address, and wouldn't find it until it was confirmed.
-  if account.text_in(request, "name").has('@') {
+  if members.login_in(request, "name").name.has('@') {
     fail error.bad_request(
       "A name can't have an @ in it, since we send no mail and can't confirm an address.",
       code: "bad_name",
