@@ -234,7 +234,7 @@ comes today, and that every document that isn't rejected will be verified. The w
 as are left of it, or were asked for. It may end before `last_day`.
 - Without `not_before` or `days`, if any documents that she has or could apply for would let her leave from a
   booked day through the booking's end, the reply's `first_day` is the first such day from today on, unless the
-  plan is refused. It's never another of the booking's days.
+  plan is refused. If there's no such day, `first_day` is after the booking.
 - No documents that she has or could apply for would open the window sooner. The search begins on `not_before`,
   or else on the booked first day, and never before today.
 - If the reply is `no_window`, no documents would open one of the full length at all, though they might open the
@@ -277,9 +277,10 @@ this check would give an error, and wouldn't be shown.
   compared with the day-by-day model.
 - That a worklist has the tasks of all of the caller's files, in order, that paging gives each once, and that
   a page for 1,000 files takes under two seconds.
-- That a reply shows the file's status, stages and window as they were worked out, that a plan for a booking
-  that she'd miss is as long as what's left of it, that with none booked its stages are for leaving today, and
-  that whether a step has run out goes by today's date.
+- That a reply shows the file's status, stages and window as they were worked out, that with none booked its
+  stages are for leaving today, and that whether a step has run out goes by today's date.
+- That the window behind a reply's plan ends with the booking, or is as long as what's left of one that she'd
+  miss. Plans for generated bookings are compared with the day-by-day model.
 - That each handler passes on the real caller, today's date and what was sent. Each of a file's routes,
   signing included, is tried as every kind of caller.
 - That the list of files, a worklist as a whole, a write's refusal and a repeated request give nothing
