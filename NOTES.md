@@ -1,33 +1,29 @@
 # Notes
 
 ## Rules that must always hold
-1. No stage of my file clears unless its documents are verified, and valid on every date that it
-   needs them.
-2. If I follow the plan, no document is out of date when it's needed, and no plan gets me there sooner.
-3. The verifier, my employer and the compliance officer sign in that order, and then I approve. We're
-   four different people.
-4. Nobody changes my pay, workplace or contract length and keeps my consent.
-5. I can always read my file and withdraw, and nobody can undo that or do it for me.
-6. If my destination changes, I keep the verified documents that it accepts.
-7. Only I, the agency's staff and my current employer can see my file.
-8. When one copy of each document would get me there, I make no more applications than that takes.
+1. No stage of my file clears, and no signature stands, unless its documents are verified and valid on
+   every date that it needs them. A signature needs each of the departure's documents on every day on
+   which I can still leave, and for its margin.
+2. If I follow the plan, no document is out of date when it's needed, and no plan gets me there sooner. So
+   if I can still be cleared to leave on a booked day, my plan is for the first such day, unless it's refused.
+3. When one copy of each document would get me there, I make no more applications than that takes.
    README.md gives the limit of this, which the owner has accepted.
-9. Only an agent prepares my file, and only a verifier reviews its documents. My employer never gets
-   its documents, plan or history.
-10. No document is removed from my file, an issued one's dates never change, and a rejected one stays
-    rejected.
-11. No signature stands unless each of the departure's documents is verified, and valid on every day on
-    which I can still leave, and for its margin.
-12. Once I withdraw, my employer learns nothing more of my documents.
-13. Nobody verifies a document that she recorded, or whose issue she recorded.
-14. If I apply on `apply_by`, my plan's window can still be met. If I wait longer, it can't.
-15. My worklist has every verification and signature that's waiting for me, and none that I'd be refused.
-16. A worklist tells nobody more than they could read in the files, plans and histories.
-17. Asking for spare days never has me apply for anything later, or more often, than the same request without
-    them. This is for each request, and doesn't reach from one day's plan to the next.
-18. With no spare days, every plan and worklist is as if there were no such option.
-19. If I can still be cleared to leave on a booked day, my plan is for the first such day, unless it's refused.
-20. Anyone who joins from now on can be given a file or a role.
+4. If I apply on `apply_by`, my plan's window can still be met. If I wait longer, it can't.
+5. Asking for spare days never has me apply for anything later, or more often, than the same request without
+   them. This is for each request, and doesn't reach from one day's plan to the next.
+6. The verifier, my employer and the compliance officer sign in that order, and then I approve. We're
+   four different people.
+7. Nobody changes my pay, workplace or contract length and keeps my consent.
+8. I can always read my file and withdraw, and nobody can undo that or do it for me.
+9. No document is removed from my file, an issued one's dates never change, and a rejected one stays
+   rejected. If my destination changes, I keep the verified documents that it accepts.
+10. Only an agent prepares my file, and only a verifier reviews its documents. Nobody verifies a document
+    that she recorded, or whose issue she recorded.
+11. Only I, the agency's staff and my current employer can see my file. My employer never gets its
+    documents, plan or history, and learns nothing more of my documents once I withdraw.
+12. My worklist has every verification and signature that's waiting for me, and none that I'd be refused.
+    It tells me no more than I could read in the files, plans and histories.
+13. Anyone who joins can be given a file or a role.
 
 ## Other rules
 - A stage is each of a destination's steps, and then each of the four signatures. A step needs its
