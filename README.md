@@ -1,25 +1,43 @@
 # Nurse placement file clearance
 
-An HTTP service that clears nurses' overseas placement files in stages. An agency enters each
-destination's steps. The service finds the earliest departure window, says which documents to delay
-or renew, and reuses verified ones if the destination changes. A verifier, the employer and a
-compliance officer sign in turn, and then the nurse approves the contract. A worklist tells each
-of them what's due, across all of their files.
+This is an HTTP service for an agency that places Philippine nurses in jobs abroad. A nurse needs several
+documents before she can leave, and one can expire while another is still being processed.
+
+The agency enters each destination's steps, and opens a file for each nurse. The service finds her earliest
+departure window, says which documents to delay or renew, and reuses verified ones if the destination
+changes. Once her documents are in order, a verifier, the employer and a compliance officer sign in turn.
+Then she approves the contract, and her file is `cleared`. A worklist tells each of these people what's due,
+across all of their files.
 
 ## Running it
     stet build
     ADMIN_NAME=admin ADMIN_PASSWORD='a long password' tmp/main
 
-It listens on `HOST:PORT` (127.0.0.1:8080), and keeps its data in the folder `DATA` (data). In another
-shell, this takes a nurse from signing up to her first plan, and shows her agent's worklist:
+The server listens on `HOST:PORT`, which is 127.0.0.1:8080 unless you set them. It keeps its data in the
+folder that `DATA` names, or else in data/.
+
+The rest of this section takes one file from opening to `cleared`. Paste it into another shell. First
+everyone makes an account, and the administrator gives out the roles:
 
 ```sh
-call() { curl -s -X "$2" "127.0.0.1:8080$3" -H "Authorization: Bearer $1" ${4:+--json "$4"}; echo; }
-field() { sed -E "s/.*\"$1\":\"([^\"]*)\".*/\1/"; }
+call() {
+  curl -s -X "$2" "127.0.0.1:8080$3" -H "Authorization: Bearer $1" \
+    -H 'Content-Type: application/json' -d "$4"; echo
+}
+field() { sed -E "s/.*\"$1\":\"?([^\",}]*).*/\1/"; }
 enter() { curl -s "127.0.0.1:8080/$1" -d "name=$2&password=a+long+password" | field token; }
 
-admin=$(enter login admin); agent=$(enter join agnes); nurse=$(enter join ana)
+admin=$(enter login admin); nurse=$(enter join ana); agent=$(enter join agnes)
+verifier=$(enter join vera); employer=$(enter join emma); officer=$(enter join cora)
 call $admin PUT /roles/agnes '{"role": "agent"}'
+call $admin PUT /roles/vera '{"role": "verifier"}'
+call $admin PUT /roles/emma '{"role": "employer"}'
+call $admin PUT /roles/cora '{"role": "compliance"}'
+```
+
+The agent enters a destination, and opens a file for Ana, who asks for her plan:
+
+```sh
 call $agent PUT /destinations/uk '{"steps": [
   {"document": "passport", "processing_days": 14, "validity_days": 3650, "margin_days": 180,
    "reusable": true},
@@ -33,8 +51,37 @@ call $nurse GET /files/$file/plan
 call $agent GET /worklist
 ```
 
-That plan renews the police clearance while the visa is being processed, and delays the medical. The
-worklist has the one application that's for this week, which is the passport's.
+That plan has her leave in 74 days. It renews the police clearance while the visa is being processed, and
+delays the medical. The worklist has the one application that's for this week, which is the passport's.
+
+As each document comes, the agent records it and the verifier verifies it. So that you needn't wait, they
+all come today in this example, and she leaves today too:
+
+```sh
+today=$(TZ=UTC-8 date +%F)  # This is the date in the Philippines.
+number=0
+for document in passport police visa medical; do
+  number=$((number + 1))
+  call $agent POST /files/$file/documents "{\"document\": \"$document\", \"applied_on\": \"$today\",
+    \"issue\": {\"issued_on\": \"$today\"}}" > /dev/null
+  call $verifier POST /files/$file/documents/$number/verify | field review
+done
+```
+
+The agent sets the contract and books the departure. Then all four sign the revision that they've read:
+
+```sh
+call $agent PUT /files/$file/contract '{"employer": "emma", "workplace": "Leeds General Infirmary",
+  "pay": {"amount": 2400, "currency": "GBP", "per": "month"}, "months": 36}' > /dev/null
+call $agent PUT /files/$file/departure "{\"first_day\": \"$today\", \"last_day\": \"$today\"}" > /dev/null
+for signer in $verifier $employer $officer $nurse; do
+  revision=$(call $signer GET /files/$file | field revision)
+  call $signer POST /files/$file/sign "{\"revision\": $revision}" > /dev/null
+done
+call $nurse GET /files | field status
+```
+
+The last line prints `cleared`.
 
 ## Routes
 Anyone may make an account, and the administrator gives out the roles `agent`, `verifier`,
@@ -64,10 +111,12 @@ file or a role. Accounts that were made earlier still log in, and keep what they
 | `POST /files/:id/sign` | verifier, employer, compliance, nurse | `revision`, from the file as they read it |
 | `POST /files/:id/withdraw` | nurse | |
 | `GET /worklist?through=DATE&spare_days=N` | signed in | |
+| `GET /healthz` | anyone, with no token | |
 
 A change to a file replies with the file, and is safe to repeat under an `idempotency-key` header. An
 error has a code in `error`, and a `message`. Lists take `limit`, and the last page's `next` as `from`.
-Dates are written 2027-03-01, and `per` is `hour`, `week`, `month` or `year`.
+Dates are written 2027-03-01, and are calendar days in the Philippines. `per` is `hour`, `week`, `month` or
+`year`. `GET /healthz` answers 200 while the server is up.
 
 **A step** is listed after the steps that it `requires`. Without `validity_days`, its document never
 expires. It's needed at departure unless you say otherwise, and for `margin_days` after that. Set
@@ -112,12 +161,8 @@ on `apply_on` if you can.
 **Spare days** give her some time in hand. A plan or a worklist takes `spare_days`, from 0 to 60, which is 0
 if it's left out and isn't stored. Each new application comes forward by that many days, but not to before
 today, or before its prerequisites are issued. Its `issued_on` and `valid_through` move with it, and `last_day`
-follows. Documents on file, `first_day`, the advice and `apply_by` stay as they were. For the file above:
-
-```sh
-call $nurse GET "/files/$file/plan?spare_days=7"
-call $agent GET "/worklist?spare_days=7"
-```
+follows. Documents on file, `first_day`, the advice and `apply_by` stay as they were. This is the plan for the
+example's file while it's still blank:
 
 | `apply_on`, in days from today | passport | police | visa | police renewal | medical | `last_day` |
 |-|-|-|-|-|-|-|
