@@ -20,7 +20,8 @@
 10. Only an agent prepares my file, and only a verifier reviews its documents. Nobody verifies a document
     that she recorded, or whose issue she recorded.
 11. Only I, the agency's staff and my current employer can see my file. My employer never gets its
-    documents, plan or history, and learns nothing more of my documents once I withdraw.
+    documents, plan or history, and learns nothing more of my documents once I withdraw. README.md gives
+    the limit of this, for an employer who is made one of the staff.
 12. My worklist has every verification and signature that's waiting for me, and none that I'd be refused.
     It tells me no more than I could read in the files, plans and histories.
 13. Anyone who joins can be given a file or a role.
@@ -68,8 +69,8 @@
   or ask for spare days.
 - An application that would run out before it's needed gets fewer spare days, and so does any that has to last
   for it or wait for it. The reply doesn't say so.
-- With spare days, an application that the earlier dates can do without is left out. If it saves an application,
-  the plan also counts on copies on file that it otherwise wouldn't, and a worklist chases those like any other.
+- If it saves an application, a plan with spare days also counts on copies on file that it otherwise wouldn't,
+  and a worklist chases those like any other.
 - With spare days, if a step would fall between two copies of a prerequisite, the earlier copy is held back
   to cover it if it can be. Otherwise the step waits for the later one.
 - An empty `spare_days` gets 400, and isn't taken as left out.

@@ -88,8 +88,7 @@ Anyone may make an account, and the administrator gives out the roles `agent`, `
 `compliance` and `employer`. The first three are staff. A nurse needs no role.
 
 A name with `@` in it can't join, and gets 400 and `bad_name`, since the service sends no mail and can't confirm
-an address. **Someone who joined under an email address has to join again,** under another name, to be given a
-file or a role. Accounts that were made earlier still log in, and keep what they have.
+an address.
 
 | Route | Who | Body |
 |-|-|-|
@@ -118,14 +117,14 @@ error has a code in `error`, and a `message`. Lists take `limit`, and the last p
 Dates are written 2027-03-01, and are calendar days in the Philippines. `per` is `hour`, `week`, `month` or
 `year`. `GET /healthz` answers 200 while the server is up.
 
+## Files and their stages
 **A step** is listed after the steps that it `requires`. Without `validity_days`, its document never
 expires. It's needed at departure unless you say otherwise, and for `margin_days` after that. Set
 `reusable` to false for a document such as a visa, which is only good for one destination. A document takes
 `reusable` from its destination's steps as they are when it's recorded, even if the file is `rules_changed`. If
 its step has been removed, the file's own steps decide.
 
-**A document** can't be verified by whoever recorded it or its issue, who gets 409 and `own_work`. An
-application or an issue that was recorded before this rule names nobody, so it's exempt.
+**A document** can't be verified by whoever recorded it or its issue, who gets 409 and `own_work`.
 
 **A stage** is `waiting` for a verified document, `blocked` by a prerequisite that lapsed (the reply
 says which, and when), `needs_renewal` for the departure or for another step, or `cleared`. **A file** is
@@ -134,10 +133,9 @@ says which, and when), `needs_renewal` for the departure or for another step, or
 A step that isn't needed at departure **has run out** if none of its cleared copies is valid today. It
 stays `cleared` unless a step that requires it is `waiting`, `blocked` or `needs_renewal`, and has no issued
 copy that the destination accepts and that awaits review. Then it's `needs_renewal`, or `blocked` if a verified
-copy would be valid today but for a lapse. This changes only what the stage shows. **The limit:** a stage doesn't
-look ahead as the plan does. A police clearance that's valid today is `cleared` even if it will expire
-before the visa is issued, so read the plan before lodging a step.
+copy would be valid today but for a lapse. This changes only what the stage shows.
 
+## Plans
 **A plan** has a window from `first_day` to `last_day`, and advice for each document: `keep`, `reuse`,
 `verify`, `wait`, `apply`, `delay` or `renew`, with the day to apply on.
 
@@ -147,22 +145,18 @@ Nothing is renewed to last any longer. If there's no such day, it's for the firs
 days as are left of the booking.
 
 If one copy of each document, on file or new, can reach the window, the plan has no more new
-applications than the best such plan. **The limit:** where a renewal can't be avoided, it may not have the
-fewest possible. The rule is that, from the last step back, each document is held to one copy unless that
-would miss the window, and the rest are renewed as they run out.
+applications than the best such plan.
 
 **A deadline,** `apply_by`, is on the plan's first new application for each document. It's the last day to
 which every new application for that document can be put off, with the plan's `first_day` still met for
 the rest of the booking, or the length that was asked for. It's left out if the window can be met with no new
-copy. **Waiting until `apply_by` leaves no day to spare, and may cost a renewal.** Other applications may have
-to move, one that's being processed may have to begin again, and the renewals may not fit in the file. So apply
-on `apply_on` if you can.
+copy.
 
-**Spare days** give her some time in hand. A plan or a worklist takes `spare_days`, from 0 to 60, which is 0
-if it's left out and isn't stored. Each new application comes forward by that many days, but not to before
-today, or before its prerequisites are issued. Its `issued_on` and `valid_through` move with it, and `last_day`
-follows. Documents on file, `first_day`, the advice and `apply_by` stay as they were. This is the plan for the
-example's file while it's still blank:
+**Spare days** bring her applications forward, in case a document comes late. A plan or a worklist takes
+`spare_days`, from 0 to 60, which is 0 if it's left out and isn't stored. Each new application comes forward by
+that many days, but not to before today, or before its prerequisites are issued. Its `issued_on` and
+`valid_through` move with it, and `last_day` follows. Documents on file, `first_day` and `apply_by` stay as they
+were, and the advice isn't worked out again. This is the plan for the example's file while it's still blank:
 
 | `apply_on`, in days from today | passport | police | visa | police renewal | medical | `last_day` |
 |-|-|-|-|-|-|-|
@@ -172,9 +166,10 @@ example's file while it's still blank:
 
 A document that comes sooner runs out sooner, so **an application gets fewer spare days if it would otherwise
 be out of date when it's needed.** In the last row, the renewal has to last until the visa is issued on day 74,
-and the medical until the window ends on day 80. An application that the earlier dates can do without is left
-out. **The limit:** in a plan with several copies of a document, one may be held back further than it had to be.
+and the medical until the window ends on day 80. An application that the earlier dates can do without is
+nearly always left out.
 
+## Worklists
 **A worklist** has the caller's own tasks, such as:
 
 ```json
@@ -206,17 +201,61 @@ the document's direct prerequisites, in the order of the steps, and leaves out a
 
 `valid_through` is the last day to which copies on file cover the prerequisite without a gap, from the chased
 document's application. That counts every copy that a plan could count on, even one that's being processed.
-`renew_by` is the day after that, less the prerequisite's processing time, and may be in the past. **The limit:**
-this warns only once a document is overdue, which may be too late.
+`renew_by` is the day after that, less the prerequisite's processing time, and may be in the past.
 
 Tasks are sorted by `due`, and those without one come last. Ties go by the nurse's name, the file's id, the
-table's order, and then the plan's order or the document's number. Each page of an agent's list plans every
-open file, which takes about 0.4 s for 1,000 files on a 13-step route, or 0.5 s with spare days.
+table's order, and then the plan's order or the document's number.
+
+## Limits
+**Sizes and speed**
+- A destination has at most 40 steps, and a file has at most 200 documents, counting rejected ones. A plan whose
+  applications wouldn't fit in the file is refused with `too_many_renewals`.
+- Each page of an agent's worklist plans every open file. That takes about 0.4 s for 1,000 files on a 13-step
+  route, or 0.5 s with spare days.
+
+**Accounts and roles**
+- There's no password reset, so a nurse who forgets hers is locked out, and can't read or withdraw her file.
+- Anyone may take any free name, so an agent has to confirm a nurse's with her before opening a file.
+- Someone who joined under an email address, when that was still allowed, has to join again under another name
+  to be given a file or a role. The old account still logs in, and keeps what it has.
+- Rights go by the role that someone has now. A contract's employer who is made a verifier can read and verify
+  that file's documents.
+- An application or an issue that an older build recorded names nobody, so its recorder may verify it.
+
+**Files**
+- Only the nurse can close a file, by withdrawing it. One that was opened by mistake, or whose nurse has gone,
+  stays on the agents' worklists.
+- Even reordering a destination's steps costs its files their signatures. Any edit makes them `rules_changed`,
+  and setting their destination again starts the signing afresh.
+- A stage doesn't look ahead as the plan does. A police clearance that's valid today is `cleared` even if it will
+  expire before the visa is issued, so read the plan before lodging a step.
+
+**Plans**
+- Where a renewal can't be avoided, a plan may not have the fewest possible applications, and may gain one as days
+  pass. From the last step back, each document is held to one copy unless that would miss the window, and the rest
+  are renewed as they run out.
+- An application that's never issued counts as coming today, until a verifier rejects it. The worklist chases it,
+  and doesn't ask for another.
+- `runs_out` warns only once a document is overdue, which may be too late.
+- A delay or a renewal may be planned for the last day that's in time, so enter cautious processing times, or ask
+  for spare days.
+- Waiting until `apply_by` leaves no day to spare, and may cost a renewal. Other applications may have to move, one
+  that's being processed may have to begin again, and the renewals may not fit in the file. So apply on `apply_on`
+  if you can.
+
+**Spare days**
+- A document that spare days hold back may have no day to spare at its other end, and the reply doesn't say so. If
+  it comes a day early, as it may with cautious processing times, she needs another.
+- With spare days, a plan may rarely have the same application twice on one day, or say `renew` for a document
+  that she never had.
+- In a plan with several copies of a document, one may be held back further than it had to be.
+- A nurse who asks again as she goes may make more applications in all than she would without spare days.
 
 ## What's proved, and what isn't
 The proofs are about calls that return, so they don't rule out a panic. They take the store's word for
 how rows are kept, and the sign-in library's for who is calling. A "person" below is an account, and
-nothing stops someone from having several.
+nothing stops someone from having several. An "employer" is one who has that role now, and none of what's
+said of them holds while they're made one of the staff.
 
 **Proved of every change that any route saves.** The server checks these at each write too. Rows that
 were saved before a rule was added aren't checked again.
@@ -267,7 +306,7 @@ were saved before a rule was added aren't checked again.
 **Proved of who sees a file,** for the routes that read one file, its plan or its history:
 - Only the nurse, the staff and the contract's employer get the file. Anyone else gets the same answer as
   if it didn't exist.
-- An employer never gets its documents, plan or history. They learn no more of its documents than the
+- The employer doesn't get its documents, plan or history. They learn no more of its documents than the
   stages show, which includes each stage's last valid day and any lapse, and whether a rejection removed
   the signatures.
 - Once she withdraws, her employer is shown no stages, and gets the same reply whatever her documents are.
@@ -289,8 +328,7 @@ as are left of it, or were asked for. It may end before `last_day`.
   for would meet the window.
 - Spare days keep the window, though `last_day` may come sooner. With 0 spare days, the plan is untouched.
 - With spare days, a plan has no application that's later, and no more for any document, than the same request
-  gets without them. That compares two plans on one day. A nurse who asks again as she goes may still make
-  more applications in all.
+  gets without them. That compares two plans on one day.
 
 **Proved of the tasks that one file gives someone:**
 - They have `sign` if, and only if, their signature on its current revision would be accepted.
@@ -312,8 +350,9 @@ this check would give an error, and wouldn't be shown.
   are built around such a plan, which the planner has to match or beat.
 - That none of a plan's applications can be skipped, with no spare days, and that `too_many_renewals` isn't
   said too soon.
-- That spare days move each application as far as is said above, and leave its advice and `apply_by`, the
-  documents on file and the other kinds of task as they were. The dates are compared with the day-by-day model.
+- That spare days move each application as far as is said above, and leave `apply_by`, the documents on file and
+  the other kinds of task as they were. The dates are compared with the day-by-day model. Each application has the
+  advice of one in the plan without spare days, though rarely that's a `renew` whose earlier copy was left out.
 - That a nurse who asks for spare days each day, and follows the plan, keeps her window. If her first plan has
   one copy of each document, she makes no more applications than it had.
 - That the window can still be met by applying on `apply_by`, that it's left out only where it should be, and
