@@ -27,53 +27,45 @@
 13. Anyone who joins can be given a file or a role.
 
 ## Other rules
-- A stage is each of a destination's steps, and then each of the four signatures. A step needs its
-  prerequisites on every day from its application to its issue. A signature needs the departure's
-  documents on every day that's left of the booked window.
-- Once a booked window has begun, stages and signatures are judged from today to its last day. After it,
-  stages are judged on its last day. The passing of days changes no booked date, revision or signature.
-- A renewal may take over while another document is being processed, if no day is left between the two.
-  At departure one certificate has to last by itself, since she can't renew abroad.
-- After any change of terms all four sign again, even for a new employer, destination or window.
+These are the rules that neither SPEC.md nor README.md gives.
+
+### Accounts
 - One server holds one agency's files.
-- There's no password reset, so a nurse who forgets hers is locked out. The agent has to confirm her
-  account's name with her before opening a file.
-- A withdrawn file is kept for good, so that she can read it. Nothing erases an account.
-- Days are calendar days in the Philippines. The day of issue is a document's first valid day.
+- Nothing erases an account, and a withdrawn file is kept for good, so that its nurse can read it.
+- The administrator sees no file, but may give herself a role that does.
+- On her own file a nurse is only its nurse, whatever role she has. An agent may open a file for herself,
+  but another agent has to prepare it.
+- An employer sees a file's terms and signatures from the day that its contract names them. They still do once
+  its nurse withdraws, and the file stays in their list.
+- Someone whose role changes, or an employer who loses a contract or whose nurse withdraws, gets
+  `already_done` in place of the first reply if they repeat an earlier request, even one about another file.
+
+### Documents
 - A file holds a document's dates, and no scan of it. To correct them, reject it and record it again.
 - An old document needs its prerequisites too, so record the copies that were valid at the time.
-- A document is reused if its step was reusable when it was recorded, and the new destination has a
-  reusable step of its name. The new destination's validity period and prerequisites then apply to it.
-- A correction to a step's `reusable` reaches every document that's recorded after it, and none that's already
-  on file. A step that's added can't be recorded until the file's destination is set again.
+- A renewal may take over while another document is being processed, if no day is left between the two.
 - A nurse may have several files, and no document is reused from one in another.
-- Moving a file to another destination drops its contract and its window.
-- Once a destination's steps are edited, its files can't be signed or cleared until an agent sets their
-  destination again. Their plans follow the new steps at once, and their stages keep to the old ones.
-- Rejecting a document removes the signatures only if the days that are left relied on it.
-- A signature stands if its signer later loses their role.
-- A file shows `window_passed` after its window, whether or not it was cleared.
+- Whoever recorded a document or its issue gets `own_work` even if it's already verified, unless another refusal
+  applies. She may still reject it, verify other documents and sign.
+
+### Stages and signatures
+- The stages of SPEC.md are each of a destination's steps, and then each of the four signatures.
 - A stage is `blocked`, and not `needs_renewal`, if a verified copy would do but for a lapse. The lapse is
   that of the latest such copy, or else of the latest copy.
-- Whether a step that isn't needed at departure has run out is judged on today's date, even after the
-  window, since that's when an agent would lodge the next step.
-- With no window booked, the stages are judged for leaving today.
-- With no booking, or one that has passed, a plan is for the first window of at least 7 days.
+- Whether a step has run out is judged on today's date even after the window, since that's when an agent would
+  lodge the next step.
+- The passing of days changes no booked date, revision or signature.
+- A signature stands if its signer later loses their role.
+- Moving a file to another destination drops its contract and its window.
+- Once a destination's steps are edited, its files' plans follow the new steps at once. Their stages keep to the
+  old ones, and a step that's added can't be recorded, until an agent sets their destination again.
+
+### Plans
 - If a document can't last for the days that were asked for, or all that are left of the booking, the reply is
-  `no_window`, and names it. That's so even if she could use the booking's last few days.
+  `no_window`, and names it.
 - If the first booked day that she can use takes more applications than the file has room for, the plan is
   refused, even if a later day would take fewer.
-- A withdrawn file still gives a plan, though nothing more can be recorded in it.
-- A plan counts on documents that aren't verified yet, and expects an overdue one today.
-- A delay or a renewal may be planned for the last day that's in time, so enter cautious processing times,
-  or ask for spare days.
-- An application that would run out before it's needed gets fewer spare days, and so does any that has to last
-  for it or wait for it. The reply doesn't say so.
-- If it saves an application, a plan with spare days also counts on copies on file that it otherwise wouldn't,
-  and a worklist chases those like any other.
-- With spare days, if a step would fall between two copies of a prerequisite, the earlier copy is held back
-  to cover it if it can be. Otherwise the step waits for the later one.
-- An empty `spare_days` gets 400, and isn't taken as left out.
+- A withdrawn file still gives a plan.
 - A step waits for a delayed or renewed prerequisite to save a copy only if the plan then has fewer
   applications. Its advice is `apply`, for the day that the prerequisite is issued, unless it has to
   be delayed or renewed itself.
@@ -81,26 +73,22 @@
   prerequisites valid would take more applications than beginning again.
 - Of several usable copies on file, a plan uses a verified one, and then the one that lasts longest,
   unless another saves an application.
-- From the day that a contract names them, an employer sees the terms, the signatures and the stages, with
-  each stage's last valid day and any lapse. Once she withdraws, they keep the file in their list and see
-  the rest of it, but its `stages` are empty.
-- Someone whose role changes, or an employer who loses a contract or whose nurse withdraws, gets
-  `already_done` in place of the first reply if they repeat an earlier request, even one about another file.
-- Whoever recorded a document or its issue gets `own_work` for verifying it, even if it's already verified,
-  unless another refusal applies. She may still reject it, verify other documents and sign.
-- On her own file a nurse is only its nurse, whatever role she has. An agent may open a file for herself,
-  but another agent has to prepare it.
-- The administrator sees no file, but may give herself a role that does.
-- A destination has at most 40 steps, and a file 200 documents, counting rejected ones. A plan whose
-  applications wouldn't fit in the file is refused with `too_many_renewals`.
-- `apply_by` is worked out from today's plan, so it counts on what the plan does, such as an overdue
-  document coming today. Each document's is worked out by itself, with the others free to move.
-- A window that has passed is still the file's window. So the file is `late` and doesn't lack one, its
-  `apply` tasks are due on the `apply_by` of its new plan, and its `verify` tasks on the old first day.
+
+### Spare days
+- When an application gets fewer spare days, so does any that has to last for it or wait for it.
+- If a step would fall between two copies of a prerequisite, the earlier copy is held back to cover it if it can
+  be. Otherwise the step waits for the later one.
+- If it saves an application, a plan with spare days also counts on copies on file that it otherwise wouldn't,
+  and a worklist chases those like any other.
+- An empty `spare_days` gets 400, and isn't taken as left out.
+
+### Worklists
+- A window that has passed is still the file's window. So the file doesn't lack one, its `apply` tasks are due on
+  the `apply_by` of its new plan, and its `verify` tasks on the old first day.
 - A file whose window has passed isn't `rules_changed`, so it gets no `set_terms` for edited steps until
   another window is booked. If its plan is refused, it has `no_plan` and not `late`.
-- `runs_out` counts a prerequisite that's overdue itself as coming today, and doesn't count a copy whose own
-  prerequisite has lapsed for good. It leaves out one whose `renew_by` would be after 9999-12-31.
+- `runs_out` doesn't count a copy whose own prerequisite has lapsed for good. It leaves out a prerequisite whose
+  `renew_by` would be after 9999-12-31.
 - A document that awaits review is a `verify` task even if the plan has no use for it.
 - A worklist sorts nurses' names without regard to case.
 - A worklist's next page begins after the last task that was sent, even if that task has since been done.

@@ -118,17 +118,23 @@ Dates are written 2027-03-01, and are calendar days in the Philippines. `per` is
 `year`. `GET /healthz` answers 200 while the server is up.
 
 ## Files and their stages
-**A step** is listed after the steps that it `requires`. Without `validity_days`, its document never
-expires. It's needed at departure unless you say otherwise, and for `margin_days` after that. Set
-`reusable` to false for a document such as a visa, which is only good for one destination. A document takes
+**A step** is listed after the steps that it `requires`. Those have to be valid on every day from its
+application to its issue. Its document is valid for `validity_days`, counting the day of issue, and never expires
+if you leave that out. It's needed at departure unless you say otherwise, and for `margin_days` after that.
+
+Set `reusable` to false for a document such as a visa, which is only good for one destination. A document takes
 `reusable` from its destination's steps as they are when it's recorded, even if the file is `rules_changed`. If
 its step has been removed, the file's own steps decide.
 
 **A document** can't be verified by whoever recorded it or its issue, who gets 409 and `own_work`.
 
 **A stage** is `waiting` for a verified document, `blocked` by a prerequisite that lapsed (the reply
-says which, and when), `needs_renewal` for the departure or for another step, or `cleared`. **A file** is
-`open`, `cleared`, `rules_changed`, `window_passed` or `withdrawn`.
+says which, and when), `needs_renewal` for the departure or for another step, or `cleared`. The departure is
+what's left of the booked window, or its last day once it has passed, or today if none is booked.
+
+**A file** is `open` until all four have signed, and is then `cleared`. It's `rules_changed` if its destination's
+steps have been edited since an agent set them, `window_passed` after its window, whether or not it was cleared,
+and `withdrawn` once its nurse withdraws it.
 
 A step that isn't needed at departure **has run out** if none of its cleared copies is valid today. It
 stays `cleared` unless a step that requires it is `waiting`, `blocked` or `needs_renewal`, and has no issued
@@ -142,7 +148,8 @@ copy would be valid today but for a lapse. This changes only what the stage show
 Without `not_before` or `days`, it's for **what she can use of the booking.** That begins on the earliest booked
 day, not before today, from which her documents can be valid through the booking's last day, with their margins.
 Nothing is renewed to last any longer. If there's no such day, it's for the first later window that has as many
-days as are left of the booking.
+days as are left of the booking. With no booking, or one that has passed, it's for the first window of at least 7
+days.
 
 If one copy of each document, on file or new, can reach the window, the plan has no more new
 applications than the best such plan.
@@ -150,7 +157,7 @@ applications than the best such plan.
 **A deadline,** `apply_by`, is on the plan's first new application for each document. It's the last day to
 which every new application for that document can be put off, with the plan's `first_day` still met for
 the rest of the booking, or the length that was asked for. It's left out if the window can be met with no new
-copy.
+copy. Each document's is worked out by itself, from today's plan, with the other applications free to move.
 
 **Spare days** bring her applications forward, in case a document comes late. A plan or a worklist takes
 `spare_days`, from 0 to 60, which is 0 if it's left out and isn't stored. Each new application comes forward by
