@@ -12,8 +12,8 @@ import ./days
 import ./routes/changes
 import ./routes/paging { Page }
 import ./scenes {
-  Case, admin_settings, appointed, case_with_contract, log_in, medical_steps, offer, open_case,
-  open_file, ready_case, sign_up, three_steps, uk_steps,
+  Case, admin_settings, appointed, case_with_contract, give_role, remove_role, log_in,
+  medical_steps, offer, open_case, open_file, ready_case, sign_up, three_steps, uk_steps,
 }
 
 fn with_server(scene: fn()) { scenarios.run(main, settings: admin_settings, scene) }
@@ -80,7 +80,7 @@ test "whoever joins can be given a file and a role" (seed: u64, typed: Text) wit
   })
 
   with_server(() => {
-    (agent, admin) = (appointed("agnes", "agent"), log_in("admin"))
+    agent = appointed("agnes", "agent")
     expect agent.put("/destinations/uk", medical_steps).status() == 200
     for name in names + [typed] {
       joined = try_to_enter("/join", name)
@@ -91,7 +91,7 @@ test "whoever joins can be given a file and a role" (seed: u64, typed: Text) wit
 
       member = as_user(joined.text_at("id")).with_login(joined)
       expect member.get(open_file(agent, name)).text_at("nurse") == name
-      expect admin.put("/roles/{name.percent_encode()}", `{"role":"agent"}`).status() == 200
+      give_role(name, "agent")
       expect member.put("/destinations/uk", medical_steps).status() == 200
     }
   })
@@ -153,9 +153,7 @@ test "only the nurse withdraws, and she can still read her file" with scenarios 
   with_server(() => {
     case = open_case()
     expect case.agent.post("{case.path}/withdraw", "").status() == 403
-    for _ in 0..2 {
-      expect case.nurse.post("{case.path}/withdraw", "").status() == 200
-    }
+    for _ in 0..2 { expect case.withdraw().status() == 200 }
 
     expect case.file().text_at("status") == "withdrawn"
   })
@@ -164,8 +162,8 @@ test "only the nurse withdraws, and she can still read her file" with scenarios 
 test "the history says who did what, and leaves out what changed nothing" with scenarios {
   with_server(() => {
     case = open_case()
-    for _ in 0..2 { _ = case.nurse.post("{case.path}/withdraw", "") }
-    history = case.nurse.get("{case.path}/history")
+    for _ in 0..2 { _ = case.withdraw() }
+    history = case.history()
     expect history.int_at("items.size") == 2
     expect history.text_at("items.0.by") == "agnes"
     expect history.json_at("items.0.event") == `{"type":"opened","destination":"uk"}`
@@ -178,11 +176,10 @@ test "the history says who did what, and leaves out what changed nothing" with s
 test "a document is applied for, issued and verified, in that order" with scenarios {
   with_server(() => {
     case = open_case()
-    issue = "{case.path}/documents/1/issue"
     expect case.record("police", "2027-02-20").status() == 200
     expect case.review(1, "verify").text_at("error") == "not_issued"
-    expect case.agent.post(issue, `{"issued_on":"2027-03-01"}`).status() == 200
-    expect case.agent.post(issue, `{"issued_on":"2027-02-25"}`).text_at("error") == "already_issued"
+    expect case.record_issue(1, "2027-03-01").status() == 200
+    expect case.record_issue(1, "2027-02-25").text_at("error") == "already_issued"
 
     for other in [case.agent, case.nurse, case.officer] {
       expect other.post("{case.path}/documents/1/verify", "").status() == 403
@@ -205,8 +202,7 @@ test "a document with impossible dates isn't recorded" with scenarios {
     expect case.file().int_at("documents.size") == 0
 
     _ = case.record("police", "2027-02-01")
-    backward = `{"issued_on":"2027-02-05","expires_on":"2027-02-04"}`
-    expect case.agent.post("{case.path}/documents/1/issue", backward).status() == 400
+    expect case.record_issue(1, "2027-02-05", expires_on: "2027-02-04").status() == 400
   })
 }
 
@@ -312,8 +308,7 @@ test "a document that comes late still has to last until the window's last day" 
   with_server(() => {
     case = booked_case_on(5)
     _ = case.record("medical", "2027-03-02")
-    issue = json.object().put("issued_on", "2027-03-05").put("expires_on", expires_on).finish()
-    _ = (case.agent.post("{case.path}/documents/1/issue", issue), case.review(1, "verify"))
+    _ = (case.record_issue(1, "2027-03-05", expires_on), case.review(1, "verify"))
     expect case.stages() == stage
     if stage == "cleared" {
       case.sign_all()
@@ -462,11 +457,11 @@ test "a new destination reuses the verified documents that it accepts" with scen
     case.add_every_document()
     _ = case.book("2027-03-10", "2027-03-20")
     _ = case.agent.put("/destinations/ireland", uk_steps.replace(`: 30,`, `: 4,`))
-    moved = case.agent.put("{case.path}/destination", `{"destination":"ireland"}`)
+    moved = case.set_destination("ireland")
     expect not moved.contains("first_day")
     expect case.stages() == "cleared cleared waiting needs_renewal"
 
-    _ = case.agent.put("{case.path}/destination", `{"destination":"uk"}`)
+    _ = case.set_destination("uk")
     expect case.stages() == "cleared cleared cleared cleared"
   })
 }
@@ -488,8 +483,7 @@ fn exam_case(reusable: Bool) -> Case {
 
 // Sets the file's destination, and returns its one stage and its plan's advice.
 fn Case.move_to(self, destination: Str) -> Text {
-  body = json.object().put("destination", destination).finish()
-  expect @agent.put("{@path}/destination", body).status() == 200
+  expect @set_destination(destination).status() == 200
   "{@stages()}, {@nurse.get("{@path}/plan").text_at("documents.0.advice")}"
 }
 
@@ -558,7 +552,7 @@ test "a contract needs an employer, pay, a workplace and a length" with scenario
       expect case.set_contract(offer.replace(right, wrong)).status() == 400
     }
 
-    _ = log_in("admin").put("/roles/ana", `{"role":"employer"}`)
+    give_role("ana", "employer")
     expect case.set_contract(offer.replace("emma", "ana")).text_at("error") == "own_employer"
   })
 }
@@ -585,13 +579,13 @@ test "the verifier, the employer, compliance and the nurse sign in turn" with sc
 
 test "nobody signs twice by changing roles, or clears her own file" with scenarios {
   with_server(() => {
-    (case, admin) = (ready_case(), log_in("admin"))
-    _ = admin.put("/roles/ana", `{"role":"verifier"}`)
+    case = ready_case()
+    give_role("ana", "verifier")
     expect case.sign(case.nurse).text_at("error") == "out_of_turn"
     expect case.nurse.post("{case.path}/documents/1/verify", "").status() == 403
 
     for signer in [case.verifier, case.employer] { _ = case.sign(signer) }
-    _ = admin.put("/roles/vera", `{"role":"compliance"}`)
+    give_role("vera", "compliance")
     expect case.sign(case.verifier).text_at("error") == "same_signer"
   })
 }
@@ -603,22 +597,19 @@ test "nobody verifies a document that she recorded, or whose issue she recorded"
     alma = appointed("alma", "agent")
     by_alma = Case { ..case, agent: alma, verifier: alma }
     _ = (by_agnes.record("medical", on(-5), on(-2)), by_agnes.record("medical", on(-4)))
-    issue = json.object().put("issued_on", on(-1)).finish()
-    expect alma.post("{case.path}/documents/2/issue", issue).status() == 200
+    expect by_alma.record_issue(2, on(-1)).status() == 200
     expect by_alma.record("medical", on(-3), on(0)).int_at("documents.size") == 3
-    for name in ["agnes", "alma"] {
-      expect log_in("admin").put("/roles/{name}", `{"role":"verifier"}`).status() == 200
-    }
+    for name in ["agnes", "alma"] { give_role(name, "verifier") }
 
     kill()
     start([])
-    (file, history) = (case.file().body, case.nurse.get("{case.path}/history").body)
+    (file, history) = (case.file().body, case.history().body)
     for (recorder, number) in [(by_agnes, 1), (by_agnes, 2), (by_alma, 2), (by_alma, 3)] {
       refusal = recorder.review(number, "verify")
       expect refusal.status() == 409 and refusal.text_at("error") == "own_work"
     }
 
-    expect case.file().body == file and case.nurse.get("{case.path}/history").body == history
+    expect case.file().body == file and case.history().body == history
     expect by_agnes.review(3, "verify").status() == 200
     expect by_alma.review(1, "verify").status() == 200
     expect by_agnes.review(2, "reject").status() == 200
@@ -636,14 +627,14 @@ test "the other refusals come before own_work, and a recorder may still sign" wi
     )
     expect by_agnes.review(1, "verify").text_at("error") == "not_allowed"
 
-    _ = log_in("admin").put("/roles/agnes", `{"role":"verifier"}`)
+    give_role("agnes", "verifier")
     refusals = [(1, "own_work"), (5, "not_issued"), (6, "rejected"), (7, "no_such_document")]
     for (number, code) in refusals {
       expect by_agnes.review(number, "verify").text_at("error") == code
     }
 
     by_agnes.sign_all()
-    _ = case.nurse.post("{case.path}/withdraw", "")
+    _ = case.withdraw()
     expect by_agnes.review(1, "verify").text_at("error") == "withdrawn"
   })
 }
@@ -732,7 +723,7 @@ test "a file isn't cleared under rules that have since changed" with scenarios {
     expect case.file().text_at("status") == "rules_changed"
     expect case.sign(case.verifier).text_at("error") == "rules_changed"
 
-    updated = case.agent.put("{case.path}/destination", `{"destination":"uk"}`)
+    updated = case.set_destination("uk")
     expect updated.text_at("next_signer") == "verifier"
     case.sign_all()
   })
@@ -743,7 +734,7 @@ test "a nurse can withdraw after any signature, and then nothing changes" with s
   with_server(() => {
     case = ready_case()
     for signer in case.signers()[..signed] { _ = case.sign(signer) }
-    withdrawn = case.nurse.post("{case.path}/withdraw", "")
+    withdrawn = case.withdraw()
     expect withdrawn.text_at("status") == "withdrawn"
 
     attempts = case.signers().map(signer => case.sign(signer)) + [
@@ -773,8 +764,7 @@ fn follow_plan(case: Case, today: Str, first_day: Str) -> Bool {
     }
 
     if advice == "wait" and plan.text_at("{item}.issued_on") == today {
-      path = "{case.path}/documents/{plan.int_at("{item}.number")}/issue"
-      return case.agent.post(path, json.object().put("issued_on", today).finish()).status() == 200
+      return case.record_issue(plan.int_at("{item}.number"), today).status() == 200
     }
   }
 
@@ -810,7 +800,7 @@ test "a nurse who follows her plan for a late departure gets just one visa" with
       ]}
       """
     expect case.agent.put("/destinations/uk", steps).status() == 200
-    expect case.agent.put("{case.path}/destination", `{"destination":"uk"}`).status() == 200
+    expect case.set_destination("uk").status() == 200
     expect case.book("2027-09-17", "2027-09-23").status() == 200  // in 200 days
 
     for days_waited in [0, 178, 21, 1] {
@@ -1032,7 +1022,7 @@ test "spare days are a whole number up to 60, and asking for them changes nothin
   with_server(() => {
     case = booked_case()
     expect case.set_contract(offer).status() == 200
-    (file, history) = (case.file().body, case.nurse.get("{case.path}/history").body)
+    (file, history) = (case.file().body, case.history().body)
     for path in ["{case.path}/plan", "/worklist"] {
       for value in ["-1", "61", "1.5", "week", ""] {
         expect case.nurse.get("{path}?spare_days={value}").status() == 400
@@ -1042,7 +1032,7 @@ test "spare days are a whole number up to 60, and asking for them changes nothin
     }
 
     expect case.employer.get("{case.path}/plan?spare_days=7").status() == 403
-    expect case.file().body == file and case.nurse.get("{case.path}/history").body == history
+    expect case.file().body == file and case.history().body == history
   })
 }
 
@@ -1276,8 +1266,7 @@ test "a prerequisite that lasts to the calendar's end may run out, if a day is l
   with_server(() => {
     case = open_case(three_steps.replace(`5, "validity_days": 45`, "{police_days}"))
     _ = (case.record("police", on(-44)), case.record("visa", on(-22)))
-    issue = json.object().put("issued_on", on(-39)).put("expires_on", "9999-12-31").finish()
-    expect case.agent.post("{case.path}/documents/1/issue", issue).status() == 200
+    expect case.record_issue(1, on(-39), expires_on: "9999-12-31").status() == 200
     expect case.agent.get("/worklist").json_at("items.0.runs_out") == runs_out
   })
 }
@@ -1325,7 +1314,7 @@ test "a worklist is sorted across files, and comes in pages" with scenarios {
 
     // The second page begins where it would have, though two of the first's tasks are gone.
     next = ana.agent.get("/worklist?limit=4").text_at("next")
-    expect bea.nurse.post("{bea.path}/withdraw", "").status() == 200
+    expect bea.withdraw().status() == 200
     expect tasks_of(ana.agent, "from={next}") == all[5..]
     expect tasks_of(ana.agent) == all.filter(it => not it.starts_with("bea"))
     expect tasks_of(bea.nurse).is_empty()
@@ -1483,19 +1472,13 @@ test "a plan is as long as a booking that she'd miss, and is refused if that's t
   })
 }
 
-fn give_role(name: Str, role: Str) {
-  expect log_in("admin").put("/roles/{name}", json.object().put("role", role).finish()).status()
-    == 200
-}
-
 test "an issued document is on the worklist of each verifier who didn't record it" with scenarios {
   with_server(() => {
     case = booked_case()
     _ = case.record("police", on(-8))
     expect tasks_of(case.verifier).is_empty()
 
-    issue = json.object().put("issued_on", on(0)).finish()
-    expect case.agent.post("{case.path}/documents/1/issue", issue).status() == 200
+    expect case.record_issue(1, on(0)).status() == 200
     expect tasks_of(case.agent) == ["ana apply visa on 0 [police] due 39"]
     expect tasks_of(case.verifier) == ["ana verify police #1 due 60"]
     expect tasks_of(case.officer).is_empty()
@@ -1582,7 +1565,7 @@ test "edited steps take a signature off the worklist until the destination is se
     _ = case.agent.put("/destinations/uk", medical_steps.replace(": 30,", ": 60,"))
     expect tasks_of(case.agent) == ["ana set_terms due 0"] and tasks_of(case.employer).is_empty()
 
-    _ = case.agent.put("{case.path}/destination", `{"destination":"uk"}`)
+    _ = case.set_destination("uk")
     expect tasks_of(case.agent).is_empty() and tasks_of(case.verifier) == ["ana sign due 1"]
   })
 }
@@ -1612,7 +1595,7 @@ test "someone who loses their role loses the files, but a nurse keeps hers" with
   with_server(() => {
     (case, admin) = (ready_case(), log_in("admin"))
     expect admin.get("/roles").int_at("items.size") == 4
-    for name in ["vera", "emma", "ana"] { expect admin.delete("/roles/{name}").status() == 204 }
+    for name in ["vera", "emma", "ana"] { remove_role(name) }
     expect admin.get("/roles").int_at("items.size") == 2
     for leaver in [case.verifier, case.employer] {
       expect leaver.get(case.path).status() == 404 and case.sign(leaver).status() == 404
@@ -1637,7 +1620,7 @@ test "an employer who is replaced can't get the file back by repeating a request
       expect case.set_contract(offer.replace("emma", "rita")).status() == 200
     } else {
       _ = case.agent.put("/destinations/ireland", uk_steps)
-      expect case.agent.put("{case.path}/destination", `{"destination":"ireland"}`).status() == 200
+      expect case.set_destination("ireland").status() == 200
     }
 
     expect case.sign_at(employer, seen).text_at("error") == "already_done"
@@ -1652,7 +1635,7 @@ test "an employer learns that she withdrew, and no longer gets her stages" with 
     (employer, seen) = (case.employer.with_header("idempotency-key", "signing"), case.revision())
     signed = case.sign_at(employer, seen)
     expect signed.int_at("stages.size") == 1
-    expect case.nurse.post("{case.path}/withdraw", "").int_at("stages.size") == 1
+    expect case.withdraw().int_at("stages.size") == 1
 
     file = case.employer.get(case.path)
     expect file.text_at("status") == "withdrawn" and file.int_at("signatures.size") == 2
@@ -1674,12 +1657,12 @@ test "a withdrawal withholds an employer's earlier replies, and none of their la
   signs_first = each(true, false)
   with_server(() => {
     case = ready_case()
-    other = open_file(case.agent, "ana")
-    _ = (case.agent.put("{other}/contract", offer), case.sign(case.verifier))
+    other = Case { ..case, path: open_file(case.agent, "ana") }
+    _ = (other.set_contract(offer), case.sign(case.verifier))
     (employer, seen) = (case.employer.with_header("idempotency-key", "signing"), case.revision())
     if signs_first { _ = case.sign_at(employer, seen) }
     for _ in 0..2 {
-      expect case.nurse.post("{other}/withdraw", "").status() == 200
+      expect other.withdraw().status() == 200
       expect case.sign_at(employer, seen).status() == if signs_first { 409 } else { 200 }
     }
 
@@ -1731,7 +1714,7 @@ test "a withdrawal that an older build saved hides the stages too" with scenario
 
     kill()
     start(["BUILD=old"])
-    expect case.nurse.post("{case.path}/withdraw", "").status() == 204
+    expect case.withdraw().status() == 204
     kill()
     start(["BUILD=new"])
 
@@ -1777,7 +1760,7 @@ test "whatever fails, an acknowledged document is kept, and a retry doesn't add 
 
     for key in 0..2 { expect record_once(case, key).status() == 200 }
     expect case.file().int_at("documents.size") == 2
-    expect case.nurse.get("{case.path}/history").int_at("items.size") == 3
+    expect case.history().int_at("items.size") == 3
   })
 }
 
@@ -1797,11 +1780,7 @@ test "a signature that races a withdrawal never comes after it" with scenarios {
     case = ready_case()
     seen = case.revision()
     replies = simulate(only: [], () => tasks.map_index(2, turn => {
-      if turn == 0 {
-        case.nurse.post("{case.path}/withdraw", "")
-      } else {
-        case.sign_at(case.verifier, seen)
-      }
+      if turn == 0 { case.withdraw() } else { case.sign_at(case.verifier, seen) }
     }))
 
     expect replies[0].text_at("status") == "withdrawn" and case.file().body == replies[0].body
@@ -1816,11 +1795,7 @@ test "an employer whose signature races a withdrawal can't get the stages by rep
     expect case.sign(case.verifier).status() == 200
     (employer, seen) = (case.employer.with_header("idempotency-key", "signing"), case.revision())
     replies = simulate(only: [], () => tasks.map_index(2, turn => {
-      if turn == 0 {
-        case.sign_at(employer, seen)
-      } else {
-        case.nurse.post("{case.path}/withdraw", "")
-      }
+      if turn == 0 { case.sign_at(employer, seen) } else { case.withdraw() }
     }))
 
     expect case.sign_at(employer, seen).text_at("error")
@@ -1831,11 +1806,10 @@ test "an employer whose signature races a withdrawal can't get the stages by rep
 // Sends one request as each kind of caller in turn, and lists those who weren't turned away. The
 // rest have to get the refusal that suits them, and leave the file as it was.
 fn admitted(case: Case, strangers: [TestClient], send: fn(TestClient) -> Reply) -> Text {
-  history = "{case.path}/history?limit=200"
-  before = case.nurse.get(history).body
+  before = case.history().body
   expect send(anonymous()).status() == 401
   for stranger in strangers { expect send(stranger).status() == 404 }
-  expect case.nurse.get(history).body == before
+  expect case.history().body == before
 
   parties = [
     ("agent", case.agent),
@@ -1846,13 +1820,13 @@ fn admitted(case: Case, strangers: [TestClient], send: fn(TestClient) -> Reply) 
   ]
   var names = List<Text>()
   for (name, party) in reverse parties {
-    earlier = case.nurse.get(history).body
+    earlier = case.history().body
     reply = send(party)
     if reply.status() == 200 {
       names.insert(0, name)
     } else {
       expect reply.text_at("error") is "not_allowed" | "out_of_turn"
-      expect case.nurse.get(history).body == earlier
+      expect case.history().body == earlier
     }
   }
 
@@ -1866,7 +1840,7 @@ fn strangers_to(case: Case) -> List<TestClient> {
       .status()
     == 200
   leaver = appointed("lena", "verifier")
-  expect admin.delete("/roles/lena").status() == 204
+  remove_role("lena")
   [bea, rita, admin, leaver]
 }
 
@@ -1985,7 +1959,7 @@ fn set_up_customer(name: Str) -> Customer {
 
   case.add_every_document()
   for _ in 0..2 { _ = case.record("police", "2027-03-01") }
-  _ = agent.post("{case.path}/documents/5/issue", `{"issued_on":"2027-03-01"}`)
+  _ = case.record_issue(5, "2027-03-01")
   _ = case.set_contract(offer.replace("emma", "{name}-employer").replace("Leeds", name))
   _ = case.book("2027-03-10", "2027-03-20")
   case.sign_all()
@@ -2026,12 +2000,12 @@ test "while the disk takes no write, a nurse can read, and is told to withdraw a
   with_server(() => {
     case = ready_case()
     scenarios.set_disk_fault(:full)
-    expect case.nurse.post("{case.path}/withdraw", "").status() == 507
+    expect case.withdraw().status() == 507
     expect case.file().text_at("status") == "open"
 
     scenarios.set_disk_fault(:ok)
     wait(5s)
-    expect case.nurse.post("{case.path}/withdraw", "").text_at("status") == "withdrawn"
+    expect case.withdraw().text_at("status") == "withdrawn"
   })
 }
 

@@ -12,10 +12,19 @@ pub fn sign_up(name: Str) -> TestClient { enter("/join", name) }
 
 pub fn log_in(name: Str) -> TestClient { enter("/login", name) }
 
+pub fn give_role(name: Str, role: Str) {
+  body = json.object().put("role", role).finish()
+  expect log_in("admin").put("/roles/{name.percent_encode()}", body).status() == 200
+}
+
+pub fn remove_role(name: Str) {
+  expect log_in("admin").delete("/roles/{name}").status() == 204
+}
+
 // Signs someone up, and has the administrator give them a role.
 pub fn appointed(name: Str, role: Str) -> TestClient {
   member = sign_up(name)
-  expect log_in("admin").put("/roles/{name}", "\{\"role\":\"{role}\"}").status() == 200
+  give_role(name, role)
   member
 }
 
@@ -83,6 +92,14 @@ pub fn case_with_contract(steps: Str) -> Case {
 // The file as its nurse sees it.
 pub fn Case.file(self) -> Reply { @nurse.get(@path) }
 
+pub fn Case.history(self) -> Reply { @nurse.get("{@path}/history?limit=200") }
+
+pub fn Case.withdraw(self) -> Reply { @nurse.post("{@path}/withdraw", "") }
+
+pub fn Case.set_destination(self, name: Str) -> Reply {
+  @agent.put("{@path}/destination", json.object().put("destination", name).finish())
+}
+
 pub fn Case.record(self, document: Str, applied_on: Str, issued_on: Str? = none) -> Reply {
   var body = json.object().put("document", document).put("applied_on", applied_on)
   if issued_on is some(date) {
@@ -90,6 +107,12 @@ pub fn Case.record(self, document: Str, applied_on: Str, issued_on: Str? = none)
   }
 
   @agent.post("{@path}/documents", body.finish())
+}
+
+pub fn Case.record_issue(self, number: Int, issued_on: Str, expires_on: Str? = none) -> Reply {
+  var body = json.object().put("issued_on", issued_on)
+  if expires_on is some(date) { body = body.put("expires_on", date) }
+  @agent.post("{@path}/documents/{number}/issue", body.finish())
 }
 
 pub fn Case.review(self, number: Int, verdict: Str) -> Reply {
