@@ -12,8 +12,9 @@ import ./days
 import ./routes/changes
 import ./routes/paging { Page }
 import ./scenes {
-  Case, admin_settings, appointed, case_with_contract, give_role, remove_role, log_in,
-  medical_steps, offer, open_case, open_file, ready_case, sign_up, three_steps, uk_steps,
+  Case, admin_settings, appointed, case_with_contract, give_role, remove_role, log_in, medical,
+  police, visa, slow_visa, passport, uk_police, uk_visa, Step, enter_steps, offer, open_case,
+  open_file, ready_case, sign_up, three_steps, uk_steps,
 }
 
 fn with_server(scene: fn()) { scenarios.run(main, settings: admin_settings, scene) }
@@ -81,7 +82,7 @@ test "whoever joins can be given a file and a role" (seed: u64, typed: Text) wit
 
   with_server(() => {
     agent = appointed("agnes", "agent")
-    expect agent.put("/destinations/uk", medical_steps).status() == 200
+    expect enter_steps(agent, "uk", [medical]).status() == 200
     for name in names + [typed] {
       joined = try_to_enter("/join", name)
       if joined.status() != 200 {
@@ -92,7 +93,7 @@ test "whoever joins can be given a file and a role" (seed: u64, typed: Text) wit
       member = as_user(joined.text_at("id")).with_login(joined)
       expect member.get(open_file(agent, name)).text_at("nurse") == name
       give_role(name, "agent")
-      expect member.put("/destinations/uk", medical_steps).status() == 200
+      expect enter_steps(member, "uk", [medical]).status() == 200
     }
   })
 }
@@ -110,13 +111,14 @@ test "a new password ends the old one" with scenarios {
 test "an agent enters a destination, which a nurse can read but not change" with scenarios {
   with_server(() => {
     (agent, ana) = (appointed("agnes", "agent"), sign_up("ana"))
-    expect agent.put("/destinations/uk", uk_steps).status() == 200
+    expect enter_steps(agent, "uk", uk_steps).status() == 200
     expect ana.get("/destinations").json_at("items") == `["uk"]`
     expect ana.get("/destinations/uk").int_at("steps.2.processing_days") == 60
     expect ana.get("/destinations/us").status() == 404
-    expect ana.put("/destinations/uk", uk_steps).status() == 403
+    expect enter_steps(ana, "uk", uk_steps).status() == 403
 
-    refusal = agent.put("/destinations/uk", uk_steps.replace(`"police"]`, `"medical"]`))
+    too_soon = Step { ..uk_visa, requires: ["passport", "medical"] }
+    refusal = enter_steps(agent, "uk", [passport, uk_police, too_soon, medical])
     expect refusal.status() == 400 and refusal.contains("after those that it requires")
   })
 }
@@ -273,7 +275,7 @@ test "a stage needs its document until the end of the booked window" with scenar
 
 // March 4 to 20 is booked on March 1, and then it's this day of March.
 fn booked_case_on(day_of_march: Int) -> Case {
-  case = case_with_contract(medical_steps)
+  case = case_with_contract([medical])
   expect case.book("2027-03-04", "2027-03-20").status() == 200
   wait(day * (day_of_march - 1))
   case
@@ -339,15 +341,6 @@ test "signatures outlast a rejection if a later copy covers the days that are le
   })
 }
 
-const visa_steps = """
-  \{"steps": [
-    \{"document": "police", "processing_days": 5, "validity_days": 45,
-      "needed_at_departure": false, "reusable": true},
-    \{"document": "visa", "requires": ["police"], "processing_days": 21, "validity_days": 90,
-      "reusable": false}
-  ]}
-  """
-
 // The date that's this many days from today.
 fn on(offset: Int) -> Text { "{days.today(Clock.now() + day * offset)}" }
 
@@ -355,7 +348,7 @@ test "a prerequisite that has run out needs renewal while the step that requires
     with scenarios {
   (issued, stage) = each((-100, "needs_renewal"), (-45, "needs_renewal"), (-44, "cleared"))
   with_server(() => {
-    case = case_with_contract(visa_steps)
+    case = case_with_contract([police, visa])
     case.add_verified("police", on(issued - 5), on(issued))
     expect case.stages() == "{stage} waiting"
     expect case.file().text_at("stages.0.valid_through") == on(issued + 44)
@@ -365,7 +358,7 @@ test "a prerequisite that has run out needs renewal while the step that requires
 test "a prerequisite that has run out stays cleared unless it's needed for another copy"
     with scenarios {
   with_server(() => {
-    case = case_with_contract(visa_steps)
+    case = case_with_contract([police, visa])
     case.add_verified("police", on(-105), on(-100))
     _ = case.record("visa", on(-90), on(-69))
     expect case.stages() == "cleared waiting"
@@ -413,16 +406,14 @@ test "a step that's blocked calls for no renewal while another copy awaits revie
 
 test "a renewal calls for its own prerequisites, and is blocked if it went without one"
     with scenarios {
-  steps = """
-    \{"steps": [
-      \{"document": "photo", "processing_days": 1, "validity_days": 30,
-        "needed_at_departure": false, "reusable": true},
-      \{"document": "police", "requires": ["photo"], "processing_days": 5, "validity_days": 45,
-        "needed_at_departure": false, "reusable": true},
-      \{"document": "visa", "requires": ["police"], "processing_days": 21, "validity_days": 90,
-        "reusable": false}
-    ]}
-    """
+  photo = Step {
+    document: "photo",
+    processing_days: 1,
+    validity_days: 30,
+    needed_at_departure: false,
+  }
+
+  steps = [photo, Step { ..police, requires: ["photo"] }, visa]
   with_server(() => {
     case = case_with_contract(steps)
     case.add_verified("photo", on(-111), on(-110))
@@ -441,7 +432,7 @@ test "a renewal calls for its own prerequisites, and is blocked if it went witho
 
 test "a prerequisite is judged on today's date, even after the window" with scenarios {
   with_server(() => {
-    case = case_with_contract(visa_steps)
+    case = case_with_contract([police, visa])
     case.add_verified("police", on(-45), on(-40))
     _ = case.book(on(1), on(2))
     wait(day * 4)
@@ -456,7 +447,8 @@ test "a new destination reuses the verified documents that it accepts" with scen
     case = open_case()
     case.add_every_document()
     _ = case.book("2027-03-10", "2027-03-20")
-    _ = case.agent.put("/destinations/ireland", uk_steps.replace(`: 30,`, `: 4,`))
+    brief_medical = Step { ..medical, validity_days: 4 }
+    _ = enter_steps(case.agent, "ireland", [passport, uk_police, uk_visa, brief_medical])
     moved = case.set_destination("ireland")
     expect not moved.contains("first_day")
     expect case.stages() == "cleared cleared waiting needs_renewal"
@@ -466,18 +458,14 @@ test "a new destination reuses the verified documents that it accepts" with scen
   })
 }
 
-fn exam_steps(reusable: Bool) -> Text {
-  """
-    \{"steps": [
-      \{"document": "exam", "processing_days": 60, "validity_days": 730, "reusable": {reusable}}
-    ]}
-    """
+fn exam(reusable: Bool) -> Step {
+  Step { document: "exam", processing_days: 60, validity_days: 730, reusable }
 }
 
 // Ana's file is for the UK, and Ireland would reuse her exam.
 fn exam_case(reusable: Bool) -> Case {
-  case = open_case(exam_steps(reusable))
-  expect case.agent.put("/destinations/ireland", exam_steps(true)).status() == 200
+  case = open_case([exam(reusable)])
+  expect enter_steps(case.agent, "ireland", [exam(true)]).status() == 200
   case
 }
 
@@ -491,7 +479,7 @@ test "a document that's recorded after a correction takes the new reusable" with
   (corrected, in_ireland) = each((true, "cleared, reuse"), (false, "waiting, apply"))
   with_server(() => {
     case = exam_case(not corrected)
-    expect case.agent.put("/destinations/uk", exam_steps(corrected)).status() == 200
+    expect enter_steps(case.agent, "uk", [exam(corrected)]).status() == 200
     case.add_verified("exam", on(-70), on(-10))
     expect case.move_to("uk") == "cleared, keep" and case.move_to("ireland") == in_ireland
   })
@@ -501,7 +489,7 @@ test "a document that's on file before a correction keeps the old reusable" with
   with_server(() => {
     case = exam_case(false)
     case.add_verified("exam", on(-70), on(-10))
-    expect case.agent.put("/destinations/uk", exam_steps(true)).status() == 200
+    expect enter_steps(case.agent, "uk", [exam(true)]).status() == 200
     expect case.move_to("uk") == "cleared, keep" and case.move_to("ireland") == "waiting, apply"
   })
 }
@@ -510,7 +498,7 @@ test "a document whose step was removed takes reusable from the file's own steps
   (reusable, in_ireland) = each((true, "cleared, reuse"), (false, "waiting, apply"))
   with_server(() => {
     case = exam_case(reusable)
-    expect case.agent.put("/destinations/uk", medical_steps).status() == 200
+    expect enter_steps(case.agent, "uk", [medical]).status() == 200
     expect case.record("medical", on(0)).text_at("error") == "not_a_step"
     case.add_verified("exam", on(-70), on(-10))
     expect case.move_to("ireland") == in_ireland
@@ -592,7 +580,7 @@ test "nobody signs twice by changing roles, or clears her own file" with scenari
 
 test "nobody verifies a document that she recorded, or whose issue she recorded" with scenarios {
   with_server(() => {
-    case = case_with_contract(medical_steps)
+    case = case_with_contract([medical])
     by_agnes = Case { ..case, verifier: case.agent }
     alma = appointed("alma", "agent")
     by_alma = Case { ..case, agent: alma, verifier: alma }
@@ -719,7 +707,8 @@ test "a file isn't cleared under rules that have since changed" with scenarios {
   with_server(() => {
     case = ready_case()
     case.sign_all()
-    _ = case.agent.put("/destinations/uk", uk_steps.replace(": 90,", ": 80,"))
+    shorter_visa = Step { ..uk_visa, validity_days: 80 }
+    _ = enter_steps(case.agent, "uk", [passport, uk_police, shorter_visa, medical])
     expect case.file().text_at("status") == "rules_changed"
     expect case.sign(case.verifier).text_at("error") == "rules_changed"
 
@@ -793,13 +782,9 @@ test "a nurse who follows her plan is cleared for the window that it gave" with 
 test "a nurse who follows her plan for a late departure gets just one visa" with scenarios {
   with_server(() => {
     var case = open_case()
-    steps = """
-      \{"steps": [
-        \{"document": "visa", "processing_days": 21, "validity_days": 90, "reusable": false},
-        \{"document": "seminar", "requires": ["visa"], "processing_days": 1, "reusable": false}
-      ]}
-      """
-    expect case.agent.put("/destinations/uk", steps).status() == 200
+    seminar = Step { document: "seminar", requires: ["visa"], processing_days: 1, reusable: false }
+    steps = [Step { ..visa, requires: none }, seminar]
+    expect enter_steps(case.agent, "uk", steps).status() == 200
     expect case.set_destination("uk").status() == 200
     expect case.book("2027-09-17", "2027-09-23").status() == 200  // in 200 days
 
@@ -845,7 +830,7 @@ fn deadlines_of(case: Case, query: Str = "") -> Text {
 }
 
 // Ana's file, with days 60 to 66 booked.
-fn booked_case(steps: Str = three_steps) -> Case {
+fn booked_case(steps: [Step] = three_steps) -> Case {
   case = open_case(steps)
   expect case.book(on(60), on(66)).status() == 200
   case
@@ -868,11 +853,9 @@ test "a deadline may cost a renewal, and a document that's kept has none" with s
   })
 }
 
-fn slow_visa_steps() -> Text { three_steps.replace(": 21,", ": 60,") }
-
 test "only a document's first new application has a deadline" with scenarios {
   with_server(() => {
-    case = open_case(slow_visa_steps())
+    case = open_case([police, slow_visa, medical])
     _ = case.book(on(80), on(86))
     expect deadlines_of(case)
       == "apply police 0 by 15, apply visa 5 by 20, renew police 45, delay medical 77 by 77"
@@ -881,7 +864,7 @@ test "only a document's first new application has a deadline" with scenarios {
 
 test "a renewal is due in time for a document that's being processed" with scenarios {
   with_server(() => {
-    case = booked_case(slow_visa_steps())
+    case = booked_case([police, slow_visa, medical])
     case.add_verified("police", on(-20), on(-15))
     _ = case.record("visa", on(-10))
     expect deadlines_of(case)
@@ -971,15 +954,7 @@ test "with spare days, a step still waits for a prerequisite that's being proces
 
 test "spare days move a renewal, and no document on file" with scenarios {
   with_server(() => {
-    steps = """
-      \{"steps": [
-        \{"document": "police", "processing_days": 5, "validity_days": 45,
-          "needed_at_departure": false, "reusable": true},
-        \{"document": "visa", "requires": ["police"], "processing_days": 60, "validity_days": 90,
-          "reusable": false}
-      ]}
-      """
-    case = booked_case(steps)
+    case = booked_case([police, slow_visa])
     case.add_verified("police", on(-20), on(-15))
     _ = case.record("visa", on(-10))
     same: List<Text> = [
@@ -1090,14 +1065,17 @@ fn pages_of(reader: TestClient, query: Str) -> List<List<SeenTask>> {
 test "a worklist has the applications that the plan has through a given day" with scenarios {
   with_server(() => {
     case = booked_case()
-    (police, visa) = ("ana apply police on 0 [] due 34", "ana apply visa on 5 [police] due 39")
+    first_two: List<Text> = [
+      "ana apply police on 0 [] due 34",
+      "ana apply visa on 5 [police] due 39",
+    ]
     for reader in [case.nurse, case.agent] {
-      expect tasks_of(reader) == [police, visa]
-      expect tasks_of(reader, "through={on(56)}") == [police, visa]
-      expect tasks_of(reader, "through={on(-3)}") == [police]
+      expect tasks_of(reader) == first_two
+      expect tasks_of(reader, "through={on(56)}") == first_two
+      expect tasks_of(reader, "through={on(-3)}") == [first_two[0]]
       for through in [on(57), "9999-12-31"] {
         expect tasks_of(reader, "through={through}")
-          == [police, visa, "ana apply medical on 57 [] due 57"]
+          == first_two + ["ana apply medical on 57 [] due 57"]
       }
     }
 
@@ -1156,7 +1134,7 @@ test "spare days change no other kind of task" with scenarios {
 test "a worklist looks seven days ahead unless it's told otherwise" with scenarios {
   (police_days, count) = each((7, 2), (8, 1))
   with_server(() => {
-    case = booked_case(three_steps.replace(": 5,", ": {police_days},"))
+    case = booked_case([Step { ..police, processing_days: police_days }, visa, medical])
     expect tasks_of(case.agent).size == count
   })
 }
@@ -1169,16 +1147,12 @@ test "a worklist's application waits for what has no cleared copy today, under t
     expect tasks_of(case.nurse) == ["ana apply visa on 0 [] due 39"]
 
     for (validity_days, waits_for) in [(16, "medical"), (15, "medical police")] {
-      steps = """
-        \{"steps": [
-          \{"document": "police", "processing_days": 5, "validity_days": {validity_days},
-            "reusable": true},
-          \{"document": "medical", "processing_days": 3, "reusable": true},
-          \{"document": "visa", "requires": ["medical", "police"], "processing_days": 1,
-            "reusable": false}
-        ]}
-        """
-      expect case.agent.put("/destinations/uk", steps).status() == 200
+      steps = [
+        Step { document: "police", processing_days: 5, validity_days },
+        Step { ..medical, validity_days: none },
+        Step { ..visa, requires: ["medical", "police"], processing_days: 1, validity_days: none },
+      ]
+      expect enter_steps(case.agent, "uk", steps).status() == 200
       expect tasks_of(case.nurse, "through={on(60)}")
         .any(it => it.starts_with("ana apply visa") and it.contains("[{waits_for}]"))
     }
@@ -1187,7 +1161,7 @@ test "a worklist's application waits for what has no cleared copy today, under t
 
 test "a worklist ends with the renewals that have no deadline" with scenarios {
   with_server(() => {
-    case = open_case(slow_visa_steps())
+    case = open_case([police, slow_visa, medical])
     _ = case.book(on(80), on(86))
     expect tasks_of(case.agent, "through={on(100)}") == [
       "ana apply police on 0 [] due 15",
@@ -1221,7 +1195,7 @@ fn warnings_of(reader: TestClient) -> List<Text> {
 }
 
 // Days 20 to 26 are booked, and the visa was applied for 17 days after the police clearance came.
-fn case_with_overdue_visa(steps: Str, applied: Int) -> Case {
+fn case_with_overdue_visa(steps: [Step], applied: Int) -> Case {
   case = open_case(steps)
   case.add_verified("police", on(applied - 22), on(applied - 17))
   _ = (case.record("visa", on(applied)), case.book(on(20), on(26)))
@@ -1252,7 +1226,7 @@ test "a renewal that comes a day too late doesn't put off what will run out" wit
 
 test "a prerequisite that never expires won't run out" with scenarios {
   with_server(() => {
-    case = case_with_overdue_visa(three_steps.replace(` "validity_days": 45,`, ""), -22)
+    case = case_with_overdue_visa([Step { ..police, validity_days: none }, visa, medical], -22)
     expect case.nurse.get("/worklist").json_at("items.0.runs_out") == "[]"
   })
 }
@@ -1264,7 +1238,8 @@ test "a prerequisite that lasts to the calendar's end may run out, if a day is l
     (1, `[{"document":"police","valid_through":"9999-12-31","renew_by":"9999-12-31"}]`),
   )
   with_server(() => {
-    case = open_case(three_steps.replace(`5, "validity_days": 45`, "{police_days}"))
+    lasting_police = Step { ..police, processing_days: police_days, validity_days: none }
+    case = open_case([lasting_police, visa, medical])
     _ = (case.record("police", on(-44)), case.record("visa", on(-22)))
     expect case.record_issue(1, on(-39), expires_on: "9999-12-31").status() == 200
     expect case.agent.get("/worklist").json_at("items.0.runs_out") == runs_out
@@ -1323,7 +1298,7 @@ test "a worklist is sorted across files, and comes in pages" with scenarios {
 
 test "a worklist's ties go by the nurse's name in any case, and then by the file" with scenarios {
   with_server(() => {
-    case = open_case(medical_steps)
+    case = open_case([medical])
     paths = [case.for_nurse("Bea").path, case.path, open_file(case.agent, "ana")]
     listed = pages_of(case.agent, "limit=1").map(page => "/files/{page[0].file}")
     expect listed == paths[1..].sorted() + [paths[0]]
@@ -1332,7 +1307,7 @@ test "a worklist's ties go by the nurse's name in any case, and then by the file
 
 test "a worklist says that a file is late only once its first day can't be met" with scenarios {
   with_server(() => {
-    case = open_case(medical_steps)
+    case = open_case([medical])
     _ = case.book(on(3), on(9))
     expect tasks_of(case.agent) == ["ana apply medical on 0 [] due 0"]
     wait(day)
@@ -1354,8 +1329,8 @@ test "a worklist asks for new terms even if the plan is refused" with scenarios 
   with_server(() => {
     case = booked_case()
     _ = case.record("police", on(-9))
-    endless = three_steps.replace(": 45,", ": 1,").replace(": 21,", ": 300,")
-    expect case.agent.put("/destinations/uk", endless).status() == 200
+    endless = [Step { ..police, validity_days: 1 }, Step { ..visa, processing_days: 300 }, medical]
+    expect enter_steps(case.agent, "uk", endless).status() == 200
     refused = "ana no_plan too_many_renewals due 0"
     expect tasks_of(case.agent) == [refused, "ana set_terms due 0"]
 
@@ -1444,12 +1419,7 @@ test "a plan applies for what the rest of the booking lacks, if her other papers
 }
 
 test "nothing is renewed to last beyond the booking" with scenarios {
-  steps = """
-    \{"steps": [
-      \{"document": "visa", "processing_days": 2, "validity_days": 90, "reusable": false},
-      \{"document": "medical", "processing_days": 3, "validity_days": 30, "reusable": true}
-    ]}
-    """
+  steps = [Step { ..visa, requires: none, processing_days: 2 }, medical]
   with_server(() => {
     case = open_case(steps)
     case.add_verified("visa", on(-72), on(-70))
@@ -1495,7 +1465,7 @@ test "an issued document is on the worklist of each verifier who didn't record i
 test "a verifier who works through her worklist a page at a time misses no document"
     with scenarios {
   with_server(() => {
-    case = open_case(medical_steps)
+    case = open_case([medical])
     for _ in 0..11 { _ = case.record("medical", on(-5), on(-2)) }
     var from = ""
     for number in 1..=11 {
@@ -1517,7 +1487,7 @@ fn Case.prepare_medical(self) {
 test "a worklist asks for terms once a file has nothing to apply for" with scenarios {
   books_first = each(true, false)
   with_server(() => {
-    case = open_case(medical_steps)
+    case = open_case([medical])
     case.add_verified("medical", on(-5), on(-2))
     for books in [books_first, not books_first] {
       expect tasks_of(case.agent) == ["ana set_terms due 0"]
@@ -1531,7 +1501,7 @@ test "a worklist asks for terms once a file has nothing to apply for" with scena
 
 test "a signature passes from one worklist to the next" with scenarios {
   with_server(() => {
-    case = open_case(medical_steps)
+    case = open_case([medical])
     case.prepare_medical()
     people = [
       ("agnes", case.agent),
@@ -1559,10 +1529,10 @@ test "a signature passes from one worklist to the next" with scenarios {
 test "edited steps take a signature off the worklist until the destination is set again"
     with scenarios {
   with_server(() => {
-    case = open_case(medical_steps)
+    case = open_case([medical])
     case.prepare_medical()
     _ = case.sign(case.verifier)
-    _ = case.agent.put("/destinations/uk", medical_steps.replace(": 30,", ": 60,"))
+    _ = enter_steps(case.agent, "uk", [Step { ..medical, validity_days: 60 }])
     expect tasks_of(case.agent) == ["ana set_terms due 0"] and tasks_of(case.employer).is_empty()
 
     _ = case.set_destination("uk")
@@ -1574,7 +1544,7 @@ test "after its window, a file is on no worklist if she has left, and is late if
     with scenarios {
   signed = each(0..4)
   with_server(() => {
-    ana = open_case(medical_steps)
+    ana = open_case([medical])
     bea = ana.for_nurse("bea")
     for case in [ana, bea] { case.prepare_medical() }
     ana.sign_all()
@@ -1619,7 +1589,7 @@ test "an employer who is replaced can't get the file back by repeating a request
     if has_rival {
       expect case.set_contract(offer.replace("emma", "rita")).status() == 200
     } else {
-      _ = case.agent.put("/destinations/ireland", uk_steps)
+      _ = enter_steps(case.agent, "ireland", uk_steps)
       expect case.set_destination("ireland").status() == 200
     }
 
@@ -1629,7 +1599,7 @@ test "an employer who is replaced can't get the file back by repeating a request
 
 test "an employer learns that she withdrew, and no longer gets her stages" with scenarios {
   with_server(() => {
-    case = case_with_contract(medical_steps)
+    case = case_with_contract([medical])
     case.add_verified("medical", on(-5), on(-2))
     _ = (case.book(on(1), on(7)), case.sign(case.verifier))
     (employer, seen) = (case.employer.with_header("idempotency-key", "signing"), case.revision())
@@ -1936,7 +1906,7 @@ test "an employer can't tell which documents or offers a file has had" with scen
 
 fn with_agency(scene: fn()) {
   with_server(() => {
-    expect appointed("agnes", "agent").put("/destinations/uk", uk_steps).status() == 200
+    expect enter_steps(appointed("agnes", "agent"), "uk", uk_steps).status() == 200
     _ = (appointed("vera", "verifier"), appointed("cora", "compliance"))
     scene()
   })
@@ -1947,7 +1917,7 @@ fn set_up_customer(name: Str) -> Customer {
   same = json.object().put("password", "{name} password").put("new_password", "{name} password")
   _ = sign_up(name).post("/password", same.finish())
   (nurse, agent, admin) = (log_in(name), log_in("agnes"), log_in("admin"))
-  _ = agent.put("/destinations/uk", uk_steps)
+  _ = enter_steps(agent, "uk", uk_steps)
   case = Case {
     path: open_file(agent, name),
     agent,
@@ -2012,8 +1982,9 @@ test "while the disk takes no write, a nurse can read, and is told to withdraw a
 test "a plan that would take too many renewals is refused" with scenarios {
   with_server(() => {
     case = open_case()
-    daily_police = uk_steps.replace(`"validity_days": 180`, `"validity_days": 1`)
-    _ = case.agent.put("/destinations/uk", daily_police.replace(": 60,", ": 300,"))
+    daily_police = Step { ..uk_police, validity_days: 1 }
+    slowest_visa = Step { ..uk_visa, processing_days: 300 }
+    _ = enter_steps(case.agent, "uk", [passport, daily_police, slowest_visa, medical])
     expect case.nurse.get("{case.path}/plan").text_at("error") == "too_many_renewals"
   })
 }

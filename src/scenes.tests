@@ -1,5 +1,5 @@
 // Helpers for the tests that run the real server on a simulated network, disk and clock.
-import json
+import json { Json }
 import server/scenarios { Reply, TestClient, anonymous, as_user }
 
 pub const admin_settings: List<Text> = ["ADMIN_NAME=admin", "ADMIN_PASSWORD=admin password"]
@@ -28,32 +28,55 @@ pub fn appointed(name: Str, role: Str) -> TestClient {
   member
 }
 
-// The visa takes 60 days, and needs the passport and the police clearance for all of them.
-pub const uk_steps = """
-  \{"steps": [
-    \{"document": "passport", "processing_days": 14, "validity_days": 3650, "margin_days": 180,
-      "reusable": true},
-    \{"document": "police", "processing_days": 5, "validity_days": 180,
-      "needed_at_departure": false, "reusable": true},
-    \{"document": "visa", "requires": ["passport", "police"], "processing_days": 60,
-      "validity_days": 90, "reusable": false},
-    \{"document": "medical", "processing_days": 3, "validity_days": 30, "reusable": true}
-  ]}
-  """
+// A step as a client writes it. A field that's none isn't sent, so the server's default applies.
+pub data Step {
+  document: Text,
+  requires: List<Text>? = none,
+  processing_days: Int,
+  validity_days: Int? = none,
+  needed_at_departure: Bool? = none,
+  margin_days: Int? = none,
+  reusable: Bool = true,
+}
 
-pub const medical_steps = """
-  \{"steps": [\{"document": "medical", "processing_days": 3, "validity_days": 30, "reusable": true}]}
-  """
+pub const medical = Step { document: "medical", processing_days: 3, validity_days: 30 }
 
-pub const three_steps = """
-  \{"steps": [
-    \{"document": "police", "processing_days": 5, "validity_days": 45,
-      "needed_at_departure": false, "reusable": true},
-    \{"document": "visa", "requires": ["police"], "processing_days": 21, "validity_days": 90,
-      "reusable": false},
-    \{"document": "medical", "processing_days": 3, "validity_days": 30, "reusable": true}
-  ]}
-  """
+pub const police = Step {
+  document: "police",
+  processing_days: 5,
+  validity_days: 45,
+  needed_at_departure: false,
+}
+
+pub const visa = Step {
+  document: "visa",
+  requires: ["police"],
+  processing_days: 21,
+  validity_days: 90,
+  reusable: false,
+}
+
+pub const three_steps = [police, visa, medical]
+
+// This visa outlasts a police clearance while it's processed.
+pub const slow_visa = Step { ..visa, processing_days: 60 }
+
+pub const passport = Step {
+  document: "passport",
+  processing_days: 14,
+  validity_days: 3_650,
+  margin_days: 180,
+}
+
+pub const uk_police = Step { ..police, validity_days: 180 }
+pub const uk_visa = Step { ..slow_visa, requires: ["passport", "police"] }
+pub const uk_steps = [passport, uk_police, uk_visa, medical]
+
+data SentSteps is Json { steps: List<Step> }
+
+pub fn enter_steps(agent: TestClient, destination: Str, steps: [Step]) -> Reply {
+  agent.put("/destinations/{destination}", json.encode(SentSteps { steps }))
+}
 
 // Everyone who has a part in Ana's file, which is for the UK, and the file's path.
 pub data Case {
@@ -70,9 +93,9 @@ pub fn open_file(agent: TestClient, nurse: Str) -> Text {
   "/files/{agent.post("/files", body).text_at("id")}"
 }
 
-pub fn open_case(steps: Str = uk_steps) -> Case {
+pub fn open_case(steps: [Step] = uk_steps) -> Case {
   (agent, nurse) = (appointed("agnes", "agent"), sign_up("ana"))
-  expect agent.put("/destinations/uk", steps).status() == 200
+  expect enter_steps(agent, "uk", steps).status() == 200
   Case {
     path: open_file(agent, "ana"),
     agent,
@@ -83,7 +106,7 @@ pub fn open_case(steps: Str = uk_steps) -> Case {
   }
 }
 
-pub fn case_with_contract(steps: Str) -> Case {
+pub fn case_with_contract(steps: [Step]) -> Case {
   case = open_case(steps)
   expect case.set_contract(offer).status() == 200
   case
