@@ -13,7 +13,7 @@ import ./routes/changes
 import ./routes/paging { Page }
 import ./scenes {
   Case, admin_settings, appointed, case_with_contract, give_role, remove_role, log_in, medical,
-  police, visa, slow_visa, passport, uk_police, uk_visa, Step, enter_steps, offer, open_case,
+  police, visa, slow_visa, passport, uk_police, uk_visa, Step, enter_steps, Offer, open_case,
   open_file, ready_case, sign_up, three_steps, uk_steps,
 }
 
@@ -509,17 +509,17 @@ test "an employer sees the terms and stages while the contract is theirs" with s
   with_server(() => {
     case = open_case()
     case.add_every_document()
-    expect case.set_contract(offer).json_at("contract.pay.amount") == "2400.500"
+    expect case.set_contract().json_at("contract.pay.amount") == "2400.500"
     seen = case.employer.get(case.path)
     expect seen.int_at("contract.months") == 36 and seen.int_at("stages.size") == 4
     expect not seen.contains("documents")
     expect case.employer.get("/files").int_at("items.size") == 1
     expect case.employer.get("{case.path}/history").status() == 403
-    expect case.employer.put("{case.path}/contract", offer).status() == 403
+    expect case.employer.put("{case.path}/contract", Offer {}.body()).status() == 403
 
     rival = appointed("rita", "employer")
     expect rival.get(case.path).status() == 404
-    _ = case.set_contract(offer.replace("emma", "rita"))
+    _ = case.set_contract(Offer { employer: "rita" })
     expect rival.get(case.path).status() == 200
     expect case.employer.get(case.path).status() == 404
     expect case.employer.get("/files").int_at("items.size") == 0
@@ -530,18 +530,16 @@ test "a contract needs an employer, pay, a workplace and a length" with scenario
   with_server(() => {
     case = open_case()
     slips = [
-      ("emma", "vera"),
-      ("2400.50", "0"),
-      ("GBP", "gbp"),
-      ("Leeds General Infirmary", " "),
-      ("36", "0"),
+      Offer { employer: "vera" },
+      Offer { amount: "0" },
+      Offer { currency: "gbp" },
+      Offer { workplace: " " },
+      Offer { months: 0 },
     ]
-    for (right, wrong) in slips {
-      expect case.set_contract(offer.replace(right, wrong)).status() == 400
-    }
+    for slip in slips { expect case.set_contract(slip).status() == 400 }
 
     give_role("ana", "employer")
-    expect case.set_contract(offer.replace("emma", "ana")).text_at("error") == "own_employer"
+    expect case.set_contract(Offer { employer: "ana" }).text_at("error") == "own_employer"
   })
 }
 
@@ -632,7 +630,7 @@ test "a signature needs a contract, a window that hasn't passed and valid docume
   with_server(() => {
     case = open_case()
     expect case.sign(case.verifier).text_at("error") == "no_contract"
-    _ = case.set_contract(offer)
+    _ = case.set_contract()
     expect case.sign(case.verifier).text_at("error") == "no_departure"
     _ = case.book("2027-03-01", "2027-03-27")
     case.add_every_document()
@@ -648,21 +646,21 @@ test "a signature needs a contract, a window that hasn't passed and valid docume
 }
 
 test "any change to the contract needs fresh consent, even if it's changed back" with scenarios {
-  (was, now) = each(
-    ("2400.50", "2400.499"),
-    ("GBP", "PHP"),
-    (`"month"`, `"year"`),
-    ("Leeds", "York"),
-    ("36", "37"),
+  other_offer = each(
+    Offer { amount: "2400.499" },
+    Offer { currency: "PHP" },
+    Offer { per: "year" },
+    Offer { workplace: "York General Infirmary" },
+    Offer { months: 37 },
   )
   with_server(() => {
     case = ready_case()
     case.sign_all()
     approved = case.revision()
-    expect case.set_contract(offer).text_at("status") == "cleared"
+    expect case.set_contract().text_at("status") == "cleared"
 
-    for body in [offer.replace(was, now), offer] {
-      changed = case.set_contract(body)
+    for offer in [other_offer, Offer {}] {
+      changed = case.set_contract(offer)
       expect changed.text_at("status") == "open" and changed.int_at("signatures.size") == 0
     }
 
@@ -681,7 +679,7 @@ test "a pay cut that races the nurse's approval never has her consent" with scen
       if turn == 0 {
         case.sign_at(case.nurse, seen)
       } else {
-        case.set_contract(offer.replace("2400", "900"))
+        case.set_contract(Offer { amount: "900.50" })
       }
     }))
 
@@ -727,7 +725,7 @@ test "a nurse can withdraw after any signature, and then nothing changes" with s
     expect withdrawn.text_at("status") == "withdrawn"
 
     attempts = case.signers().map(signer => case.sign(signer)) + [
-      case.set_contract(offer),
+      case.set_contract(),
       case.book("2027-03-11", "2027-03-12"),
       case.record("police", "2027-03-01"),
       case.review(1, "reject"),
@@ -773,7 +771,7 @@ test "a nurse who follows her plan is cleared for the window that it gave" with 
       while follow_plan(case, "{days.today(Clock.now())}", "2027-05-14") {}
     }
 
-    _ = case.set_contract(offer)
+    _ = case.set_contract()
     _ = case.book(plan.text_at("first_day"), plan.text_at("last_day"))
     case.sign_all()
   })
@@ -795,7 +793,7 @@ test "a nurse who follows her plan for a late departure gets just one visa" with
     }
 
     expect case.file().int_at("documents.size") == 2
-    _ = case.set_contract(offer)
+    _ = case.set_contract()
     case.sign_all()
   })
 }
@@ -996,7 +994,7 @@ test "spare days don't change a plan that has none to give, or one that's refuse
 test "spare days are a whole number up to 60, and asking for them changes nothing" with scenarios {
   with_server(() => {
     case = booked_case()
-    expect case.set_contract(offer).status() == 200
+    expect case.set_contract().status() == 200
     (file, history) = (case.file().body, case.history().body)
     for path in ["{case.path}/plan", "/worklist"] {
       for value in ["-1", "61", "1.5", "week", ""] {
@@ -1362,7 +1360,7 @@ test "a nurse who waits until a deadline still leaves on time, and is late a day
       while follow_plan(case, on(0), first_day) {}
     }
 
-    _ = case.set_contract(offer)
+    _ = case.set_contract()
     case.sign_all()
     expect on(0) == first_day
   })
@@ -1481,7 +1479,7 @@ test "a verifier who works through her worklist a page at a time misses no docum
 // Gives the file a verified medical, a contract, and days 1 to 7.
 fn Case.prepare_medical(self) {
   @add_verified("medical", on(-5), on(-2))
-  expect @set_contract(offer).status() == 200 and @book(on(1), on(7)).status() == 200
+  expect @set_contract().status() == 200 and @book(on(1), on(7)).status() == 200
 }
 
 test "a worklist asks for terms once a file has nothing to apply for" with scenarios {
@@ -1492,7 +1490,7 @@ test "a worklist asks for terms once a file has nothing to apply for" with scena
     for books in [books_first, not books_first] {
       expect tasks_of(case.agent) == ["ana set_terms due 0"]
       expect tasks_of(case.nurse).is_empty() and tasks_of(case.verifier).is_empty()
-      _ = if books { case.book(on(1), on(7)) } else { case.set_contract(offer) }
+      _ = if books { case.book(on(1), on(7)) } else { case.set_contract() }
     }
 
     expect tasks_of(case.agent).is_empty()
@@ -1587,7 +1585,7 @@ test "an employer who is replaced can't get the file back by repeating a request
     }
 
     if has_rival {
-      expect case.set_contract(offer.replace("emma", "rita")).status() == 200
+      expect case.set_contract(Offer { employer: "rita" }).status() == 200
     } else {
       _ = enter_steps(case.agent, "ireland", uk_steps)
       expect case.set_destination("ireland").status() == 200
@@ -1628,7 +1626,7 @@ test "a withdrawal withholds an employer's earlier replies, and none of their la
   with_server(() => {
     case = ready_case()
     other = Case { ..case, path: open_file(case.agent, "ana") }
-    _ = (other.set_contract(offer), case.sign(case.verifier))
+    _ = (other.set_contract(), case.sign(case.verifier))
     (employer, seen) = (case.employer.with_header("idempotency-key", "signing"), case.revision())
     if signs_first { _ = case.sign_at(employer, seen) }
     for _ in 0..2 {
@@ -1806,9 +1804,8 @@ fn admitted(case: Case, strangers: [TestClient], send: fn(TestClient) -> Reply) 
 // Another nurse, another file's employer, the administrator and a verifier who was dismissed.
 fn strangers_to(case: Case) -> List<TestClient> {
   (admin, bea, rita) = (log_in("admin"), sign_up("bea"), appointed("rita", "employer"))
-  expect case.agent.put("{open_file(case.agent, "bea")}/contract", offer.replace("emma", "rita"))
-      .status()
-    == 200
+  other = Case { ..case, path: open_file(case.agent, "bea") }
+  expect other.set_contract(Offer { employer: "rita" }).status() == 200
   leaver = appointed("lena", "verifier")
   remove_role("lena")
   [bea, rita, admin, leaver]
@@ -1826,7 +1823,7 @@ test "each of a file's routes admits just those whom README.md lists" with scena
 
     terms = [
       ("destination", `{"destination":"uk"}`),
-      ("contract", offer.replace("36", "24")),
+      ("contract", Offer { months: 24 }.body()),
       ("departure", `{"first_day":"2027-03-11","last_day":"2027-03-12"}`),
     ]
     for (term, body) in terms {
@@ -1890,9 +1887,9 @@ test "an employer can't tell which documents or offers a file has had" with scen
       outsiders: [case.employer],
       () => {
         _ = (case.record("medical", "2027-02-01", "2027-02-03"), case.review(1, "reject"))
-        case.set_contract(offer.replace("emma", "rita"))
+        case.set_contract(Offer { employer: "rita" })
       },
-      () => case.set_contract(offer.replace("emma", "rita").replace("2400", "3100")),
+      () => case.set_contract(Offer { employer: "rita", amount: "3100.50" }),
     )
 
     case.prepare()
@@ -1930,7 +1927,11 @@ fn set_up_customer(name: Str) -> Customer {
   case.add_every_document()
   for _ in 0..2 { _ = case.record("police", "2027-03-01") }
   _ = case.record_issue(5, "2027-03-01")
-  _ = case.set_contract(offer.replace("emma", "{name}-employer").replace("Leeds", name))
+  _ = case.set_contract(Offer {
+    employer: "{name}-employer",
+    workplace: "{name} General Infirmary",
+  })
+
   _ = case.book("2027-03-10", "2027-03-20")
   case.sign_all()
 

@@ -108,7 +108,7 @@ pub fn open_case(steps: [Step] = uk_steps) -> Case {
 
 pub fn case_with_contract(steps: [Step]) -> Case {
   case = open_case(steps)
-  expect case.set_contract(offer).status() == 200
+  expect case.set_contract().status() == 200
   case
 }
 
@@ -166,12 +166,26 @@ pub fn Case.stages(self) -> Text {
   List.filled_by(file.int_at("stages.size"), at => file.text_at("stages.{at}.status")).join(" ")
 }
 
-pub const offer = """
-  \{"employer": "emma", "pay": \{"amount": 2400.50, "currency": "GBP", "per": "month"},
-    "workplace": "Leeds General Infirmary", "months": 36}
-  """
+// A contract as a client writes it. The amount is text, so that a test can choose its digits.
+pub data Offer {
+  employer: Text = "emma",
+  amount: Text = "2400.50",
+  currency: Text = "GBP",
+  per: Text = "month",
+  workplace: Text = "Leeds General Infirmary",
+  months: Int = 36,
+}
 
-pub fn Case.set_contract(self, body: Str) -> Reply { @agent.put("{@path}/contract", body) }
+pub fn Offer.body(self) -> Text {
+  """
+    \{"employer": "{@employer}", "workplace": "{@workplace}", "months": {@months},
+      "pay": \{"amount": {@amount}, "currency": "{@currency}", "per": "{@per}"}}
+    """
+}
+
+pub fn Case.set_contract(self, offer: Offer = Offer {}) -> Reply {
+  @agent.put("{@path}/contract", offer.body())
+}
 
 pub fn Case.signers(self) -> List<TestClient> { [@verifier, @employer, @officer, @nurse] }
 
@@ -186,7 +200,7 @@ pub fn Case.sign(self, signer: TestClient) -> Reply { @sign_at(signer, @revision
 // Leaves the file with nothing missing but its signatures.
 pub fn Case.prepare(self) {
   @add_every_document()
-  expect @set_contract(offer).status() == 200
+  expect @set_contract().status() == 200
   expect @book("2027-03-10", "2027-03-20").status() == 200
 }
 
