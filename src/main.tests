@@ -12,12 +12,10 @@ import ./days
 import ./routes/changes
 import ./routes/paging { Page }
 import ./scenes {
-  Case, admin_settings, appointed, case_with_contract, give_role, remove_role, log_in, medical,
+  Case, admin_settings, appointed, on, day_of, with_server, give_role, remove_role, log_in, medical,
   police, visa, slow_visa, passport, uk_police, uk_visa, Step, enter_steps, Offer, open_case,
   open_file, ready_case, sign_up, three_steps, uk_steps,
 }
-
-fn with_server(scene: fn()) { scenarios.run(main, settings: admin_settings, scene) }
 
 test "only the administrator gives out roles" with scenarios {
   with_server(() => {
@@ -174,7 +172,6 @@ test "the history says who did what, and leaves out what changed nothing" with s
   })
 }
 
-// A scene begins on 2027-03-01.
 test "a document is applied for, issued and verified, in that order" with scenarios {
   with_server(() => {
     case = open_case()
@@ -273,18 +270,11 @@ test "a stage needs its document until the end of the booked window" with scenar
   })
 }
 
-// March 4 to 20 is booked on March 1, and then it's this day of March.
-fn booked_case_on(day_of_march: Int) -> Case {
-  case = case_with_contract([medical])
-  expect case.book("2027-03-04", "2027-03-20").status() == 200
-  wait(day * (day_of_march - 1))
-  case
-}
-
 test "a document that's issued once the window has begun clears for the days that are left"
     with scenarios {
   with_server(() => {
-    case = booked_case_on(1)
+    case = open_case([medical]).with_contract()
+    expect case.book("2027-03-04", "2027-03-20").status() == 200
     booked = case.file()
     wait(day * 4)
     case.add_verified("medical", "2027-03-02", "2027-03-05")
@@ -308,7 +298,9 @@ test "a document that's issued once the window has begun clears for the days tha
 test "a document that comes late still has to last until the window's last day" with scenarios {
   (expires_on, stage) = each(("2027-03-19", "needs_renewal"), ("2027-03-20", "cleared"))
   with_server(() => {
-    case = booked_case_on(5)
+    case = open_case([medical]).with_contract()
+    expect case.book("2027-03-04", "2027-03-20").status() == 200
+    wait(day * 4)
     _ = case.record("medical", "2027-03-02")
     _ = (case.record_issue(1, "2027-03-05", expires_on), case.review(1, "verify"))
     expect case.stages() == stage
@@ -323,7 +315,9 @@ test "a document that comes late still has to last until the window's last day" 
 test "after the window, a stage is judged on its last day" with scenarios {
   (issued_on, stage) = each(("2027-03-20", "cleared"), ("2027-03-21", "needs_renewal"))
   with_server(() => {
-    case = booked_case_on(21)
+    case = open_case([medical]).with_contract()
+    expect case.book("2027-03-04", "2027-03-20").status() == 200
+    wait(day * 20)
     case.add_verified("medical", "2027-03-18", issued_on)
     expect case.stages() == stage
   })
@@ -332,7 +326,8 @@ test "after the window, a stage is judged on its last day" with scenarios {
 test "signatures outlast a rejection if a later copy covers the days that are left" with scenarios {
   (day_of_march, signatures) = each((5, 4), (20, 4), (21, 0))
   with_server(() => {
-    case = booked_case_on(1)
+    case = open_case([medical]).with_contract()
+    expect case.book("2027-03-04", "2027-03-20").status() == 200
     case.add_verified("medical", "2027-02-22", "2027-02-25")
     case.sign_all()
     wait(day * (day_of_march - 1))
@@ -341,14 +336,11 @@ test "signatures outlast a rejection if a later copy covers the days that are le
   })
 }
 
-// The date that's this many days from today.
-fn on(offset: Int) -> Text { "{days.today(Clock.now() + day * offset)}" }
-
 test "a prerequisite that has run out needs renewal while the step that requires it waits"
     with scenarios {
   (issued, stage) = each((-100, "needs_renewal"), (-45, "needs_renewal"), (-44, "cleared"))
   with_server(() => {
-    case = case_with_contract([police, visa])
+    case = open_case([police, visa]).with_contract()
     case.add_verified("police", on(issued - 5), on(issued))
     expect case.stages() == "{stage} waiting"
     expect case.file().text_at("stages.0.valid_through") == on(issued + 44)
@@ -358,7 +350,7 @@ test "a prerequisite that has run out needs renewal while the step that requires
 test "a prerequisite that has run out stays cleared unless it's needed for another copy"
     with scenarios {
   with_server(() => {
-    case = case_with_contract([police, visa])
+    case = open_case([police, visa]).with_contract()
     case.add_verified("police", on(-105), on(-100))
     _ = case.record("visa", on(-90), on(-69))
     expect case.stages() == "cleared waiting"
@@ -373,19 +365,17 @@ test "a prerequisite that has run out stays cleared unless it's needed for anoth
   })
 }
 
-// Days 16 to 22 are booked, and the police clearance ran out two days before the visa came.
-fn case_with_blocked_visa() -> Case {
-  case = open_case(three_steps)
-  _ = case.book(on(16), on(22))
-  case.add_verified("police", on(-51), on(-46))
-  case.add_verified("visa", on(-29), on(0))
-  case
+// The police clearance ran out two days before the visa came.
+fn Case.with_blocked_visa(self) -> Case {
+  @add_verified("police", on(-51), on(-46))
+  @add_verified("visa", on(-29), on(0))
+  self
 }
 
 test "a prerequisite that has run out needs renewal beside the step that it blocked"
     with scenarios {
   with_server(() => {
-    case = case_with_blocked_visa()
+    case = open_case(three_steps).with_booking(16, 22).with_blocked_visa()
     expect case.stages() == "needs_renewal blocked waiting"
     expect case.file().text_at("stages.0.valid_through") == on(-2)
     expect case.file().json_at("stages.1.lapse")
@@ -398,7 +388,7 @@ test "a prerequisite that has run out needs renewal beside the step that it bloc
 
 test "a step that's blocked calls for no renewal while another copy awaits review" with scenarios {
   with_server(() => {
-    case = case_with_blocked_visa()
+    case = open_case(three_steps).with_booking(16, 22).with_blocked_visa()
     _ = case.record("visa", on(-40), on(-19))
     expect case.stages() == "cleared blocked waiting"
   })
@@ -415,7 +405,7 @@ test "a renewal calls for its own prerequisites, and is blocked if it went witho
 
   steps = [photo, Step { ..police, requires: ["photo"] }, visa]
   with_server(() => {
-    case = case_with_contract(steps)
+    case = open_case(steps).with_contract()
     case.add_verified("photo", on(-111), on(-110))
     case.add_verified("police", on(-105), on(-100))
     expect case.stages() == "needs_renewal needs_renewal waiting"
@@ -432,7 +422,7 @@ test "a renewal calls for its own prerequisites, and is blocked if it went witho
 
 test "a prerequisite is judged on today's date, even after the window" with scenarios {
   with_server(() => {
-    case = case_with_contract([police, visa])
+    case = open_case([police, visa]).with_contract()
     case.add_verified("police", on(-45), on(-40))
     _ = case.book(on(1), on(2))
     wait(day * 4)
@@ -462,11 +452,9 @@ fn exam(reusable: Bool) -> Step {
   Step { document: "exam", processing_days: 60, validity_days: 730, reusable }
 }
 
-// Ana's file is for the UK, and Ireland would reuse her exam.
-fn exam_case(reusable: Bool) -> Case {
-  case = open_case([exam(reusable)])
-  expect enter_steps(case.agent, "ireland", [exam(true)]).status() == 200
-  case
+fn Case.with_ireland_reusing_exams(self) -> Case {
+  expect enter_steps(@agent, "ireland", [exam(true)]).status() == 200
+  self
 }
 
 // Sets the file's destination, and returns its one stage and its plan's advice.
@@ -478,7 +466,7 @@ fn Case.move_to(self, destination: Str) -> Text {
 test "a document that's recorded after a correction takes the new reusable" with scenarios {
   (corrected, in_ireland) = each((true, "cleared, reuse"), (false, "waiting, apply"))
   with_server(() => {
-    case = exam_case(not corrected)
+    case = open_case([exam(not corrected)]).with_ireland_reusing_exams()
     expect enter_steps(case.agent, "uk", [exam(corrected)]).status() == 200
     case.add_verified("exam", on(-70), on(-10))
     expect case.move_to("uk") == "cleared, keep" and case.move_to("ireland") == in_ireland
@@ -487,7 +475,7 @@ test "a document that's recorded after a correction takes the new reusable" with
 
 test "a document that's on file before a correction keeps the old reusable" with scenarios {
   with_server(() => {
-    case = exam_case(false)
+    case = open_case([exam(false)]).with_ireland_reusing_exams()
     case.add_verified("exam", on(-70), on(-10))
     expect enter_steps(case.agent, "uk", [exam(true)]).status() == 200
     expect case.move_to("uk") == "cleared, keep" and case.move_to("ireland") == "waiting, apply"
@@ -497,7 +485,7 @@ test "a document that's on file before a correction keeps the old reusable" with
 test "a document whose step was removed takes reusable from the file's own steps" with scenarios {
   (reusable, in_ireland) = each((true, "cleared, reuse"), (false, "waiting, apply"))
   with_server(() => {
-    case = exam_case(reusable)
+    case = open_case([exam(reusable)]).with_ireland_reusing_exams()
     expect enter_steps(case.agent, "uk", [medical]).status() == 200
     expect case.record("medical", on(0)).text_at("error") == "not_a_step"
     case.add_verified("exam", on(-70), on(-10))
@@ -578,7 +566,7 @@ test "nobody signs twice by changing roles, or clears her own file" with scenari
 
 test "nobody verifies a document that she recorded, or whose issue she recorded" with scenarios {
   with_server(() => {
-    case = case_with_contract([medical])
+    case = open_case([medical]).with_contract()
     by_agnes = Case { ..case, verifier: case.agent }
     alma = appointed("alma", "agent")
     by_alma = Case { ..case, agent: alma, verifier: alma }
@@ -813,9 +801,6 @@ test "the plan is for the booked window, unless another is asked for" with scena
   })
 }
 
-// How many days from today this date is.
-fn day_of(date: Date) -> Int { time.days_between(days.today(Clock.now()), date) }
-
 // Each of the plan's documents, with the days to apply on and by.
 fn deadlines_of(case: Case, query: Str = "") -> Text {
   plan = json.decode<plans.PlanView>(case.nurse.get("{case.path}/plan{query}").body)
@@ -827,16 +812,9 @@ fn deadlines_of(case: Case, query: Str = "") -> Text {
   lines.join(", ")
 }
 
-// Ana's file, with days 60 to 66 booked.
-fn booked_case(steps: [Step] = three_steps) -> Case {
-  case = open_case(steps)
-  expect case.book(on(60), on(66)).status() == 200
-  case
-}
-
 test "a plan gives the last day to apply, for the window that was asked for" with scenarios {
   with_server(() => {
-    case = booked_case()
+    case = open_case(three_steps).with_booking(60, 66)
     expect deadlines_of(case) == "apply police 0 by 34, apply visa 5 by 39, delay medical 57 by 57"
     expect deadlines_of(case, "?not_before={on(0)}")
       == "apply police 0 by 0, apply medical 0 by 23, apply visa 5 by 5"
@@ -845,7 +823,7 @@ test "a plan gives the last day to apply, for the window that was asked for" wit
 
 test "a deadline may cost a renewal, and a document that's kept has none" with scenarios {
   with_server(() => {
-    case = booked_case()
+    case = open_case(three_steps).with_booking(60, 66)
     case.add_verified("police", on(-20), on(-15))
     expect deadlines_of(case) == "keep police -20, apply visa 0 by 39, delay medical 57 by 57"
   })
@@ -853,8 +831,7 @@ test "a deadline may cost a renewal, and a document that's kept has none" with s
 
 test "only a document's first new application has a deadline" with scenarios {
   with_server(() => {
-    case = open_case([police, slow_visa, medical])
-    _ = case.book(on(80), on(86))
+    case = open_case([police, slow_visa, medical]).with_booking(80, 86)
     expect deadlines_of(case)
       == "apply police 0 by 15, apply visa 5 by 20, renew police 45, delay medical 77 by 77"
   })
@@ -862,7 +839,7 @@ test "only a document's first new application has a deadline" with scenarios {
 
 test "a renewal is due in time for a document that's being processed" with scenarios {
   with_server(() => {
-    case = booked_case([police, slow_visa, medical])
+    case = open_case([police, slow_visa, medical]).with_booking(60, 66)
     case.add_verified("police", on(-20), on(-15))
     _ = case.record("visa", on(-10))
     expect deadlines_of(case)
@@ -888,7 +865,7 @@ fn dates_of(case: Case, query: Str) -> List<Text> {
 test "spare days bring an application forward, but not to before today or its prerequisites"
     with scenarios {
   with_server(() => {
-    case = booked_case()
+    case = open_case(three_steps).with_booking(60, 66)
     expect dates_of(case, "spare_days=7") == [
       "60 to 82",
       "apply police 0 by 34, valid 5 to 49",
@@ -922,8 +899,7 @@ test "spare days move a prerequisite first, whether the window is booked or aske
 test "a plan with spare days is in the order of its new dates, and then of the steps"
     with scenarios {
   with_server(() => {
-    case = open_case(three_steps)
-    _ = case.book(on(27), on(33))
+    case = open_case(three_steps).with_booking(27, 33)
     expect deadlines_of(case) == "apply police 0 by 1, apply visa 5 by 6, delay medical 24 by 24"
     expect dates_of(case, "spare_days=21") == [
       "27 to 35",
@@ -939,7 +915,7 @@ test "a plan with spare days is in the order of its new dates, and then of the s
 test "with spare days, a step still waits for a prerequisite that's being processed"
     with scenarios {
   with_server(() => {
-    case = booked_case()
+    case = open_case(three_steps).with_booking(60, 66)
     _ = case.record("police", on(-2))
     expect dates_of(case, "spare_days=7") == [
       "60 to 82",
@@ -952,7 +928,7 @@ test "with spare days, a step still waits for a prerequisite that's being proces
 
 test "spare days move a renewal, and no document on file" with scenarios {
   with_server(() => {
-    case = booked_case([police, slow_visa])
+    case = open_case([police, slow_visa]).with_booking(60, 66)
     case.add_verified("police", on(-20), on(-15))
     _ = case.record("visa", on(-10))
     same: List<Text> = [
@@ -967,7 +943,7 @@ test "spare days move a renewal, and no document on file" with scenarios {
 
 test "spare days never let a document run out before the booked window ends" with scenarios {
   with_server(() => {
-    case = booked_case()
+    case = open_case(three_steps).with_booking(60, 66)
     for spare_days in [23, 24, 60] {
       dates = dates_of(case, "spare_days={spare_days}")
       expect dates[0] == "60 to 66" and dates[3] == "delay medical 34 by 57, valid 37 to 66"
@@ -977,9 +953,8 @@ test "spare days never let a document run out before the booked window ends" wit
 
 test "spare days don't change a plan that has none to give, or one that's refused" with scenarios {
   with_server(() => {
-    ana = open_case(three_steps)
-    bea = ana.for_nurse("bea")
-    _ = (ana.book(on(10), on(16)), bea.book(on(60), on(100)))
+    ana = open_case(three_steps).with_booking(10, 16)
+    bea = ana.for_nurse("bea").with_booking(60, 100)
     for case in [ana, bea] {
       path = "{case.path}/plan"
       expect case.nurse.get("{path}?spare_days=7").body == case.nurse.get(path).body
@@ -993,7 +968,7 @@ test "spare days don't change a plan that has none to give, or one that's refuse
 
 test "spare days are a whole number up to 60, and asking for them changes nothing" with scenarios {
   with_server(() => {
-    case = booked_case()
+    case = open_case(three_steps).with_booking(60, 66)
     expect case.set_contract().status() == 200
     (file, history) = (case.file().body, case.history().body)
     for path in ["{case.path}/plan", "/worklist"] {
@@ -1062,7 +1037,7 @@ fn pages_of(reader: TestClient, query: Str) -> List<List<SeenTask>> {
 
 test "a worklist has the applications that the plan has through a given day" with scenarios {
   with_server(() => {
-    case = booked_case()
+    case = open_case(three_steps).with_booking(60, 66)
     first_two: List<Text> = [
       "ana apply police on 0 [] due 34",
       "ana apply visa on 5 [police] due 39",
@@ -1093,7 +1068,7 @@ test "a worklist has the applications that the plan has through a given day" wit
 test "with spare days, an application is on the worklist sooner, and is due as before"
     with scenarios {
   with_server(() => {
-    case = booked_case()
+    case = open_case(three_steps).with_booking(60, 66)
     first_two: List<Text> = [
       "ana apply police on 0 [] due 34",
       "ana apply visa on 5 [police] due 39",
@@ -1113,9 +1088,8 @@ test "with spare days, an application is on the worklist sooner, and is due as b
 
 test "spare days change no other kind of task" with scenarios {
   with_server(() => {
-    ana = open_case(three_steps)
-    bea = ana.for_nurse("bea")
-    _ = (ana.book(on(10), on(16)), bea.book(on(60), on(100)))
+    ana = open_case(three_steps).with_booking(10, 16)
+    bea = ana.for_nurse("bea").with_booking(60, 100)
     expect ana.agent.get("/worklist?spare_days=7").body == ana.agent.get("/worklist").body
 
     cai = ana.for_nurse("cai")
@@ -1130,9 +1104,10 @@ test "spare days change no other kind of task" with scenarios {
 }
 
 test "a worklist looks seven days ahead unless it's told otherwise" with scenarios {
-  (police_days, count) = each((7, 2), (8, 1))
+  (processing_days, count) = each((7, 2), (8, 1))
+  steps = [Step { ..police, processing_days }, visa, medical]
   with_server(() => {
-    case = booked_case([Step { ..police, processing_days: police_days }, visa, medical])
+    case = open_case(steps).with_booking(60, 66)
     expect tasks_of(case.agent).size == count
   })
 }
@@ -1140,7 +1115,7 @@ test "a worklist looks seven days ahead unless it's told otherwise" with scenari
 test "a worklist's application waits for what has no cleared copy today, under the current steps"
     with scenarios {
   with_server(() => {
-    case = booked_case()
+    case = open_case(three_steps).with_booking(60, 66)
     case.add_verified("police", on(-20), on(-15))
     expect tasks_of(case.nurse) == ["ana apply visa on 0 [] due 39"]
 
@@ -1159,8 +1134,7 @@ test "a worklist's application waits for what has no cleared copy today, under t
 
 test "a worklist ends with the renewals that have no deadline" with scenarios {
   with_server(() => {
-    case = open_case([police, slow_visa, medical])
-    _ = case.book(on(80), on(86))
+    case = open_case([police, slow_visa, medical]).with_booking(80, 86)
     expect tasks_of(case.agent, "through={on(100)}") == [
       "ana apply police on 0 [] due 15",
       "ana apply visa on 5 [police] due 20",
@@ -1173,7 +1147,7 @@ test "a worklist ends with the renewals that have no deadline" with scenarios {
 test "a worklist chases a document once its processing time has ended" with scenarios {
   applied = each(-8, -6, -5)
   with_server(() => {
-    case = booked_case()
+    case = open_case(three_steps).with_booking(60, 66)
     _ = case.record("police", on(applied))
     chase: List<Text> = if applied < -5 { ["ana chase police #1 due {applied + 5}"] } else { [] }
     for reader in [case.agent, case.nurse] {
@@ -1192,17 +1166,16 @@ fn warnings_of(reader: TestClient) -> List<Text> {
   })
 }
 
-// Days 20 to 26 are booked, and the visa was applied for 17 days after the police clearance came.
-fn case_with_overdue_visa(steps: [Step], applied: Int) -> Case {
-  case = open_case(steps)
-  case.add_verified("police", on(applied - 22), on(applied - 17))
-  _ = (case.record("visa", on(applied)), case.book(on(20), on(26)))
-  case
+// The visa was applied for on this day, 17 days after the police clearance came.
+fn Case.with_overdue_visa(self, applied: Int) -> Case {
+  @add_verified("police", on(applied - 22), on(applied - 17))
+  expect @record("visa", on(applied)).status() == 200
+  self
 }
 
 test "a chase warns that a prerequisite will run out, and the plan is left alone" with scenarios {
   with_server(() => {
-    case = case_with_overdue_visa(three_steps, -22)
+    case = open_case(three_steps).with_overdue_visa(-22).with_booking(20, 26)
     expect deadlines_of(case) == "keep police -44, wait visa -22, apply medical 0 by 17"
     for reader in [case.nurse, case.agent] {
       expect warnings_of(reader) == ["police through 5, renew by 1"]
@@ -1215,7 +1188,7 @@ test "a chase warns that a prerequisite will run out, and the plan is left alone
 
 test "a renewal that comes a day too late doesn't put off what will run out" with scenarios {
   with_server(() => {
-    case = case_with_overdue_visa(three_steps, -25)
+    case = open_case(three_steps).with_overdue_visa(-25).with_booking(20, 26)
     expect warnings_of(case.nurse) == ["police through 2, renew by -2"]
     _ = case.record("police", on(-1))
     expect warnings_of(case.nurse) == ["police through 2, renew by -2"]
@@ -1224,7 +1197,8 @@ test "a renewal that comes a day too late doesn't put off what will run out" wit
 
 test "a prerequisite that never expires won't run out" with scenarios {
   with_server(() => {
-    case = case_with_overdue_visa([Step { ..police, validity_days: none }, visa, medical], -22)
+    steps = [Step { ..police, validity_days: none }, visa, medical]
+    case = open_case(steps).with_overdue_visa(-22).with_booking(20, 26)
     expect case.nurse.get("/worklist").json_at("items.0.runs_out") == "[]"
   })
 }
@@ -1244,15 +1218,9 @@ test "a prerequisite that lasts to the calendar's end may run out, if a day is l
   })
 }
 
-// Another file for the same agency, and a nurse who has just signed up.
-fn Case.for_nurse(self, name: Str) -> Case {
-  nurse = sign_up(name)
-  Case { ..self, nurse, path: open_file(@agent, name) }
-}
-
 test "a worklist is sorted across files, and comes in pages" with scenarios {
   with_server(() => {
-    ana = booked_case()
+    ana = open_case(three_steps).with_booking(60, 66)
     (dee, _, bea) = (ana.for_nurse("dee"), ana.for_nurse("cai"), ana.for_nurse("bea"))
     _ = (bea.book(on(10), on(16)), dee.book(on(60), on(100)))
     all = tasks_of(ana.agent)
@@ -1305,8 +1273,7 @@ test "a worklist's ties go by the nurse's name in any case, and then by the file
 
 test "a worklist says that a file is late only once its first day can't be met" with scenarios {
   with_server(() => {
-    case = open_case([medical])
-    _ = case.book(on(3), on(9))
+    case = open_case([medical]).with_booking(3, 9)
     expect tasks_of(case.agent) == ["ana apply medical on 0 [] due 0"]
     wait(day)
     expect tasks_of(case.agent) == ["ana late to 3 due 0", "ana apply medical on 0 [] due 0"]
@@ -1325,7 +1292,7 @@ test "a worklist says that a file is late only once its first day can't be met" 
 
 test "a worklist asks for new terms even if the plan is refused" with scenarios {
   with_server(() => {
-    case = booked_case()
+    case = open_case(three_steps).with_booking(60, 66)
     _ = case.record("police", on(-9))
     endless = [Step { ..police, validity_days: 1 }, Step { ..visa, processing_days: 300 }, medical]
     expect enter_steps(case.agent, "uk", endless).status() == 200
@@ -1341,9 +1308,8 @@ test "a worklist asks for new terms even if the plan is refused" with scenarios 
 test "a nurse who waits until a deadline still leaves on time, and is late a day after"
     with scenarios {
   with_server(() => {
-    ana = booked_case()
-    bea = ana.for_nurse("bea")
-    _ = bea.book(on(60), on(66))
+    ana = open_case(three_steps).with_booking(60, 66)
+    _ = ana.for_nurse("bea").with_booking(60, 66)
     first_day = on(60)
 
     wait(day * 34)
@@ -1366,17 +1332,16 @@ test "a nurse who waits until a deadline still leaves on time, and is late a day
   })
 }
 
-// Ana has a police clearance that has expired, and a visa that lasts through day 19.
-fn case_with_visa() -> Case {
-  case = case_with_contract(three_steps)
-  case.add_verified("police", on(-101), on(-96))
-  case.add_verified("visa", on(-91), on(-70))
-  case
+// The police clearance that the visa needed has since expired.
+fn Case.with_visa_through_day_19(self) -> Case {
+  @add_verified("police", on(-101), on(-96))
+  @add_verified("visa", on(-91), on(-70))
+  self
 }
 
 test "a medical that comes a day into the booking doesn't cost her the rest of it" with scenarios {
   with_server(() => {
-    case = case_with_visa()
+    case = open_case(three_steps).with_contract().with_visa_through_day_19()
     _ = (case.book(on(2), on(19)), case.record("medical", on(0)))
     for query in ["", "spare_days=7"] {
       expect dates_of(case, query) == [
@@ -1405,8 +1370,7 @@ test "a medical that comes a day into the booking doesn't cost her the rest of i
 test "a plan applies for what the rest of the booking lacks, if her other papers last"
     with scenarios {
   with_server(() => {
-    case = case_with_visa()
-    _ = case.book(on(0), on(19))
+    case = open_case(three_steps).with_contract().with_visa_through_day_19().with_booking(0, 19)
     expect dates_of(case, "")[0] == "3 to 19"
     expect deadlines_of(case) == "keep police -101, keep visa -91, apply medical 0 by 0"
     expect tasks_of(case.nurse) == ["ana late to 3 due 0", "ana apply medical on 0 [] due 0"]
@@ -1430,8 +1394,7 @@ test "nothing is renewed to last beyond the booking" with scenarios {
 test "a plan is as long as a booking that she'd miss, and is refused if that's too long"
     with scenarios {
   with_server(() => {
-    case = open_case(three_steps)
-    _ = case.book(on(10), on(16))
+    case = open_case(three_steps).with_booking(10, 16)
     expect dates_of(case, "")[0].starts_with("26 to ")
     expect dates_of(case, "") == dates_of(case, "not_before={on(10)}&days=7")
 
@@ -1442,7 +1405,7 @@ test "a plan is as long as a booking that she'd miss, and is refused if that's t
 
 test "an issued document is on the worklist of each verifier who didn't record it" with scenarios {
   with_server(() => {
-    case = booked_case()
+    case = open_case(three_steps).with_booking(60, 66)
     _ = case.record("police", on(-8))
     expect tasks_of(case.verifier).is_empty()
 
@@ -1476,17 +1439,10 @@ test "a verifier who works through her worklist a page at a time misses no docum
   })
 }
 
-// Gives the file a verified medical, a contract, and days 1 to 7.
-fn Case.prepare_medical(self) {
-  @add_verified("medical", on(-5), on(-2))
-  expect @set_contract().status() == 200 and @book(on(1), on(7)).status() == 200
-}
-
 test "a worklist asks for terms once a file has nothing to apply for" with scenarios {
   books_first = each(true, false)
   with_server(() => {
-    case = open_case([medical])
-    case.add_verified("medical", on(-5), on(-2))
+    case = open_case([medical]).with_medical()
     for books in [books_first, not books_first] {
       expect tasks_of(case.agent) == ["ana set_terms due 0"]
       expect tasks_of(case.nurse).is_empty() and tasks_of(case.verifier).is_empty()
@@ -1499,8 +1455,7 @@ test "a worklist asks for terms once a file has nothing to apply for" with scena
 
 test "a signature passes from one worklist to the next" with scenarios {
   with_server(() => {
-    case = open_case([medical])
-    case.prepare_medical()
+    case = open_case([medical]).with_medical().with_contract().with_booking(1, 7)
     people = [
       ("agnes", case.agent),
       ("vera", case.verifier),
@@ -1527,8 +1482,7 @@ test "a signature passes from one worklist to the next" with scenarios {
 test "edited steps take a signature off the worklist until the destination is set again"
     with scenarios {
   with_server(() => {
-    case = open_case([medical])
-    case.prepare_medical()
+    case = open_case([medical]).with_medical().with_contract().with_booking(1, 7)
     _ = case.sign(case.verifier)
     _ = enter_steps(case.agent, "uk", [Step { ..medical, validity_days: 60 }])
     expect tasks_of(case.agent) == ["ana set_terms due 0"] and tasks_of(case.employer).is_empty()
@@ -1542,9 +1496,8 @@ test "after its window, a file is on no worklist if she has left, and is late if
     with scenarios {
   signed = each(0..4)
   with_server(() => {
-    ana = open_case([medical])
-    bea = ana.for_nurse("bea")
-    for case in [ana, bea] { case.prepare_medical() }
+    ana = open_case([medical]).with_medical().with_contract().with_booking(1, 7)
+    bea = ana.for_nurse("bea").with_medical().with_contract().with_booking(1, 7)
     ana.sign_all()
     for signer in bea.signers()[..signed] { _ = bea.sign(signer) }
     _ = ana.record("medical", on(-1), on(0))
@@ -1597,9 +1550,8 @@ test "an employer who is replaced can't get the file back by repeating a request
 
 test "an employer learns that she withdrew, and no longer gets her stages" with scenarios {
   with_server(() => {
-    case = case_with_contract([medical])
-    case.add_verified("medical", on(-5), on(-2))
-    _ = (case.book(on(1), on(7)), case.sign(case.verifier))
+    case = open_case([medical]).with_contract().with_medical().with_booking(1, 7)
+    _ = case.sign(case.verifier)
     (employer, seen) = (case.employer.with_header("idempotency-key", "signing"), case.revision())
     signed = case.sign_at(employer, seen)
     expect signed.int_at("stages.size") == 1

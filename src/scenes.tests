@@ -1,8 +1,20 @@
 // Helpers for the tests that run the real server on a simulated network, disk and clock.
 import json { Json }
-import server/scenarios { Reply, TestClient, anonymous, as_user }
+import time { Date }
+import server/scenarios { Reply, TestClient, anonymous, as_user, day }
+import ./days
+import ./main
 
 pub const admin_settings: List<Text> = ["ADMIN_NAME=admin", "ADMIN_PASSWORD=admin password"]
+
+// A scene begins on 2027-03-01.
+pub fn with_server(scene: fn()) { scenarios.run(main.main, settings: admin_settings, scene) }
+
+// The date that's this many days from today.
+pub fn on(offset: Int) -> Text { "{days.today(Clock.now() + day * offset)}" }
+
+// How many days from today this date is.
+pub fn day_of(date: Date) -> Int { time.days_between(days.today(Clock.now()), date) }
 
 fn enter(path: Str, name: Str) -> TestClient {
   as_user(name).with_login(anonymous().post(path, "name={name}&password={name}+password", :form))
@@ -106,10 +118,22 @@ pub fn open_case(steps: [Step] = uk_steps) -> Case {
   }
 }
 
-pub fn case_with_contract(steps: [Step]) -> Case {
-  case = open_case(steps)
-  expect case.set_contract().status() == 200
-  case
+// Another file for the same agency, and a nurse who has just signed up.
+pub fn Case.for_nurse(self, name: Str) -> Case {
+  nurse = sign_up(name)
+  Case { ..self, nurse, path: open_file(@agent, name) }
+}
+
+// A session lasts for 30 days.
+pub fn Case.logged_in_again(self) -> Case {
+  Case {
+    agent: log_in("agnes"),
+    verifier: log_in("vera"),
+    employer: log_in("emma"),
+    officer: log_in("cora"),
+    nurse: log_in("ana"),
+    path: @path,
+  }
 }
 
 // The file as its nurse sees it.
@@ -152,14 +176,6 @@ pub fn Case.book(self, first_day: Str, last_day: Str) -> Reply {
   @agent.put("{@path}/departure", body)
 }
 
-// These allow a departure from 2027-03-01, when a scene begins, until the medical ends on 03-26.
-pub fn Case.add_every_document(self) {
-  @add_verified("passport", "2025-01-01", "2025-01-15")
-  @add_verified("police", "2026-12-01", "2026-12-06")
-  @add_verified("visa", "2026-12-10", "2027-02-08")
-  @add_verified("medical", "2027-02-22", "2027-02-25")
-}
-
 // The status of each stage, in order.
 pub fn Case.stages(self) -> Text {
   file = @file()
@@ -197,32 +213,45 @@ pub fn Case.sign_at(self, signer: TestClient, revision: Int) -> Reply {
 
 pub fn Case.sign(self, signer: TestClient) -> Reply { @sign_at(signer, @revision()) }
 
-// Leaves the file with nothing missing but its signatures.
+pub fn Case.sign_all(self) {
+  for signer in @signers() { expect @sign(signer).status() == 200 }
+  expect @file().text_at("status") == "cleared"
+}
+
+// These are the UK's. They allow a departure from 2027-03-01 until the medical ends on 03-26.
+pub fn Case.add_every_document(self) {
+  @add_verified("passport", "2025-01-01", "2025-01-15")
+  @add_verified("police", "2026-12-01", "2026-12-06")
+  @add_verified("visa", "2026-12-10", "2027-02-08")
+  @add_verified("medical", "2027-02-22", "2027-02-25")
+}
+
+// Each `with_` method adds something to the file, and returns the same case.
+pub fn Case.with_contract(self) -> Case {
+  expect @set_contract().status() == 200
+  self
+}
+
+// The days are counted from today.
+pub fn Case.with_booking(self, first: Int, last: Int) -> Case {
+  expect @book(on(first), on(last)).status() == 200
+  self
+}
+
+pub fn Case.with_medical(self) -> Case {
+  @add_verified("medical", on(-5), on(-2))
+  self
+}
+
+// Leaves a file for the UK with nothing missing but its signatures.
 pub fn Case.prepare(self) {
   @add_every_document()
   expect @set_contract().status() == 200
   expect @book("2027-03-10", "2027-03-20").status() == 200
 }
 
-pub fn Case.sign_all(self) {
-  for signer in @signers() { expect @sign(signer).status() == 200 }
-  expect @file().text_at("status") == "cleared"
-}
-
 pub fn ready_case() -> Case {
   case = open_case()
   case.prepare()
   case
-}
-
-// A session lasts for 30 days.
-pub fn Case.logged_in_again(self) -> Case {
-  Case {
-    agent: log_in("agnes"),
-    verifier: log_in("vera"),
-    employer: log_in("emma"),
-    officer: log_in("cora"),
-    nurse: log_in("ana"),
-    path: @path,
-  }
 }
