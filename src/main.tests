@@ -2,19 +2,16 @@
 import json
 import random
 import tasks
-import time { Date }
 import server/access_test { Customer }
 import server/request_search
 import server/scenarios { Reply, TestClient, as_user, kill, start, anonymous, day, wait }
 import server/two_worlds
 import server/verbs { Verbs }
-import ./days
 import ./routes/changes
-import ./routes/paging { Page }
 import ./scenes {
-  Case, admin_settings, appointed, on, day_of, with_server, give_role, remove_role, log_in, medical,
-  police, visa, slow_visa, passport, uk_police, uk_visa, Step, enter_steps, Offer, open_case,
-  open_file, ready_case, sign_up, three_steps, uk_steps,
+  Case, admin_settings, appointed, on, SeenTask, tasks_of, worklist_page, day_of, with_server,
+  give_role, remove_role, log_in, medical, police, visa, slow_visa, passport, uk_police, uk_visa,
+  Step, enter_steps, Offer, open_case, open_file, ready_case, sign_up, three_steps, uk_steps,
 }
 
 test "only the administrator gives out roles" with scenarios {
@@ -460,7 +457,7 @@ fn Case.with_ireland_reusing_exams(self) -> Case {
 // Sets the file's destination, and returns its one stage and its plan's advice.
 fn Case.move_to(self, destination: Str) -> Text {
   expect @set_destination(destination).status() == 200
-  "{@stages()}, {@nurse.get("{@path}/plan").text_at("documents.0.advice")}"
+  "{@stages()}, {@plan().documents[0].advice}"
 }
 
 test "a document that's recorded after a correction takes the new reusable" with scenarios {
@@ -723,40 +720,17 @@ test "a nurse can withdraw after any signature, and then nothing changes" with s
   })
 }
 
-// Does one thing that the plan has for today, and returns false if it has nothing.
-fn follow_plan(case: Case, today: Str, first_day: Str) -> Bool {
-  plan = case.nurse.get("{case.path}/plan")
-  expect plan.text_at("first_day") == first_day
-  for at in 0..plan.int_at("documents.size") {
-    item = "documents.{at}"
-    advice = plan.text_at("{item}.advice")
-    if advice is "apply" | "delay" | "renew" and plan.text_at("{item}.apply_on") == today {
-      return case.record(plan.text_at("{item}.document"), today).status() == 200
-    }
-
-    if advice == "verify" {
-      return case.review(plan.int_at("{item}.number"), "verify").status() == 200
-    }
-
-    if advice == "wait" and plan.text_at("{item}.issued_on") == today {
-      return case.record_issue(plan.int_at("{item}.number"), today).status() == 200
-    }
-  }
-
-  false
-}
-
 test "a nurse who follows her plan is cleared for the window that it gave" with scenarios {
   with_server(() => {
     var case = open_case()
-    plan = case.nurse.get("{case.path}/plan")
+    plan = case.ask_for_plan()
     expect plan.text_at("last_day") == "2027-06-12"
     expect plan.text_at("documents.3.advice") == "delay"
 
     for days_waited in [0, 5, 9, 57, 3] {
       wait(day * days_waited)
       case = case.logged_in_again()
-      while follow_plan(case, "{days.today(Clock.now())}", "2027-05-14") {}
+      while case.follow_plan("2027-05-14") {}
     }
 
     _ = case.set_contract()
@@ -777,7 +751,7 @@ test "a nurse who follows her plan for a late departure gets just one visa" with
     for days_waited in [0, 178, 21, 1] {
       wait(day * days_waited)
       case = case.logged_in_again()
-      while follow_plan(case, "{days.today(Clock.now())}", "2027-09-17") {}
+      while case.follow_plan("2027-09-17") {}
     }
 
     expect case.file().int_at("documents.size") == 2
@@ -789,34 +763,23 @@ test "a nurse who follows her plan for a late departure gets just one visa" with
 test "the plan is for the booked window, unless another is asked for" with scenarios {
   with_server(() => {
     case = ready_case()
-    path = "{case.path}/plan"
-    expect case.nurse.get(path).text_at("first_day") == "2027-03-10"
-    expect not case.nurse.get(path).contains("renew")
-    expect case.nurse.get("{path}?days=18").text_at("documents.3.advice") == "renew"
-    expect case.nurse.get("{path}?not_before=2020-01-01").text_at("first_day") == "2027-03-01"
-    expect case.nurse.get("{path}?not_before=9000-12-31").text_at("first_day") == "9000-12-31"
-    expect case.nurse.get("{path}?not_before=9999-12-31").status() == 400
-    expect case.nurse.get("{path}?days=31").text_at("field") == "medical"
-    expect case.employer.get(path).status() == 403
+    expect case.ask_for_plan().text_at("first_day") == "2027-03-10"
+    expect not case.ask_for_plan().contains("renew")
+    expect case.ask_for_plan("days=18").text_at("documents.3.advice") == "renew"
+    expect case.ask_for_plan("not_before=2020-01-01").text_at("first_day") == "2027-03-01"
+    expect case.ask_for_plan("not_before=9000-12-31").text_at("first_day") == "9000-12-31"
+    expect case.ask_for_plan("not_before=9999-12-31").status() == 400
+    expect case.ask_for_plan("days=31").text_at("field") == "medical"
+    expect case.employer.get("{case.path}/plan").status() == 403
   })
-}
-
-// Each of the plan's documents, with the days to apply on and by.
-fn deadlines_of(case: Case, query: Str = "") -> Text {
-  plan = json.decode<plans.PlanView>(case.nurse.get("{case.path}/plan{query}").body)
-  lines = plan.documents.map(item => {
-    by = if item.apply_by is some(date) { " by {day_of(date)}" } else { "" }
-    "{item.advice} {item.document} {day_of(item.apply_on)}{by}"
-  })
-
-  lines.join(", ")
 }
 
 test "a plan gives the last day to apply, for the window that was asked for" with scenarios {
   with_server(() => {
     case = open_case(three_steps).with_booking(60, 66)
-    expect deadlines_of(case) == "apply police 0 by 34, apply visa 5 by 39, delay medical 57 by 57"
-    expect deadlines_of(case, "?not_before={on(0)}")
+    expect case.plan().outline()
+      == "apply police 0 by 34, apply visa 5 by 39, delay medical 57 by 57"
+    expect case.plan("not_before={on(0)}").outline()
       == "apply police 0 by 0, apply medical 0 by 23, apply visa 5 by 5"
   })
 }
@@ -825,14 +788,14 @@ test "a deadline may cost a renewal, and a document that's kept has none" with s
   with_server(() => {
     case = open_case(three_steps).with_booking(60, 66)
     case.add_verified("police", on(-20), on(-15))
-    expect deadlines_of(case) == "keep police -20, apply visa 0 by 39, delay medical 57 by 57"
+    expect case.plan().outline() == "keep police -20, apply visa 0 by 39, delay medical 57 by 57"
   })
 }
 
 test "only a document's first new application has a deadline" with scenarios {
   with_server(() => {
     case = open_case([police, slow_visa, medical]).with_booking(80, 86)
-    expect deadlines_of(case)
+    expect case.plan().outline()
       == "apply police 0 by 15, apply visa 5 by 20, renew police 45, delay medical 77 by 77"
   })
 }
@@ -842,39 +805,23 @@ test "a renewal is due in time for a document that's being processed" with scena
     case = open_case([police, slow_visa, medical]).with_booking(60, 66)
     case.add_verified("police", on(-20), on(-15))
     _ = case.record("visa", on(-10))
-    expect deadlines_of(case)
+    expect case.plan().outline()
       == "keep police -20, wait visa -10, renew police 25 by 25, delay medical 57 by 57"
   })
-}
-
-// The plan's window, and each of its documents with all of its dates.
-fn dates_of(case: Case, query: Str) -> List<Text> {
-  plan = json.decode<plans.PlanView>(case.nurse.get("{case.path}/plan?{query}").body)
-  last_day = plan.last_day else panic("the window has no end")
-  var lines: List<Text> = ["{day_of(plan.first_day)} to {day_of(last_day)}"]
-  for item in plan.documents {
-    by = if item.apply_by is some(date) { " by {day_of(date)}" } else { "" }
-    valid_through = item.valid_through else panic("the document never expires")
-    valid = "{day_of(item.issued_on)} to {day_of(valid_through)}"
-    lines.push("{item.advice} {item.document} {day_of(item.apply_on)}{by}, valid {valid}")
-  }
-
-  lines
 }
 
 test "spare days bring an application forward, but not to before today or its prerequisites"
     with scenarios {
   with_server(() => {
     case = open_case(three_steps).with_booking(60, 66)
-    expect dates_of(case, "spare_days=7") == [
+    expect case.plan("spare_days=7").in_full() == [
       "60 to 82",
       "apply police 0 by 34, valid 5 to 49",
       "apply visa 5 by 39, valid 26 to 115",
       "delay medical 50 by 57, valid 53 to 82",
     ]
-    expect dates_of(case, "")[0] == "60 to 89"
-    path = "{case.path}/plan"
-    expect case.nurse.get("{path}?spare_days=0").body == case.nurse.get(path).body
+    expect case.plan().window() == "60 to 89"
+    expect case.ask_for_plan("spare_days=0").body == case.ask_for_plan().body
   })
 }
 
@@ -888,10 +835,10 @@ test "spare days move a prerequisite first, whether the window is booked or aske
       "delay visa 119 by 129, valid 140 to 229",
       "delay medical 137 by 147, valid 140 to 169",
     ]
-    expect dates_of(case, "not_before={on(150)}&spare_days=10") == expected
+    expect case.plan("not_before={on(150)}&spare_days=10").in_full() == expected
     _ = case.book(on(150), on(156))
-    expect dates_of(case, "spare_days=10") == expected
-    expect deadlines_of(case)
+    expect case.plan("spare_days=10").in_full() == expected
+    expect case.plan().outline()
       == "delay police 124 by 124, delay visa 129 by 129, delay medical 147 by 147"
   })
 }
@@ -900,14 +847,14 @@ test "a plan with spare days is in the order of its new dates, and then of the s
     with scenarios {
   with_server(() => {
     case = open_case(three_steps).with_booking(27, 33)
-    expect deadlines_of(case) == "apply police 0 by 1, apply visa 5 by 6, delay medical 24 by 24"
-    expect dates_of(case, "spare_days=21") == [
+    expect case.plan().outline() == "apply police 0 by 1, apply visa 5 by 6, delay medical 24 by 24"
+    expect case.plan("spare_days=21").in_full() == [
       "27 to 35",
       "apply police 0 by 1, valid 5 to 49",
       "delay medical 3 by 24, valid 6 to 35",
       "apply visa 5 by 6, valid 26 to 115",
     ]
-    expect deadlines_of(case, "?spare_days=19")
+    expect case.plan("spare_days=19").outline()
       == "apply police 0 by 1, apply visa 5 by 6, delay medical 5 by 24"
   })
 }
@@ -917,7 +864,7 @@ test "with spare days, a step still waits for a prerequisite that's being proces
   with_server(() => {
     case = open_case(three_steps).with_booking(60, 66)
     _ = case.record("police", on(-2))
-    expect dates_of(case, "spare_days=7") == [
+    expect case.plan("spare_days=7").in_full() == [
       "60 to 82",
       "wait police -2, valid 3 to 47",
       "apply visa 3 by 39, valid 24 to 113",
@@ -936,8 +883,8 @@ test "spare days move a renewal, and no document on file" with scenarios {
       "keep police -20, valid -15 to 29",
       "wait visa -10, valid 50 to 139",
     ]
-    expect dates_of(case, "") == same + ["renew police 25 by 25, valid 30 to 74"]
-    expect dates_of(case, "spare_days=7") == same + ["renew police 18 by 25, valid 23 to 67"]
+    expect case.plan().in_full() == same + ["renew police 25 by 25, valid 30 to 74"]
+    expect case.plan("spare_days=7").in_full() == same + ["renew police 18 by 25, valid 23 to 67"]
   })
 }
 
@@ -945,7 +892,7 @@ test "spare days never let a document run out before the booked window ends" wit
   with_server(() => {
     case = open_case(three_steps).with_booking(60, 66)
     for spare_days in [23, 24, 60] {
-      dates = dates_of(case, "spare_days={spare_days}")
+      dates = case.plan("spare_days={spare_days}").in_full()
       expect dates[0] == "60 to 66" and dates[3] == "delay medical 34 by 57, valid 37 to 66"
     }
   })
@@ -956,12 +903,11 @@ test "spare days don't change a plan that has none to give, or one that's refuse
     ana = open_case(three_steps).with_booking(10, 16)
     bea = ana.for_nurse("bea").with_booking(60, 100)
     for case in [ana, bea] {
-      path = "{case.path}/plan"
-      expect case.nurse.get("{path}?spare_days=7").body == case.nurse.get(path).body
+      expect case.ask_for_plan("spare_days=7").body == case.ask_for_plan().body
     }
 
-    expect ana.nurse.get("{ana.path}/plan?spare_days=7").text_at("first_day") == on(26)
-    refused = bea.nurse.get("{bea.path}/plan?spare_days=7")
+    expect ana.ask_for_plan("spare_days=7").text_at("first_day") == on(26)
+    refused = bea.ask_for_plan("spare_days=7")
     expect refused.status() == 409 and refused.text_at("error") == "no_window"
   })
 }
@@ -982,47 +928,6 @@ test "spare days are a whole number up to 60, and asking for them changes nothin
     expect case.employer.get("{case.path}/plan?spare_days=7").status() == 403
     expect case.file().body == file and case.history().body == history
   })
-}
-
-data SeenExpiry { document: Text, valid_through: Date, renew_by: Date }
-
-// This is how a client reads a task, so it shares no type with the route.
-data SeenTask is json.Json {
-  file: Text,
-  nurse: Text,
-  destination: Text,
-  task: Text,
-  document: Text?,
-  number: Int?,
-  error: Text?,
-  first_day: Date?,
-  apply_on: Date?,
-  waits_for: List<Text>?,
-  runs_out: List<SeenExpiry>?,
-  due: Date?,
-}
-
-fn SeenTask.outline(self) -> Text {
-  parts: List<Text?> = [
-    @nurse,
-    @task,
-    @document,
-    @number.map(number => "#{number}"),
-    @error,
-    @first_day.map(date => "to {day_of(date)}"),
-    @apply_on.map(date => "on {day_of(date)}"),
-    @waits_for.map(names => "[{names.join(" ")}]"),
-    @due.map(date => "due {day_of(date)}"),
-  ]
-  parts.filter_map(part => copy part).join(" ")
-}
-
-fn worklist_page(reader: TestClient, query: Str) -> Page<SeenTask> {
-  json.decode_strict<Page<SeenTask>>(reader.get("/worklist?{query}").body)
-}
-
-fn tasks_of(reader: TestClient, query: Str = "") -> List<Text> {
-  worklist_page(reader, query).items.map(SeenTask.outline)
 }
 
 // Follows `next` to the end of a worklist.
@@ -1176,7 +1081,7 @@ fn Case.with_overdue_visa(self, applied: Int) -> Case {
 test "a chase warns that a prerequisite will run out, and the plan is left alone" with scenarios {
   with_server(() => {
     case = open_case(three_steps).with_overdue_visa(-22).with_booking(20, 26)
-    expect deadlines_of(case) == "keep police -44, wait visa -22, apply medical 0 by 17"
+    expect case.plan().outline() == "keep police -44, wait visa -22, apply medical 0 by 17"
     for reader in [case.nurse, case.agent] {
       expect warnings_of(reader) == ["police through 5, renew by 1"]
     }
@@ -1315,7 +1220,7 @@ test "a nurse who waits until a deadline still leaves on time, and is late a day
     wait(day * 34)
     var case = ana.logged_in_again()
     expect tasks_of(case.nurse).first() == "ana apply police on 0 [] due 0"
-    expect follow_plan(case, on(0), first_day)
+    expect case.follow_plan(first_day)
 
     wait(day)
     expect tasks_of(case.agent).filter(it => it.contains("late")) == ["bea late to 26 due 0"]
@@ -1323,7 +1228,7 @@ test "a nurse who waits until a deadline still leaves on time, and is late a day
     for days_waited in [4, 18, 3] {
       wait(day * days_waited)
       case = case.logged_in_again()
-      while follow_plan(case, on(0), first_day) {}
+      while case.follow_plan(first_day) {}
     }
 
     _ = case.set_contract()
@@ -1344,7 +1249,7 @@ test "a medical that comes a day into the booking doesn't cost her the rest of i
     case = open_case(three_steps).with_contract().with_visa_through_day_19()
     _ = (case.book(on(2), on(19)), case.record("medical", on(0)))
     for query in ["", "spare_days=7"] {
-      expect dates_of(case, query) == [
+      expect case.plan(query).in_full() == [
         "3 to 19",
         "keep police -101, valid -96 to -52",
         "keep visa -91, valid -70 to 19",
@@ -1354,13 +1259,13 @@ test "a medical that comes a day into the booking doesn't cost her the rest of i
 
     expect tasks_of(case.nurse) == ["ana late to 3 due 0"]
     for query in ["days=18", "not_before={on(2)}"] {
-      expect case.nurse.get("{case.path}/plan?{query}").text_at("first_day") == on(26)
+      expect case.ask_for_plan("{query}").text_at("first_day") == on(26)
     }
 
     first_day = on(3)
     for _ in 0..3 {
       wait(day)
-      while follow_plan(case, on(0), first_day) {}
+      while case.follow_plan(first_day) {}
     }
 
     case.sign_all()
@@ -1371,12 +1276,12 @@ test "a plan applies for what the rest of the booking lacks, if her other papers
     with scenarios {
   with_server(() => {
     case = open_case(three_steps).with_contract().with_visa_through_day_19().with_booking(0, 19)
-    expect dates_of(case, "")[0] == "3 to 19"
-    expect deadlines_of(case) == "keep police -101, keep visa -91, apply medical 0 by 0"
+    expect case.plan().window() == "3 to 19"
+    expect case.plan().outline() == "keep police -101, keep visa -91, apply medical 0 by 0"
     expect tasks_of(case.nurse) == ["ana late to 3 due 0", "ana apply medical on 0 [] due 0"]
 
     _ = case.book(on(0), on(20))
-    expect case.nurse.get("{case.path}/plan").text_at("first_day") == on(26)
+    expect case.ask_for_plan().text_at("first_day") == on(26)
   })
 }
 
@@ -1386,8 +1291,8 @@ test "nothing is renewed to last beyond the booking" with scenarios {
     case = open_case(steps)
     case.add_verified("visa", on(-72), on(-70))
     _ = case.book(on(2), on(19))
-    expect dates_of(case, "")[0] == "3 to 19"
-    expect deadlines_of(case) == "keep visa -72, apply medical 0 by 0"
+    expect case.plan().window() == "3 to 19"
+    expect case.plan().outline() == "keep visa -72, apply medical 0 by 0"
   })
 }
 
@@ -1395,11 +1300,11 @@ test "a plan is as long as a booking that she'd miss, and is refused if that's t
     with scenarios {
   with_server(() => {
     case = open_case(three_steps).with_booking(10, 16)
-    expect dates_of(case, "")[0].starts_with("26 to ")
-    expect dates_of(case, "") == dates_of(case, "not_before={on(10)}&days=7")
+    expect case.plan().window().starts_with("26 to ")
+    expect case.plan().in_full() == case.plan("not_before={on(10)}&days=7").in_full()
 
     _ = case.book(on(60), on(100))
-    expect case.nurse.get("{case.path}/plan").text_at("error") == "no_window"
+    expect case.ask_for_plan().text_at("error") == "no_window"
   })
 }
 
@@ -1938,6 +1843,6 @@ test "a plan that would take too many renewals is refused" with scenarios {
     daily_police = Step { ..uk_police, validity_days: 1 }
     slowest_visa = Step { ..uk_visa, processing_days: 300 }
     _ = enter_steps(case.agent, "uk", [passport, daily_police, slowest_visa, medical])
-    expect case.nurse.get("{case.path}/plan").text_at("error") == "too_many_renewals"
+    expect case.ask_for_plan().text_at("error") == "too_many_renewals"
   })
 }

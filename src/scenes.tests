@@ -4,6 +4,7 @@ import time { Date }
 import server/scenarios { Reply, TestClient, anonymous, as_user, day }
 import ./days
 import ./main
+import ./routes/paging { Page }
 
 pub const admin_settings: List<Text> = ["ADMIN_NAME=admin", "ADMIN_PASSWORD=admin password"]
 
@@ -141,6 +142,8 @@ pub fn Case.file(self) -> Reply { @nurse.get(@path) }
 
 pub fn Case.history(self) -> Reply { @nurse.get("{@path}/history?limit=200") }
 
+pub fn Case.ask_for_plan(self, query: Str = "") -> Reply { @nurse.get("{@path}/plan?{query}") }
+
 pub fn Case.withdraw(self) -> Reply { @nurse.post("{@path}/withdraw", "") }
 
 pub fn Case.set_destination(self, name: Str) -> Reply {
@@ -254,4 +257,102 @@ pub fn ready_case() -> Case {
   case = open_case()
   case.prepare()
   case
+}
+
+// This is how a client reads a plan, so it shares no type with the route.
+pub data SeenPlan is Json { first_day: Date, last_day: Date?, documents: List<SeenItem> }
+
+pub data SeenItem {
+  document: Text,
+  advice: Text,
+  number: Int?,
+  apply_on: Date,
+  apply_by: Date?,
+  issued_on: Date,
+  valid_through: Date?,
+}
+
+pub fn Case.plan(self, query: Str = "") -> SeenPlan {
+  json.decode_strict<SeenPlan>(@ask_for_plan(query).body)
+}
+
+fn days_text(first: Date, last: Date?) -> Text {
+  "{day_of(first)} to {day_of(last else panic("these days have no end"))}"
+}
+
+pub fn SeenPlan.window(self) -> Text { days_text(@first_day, @last_day) }
+
+fn SeenItem.outline(self) -> Text {
+  by = if @apply_by is some(date) { " by {day_of(date)}" } else { "" }
+  "{@advice} {@document} {day_of(@apply_on)}{by}"
+}
+
+// Each of the plan's documents, with the days to apply on and by.
+pub fn SeenPlan.outline(self) -> Text { @documents.map(SeenItem.outline).join(", ") }
+
+// The window, and then each document's outline with the days on which it's valid.
+pub fn SeenPlan.in_full(self) -> List<Text> {
+  [@window()] + @documents.map(item => {
+    "{item.outline()}, valid {days_text(item.issued_on, item.valid_through)}"
+  })
+}
+
+// Does one thing that the plan has for today, and returns false if it has nothing.
+pub fn Case.follow_plan(self, first_day: Str) -> Bool {
+  plan = @plan()
+  expect "{plan.first_day}" == first_day
+  for item in plan.documents {
+    if item.advice is "apply" | "delay" | "renew" and day_of(item.apply_on) == 0 {
+      return @record(item.document, on(0)).status() == 200
+    }
+
+    number = item.number else continue
+    if item.advice == "verify" { return @review(number, "verify").status() == 200 }
+    if item.advice == "wait" and day_of(item.issued_on) == 0 {
+      return @record_issue(number, on(0)).status() == 200
+    }
+  }
+
+  false
+}
+
+pub data SeenExpiry { document: Text, valid_through: Date, renew_by: Date }
+
+// This is how a client reads a task, so it shares no type with the route.
+pub data SeenTask is Json {
+  file: Text,
+  nurse: Text,
+  destination: Text,
+  task: Text,
+  document: Text?,
+  number: Int?,
+  error: Text?,
+  first_day: Date?,
+  apply_on: Date?,
+  waits_for: List<Text>?,
+  runs_out: List<SeenExpiry>?,
+  due: Date?,
+}
+
+pub fn SeenTask.outline(self) -> Text {
+  parts: List<Text?> = [
+    @nurse,
+    @task,
+    @document,
+    @number.map(number => "#{number}"),
+    @error,
+    @first_day.map(date => "to {day_of(date)}"),
+    @apply_on.map(date => "on {day_of(date)}"),
+    @waits_for.map(names => "[{names.join(" ")}]"),
+    @due.map(date => "due {day_of(date)}"),
+  ]
+  parts.filter_map(part => copy part).join(" ")
+}
+
+pub fn worklist_page(reader: TestClient, query: Str) -> Page<SeenTask> {
+  json.decode_strict<Page<SeenTask>>(reader.get("/worklist?{query}").body)
+}
+
+pub fn tasks_of(reader: TestClient, query: Str = "") -> List<Text> {
+  worklist_page(reader, query).items.map(SeenTask.outline)
 }
