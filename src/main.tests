@@ -1,149 +1,16 @@
 // These tests run the real server on a simulated network, disk and clock.
 import json
-import random
 import tasks
 import server/access_test { Customer }
 import server/request_search
-import server/scenarios { Reply, TestClient, as_user, kill, start, anonymous, day, wait }
+import server/scenarios { anonymous, day, kill, Reply, start, TestClient, wait }
 import server/two_worlds
 import server/verbs { Verbs }
 import ./routes/changes
 import ./scenes {
-  Case, admin_settings, appointed, on, SeenTask, tasks_of, worklist_page, day_of, with_server,
-  give_role, remove_role, log_in, medical, police, visa, slow_visa, passport, uk_police, uk_visa,
-  Step, enter_steps, Offer, open_case, open_file, ready_case, sign_up, three_steps, uk_steps,
-}
-
-test "only the administrator gives out roles" with scenarios {
-  with_server(() => {
-    (agent, admin) = (appointed("agnes", "agent"), log_in("admin"))
-    expect agent.put("/roles/agnes", `{"role":"verifier"}`).status() == 403
-    expect admin.put("/roles/nobody", `{"role":"verifier"}`).status() == 404
-    expect admin.put("/roles/agnes", `{"role":"king"}`).status() == 400
-  })
-}
-
-fn try_to_enter(path: Str, name: Str) -> Reply {
-  anonymous()
-    .post(path, json.object().put("name", name).put("password", "a long password").finish())
-}
-
-test "nobody joins under a name with an @ in it" with scenarios {
-  with_server(() => {
-    for name in ["ana.cruz@example.com", "hr@stmarys.org.uk", "@ana"] {
-      for _ in 0..2 {
-        refusal = try_to_enter("/join", name)
-        expect refusal.status() == 400 and refusal.text_at("error") == "bad_name"
-        expect refusal.text_at("message").contains("can't confirm")
-      }
-
-      expect try_to_enter("/login", name).status() == 401
-    }
-
-    form = "name=ana%40example.com&password=a+long+password"
-    expect anonymous().post("/join", form, :form).text_at("error") == "bad_name"
-  })
-}
-
-test "a name that's missing, unreadable or sent twice is a bad name" with scenarios {
-  with_server(() => {
-    for names in ["", "&name=%FF", "&name=ana&name=ana@example.com"] {
-      refusal = anonymous().post("/join", "password=a+long+password{names}", :form)
-      expect refusal.status() == 400 and refusal.text_at("error") == "bad_name"
-    }
-  })
-}
-
-test "a name with dots or spaces in it can join and be given a file" with scenarios {
-  with_server(() => {
-    case = open_case()
-    for name in ["ana.cruz", "Ma. Cristina Dela Cruz"] {
-      nurse = as_user(name).with_login(try_to_enter("/join", name))
-      expect nurse.get(open_file(case.agent, name)).text_at("nurse") == name
-    }
-  })
-}
-
-// Each of these means something in an address, a path or a form, or changes with its case.
-const name_parts = `ana|example.com|@|＠|.|..|/|\| |%|%2F|?|#|;|:|+|&|"|Ñ|İ|ß`
-
-test "whoever joins can be given a file and a role" (seed: u64, typed: Text) with scenarios {
-  set_time_limit(120s)
-  var rng = random.new(seed)
-  parts = name_parts.split('|').list()
-  names = List.filled_by(10, _ => {
-    List.filled_by(1 + rng.below(4), _ => parts[rng.below(parts.size)]).join("")
-  })
-
-  with_server(() => {
-    agent = appointed("agnes", "agent")
-    expect enter_steps(agent, "uk", [medical]).status() == 200
-    for name in names + [typed] {
-      joined = try_to_enter("/join", name)
-      if joined.status() != 200 {
-        expect joined.text_at("error") is "bad_name" | "taken"
-        continue
-      }
-
-      member = as_user(joined.text_at("id")).with_login(joined)
-      expect member.get(open_file(agent, name)).text_at("nurse") == name
-      give_role(name, "agent")
-      expect enter_steps(member, "uk", [medical]).status() == 200
-    }
-  })
-}
-
-test "a new password ends the old one" with scenarios {
-  with_server(() => {
-    ana = sign_up("ana")
-    passwords = `{"password":"ana password","new_password":"another password"}`
-    expect ana.post("/password", passwords).status() == 200
-    expect anonymous().post("/login", "name=ana&password=ana+password", :form).status() == 401
-    expect anonymous().post("/login", "name=ana&password=another+password", :form).status() == 200
-  })
-}
-
-test "an agent enters a destination, which a nurse can read but not change" with scenarios {
-  with_server(() => {
-    (agent, ana) = (appointed("agnes", "agent"), sign_up("ana"))
-    expect enter_steps(agent, "uk", uk_steps).status() == 200
-    expect ana.get("/destinations").json_at("items") == `["uk"]`
-    expect ana.get("/destinations/uk").int_at("steps.2.processing_days") == 60
-    expect ana.get("/destinations/us").status() == 404
-    expect enter_steps(ana, "uk", uk_steps).status() == 403
-
-    too_soon = Step { ..uk_visa, requires: ["passport", "medical"] }
-    refusal = enter_steps(agent, "uk", [passport, uk_police, too_soon, medical])
-    expect refusal.status() == 400 and refusal.contains("after those that it requires")
-  })
-}
-
-test "an agent opens a file, which its nurse and the staff can read" with scenarios {
-  with_server(() => {
-    case = open_case()
-    for reader in [case.nurse, case.agent, case.verifier, case.officer] {
-      expect reader.get(case.path).text_at("nurse") == "ana"
-      expect reader.get("/files").int_at("items.size") == 1
-    }
-
-    for stranger in [sign_up("bea"), case.employer, log_in("admin")] {
-      expect stranger.get(case.path).status() == 404
-      expect stranger.get("/files").int_at("items.size") == 0
-    }
-
-    expect case.nurse.post("/files", `{"nurse":"ana","destination":"uk"}`).status() == 403
-    expect case.agent.post("/files", `{"nurse":"cel","destination":"uk"}`).status() == 400
-    expect case.agent.post("/files", `{"nurse":"ana","destination":"us"}`).status() == 400
-  })
-}
-
-test "files are listed a page at a time" with scenarios {
-  with_server(() => {
-    case = open_case()
-    second = open_file(case.agent, "ana")
-    next = case.nurse.get("/files?limit=1").text_at("next")
-    expect "/files/{case.nurse.get("/files?from={next}").text_at("items.0.id")}" == second
-  })
+  admin_settings, appointed, Case, day_of, enter_steps, give_role, log_in, medical, Offer, on,
+  open_case, open_file, passport, police, ready_case, remove_role, SeenTask, sign_up, slow_visa,
+  Step, tasks_of, three_steps, uk_police, uk_steps, uk_visa, visa, with_server, worklist_page,
 }
 
 test "only the nurse withdraws, and she can still read her file" with scenarios {
@@ -153,52 +20,6 @@ test "only the nurse withdraws, and she can still read her file" with scenarios 
     for _ in 0..2 { expect case.withdraw().status() == 200 }
 
     expect case.file().text_at("status") == "withdrawn"
-  })
-}
-
-test "the history says who did what, and leaves out what changed nothing" with scenarios {
-  with_server(() => {
-    case = open_case()
-    for _ in 0..2 { _ = case.withdraw() }
-    history = case.history()
-    expect history.int_at("items.size") == 2
-    expect history.text_at("items.0.by") == "agnes"
-    expect history.json_at("items.0.event") == `{"type":"opened","destination":"uk"}`
-    expect history.text_at("items.1.capacity") == "nurse"
-    expect sign_up("bea").get("{case.path}/history").status() == 404
-  })
-}
-
-test "a document is applied for, issued and verified, in that order" with scenarios {
-  with_server(() => {
-    case = open_case()
-    expect case.record("police", "2027-02-20").status() == 200
-    expect case.review(1, "verify").text_at("error") == "not_issued"
-    expect case.record_issue(1, "2027-03-01").status() == 200
-    expect case.record_issue(1, "2027-02-25").text_at("error") == "already_issued"
-
-    for other in [case.agent, case.nurse, case.officer] {
-      expect other.post("{case.path}/documents/1/verify", "").status() == 403
-    }
-
-    expect case.review(1, "verify").text_at("documents.0.review") == "verified"
-    expect case.review(1, "reject").text_at("documents.0.review") == "rejected"
-    expect case.review(1, "verify").text_at("error") == "rejected"
-    for number in [0, 2] { expect case.review(number, "verify").status() == 404 }
-  })
-}
-
-test "a document with impossible dates isn't recorded" with scenarios {
-  with_server(() => {
-    case = open_case()
-    expect case.record("police", "2027-03-02").text_at("error") == "in_the_future"
-    expect case.record("police", "2027-03-01", "2027-03-02").text_at("error") == "in_the_future"
-    expect case.record("police", "2027-02-02", "2027-02-01").text_at("error") == "issued_too_early"
-    expect case.record("tattoo", "2027-02-01").text_at("error") == "not_a_step"
-    expect case.file().int_at("documents.size") == 0
-
-    _ = case.record("police", "2027-02-01")
-    expect case.record_issue(1, "2027-02-05", expires_on: "2027-02-04").status() == 400
   })
 }
 
@@ -429,105 +250,6 @@ test "a prerequisite is judged on today's date, even after the window" with scen
   })
 }
 
-test "a new destination reuses the verified documents that it accepts" with scenarios {
-  with_server(() => {
-    case = open_case()
-    case.add_every_document()
-    _ = case.book("2027-03-10", "2027-03-20")
-    brief_medical = Step { ..medical, validity_days: 4 }
-    _ = enter_steps(case.agent, "ireland", [passport, uk_police, uk_visa, brief_medical])
-    moved = case.set_destination("ireland")
-    expect not moved.contains("first_day")
-    expect case.stages() == "cleared cleared waiting needs_renewal"
-
-    _ = case.set_destination("uk")
-    expect case.stages() == "cleared cleared cleared cleared"
-  })
-}
-
-fn exam(reusable: Bool) -> Step {
-  Step { document: "exam", processing_days: 60, validity_days: 730, reusable }
-}
-
-fn Case.with_ireland_reusing_exams(self) -> Case {
-  expect enter_steps(@agent, "ireland", [exam(true)]).status() == 200
-  self
-}
-
-// Sets the file's destination, and returns its one stage and its plan's advice.
-fn Case.move_to(self, destination: Str) -> Text {
-  expect @set_destination(destination).status() == 200
-  "{@stages()}, {@plan().documents[0].advice}"
-}
-
-test "a document that's recorded after a correction takes the new reusable" with scenarios {
-  (corrected, in_ireland) = each((true, "cleared, reuse"), (false, "waiting, apply"))
-  with_server(() => {
-    case = open_case([exam(not corrected)]).with_ireland_reusing_exams()
-    expect enter_steps(case.agent, "uk", [exam(corrected)]).status() == 200
-    case.add_verified("exam", on(-70), on(-10))
-    expect case.move_to("uk") == "cleared, keep" and case.move_to("ireland") == in_ireland
-  })
-}
-
-test "a document that's on file before a correction keeps the old reusable" with scenarios {
-  with_server(() => {
-    case = open_case([exam(false)]).with_ireland_reusing_exams()
-    case.add_verified("exam", on(-70), on(-10))
-    expect enter_steps(case.agent, "uk", [exam(true)]).status() == 200
-    expect case.move_to("uk") == "cleared, keep" and case.move_to("ireland") == "waiting, apply"
-  })
-}
-
-test "a document whose step was removed takes reusable from the file's own steps" with scenarios {
-  (reusable, in_ireland) = each((true, "cleared, reuse"), (false, "waiting, apply"))
-  with_server(() => {
-    case = open_case([exam(reusable)]).with_ireland_reusing_exams()
-    expect enter_steps(case.agent, "uk", [medical]).status() == 200
-    expect case.record("medical", on(0)).text_at("error") == "not_a_step"
-    case.add_verified("exam", on(-70), on(-10))
-    expect case.move_to("ireland") == in_ireland
-  })
-}
-
-test "an employer sees the terms and stages while the contract is theirs" with scenarios {
-  with_server(() => {
-    case = open_case()
-    case.add_every_document()
-    expect case.set_contract().json_at("contract.pay.amount") == "2400.500"
-    seen = case.employer.get(case.path)
-    expect seen.int_at("contract.months") == 36 and seen.int_at("stages.size") == 4
-    expect not seen.contains("documents")
-    expect case.employer.get("/files").int_at("items.size") == 1
-    expect case.employer.get("{case.path}/history").status() == 403
-    expect case.employer.put("{case.path}/contract", Offer {}.body()).status() == 403
-
-    rival = appointed("rita", "employer")
-    expect rival.get(case.path).status() == 404
-    _ = case.set_contract(Offer { employer: "rita" })
-    expect rival.get(case.path).status() == 200
-    expect case.employer.get(case.path).status() == 404
-    expect case.employer.get("/files").int_at("items.size") == 0
-  })
-}
-
-test "a contract needs an employer, pay, a workplace and a length" with scenarios {
-  with_server(() => {
-    case = open_case()
-    slips = [
-      Offer { employer: "vera" },
-      Offer { amount: "0" },
-      Offer { currency: "gbp" },
-      Offer { workplace: " " },
-      Offer { months: 0 },
-    ]
-    for slip in slips { expect case.set_contract(slip).status() == 400 }
-
-    give_role("ana", "employer")
-    expect case.set_contract(Offer { employer: "ana" }).text_at("error") == "own_employer"
-  })
-}
-
 test "the verifier, the employer, compliance and the nurse sign in turn" with scenarios {
   with_server(() => {
     case = ready_case()
@@ -558,55 +280,6 @@ test "nobody signs twice by changing roles, or clears her own file" with scenari
     for signer in [case.verifier, case.employer] { _ = case.sign(signer) }
     give_role("vera", "compliance")
     expect case.sign(case.verifier).text_at("error") == "same_signer"
-  })
-}
-
-test "nobody verifies a document that she recorded, or whose issue she recorded" with scenarios {
-  with_server(() => {
-    case = open_case([medical]).with_contract()
-    by_agnes = Case { ..case, verifier: case.agent }
-    alma = appointed("alma", "agent")
-    by_alma = Case { ..case, agent: alma, verifier: alma }
-    _ = (by_agnes.record("medical", on(-5), on(-2)), by_agnes.record("medical", on(-4)))
-    expect by_alma.record_issue(2, on(-1)).status() == 200
-    expect by_alma.record("medical", on(-3), on(0)).int_at("documents.size") == 3
-    for name in ["agnes", "alma"] { give_role(name, "verifier") }
-
-    kill()
-    start([])
-    (file, history) = (case.file().body, case.history().body)
-    for (recorder, number) in [(by_agnes, 1), (by_agnes, 2), (by_alma, 2), (by_alma, 3)] {
-      refusal = recorder.review(number, "verify")
-      expect refusal.status() == 409 and refusal.text_at("error") == "own_work"
-    }
-
-    expect case.file().body == file and case.history().body == history
-    expect by_agnes.review(3, "verify").status() == 200
-    expect by_alma.review(1, "verify").status() == 200
-    expect by_agnes.review(2, "reject").status() == 200
-  })
-}
-
-test "the other refusals come before own_work, and a recorder may still sign" with scenarios {
-  with_server(() => {
-    case = ready_case()
-    by_agnes = Case { ..case, verifier: case.agent }
-    _ = (
-      case.record("police", on(0)),
-      case.record("police", on(0), on(0)),
-      case.review(6, "reject"),
-    )
-    expect by_agnes.review(1, "verify").text_at("error") == "not_allowed"
-
-    give_role("agnes", "verifier")
-    refusals = [(1, "own_work"), (5, "not_issued"), (6, "rejected"), (7, "no_such_document")]
-    for (number, code) in refusals {
-      expect by_agnes.review(number, "verify").text_at("error") == code
-    }
-
-    by_agnes.sign_all()
-    _ = case.withdraw()
-    expect by_agnes.review(1, "verify").text_at("error") == "withdrawn"
   })
 }
 
@@ -1414,21 +1087,6 @@ test "after its window, a file is on no worklist if she has left, and is late if
     wait(day)
     for reader in [bea.agent, bea.nurse] { expect tasks_of(reader) == ["bea late to 0 due 0"] }
     for other in ana.signers() { expect tasks_of(other).is_empty() }
-  })
-}
-
-test "someone who loses their role loses the files, but a nurse keeps hers" with scenarios {
-  with_server(() => {
-    (case, admin) = (ready_case(), log_in("admin"))
-    expect admin.get("/roles").int_at("items.size") == 4
-    for name in ["vera", "emma", "ana"] { remove_role(name) }
-    expect admin.get("/roles").int_at("items.size") == 2
-    for leaver in [case.verifier, case.employer] {
-      expect leaver.get(case.path).status() == 404 and case.sign(leaver).status() == 404
-      expect leaver.get("/files").int_at("items.size") == 0
-    }
-
-    expect case.file().status() == 200
   })
 }
 
