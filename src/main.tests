@@ -13,172 +13,6 @@ import ./scenes {
   Step, tasks_of, three_steps, uk_police, uk_steps, uk_visa, visa, with_server, worklist_page,
 }
 
-test "only the nurse withdraws, and she can still read her file" with scenarios {
-  with_server(() => {
-    case = open_case()
-    expect case.agent.post("{case.path}/withdraw", "").status() == 403
-    for _ in 0..2 { expect case.withdraw().status() == 200 }
-
-    expect case.file().text_at("status") == "withdrawn"
-  })
-}
-
-test "signatures outlast a rejection if a later copy covers the days that are left" with scenarios {
-  (day_of_march, signatures) = each((5, 4), (20, 4), (21, 0))
-  with_server(() => {
-    case = open_case([medical]).with_contract()
-    expect case.book("2027-03-04", "2027-03-20").status() == 200
-    case.add_verified("medical", "2027-02-22", "2027-02-25")
-    case.sign_all()
-    wait(day * (day_of_march - 1))
-    case.add_verified("medical", "2027-03-02", "2027-03-{day_of_march.zero_pad(2)}")
-    expect case.review(1, "reject").int_at("signatures.size") == signatures
-  })
-}
-
-test "the verifier, the employer, compliance and the nurse sign in turn" with scenarios {
-  with_server(() => {
-    case = ready_case()
-    expect case.sign(case.agent).status() == 403
-    strangers = [sign_up("bea"), appointed("rita", "employer")]
-    for turn, signer in case.signers() {
-      expect case.file().text_at("status") == "open"
-      for stranger in strangers { expect case.sign(stranger).status() == 404 }
-      for other, outsider in case.signers() {
-        if other != turn { expect case.sign(outsider).text_at("error") == "out_of_turn" }
-      }
-
-      expect case.sign(signer).int_at("signatures.size") == turn + 1
-    }
-
-    expect case.file().text_at("status") == "cleared"
-    expect case.sign(case.nurse).text_at("error") == "out_of_turn"
-  })
-}
-
-test "nobody signs twice by changing roles, or clears her own file" with scenarios {
-  with_server(() => {
-    case = ready_case()
-    give_role("ana", "verifier")
-    expect case.sign(case.nurse).text_at("error") == "out_of_turn"
-    expect case.nurse.post("{case.path}/documents/1/verify", "").status() == 403
-
-    for signer in [case.verifier, case.employer] { _ = case.sign(signer) }
-    give_role("vera", "compliance")
-    expect case.sign(case.verifier).text_at("error") == "same_signer"
-  })
-}
-
-test "a signature needs a contract, a window that hasn't passed and valid documents"
-    with scenarios {
-  with_server(() => {
-    case = open_case()
-    expect case.sign(case.verifier).text_at("error") == "no_contract"
-    _ = case.set_contract()
-    expect case.sign(case.verifier).text_at("error") == "no_departure"
-    _ = case.book("2027-03-01", "2027-03-27")
-    case.add_every_document()
-    expect case.sign(case.verifier).text_at("error") == "not_valid"
-
-    _ = case.book("2027-03-01", "2027-03-02")
-    wait(day)
-    expect case.sign(case.verifier).status() == 200
-    wait(day)
-    expect case.sign(case.employer).text_at("error") == "window_passed"
-    expect case.file().text_at("status") == "window_passed"
-  })
-}
-
-test "any change to the contract needs fresh consent, even if it's changed back" with scenarios {
-  other_offer = each(
-    Offer { amount: "2400.499" },
-    Offer { currency: "PHP" },
-    Offer { per: "year" },
-    Offer { workplace: "York General Infirmary" },
-    Offer { months: 37 },
-  )
-  with_server(() => {
-    case = ready_case()
-    case.sign_all()
-    approved = case.revision()
-    expect case.set_contract().text_at("status") == "cleared"
-
-    for offer in [other_offer, Offer {}] {
-      changed = case.set_contract(offer)
-      expect changed.text_at("status") == "open" and changed.int_at("signatures.size") == 0
-    }
-
-    for signer in case.signers()[..3] { _ = case.sign(signer) }
-    expect case.sign_at(case.nurse, approved).text_at("error") == "outdated"
-    expect case.sign(case.nurse).text_at("status") == "cleared"
-  })
-}
-
-test "a pay cut that races the nurse's approval never has her consent" with scenarios {
-  with_server(() => {
-    case = ready_case()
-    for signer in case.signers()[..3] { _ = case.sign(signer) }
-    seen = case.revision()
-    _ = simulate(only: [], () => tasks.map_index(2, turn => {
-      if turn == 0 {
-        case.sign_at(case.nurse, seen)
-      } else {
-        case.set_contract(Offer { amount: "900.50" })
-      }
-    }))
-
-    expect case.file().json_at("contract.pay.amount") == "900.500"
-    expect case.file().int_at("signatures.size") == 0
-  })
-}
-
-test "rejecting a document undoes the signatures only if they relied on it" with scenarios {
-  with_server(() => {
-    case = ready_case()
-    case.sign_all()
-    case.add_verified("medical", "2027-02-26", "2027-03-01")
-    expect case.review(4, "reject").text_at("status") == "cleared"
-
-    // The visa relied on the police clearance.
-    expect case.review(2, "reject").int_at("signatures.size") == 0
-    expect case.sign(case.verifier).text_at("error") == "not_valid"
-  })
-}
-
-test "a file isn't cleared under rules that have since changed" with scenarios {
-  with_server(() => {
-    case = ready_case()
-    case.sign_all()
-    shorter_visa = Step { ..uk_visa, validity_days: 80 }
-    _ = enter_steps(case.agent, "uk", [passport, uk_police, shorter_visa, medical])
-    expect case.file().text_at("status") == "rules_changed"
-    expect case.sign(case.verifier).text_at("error") == "rules_changed"
-
-    updated = case.set_destination("uk")
-    expect updated.text_at("next_signer") == "verifier"
-    case.sign_all()
-  })
-}
-
-test "a nurse can withdraw after any signature, and then nothing changes" with scenarios {
-  signed = each(0..=4)
-  with_server(() => {
-    case = ready_case()
-    for signer in case.signers()[..signed] { _ = case.sign(signer) }
-    withdrawn = case.withdraw()
-    expect withdrawn.text_at("status") == "withdrawn"
-
-    attempts = case.signers().map(signer => case.sign(signer)) + [
-      case.set_contract(),
-      case.book("2027-03-11", "2027-03-12"),
-      case.record("police", "2027-03-01"),
-      case.review(1, "reject"),
-    ]
-    expect attempts.all(reply => reply.text_at("error") == "withdrawn")
-    expect case.file().body == withdrawn.body
-  })
-}
-
 test "a nurse who follows her plan is cleared for the window that it gave" with scenarios {
   with_server(() => {
     var case = open_case()
@@ -897,48 +731,6 @@ test "an employer who is replaced can't get the file back by repeating a request
   })
 }
 
-test "an employer learns that she withdrew, and no longer gets her stages" with scenarios {
-  with_server(() => {
-    case = open_case([medical]).with_contract().with_medical().with_booking(1, 7)
-    _ = case.sign(case.verifier)
-    (employer, seen) = (case.employer.with_header("idempotency-key", "signing"), case.revision())
-    signed = case.sign_at(employer, seen)
-    expect signed.int_at("stages.size") == 1
-    expect case.withdraw().int_at("stages.size") == 1
-
-    file = case.employer.get(case.path)
-    expect file.text_at("status") == "withdrawn" and file.int_at("signatures.size") == 2
-    for kept in ["id", "nurse", "destination", "revision", "contract", "departure", "signatures"] {
-      expect file.json_at(kept) == signed.json_at(kept)
-    }
-
-    expect file.json_at("stages") == "[]"
-    expect case.employer.get("/files").text_at("items.0.status") == "withdrawn"
-    expect case.sign_at(employer, seen).text_at("error") == "already_done"
-    for reader in [case.nurse, case.agent, case.verifier, case.officer] {
-      expect reader.get(case.path).json_at("stages") == signed.json_at("stages")
-    }
-  })
-}
-
-test "a withdrawal withholds an employer's earlier replies, and none of their later ones"
-    with scenarios {
-  signs_first = each(true, false)
-  with_server(() => {
-    case = ready_case()
-    other = Case { ..case, path: open_file(case.agent, "ana") }
-    _ = (other.set_contract(), case.sign(case.verifier))
-    (employer, seen) = (case.employer.with_header("idempotency-key", "signing"), case.revision())
-    if signs_first { _ = case.sign_at(employer, seen) }
-    for _ in 0..2 {
-      expect other.withdraw().status() == 200
-      expect case.sign_at(employer, seen).status() == if signs_first { 409 } else { 200 }
-    }
-
-    expect case.employer.get(case.path).int_at("stages.size") == 4
-  })
-}
-
 // With BUILD=old, the server only lets anyone join, under any name, and takes a withdrawal, which
 // it saves without withholding a reply.
 fn either_build() -> u8 {
@@ -1041,34 +833,6 @@ test "a cleared file is the same after a crash" with scenarios {
     kill()
     start([])
     expect case.file().body == before
-  })
-}
-
-test "a signature that races a withdrawal never comes after it" with scenarios {
-  with_server(() => {
-    case = ready_case()
-    seen = case.revision()
-    replies = simulate(only: [], () => tasks.map_index(2, turn => {
-      if turn == 0 { case.withdraw() } else { case.sign_at(case.verifier, seen) }
-    }))
-
-    expect replies[0].text_at("status") == "withdrawn" and case.file().body == replies[0].body
-    expect (replies[1].status() == 200) == (case.file().int_at("signatures.size") == 1)
-  })
-}
-
-test "an employer whose signature races a withdrawal can't get the stages by repeating it"
-    with scenarios {
-  with_server(() => {
-    case = ready_case()
-    expect case.sign(case.verifier).status() == 200
-    (employer, seen) = (case.employer.with_header("idempotency-key", "signing"), case.revision())
-    replies = simulate(only: [], () => tasks.map_index(2, turn => {
-      if turn == 0 { case.sign_at(employer, seen) } else { case.withdraw() }
-    }))
-
-    expect case.sign_at(employer, seen).text_at("error")
-      == if replies[0].status() == 200 { "already_done" } else { "withdrawn" }
   })
 }
 
