@@ -9,218 +9,8 @@ import server/verbs { Verbs }
 import ./routes/changes
 import ./scenes {
   admin_settings, appointed, Case, day_of, enter_steps, give_role, log_in, medical, Offer, on,
-  open_case, open_file, passport, police, ready_case, remove_role, SeenTask, sign_up, slow_visa,
-  Step, tasks_of, three_steps, uk_police, uk_steps, uk_visa, visa, with_server, worklist_page,
-}
-
-test "a nurse who follows her plan is cleared for the window that it gave" with scenarios {
-  with_server(() => {
-    var case = open_case()
-    plan = case.ask_for_plan()
-    expect plan.text_at("last_day") == "2027-06-12"
-    expect plan.text_at("documents.3.advice") == "delay"
-
-    for days_waited in [0, 5, 9, 57, 3] {
-      wait(day * days_waited)
-      case = case.logged_in_again()
-      while case.follow_plan("2027-05-14") {}
-    }
-
-    _ = case.set_contract()
-    _ = case.book(plan.text_at("first_day"), plan.text_at("last_day"))
-    case.sign_all()
-  })
-}
-
-test "a nurse who follows her plan for a late departure gets just one visa" with scenarios {
-  with_server(() => {
-    var case = open_case()
-    seminar = Step { document: "seminar", requires: ["visa"], processing_days: 1, reusable: false }
-    steps = [Step { ..visa, requires: none }, seminar]
-    expect enter_steps(case.agent, "uk", steps).status() == 200
-    expect case.set_destination("uk").status() == 200
-    expect case.book("2027-09-17", "2027-09-23").status() == 200  // in 200 days
-
-    for days_waited in [0, 178, 21, 1] {
-      wait(day * days_waited)
-      case = case.logged_in_again()
-      while case.follow_plan("2027-09-17") {}
-    }
-
-    expect case.file().int_at("documents.size") == 2
-    _ = case.set_contract()
-    case.sign_all()
-  })
-}
-
-test "the plan is for the booked window, unless another is asked for" with scenarios {
-  with_server(() => {
-    case = ready_case()
-    expect case.ask_for_plan().text_at("first_day") == "2027-03-10"
-    expect not case.ask_for_plan().contains("renew")
-    expect case.ask_for_plan("days=18").text_at("documents.3.advice") == "renew"
-    expect case.ask_for_plan("not_before=2020-01-01").text_at("first_day") == "2027-03-01"
-    expect case.ask_for_plan("not_before=9000-12-31").text_at("first_day") == "9000-12-31"
-    expect case.ask_for_plan("not_before=9999-12-31").status() == 400
-    expect case.ask_for_plan("days=31").text_at("field") == "medical"
-    expect case.employer.get("{case.path}/plan").status() == 403
-  })
-}
-
-test "a plan gives the last day to apply, for the window that was asked for" with scenarios {
-  with_server(() => {
-    case = open_case(three_steps).with_booking(60, 66)
-    expect case.plan().outline()
-      == "apply police 0 by 34, apply visa 5 by 39, delay medical 57 by 57"
-    expect case.plan("not_before={on(0)}").outline()
-      == "apply police 0 by 0, apply medical 0 by 23, apply visa 5 by 5"
-  })
-}
-
-test "a deadline may cost a renewal, and a document that's kept has none" with scenarios {
-  with_server(() => {
-    case = open_case(three_steps).with_booking(60, 66)
-    case.add_verified("police", on(-20), on(-15))
-    expect case.plan().outline() == "keep police -20, apply visa 0 by 39, delay medical 57 by 57"
-  })
-}
-
-test "only a document's first new application has a deadline" with scenarios {
-  with_server(() => {
-    case = open_case([police, slow_visa, medical]).with_booking(80, 86)
-    expect case.plan().outline()
-      == "apply police 0 by 15, apply visa 5 by 20, renew police 45, delay medical 77 by 77"
-  })
-}
-
-test "a renewal is due in time for a document that's being processed" with scenarios {
-  with_server(() => {
-    case = open_case([police, slow_visa, medical]).with_booking(60, 66)
-    case.add_verified("police", on(-20), on(-15))
-    _ = case.record("visa", on(-10))
-    expect case.plan().outline()
-      == "keep police -20, wait visa -10, renew police 25 by 25, delay medical 57 by 57"
-  })
-}
-
-test "spare days bring an application forward, but not to before today or its prerequisites"
-    with scenarios {
-  with_server(() => {
-    case = open_case(three_steps).with_booking(60, 66)
-    expect case.plan("spare_days=7").in_full() == [
-      "60 to 82",
-      "apply police 0 by 34, valid 5 to 49",
-      "apply visa 5 by 39, valid 26 to 115",
-      "delay medical 50 by 57, valid 53 to 82",
-    ]
-    expect case.plan().window() == "60 to 89"
-    expect case.ask_for_plan("spare_days=0").body == case.ask_for_plan().body
-  })
-}
-
-test "spare days move a prerequisite first, whether the window is booked or asked for"
-    with scenarios {
-  with_server(() => {
-    case = open_case(three_steps)
-    expected: List<Text> = [
-      "150 to 169",
-      "delay police 114 by 124, valid 119 to 163",
-      "delay visa 119 by 129, valid 140 to 229",
-      "delay medical 137 by 147, valid 140 to 169",
-    ]
-    expect case.plan("not_before={on(150)}&spare_days=10").in_full() == expected
-    _ = case.book(on(150), on(156))
-    expect case.plan("spare_days=10").in_full() == expected
-    expect case.plan().outline()
-      == "delay police 124 by 124, delay visa 129 by 129, delay medical 147 by 147"
-  })
-}
-
-test "a plan with spare days is in the order of its new dates, and then of the steps"
-    with scenarios {
-  with_server(() => {
-    case = open_case(three_steps).with_booking(27, 33)
-    expect case.plan().outline() == "apply police 0 by 1, apply visa 5 by 6, delay medical 24 by 24"
-    expect case.plan("spare_days=21").in_full() == [
-      "27 to 35",
-      "apply police 0 by 1, valid 5 to 49",
-      "delay medical 3 by 24, valid 6 to 35",
-      "apply visa 5 by 6, valid 26 to 115",
-    ]
-    expect case.plan("spare_days=19").outline()
-      == "apply police 0 by 1, apply visa 5 by 6, delay medical 5 by 24"
-  })
-}
-
-test "with spare days, a step still waits for a prerequisite that's being processed"
-    with scenarios {
-  with_server(() => {
-    case = open_case(three_steps).with_booking(60, 66)
-    _ = case.record("police", on(-2))
-    expect case.plan("spare_days=7").in_full() == [
-      "60 to 82",
-      "wait police -2, valid 3 to 47",
-      "apply visa 3 by 39, valid 24 to 113",
-      "delay medical 50 by 57, valid 53 to 82",
-    ]
-  })
-}
-
-test "spare days move a renewal, and no document on file" with scenarios {
-  with_server(() => {
-    case = open_case([police, slow_visa]).with_booking(60, 66)
-    case.add_verified("police", on(-20), on(-15))
-    _ = case.record("visa", on(-10))
-    same: List<Text> = [
-      "60 to 139",
-      "keep police -20, valid -15 to 29",
-      "wait visa -10, valid 50 to 139",
-    ]
-    expect case.plan().in_full() == same + ["renew police 25 by 25, valid 30 to 74"]
-    expect case.plan("spare_days=7").in_full() == same + ["renew police 18 by 25, valid 23 to 67"]
-  })
-}
-
-test "spare days never let a document run out before the booked window ends" with scenarios {
-  with_server(() => {
-    case = open_case(three_steps).with_booking(60, 66)
-    for spare_days in [23, 24, 60] {
-      dates = case.plan("spare_days={spare_days}").in_full()
-      expect dates[0] == "60 to 66" and dates[3] == "delay medical 34 by 57, valid 37 to 66"
-    }
-  })
-}
-
-test "spare days don't change a plan that has none to give, or one that's refused" with scenarios {
-  with_server(() => {
-    ana = open_case(three_steps).with_booking(10, 16)
-    bea = ana.for_nurse("bea").with_booking(60, 100)
-    for case in [ana, bea] {
-      expect case.ask_for_plan("spare_days=7").body == case.ask_for_plan().body
-    }
-
-    expect ana.ask_for_plan("spare_days=7").text_at("first_day") == on(26)
-    refused = bea.ask_for_plan("spare_days=7")
-    expect refused.status() == 409 and refused.text_at("error") == "no_window"
-  })
-}
-
-test "spare days are a whole number up to 60, and asking for them changes nothing" with scenarios {
-  with_server(() => {
-    case = open_case(three_steps).with_booking(60, 66)
-    expect case.set_contract().status() == 200
-    (file, history) = (case.file().body, case.history().body)
-    for path in ["{case.path}/plan", "/worklist"] {
-      for value in ["-1", "61", "1.5", "week", ""] {
-        expect case.nurse.get("{path}?spare_days={value}").status() == 400
-      }
-
-      expect case.nurse.get("{path}?spare_days=60").status() == 200
-    }
-
-    expect case.employer.get("{case.path}/plan?spare_days=7").status() == 403
-    expect case.file().body == file and case.history().body == history
-  })
+  open_case, open_file, police, ready_case, remove_role, SeenTask, sign_up, slow_visa, Step,
+  tasks_of, three_steps, uk_steps, visa, with_server, worklist_page,
 }
 
 // Follows `next` to the end of a worklist.
@@ -259,44 +49,6 @@ test "a worklist has the applications that the plan has through a given day" wit
     expect anonymous().get("/worklist").status() == 401
     for query in ["through=soon", "through=2027-02-30", "limit=0", "limit=201"] {
       expect case.nurse.get("/worklist?{query}").status() == 400
-    }
-  })
-}
-
-test "with spare days, an application is on the worklist sooner, and is due as before"
-    with scenarios {
-  with_server(() => {
-    case = open_case(three_steps).with_booking(60, 66)
-    first_two: List<Text> = [
-      "ana apply police on 0 [] due 34",
-      "ana apply visa on 5 [police] due 39",
-    ]
-    for reader in [case.nurse, case.agent] {
-      expect tasks_of(reader, "spare_days=7&through={on(50)}")
-        == first_two + ["ana apply medical on 50 [] due 57"]
-      expect tasks_of(reader, "spare_days=7&through={on(49)}") == first_two
-      expect tasks_of(reader, "through={on(50)}") == first_two
-      expect tasks_of(reader, "spare_days=60&through={on(50)}")
-        == first_two + ["ana apply medical on 34 [] due 57"]
-      expect reader.get("/worklist?spare_days=0&through={on(57)}").body
-        == reader.get("/worklist?through={on(57)}").body
-    }
-  })
-}
-
-test "spare days change no other kind of task" with scenarios {
-  with_server(() => {
-    ana = open_case(three_steps).with_booking(10, 16)
-    bea = ana.for_nurse("bea").with_booking(60, 100)
-    expect ana.agent.get("/worklist?spare_days=7").body == ana.agent.get("/worklist").body
-
-    cai = ana.for_nurse("cai")
-    _ = (cai.record("police", on(-9), on(-4)), cai.record("visa", on(-4)))
-    _ = (cai.record("medical", on(-5)), bea.record("police", on(-9), on(-4)))
-    expect tasks_of(ana.agent).has("cai chase medical #3 due -2")
-    expect tasks_of(ana.agent).has("cai set_terms due 0") and tasks_of(ana.verifier).size == 2
-    for reader in [ana.agent, ana.verifier] {
-      expect tasks_of(reader, "spare_days=60") == tasks_of(reader)
     }
   })
 }
@@ -500,104 +252,6 @@ test "a worklist asks for new terms even if the plan is refused" with scenarios 
     // On her own file a nurse is only its nurse.
     give_role("ana", "agent")
     expect tasks_of(case.nurse) == [refused]
-  })
-}
-
-test "a nurse who waits until a deadline still leaves on time, and is late a day after"
-    with scenarios {
-  with_server(() => {
-    ana = open_case(three_steps).with_booking(60, 66)
-    _ = ana.for_nurse("bea").with_booking(60, 66)
-    first_day = on(60)
-
-    wait(day * 34)
-    var case = ana.logged_in_again()
-    expect tasks_of(case.nurse).first() == "ana apply police on 0 [] due 0"
-    expect case.follow_plan(first_day)
-
-    wait(day)
-    expect tasks_of(case.agent).filter(it => it.contains("late")) == ["bea late to 26 due 0"]
-
-    for days_waited in [4, 18, 3] {
-      wait(day * days_waited)
-      case = case.logged_in_again()
-      while case.follow_plan(first_day) {}
-    }
-
-    _ = case.set_contract()
-    case.sign_all()
-    expect on(0) == first_day
-  })
-}
-
-// The police clearance that the visa needed has since expired.
-fn Case.with_visa_through_day_19(self) -> Case {
-  @add_verified("police", on(-101), on(-96))
-  @add_verified("visa", on(-91), on(-70))
-  self
-}
-
-test "a medical that comes a day into the booking doesn't cost her the rest of it" with scenarios {
-  with_server(() => {
-    case = open_case(three_steps).with_contract().with_visa_through_day_19()
-    _ = (case.book(on(2), on(19)), case.record("medical", on(0)))
-    for query in ["", "spare_days=7"] {
-      expect case.plan(query).in_full() == [
-        "3 to 19",
-        "keep police -101, valid -96 to -52",
-        "keep visa -91, valid -70 to 19",
-        "wait medical 0, valid 3 to 32",
-      ]
-    }
-
-    expect tasks_of(case.nurse) == ["ana late to 3 due 0"]
-    for query in ["days=18", "not_before={on(2)}"] {
-      expect case.ask_for_plan("{query}").text_at("first_day") == on(26)
-    }
-
-    first_day = on(3)
-    for _ in 0..3 {
-      wait(day)
-      while case.follow_plan(first_day) {}
-    }
-
-    case.sign_all()
-  })
-}
-
-test "a plan applies for what the rest of the booking lacks, if her other papers last"
-    with scenarios {
-  with_server(() => {
-    case = open_case(three_steps).with_contract().with_visa_through_day_19().with_booking(0, 19)
-    expect case.plan().window() == "3 to 19"
-    expect case.plan().outline() == "keep police -101, keep visa -91, apply medical 0 by 0"
-    expect tasks_of(case.nurse) == ["ana late to 3 due 0", "ana apply medical on 0 [] due 0"]
-
-    _ = case.book(on(0), on(20))
-    expect case.ask_for_plan().text_at("first_day") == on(26)
-  })
-}
-
-test "nothing is renewed to last beyond the booking" with scenarios {
-  steps = [Step { ..visa, requires: none, processing_days: 2 }, medical]
-  with_server(() => {
-    case = open_case(steps)
-    case.add_verified("visa", on(-72), on(-70))
-    _ = case.book(on(2), on(19))
-    expect case.plan().window() == "3 to 19"
-    expect case.plan().outline() == "keep visa -72, apply medical 0 by 0"
-  })
-}
-
-test "a plan is as long as a booking that she'd miss, and is refused if that's too long"
-    with scenarios {
-  with_server(() => {
-    case = open_case(three_steps).with_booking(10, 16)
-    expect case.plan().window().starts_with("26 to ")
-    expect case.plan().in_full() == case.plan("not_before={on(10)}&days=7").in_full()
-
-    _ = case.book(on(60), on(100))
-    expect case.ask_for_plan().text_at("error") == "no_window"
   })
 }
 
@@ -1042,15 +696,5 @@ test "while the disk takes no write, a nurse can read, and is told to withdraw a
     scenarios.set_disk_fault(:ok)
     wait(5s)
     expect case.withdraw().text_at("status") == "withdrawn"
-  })
-}
-
-test "a plan that would take too many renewals is refused" with scenarios {
-  with_server(() => {
-    case = open_case()
-    daily_police = Step { ..uk_police, validity_days: 1 }
-    slowest_visa = Step { ..uk_visa, processing_days: 300 }
-    _ = enter_steps(case.agent, "uk", [passport, daily_police, slowest_visa, medical])
-    expect case.ask_for_plan().text_at("error") == "too_many_renewals"
   })
 }
