@@ -1,4 +1,5 @@
-// Helpers for the tests that run the real server on a simulated network, disk and clock.
+// Helpers for the tests that run the real server on a simulated network, disk and clock. Those
+// tests are in scenes/ and main.tests.
 import json { Json }
 import time { Date }
 import server/scenarios { Reply, TestClient, anonymous, as_user, day }
