@@ -1,7 +1,7 @@
 // The server as a whole: older builds' data, crashes and a failing disk. scenes/ has the tests of
 // its routes, by subject.
 import tasks
-import server/scenarios { kill, Reply, start, wait }
+import server/scenarios { anonymous, kill, Reply, start, wait }
 import server/verbs { Verbs }
 import ./routes/changes
 import ./scenes {
@@ -46,6 +46,10 @@ fn withdraw_as_old_build(
 fn record_once(case: Case, key: Int) -> Reply {
   body = `{"document":"police","applied_on":"2027-03-01"}`
   case.agent.with_header("idempotency-key", "key-{key}").post("{case.path}/documents", body)
+}
+
+test "the health check needs no token" with scenarios {
+  with_server(() => { expect anonymous().get("/healthz").status() == 200 })
 }
 
 test "a withdrawal that an older build saved hides the stages too" with scenarios {

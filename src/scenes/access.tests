@@ -5,8 +5,8 @@ import server/request_search
 import server/scenarios { anonymous, Reply, TestClient }
 import server/two_worlds
 import ../scenes {
-  appointed, Case, enter_steps, log_in, Offer, open_case, open_file, ready_case, remove_role,
-  sign_up, uk_steps, with_server,
+  appointed, Case, enter_steps, log_in, medical, Offer, on, open_case, open_file, ready_case,
+  remove_role, sign_up, tasks_of, uk_steps, with_server,
 }
 
 // Sends one request as each kind of caller in turn, and lists those who weren't turned away. The
@@ -142,6 +142,18 @@ test "each signature is open to just one of a file's people, and to no stranger"
     for next in ["verifier", "employer", "officer", "nurse", ""] {
       expect admitted(case, strangers, it => case.sign_at(it, seen)) == next
     }
+  })
+}
+
+test "an agent may open a file for herself, but another agent has to prepare it" with scenarios {
+  with_server(() => {
+    (agnes, alma) = (appointed("agnes", "agent"), appointed("alma", "agent"))
+    expect enter_steps(agnes, "uk", [medical]).status() == 200
+    documents = "{open_file(agnes, "agnes")}/documents"
+    body = json.object().put("document", "medical").put("applied_on", on(0)).finish()
+    expect agnes.post(documents, body).text_at("error") == "not_allowed"
+    expect alma.post(documents, body).status() == 200
+    expect tasks_of(alma) == ["agnes set_terms due 0"] and tasks_of(agnes).is_empty()
   })
 }
 

@@ -47,6 +47,16 @@ test "a chase warns that a prerequisite will run out, and the plan is left alone
   })
 }
 
+test "a chase lists what will run out in the order of the steps" with scenarios {
+  with_server(() => {
+    case = open_case([police, medical, Step { ..visa, requires: ["medical", "police"] }])
+    case.with_overdue_visa(-22).add_verified("medical", on(-30), on(-27))
+    expect tasks_of(case.nurse).filter(it => it.contains("chase")) == ["ana chase visa #2 due -1"]
+    expect warnings_of(case.nurse)
+      == ["police through 5, renew by 1; medical through 2, renew by 0"]
+  })
+}
+
 test "a renewal that comes a day too late doesn't put off what will run out" with scenarios {
   with_server(() => {
     case = open_case(three_steps).with_overdue_visa(-25).with_booking(20, 26)

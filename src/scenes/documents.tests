@@ -1,8 +1,8 @@
 // Recording and reviewing documents, and reusing them at another destination.
 import server/scenarios { kill, start }
 import ../scenes {
-  appointed, Case, enter_steps, give_role, medical, on, open_case, passport, ready_case, Step,
-  uk_police, uk_visa, with_server,
+  appointed, Case, day_of, enter_steps, give_role, medical, on, open_case, open_file, passport,
+  ready_case, Step, uk_police, uk_visa, with_server,
 }
 
 fn exam(reusable: Bool) -> Step {
@@ -145,5 +145,15 @@ test "a document whose step was removed takes reusable from the file's own steps
     expect case.record("medical", on(0)).text_at("error") == "not_a_step"
     case.add_verified("exam", on(-70), on(-10))
     expect case.move_to("ireland") == in_ireland
+  })
+}
+
+test "a document in one of a nurse's files isn't reused in another" with scenarios {
+  with_server(() => {
+    first = open_case([medical]).with_medical()
+    second = Case { ..first, path: open_file(first.agent, "ana") }
+    expect first.stages() == "cleared" and second.stages() == "waiting"
+    expect day_of(second.plan().first_day) == 3
+      and second.plan().outline() == "apply medical 0 by 0"
   })
 }

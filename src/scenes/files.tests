@@ -1,7 +1,7 @@
 // Entering a destination, opening a file, setting its contract and reading it.
 import server/scenarios
 import ../scenes {
-  appointed, enter_steps, give_role, log_in, medical, Offer, open_case, open_file, passport,
+  appointed, enter_steps, give_role, log_in, medical, Offer, on, open_case, open_file, passport,
   sign_up, Step, uk_police, uk_steps, uk_visa, with_server,
 }
 
@@ -58,6 +58,33 @@ test "the history says who did what, and leaves out what changed nothing" with s
     expect history.json_at("items.0.event") == `{"type":"opened","destination":"uk"}`
     expect history.text_at("items.1.capacity") == "nurse"
     expect sign_up("bea").get("{case.path}/history").status() == 404
+  })
+}
+
+test "the history gives each change's type and revision, a page at a time" with scenarios {
+  with_server(() => {
+    case = open_case([medical])
+    _ = (case.record("medical", on(-5)), case.record_issue(1, on(-2)), case.review(1, "verify"))
+    case.with_contract().with_booking(1, 7).sign_all()
+    _ = case.review(1, "reject")
+
+    var pages = List<Text>(), from = ""
+    loop {
+      page = case.nurse.get("{case.path}/history?limit=4&from={from}")
+      entries = List.filled_by(page.int_at("items.size"), at => {
+        "{page.text_at("items.{at}.event.type")} {page.int_at("items.{at}.revision")}"
+      })
+
+      pages.push(entries.join(", "))
+      if not page.contains(`"next"`) { break }
+      from = page.text_at("next")
+    }
+
+    expect pages == [
+      "opened 1, document_recorded 1, document_issued 1, document_verified 1",
+      "contract_set 2, departure_booked 3, signed 3, signed 3",
+      "signed 3, signed 3, document_rejected 4",
+    ]
   })
 }
 

@@ -1,7 +1,7 @@
 // Which window a plan is for, its deadlines, and following it to a departure.
 import server/scenarios { day, wait }
 import ../scenes {
-  Case, enter_steps, medical, on, open_case, passport, police, ready_case, slow_visa, Step,
+  Case, day_of, enter_steps, medical, on, open_case, passport, police, ready_case, slow_visa, Step,
   tasks_of, three_steps, uk_police, uk_visa, visa, with_server,
 }
 
@@ -75,6 +75,35 @@ test "nothing is renewed to last beyond the booking" with scenarios {
     _ = case.book(on(2), on(19))
     expect case.plan().window() == "3 to 19"
     expect case.plan().outline() == "keep visa -72, apply medical 0 by 0"
+  })
+}
+
+test "what a request for a plan leaves out comes from the booking" with scenarios {
+  with_server(() => {
+    case = open_case([medical]).with_booking(60, 90)
+    for query in ["", "not_before={on(100)}"] {
+      expect case.ask_for_plan(query).text_at("error") == "no_window"
+    }
+
+    shorter = case.plan("days=30")
+    expect day_of(shorter.first_day) == 60 and shorter.outline() == "delay medical 57 by 57"
+
+    later = case.with_booking(60, 89).plan("not_before={on(100)}")
+    expect day_of(later.first_day) == 100 and later.outline() == "delay medical 97 by 97"
+  })
+}
+
+test "a document is kept for the rest of a booking only if it lasts for its margin too"
+    with scenarios {
+  with_server(() => {
+    case = open_case([Step { ..visa, requires: none, margin_days: 10 }, medical])
+    case.add_verified("visa", on(-81), on(-60))
+    kept = case.with_booking(0, 19).plan()
+    expect day_of(kept.first_day) == 3 and kept.outline() == "keep visa -81, apply medical 0 by 0"
+
+    renewed = case.with_booking(0, 20).plan()
+    expect day_of(renewed.first_day) == 21
+    expect renewed.outline() == "renew visa 0 by 0, delay medical 18 by 18"
   })
 }
 

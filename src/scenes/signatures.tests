@@ -2,8 +2,8 @@
 import tasks
 import server/scenarios { day, wait }
 import ../scenes {
-  appointed, enter_steps, give_role, medical, Offer, open_case, passport, ready_case, sign_up, Step,
-  uk_police, uk_visa, with_server,
+  appointed, enter_steps, give_role, medical, Offer, open_case, passport, ready_case, remove_role,
+  sign_up, Step, uk_police, uk_visa, with_server,
 }
 
 test "the verifier, the employer, compliance and the nurse sign in turn" with scenarios {
@@ -36,6 +36,17 @@ test "nobody signs twice by changing roles, or clears her own file" with scenari
     for signer in [case.verifier, case.employer] { _ = case.sign(signer) }
     give_role("vera", "compliance")
     expect case.sign(case.verifier).text_at("error") == "same_signer"
+  })
+}
+
+test "a signature stands if its signer later loses her role" with scenarios {
+  with_server(() => {
+    case = open_case([medical]).with_medical().with_contract().with_booking(1, 7)
+    expect case.sign(case.verifier).status() == 200
+    remove_role("vera")
+    for signer in case.signers()[1..] { expect case.sign(signer).status() == 200 }
+    expect case.file().text_at("status") == "cleared"
+    expect case.file().text_at("signatures.0.by") == "vera"
   })
 }
 

@@ -1,7 +1,9 @@
 // A nurse's withdrawal, and what her employer sees after it.
 import tasks
 import server/scenarios
-import ../scenes { Case, medical, open_case, open_file, ready_case, with_server }
+import ../scenes {
+  Case, day_of, medical, open_case, open_file, ready_case, tasks_of, three_steps, with_server,
+}
 
 test "only the nurse withdraws, and she can still read her file" with scenarios {
   with_server(() => {
@@ -29,6 +31,18 @@ test "a nurse can withdraw after any signature, and then nothing changes" with s
     ]
     expect attempts.all(reply => reply.text_at("error") == "withdrawn")
     expect case.file().body == withdrawn.body
+  })
+}
+
+test "a withdrawn file gives no tasks, and the same plan as before" with scenarios {
+  with_server(() => {
+    case = open_case(three_steps).with_booking(60, 66)
+    before = case.ask_for_plan().body
+    expect case.withdraw().status() == 200
+    expect tasks_of(case.nurse).is_empty() and case.ask_for_plan().body == before
+    expect day_of(case.plan().first_day) == 60
+    expect case.plan().outline()
+      == "apply police 0 by 34, apply visa 5 by 39, delay medical 57 by 57"
   })
 }
 
