@@ -1,30 +1,6 @@
-import ./destination { DayCount, Steps, ValidityDays }
-import ./document { Issue }
 import ./model { date, Paper, Puzzle }
 import ./planted { Planted }
-
-fn step(document: Name, processing_days: DayCount, validity_days: ValidityDays?) -> Step {
-  Step { document, processing_days, validity_days, reusable: true }
-}
-
-fn prerequisite(document: Name, processing_days: DayCount, validity_days: ValidityDays?) -> Step {
-  Step { ..step(document, processing_days, validity_days), needed_at_departure: false }
-}
-
-fn Step.after(self, document: Name) -> Step { Step { ..self, requires: [document] } }
-
-fn applied(name: Name, day: Int) -> Document {
-  Document { name, obtained_for: "uk", is_reusable: true, applied_on: date(day) }
-}
-
-fn verified(name: Name, day: Int) -> Document {
-  Document { ..applied(name, day), issue: Issue { issued_on: date(day) }, review: :verified }
-}
-
-// Plans on day 0 for a window of a week.
-fn plan_for(steps: Steps, documents: [Document] = [], not_before: Int = 0) -> Plan {
-  plan(Destination { name: "uk", steps }, documents, date(0), date(not_before), 7)
-}
+import ./samples { applied, plan_for, prerequisite, step, uk, verified }
 
 fn Plan.outline(self) -> Text {
   @items.map(it => "{it.advice} {it.certificate.document} {it.certificate.applied}").join(", ")
@@ -37,13 +13,13 @@ test "a document that would expire before the departure is delayed" {
 }
 
 test "a prerequisite that would expire during processing is renewed in time" {
-  steps: Steps = [prerequisite("police", 5, 50), step("visa", 60, 90).after("police")]
+  steps: Steps = [prerequisite("police", 5, 50), step("visa", 60, 90, ["police"])]
   planned = plan_for(steps, [verified("police", -20), applied("visa", -10)])
   expect planned.outline() == "keep police -20, wait visa -10, renew police 0"
 }
 
 test "an application begins again if its prerequisite can't be renewed in time" {
-  steps: Steps = [prerequisite("police", 40, 50), step("visa", 45, 90).after("police")]
+  steps: Steps = [prerequisite("police", 40, 50), step("visa", 45, 90, ["police"])]
   planned = plan_for(steps, [verified("police", -20), applied("visa", -10)])
   expect planned.outline() == "renew police 0, apply visa 40"
 }
@@ -51,7 +27,7 @@ test "an application begins again if its prerequisite can't be renewed in time" 
 test "a prerequisite in hand is used before it expires" {
   steps: Steps = [
     prerequisite("english", 20, 100),
-    step("licence", 10, 170).after("english"),
+    step("licence", 10, 170, ["english"]),
     step("visa", 200, 90),
   ]
   planned = plan_for(steps, [verified("english", -40)])
@@ -71,11 +47,10 @@ test "an overdue document is expected today" {
 
 test "there's no plan for a window that a document can't span, or for endless renewals" {
   expect plan_for([step("swab", 1, 6)]) fails supply.TooShortLived { document: "swab" }
-  expect plan_for([prerequisite("swab", 0, 1), step("visa", 198, 90).after("swab")]).items.size
-    == 200
+  expect plan_for([prerequisite("swab", 0, 1), step("visa", 198, 90, ["swab"])]).items.size == 200
   expect plan_for([
     prerequisite("swab", 0, 1),
-    step("visa", 199, 90).after("swab"),
+    step("visa", 199, 90, ["swab"]),
   ]) fails TooManyApplications {}
 }
 
@@ -90,10 +65,10 @@ test "a plan is refused unless the file has room for its applications" {
 
 fn visa() -> Step { step("visa", 21, 90) }
 
-fn seminar() -> Step { step("seminar", 1, none).after("visa") }
+fn seminar() -> Step { step("seminar", 1, none, ["visa"]) }
 
 fn slow_visa() -> List<Step> {
-  [prerequisite("police", 5, 45), step("visa", 60, 90).after("police")]
+  [prerequisite("police", 5, 45), step("visa", 60, 90, ["police"])]
 }
 
 fn Plan.copies_of(self, document: Str) -> List<Item> {
@@ -128,7 +103,11 @@ test "one visa is enough when a slow step holds up the departure" {
 }
 
 test "a delayed visa's own prerequisite is delayed with it" {
-  steps: Steps = [prerequisite("sponsorship", 21, 90), visa().after("sponsorship"), seminar()]
+  steps: Steps = [
+    prerequisite("sponsorship", 21, 90),
+    step("visa", 21, 90, ["sponsorship"]),
+    seminar(),
+  ]
   planned = plan_for(steps, not_before: 200)
   planned.expect_one_late_visa()
   expect planned.items.size == 3 and planned.items.all(item => item.advice != :renew)
@@ -137,7 +116,8 @@ test "a delayed visa's own prerequisite is delayed with it" {
 test "a passport on file is kept for a delayed visa" {
   passport = Step { ..step("passport", 15, 3_650), margin_days: 180 }
   held = Document { ..verified("passport", -85), applied_on: date(-100) }
-  planned = plan_for([passport, visa().after("passport"), seminar()], [held], not_before: 200)
+  planned =
+    plan_for([passport, step("visa", 21, 90, ["passport"]), seminar()], [held], not_before: 200)
   planned.expect_one_late_visa()
   expect planned.items.size == 3 and planned.outline().starts_with("keep passport -100,")
 }
@@ -160,12 +140,12 @@ test "a delayed visa still lasts if it comes early" {
   expect planned.last_day == 288
 
   early = Document { ..verified("visa", 190), applied_on: date(178) }
-  uk = Destination { name: "uk", steps: [visa(), seminar()] }
-  expect plan(uk, [early], date(190), date(200), 7).outline() == "keep visa 178, apply seminar 190"
+  expect plan(uk([visa(), seminar()]), [early], date(190), date(200), 7).outline()
+    == "keep visa 178, apply seminar 190"
 }
 
 test "a visa is delayed no longer than its prerequisite in hand allows" {
-  steps: Steps = [prerequisite("english", 20, 150), visa().after("english"), seminar()]
+  steps: Steps = [prerequisite("english", 20, 150), step("visa", 21, 90, ["english"]), seminar()]
   expect plan_for(steps, [verified("english", -9)], not_before: 200).outline()
     == "keep english -9, delay visa 119, apply seminar 140"
 }
@@ -173,8 +153,8 @@ test "a visa is delayed no longer than its prerequisite in hand allows" {
 test "saving a visa doesn't cost a licence that came with a passport which is running out" {
   steps: Steps = [
     step("passport", 15, 100),
-    step("licence", 10, none).after("passport"),
-    step("course", 10, none).after("passport"),
+    step("licence", 10, none, ["passport"]),
+    step("course", 10, none, ["passport"]),
     visa(),
     seminar(),
   ]
@@ -185,7 +165,7 @@ test "saving a visa doesn't cost a licence that came with a passport which is ru
 }
 
 test "of several passports on file, the verified one that lasts is kept for a delayed visa" {
-  steps: Steps = [step("passport", 15, 3_650), visa().after("passport"), seminar()]
+  steps: Steps = [step("passport", 15, 3_650), step("visa", 21, 90, ["passport"]), seminar()]
   unchecked = Document { ..verified("passport", -90), review: :pending }
   documents = [verified("passport", -4_000), unchecked, verified("passport", -85)]
   expect plan_for(steps, documents, not_before: 200).outline()
@@ -193,7 +173,7 @@ test "of several passports on file, the verified one that lasts is kept for a de
 }
 
 test "a licence in hand is kept if waiting for a later one would take a renewal" {
-  steps: Steps = [prerequisite("police", 2, 100), step("licence", 50, 400).after("police")]
+  steps: Steps = [prerequisite("police", 2, 100), step("licence", 50, 400, ["police"])]
   documents = [verified("police", -80), verified("licence", -70), applied("licence", -5)]
   expect plan_for(steps, documents, not_before: 200).outline()
     == "keep police -80, keep licence -70"
@@ -206,32 +186,32 @@ test "a licence in hand is kept if waiting for a later one would take a renewal"
 test "an application is given up if keeping it would take more than beginning again" {
   steps: Steps = [
     prerequisite("photo", 0, 30),
-    step("police", 5, 60).after("photo"),
-    step("licence", 20, none).after("police"),
+    step("police", 5, 60, ["photo"]),
+    step("licence", 20, none, ["police"]),
   ]
   documents = [verified("photo", -55), verified("police", -50), applied("licence", -5)]
   expect applications(plan_for(steps, documents, not_before: 200).items) == 3
 }
 
 test "a plan isn't refused for renewals that it can do without" {
-  steps: Steps = [prerequisite("swab", 0, 1), step("visa", 150, 90).after("swab"), seminar()]
+  steps: Steps = [prerequisite("swab", 0, 1), step("visa", 150, 90, ["swab"]), seminar()]
   expect plan_for(steps, not_before: 400).items.size == 151 + 2
 }
 
 test "a document that's a day too short is found out at once, however far off the departure is" {
-  steps: Steps = [prerequisite("police", 5, 60), step("visa", 60, 90).after("police"), seminar()]
+  steps: Steps = [prerequisite("police", 5, 60), step("visa", 60, 90, ["police"]), seminar()]
   expect plan_for(steps, not_before: 2_500_000).items.size == 4
 }
 
 test "a step doesn't wait if a copy that's needed anyway lets it go in sooner" {
   steps: Steps = [
     step("medical", 6, 12),
-    prerequisite("swab", 0, 5).after("medical"),
-    Step { ..step("licence", 6, 31), requires: ["medical", "swab"] },
-    step("visa", 14, 9).after("swab"),
+    prerequisite("swab", 0, 5, ["medical"]),
+    step("licence", 6, 31, ["medical", "swab"]),
+    step("visa", 14, 9, ["swab"]),
   ]
   documents = [verified("medical", -11), applied("swab", -1)]
-  planned = plan(Destination { name: "uk", steps }, documents, date(0), date(29), 4)
+  planned = plan(uk(steps), documents, date(0), date(29), 4)
   licence = planned.copies_of("licence")[0]
   expect licence.advice == :apply
   expect licence.certificate.applied == planned.copies_of("swab")[0].certificate.issued
@@ -240,10 +220,10 @@ test "a step doesn't wait if a copy that's needed anyway lets it go in sooner" {
 test "a prerequisite isn't renewed for a step that can go in sooner without it" {
   steps: Steps = [
     prerequisite("photo", 0, 8),
-    prerequisite("police", 0, 11).after("photo"),
-    prerequisite("licence", 12, 19).after("police"),
-    Step { ..step("course", 2, none), requires: ["photo", "licence"] },
-    step("visa", 12, 20).after("licence"),
+    prerequisite("police", 0, 11, ["photo"]),
+    prerequisite("licence", 12, 19, ["police"]),
+    step("course", 2, none, ["photo", "licence"]),
+    step("visa", 12, 20, ["licence"]),
   ]
   planned = plan_for(steps, [verified("photo", -4)], not_before: 55)
   expect planned.copies_of("course").map(it => it.certificate.applied) == [43]
@@ -363,7 +343,6 @@ test "following the plan gets the nurse to each day of its window, and to none a
 }
 
 test "the check on a plan refuses a document that she can't have" {
-  uk = Destination { name: "uk", steps: [visa()] }
   documents = [
     verified("visa", -9),
     Document { ..verified("visa", -9), review: :rejected },
@@ -383,7 +362,10 @@ test "the check on a plan refuses a document that she can't have" {
   ]
   for (number, applied_on, issued, expires, is_real) in cases {
     certificate = Certificate { document: "visa", applied: applied_on, issued, expires }
-    expect Item { advice: :apply, number, certificate }.is_attainable(uk, documents, date(0))
-      == is_real
+    expect Item { advice: :apply, number, certificate }.is_attainable(
+      uk([visa()]),
+      documents,
+      date(0),
+    ) == is_real
   }
 }

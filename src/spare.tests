@@ -3,6 +3,7 @@ import ./destination { Steps }
 import ./document { Issue }
 import ./model { date, Paper, Puzzle, today }
 import ./planted
+import ./samples { applied, plan_for, prerequisite, step, uk, verified }
 
 fn Puzzle.planned(self) -> Plan? {
   planner.plan(@destination, @documents, date(today), date(@not_before), @length) catch _ { none }
@@ -194,30 +195,10 @@ test "asking each day keeps her window, and takes no more applications if one co
   }
 }
 
-fn step(
-  document: Name,
-  processing_days: Int,
-  validity_days: Int,
-  requires: List<Name> = [],
-) -> Step {
-  Step { document, requires, processing_days, validity_days, reusable: true }
-}
-
-fn Step.as_prerequisite(self) -> Step { Step { ..self, needed_at_departure: false } }
-
-fn applied(name: Name, day: Int) -> Document {
-  Document { name, obtained_for: "uk", is_reusable: true, applied_on: date(day) }
-}
-
-fn verified(name: Name, day: Int) -> Document {
-  Document { ..applied(name, day), issue: Issue { issued_on: date(day) }, review: :verified }
-}
-
-// Plans on day 0 for a window of a week, and lists each new application.
+// Lists each new application.
 fn outline(steps: Steps, documents: [Document], not_before: Int, spare_days: SpareDays) -> Text {
-  uk = Destination { name: "uk", steps }
-  planned = planner.plan(uk, documents, date(0), date(not_before), 7)
-  bring_forward(planned, uk, documents, date(0), spare_days).items
+  planned = plan_for(steps, documents, not_before)
+  bring_forward(planned, uk(steps), documents, date(0), spare_days).items
     .filter(item => item.number is none)
     .map(item => "{item.certificate.document} {item.certificate.applied}")
     .join(", ")
@@ -233,7 +214,7 @@ test "a document is held back to last for the window and its margin, and the oth
 
 test "a step that's held back holds back its prerequisite, and keeps a later step waiting" {
   steps: Steps = [
-    step("police", 5, 30).as_prerequisite(),
+    prerequisite("police", 5, 30),
     step("visa", 21, 20, ["police"]),
     step("seminar", 1, 900, ["visa"]),
   ]
@@ -242,7 +223,7 @@ test "a step that's held back holds back its prerequisite, and keeps a later ste
 }
 
 test "a renewal still lasts for a document that's being processed" {
-  steps: Steps = [step("police", 5, 45).as_prerequisite(), step("visa", 60, 90, ["police"])]
+  steps: Steps = [prerequisite("police", 5, 45), step("visa", 60, 90, ["police"])]
   documents = [verified("police", -15), applied("visa", -10)]
   expect outline(steps, documents, 60, 0) == "police 25"
   expect outline(steps, documents, 60, 60) == "police 1"
@@ -260,14 +241,14 @@ test "a step doesn't move to the days between an old prerequisite and its renewa
 }
 
 test "a run of renewals is held back without a gap" {
-  steps: Steps = [step("swab", 0, 1).as_prerequisite(), step("visa", 198, 7, ["swab"])]
+  steps: Steps = [prerequisite("swab", 0, 1), step("visa", 198, 7, ["swab"])]
   expect outline(steps, [], 500, 60) == outline(steps, [], 500, 0)
 }
 
 test "a copy that she got early isn't applied for again, though the plan's own dates can't use it" {
   steps: Steps = [
-    step("photo", 2, 5).as_prerequisite(),
-    step("swab", 0, 3, ["photo"]).as_prerequisite(),
+    prerequisite("photo", 2, 5),
+    prerequisite("swab", 0, 3, ["photo"]),
     step("visa", 3, 14, ["swab"]),
   ]
   expect outline(steps, [], 13, 16) == "photo 0, swab 2, visa 3, swab 4"
@@ -284,7 +265,7 @@ test "a renewal that the earlier dates have no use for is left out" {
   steps: Steps = [
     Step { ..step("swab", 0, 3), margin_days: 1 },
     step("police", 3, 8),
-    step("licence", 2, 6, ["swab", "police"]).as_prerequisite(),
+    prerequisite("licence", 2, 6, ["swab", "police"]),
     step("visa", 1, 4, ["swab", "police", "licence"]),
   ]
   destination = Destination { name: "here", steps }
