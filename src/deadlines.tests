@@ -1,15 +1,12 @@
 import ./destination { Step, Steps }
 import ./model { date, Puzzle, today }
+import ./puzzles
 import ./samples { applied, plan_for, prerequisite, step, uk, verified }
 
 test "the window can be met by waiting until a deadline, and not by waiting longer" (seed: u64) {
   set_time_limit(120s)
-  puzzle: Puzzle = each(
-    model.puzzle(seed),
-    model.short_puzzle(seed),
-    model.crowded_puzzle(seed),
-    model.lapsed_puzzle(seed),
-  )
+  puzzle: Puzzle =
+    each(puzzles.mixed(seed), puzzles.short(seed), puzzles.crowded(seed), puzzles.lapsed(seed))
   (rules, documents) = (puzzle.destination, puzzle.documents)
   planned = planner.plan(
     rules,

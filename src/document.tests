@@ -1,6 +1,6 @@
 import ./days
 import ./destination { ValidityDays }
-import ./model
+import ./puzzles
 
 fn country(name: Name, validity_days: ValidityDays?, reusable: Bool = true) -> Destination {
   Destination {
@@ -37,7 +37,7 @@ test "a document is reused only if both destinations allow it" {
 }
 
 test "the documents that clear are just those that the model accepts" (seed: u64) {
-  puzzle = model.puzzle(seed)
+  puzzle = puzzles.mixed(seed)
   verified = puzzle.documents.filter(it => it.review is :verified)
   good = puzzle.good_papers(verified.filter_map(it => puzzle.paper_for(it)))
   held = cleared(puzzle.destination, puzzle.documents)

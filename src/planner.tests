@@ -1,5 +1,6 @@
 import ./model { date, Paper, Puzzle }
 import ./planted { Planted }
+import ./puzzles
 import ./samples { applied, plan_for, prerequisite, step, uk, verified }
 
 fn Plan.outline(self) -> Text {
@@ -236,7 +237,7 @@ fn Puzzle.planned(self) -> Plan {
 
 test "a plan has no more applications than one copy of each document would take" (seed: u64) {
   for offset in 0..20 {
-    puzzle = model.short_puzzle(seed +% u64(offset))
+    puzzle = puzzles.short(seed +% u64(offset))
     planned = puzzle.planned()
     if puzzle.fewest_with_one_copy(planned.window.first) is some(fewest) {
       expect planned.items.count(item => item.number is none) <= fewest
@@ -246,7 +247,7 @@ test "a plan has no more applications than one copy of each document would take"
 
 test "a plan has no more applications than that when the file has several copies" (seed: u64) {
   for offset in 0..20 {
-    puzzle = model.crowded_puzzle(seed +% u64(offset))
+    puzzle = puzzles.crowded(seed +% u64(offset))
     planned = puzzle.planned()
     if puzzle.fewest_with_one_copy(planned.window.first) is some(fewest) {
       expect planned.items.count(item => item.number is none) <= fewest
@@ -267,7 +268,7 @@ test "on a route of up to 40 steps, a plan has no more applications than a plant
 test "she can't skip any of a plan's applications and still leave in time" (seed: u64) {
   set_time_limit(120s)
   for offset in 0..100 {
-    puzzle = model.renewing_puzzle(seed +% u64(offset))
+    puzzle = puzzles.renewing(seed +% u64(offset))
     steps = puzzle.destination.steps
     planned = puzzle.planned() catch TooManyApplications(_) { continue }
     for at, item in planned.items {
@@ -281,7 +282,7 @@ test "she can't skip any of a plan's applications and still leave in time" (seed
 
 test "timing the copies never adds an application" (seed: u64) {
   for offset in 0..20 {
-    puzzle = model.short_puzzle(seed +% u64(offset))
+    puzzle = puzzles.short(seed +% u64(offset))
     planned = puzzle.planned()
     supplies = supply.forecast(puzzle.destination, puzzle.documents, date(model.today))
     untimed = choose_items("here", supplies, planned.window, Timing {})
@@ -290,7 +291,7 @@ test "timing the copies never adds an application" (seed: u64) {
 }
 
 test "each application's advice means what it says" (seed: u64) {
-  puzzle = each(model.puzzle(seed), model.short_puzzle(seed), model.crowded_puzzle(seed))
+  puzzle = each(puzzles.mixed(seed), puzzles.short(seed), puzzles.crowded(seed))
   planned = puzzle.planned() catch supply.TooShortLived(_) { return }
   papers = planned.items.map(item => {
     Certificate { document, applied, issued, expires } = copy item.certificate
@@ -319,7 +320,7 @@ test "each application's advice means what it says" (seed: u64) {
 }
 
 test "following the plan gets the nurse to each day of its window, and to none after" (seed: u64) {
-  puzzle = each(model.puzzle(seed), model.short_puzzle(seed), model.crowded_puzzle(seed))
+  puzzle = each(puzzles.mixed(seed), puzzles.short(seed), puzzles.crowded(seed))
   planned = puzzle.planned() catch supply.TooShortLived(_) { return }
 
   var papers = List<Paper>()

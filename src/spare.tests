@@ -3,6 +3,7 @@ import ./destination { Steps }
 import ./document { Issue }
 import ./model { date, Paper, Puzzle, today }
 import ./planted
+import ./puzzles
 import ./samples { applied, plan_for, prerequisite, step, uk, verified }
 
 fn Puzzle.planned(self) -> Plan? {
@@ -53,20 +54,11 @@ fn Puzzle.simply_moved(self, planned: Plan, spare_days: Int) -> List<Paper> {
   moved.sorted_by(paper => paper.applied)
 }
 
-fn small_puzzles(seed: u64) -> List<Puzzle> {
-  [
-    model.puzzle(seed),
-    model.short_puzzle(seed),
-    model.crowded_puzzle(seed),
-    model.lapsed_puzzle(seed),
-  ]
-}
-
 test "each application moves by all of the spare days, wherever that leaves every need met" (
   seed: u64,
   asked: SpareDays,
 ) {
-  for puzzle in small_puzzles(seed) + [model.renewing_puzzle(seed)] {
+  for puzzle in puzzles.small(seed) + [puzzles.renewing(seed)] {
     planned = puzzle.planned() else continue
     for spare_days in [1, 2, 5, asked] {
       expected = puzzle.simply_moved(planned, spare_days)
@@ -82,7 +74,7 @@ test "with any spare days, the plan gets her to each day of its window, and to n
   seed: u64,
   spare_days: SpareDays,
 ) {
-  for puzzle in small_puzzles(seed) + [model.renewing_puzzle(seed)] {
+  for puzzle in puzzles.small(seed) + [puzzles.renewing(seed)] {
     planned = puzzle.planned() else continue
     moved = puzzle.with_spare_days(planned, spare_days)
     papers = puzzle.papers_of(moved)
@@ -98,7 +90,7 @@ test "with one copy of each document, no applications that were held back could 
   seed: u64,
   spare_days: SpareDays,
 ) {
-  for puzzle in small_puzzles(seed) {
+  for puzzle in puzzles.small(seed) {
     planned = puzzle.planned() else continue
     moved = puzzle.with_spare_days(planned, spare_days)
     if planned.items.size > puzzle.destination.steps.size or moved.has_fewer_than(planned) {
@@ -134,8 +126,8 @@ test "each application keeps its advice and its deadline, and is never later" (
   spare_days: SpareDays,
 ) {
   set_time_limit(120s)
-  large = [model.renewing_puzzle(seed), planted.puzzle(seed, has_spares: true).puzzle]
-  for puzzle in small_puzzles(seed) + large {
+  large = [puzzles.renewing(seed), planted.puzzle(seed, has_spares: true).puzzle]
+  for puzzle in puzzles.small(seed) + large {
     planned = puzzle.planned() else continue
     moved = puzzle.with_spare_days(planned, spare_days)
     expect planned.items.all(item => item.number is none or moved.items.has(item))
@@ -186,7 +178,7 @@ test "asking each day keeps her window, and takes no more applications if one co
   seed: u64,
   spare_days: SpareDays,
 ) {
-  for puzzle in small_puzzles(seed) {
+  for puzzle in puzzles.small(seed) {
     planned = puzzle.planned() else continue
     made = puzzle.follow_daily(planned.window, spare_days)
     if planned.items.size == puzzle.destination.steps.size {

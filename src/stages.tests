@@ -1,4 +1,5 @@
 import ./model { Paper, Puzzle, today }
+import ./puzzles
 
 // Whether a step that requires this one is still to be applied for.
 fn Puzzle.calls_for(self, step: Step, later: [Stage]) -> Bool {
@@ -17,7 +18,7 @@ fn Puzzle.calls_for(self, step: Step, later: [Stage]) -> Bool {
 fn is_current(paper: Paper) -> Bool { paper.issued <= today <= paper.expires }
 
 test "the stage of a step that isn't needed at departure is as the model has it" (seed: u64) {
-  puzzle = each(model.puzzle(seed), model.crowded_puzzle(seed), model.lapsed_puzzle(seed))
+  puzzle = each(puzzles.mixed(seed), puzzles.crowded(seed), puzzles.lapsed(seed))
   window = Span { first: puzzle.not_before, last: puzzle.not_before + puzzle.length - 1 }
   stages = list(puzzle.destination, puzzle.documents, window, today)
   papers =

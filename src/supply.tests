@@ -1,7 +1,8 @@
 import ./model
+import ./puzzles
 
 test "the window is the earliest that any applications allow" (seed: u64) {
-  puzzle = model.puzzle(seed)
+  puzzle = puzzles.mixed(seed)
   supplies = forecast(puzzle.destination, puzzle.documents, model.date(model.today))
   window = earliest_window(supplies, puzzle.not_before, puzzle.length) catch TooShortLived(_) {
     expect puzzle.earliest_departure() is none

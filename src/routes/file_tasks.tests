@@ -1,5 +1,6 @@
 import ../filed
 import ../model { date, Puzzle, today }
+import ../puzzles
 
 // This is how a client reads a chase, so it shares no type with the route.
 data SeenExpiry { document: Text, valid_through: Date, renew_by: Date }
@@ -17,7 +18,7 @@ test "however late a document comes, its chase has warned of each lapse, and of 
 ) {
   set_time_limit(120s)
   for offset in 0..20 {
-    puzzle = model.overdue_puzzle(seed +% u64(offset))
+    puzzle = puzzles.overdue(seed +% u64(offset))
     for chase in puzzle.chases(spare_days * (offset % 2)) {
       chased = puzzle.documents[chase.number - 1]
       requires = puzzle.destination.step_for(chased.name)?.requires else panic("it's no step")

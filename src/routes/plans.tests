@@ -1,5 +1,6 @@
 import ../filed
 import ../model { date, Puzzle, today }
+import ../puzzles
 
 // The plan with no query but spare days, or none if there's no window for it.
 fn Puzzle.plan_for_booking(self, first: Int, last: Int, spare_days: SpareDays) -> PlanView? {
@@ -54,7 +55,7 @@ test "a plan is for as much of the booking as she can use, or else for a window 
   spare_days: SpareDays,
 ) {
   set_time_limit(120s)
-  drawn = each(model.short_puzzle(seed), model.crowded_puzzle(seed), model.lapsed_puzzle(seed))
+  drawn = each(puzzles.short(seed), puzzles.crowded(seed), puzzles.lapsed(seed))
 
   // The bookings lie around the first day on which she could leave, and some have begun.
   ready = Puzzle { ..drawn, not_before: today, length: 1 }.earliest_departure()
