@@ -1,25 +1,15 @@
 import ./destination { Step, Steps }
-import ./model { date, Puzzle, today }
+import ./model { date, today }
+import ./model_bridge { solve }
 import ./puzzles
 import ./samples { applied, plan_for, prerequisite, step, uk, verified }
 
 test "the window can be met by waiting until a deadline, and not by waiting longer" (seed: u64) {
   set_time_limit(120s)
-  puzzle: Puzzle =
-    each(puzzles.mixed(seed), puzzles.short(seed), puzzles.crowded(seed), puzzles.lapsed(seed))
-  (rules, documents) = (puzzle.destination, puzzle.documents)
-  planned = planner.plan(
-    rules,
-    documents,
-    date(today),
-    date(puzzle.not_before),
-    puzzle.length,
-  ) catch supply.TooShortLived(_) {
-    return
-  }
-
+  puzzle = each(puzzles.small(seed))
+  planned = solve(puzzle) catch supply.TooShortLived(_) { return }
   first = planned.window.first
-  found = of_plan(planned, rules, documents, date(today))
+  found = of_plan(planned, puzzle.destination, puzzle.documents, date(today))
   for at, item in planned.items {
     name = item.certificate.document
     is_repeat = planned.items[..at].any(it => it.number is none and it.certificate.document == name)

@@ -48,6 +48,16 @@ pub fn Puzzle.paper_for(self, document: Document) -> Paper? {
   Paper { document: step.document, applied, issued, expires }
 }
 
+// The paper for a line of a plan: the document with this number, or else a new application.
+pub fn Puzzle.planned_paper(self, document: Str, number: Int?, applied: Int) -> Paper {
+  if number is some(on_file) {
+    return @paper_for(@documents[on_file - 1]) else panic("it's of no use")
+  }
+
+  step = @destination.steps.first_where(it => it.document == document) else panic("it's no step")
+  new_paper(step, applied)
+}
+
 // The papers whose prerequisites were valid on each day of their processing.
 pub fn Puzzle.good_papers(self, papers: [Paper]) -> List<Paper> {
   var good = List<Paper>(), valid = Set<(Text, Int)>()

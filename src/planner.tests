@@ -1,4 +1,5 @@
-import ./model { date, Paper, Puzzle }
+import ./model { date }
+import ./model_bridge { papers_of, solve }
 import ./planted { Planted }
 import ./puzzles
 import ./samples { applied, plan_for, prerequisite, step, uk, verified }
@@ -231,14 +232,10 @@ test "a prerequisite isn't renewed for a step that can go in sooner without it" 
   expect planned.copies_of("photo").map(it => it.certificate.applied) == [31, 42]
 }
 
-fn Puzzle.planned(self) -> Plan {
-  plan(@destination, @documents, date(model.today), date(@not_before), @length)
-}
-
 test "a plan has no more applications than one copy of each document would take" (seed: u64) {
   for offset in 0..20 {
     puzzle = puzzles.short(seed +% u64(offset))
-    planned = puzzle.planned()
+    planned = solve(puzzle)
     if puzzle.fewest_with_one_copy(planned.window.first) is some(fewest) {
       expect planned.items.count(item => item.number is none) <= fewest
     }
@@ -248,7 +245,7 @@ test "a plan has no more applications than one copy of each document would take"
 test "a plan has no more applications than that when the file has several copies" (seed: u64) {
   for offset in 0..20 {
     puzzle = puzzles.crowded(seed +% u64(offset))
-    planned = puzzle.planned()
+    planned = solve(puzzle)
     if puzzle.fewest_with_one_copy(planned.window.first) is some(fewest) {
       expect planned.items.count(item => item.number is none) <= fewest
     }
@@ -260,7 +257,7 @@ test "on a route of up to 40 steps, a plan has no more applications than a plant
 ) {
   Planted { puzzle, applications: planted_count } =
     planted.puzzle(seed, has_spares: each(false, true))
-  planned = puzzle.planned()
+  planned = solve(puzzle)
   expect planned.window.first == puzzle.not_before
   expect planned.items.count(item => item.number is none) <= planted_count
 }
@@ -270,7 +267,7 @@ test "she can't skip any of a plan's applications and still leave in time" (seed
   for offset in 0..100 {
     puzzle = puzzles.renewing(seed +% u64(offset))
     steps = puzzle.destination.steps
-    planned = puzzle.planned() catch TooManyApplications(_) { continue }
+    planned = solve(puzzle) catch TooManyApplications(_) { continue }
     for at, item in planned.items {
       if item.number is not none { continue }
       var rest = planned.certificates()
@@ -283,7 +280,7 @@ test "she can't skip any of a plan's applications and still leave in time" (seed
 test "timing the copies never adds an application" (seed: u64) {
   for offset in 0..20 {
     puzzle = puzzles.short(seed +% u64(offset))
-    planned = puzzle.planned()
+    planned = solve(puzzle)
     supplies = supply.forecast(puzzle.destination, puzzle.documents, date(model.today))
     untimed = choose_items("here", supplies, planned.window, Timing {})
     expect applications(planned.items) <= applications(untimed)
@@ -292,12 +289,8 @@ test "timing the copies never adds an application" (seed: u64) {
 
 test "each application's advice means what it says" (seed: u64) {
   puzzle = each(puzzles.mixed(seed), puzzles.short(seed), puzzles.crowded(seed))
-  planned = puzzle.planned() catch supply.TooShortLived(_) { return }
-  papers = planned.items.map(item => {
-    Certificate { document, applied, issued, expires } = copy item.certificate
-    Paper { document, applied, issued, expires }
-  })
-
+  planned = solve(puzzle) catch supply.TooShortLived(_) { return }
+  papers = papers_of(puzzle, planned)
   for item in planned.items.filter(it => it.number is none) {
     needed = puzzle.destination.step_for(item.certificate.document) else panic("it's no step")
     copies = planned.copies_of(needed.document)
@@ -321,19 +314,12 @@ test "each application's advice means what it says" (seed: u64) {
 
 test "following the plan gets the nurse to each day of its window, and to none after" (seed: u64) {
   puzzle = each(puzzles.mixed(seed), puzzles.short(seed), puzzles.crowded(seed))
-  planned = puzzle.planned() catch supply.TooShortLived(_) { return }
+  planned = solve(puzzle) catch supply.TooShortLived(_) { return }
+  expect planned.items.all(
+    item => item.number is not none or item.certificate.applied >= model.today
+  )
 
-  var papers = List<Paper>()
-  for item in planned.items {
-    if item.number is some(number) {
-      papers.push(puzzle.paper_for(puzzle.documents[number - 1]) else panic("it's of no use"))
-    } else {
-      expect item.certificate.applied >= model.today
-      needed = puzzle.destination.step_for(item.certificate.document) else panic("it's no step")
-      papers.push(model.new_paper(needed, item.certificate.applied))
-    }
-  }
-
+  papers = papers_of(puzzle, planned)
   good = puzzle.good_papers(papers)
   first = planned.window.first
   expect good.size == papers.size and puzzle.earliest_departure() == first

@@ -2,27 +2,13 @@ import ./deadlines
 import ./destination { Steps }
 import ./document { Issue }
 import ./model { date, Paper, Puzzle, today }
+import ./model_bridge { papers_of, solve }
 import ./planted
 import ./puzzles
 import ./samples { applied, plan_for, prerequisite, step, uk, verified }
 
-fn Puzzle.planned(self) -> Plan? {
-  planner.plan(@destination, @documents, date(today), date(@not_before), @length) catch _ { none }
-}
-
 fn Puzzle.with_spare_days(self, planned: Plan, spare_days: SpareDays) -> Plan {
   bring_forward(planned, @destination, @documents, date(today), spare_days)
-}
-
-fn Puzzle.new_paper(self, document: Str, applied: Int) -> Paper {
-  model.new_paper(@destination.step_for(document) else panic("it's no step"), applied)
-}
-
-fn Puzzle.papers_of(self, planned: Plan) -> List<Paper> {
-  planned.items.map(item => {
-    number = item.number else return @new_paper(item.certificate.document, item.certificate.applied)
-    @paper_for(@documents[number - 1]) else panic("it's of no use")
-  })
 }
 
 fn Puzzle.is_in_time(self, papers: [Paper], window: Span) -> Bool {
@@ -37,7 +23,7 @@ fn Plan.has_fewer_than(self, other: Plan) -> Bool {
 fn Puzzle.simply_moved(self, planned: Plan, spare_days: Int) -> List<Paper> {
   var moved = List<Paper>()
   for step in @destination.steps {
-    for at, paper in @papers_of(planned) {
+    for at, paper in papers_of(self, planned) {
       if paper.document != step.document { continue }
       var day = paper.applied
       while planned.items[at].number is none
@@ -59,12 +45,12 @@ test "each application moves by all of the spare days, wherever that leaves ever
   asked: SpareDays,
 ) {
   for puzzle in puzzles.small(seed) + [puzzles.renewing(seed)] {
-    planned = puzzle.planned() else continue
+    planned = solve(puzzle) catch _ { continue }
     for spare_days in [1, 2, 5, asked] {
       expected = puzzle.simply_moved(planned, spare_days)
       moved = puzzle.with_spare_days(planned, spare_days)
       if puzzle.is_in_time(expected, planned.window) and not moved.has_fewer_than(planned) {
-        expect puzzle.papers_of(moved) == expected
+        expect papers_of(puzzle, moved) == expected
       }
     }
   }
@@ -75,9 +61,9 @@ test "with any spare days, the plan gets her to each day of its window, and to n
   spare_days: SpareDays,
 ) {
   for puzzle in puzzles.small(seed) + [puzzles.renewing(seed)] {
-    planned = puzzle.planned() else continue
+    planned = solve(puzzle) catch _ { continue }
     moved = puzzle.with_spare_days(planned, spare_days)
-    papers = puzzle.papers_of(moved)
+    papers = papers_of(puzzle, moved)
     expect moved.window == planned.window and puzzle.is_in_time(papers, planned.window)
     if moved.last_day is some(last) {
       first = planned.window.first
@@ -91,13 +77,13 @@ test "with one copy of each document, no applications that were held back could 
   spare_days: SpareDays,
 ) {
   for puzzle in puzzles.small(seed) {
-    planned = puzzle.planned() else continue
+    planned = solve(puzzle) catch _ { continue }
     moved = puzzle.with_spare_days(planned, spare_days)
     if planned.items.size > puzzle.destination.steps.size or moved.has_fewer_than(planned) {
       continue
     }
 
-    papers = puzzle.papers_of(moved)
+    papers = papers_of(puzzle, moved)
     wished = puzzle.simply_moved(planned, spare_days)
     held_back = papers.filter(paper => not wished.has(paper))
 
@@ -105,7 +91,7 @@ test "with one copy of each document, no applications that were held back could 
     for chosen in 1..1 << held_back.size {
       sooner = papers.map(paper => {
         at = held_back.find(paper) else return copy paper
-        puzzle.new_paper(paper.document, paper.applied - (chosen >> at) % 2)
+        puzzle.planned_paper(paper.document, none, paper.applied - (chosen >> at) % 2)
       })
 
       expect not puzzle.is_in_time(sooner, planned.window)
@@ -128,7 +114,7 @@ test "each application keeps its advice and its deadline, and is never later" (
   set_time_limit(120s)
   large = [puzzles.renewing(seed), planted.puzzle(seed, has_spares: true).puzzle]
   for puzzle in puzzles.small(seed) + large {
-    planned = puzzle.planned() else continue
+    planned = solve(puzzle) catch _ { continue }
     moved = puzzle.with_spare_days(planned, spare_days)
     expect planned.items.all(item => item.number is none or moved.items.has(item))
     expect moved.items.size == planned.items.size or moved.has_fewer_than(planned)
@@ -179,7 +165,7 @@ test "asking each day keeps her window, and takes no more applications if one co
   spare_days: SpareDays,
 ) {
   for puzzle in puzzles.small(seed) {
-    planned = puzzle.planned() else continue
+    planned = solve(puzzle) catch _ { continue }
     made = puzzle.follow_daily(planned.window, spare_days)
     if planned.items.size == puzzle.destination.steps.size {
       expect made <= planned.items.count(item => item.number is none)

@@ -1,5 +1,5 @@
-import ../filed
 import ../model { date, Puzzle, today }
+import ../model_bridge { file_for }
 import ../puzzles
 
 // This is how a client reads a chase, so it shares no type with the route.
@@ -7,7 +7,7 @@ data SeenExpiry { document: Text, valid_through: Date, renew_by: Date }
 data SeenChase is Json { number: Int, runs_out: List<SeenExpiry> = [] }
 
 fn Puzzle.chases(self, spare_days: SpareDays) -> List<SeenChase> {
-  preparations(filed.file_for(self), @destination, date(today), date(today), spare_days)
+  preparations(file_for(self), @destination, date(today), date(today), spare_days)
     .filter(task => task.work is :chase(_))
     .map(task => json.decode<SeenChase>(json.encode(task.work)))
 }

@@ -1,10 +1,10 @@
-import ../filed
 import ../model { date, Puzzle, today }
+import ../model_bridge { file_for }
 import ../puzzles
 
 // The plan with no query but spare days, or none if there's no window for it.
 fn Puzzle.plan_for_booking(self, first: Int, last: Int, spare_days: SpareDays) -> PlanView? {
-  var file = filed.file_for(self)
+  var file = file_for(self)
   file.book_departure(Window { first_day: date(first), last_day: date(last) }, date(first))
   wish = Wish { not_before: none, days: none, spare_days }
   plan_view(@destination, file, wish, date(today)) catch refusal {
@@ -18,9 +18,7 @@ fn Puzzle.expect_plan(self, plan: PlanView) {
   first = @not_before
   expect plan.first_day == date(first)
   papers = plan.documents.map(item => {
-    step = @destination.step_for(item.document) else panic("it's no step")
-    number = item.number else return model.new_paper(step, item.apply_on.day_number())
-    @paper_for(@documents[number - 1]) else panic("it's of no use")
+    @planned_paper(item.document, item.number, item.apply_on.day_number())
   })
 
   expect @can_leave(@good_papers(papers), first, first + @length - 1)

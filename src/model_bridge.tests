@@ -1,9 +1,12 @@
-// Puts a generated puzzle's documents in a real file, for the tests of what a route works out.
+// Gives the model's puzzles to the real code, and turns its plans into the model's papers. This is
+// apart from model.tests, which mustn't call the code that it checks.
 import ./destination { Destination, Step }
-import ./model { date, Puzzle, today }
+import ./model { date, Paper, Puzzle, today }
 import ./placement { Placement }
+import ./planner { Plan }
 import ./terms { Person }
 
+// A real file with the puzzle's documents in it.
 pub fn file_for(puzzle: Puzzle) -> Placement {
   var file = Placement(Person { id: "ana", name: "ana" }, puzzle.destination)
   for one in puzzle.documents {
@@ -21,4 +24,15 @@ pub fn file_for(puzzle: Puzzle) -> Placement {
 
   file.set_destination(puzzle.destination)
   file
+}
+
+pub fn solve(puzzle: Puzzle) -> Plan {
+  Puzzle { destination, documents, not_before, length } = puzzle
+  planner.plan(destination, documents, date(today), date(not_before), length)
+}
+
+pub fn papers_of(puzzle: Puzzle, plan: Plan) -> List<Paper> {
+  plan.items.map(item => {
+    puzzle.planned_paper(item.certificate.document, item.number, item.certificate.applied)
+  })
 }
