@@ -28,7 +28,7 @@ pub fn file_for(puzzle: Puzzle) -> Placement {
 
 pub fn solve(puzzle: Puzzle) -> Plan {
   Puzzle { destination, documents, not_before, length } = puzzle
-  planner.plan(destination, documents, date(today), date(not_before), length)
+  planner.plan(destination, documents, date(today), :earliest(not_before, length))
 }
 
 pub fn papers_of(puzzle: Puzzle, plan: Plan) -> List<Paper> {

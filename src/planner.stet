@@ -6,6 +6,7 @@ import ./day_set { DaySet }
 import ./days { Day, end_of_time, Span }
 import ./destination { Destination, is_ordered, Name, Step, Steps }
 import ./document { Document }
+import ./goal { Goal }
 import ./placement { max_documents }
 import ./supply { OnFile, Supply }
 import ./timing { Timing }
@@ -29,17 +30,9 @@ pub data Plan { window: Span, last_day: Int?, items: List<Item> }
 // The file has no room for the applications that the plan would take.
 pub data TooManyApplications {}
 
-// Plans for the earliest window of at least `length` days, from `not_before` on. If the first
-// `length` days are booked, and she can still leave on one, it plans for what's left of them.
-pub fn plan(
-  destination: Destination,
-  documents: [Document],
-  today: Date,
-  not_before: Date,
-  length: Int,
-  is_booked: Bool = false,
-) -> Plan {
-  require today <= not_before, length >= 1
+// Plans for the first window that meets the goal.
+pub fn plan(destination: Destination, documents: [Document], today: Date, goal: Goal) -> Plan {
+  require today.day_number() <= goal.not_before(), goal.length() >= 1
   claim if succeeds { is_workable(destination.steps, result) }
 
   // She can get the plan's documents, and they're valid whenever they're needed. This holds because
@@ -52,31 +45,15 @@ pub fn plan(
   // Her file has room for each application.
   claim if succeeds { documents.size + applications(result.items) <= max_documents }
 
-  // A window that begins on a booked day ends with the booking, and any other has the full length.
   claim if succeeds {
-    (start, first) = (not_before.day_number(), result.window.first)
-    from = if is_booked and first < start + length { start } else { first }
-    start <= first <= end_of_time and result.window.last == from + length - 1
+    goal.is_met_exactly_by(result.window) and result.window.first <= end_of_time
   }
 
-  // No documents that she could get would open a window that long any sooner, or open one at all if
-  // she's told that there's none.
-  claim every copies: List<Certificate> {
-    every window: Span {
-      if not_before.day_number() <= window.first
-          and window.last - window.first + 1 >= length
-          and attainable.can_have(copies, destination, documents, today)
-          and attainable.can_leave(copies, destination, window) {
-        fails TooManyApplications or (succeeds and result.window.first <= window.first)
-      }
-    }
-  }
-
-  // Nor would any let her use the rest of a booking from an earlier day.
+  // No documents that she could get would meet the goal any sooner.
   claim every copies: List<Certificate> {
     every window: Span {
       if succeeds
-          and supply.will_do(window, not_before.day_number(), length, is_booked)
+          and goal.is_met_by(window)
           and attainable.can_have(copies, destination, documents, today)
           and attainable.can_leave(copies, destination, window) {
         result.window.first <= window.first
@@ -84,8 +61,19 @@ pub fn plan(
     }
   }
 
+  // If she's told that there's no window, none would open one of the full length.
+  claim every copies: List<Certificate> {
+    every window: Span {
+      if goal.is_met_in_full_by(window)
+          and attainable.can_have(copies, destination, documents, today)
+          and attainable.can_leave(copies, destination, window) {
+        succeeds or fails TooManyApplications
+      }
+    }
+  }
+
   supplies = supply.forecast(destination, documents, today)
-  window = supply.earliest_window(supplies, not_before.day_number(), length, is_booked)
+  window = supply.earliest_window(supplies, goal)
   items = fewest_items(destination.name, supplies, window)
   if documents.size + applications(items) > max_documents { fail TooManyApplications {} }
   checked_plan(destination, documents, today, window, items)

@@ -142,7 +142,7 @@ test "a delayed visa still lasts if it comes early" {
   expect planned.last_day == 288
 
   early = Document { ..verified("visa", 190), applied_on: date(178) }
-  expect plan(uk([visa(), seminar()]), [early], date(190), date(200), 7).outline()
+  expect plan(uk([visa(), seminar()]), [early], date(190), :earliest(200, 7)).outline()
     == "keep visa 178, apply seminar 190"
 }
 
@@ -213,7 +213,7 @@ test "a step doesn't wait if a copy that's needed anyway lets it go in sooner" {
     step("visa", 14, 9, ["swab"]),
   ]
   documents = [verified("medical", -11), applied("swab", -1)]
-  planned = plan(uk(steps), documents, date(0), date(29), 4)
+  planned = plan(uk(steps), documents, date(0), :earliest(29, 4))
   licence = planned.copies_of("licence")[0]
   expect licence.advice == :apply
   expect licence.certificate.applied == planned.copies_of("swab")[0].certificate.issued

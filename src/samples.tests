@@ -36,5 +36,5 @@ pub fn verified(name: Name, day: Int) -> Document {
 
 // Plans for a window of a week.
 pub fn plan_for(steps: Steps, documents: [Document] = [], not_before: Int = 0) -> Plan {
-  planner.plan(uk(steps), documents, date(0), date(not_before), 7)
+  planner.plan(uk(steps), documents, date(0), :earliest(not_before, 7))
 }

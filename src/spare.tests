@@ -141,7 +141,7 @@ fn Puzzle.follow_daily(self, window: Span, spare_days: SpareDays) -> Int {
   var documents = copy @documents
   for day in today..=window.first {
     loop {
-      usual = planner.plan(@destination, documents, date(day), date(window.first), @length)
+      usual = planner.plan(@destination, documents, date(day), :earliest(window.first, @length))
       expect usual.window == window
       moved = bring_forward(usual, @destination, documents, date(day), spare_days)
       next = moved.items.first_where(it => it.number is none and it.certificate.applied == day)

@@ -7,6 +7,7 @@ import ./day_set { DaySet }
 import ./days { Day, end_of_time, Span }
 import ./destination { Destination, is_ordered, Name, Step }
 import ./document { Document, Issue }
+import ./goal { Goal }
 import ./validity { Certificate }
 
 // A document in the file, and the days for which it's expected to be valid.
@@ -312,56 +313,39 @@ pub spec fn allow(supplies: [Supply], copies: [Certificate], window: Span) -> Bo
   }
 }
 
-// The window begins on `not_before` or later, and has `length` days. If the first `length` days are
-// booked, what's left of them will do too.
-pub spec fn will_do(window: Span, not_before: Int, length: Int, is_booked: Bool) -> Bool {
-  not_before <= window.first
-    and (window.last - window.first + 1 >= length
-      or (is_booked and window.first <= not_before + length - 1 <= window.last))
-}
-
-// Returns the first window that will do. One that begins on a booked day ends with the booking.
-pub fn earliest_window(
-  supplies: [Supply],
-  not_before: Day,
-  length: Int,
-  is_booked: Bool = false,
-) -> Span {
-  require length >= 1
+// Returns the first window that meets the goal.
+pub fn earliest_window(supplies: [Supply], goal: Goal) -> Span {
+  require goal.length() >= 1
   claim if fails {
     any supply in supplies {
       supply.step.needed_at_departure
         and supply.step.validity_days is some(days)
-        and days < length + supply.step.margin_days
+        and days < goal.length() + supply.step.margin_days
     }
   }
 
   claim if succeeds {
-    from = if is_booked and result.first < not_before + length { not_before } else { result.first }
-    not_before <= result.first <= end_of_time and result.last == from + length - 1
+    goal.is_met_exactly_by(result) and result.first <= end_of_time
   }
 
   claim every copies: List<Certificate> {
     every window: Span {
-      if succeeds
-          and will_do(window, not_before, length, is_booked)
-          and allow(supplies, copies, window) {
+      if succeeds and goal.is_met_by(window) and allow(supplies, copies, window) {
         result.first <= window.first
       }
     }
   }
 
-  last_asked = not_before + length - 1
-  var starts = DaySet.between(not_before, end_of_time)
+  var starts = DaySet.between(goal.not_before(), end_of_time)
   for supply in supplies {
     invariant every day: Int {
-      if starts.has(day) { not_before <= day <= end_of_time }
+      if starts.has(day) { goal.not_before() <= day <= end_of_time }
     }
 
     invariant every copies: List<Certificate> {
       every window: Span {
         if window.first <= end_of_time
-            and will_do(window, not_before, length, is_booked)
+            and goal.is_met_by(window)
             and allow(supplies, copies, window) {
           starts.has(window.first)
         }
@@ -370,23 +354,17 @@ pub fn earliest_window(
 
     step = supply.step
     if not step.needed_at_departure { continue }
-    days_needed = length + step.margin_days
-    if not destination.lasts(step.validity_days, days_needed) {
+    if not destination.lasts(step.validity_days, goal.length() + step.margin_days) {
       fail TooShortLived { document: step.document }
     }
 
     spans = supply.valid_spans().map(span => {
-      last_start = span.last - days_needed + 1
-      outlasts_booking = is_booked and span.last >= last_asked + step.margin_days
-      Span { ..span, last: if outlasts_booking { max(last_start, last_asked) } else { last_start } }
+      Span { ..span, last: goal.last_start(span.last - step.margin_days) }
     })
 
     starts = starts.intersection(DaySet.of(spans))
   }
 
   first = starts.first() else panic("new copies of everything allow a departure in the end")
-  Span {
-    first,
-    last: if is_booked and first <= last_asked { last_asked } else { first + length - 1 },
-  }
+  goal.window_from(first)
 }

@@ -4,7 +4,8 @@ import ./puzzles
 test "the window is the earliest that any applications allow" (seed: u64) {
   puzzle = puzzles.mixed(seed)
   supplies = forecast(puzzle.destination, puzzle.documents, model.date(model.today))
-  window = earliest_window(supplies, puzzle.not_before, puzzle.length) catch TooShortLived(_) {
+  goal: Goal = :earliest(puzzle.not_before, puzzle.length)
+  window = earliest_window(supplies, goal) catch TooShortLived(_) {
     expect puzzle.earliest_departure() is none
     return
   }

@@ -9,6 +9,7 @@ import ../attainable
 import ../days { Day, Span }
 import ../deadlines
 import ../destination { Destination }
+import ../goal { Goal }
 import ../placement { Placement }
 import ../planner { Advice, Item, TooManyApplications }
 import ../spare { SpareDays }
@@ -30,22 +31,17 @@ pub data Wish is http.Query {
 }
 
 // What the caller leaves out comes from the booked window, unless that has passed.
-fn Wish.start_and_length(self, booked: Window?, today: Date) -> (Date, Int) {
-  var start = today, length = usual_window_days
-  if booked is some(window) and window.last_day >= today {
-    if window.first_day > today { start = window.first_day }
-    length = time.days_between(start, window.last_day) + 1
+fn Wish.goal(self, booked: Window?, today: Date) -> Goal {
+  usual: Goal = if booked is some(window) and window.last_day >= today {
+    :booking(window.days_left(today))
+  } else {
+    :earliest(not_before: today.day_number(), length: usual_window_days)
   }
 
-  if @not_before is some(day) {
-    start = if day > today { day } else { today }
-  }
+  if @not_before is none and @days is none { return usual }
 
-  (start, @days else length)
-}
-
-fn Wish.is_for_booking(self, booked: Window?, today: Date) -> Bool {
-  @not_before is none and @days is none and booked is some(window) and window.last_day >= today
+  not_before: Day = @not_before?.day_number() else usual.not_before()
+  :earliest(not_before: max(not_before, today.day_number()), length: @days else usual.length())
 }
 
 pub data ItemView {
@@ -109,9 +105,8 @@ pub fn plan_view(rules: Destination, file: Placement, wish: Wish, today: Date) -
     }
   }
 
-  (start, length) = wish.start_and_length(file.terms.departure, today)
-  is_booked = wish.is_for_booking(file.terms.departure, today)
-  usual = planner.plan(rules, file.documents, today, start, length, is_booked) catch e {
+  goal = wish.goal(file.terms.departure, today)
+  usual = planner.plan(rules, file.documents, today, goal) catch e {
     fail match e {
       TooShortLived(short) => no_window(short.document)
       TooManyApplications(_) => error.conflict(
