@@ -32,7 +32,7 @@ pub fn of_plan(
   for item in planned.items {
     one = item.certificate
     is_first = item.number is none and seen.add(one.document)
-    found.push(if is_first { last_day(supplies, planned.window, one) } else { none })
+    found.push(if is_first { last_day_to_apply(supplies, planned.window, one) } else { none })
   }
 
   found
@@ -83,7 +83,7 @@ spec fn waits(
 }
 
 // `first` is the plan's first new copy of its document, so its own day is in time.
-fn last_day(supplies: [Supply], window: Span, first: Certificate) -> Day? {
+fn last_day_to_apply(supplies: [Supply], window: Span, first: Certificate) -> Day? {
   proved require window.first <= end_of_time
   claim every copies: List<Certificate> {
     if result is some(day) { not waits(supplies, copies, window, first.document, day + 1) }

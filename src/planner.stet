@@ -92,7 +92,7 @@ pub fn checked_plan(
   claim attainable.can_have(result.certificates(), destination, documents, today)
     and attainable.can_leave(result.certificates(), destination, window)
 
-  planned = Plan { window, last_day: last_day(destination.steps, items, window), items }
+  planned = Plan { window, last_day: last_day_to_leave(destination.steps, items, window), items }
   if not is_workable(destination.steps, planned) { panic("the plan wouldn't clear the file") }
   if not items.all(item => item.is_attainable(destination, documents, today)) {
     panic("the plan counts on a document that she can't have")
@@ -196,13 +196,13 @@ fn choose_items(destination: Str, supplies: [Supply], window: Span, timed: Timin
     items = chosen + items
   }
 
-  bring_forward(supplies, edit items)
+  apply_without_waiting(supplies, edit items)
   still_needed(supplies.map(source => copy source.step), window, items, item => item.number is none)
 }
 
 // A step may have been timed for one copy of a prerequisite, when the plan has an earlier one too.
 // If its advice is `apply`, even its earliest copy would last, so it has no reason to wait.
-fn bring_forward(supplies: [Supply], edit items: List<Item>) {
+fn apply_without_waiting(supplies: [Supply], edit items: List<Item>) {
   var valid_days = Map<Name, DaySet>()
   for source in supplies {
     step = source.step
@@ -221,7 +221,7 @@ fn bring_forward(supplies: [Supply], edit items: List<Item>) {
   }
 }
 
-// Once a step is brought forward, a renewal that was planned for it may have no use, and then nor
+// Once a step goes in sooner, a renewal that was planned for it may have no use, and then nor
 // may that renewal's own prerequisites. Of a document's copies that `may_go`, the last are tried
 // first. Returns the rest in the order of their applications, with a prerequisite first in a tie.
 pub fn still_needed(
@@ -390,7 +390,8 @@ fn new_certificate(step: Step, issued: Day) -> Certificate {
   }
 }
 
-fn last_day(steps: [Step], items: [Item], window: Span) -> Int? {
+// Returns none if the departure's documents never expire.
+fn last_day_to_leave(steps: [Step], items: [Item], window: Span) -> Int? {
   var limits = List<Int>()
   for step in steps {
     if not step.needed_at_departure { continue }
