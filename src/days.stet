@@ -12,6 +12,8 @@ pub data Span { first: Day, last: Day }
 
 pub fn Span.has(self, day: Int) -> Bool { @first <= day <= @last }
 
+pub fn Span.covers(self, other: Span) -> Bool { @first <= other.first and other.last <= @last }
+
 // The agency's calendar is that of the Philippines, which is 8 hours ahead of UTC all year.
 pub fn today(now: Moment) -> Date { time.date(now + 8h) }
 

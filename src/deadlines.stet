@@ -125,9 +125,8 @@ fn can_wait(supplies: [Supply], window: Span, document: Name, until: Day) -> Boo
       source.valid_spans_with(days_left_by(step.requires, narrowed) else continue)
     }
 
-    last_needed = window.last + step.margin_days
-    if step.needed_at_departure
-        and not spans.any(it => it.first <= window.first and last_needed <= it.last) {
+    if supply.departure_days(step, window) is some(needed)
+        and not spans.any(it => it.covers(needed)) {
       return false
     }
 

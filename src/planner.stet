@@ -277,20 +277,17 @@ fn cover(
   room: Int,
 ) -> List<Item> {
   step = source.step
-  departure = Span { ..window, last: window.last + step.margin_days }
-  last_needed: Day = if step.needed_at_departure {
-    departure.last
-  } else {
-    needed.last() else panic("no step is idle")
-  }
+  departure = supply.departure_days(step, window)
+  last_needed: Day = departure?.last else needed.last() else panic("no step is idle")
 
   var chosen = List<Item>(), left = copy needed
   loop {
     // One copy has to be valid on all of these days.
     wanted = if left.first() is some(day) {
       Span { first: day, last: day }
-    } else if validity.stops_departure(step, chosen.map(item => copy item.certificate), window) {
-      departure
+    } else if departure is some(days)
+        and not chosen.any(it => it.certificate.valid().covers(days)) {
+      days
     } else {
       return chosen
     }
@@ -326,7 +323,7 @@ fn can_serve(source: Supply, issued: Day, first: Day, last: Day) -> Bool {
 // A verified document is a surer thing than one that lasts longer.
 fn best_on_file(source: Supply, wanted: Span, preferred: [Certificate]) -> OnFile? {
   source.on_file
-    .filter(it => it.certificate.issued <= wanted.first and wanted.last <= it.certificate.expires)
+    .filter(it => it.certificate.valid().covers(wanted))
     .max_by(
       it => (preferred.has(it.certificate), it.document.review is :verified, it.certificate.expires)
     )
@@ -348,13 +345,11 @@ pub fn item_on_file(destination: Str, found: OnFile) -> Item {
 
 // Stretches `wanted` over each later need that the freshest possible copy would also meet, so that
 // applying early never costs another copy of this document.
-fn widened(source: Supply, wanted: Span, left: DaySet, departure: Span) -> Span {
+fn widened(source: Supply, wanted: Span, left: DaySet, departure: Span?) -> Span {
   freshest = source.issue_days.within(-end_of_time, wanted.first).last()
     else panic("the forecast has a copy for each day that's needed")
   reach = validity.last_valid_day(source.step, freshest)
-  if source.step.needed_at_departure and departure.last <= reach {
-    return Span { ..wanted, last: departure.last }
-  }
+  if departure is some(days) and days.last <= reach { return Span { ..wanted, last: days.last } }
 
   Span { ..wanted, last: left.within(wanted.first, reach).last() else wanted.last }
 }

@@ -151,8 +151,7 @@ fn settled(take moves: List<Move>, steps: [Step], window: Span, today: Date) -> 
 }
 
 fn last_for_departure(edit moves: List<Move>, step: Step, window: Span) {
-  if not step.needed_at_departure { return }
-  departure = Span { ..window, last: window.last + step.margin_days }
+  departure = supply.departure_days(step, window) else return
   at = copy_for(moves, step, departure) else panic("the plan has a copy to leave with")
   moves[at].last_until(departure.last)
 }
@@ -160,11 +159,9 @@ fn last_for_departure(edit moves: List<Move>, step: Step, window: Span) {
 // Finds a copy that's valid on all of these days, or else the latest that could be held back for
 // them.
 fn copy_for(moves: [Move], step: Step, wanted: Span) -> Int? {
-  moves.find_where(it => it.is_for(step) and covers(it.valid(), wanted))
-    else moves.find_last_where(it => it.is_for(step) and covers(it.reach(), wanted))
+  moves.find_where(it => it.is_for(step) and it.valid().covers(wanted))
+    else moves.find_last_where(it => it.is_for(step) and it.reach().covers(wanted))
 }
-
-fn covers(span: Span, wanted: Span) -> Bool { span.has(wanted.first) and span.has(wanted.last) }
 
 // From the first step on, each application waits for today, and for days on which its
 // prerequisites can be valid.

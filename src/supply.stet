@@ -301,6 +301,16 @@ fn new_spans(step: Step, issued: DaySet) -> List<Span> {
   issued.spans.map(span => Span { ..span, last: validity.last_valid_day(step, span.last) })
 }
 
+// The days on which one copy has to be valid for her to leave, which are the window and the step's
+// margin. Returns none if the step isn't needed at departure.
+pub fn departure_days(step: Step, window: Span) -> Span? {
+  if step.needed_at_departure {
+    Span { ..window, last: window.last + step.margin_days }
+  } else {
+    none
+  }
+}
+
 // This document never stays valid for as long as the window and its margin.
 pub data TooShortLived { document: Name }
 

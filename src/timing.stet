@@ -120,9 +120,9 @@ fn Route.settle(self, edit choices: List<Choice>) -> Bool {
   loop {
     var has_moved = false
     for at, step in @steps {
-      last_needed = @window.last + step.margin_days
-      if step.needed_at_departure and choices[at].valid(step).last < last_needed {
-        choices[at].last_until(step, last_needed, chain: 0)
+      if supply.departure_days(step, @window) is some(needed)
+          and choices[at].valid(step).last < needed.last {
+        choices[at].last_until(step, needed.last, chain: 0)
         has_moved = true
       }
 
