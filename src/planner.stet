@@ -7,6 +7,7 @@ import ./days { Day, end_of_time, Span }
 import ./destination { Destination, is_ordered, Name, Step, Steps }
 import ./document { Document }
 import ./goal { Goal }
+import ./needs { Needs }
 import ./placement { max_documents }
 import ./supply { OnFile, Supply }
 import ./timing { Timing }
@@ -184,15 +185,11 @@ pub spec fn asks_no_more(now: [Item], was: [Item]) -> Bool {
 fn choose_items(destination: Str, supplies: [Supply], window: Span, timed: Timing) -> List<Item> {
   proved require supply.are_ordered(supplies)
 
-  var items = List<Item>(), needs = Map<Name, List<Span>>()
+  var items = List<Item>(), needs = Needs()
   for source in reverse supplies {
-    needed = DaySet.of(needs.get_or_insert(source.step.document, []))
     room = max_documents - applications(items)
-    chosen = cover(destination, source, needed, window, timed, room)
-    for document in source.step.requires {
-      needs.get_or_insert(document, []).append(chosen.map(item => item.certificate.processing()))
-    }
-
+    chosen = cover(destination, source, needs.days_for(source.step), window, timed, room)
+    needs.add(source.step, chosen.map(item => item.certificate.processing()))
     items = chosen + items
   }
 
@@ -233,14 +230,14 @@ pub fn still_needed(
   proved require is_ordered(steps)
   claim asks_no_more(result, items)
 
-  var kept = List<Item>(), needs = Map<Name, List<Span>>()
+  var kept = List<Item>(), needs = Needs()
   for done, step in reverse steps {
     invariant asks_no_more(kept, items)
     invariant every item in kept {
       any later in done..steps.size { steps[later].document == item.certificate.document }
     }
 
-    needed = DaySet.of(needs.get_or_insert(step.document, []))
+    needed = needs.days_for(step)
     var copies = items.filter(item => item.certificate.document == step.document)
     for at in reverse 0..copies.size {
       invariant asks_no_more(copies, items)
@@ -251,10 +248,7 @@ pub fn still_needed(
       if meets_needs(step, others, needed, window) { copies = others }
     }
 
-    for document in step.requires {
-      needs.get_or_insert(document, []).append(copies.map(item => item.certificate.processing()))
-    }
-
+    needs.add(step, copies.map(item => item.certificate.processing()))
     kept = copies + kept
   }
 

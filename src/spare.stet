@@ -8,6 +8,7 @@ import ./day_set { DaySet }
 import ./days { Day, end_of_time, Span }
 import ./destination { Destination, Name, Step }
 import ./document { Document }
+import ./needs { Needs }
 import ./planner { Item, Plan }
 import ./supply
 import ./validity { Certificate }
@@ -188,9 +189,9 @@ fn wait_for_prerequisites(edit moves: List<Move>, steps: [Step], today: Date) {
 
 // From the last step back, copies are held back until they cover the days that others need them.
 fn last_for_later_steps(edit moves: List<Move>, steps: [Step]) {
-  var needs = Map<Name, List<Span>>()
+  var needs = Needs()
   for step in reverse steps {
-    var left = DaySet.of(needs.get_or_insert(step.document, []))
+    var left = needs.days_for(step)
     while left.last() is some(day) {
       // If no copy can reach this day, whatever needs it will wait in the next round.
       at = copy_for(moves, step, Span { first: day, last: day }) else break
@@ -198,7 +199,6 @@ fn last_for_later_steps(edit moves: List<Move>, steps: [Step]) {
       left = left.within(-end_of_time, moves[at].valid().first - 1)
     }
 
-    spans = moves.filter_map(it => if it.is_for(step) { it.processing() } else { none })
-    for document in step.requires { needs.get_or_insert(document, []).extend(spans) }
+    needs.add(step, moves.filter_map(it => if it.is_for(step) { it.processing() } else { none }))
   }
 }
