@@ -31,7 +31,7 @@ pub fn of_plan(
   var found = List<Day?>(), seen = Set<Name>()
   for item in planned.items {
     one = item.certificate
-    is_first = item.number is none and seen.add(one.document)
+    is_first = item.is_new() and seen.add(one.document)
     found.push(if is_first { last_day_to_apply(supplies, planned.window, one) } else { none })
   }
 

@@ -12,8 +12,8 @@ test "the window can be met by waiting until a deadline, and not by waiting long
   found = of_plan(planned, puzzle.destination, puzzle.documents, date(today))
   for at, item in planned.items {
     name = item.certificate.document
-    is_repeat = planned.items[..at].any(it => it.number is none and it.certificate.document == name)
-    if item.number is not none or is_repeat {
+    is_repeat = planned.items[..at].any(it => it.is_new() and it.certificate.document == name)
+    if not item.is_new() or is_repeat {
       expect found[at] is none
     } else if found[at] is some(day) {
       expect day >= item.certificate.applied
@@ -31,7 +31,7 @@ fn outline(steps: Steps, documents: [Document], not_before: Int) -> Text {
   var lines = List<Text>()
   for at, deadline in of_plan(planned, uk(steps), documents, date(0)) {
     item = planned.items[at]
-    if item.number is not none { continue }
+    if not item.is_new() { continue }
     by = if deadline is some(day) { " by {day}" } else { "" }
     lines.push("{item.certificate.document} {item.certificate.applied}{by}")
   }

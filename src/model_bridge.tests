@@ -33,6 +33,6 @@ pub fn solve(puzzle: Puzzle) -> Plan {
 
 pub fn papers_of(puzzle: Puzzle, plan: Plan) -> List<Paper> {
   plan.items.map(item => {
-    puzzle.planned_paper(item.certificate.document, item.number, item.certificate.applied)
+    puzzle.planned_paper(item.certificate.document, item.number(), item.certificate.applied)
   })
 }

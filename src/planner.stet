@@ -22,8 +22,16 @@ pub type Advice =
   | delay   // Apply later than that, or it would expire too soon.
   | renew   // Apply for another, since an earlier copy doesn't last.
 
-// `number` is the document's in the file, and none for a new application.
-pub data Item { advice: Advice, number: Int?, certificate: Certificate }
+pub type Origin = on_file(number: Int) | new_application
+
+pub data Item { advice: Advice, origin: Origin, certificate: Certificate }
+
+pub fn Item.is_new(self) -> Bool { @origin is :new_application }
+
+// Returns none for a new application.
+pub fn Item.number(self) -> Int? {
+  if @origin is :on_file(number) { number } else { none }
+}
 
 // `last_day` is how long the plan's documents keep the window open, or none if that's for good.
 pub data Plan { window: Span, last_day: Int?, items: List<Item> }
@@ -114,9 +122,11 @@ fn Item.is_attainable(self, destination: Destination, documents: [Document], tod
   }
 
   step = destination.step_for(@certificate.document) else return false
-  number = @number else return attainable.is_new_copy(@certificate, step, today)
-  held = documents.get(number - 1) else return false
-  attainable.is_copy_on_file(@certificate, held, destination.name, step, today)
+  match @origin {
+    :new_application => attainable.is_new_copy(@certificate, step, today)
+    :on_file(number) => documents.get(number - 1) is some(held)
+      and attainable.is_copy_on_file(@certificate, held, destination.name, step, today)
+  }
 }
 
 // Puts the plan's documents through the same tests that the real ones will have to pass.
@@ -160,12 +170,12 @@ fn fewest_items(destination: Str, supplies: [Supply], window: Span) -> List<Item
   options.min_by(items => applications(items)) else fail TooManyApplications {}
 }
 
-pub fn applications(items: [Item]) -> Int { items.count(item => item.number is none) }
+pub fn applications(items: [Item]) -> Int { items.count(Item.is_new) }
 
 // How many times she applies for the document on this day or later.
 spec fn applications_from(items: [Item], document: Str, day: Int) -> Int {
   items.count(item => {
-    item.number is none
+    item.origin is :new_application
       and item.certificate.document == document
       and item.certificate.applied >= day
   })
@@ -194,7 +204,7 @@ fn choose_items(destination: Str, supplies: [Supply], window: Span, timed: Timin
   }
 
   apply_without_waiting(supplies, edit items)
-  still_needed(supplies.map(source => copy source.step), window, items, item => item.number is none)
+  still_needed(supplies.map(source => copy source.step), window, items, Item.is_new)
 }
 
 // A step may have been timed for one copy of a prerequisite, when the plan has an earlier one too.
@@ -334,7 +344,7 @@ pub fn item_on_file(destination: Str, found: OnFile) -> Item {
     :reuse
   }
 
-  Item { advice, number: found.number, certificate: found.certificate }
+  Item { advice, origin: :on_file(found.number), certificate: found.certificate }
 }
 
 // Stretches `wanted` over each later need that the freshest possible copy would also meet, so that
@@ -362,7 +372,7 @@ fn new_item(source: Supply, wanted: Span, is_renewal: Bool, timed: Day?) -> Item
     issued = timed else if is_delayed { last } else { first }
     return Item {
       advice: if is_renewal { :renew } else if is_delayed { :delay } else { :apply },
-      number: none,
+      origin: :new_application,
       certificate: new_certificate(step, issued),
     }
   }

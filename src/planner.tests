@@ -237,7 +237,7 @@ test "a plan has no more applications than one copy of each document would take"
     puzzle = puzzles.short(seed +% u64(offset))
     planned = solve(puzzle)
     if puzzle.fewest_with_one_copy(planned.window.first) is some(fewest) {
-      expect planned.items.count(item => item.number is none) <= fewest
+      expect planned.items.count(Item.is_new) <= fewest
     }
   }
 }
@@ -247,7 +247,7 @@ test "a plan has no more applications than that when the file has several copies
     puzzle = puzzles.crowded(seed +% u64(offset))
     planned = solve(puzzle)
     if puzzle.fewest_with_one_copy(planned.window.first) is some(fewest) {
-      expect planned.items.count(item => item.number is none) <= fewest
+      expect planned.items.count(Item.is_new) <= fewest
     }
   }
 }
@@ -259,7 +259,7 @@ test "on a route of up to 40 steps, a plan has no more applications than a plant
     planted.puzzle(seed, has_spares: each(false, true))
   planned = solve(puzzle)
   expect planned.window.first == puzzle.not_before
-  expect planned.items.count(item => item.number is none) <= planted_count
+  expect planned.items.count(Item.is_new) <= planted_count
 }
 
 test "she can't skip any of a plan's applications and still leave in time" (seed: u64) {
@@ -269,7 +269,7 @@ test "she can't skip any of a plan's applications and still leave in time" (seed
     steps = puzzle.destination.steps
     planned = solve(puzzle) catch TooManyApplications(_) { continue }
     for at, item in planned.items {
-      if item.number is not none { continue }
+      if not item.is_new() { continue }
       var rest = planned.certificates()
       _ = rest.remove(at)
       expect not validity.can_depart(steps, validity.cleared(steps, rest), planned.window)
@@ -291,7 +291,7 @@ test "each application's advice means what it says" (seed: u64) {
   puzzle = each(puzzles.mixed(seed), puzzles.short(seed), puzzles.crowded(seed))
   planned = solve(puzzle) catch supply.TooShortLived(_) { return }
   papers = papers_of(puzzle, planned)
-  for item in planned.items.filter(it => it.number is none) {
+  for item in planned.items.filter(Item.is_new) {
     needed = puzzle.destination.step_for(item.certificate.document) else panic("it's no step")
     copies = planned.copies_of(needed.document)
     if item.advice is :renew {
@@ -315,9 +315,7 @@ test "each application's advice means what it says" (seed: u64) {
 test "following the plan gets the nurse to each day of its window, and to none after" (seed: u64) {
   puzzle = each(puzzles.mixed(seed), puzzles.short(seed), puzzles.crowded(seed))
   planned = solve(puzzle) catch supply.TooShortLived(_) { return }
-  expect planned.items.all(
-    item => item.number is not none or item.certificate.applied >= model.today
-  )
+  expect planned.items.all(item => not item.is_new() or item.certificate.applied >= model.today)
 
   papers = papers_of(puzzle, planned)
   good = puzzle.good_papers(papers)
@@ -335,21 +333,21 @@ test "the check on a plan refuses a document that she can't have" {
     Document { ..verified("visa", -9), review: :rejected },
     applied("visa", -5),
   ]
-  cases: List<(Int?, Day, Day, Day, Bool)> = [
-    (none, 0, 21, 110, true),
-    (none, -1, 20, 109, false),
-    (none, 0, 20, 109, false),
-    (none, 0, 21, 111, false),
-    (some(1), -9, -9, 80, true),
-    (some(1), -9, -9, 81, false),
-    (some(2), -9, -9, 80, false),
-    (some(3), -5, 16, 105, true),
-    (some(3), -5, 15, 104, false),
-    (some(4), 0, 21, 110, false),
+  cases: List<(Origin, Day, Day, Day, Bool)> = [
+    (:new_application, 0, 21, 110, true),
+    (:new_application, -1, 20, 109, false),
+    (:new_application, 0, 20, 109, false),
+    (:new_application, 0, 21, 111, false),
+    (:on_file(1), -9, -9, 80, true),
+    (:on_file(1), -9, -9, 81, false),
+    (:on_file(2), -9, -9, 80, false),
+    (:on_file(3), -5, 16, 105, true),
+    (:on_file(3), -5, 15, 104, false),
+    (:on_file(4), 0, 21, 110, false),
   ]
-  for (number, applied_on, issued, expires, is_real) in cases {
+  for (origin, applied_on, issued, expires, is_real) in cases {
     certificate = Certificate { document: "visa", applied: applied_on, issued, expires }
-    expect Item { advice: :apply, number, certificate }.is_attainable(
+    expect Item { advice: :apply, origin, certificate }.is_attainable(
       uk([visa()]),
       documents,
       date(0),

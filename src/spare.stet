@@ -48,7 +48,7 @@ pub fn bring_forward(
     steps,
     window,
     to_items(further),
-    item => item.number is none or unused.has(item),
+    item => item.is_new() or unused.has(item),
   )
 
   items = if planner.applications(trimmed) < planner.applications(moved) { trimmed } else { moved }
@@ -62,7 +62,7 @@ fn unused_on_file(
   documents: [Document],
   today: Date,
 ) -> List<Item> {
-  claim every item in result { item.number is not none }
+  claim every item in result { item.origin is :on_file(_) }
 
   unused = supply.forecast(destination, documents, today)
     .flat_map(source => copy source.on_file)
@@ -74,7 +74,7 @@ fn unused_on_file(
 
 // Starts again from the new dates, with the spare days that each application has left.
 fn with_unused(moves: [Move], unused: [Item], spare_days: SpareDays) -> List<Move> {
-  proved require every item in unused { item.number is not none }
+  proved require every item in unused { item.origin is :on_file(_) }
   claim planner.asks_no_more(unmoved(result), unmoved(moves))
 
   unused.map(item => Move.of(item, 0))
@@ -96,7 +96,7 @@ fn in_order(items: [Item], steps: [Step]) -> List<Item> {
 type Move { item: Item, days: SpareDays }
 
 fn Move.of(item: Item, spare_days: SpareDays) -> Move {
-  Move { item, days: if item.number is none { spare_days } else { 0 } }
+  Move { item, days: if item.is_new() { spare_days } else { 0 } }
 }
 
 fn Move.is_for(self, step: Step) -> Bool { @item.certificate.document == step.document }

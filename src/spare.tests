@@ -16,7 +16,7 @@ fn Puzzle.is_in_time(self, papers: [Paper], window: Span) -> Bool {
 }
 
 fn Plan.has_fewer_than(self, other: Plan) -> Bool {
-  @items.count(it => it.number is none) < other.items.count(it => it.number is none)
+  @items.count(Item.is_new) < other.items.count(Item.is_new)
 }
 
 // The rule as it was asked for, which doesn't look at when a document runs out.
@@ -26,7 +26,7 @@ fn Puzzle.simply_moved(self, planned: Plan, spare_days: Int) -> List<Paper> {
     for at, paper in papers_of(self, planned) {
       if paper.document != step.document { continue }
       var day = paper.applied
-      while planned.items[at].number is none
+      while planned.items[at].is_new()
           and day > today
           and day > paper.applied - spare_days
           and step.requires.all(name => moved.any(it => it.document == name and it.issued < day)) {
@@ -104,7 +104,7 @@ fn Puzzle.applications_for(self, planned: Plan, step: Step) -> List<(Item, Day?)
   last_days = deadlines.of_plan(planned, @destination, @documents, date(today))
   List
     .filled_by(planned.items.size, at => (copy planned.items[at], last_days[at]))
-    .filter(((item, _)) => item.number is none and item.certificate.document == step.document)
+    .filter(((item, _)) => item.is_new() and item.certificate.document == step.document)
 }
 
 test "each application keeps its advice and its deadline, and is never later" (
@@ -116,7 +116,7 @@ test "each application keeps its advice and its deadline, and is never later" (
   for puzzle in puzzles.small(seed) + large {
     planned = solve(puzzle) catch _ { continue }
     moved = puzzle.with_spare_days(planned, spare_days)
-    expect planned.items.all(item => item.number is none or moved.items.has(item))
+    expect planned.items.all(item => item.is_new() or moved.items.has(item))
     expect moved.items.size == planned.items.size or moved.has_fewer_than(planned)
     expect moved.items.map(item => item.certificate.applied).is_sorted()
     for step in puzzle.destination.steps {
@@ -144,8 +144,7 @@ fn Puzzle.follow_daily(self, window: Span, spare_days: SpareDays) -> Int {
       usual = planner.plan(@destination, documents, date(day), :earliest(window.first, @length))
       expect usual.window == window
       moved = bring_forward(usual, @destination, documents, date(day), spare_days)
-      next = moved.items.first_where(it => it.number is none and it.certificate.applied == day)
-        else break
+      next = moved.items.first_where(it => it.is_new() and it.certificate.applied == day) else break
       documents.push(Document { ..applied(next.certificate.document, day), obtained_for: "here" })
     }
 
@@ -168,7 +167,7 @@ test "asking each day keeps her window, and takes no more applications if one co
     planned = solve(puzzle) catch _ { continue }
     made = puzzle.follow_daily(planned.window, spare_days)
     if planned.items.size == puzzle.destination.steps.size {
-      expect made <= planned.items.count(item => item.number is none)
+      expect made <= planned.items.count(Item.is_new)
     }
   }
 }
@@ -177,7 +176,7 @@ test "asking each day keeps her window, and takes no more applications if one co
 fn outline(steps: Steps, documents: [Document], not_before: Int, spare_days: SpareDays) -> Text {
   planned = plan_for(steps, documents, not_before)
   bring_forward(planned, uk(steps), documents, date(0), spare_days).items
-    .filter(item => item.number is none)
+    .filter(Item.is_new)
     .map(item => "{item.certificate.document} {item.certificate.applied}")
     .join(", ")
 }

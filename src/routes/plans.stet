@@ -134,7 +134,7 @@ fn item_view(item: Item, apply_by: Day?) -> ItemView {
   ItemView {
     document: item.certificate.document,
     advice: item.advice,
-    number: item.number,
+    number: item.number(),
     apply_on: days.date_of(item.certificate.applied),
     apply_by: apply_by.map(day => days.date_of(day)),
     issued_on: days.date_of(item.certificate.issued),
