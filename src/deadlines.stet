@@ -6,33 +6,33 @@ import ./day_set { DaySet }
 import ./days { Day, end_of_time, Span }
 import ./destination { Destination, Name }
 import ./document { Document }
+import ./forecast { Forecast }
 import ./planner { Plan }
 import ./supply { Supply }
 import ./validity { Certificate }
 
 // Returns a day for the first new application of each document that the window can't do without,
 // and none for each of the plan's other items.
-pub fn of_plan(
-  planned: Plan,
-  destination: Destination,
-  documents: [Document],
-  today: Date,
-) -> List<Day?> {
+pub fn of_plan(planned: Plan, forecast: Forecast) -> List<Day?> {
   proved require planned.window.first <= end_of_time
 
   // If she waits any longer, no documents that she could get would meet the window.
   claim result.size == planned.items.size and every at, item in planned.items {
     if result[at] is some(day) {
-      is_last_chance(day, item.certificate.document, planned.window, destination, documents, today)
+      is_last_chance(
+        day, item.certificate.document, planned.window, forecast.destination, forecast.documents,
+        forecast.today,
+      )
     }
   }
 
-  supplies = supply.forecast(destination, documents, today)
   var found = List<Day?>(), seen = Set<Name>()
   for item in planned.items {
     one = item.certificate
     is_first = item.is_new() and seen.add(one.document)
-    found.push(if is_first { last_day_to_apply(supplies, planned.window, one) } else { none })
+    found.push(
+      if is_first { last_day_to_apply(forecast.supplies, planned.window, one) } else { none }
+    )
   }
 
   found

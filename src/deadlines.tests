@@ -1,6 +1,6 @@
 import ./destination { Step, Steps }
-import ./model { date, today }
-import ./model_bridge { solve }
+import ./model { date }
+import ./model_bridge { forecast_for, solve }
 import ./puzzles
 import ./samples { applied, plan_for, prerequisite, step, uk, verified }
 
@@ -9,7 +9,7 @@ test "the window can be met by waiting until a deadline, and not by waiting long
   puzzle = each(puzzles.small(seed))
   planned = solve(puzzle) catch supply.TooShortLived(_) { return }
   first = planned.window.first
-  found = of_plan(planned, puzzle.destination, puzzle.documents, date(today))
+  found = of_plan(planned, forecast_for(puzzle))
   for at, item in planned.items {
     name = item.certificate.document
     is_repeat = planned.items[..at].any(it => it.is_new() and it.certificate.document == name)
@@ -29,7 +29,7 @@ test "the window can be met by waiting until a deadline, and not by waiting long
 fn outline(steps: Steps, documents: [Document], not_before: Int) -> Text {
   planned = plan_for(steps, documents, not_before)
   var lines = List<Text>()
-  for at, deadline in of_plan(planned, uk(steps), documents, date(0)) {
+  for at, deadline in of_plan(planned, Forecast(uk(steps), documents, date(0))) {
     item = planned.items[at]
     if not item.is_new() { continue }
     by = if deadline is some(day) { " by {day}" } else { "" }

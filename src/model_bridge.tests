@@ -1,6 +1,7 @@
 // Gives the model's puzzles to the real code, and turns its plans into the model's papers. This is
 // apart from model.tests, which mustn't call the code that it checks.
 import ./destination { Destination, Step }
+import ./forecast { Forecast }
 import ./model { date, Paper, Puzzle, today }
 import ./placement { Placement }
 import ./planner { Plan }
@@ -26,9 +27,12 @@ pub fn file_for(puzzle: Puzzle) -> Placement {
   file
 }
 
+pub fn forecast_for(puzzle: Puzzle) -> Forecast {
+  Forecast(puzzle.destination, puzzle.documents, date(today))
+}
+
 pub fn solve(puzzle: Puzzle) -> Plan {
-  Puzzle { destination, documents, not_before, length } = puzzle
-  planner.plan(destination, documents, date(today), :earliest(not_before, length))
+  planner.plan(forecast_for(puzzle), :earliest(puzzle.not_before, puzzle.length))
 }
 
 pub fn papers_of(puzzle: Puzzle, plan: Plan) -> List<Paper> {

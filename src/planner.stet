@@ -6,6 +6,7 @@ import ./day_set { DaySet }
 import ./days { Day, end_of_time, Span }
 import ./destination { Destination, is_ordered, Name, Step, Steps }
 import ./document { Document }
+import ./forecast { Forecast }
 import ./goal { Goal }
 import ./needs { Needs }
 import ./placement { max_documents }
@@ -40,19 +41,21 @@ pub data Plan { window: Span, last_day: Int?, items: List<Item> }
 pub data TooManyApplications {}
 
 // Plans for the first window that meets the goal.
-pub fn plan(destination: Destination, documents: [Document], today: Date, goal: Goal) -> Plan {
-  require today.day_number() <= goal.not_before(), goal.length() >= 1
-  claim if succeeds { is_workable(destination.steps, result) }
+pub fn plan(forecast: Forecast, goal: Goal) -> Plan {
+  require forecast.today.day_number() <= goal.not_before(), goal.length() >= 1
+  claim if succeeds { is_workable(forecast.destination.steps, result) }
 
   // She can get the plan's documents, and they're valid whenever they're needed. This holds because
   // each plan is checked before it's returned.
   claim if succeeds {
-    attainable.can_have(result.certificates(), destination, documents, today)
-      and attainable.can_leave(result.certificates(), destination, result.window)
+    forecast.can_have(result.certificates())
+      and attainable.can_leave(result.certificates(), forecast.destination, result.window)
   }
 
   // Her file has room for each application.
-  claim if succeeds { documents.size + applications(result.items) <= max_documents }
+  claim if succeeds {
+    forecast.documents.size + applications(result.items) <= max_documents
+  }
 
   claim if succeeds {
     goal.is_met_exactly_by(result.window) and result.window.first <= end_of_time
@@ -63,8 +66,8 @@ pub fn plan(destination: Destination, documents: [Document], today: Date, goal: 
     every window: Span {
       if succeeds
           and goal.is_met_by(window)
-          and attainable.can_have(copies, destination, documents, today)
-          and attainable.can_leave(copies, destination, window) {
+          and forecast.can_have(copies)
+          and attainable.can_leave(copies, forecast.destination, window) {
         result.window.first <= window.first
       }
     }
@@ -74,36 +77,32 @@ pub fn plan(destination: Destination, documents: [Document], today: Date, goal: 
   claim every copies: List<Certificate> {
     every window: Span {
       if goal.is_met_in_full_by(window)
-          and attainable.can_have(copies, destination, documents, today)
-          and attainable.can_leave(copies, destination, window) {
+          and forecast.can_have(copies)
+          and attainable.can_leave(copies, forecast.destination, window) {
         succeeds or fails TooManyApplications
       }
     }
   }
 
-  supplies = supply.forecast(destination, documents, today)
-  window = supply.earliest_window(supplies, goal)
-  items = fewest_items(destination.name, supplies, window)
-  if documents.size + applications(items) > max_documents { fail TooManyApplications {} }
-  checked_plan(destination, documents, today, window, items)
+  window = supply.earliest_window(forecast.supplies, goal)
+  items = fewest_items(forecast.destination.name, forecast.supplies, window)
+  if forecast.documents.size + applications(items) > max_documents { fail TooManyApplications {} }
+  checked_plan(forecast, window, items)
 }
 
 // Panics unless she can get these documents, and they're valid whenever they're needed.
-pub fn checked_plan(
-  destination: Destination,
-  documents: [Document],
-  today: Date,
-  window: Span,
-  take items: List<Item>,
-) -> Plan {
+pub fn checked_plan(forecast: Forecast, window: Span, take items: List<Item>) -> Plan {
   claim result.window == window and result.items == old items
-  claim is_workable(destination.steps, result)
-  claim attainable.can_have(result.certificates(), destination, documents, today)
-    and attainable.can_leave(result.certificates(), destination, window)
+  claim is_workable(forecast.destination.steps, result)
+  claim forecast.can_have(result.certificates())
+    and attainable.can_leave(result.certificates(), forecast.destination, window)
 
-  planned = Plan { window, last_day: last_day_to_leave(destination.steps, items, window), items }
-  if not is_workable(destination.steps, planned) { panic("the plan wouldn't clear the file") }
-  if not items.all(item => item.is_attainable(destination, documents, today)) {
+  steps = forecast.destination.steps
+  planned = Plan { window, last_day: last_day_to_leave(steps, items, window), items }
+  if not is_workable(steps, planned) { panic("the plan wouldn't clear the file") }
+  if not items.all(
+    item => item.is_attainable(forecast.destination, forecast.documents, forecast.today)
+  ) {
     panic("the plan counts on a document that she can't have")
   }
 

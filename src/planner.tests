@@ -1,5 +1,5 @@
 import ./model { date }
-import ./model_bridge { papers_of, solve }
+import ./model_bridge { forecast_for, papers_of, solve }
 import ./planted { Planted }
 import ./puzzles
 import ./samples { applied, plan_for, prerequisite, step, uk, verified }
@@ -142,7 +142,7 @@ test "a delayed visa still lasts if it comes early" {
   expect planned.last_day == 288
 
   early = Document { ..verified("visa", 190), applied_on: date(178) }
-  expect plan(uk([visa(), seminar()]), [early], date(190), :earliest(200, 7)).outline()
+  expect plan(Forecast(uk([visa(), seminar()]), [early], date(190)), :earliest(200, 7)).outline()
     == "keep visa 178, apply seminar 190"
 }
 
@@ -213,7 +213,7 @@ test "a step doesn't wait if a copy that's needed anyway lets it go in sooner" {
     step("visa", 14, 9, ["swab"]),
   ]
   documents = [verified("medical", -11), applied("swab", -1)]
-  planned = plan(uk(steps), documents, date(0), :earliest(29, 4))
+  planned = plan(Forecast(uk(steps), documents, date(0)), :earliest(29, 4))
   licence = planned.copies_of("licence")[0]
   expect licence.advice == :apply
   expect licence.certificate.applied == planned.copies_of("swab")[0].certificate.issued
@@ -281,8 +281,7 @@ test "timing the copies never adds an application" (seed: u64) {
   for offset in 0..20 {
     puzzle = puzzles.short(seed +% u64(offset))
     planned = solve(puzzle)
-    supplies = supply.forecast(puzzle.destination, puzzle.documents, date(model.today))
-    untimed = choose_items("here", supplies, planned.window, Timing {})
+    untimed = choose_items("here", forecast_for(puzzle).supplies, planned.window, Timing {})
     expect applications(planned.items) <= applications(untimed)
   }
 }

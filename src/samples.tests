@@ -1,6 +1,7 @@
 // Steps, documents and plans for the planning tests that are written by hand. Today is day 0.
 import ./destination { DayCount, Destination, Name, Step, Steps, ValidityDays }
 import ./document { Document, Issue }
+import ./forecast { Forecast }
 import ./model { date }
 import ./planner { Plan }
 
@@ -36,5 +37,5 @@ pub fn verified(name: Name, day: Int) -> Document {
 
 // Plans for a window of a week.
 pub fn plan_for(steps: Steps, documents: [Document] = [], not_before: Int = 0) -> Plan {
-  planner.plan(uk(steps), documents, date(0), :earliest(not_before, 7))
+  planner.plan(Forecast(uk(steps), documents, date(0)), :earliest(not_before, 7))
 }

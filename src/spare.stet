@@ -6,8 +6,8 @@ import time { Date }
 import ./attainable
 import ./day_set { DaySet }
 import ./days { Day, end_of_time, Span }
-import ./destination { Destination, Name, Step }
-import ./document { Document }
+import ./destination { Name, Step }
+import ./forecast { Forecast }
 import ./needs { Needs }
 import ./planner { Item, Plan }
 import ./supply
@@ -15,13 +15,7 @@ import ./validity { Certificate }
 
 pub type SpareDays = Int where 0 <= it <= 60
 
-pub fn bring_forward(
-  take planned: Plan,
-  destination: Destination,
-  documents: [Document],
-  today: Date,
-  spare_days: SpareDays,
-) -> Plan {
+pub fn bring_forward(take planned: Plan, forecast: Forecast, spare_days: SpareDays) -> Plan {
   claim if spare_days == 0 { identical(result, old planned) }
 
   // She applies for nothing later, or more often.
@@ -30,19 +24,19 @@ pub fn bring_forward(
   // She can still leave in the same window. That holds because the new dates are checked.
   claim result.window == (old planned).window
   claim if spare_days > 0 {
-    attainable.can_have(result.certificates(), destination, documents, today)
-      and attainable.can_leave(result.certificates(), destination, result.window)
+    forecast.can_have(result.certificates())
+      and attainable.can_leave(result.certificates(), forecast.destination, result.window)
   }
 
   if spare_days == 0 { return planned }
 
-  (steps, window) = (destination.steps, planned.window)
+  (steps, window, today) = (forecast.destination.steps, planned.window, forecast.today)
   moves = settled(planned.items.map(item => Move.of(item, spare_days)), steps, window, today)
   moved = in_order(to_items(moves), steps)
 
   // A copy that she got early may be of no use on the plan's own dates. If it didn't count here,
   // she'd be told to apply for it again each time that she asked.
-  unused = unused_on_file(moved, destination, documents, today)
+  unused = unused_on_file(moved, forecast)
   further = settled(with_unused(moves, unused, spare_days), steps, window, today)
   trimmed = planner.still_needed(
     steps,
@@ -52,19 +46,15 @@ pub fn bring_forward(
   )
 
   items = if planner.applications(trimmed) < planner.applications(moved) { trimmed } else { moved }
-  planner.checked_plan(destination, documents, today, window, items)
+  planner.checked_plan(forecast, window, items)
 }
 
 // The copies on file that aren't among these items, though they'd clear with them.
-fn unused_on_file(
-  items: [Item],
-  destination: Destination,
-  documents: [Document],
-  today: Date,
-) -> List<Item> {
+fn unused_on_file(items: [Item], forecast: Forecast) -> List<Item> {
   claim every item in result { item.origin is :on_file(_) }
 
-  unused = supply.forecast(destination, documents, today)
+  destination = forecast.destination
+  unused = forecast.supplies
     .flat_map(source => copy source.on_file)
     .map(found => planner.item_on_file(destination.name, found))
     .filter(item => not items.has(item))

@@ -1,14 +1,14 @@
 import ./deadlines
-import ./destination { Steps }
-import ./document { Issue }
+import ./destination { Destination, Steps }
+import ./document { Document, Issue }
 import ./model { date, Paper, Puzzle, today }
-import ./model_bridge { papers_of, solve }
+import ./model_bridge { forecast_for, papers_of, solve }
 import ./planted
 import ./puzzles
 import ./samples { applied, plan_for, prerequisite, step, uk, verified }
 
 fn Puzzle.with_spare_days(self, planned: Plan, spare_days: SpareDays) -> Plan {
-  bring_forward(planned, @destination, @documents, date(today), spare_days)
+  bring_forward(planned, forecast_for(self), spare_days)
 }
 
 fn Puzzle.is_in_time(self, papers: [Paper], window: Span) -> Bool {
@@ -101,7 +101,7 @@ test "with one copy of each document, no applications that were held back could 
 
 // The plan's new applications for one document, with their deadlines.
 fn Puzzle.applications_for(self, planned: Plan, step: Step) -> List<(Item, Day?)> {
-  last_days = deadlines.of_plan(planned, @destination, @documents, date(today))
+  last_days = deadlines.of_plan(planned, forecast_for(self))
   List
     .filled_by(planned.items.size, at => (copy planned.items[at], last_days[at]))
     .filter(((item, _)) => item.is_new() and item.certificate.document == step.document)
@@ -141,9 +141,10 @@ fn Puzzle.follow_daily(self, window: Span, spare_days: SpareDays) -> Int {
   var documents = copy @documents
   for day in today..=window.first {
     loop {
-      usual = planner.plan(@destination, documents, date(day), :earliest(window.first, @length))
+      forecast = Forecast(@destination, documents, date(day))
+      usual = planner.plan(forecast, :earliest(window.first, @length))
       expect usual.window == window
-      moved = bring_forward(usual, @destination, documents, date(day), spare_days)
+      moved = bring_forward(usual, forecast, spare_days)
       next = moved.items.first_where(it => it.is_new() and it.certificate.applied == day) else break
       documents.push(Document { ..applied(next.certificate.document, day), obtained_for: "here" })
     }
@@ -175,7 +176,7 @@ test "asking each day keeps her window, and takes no more applications if one co
 // Lists each new application.
 fn outline(steps: Steps, documents: [Document], not_before: Int, spare_days: SpareDays) -> Text {
   planned = plan_for(steps, documents, not_before)
-  bring_forward(planned, uk(steps), documents, date(0), spare_days).items
+  bring_forward(planned, Forecast(uk(steps), documents, date(0)), spare_days).items
     .filter(Item.is_new)
     .map(item => "{item.certificate.document} {item.certificate.applied}")
     .join(", ")

@@ -66,7 +66,7 @@ pub spec fn foresees(valid_days: Map<Name, DaySet>, document: Name, copies: [Cer
 pub spec fn are_ordered(supplies: [Supply]) -> Bool { is_ordered(supplies.map(it => it.step)) }
 
 // Returns a supply for each step, in order.
-pub fn forecast(destination: Destination, documents: [Document], today: Date) -> List<Supply> {
+pub fn list(destination: Destination, documents: [Document], today: Date) -> List<Supply> {
   claim result.size == destination.steps.size
     and every at, step in destination.steps { result[at].step == step }
   claim are_ordered(result)

@@ -3,7 +3,7 @@ import ./puzzles
 
 test "the window is the earliest that any applications allow" (seed: u64) {
   puzzle = puzzles.mixed(seed)
-  supplies = forecast(puzzle.destination, puzzle.documents, model.date(model.today))
+  supplies = list(puzzle.destination, puzzle.documents, model.date(model.today))
   goal: Goal = :earliest(puzzle.not_before, puzzle.length)
   window = earliest_window(supplies, goal) catch TooShortLived(_) {
     expect puzzle.earliest_departure() is none

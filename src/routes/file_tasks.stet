@@ -158,7 +158,7 @@ fn from_plan(
     if item.number is some(number) {
       ended = days.date_of(item.apply_on.day_number() + step.processing_days)
       if item.advice is :wait and ended < today {
-        if supplies.is_empty() { supplies = supply.forecast(rules, file.documents, today) }
+        if supplies.is_empty() { supplies = supply.list(rules, file.documents, today) }
         runs_out = supplies.filter_map(source => {
           if step.requires.has(source.step.document) { expiry(source, item.apply_on) } else { none }
         })

@@ -9,6 +9,7 @@ import ../attainable
 import ../days { Day, Span }
 import ../deadlines
 import ../destination { Destination }
+import ../forecast { Forecast }
 import ../goal { Goal }
 import ../placement { Placement }
 import ../planner { Advice, Item, TooManyApplications }
@@ -105,8 +106,8 @@ pub fn plan_view(rules: Destination, file: Placement, wish: Wish, today: Date) -
     }
   }
 
-  goal = wish.goal(file.terms.departure, today)
-  usual = planner.plan(rules, file.documents, today, goal) catch e {
+  forecast = Forecast(rules, file.documents, today)
+  usual = planner.plan(forecast, wish.goal(file.terms.departure, today)) catch e {
     fail match e {
       TooShortLived(short) => no_window(short.document)
       TooManyApplications(_) => error.conflict(
@@ -116,8 +117,8 @@ pub fn plan_view(rules: Destination, file: Placement, wish: Wish, today: Date) -
     }
   }
 
-  plan = spare.bring_forward(usual, rules, file.documents, today, wish.spare_days)
-  last_days = deadlines.of_plan(plan, rules, file.documents, today)
+  plan = spare.bring_forward(usual, forecast, wish.spare_days)
+  last_days = deadlines.of_plan(plan, forecast)
   PlanView {
     first_day: days.date_of(plan.window.first),
     last_day: plan.last_day.map(day => days.date_of(day)),
