@@ -3,13 +3,18 @@ import json { Json }
 import time { Date }
 import ../access { Opened, Viewer }
 import ../day_set { DaySet }
-import ../days
-import ../destination { Destination, Name }
+import ../days { Day, end_of_time }
+import ../deadlines
+import ../destination { Destination, Name, Step }
 import ../document
+import ../forecast { Forecast }
 import ../placement { Capacity, Placement }
+import ../planner { Item, Plan }
 import ../spare { SpareDays }
 import ../supply { Supply }
-import ./plans { ItemView, PlanView, Wish }
+import ../terms { Window }
+import ../validity { Certificate }
+import ./plans { Wish }
 
 pub data Late { first_day: Date }
 pub data NoPlan { error: Text }
@@ -114,84 +119,117 @@ fn preparations(
 ) -> List<Task> {
   claim every task in result { task.work is not :verify(_) | :sign }
 
+  booked = file.terms.departure
+  forecast = Forecast(rules, file.documents, today)
+  wish = Wish { not_before: none, days: none, spare_days }
+
   var found = List<Task>()
-  plan: PlanView? = plans.plan_view(
-    rules,
-    file,
-    Wish { not_before: none, days: none, spare_days },
-    today,
-  ) catch refusal {
+  planned: Plan? = wish.plan(forecast, booked) catch refusal {
     found.push(Task { work: :no_plan(NoPlan { error: refusal.client_code() }), due: today })
     none
   }
 
-  lacks_terms = file.terms.contract is none or file.terms.departure is none
-  has_applied_for_all = plan is some(view) and view.documents.all(it => it.number is not none)
-  if file.status(rules, today) is :rules_changed or (lacks_terms and has_applied_for_all) {
-    found.push(Task { work: :set_terms, due: today })
+  if needs_terms(file, planned, rules, today) { found.push(Task { work: :set_terms, due: today }) }
+
+  plan = planned else return found
+  if booked is some(window) and is_late(plan, window, today) {
+    found.push(Task {
+      work: :late(Late { first_day: days.date_of(plan.window.first) }),
+      due: today,
+    })
   }
 
-  if plan is some(view) { found.append(from_plan(view, file, rules, today, through)) }
+  found.append(chases(plan, forecast))
+  found.append(applications(plan, forecast, booked, through))
   found
 }
 
-fn from_plan(
-  plan: PlanView,
-  file: Placement,
-  rules: Destination,
-  today: Date,
-  through: Date,
-) -> List<Task> {
-  claim every task in result { task.work is not :verify(_) | :sign }
+fn needs_terms(file: Placement, planned: Plan?, rules: Destination, today: Date) -> Bool {
+  lacks_terms = file.terms.contract is none or file.terms.departure is none
+  has_applied_for_all = planned is some(plan) and not plan.items.any(Item.is_new)
+  file.status(rules, today) is :rules_changed or (lacks_terms and has_applied_for_all)
+}
+
+fn is_late(plan: Plan, booked: Window, today: Date) -> Bool {
+  booked.last_day < today or plan.window.first > booked.days_left(today).first
+}
+
+fn step_of(item: Item, forecast: Forecast) -> read Step {
+  from forecast
+
+  forecast.destination.step_for(item.certificate.document)
+    else panic("a plan only has the destination's documents")
+}
+
+// The plan waits for these documents, though their processing time has ended.
+fn chases(plan: Plan, forecast: Forecast) -> List<Task> {
+  claim every task in result { task.work is :chase(_) }
 
   var found = List<Task>()
-  if file.terms.departure is some(booked)
-      and (booked.last_day < today
-        or (plan.first_day > today and plan.first_day > booked.first_day)) {
-    found.push(Task { work: :late(Late { first_day: plan.first_day }), due: today })
-  }
+  for position, item in plan.items {
+    (:wait, :on_file(number)) = (item.advice, item.origin) else continue
+    step = step_of(item, forecast)
+    applied = item.certificate.applied
+    ended = applied + step.processing_days
+    if ended >= forecast.today.day_number() { continue }
 
-  held = document.cleared(rules, file.documents)
-  var supplies = List<Supply>()  // Most files have nothing to chase, and so don't need these.
-  for position, item in plan.documents {
-    step = rules.step_for(item.document) else panic("a plan only has the destination's documents")
-    if item.number is some(number) {
-      ended = days.date_of(item.apply_on.day_number() + step.processing_days)
-      if item.advice is :wait and ended < today {
-        if supplies.is_empty() { supplies = supply.list(rules, file.documents, today) }
-        runs_out = supplies.filter_map(source => {
-          if step.requires.has(source.step.document) { expiry(source, item.apply_on) } else { none }
-        })
-
-        found.push(Task {
-          work: :chase(Chase { document: item.document, number, runs_out }),
-          due: ended,
-          position,
-        })
-      }
-    } else if item.apply_on <= through {
-      waits_for = step.requires.filter(name => {
-        not held.any(one => one.document == name and one.valid().has(today.day_number()))
-      })
-
-      found.push(Task {
-        work: :apply(Application { document: item.document, apply_on: item.apply_on, waits_for }),
-        due: if file.terms.departure is none { none } else { item.apply_by },
-        position,
-      })
-    }
+    chase = Chase { document: step.document, number, runs_out: expiries(step, applied, forecast) }
+    found.push(Task { work: :chase(chase), due: days.date_of(ended), position })
   }
 
   found
+}
+
+// When each of the step's prerequisites runs out, for a copy that was applied for on this day.
+fn expiries(step: Step, applied: Day, forecast: Forecast) -> List<Expiry> {
+  forecast.supplies.filter_map(source => {
+    if step.requires.has(source.step.document) { expiry(source, applied) } else { none }
+  })
 }
 
 // How long the copies on file cover a prerequisite without a gap, from this day on. Returns none if
 // that's for ever, or the day to renew it would be past the calendar's end.
-fn expiry(source: Supply, from: Date) -> Expiry? {
+fn expiry(source: Supply, from: Day) -> Expiry? {
   covered = DaySet.of(source.on_file.map(it => it.certificate.valid()))
-  valid_through = try days.end_date(covered.first_gap_from(from.day_number()) - 1)
+  valid_through = try days.end_date(covered.first_gap_from(from) - 1)
   renew_by = try valid_through.plus_days(1 - source.step.processing_days)
   Expiry { document: source.step.document, valid_through, renew_by }
+}
+
+// The plan's new applications through this date. They're only due by a day if a window is booked.
+fn applications(plan: Plan, forecast: Forecast, booked: Window?, through: Date) -> List<Task> {
+  proved require plan.window.first <= end_of_time
+  claim every task in result { task.work is :apply(_) }
+
+  last_days = deadlines.of_plan(plan, forecast)
+  held = document.cleared(forecast.destination, forecast.documents)
+  var found = List<Task>()
+  for position, item in plan.items {
+    if not item.is_new() or item.certificate.applied > through.day_number() { continue }
+
+    step = step_of(item, forecast)
+    application = Application {
+      document: step.document,
+      apply_on: days.date_of(item.certificate.applied),
+      waits_for: missing_prerequisites(step, held, forecast.today),
+    }
+
+    due: Date? = if booked is none {
+      none
+    } else {
+      last_days[position].map(day => days.date_of(day))
+    }
+
+    found.push(Task { work: :apply(application), due, position })
+  }
+
+  found
+}
+
+fn missing_prerequisites(step: Step, held: [Certificate], today: Date) -> List<Name> {
+  step.requires.filter(name => {
+    not held.any(one => one.document == name and one.valid().has(today.day_number()))
+  })
 }
 
 fn verifications(file: Placement, verifier_id: Str) -> List<Task> {

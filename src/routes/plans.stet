@@ -12,7 +12,7 @@ import ../destination { Destination }
 import ../forecast { Forecast }
 import ../goal { Goal }
 import ../placement { Placement }
-import ../planner { Advice, Item, TooManyApplications }
+import ../planner { Advice, Item, Plan, TooManyApplications }
 import ../spare { SpareDays }
 import ../state { database, State }
 import ../supply { TooShortLived }
@@ -43,6 +43,26 @@ fn Wish.goal(self, booked: Window?, today: Date) -> Goal {
 
   not_before: Day = @not_before?.day_number() else usual.not_before()
   :earliest(not_before: max(not_before, today.day_number()), length: @days else usual.length())
+}
+
+// The plan behind both a reply and a worklist's tasks. It fails with the refusal to send.
+pub fn Wish.plan(self, forecast: Forecast, booked: Window?) -> Plan {
+  usual = planner.plan(forecast, @goal(booked, forecast.today)) catch e {
+    fail match e {
+      TooShortLived(short) => no_window(short.document)
+      TooManyApplications(_) => error.conflict(
+        "The file has no room for that many applications.",
+        code: "too_many_renewals",
+      )
+    }
+  }
+
+  spare.bring_forward(usual, forecast, @spare_days)
+}
+
+fn no_window(document: Str) -> error.Error {
+  refusal = error.conflict("That document can't last for so many days.", code: "no_window")
+  error.with_field(refusal, document)
 }
 
 pub data ItemView {
@@ -88,7 +108,7 @@ spec fn can_use_booking(
     and attainable.can_leave(copies, rules, Span { ..booked.span(), first: day })
 }
 
-pub fn plan_view(rules: Destination, file: Placement, wish: Wish, today: Date) -> PlanView {
+fn plan_view(rules: Destination, file: Placement, wish: Wish, today: Date) -> PlanView {
   // Unless she asks for other days, the plan is for the first booked day that she can still use.
   claim if succeeds and wish.not_before is none and wish.days is none {
     every copies: List<Certificate> {
@@ -107,28 +127,13 @@ pub fn plan_view(rules: Destination, file: Placement, wish: Wish, today: Date) -
   }
 
   forecast = Forecast(rules, file.documents, today)
-  usual = planner.plan(forecast, wish.goal(file.terms.departure, today)) catch e {
-    fail match e {
-      TooShortLived(short) => no_window(short.document)
-      TooManyApplications(_) => error.conflict(
-        "The file has no room for that many applications.",
-        code: "too_many_renewals",
-      )
-    }
-  }
-
-  plan = spare.bring_forward(usual, forecast, wish.spare_days)
+  plan = wish.plan(forecast, file.terms.departure)
   last_days = deadlines.of_plan(plan, forecast)
   PlanView {
     first_day: days.date_of(plan.window.first),
     last_day: plan.last_day.map(day => days.date_of(day)),
     documents: List.filled_by(plan.items.size, at => item_view(plan.items[at], last_days[at])),
   }
-}
-
-fn no_window(document: Str) -> error.Error {
-  refusal = error.conflict("That document can't last for so many days.", code: "no_window")
-  error.with_field(refusal, document)
 }
 
 fn item_view(item: Item, apply_by: Day?) -> ItemView {
