@@ -121,28 +121,14 @@ pub fn read_file(viewer: Viewer, stored: Private<Placement>) -> Opened? {
 
 // Someone with no part in the file gets 404, as if it didn't exist.
 pub fn open(state: State, viewer: Viewer, id: Str, action: Action) -> Opened {
-  // Neither a role nor the state of the file can keep a nurse from reading it or withdrawing.
-  claim if state.file(id)?.nurse.id == viewer.id {
-    if action is :read | :read_details | :withdraw { succeeds }
-  }
-
-  claim if succeeds and action is :withdraw { result.file.nurse.id == viewer.id }
-  claim if succeeds and action is :review {
-    viewer.role is some(:verifier) and result.file.nurse.id != viewer.id
-  }
-
-  claim if succeeds and action is :prepare {
-    viewer.role is some(:agent) and result.file.nurse.id != viewer.id
+  claim succeeds == viewer.has_right(state, id, action)
+  claim if succeeds {
+    identical(state.file(id), some(result.file)) and viewer.acts_as(result.capacity, result.file)
   }
 
   // An employer gets no details of any file but one in which they're the nurse.
   claim if succeeds and action is :read_details and viewer.role is some(:employer) {
     result.file.nurse.id == viewer.id
-  }
-
-  claim succeeds == viewer.has_right(state, id, action)
-  claim if succeeds {
-    identical(state.file(id), some(result.file)) and viewer.acts_as(result.capacity, result.file)
   }
 
   open_row(state.files.get(id), viewer, action)

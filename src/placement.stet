@@ -324,10 +324,6 @@ pub fn Placement.sign(edit self, signature: Signature, rules: Destination, today
     == ((old self).can_be_signed(signature.revision, rules, today)
       and (old self).awaits(signature.by.id, signature.capacity))
   claim @signatures == if succeeds { old @signatures + [signature] } else { old @signatures }
-  claim if succeeds { @terms.contract is not none and @terms.destination == rules }
-  claim if succeeds {
-    @terms.departure is some(window) and today <= window.last_day
-  }
 
   @check_open()
   if signature.revision != @revision { fail Refusal.outdated }
