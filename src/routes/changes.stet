@@ -17,18 +17,19 @@ import ./views
 pub data Actor { person: Person, capacity: Capacity, today: Date }
 
 // Checks that the caller may take this action, applies `change`, and replies with the file. A
-// request that leaves the file as it was adds nothing to its history.
+// request that leaves the file as it was adds nothing to its history. `change` is also given the
+// state, to look things up in.
 pub fn apply(
   edit state: State,
   edit tx: Tx,
   id: Str,
   action: Action,
-  change: fn(edit Placement, Actor) -> Event fails Refusal | error.Error,
+  change: fn(edit Placement, Actor, State) -> Event fails Refusal | error.Error,
 ) -> Response {
   opened = access.open(state, access.writer_for(state, tx), id, action)
   actor = actor_in(tx, opened.capacity)
   var file = copy opened.file
-  event = change(edit file, actor) catch Refusal(refusal) {
+  event = change(edit file, actor, state) catch Refusal(refusal) {
     fail error.new(refusal.status, refusal.message, code: "{refusal}")
   }
 

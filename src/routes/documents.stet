@@ -3,7 +3,6 @@ import json { Json }
 import time { Date }
 import server/http { Request, Response, SignedIn }
 import server/verbs { Verbs }
-import ../access
 import ../destination { Name }
 import ../document { Issue }
 import ../history { DocumentNumbered }
@@ -28,8 +27,8 @@ data NewDocument is Json { document: Name, applied_on: Date, issue: NewIssue? }
 
 fn record(caller: SignedIn<Text>, request: Request, id: Str, new: NewDocument) -> Response {
   database.write(request, caller, (state, tx) => {
-    rules = state.current_rules(access.open(state, access.writer_for(state, tx), id, :prepare).file)
-    changes.apply(edit state, edit tx, id, :prepare, (file, actor) => {
+    changes.apply(edit state, edit tx, id, :prepare, (file, actor, stored) => {
+      rules = stored.current_rules(file)
       number =
         file.record_application(new.document, new.applied_on, actor.person.id, rules, actor.today)
       if new.issue is some(issue) {
@@ -49,7 +48,7 @@ fn record_issue(
   new: NewIssue,
 ) -> Response {
   database.write(request, caller, (state, tx) => {
-    changes.apply(edit state, edit tx, id, :prepare, (file, actor) => {
+    changes.apply(edit state, edit tx, id, :prepare, (file, actor, _) => {
       file.record_issue(number, new.to_issue(actor), actor.today)
       :document_issued(DocumentNumbered { number })
     })
@@ -58,7 +57,7 @@ fn record_issue(
 
 fn verify(caller: SignedIn<Text>, request: Request, id: Str, number: Int) -> Response {
   database.write(request, caller, (state, tx) => {
-    changes.apply(edit state, edit tx, id, :review, (file, actor) => {
+    changes.apply(edit state, edit tx, id, :review, (file, actor, _) => {
       file.verify(number, actor.person.id, actor.today)
       :document_verified(DocumentNumbered { number })
     })
@@ -67,7 +66,7 @@ fn verify(caller: SignedIn<Text>, request: Request, id: Str, number: Int) -> Res
 
 fn reject(caller: SignedIn<Text>, request: Request, id: Str, number: Int) -> Response {
   database.write(request, caller, (state, tx) => {
-    changes.apply(edit state, edit tx, id, :review, (file, actor) => {
+    changes.apply(edit state, edit tx, id, :review, (file, actor, _) => {
       file.reject(number, actor.today)
       :document_rejected(DocumentNumbered { number })
     })

@@ -107,7 +107,7 @@ fn save_withdrawal(edit state: State, edit tx: Tx, id: Str) -> Response {
   claim succeeds == ((old state).file(id)?.nurse.id == tx.user_id)
   claim if succeeds { state.file(id) is some(file) and file.is_withdrawn }
 
-  changes.apply(edit state, edit tx, id, :withdraw, (file, _) => {
+  changes.apply(edit state, edit tx, id, :withdraw, (file, _, _) => {
     file.withdraw()
     :withdrawn
   })

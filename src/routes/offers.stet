@@ -29,8 +29,8 @@ fn set_destination(
   new: NewDestination,
 ) -> Response {
   database.write(request, caller, (state, tx) => {
-    found = state.destination(new.destination)
-    changes.apply(edit state, edit tx, id, :prepare, (file, _) => {
+    changes.apply(edit state, edit tx, id, :prepare, (file, _, stored) => {
+      found = stored.destination(new.destination)
       file.set_destination(error.check_field("destination", found, "is unknown"))
       :destination_set(DestinationNamed { destination: new.destination })
     })
@@ -40,7 +40,7 @@ fn set_destination(
 fn set_contract(caller: SignedIn<Text>, request: Request, id: Str, offer: Offer) -> Response {
   database.write(request, caller, (state, tx) => {
     found = access.employer_named(state, tx, offer.employer)
-    changes.apply(edit state, edit tx, id, :prepare, (file, _) => {
+    changes.apply(edit state, edit tx, id, :prepare, (file, _, _) => {
       employer = error.check_field("employer", found, "isn't an employer's name")
       contract = Contract {
         employer,
@@ -57,7 +57,7 @@ fn set_contract(caller: SignedIn<Text>, request: Request, id: Str, offer: Offer)
 
 fn book_departure(caller: SignedIn<Text>, request: Request, id: Str, window: Window) -> Response {
   database.write(request, caller, (state, tx) => {
-    changes.apply(edit state, edit tx, id, :prepare, (file, actor) => {
+    changes.apply(edit state, edit tx, id, :prepare, (file, actor, _) => {
       file.book_departure(window, actor.today)
       :departure_booked(window)
     })

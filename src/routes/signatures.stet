@@ -56,13 +56,10 @@ fn save_signature(edit state: State, edit tx: Tx, id: Str, revision: Int) -> Res
       and now.signatures[was.signatures.size].by.id == tx.user_id
   }
 
-  rules = state.current_rules(access.open(state, access.writer_for(state, tx), id, :sign).file)
-  changes.apply(edit state, edit tx, id, :sign, (file, actor) => {
-    file.sign(
-      Signature { by: actor.person, capacity: actor.capacity, revision },
-      rules,
-      actor.today,
-    )
+  changes.apply(edit state, edit tx, id, :sign, (file, actor, stored) => {
+    rules = stored.current_rules(file)
+    signature = Signature { by: actor.person, capacity: actor.capacity, revision }
+    file.sign(signature, rules, actor.today)
     :signed
   })
 }
