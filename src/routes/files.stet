@@ -48,16 +48,26 @@ fn list(caller: SignedIn<Text>, request: Request, wanted: Wanted) -> Page<Summar
   database.read(request, state => {
     viewer = access.viewer_for(state, caller)
     if viewer.is_staff() {
-      return Page.of(state.files.all().page(wanted.from, wanted.limit, (id, stored) => {
-        views.summary(state, id, (try access.read_file(viewer, stored)).file, today)
-      }))
+      summaries(state.files.all(), state, viewer, wanted, today)
+    } else {
+      summaries(state.files.all_with_key(it => it.party, viewer.id), state, viewer, wanted, today)
     }
-
-    own = state.files.all_with_key(it => it.party, viewer.id)
-    Page.of(own.page(wanted.from, wanted.limit, (id, stored) => {
-      views.summary(state, id, (try access.read_file(viewer, stored)).file, today)
-    }))
   })
+}
+
+// A page of those of the rows that the viewer may read.
+fn summaries<O: store.Order<Text, Private<Placement>, store.InMemory>>(
+  take rows: store.Iter<Text, Private<Placement>, store.InMemory, O>,
+  state: State,
+  viewer: Viewer,
+  wanted: Wanted,
+  today: Date,
+) -> Page<Summary> {
+  require not rows.has_started
+
+  Page.of(rows.page(wanted.from, wanted.limit, (id, stored) => {
+    views.summary(state, id, (try access.read_file(viewer, stored)).file, today)
+  }))
 }
 
 fn show(caller: SignedIn<Text>, request: Request, id: Str) -> FileView {
