@@ -61,39 +61,36 @@ pub fn list(
 
   held = document.cleared(destination, documents)
   verified = documents.filter_map(it => it.verified_for(destination))
-  var stages = destination.steps.map(step => Stage {
-    step,
-    standing: standing(step, verified, held, window),
-    last_valid_day: held.filter(one => one.document == step.document).map(one => one.expires).max(),
-  })
 
   // This goes from the last step back, since a renewal calls for its own prerequisites.
-  spec first = stages
+  var stages = List<Stage>()
   for at, step in reverse destination.steps {
-    invariant stages.size == first.size and every i, stage in stages {
-      stage.step == first[i].step
-        and if i >= at
-            and has_run_out(stage.step, held, today)
+    invariant stages.size == destination.steps.size - at and every i, stage in stages {
+      stage.step == destination.steps[at + i]
+        and if has_run_out(stage.step, held, today)
             and is_called_for(stage.step, stages, destination.name, documents) {
               stage.standing is not :cleared
                 and is_true_reason_today(stage.standing, stage.step, verified, held, today)
             } else {
-              stage.standing == first[i].standing
+              is_by_own_copies(stage.standing, stage.step, verified, held, window)
             }
     }
 
-    prove every i, other in stages {
-      if other.step.requires.has(step.document) { i > at }
-    }
-
-    prove every i in at..stages.size { not step.requires.has(stages[i].step.document) }
+    prove not step.requires.has(step.document)
+    prove every later in stages { not step.requires.has(later.step.document) }
     prove is_called_for(step, stages, destination.name, documents)
-      == stages[at + 1..].any(it => it.calls_for(step, destination.name, documents))
+      == stages.any(it => it.calls_for(step, destination.name, documents))
 
-    if has_run_out(step, held, today)
-        and stages[at + 1..].any(it => it.calls_for(step, destination.name, documents)) {
-      stages[at].standing = standing_once_run_out(step, verified, held, today)
+    is_needed_again = has_run_out(step, held, today)
+      and stages.any(later => later.calls_for(step, destination.name, documents))
+    standing = if is_needed_again {
+      standing_once_run_out(step, verified, held, today)
+    } else {
+      standing_by_own_copies(step, verified, held, window)
     }
+
+    last_valid_day = held.filter(one => one.document == step.document).map(one => one.expires).max()
+    stages.insert(0, Stage { step, standing, last_valid_day })
   }
 
   stages
@@ -186,11 +183,29 @@ spec fn is_true_reason(
   }
 }
 
-fn standing(step: Step, verified: [Certificate], held: [Certificate], window: Span) -> Standing {
-  claim (result is :cleared)
-    == (held.any(one => one.document == step.document)
-      and (not step.needed_at_departure or validity.can_leave_with(step, held, window)))
-  claim is_true_reason(result, step, verified, held, window)
+// It's cleared just when a copy has cleared and will do for the departure, and otherwise says why
+// not.
+spec fn is_by_own_copies(
+  standing: Standing,
+  step: Step,
+  verified: [Certificate],
+  held: [Certificate],
+  window: Span,
+) -> Bool {
+  is_true_reason(standing, step, verified, held, window)
+    and (standing is :cleared)
+      == (held.any(one => one.document == step.document)
+        and (not step.needed_at_departure or validity.can_leave_with(step, held, window)))
+}
+
+// The standing of a step that no later one needs again.
+fn standing_by_own_copies(
+  step: Step,
+  verified: [Certificate],
+  held: [Certificate],
+  window: Span,
+) -> Standing {
+  claim is_by_own_copies(result, step, verified, held, window)
 
   has_cleared_copy = held.any(one => one.document == step.document)
   if has_cleared_copy and not validity.stops_departure(step, held, window) { return :cleared }
