@@ -1,11 +1,9 @@
 // The second half of planning, which works back from the departure. Each document is covered on the
 // days that it's needed, and the copies that do so add to the needs of their prerequisites.
-import time { Date }
 import ./attainable
 import ./day_set { DaySet }
 import ./days { Day, end_of_time, Span }
-import ./destination { Destination, is_ordered, Name, Step, Steps }
-import ./document { Document }
+import ./destination { is_ordered, Name, Step, Steps }
 import ./forecast { Forecast }
 import ./goal { Goal }
 import ./needs { Needs }
@@ -100,9 +98,7 @@ pub fn checked_plan(forecast: Forecast, window: Span, take items: List<Item>) ->
   steps = forecast.destination.steps
   planned = Plan { window, last_day: last_day_to_leave(steps, items, window), items }
   if not is_workable(steps, planned) { panic("the plan wouldn't clear the file") }
-  if not items.all(
-    item => item.is_attainable(forecast.destination, forecast.documents, forecast.today)
-  ) {
+  if not items.all(item => item.is_attainable(forecast)) {
     panic("the plan counts on a document that she can't have")
   }
 
@@ -111,19 +107,22 @@ pub fn checked_plan(forecast: Forecast, window: Span, take items: List<Item>) ->
 
 pub fn Plan.certificates(self) -> List<Certificate> { @items.map(item => copy item.certificate) }
 
-fn Item.is_attainable(self, destination: Destination, documents: [Document], today: Date) -> Bool {
+fn Item.is_attainable(self, forecast: Forecast) -> Bool {
   claim if result {
-    any step in destination.steps {
-      attainable.is_new_copy(@certificate, step, today) or any held in documents {
-        attainable.is_copy_on_file(@certificate, held, destination.name, step, today)
+    any step in forecast.destination.steps {
+      attainable.is_new_copy(@certificate, step, forecast.today) or any held in forecast.documents {
+        attainable.is_copy_on_file(
+          @certificate, held, forecast.destination.name, step, forecast.today,
+        )
       }
     }
   }
 
+  (destination, today) = (forecast.destination, forecast.today)
   step = destination.step_for(@certificate.document) else return false
   match @origin {
     :new_application => attainable.is_new_copy(@certificate, step, today)
-    :on_file(number) => documents.get(number - 1) is some(held)
+    :on_file(number) => forecast.documents.get(number - 1) is some(held)
       and attainable.is_copy_on_file(@certificate, held, destination.name, step, today)
   }
 }

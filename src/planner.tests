@@ -1,3 +1,4 @@
+import ./document { Document }
 import ./model { date }
 import ./model_bridge { forecast_for, papers_of, solve }
 import ./planted { Planted }
@@ -65,7 +66,7 @@ test "a plan is refused unless the file has room for its applications" {
   expect plan_for(steps, full).outline() == "keep medical -1, keep visa -1"
 }
 
-fn visa() -> Step { step("visa", 21, 90) }
+fn visa(requires: List<Name> = []) -> Step { step("visa", 21, 90, requires) }
 
 fn seminar() -> Step { step("seminar", 1, none, ["visa"]) }
 
@@ -105,11 +106,7 @@ test "one visa is enough when a slow step holds up the departure" {
 }
 
 test "a delayed visa's own prerequisite is delayed with it" {
-  steps: Steps = [
-    prerequisite("sponsorship", 21, 90),
-    step("visa", 21, 90, ["sponsorship"]),
-    seminar(),
-  ]
+  steps: Steps = [prerequisite("sponsorship", 21, 90), visa(["sponsorship"]), seminar()]
   planned = plan_for(steps, not_before: 200)
   planned.expect_one_late_visa()
   expect planned.items.size == 3 and planned.items.all(item => item.advice != :renew)
@@ -118,8 +115,7 @@ test "a delayed visa's own prerequisite is delayed with it" {
 test "a passport on file is kept for a delayed visa" {
   passport = Step { ..step("passport", 15, 3_650), margin_days: 180 }
   held = Document { ..verified("passport", -85), applied_on: date(-100) }
-  planned =
-    plan_for([passport, step("visa", 21, 90, ["passport"]), seminar()], [held], not_before: 200)
+  planned = plan_for([passport, visa(["passport"]), seminar()], [held], not_before: 200)
   planned.expect_one_late_visa()
   expect planned.items.size == 3 and planned.outline().starts_with("keep passport -100,")
 }
@@ -147,7 +143,7 @@ test "a delayed visa still lasts if it comes early" {
 }
 
 test "a visa is delayed no longer than its prerequisite in hand allows" {
-  steps: Steps = [prerequisite("english", 20, 150), step("visa", 21, 90, ["english"]), seminar()]
+  steps: Steps = [prerequisite("english", 20, 150), visa(["english"]), seminar()]
   expect plan_for(steps, [verified("english", -9)], not_before: 200).outline()
     == "keep english -9, delay visa 119, apply seminar 140"
 }
@@ -167,7 +163,7 @@ test "saving a visa doesn't cost a licence that came with a passport which is ru
 }
 
 test "of several passports on file, the verified one that lasts is kept for a delayed visa" {
-  steps: Steps = [step("passport", 15, 3_650), step("visa", 21, 90, ["passport"]), seminar()]
+  steps: Steps = [step("passport", 15, 3_650), visa(["passport"]), seminar()]
   unchecked = Document { ..verified("passport", -90), review: :pending }
   documents = [verified("passport", -4_000), unchecked, verified("passport", -85)]
   expect plan_for(steps, documents, not_before: 200).outline()
@@ -332,6 +328,8 @@ test "the check on a plan refuses a document that she can't have" {
     Document { ..verified("visa", -9), review: :rejected },
     applied("visa", -5),
   ]
+  destination = uk([visa()])
+  forecast = Forecast(destination, documents, date(0))
   cases: List<(Origin, Day, Day, Day, Bool)> = [
     (:new_application, 0, 21, 110, true),
     (:new_application, -1, 20, 109, false),
@@ -346,10 +344,6 @@ test "the check on a plan refuses a document that she can't have" {
   ]
   for (origin, applied_on, issued, expires, is_real) in cases {
     certificate = Certificate { document: "visa", applied: applied_on, issued, expires }
-    expect Item { advice: :apply, origin, certificate }.is_attainable(
-      uk([visa()]),
-      documents,
-      date(0),
-    ) == is_real
+    expect Item { advice: :apply, origin, certificate }.is_attainable(forecast) == is_real
   }
 }

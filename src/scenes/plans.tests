@@ -41,7 +41,7 @@ test "a medical that comes a day into the booking doesn't cost her the rest of i
 
     expect tasks_of(case.nurse) == ["ana late to 3 due 0"]
     for query in ["days=18", "not_before={on(2)}"] {
-      expect case.ask_for_plan("{query}").text_at("first_day") == on(26)
+      expect case.ask_for_plan(query).text_at("first_day") == on(26)
     }
 
     first_day = on(3)
