@@ -132,18 +132,27 @@ its step has been removed, the file's own steps decide.
 says which, and when), `needs_renewal` for the departure or for another step, or `cleared`. The departure is
 what's left of the booked window, or its last day once it has passed, or today if none is booked.
 
-**A file** is `open` until all four have signed, and is then `cleared`. It's `rules_changed` if its destination's
-steps have been edited since an agent set them, `window_passed` after its window, whether or not it was cleared,
-and `withdrawn` once its nurse withdraws it.
-
 A step that isn't needed at departure **has run out** if none of its cleared copies is valid today. It
 stays `cleared` unless a step that requires it is `waiting`, `blocked` or `needs_renewal`, and has no issued
 copy that the destination accepts and that awaits review. Then it's `needs_renewal`, or `blocked` if a verified
 copy would be valid today but for a lapse. This changes only what the stage shows.
 
+**A file** is `open` until all four have signed, and is then `cleared`. It's `rules_changed` if its destination's
+steps have been edited since an agent set them, `window_passed` after its window, whether or not it was cleared,
+and `withdrawn` once its nurse withdraws it.
+
 ## Plans
-**A plan** has a window from `first_day` to `last_day`, and advice for each document: `keep`, `reuse`,
-`verify`, `wait`, `apply`, `delay` or `renew`, with the day to apply on.
+**A plan** has a window from `first_day` to `last_day`, and advice for each document, with the day to apply on:
+
+| `advice` | What it means |
+|-|-|
+| `keep` | It's verified, and will do. |
+| `reuse` | The same, though it was obtained for another destination. |
+| `verify` | It's issued, and will do once it's verified. |
+| `wait` | It's being processed. |
+| `apply` | She should apply as soon as its prerequisites allow. |
+| `delay` | She should apply later than that, or it would expire too soon. |
+| `renew` | She should apply for another, since an earlier copy doesn't last. |
 
 Without `not_before` or `days`, it's for **what she can use of the booking.** That begins on the earliest booked
 day, not before today, from which her documents can be valid through the booking's last day, with their margins.
@@ -261,8 +270,8 @@ table's order, and then the plan's order or the document's number.
 ## What's proved, and what isn't
 The proofs are about calls that return, so they don't rule out a panic. They take the store's word for
 how rows are kept, and the sign-in library's for who is calling. A "person" below is an account, and
-nothing stops someone from having several. An "employer" is one who has that role now, and none of what's
-said of them holds while they're made one of the staff.
+nothing stops someone from having several. An "employer" is one who has that role now. While they have one of the
+staff's roles instead, they see what the staff do.
 
 **Proved of every change that any route saves.** The server checks these at each write too. Rows that
 were saved before a rule was added aren't checked again.
